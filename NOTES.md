@@ -1,0 +1,19 @@
+# Notes
+
+## Open questions about the spec
+- **What happens to a puzzle that has one solution, but that the named deductions can't finish?**
+  The title says "without guessing", so it's never printed. A clue stays if they can't do without it.
+- **May a digit repeat among cells that total a sum?** The spec doesn't say, so the editor chooses:
+  it may in a `sum`, and may not in a `cage`.
+- **Are cells that touch at a corner neighbors?** Taken as no. Neighbors share a side.
+- **How large can a grid be?** The spec gives no size. A mask has 16 bits, so digits go up to 16.
+  A side has at most 32 cells, which is about what a printed page can show.
+
+## Rules that must always hold
+1. Every printed puzzle has exactly one solution.
+2. The printed answer keeps every rule that I drew, and agrees with every clue.
+3. I never have to guess: the explanation goes all the way from the clues to the answer.
+4. No explained step removes a correct digit, or places a wrong one.
+5. A harder deduction is used only when no easier one applies.
+6. A puzzle's grade is that of the hardest deduction used.
+7. The page tells me every rule that I need to solve the puzzle.
