@@ -1,0 +1,85 @@
+// A set of digits in one small bitmask. Digit d is bit d - 1.
+
+pub const max_digit = 16
+
+pub type Digit = Int where 1 <= it <= max_digit
+pub type DigitSet = u16
+
+pub inline fn has(set: DigitSet, digit: Digit) -> Bool { (set >> (digit - 1)) & 1 == 1 }
+
+pub inline fn only(digit: Digit) -> DigitSet {
+  claim every other in 1..=max_digit { has(result, other) == (other == digit) } by bits
+
+  u16(1) << (digit - 1)
+}
+
+// The digits from 1 to the limit, which may lie outside the range of digits.
+pub inline fn at_most(limit: Int) -> DigitSet {
+  claim every digit in 1..=max_digit { has(result, digit) == (digit <= limit) } by bits
+
+  u16((u32(1) << limit.clamp(0, max_digit)) - 1)
+}
+
+pub inline fn between(low: Int, high: Int) -> DigitSet {
+  claim every digit in 1..=max_digit { has(result, digit) == (low <= digit <= high) }
+
+  at_most(high) & ~at_most(low - 1)
+}
+
+pub inline fn has_several(set: DigitSet) -> Bool {
+  claim result == (set.count_ones() > 1) by bits
+
+  set & (set -% 1) != 0
+}
+
+pub inline fn lowest(set: DigitSet) -> Digit {
+  require set != 0
+  claim has(set, result) and set & at_most(result - 1) == 0 by bits
+
+  set.trailing_zeros() + 1
+}
+
+pub inline fn highest(set: DigitSet) -> Digit {
+  require set != 0
+  claim has(set, result) and set & ~at_most(result) == 0 by bits
+
+  set.bit_width()
+}
+
+// Returns the set's digits in rising order.
+pub fn list(set: DigitSet) -> List<Digit> {
+  var members = List<Digit>(), rest = set
+  while rest != 0 {
+    members.push(lowest(rest))
+    rest &= rest - 1
+  }
+
+  members
+}
+
+// Returns every way to choose `count` different digits from the pool that add up to the total.
+pub fn combinations(pool: DigitSet, count: Int, total: Int) -> List<DigitSet> {
+  var found = List<DigitSet>()
+  add_combinations(edit found, 0, pool, count, total)
+  found
+}
+
+fn add_combinations(
+  edit found: List<DigitSet>,
+  chosen: DigitSet,
+  pool: DigitSet,
+  count: Int,
+  total: Int,
+) {
+  if count == 0 {
+    if total == 0 { found.push(chosen) }
+    return
+  }
+
+  var rest = pool
+  while rest != 0 and count * lowest(rest) <= total <= count * highest(rest) {
+    digit = lowest(rest)
+    rest &= rest - 1
+    add_combinations(edit found, chosen | only(digit), rest, count - 1, total - digit)
+  }
+}

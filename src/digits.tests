@@ -1,0 +1,27 @@
+expect list(between(3, 5)) == [3, 4, 5]
+expect list(between(-4, 1)) == [1] and list(between(16, 99)) == [16] and between(5, 4) == 0
+expect combinations(at_most(9), 3, 8).map(set => list(set)) == [[1, 2, 5], [1, 3, 4]]
+expect combinations(at_most(16), 16, 136) == [0xffff]
+
+test "a list has each of the set's digits, in order" (set: DigitSet) {
+  var expected = List<Digit>()
+  for digit in 1..=16 {
+    if has(set, digit) { expected.push(digit) }
+  }
+
+  expect list(set) == expected
+}
+
+type SmallCount = Int where 0 <= it <= 5
+type SmallTotal = Int where -1 <= it <= 30
+
+test "the combinations are just the subsets that add up" (
+  pool: u8,
+  count: SmallCount,
+  total: SmallTotal,
+) {
+  expected = List
+    .filled_by(256, bits => u16(bits))
+    .filter(set => set & ~u16(pool) == 0 and list(set).size == count and list(set).sum() == total)
+  expect combinations(pool, count, total).sorted() == expected
+}
