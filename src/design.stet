@@ -1,0 +1,102 @@
+// A grid that an editor has invented, and what it means to solve it.
+import ./digits { Digit }
+
+pub const max_side = 32
+
+pub type Side = Int where 1 <= it <= max_side
+
+// Cells are numbered from 0, along each row in turn.
+pub type Cell = Int where 0 <= it < max_side * max_side
+
+// A digit for each cell that has one.
+pub type Clues = List<Digit?>
+
+// Every kind of region has the same rule. The kind only says how it's named and drawn.
+pub type RegionKind = row | column | box | diagonal | drawn | listed | cage
+
+// Cells among which no digit repeats.
+pub data Region { kind: RegionKind, name: Text, cells: List<Cell> }
+
+pub data Sum { cells: List<Cell>, total: Int }
+
+// Two neighbors, of which `high` holds the larger digit.
+pub data Rise { low: Cell, high: Cell }
+
+pub data Design {
+  title: Text = "Puzzle",
+  rows: Side,
+  columns: Side,
+  top_digit: Digit,
+  regions: List<Region> = [],
+  sums: List<Sum> = [],
+  open_sums: List<List<Cell>> = [],  // Their totals are read off once the grid has been filled.
+  rises: List<Rise> = [],
+}
+
+pub fn Design.cell_count(self) -> Size { @rows * @columns }
+
+pub fn Design.cell_name(self, cell: Cell) -> Text { "r{cell / @columns + 1}c{cell % @columns + 1}" }
+
+pub fn Design.are_neighbors(self, a: Cell, b: Cell) -> Bool {
+  (a / @columns - b / @columns).abs() + (a % @columns - b % @columns).abs() == 1
+}
+
+// Returns the design with each open sum's total set to what its cells hold.
+pub fn Design.with_totals(self, filled: [Digit]) -> Design {
+  settled = @open_sums.map(cells => Sum { cells, total: total_of(cells, filled) })
+  Design { ..self, sums: @sums + settled, open_sums: [] }
+}
+
+// What a solution is. The solvers share no code with it.
+pub spec fn solves(design: Design, filled: [Digit]) -> Bool {
+  filled.size == design.rows * design.columns
+    and (every digit in filled { digit <= design.top_digit })
+    and (every region in design.regions { all_differ(region.cells, filled) })
+    and (every sum in design.sums { sum.cells.sum(cell => held(filled, cell)) == sum.total })
+    and (every rise in design.rises { held(filled, rise.low) < held(filled, rise.high) })
+}
+
+spec fn all_differ(cells: [Cell], filled: [Digit]) -> Bool {
+  every i in 0..cells.size {
+    every j in 0..i { held(filled, cells[i]) != held(filled, cells[j]) }
+  }
+}
+
+spec fn held(filled: [Digit], cell: Cell) -> Int {
+  if cell < filled.size { filled[cell] } else { 0 }
+}
+
+pub fn Design.is_solved_by(self, filled: [Digit]) -> Bool {
+  claim result == solves(self, filled)
+
+  filled.size == @cell_count()
+    and filled.all(digit => digit <= @top_digit)
+    and @regions.all(region => has_no_repeat(region.cells, filled))
+    and @sums.all(sum => total_of(sum.cells, filled) == sum.total)
+    and @rises.all(rise => filled[rise.low] < filled[rise.high])
+}
+
+fn has_no_repeat(cells: [Cell], filled: [Digit]) -> Bool {
+  claim result == all_differ(cells, filled)
+
+  for i, cell in cells {
+    for j in 0..i {
+      if filled[cell] == filled[cells[j]] { return false }
+    }
+  }
+
+  true
+}
+
+fn total_of(cells: [Cell], filled: [Digit]) -> Int {
+  claim result == cells.sum(cell => held(filled, cell))
+
+  var total = 0
+  for at, cell in cells {
+    invariant total == cells[..at].sum(each => held(filled, each))
+
+    total += filled[cell]
+  }
+
+  total
+}
