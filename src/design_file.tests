@@ -1,0 +1,62 @@
+fn four(rules: Str) -> Design { parse("grid 4x4 digits 4\n{rules}") }
+
+fn region_cells(rules: Str) -> List<List<Cell>> {
+  four(rules).regions.map(region => copy region.cells)
+}
+
+fn complaint(text: Str) -> Text {
+  _ = parse(text) catch mistake { return "{mistake.line_number}: {mistake.message}" }
+  "none"
+}
+
+test "rows, columns, boxes and diagonals are regions" {
+  expect region_cells("rows")[1] == [4, 5, 6, 7]
+  expect region_cells("columns")[3] == [3, 7, 11, 15]
+  expect region_cells("boxes 2x2") == [[0, 1, 4, 5], [2, 3, 6, 7], [8, 9, 12, 13], [10, 11, 14, 15]]
+  expect region_cells("diagonals") == [[0, 5, 10, 15], [3, 6, 9, 12]]
+  expect parse("grid 2x6 digits 6\nboxes 2x3").regions[1]
+    == Region { kind: :box, name: "the box at r1c4", cells: [3, 4, 5, 9, 10, 11] }
+}
+
+test "a design may have every kind of line" {
+  design = parse("""
+    # A comment
+    grid 2x3 digits 5
+
+    title Puzzle #1
+    region r1c1 r2c2-r2c3
+    sum 4 r1c1 r2c1
+    cage ? r1c2-r1c3
+    rise r2c3-r2c1 r1c1
+    """)
+  expect design == Design {
+    title: "Puzzle #1",
+    rows: 2,
+    columns: 3,
+    top_digit: 5,
+    regions: [
+      Region { kind: :listed, name: "region 1", cells: [0, 4, 5] },
+      Region { kind: :cage, name: "the cage at r1c2", cells: [1, 2] },
+    ],
+    sums: [Sum { cells: [0, 3], total: 4 }],
+    open_sums: [[1, 2]],
+    rises: [Rise { low: 5, high: 4 }, Rise { low: 4, high: 3 }, Rise { low: 3, high: 0 }],
+  }
+}
+
+test complaint {
+  ""                                         => "1: a design begins with a line such as: grid 9x9 digits 9"
+  "\u{feff}grid 32x32 digits 16\r\n"         => "none"
+  "grid 33x4 digits 4"                       => "1: expected a size from 1x1 to 32x32, not 33x4"
+  "grid 4x4 digits 17"                       => "1: the highest digit has to be from 1 to 16"
+  "grid 4x5 digits 4\n\nrows"                => "3: row 1 has 5 cells, but there are only 4 digits"
+  "grid 4x5 digits 5\ndiagonals"             => "2: only a square grid has diagonals"
+  "grid 4x4 digits 4\nboxes 3x1"             => "2: boxes of 3x1 don't fill the grid evenly"
+  "grid 4x4 digits 4\nregion r1c5"           => "2: r1c5 isn't in the grid"
+  "grid 4x4 digits 4\nregion r1c1-r1c2 r1c2" => "2: r1c2 is listed twice"
+  "grid 4x4 digits 4\nsum 9 r1c1 r1c2"       => "2: expected ? or a total from 2 to 8, not 9"
+  "grid 4x4 digits 4\nsum 9"                 => "2: this isn't a rule: sum 9"
+  "grid 4x4 digits 4\nrise r1c4 r2c1"        => "2: r1c4 and r2c1 don't share a side"
+  "grid 4x4 digits 4\nrise r1c4"             => "2: a rise needs at least two cells"
+  "grid 4x4 digits 4\ntitle \u{1b}[2J"       => "2: the title can't be printed"
+}
