@@ -56,6 +56,8 @@ fn Reader.statement(edit self, edit design: Design, words: [Text]) {
     ["sum", total, _, ..] => @add_sum(edit design, total, @cells(design, words[2..]))
     ["cage", total, _, ..] => @add_cage(edit design, total, @cells(design, words[2..]))
     ["rise", _, ..] => @add_rises(edit design, @cells(design, words[1..]))
+    ["regions"] => for cells in @drawing(design) { @add_region(edit design, :drawn, cells) }
+    ["cages"] => for cells in @drawing(design) { @add_cage(edit design, "?", cells) }
     else => fail @mistake("this isn't a rule: {words.join(" ")}")
   }
 }
@@ -112,6 +114,27 @@ fn block(design: Design, from: Cell, to: Cell) -> List<Cell> {
   }
 
   cells
+}
+
+// Reads a line for each row, with a label or a dot for each cell. Returns the cells of each label.
+fn Reader.drawing(edit self, design: Design) -> List<List<Cell>> {
+  var groups = Map<Text, List<Cell>>()
+  for row in 0..design.rows {
+    labels = @next_words() else fail @mistake("the drawing ends before row {row + 1}")
+    if labels.size != design.columns {
+      fail @mistake(
+        "row {row + 1} of the drawing needs {design.columns} labels, with spaces between"
+      )
+    }
+
+    for column, label in labels {
+      if label != "." {
+        groups.get_or_insert(label, []).push(row * design.columns + column)
+      }
+    }
+  }
+
+  groups.values()
 }
 
 fn Reader.add_region(self, edit design: Design, kind: RegionKind, take cells: List<Cell>) {

@@ -44,7 +44,29 @@ test "a design may have every kind of line" {
   }
 }
 
+test "regions and cages can be drawn" {
+  design = parse("""
+    grid 2x3 digits 3
+    regions
+      a a b
+      a b b
+    cages
+      top top .
+      .   end end
+    """)
+  expect design.regions.map(region => "{region.name} {region.cells}") == [
+    "region 1 [0, 1, 3]",
+    "region 2 [2, 4, 5]",
+    "the cage at r1c1 [0, 1]",
+    "the cage at r2c2 [4, 5]",
+  ]
+  expect design.open_sums == [[0, 1], [4, 5]]
+}
+
 test complaint {
+  "grid 2x2 digits 2\nregions\na b"          => "3: the drawing ends before row 2"
+  "grid 2x2 digits 2\ncages\nab"             => "3: row 1 of the drawing needs 2 labels, with spaces between"
+  "grid 2x2 digits 2\nregions\na a\na b"     => "4: region 1 has 3 cells, but there are only 2 digits"
   ""                                         => "1: a design begins with a line such as: grid 9x9 digits 9"
   "\u{feff}grid 32x32 digits 16\r\n"         => "none"
   "grid 33x4 digits 4"                       => "1: expected a size from 1x1 to 32x32, not 33x4"
