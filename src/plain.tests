@@ -1,0 +1,81 @@
+// A slow and obvious solver, and random designs, for the other tests to share.
+import random { Rng }
+import ./design { Cell, Clues, Design }
+import ./design_file
+import ./digits { Digit }
+
+pub const classic = "grid 9x9 digits 9\nrows\ncolumns\nboxes 3x3"
+
+// Returns up to `limit` solutions, by trying each digit in each empty cell in turn.
+pub fn solutions(design: Design, clues: Clues, limit: Int) -> List<List<Digit>> {
+  var found = List<List<Digit>>(), grid = copy clues
+  if every cell in 0..grid.size { grid[cell] is none or keeps_rules(design, grid, cell) } {
+    extend(design, edit grid, limit, edit found)
+  }
+
+  found
+}
+
+fn extend(design: Design, edit grid: Clues, limit: Int, edit found: List<List<Digit>>) {
+  cell = grid.find(none) else {
+    found.push(grid.filter_map(digit => digit))
+    return
+  }
+
+  for digit in 1..=design.top_digit {
+    grid[cell] = digit
+    if found.size < limit and keeps_rules(design, grid, cell) {
+      extend(design, edit grid, limit, edit found)
+    }
+  }
+
+  grid[cell] = none
+}
+
+fn keeps_rules(design: Design, grid: Clues, cell: Cell) -> Bool {
+  design.regions.all(region => {
+    not region.cells.has(cell) or region.cells.count(other => grid[other] == grid[cell]) == 1
+  })
+    and design.sums.all(sum => {
+      sum.cells.any(each => grid[each] is none)
+        or sum.cells.sum(each => grid[each] else 0) == sum.total
+    })
+    and design.rises.all(rise => (grid[rise.low] else 0) < (grid[rise.high] else 99))
+}
+
+// Returns a design of up to `max_side` cells a side, with a mix of rules that may have no solution.
+pub fn random_design(edit rng: Rng, max_side: Int) -> Design {
+  rows = rng.between(2, max_side)
+  columns = if rng.chance(0.7) { rows } else { rng.between(2, max_side) }
+  top = max(rows, columns) + Int(rng.chance(0.2))
+  var lines: List<Text> = ["grid {rows}x{columns} digits {top}"]
+  for rule in ["rows", "columns"] {
+    if rng.chance(0.9) { lines.push(rule) }
+  }
+
+  if rows == columns and rows % 2 == 0 and rng.chance(0.7) { lines.push("boxes 2x{rows / 2}") }
+  names = List.filled_by(rows * columns, at => "r{at / columns + 1}c{at % columns + 1}")
+  for _ in 0..rng.below(2 * rows) {
+    (row, column) = (rng.between(1, rows - 1), rng.between(1, columns - 1))
+    scattered = rng.sample(names, rng.between(1, min(top, 4)))
+    cells = if rng.chance(0.5) {
+      scattered.join(" ")
+    } else {
+      "r{row}c{column}-r{row}c{min(column + 2, columns)}"
+    }
+
+    lines.push(match rng.below(8) {
+      0 => "region {cells}"
+      1 => "sum {rng.between(scattered.size, scattered.size * top)} {scattered.join(" ")}"
+      2 | 3 => "sum ? {cells}"
+      4 | 5 => "cage ? {cells}"
+      6 => "rise r{row}c{column} r{row + 1}c{column}"
+      else => "rise r{row}c{column + 1} r{row}c{column}"
+    })
+  }
+
+  design_file.parse(lines.join("\n"))
+}
+
+// Reads clues from a digit or a dot for each cell.
+pub fn clues_of(text: Str) -> Clues { text.bytes.map(byte => Digit.of(Int(byte) - Int('0'))) }
