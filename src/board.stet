@@ -1,0 +1,46 @@
+// A puzzle as a person sees it partway through: the digits written in, and the pencil marks.
+import ./design { Cell, Clues, Design }
+import ./digits { Digit, DigitSet, at_most, only }
+import ./geometry { Geometry }
+import ./step { Change }
+
+pub type Board {
+  pub readonly design: read Design,
+  pub readonly geometry: read Geometry,
+  pub readonly placed: Clues,
+  pub readonly marks: List<DigitSet>,  // A cell that has its digit has no marks.
+  open_count: Size,
+}
+
+// The clues have to allow at least one solution.
+pub fn Board.new(design: Design, geometry: Geometry, clues: Clues) -> Board {
+  var board = Board {
+    design,
+    geometry,
+    placed: List.filled(clues.size, none),
+    marks: List.filled(clues.size, at_most(design.top_digit)),
+    open_count: clues.size,
+  }
+
+  for cell, clue in clues {
+    if clue is some(digit) { board.place(cell, digit) }
+  }
+
+  board
+}
+
+pub fn Board.is_full(self) -> Bool { @open_count == 0 }
+
+pub fn Board.apply(edit self, change: Change) {
+  match change {
+    :place(cell, digit) => @place(cell, digit)
+    :remove(removals) => for removal in removals { @marks[removal.cell] &= ~removal.digits }
+  }
+}
+
+fn Board.place(edit self, cell: Cell, digit: Digit) {
+  @placed[cell] = digit
+  @marks[cell] = 0
+  @open_count -= 1
+  for peer in @geometry.peers[cell] { @marks[peer] &= ~only(digit) }
+}

@@ -1,0 +1,50 @@
+// The second solver. It uses only named deductions, easiest first, and never guesses.
+import ./board { Board }
+import ./deductions/singles
+import ./step { Deduction, Grade, Step, Technique }
+
+// Returns one use of the technique that would change the board, if there is any.
+pub fn find(technique: Technique, board: Board) -> Deduction? {
+  match technique {
+    :last_cell => singles.last_cell(board)
+    :hidden_single => singles.hidden_single(board)
+    :naked_single => singles.naked_single(board)
+  }
+}
+
+pub fn next_step(board: Board, ceiling: Grade) -> Step? {
+  // A harder deduction is used only when no easier one applies.
+  claim if result is some(step) {
+    find(step.technique, board) == step.deduction
+      and Int(step.technique.grade) <= Int(ceiling)
+      and every easier: Technique {
+        if Int(easier) < Int(step.technique) { find(easier, board) is none }
+      }
+  }
+
+  // It's stuck only when none of those that it may use applies.
+  claim if result is none {
+    every technique: Technique {
+      if Int(technique.grade) <= Int(ceiling) { find(technique, board) is none }
+    }
+  }
+
+  for technique in Technique.all {
+    if Int(technique.grade) > Int(ceiling) { break }
+    if find(technique, board) is some(deduction) { return Step { technique, deduction } }
+  }
+
+  none
+}
+
+// Returns the steps that fill the board, or none if that needs more than the ceiling allows.
+pub fn solve(take board: Board, ceiling: Grade) -> List<Step>? {
+  var steps = List<Step>()
+  while not board.is_full() {
+    step = try next_step(board, ceiling)
+    board.apply(step.deduction.change)
+    steps.push(step)
+  }
+
+  steps
+}

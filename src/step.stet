@@ -1,0 +1,31 @@
+// One step of a person's reasoning: what it changes on the board, and why.
+import ./design { Cell }
+import ./digits { Digit, DigitSet }
+
+pub type Grade = easy | medium | hard | expert
+
+// The named deductions, easiest first.
+pub table Technique | grade: Grade | title: Str {
+  last_cell         | :easy        | "Last cell"
+  hidden_single     | :easy        | "Hidden single"
+  naked_single      | :easy        | "Naked single"
+}
+
+// A deduction that's tried later never has a lower grade.
+claim every a: Technique {
+  every b: Technique {
+    if Int(a) <= Int(b) { Int(a.grade) <= Int(b.grade) }
+  }
+}
+
+pub data Removal { cell: Cell, digits: DigitSet }
+
+// Placing a digit also removes it from the cells that share a region with it.
+pub type Change = place(cell: Cell, digit: Digit) | remove(List<Removal>)
+
+// What an explanation needs to know. A region is given by its position in the design.
+pub type Reason = last_cell(region: Size) | only_place(region: Size) | only_digit
+
+pub data Deduction { reason: Reason, change: Change }
+
+pub data Step { technique: Technique, deduction: Deduction }
