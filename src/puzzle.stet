@@ -1,0 +1,93 @@
+// A finished puzzle. Only this type is ever printed, and it can't be made without being checked.
+import ./board { Board }
+import ./design { Cell, Clues, Design, solves }
+import ./digits { Digit, has }
+import ./geometry { Geometry }
+import ./reasoning
+import ./step { Change, Grade, Step, Technique }
+
+pub type Puzzle {
+  pub readonly design: Design,
+  pub readonly clues: Clues,
+  pub readonly solution: List<Digit>,
+  pub readonly steps: List<Step>,
+  pub readonly hardest: Technique,
+}
+  // The answer keeps every rule, and agrees with every clue.
+  claim @design.open_sums.is_empty() and solves(@design, @solution)
+  claim @clues.size == @solution.size
+  claim every cell, clue in @clues { clue is none or clue == @solution[cell] }
+
+  // The explanation reaches every empty cell, and no step goes against the answer.
+  claim every cell, clue in @clues {
+    clue is not none or any step in @steps { fills(step, cell) }
+  }
+  claim every step in @steps { keeps(step.deduction.change, @solution) }
+
+  claim any step in @steps { step.technique == @hardest }
+  claim every step in @steps { Int(step.technique) <= Int(@hardest) }
+
+spec fn fills(step: Step, cell: Int) -> Bool {
+  step.deduction.change is :place(at, _) and at == cell
+}
+
+spec fn keeps(change: Change, solution: [Digit]) -> Bool {
+  match change {
+    :place(cell, digit) => cell < solution.size and solution[cell] == digit
+    :remove(removals) => every removal in removals {
+      removal.cell < solution.size and not has(removal.digits, solution[removal.cell])
+    }
+  }
+}
+
+// Works out the explanation from the clues alone. Returns none if the deductions can't finish the
+// puzzle, or if there's nothing to solve.
+pub fn Puzzle.explain(
+  take design: Design,
+  take clues: Clues,
+  take solution: List<Digit>,
+) -> Puzzle? {
+  if not design.open_sums.is_empty() or not design.is_solved_by(solution) {
+    panic("the answer breaks a rule")
+  }
+
+  if not agrees(clues, solution) { panic("a clue isn't in the answer") }
+
+  geometry = Geometry.new(design)
+  steps = try reasoning.solve(Board.new(design, geometry, clues), :expert)
+  if not steps.all(step => is_correct(step.deduction.change, solution)) { panic("a step is wrong") }
+  if not reaches_every_cell(steps, clues) { panic("the explanation skips a cell") }
+
+  hardest = (try steps.max_by(step => Int(step.technique))).technique
+  Puzzle { design, clues, solution, steps, hardest }
+}
+
+pub fn Puzzle.grade(self) -> Grade {
+  // Some step needs this grade, and no step needs a higher one.
+  claim any step in @steps { step.technique.grade == result }
+  claim every step in @steps { Int(step.technique.grade) <= Int(result) }
+
+  @hardest.grade
+}
+
+pub fn Puzzle.clue_count(self) -> Size { @clues.count(clue => clue is not none) }
+
+fn agrees(clues: Clues, solution: [Digit]) -> Bool {
+  clues.size == solution.size
+    and every cell, clue in clues { clue is none or clue == solution[cell] }
+}
+
+fn is_correct(change: Change, solution: [Digit]) -> Bool {
+  claim result == keeps(change, solution)
+
+  match change {
+    :place(cell, digit) => solution[cell] == digit
+    :remove(removals) => removals.all(removal => not has(removal.digits, solution[removal.cell]))
+  }
+}
+
+fn reaches_every_cell(steps: [Step], clues: Clues) -> Bool {
+  every cell, clue in clues {
+    clue is not none or steps.any(step => step.deduction.change is :place(at, _) and at == cell)
+  }
+}
