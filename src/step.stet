@@ -24,7 +24,10 @@ pub data Removal { cell: Cell, digits: DigitSet }
 pub type Change = place(cell: Cell, digit: Digit) | remove(List<Removal>)
 
 // What an explanation needs to know. A region is given by its position in the design.
-pub type Reason = last_cell(region: Size) | only_place(region: Size) | only_digit
+pub type Reason =
+  | last_cell(region: Size)
+  | only_place(region: Size, digit: Digit)
+  | only_digit(cell: Cell)
 
 pub data Deduction { reason: Reason, change: Change }
 

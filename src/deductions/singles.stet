@@ -38,7 +38,10 @@ pub fn hidden_single(board: Board) -> Deduction? {
     for cell in cells {
       lone = board.marks[cell] & ~twice
       if lone != 0 {
-        return Deduction { reason: :only_place(region), change: :place(cell, lowest(lone)) }
+        return Deduction {
+          reason: :only_place(region, lowest(lone)),
+          change: :place(cell, lowest(lone)),
+        }
       }
     }
   }
@@ -49,5 +52,5 @@ pub fn hidden_single(board: Board) -> Deduction? {
 // A cell has one digit left.
 pub fn naked_single(board: Board) -> Deduction? {
   cell = try board.marks.find_where(marks => marks != 0 and not has_several(marks))
-  Deduction { reason: :only_digit, change: :place(cell, lowest(board.marks[cell])) }
+  Deduction { reason: :only_digit(cell), change: :place(cell, lowest(board.marks[cell])) }
 }

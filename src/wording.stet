@@ -1,0 +1,98 @@
+// A puzzle's rules, grade and steps, in plain words. Every kind of page uses these.
+import ./design { Cell, Design, Region, Sum }
+import ./digits { DigitSet }
+import ./puzzle { Puzzle }
+import ./step { Change, Reason, Step }
+
+pub const notation = "A name such as r2c5 means row 2, column 5."
+
+pub const pencil_marks = "Pencil in each digit that a cell's regions allow. Whenever you place a digit, rub it out of the cells that share a region with it."
+
+pub fn summary(puzzle: Puzzle) -> Text {
+  clues = puzzle.clue_count().with_noun("clue", "clues")
+  "Grade: {puzzle.grade().name}. Hardest deduction: {puzzle.hardest.title.lower_ascii()}. {clues}."
+}
+
+// A drawing can't show every design clearly, so these sentences state all of the rules.
+pub fn rules(design: Design) -> List<Text> {
+  var lines: List<Text> = ["Fill each cell with a digit from 1 to {design.top_digit}."]
+  for region in design.regions {
+    if region_rule(design, region) is some(line) { lines.push_unique(line) }
+  }
+
+  for sum in design.sums {
+    is_cage = design.regions.any(region => region.kind == :cage and region.cells == sum.cells)
+    lines.push("{equation(design, sum)}{if is_cage { ", with no repeats" } else { "" }}.")
+  }
+
+  lines + rise_rules(design)
+}
+
+fn region_rule(design: Design, region: Region) -> Text? {
+  match region.kind {
+    :row => "No digit repeats in a row."
+    :column => "No digit repeats in a column."
+    :diagonal => "No digit repeats on either long diagonal."
+    :box => {
+      width = region.cells.count(cell => cell / design.columns == region.cells[0] / design.columns)
+      "No digit repeats in a box, which is {region.cells.size / width} high and {width} wide."
+    }
+    :drawn | :listed =>
+      "No digit repeats in {region.name}: {cell_names(design, region.cells).join(" ")}."
+    :cage => none  // It's stated with its sum.
+  }
+}
+
+// Rises that follow on from each other are written as one chain.
+fn rise_rules(design: Design) -> List<Text> {
+  var chains = List<List<Cell>>()
+  for at, rise in design.rises {
+    if at == 0 or design.rises[at - 1].high != rise.low { chains.push([rise.low]) }
+    chains[chains.size - 1].push(rise.high)
+  }
+
+  chains.map(chain => "{cell_names(design, chain).join(" < ")}.")
+}
+
+pub fn step(design: Design, step: Step) -> Text {
+  "{step.technique.title}. {reason(design, step.deduction.reason)}, so {change(design, step.deduction.change)}."
+}
+
+fn reason(design: Design, reason: Reason) -> Text {
+  match reason {
+    :last_cell(region) => "Just one cell of {design.regions[region].name} is empty"
+    :only_place(region, digit) =>
+      "There's just one place for {digit} in {design.regions[region].name}"
+    :only_digit(cell) => "Every other digit is ruled out of {design.cell_name(cell)}"
+  }
+}
+
+fn change(design: Design, change: Change) -> Text {
+  match change {
+    :place(cell, digit) => "{design.cell_name(cell)} is {digit}"
+    :remove(removals) => {
+      parts = removals.map(
+        removal => "{design.cell_name(removal.cell)} isn't {digit_list(removal.digits, "or")}"
+      )
+      parts.join("; ")
+    }
+  }
+}
+
+fn equation(design: Design, sum: Sum) -> Text {
+  "{cell_names(design, sum.cells).join(" + ")} = {sum.total}"
+}
+
+fn cell_names(design: Design, cells: [Cell]) -> List<Text> {
+  cells.map(cell => design.cell_name(cell))
+}
+
+fn digit_list(set: DigitSet, conjunction: Str) -> Text {
+  listed(digits.list(set).map(digit => "{digit}"), conjunction)
+}
+
+// Returns a list such as "a, b and c".
+fn listed(items: [Text], conjunction: Str) -> Text {
+  if items.size < 2 { return items.join("") }
+  "{items[..items.size - 1].join(", ")} {conjunction} {items[items.size - 1]}"
+}
