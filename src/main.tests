@@ -20,9 +20,9 @@ test "a page has the puzzle, its grade, its rules, its answer and its steps" wit
       "Grade: easy. Hardest deduction: last cell. 1 clue.",
       "",
       "     1   2",
-      "   +---+---+",
+      "   +-------+",
       " 1 | .   2 |",
-      "   +---+---+",
+      "   +-------+",
       "",
       "Fill each cell with a digit from 1 to 2.",
       "No digit repeats in a row.",
@@ -31,9 +31,9 @@ test "a page has the puzzle, its grade, its rules, its answer and its steps" wit
       "Answer",
       "",
       "     1   2",
-      "   +---+---+",
+      "   +-------+",
       " 1 | 1   2 |",
-      "   +---+---+",
+      "   +-------+",
       "",
       "Pencil in each digit that a cell's regions allow. Whenever you place a digit, rub it out of the cells that share a region with it.",
       "1. Last cell. Just one cell of row 1 is empty, so r1c1 is 1.",

@@ -30,14 +30,10 @@ fn grid(design: Design, clues: Clues) -> Text {
   for edge in outline.walls(design) {
     (y, x) = (2 * edge.row, 4 * edge.column)
     if edge.is_across {
-      canvas[y][x + 1..x + 4].fill('-')
-      canvas[y][x + 4] = '+'
+      for step in 0..=4 { draw_line(edit canvas[y][x + step], '-') }
     } else {
-      canvas[y + 1][x] = '|'
-      canvas[y + 2][x] = '+'
+      for step in 0..=2 { draw_line(edit canvas[y + step][x], '|') }
     }
-
-    canvas[y][x] = '+'
   }
 
   for rise in design.rises { draw_rise(edit canvas, design, rise) }
@@ -51,6 +47,10 @@ fn grid(design: Design, clues: Clues) -> Text {
   }
 
   out
+}
+
+fn draw_line(edit spot: u8, line: u8) {
+  spot = if spot == ' ' or spot == line { line } else { '+' }
 }
 
 fn center(design: Design, cell: Cell) -> (Int, Int) {

@@ -11,10 +11,10 @@ test "a grid shows its walls, its clues and which way each rise goes" {
     """)
   expect grid(design, [12, none, none, none, none, 3]).lines() == [
     "     1   2   3",
-    "   +---+---+---+",
+    "   +-------+---+",
     " 1 |12 < . | . |",
-    "   + v +-^-+   +",
+    "   | v +-^-+   |",
     " 2 | . > .   3 |",
-    "   +---+---+---+",
+    "   +---+-------+",
   ]
 }
