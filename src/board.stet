@@ -2,7 +2,7 @@
 import ./design { Cell, Clues, Design }
 import ./digits { Digit, DigitSet, at_most, only }
 import ./geometry { Geometry }
-import ./step { Change }
+import ./step { Change, Removal }
 
 pub type Board {
   pub readonly design: read Design,
@@ -30,6 +30,31 @@ pub fn Board.new(design: Design, geometry: Geometry, clues: Clues) -> Board {
 }
 
 pub fn Board.is_full(self) -> Bool { @open_count == 0 }
+
+pub inline fn Board.is_open(self, cell: Cell) -> Bool { @placed[cell] is none }
+
+// Returns the cell's digit if it has one, and otherwise its marks.
+pub inline fn Board.possible(self, cell: Cell) -> DigitSet {
+  if @placed[cell] is some(digit) { only(digit) } else { @marks[cell] }
+}
+
+pub fn Board.marks_in(self, cells: [Cell]) -> DigitSet {
+  var marks: DigitSet = 0
+  for cell in cells { marks |= @marks[cell] }
+  marks
+}
+
+// Returns what it would take to rub these digits out of these cells.
+pub fn Board.removals(self, cells: [Cell], unwanted: DigitSet) -> List<Removal> {
+  var removals = List<Removal>()
+  for cell in cells {
+    if @marks[cell] & unwanted != 0 {
+      removals.push(Removal { cell, digits: @marks[cell] & unwanted })
+    }
+  }
+
+  removals
+}
 
 pub fn Board.apply(edit self, change: Change) {
   match change {

@@ -1,5 +1,6 @@
 // The second solver. It uses only named deductions, easiest first, and never guesses.
 import ./board { Board }
+import ./deductions/arithmetic
 import ./deductions/singles
 import ./step { Deduction, Grade, Step, Technique }
 
@@ -9,6 +10,10 @@ pub fn find(technique: Technique, board: Board) -> Deduction? {
     :last_cell => singles.last_cell(board)
     :hidden_single => singles.hidden_single(board)
     :naked_single => singles.naked_single(board)
+    :sum_remainder => arithmetic.sum_remainder(board)
+    :rise => arithmetic.rise(board)
+    :sum_range => arithmetic.sum_range(board)
+    :sum_combinations => arithmetic.sum_combinations(board)
   }
 }
 

@@ -1,5 +1,5 @@
 // One step of a person's reasoning: what it changes on the board, and why.
-import ./design { Cell }
+import ./design { Cell, Rise, Sum }
 import ./digits { Digit, DigitSet }
 
 pub type Grade = easy | medium | hard | expert
@@ -9,6 +9,10 @@ pub table Technique | grade: Grade | title: Str {
   last_cell         | :easy        | "Last cell"
   hidden_single     | :easy        | "Hidden single"
   naked_single      | :easy        | "Naked single"
+  sum_remainder     | :easy        | "Rest of a sum"
+  rise              | :easy        | "Rise"
+  sum_range         | :medium      | "Range of a sum"
+  sum_combinations  | :medium      | "Combinations"
 }
 
 // A deduction that's tried later never has a lower grade.
@@ -23,11 +27,17 @@ pub data Removal { cell: Cell, digits: DigitSet }
 // Placing a digit also removes it from the cells that share a region with it.
 pub type Change = place(cell: Cell, digit: Digit) | remove(List<Removal>)
 
-// What an explanation needs to know. A region is given by its position in the design.
+// What an explanation needs to know. A region is given by its position in the design, and
+// a `rest` is the part of a sum that is still empty.
 pub type Reason =
   | last_cell(region: Size)
   | only_place(region: Size, digit: Digit)
   | only_digit(cell: Cell)
+  | remainder(Sum, rest: Sum)
+  | below(Rise, most: Digit)
+  | above(Rise, least: Digit)
+  | range(Sum, cell: Cell, others_least: Int, others_most: Int)
+  | combinations(Sum, rest: Sum, sets: List<DigitSet>)
 
 pub data Deduction { reason: Reason, change: Change }
 

@@ -64,6 +64,15 @@ fn reason(design: Design, reason: Reason) -> Text {
     :only_place(region, digit) =>
       "There's just one place for {digit} in {design.regions[region].name}"
     :only_digit(cell) => "Every other digit is ruled out of {design.cell_name(cell)}"
+    :remainder(sum, rest) => "{equation(design, sum)}, with {sum.total - rest.total} filled in"
+    :below(rise, most) =>
+      "{design.cell_name(rise.low)} is below {design.cell_name(rise.high)}, which is at most {most}"
+    :above(rise, least) => "{design.cell_name(rise.high)} is above {design.cell_name(rise.low)}, which is at least {least}"
+    :range(sum, cell, least, most) => "{equation(design, sum)}, and without {design.cell_name(cell)} that comes to between {least} and {most}"
+    :combinations(sum, rest, sets) => {
+      choices = sets.map(set => digits.list(set).map(digit => "{digit}").join("+"))
+      "{narrowed_equation(design, sum, rest)}, which can only be made of {listed(choices, "or")}"
+    }
   }
 }
 
@@ -81,6 +90,11 @@ fn change(design: Design, change: Change) -> Text {
 
 fn equation(design: Design, sum: Sum) -> Text {
   "{cell_names(design, sum.cells).join(" + ")} = {sum.total}"
+}
+
+fn narrowed_equation(design: Design, sum: Sum, rest: Sum) -> Text {
+  if rest == sum { return equation(design, sum) }
+  "{equation(design, sum)} leaves {equation(design, rest)}"
 }
 
 fn cell_names(design: Design, cells: [Cell]) -> List<Text> {

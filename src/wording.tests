@@ -1,5 +1,9 @@
+import ./board { Board }
 import ./design_file
-import ./step { Removal }
+import ./geometry { Geometry }
+import ./plain
+import ./reasoning
+import ./step { Removal, Technique }
 
 test "every rule of a design is stated" {
   design = design_file.parse("""
@@ -35,4 +39,37 @@ test "a change names each cell and digit" {
     Removal { cell: 0, digits: 0b1101 },
     Removal { cell: 5, digits: 0b10 },
   ])) == "r1c1 isn't 1, 3 or 4; r2c3 isn't 2"
+}
+
+// Words the first use of a technique on these clues.
+fn first_use(technique: Technique, design_text: Str, clues: Str) -> Text {
+  design = design_file.parse(design_text)
+  geometry = Geometry.new(design)
+  deduction =
+    reasoning.find(technique, Board.new(design, geometry, plain.clues_of(clues))) else return "none"
+  step(design, Step { technique, deduction })
+}
+
+test "singles are explained" {
+  square = "grid 3x3 digits 3\nrows\ncolumns"
+  expect first_use(:hidden_single, square, "1...1....")
+    == "Hidden single. There's just one place for 1 in row 3, so r3c3 is 1."
+  expect first_use(:naked_single, square, "1...2....")
+    == "Naked single. Every other digit is ruled out of r1c2, so r1c2 is 3."
+}
+
+test "rises and sums are explained" {
+  rise = "grid 1x2 digits 4\nrise r1c1 r1c2"
+  expect first_use(:rise, rise, "..")
+    == "Rise. r1c1 is below r1c2, which is at most 4, so r1c1 isn't 4."
+  expect first_use(:rise, rise, "2.")
+    == "Rise. r1c2 is above r1c1, which is at least 2, so r1c2 isn't 1 or 2."
+
+  cage = "grid 1x3 digits 5\ncage 11 r1c1-r1c3"
+  expect first_use(:sum_remainder, cage, "2.4")
+    == "Rest of a sum. r1c1 + r1c2 + r1c3 = 11, with 6 filled in, so r1c2 is 5."
+  expect first_use(:sum_range, cage, "..4")
+    == "Range of a sum. r1c1 + r1c2 + r1c3 = 11, and without r1c1 that comes to between 5 and 9, so r1c1 isn't 1."
+  expect first_use(:sum_combinations, cage, "..4")
+    == "Combinations. r1c1 + r1c2 + r1c3 = 11 leaves r1c1 + r1c2 = 7, which can only be made of 2+5, so r1c1 isn't 1 or 3; r1c2 isn't 1 or 3."
 }

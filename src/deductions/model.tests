@@ -1,7 +1,7 @@
 // Each technique in the words of its definition, on plain lists. It calls none of the solvers'
 // code.
 import /src/board { Board }
-import /src/design { Cell }
+import /src/design { Cell, Rise, Sum }
 import /src/digits { Digit }
 import /src/step { Technique }
 
@@ -15,6 +15,10 @@ pub fn conclusions(technique: Technique, board: Board) -> List<Conclusion> {
     :hidden_single => hidden_singles(board)
     :naked_single =>
       marked(board, all_cells(board)).filter(((cell, _)) => marks(board, cell).size == 1)
+    :sum_remainder => board.design.sums.flat_map(sum => remainders(board, sum))
+    :rise => board.design.rises.flat_map(rise => unable_to_rise(board, rise))
+    :sum_range => board.design.sums.flat_map(sum => out_of_range(board, sum))
+    :sum_combinations => board.design.sums.flat_map(sum => in_no_combination(board, sum))
   }
 }
 
@@ -59,4 +63,53 @@ fn hidden_singles(board: Board) -> List<Conclusion> {
   full_regions(board).flat_map(cells => {
     marked(board, cells).filter(((_, digit)) => places(board, cells, digit).size == 1)
   })
+}
+
+fn options(board: Board, cell: Cell) -> List<Digit> {
+  if board.placed[cell] is some(digit) { [digit] } else { marks(board, cell) }
+}
+
+fn sees(board: Board, a: Cell, b: Cell) -> Bool {
+  a != b and board.design.regions.any(region => region.cells.has(a) and region.cells.has(b))
+}
+
+fn subsets<T: Copy>(items: [T], size: Int) -> List<List<T>> {
+  if size == 0 { return [[]] }
+  if items.size < size { return [] }
+  subsets(items[1..], size - 1).map(rest => items[..1] + rest) + subsets(items[1..], size)
+}
+
+fn still_needed(board: Board, sum: Sum) -> Int {
+  sum.total - sum.cells.sum(cell => board.placed[cell] else 0)
+}
+
+fn remainders(board: Board, sum: Sum) -> List<Conclusion> {
+  [cell] = open(board, sum.cells) else return []
+  [(cell, still_needed(board, sum))]
+}
+
+fn unable_to_rise(board: Board, rise: Rise) -> List<Conclusion> {
+  marked(board, [rise.low]).filter(((_, low)) => options(board, rise.high).all(high => high <= low))
+    + marked(board, [rise.high])
+      .filter(((_, high)) => options(board, rise.low).all(low => high <= low))
+}
+
+fn out_of_range(board: Board, sum: Sum) -> List<Conclusion> {
+  marked(board, sum.cells).filter(((cell, digit)) => {
+    others = sum.cells.filter(other => other != cell).map(other => options(board, other))
+    digit + others.sum(each => each[0]) > sum.total
+      or digit + others.sum(each => each[each.size - 1]) < sum.total
+  })
+}
+
+fn in_no_combination(board: Board, sum: Sum) -> List<Conclusion> {
+  cells = open(board, sum.cells)
+  if subsets(cells, 2).any(pair => not sees(board, pair[0], pair[1])) { return [] }
+  sets = subsets(all_digits(board), cells.size).filter(set => {
+    set.sum() == still_needed(board, sum)
+      and set.all(digit => not places(board, cells, digit).is_empty())
+      and cells.all(cell => marks(board, cell).any(digit => set.has(digit)))
+  })
+
+  marked(board, cells).filter(((_, digit)) => not sets.any(set => set.has(digit)))
 }

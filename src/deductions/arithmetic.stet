@@ -1,0 +1,86 @@
+// The deductions about rises and sums.
+import /src/board { Board }
+import /src/design { Cell, Sum }
+import /src/digits { DigitSet, at_most, between, highest, lowest }
+import /src/step { Deduction, Reason }
+
+// A cell is below the most that its higher neighbor can be, and above the least of its lower one.
+pub fn rise(board: Board) -> Deduction? {
+  for pair in board.design.rises {
+    most = highest(board.possible(pair.high))
+    too_high = board.removals([pair.low], ~at_most(most - 1))
+    if not too_high.is_empty() {
+      return Deduction { reason: :below(pair, most), change: :remove(too_high) }
+    }
+
+    least = lowest(board.possible(pair.low))
+    too_low = board.removals([pair.high], at_most(least))
+    if not too_low.is_empty() {
+      return Deduction { reason: :above(pair, least), change: :remove(too_low) }
+    }
+  }
+
+  none
+}
+
+// A sum has one empty cell left.
+pub fn sum_remainder(board: Board) -> Deduction? {
+  for sum in board.design.sums {
+    if sum.cells.count(cell => board.is_open(cell)) != 1 { continue }
+    rest = unfilled(board, sum)
+    return Deduction { reason: :remainder(sum, rest), change: :place(rest.cells[0], rest.total) }
+  }
+
+  none
+}
+
+// A digit is too large or too small for a sum, whatever its other cells hold.
+pub fn sum_range(board: Board) -> Deduction? {
+  for sum in board.design.sums {
+    var least = 0, most = 0
+    for cell in sum.cells {
+      least += lowest(board.possible(cell))
+      most += highest(board.possible(cell))
+    }
+
+    for cell in sum.cells {
+      marks = board.marks[cell]
+      if marks == 0 { continue }
+      (others_least, others_most) = (least - lowest(marks), most - highest(marks))
+      unusable = marks & ~between(sum.total - others_most, sum.total - others_least)
+      if unusable != 0 {
+        reason = Reason.range(sum, cell, others_least, others_most)
+        return Deduction { reason, change: :remove(board.removals([cell], unusable)) }
+      }
+    }
+  }
+
+  none
+}
+
+// A sum's empty cells all differ, and a digit is in none of the sets that could make up the total.
+pub fn sum_combinations(board: Board) -> Deduction? {
+  for sum in board.design.sums {
+    rest = unfilled(board, sum)
+    if rest.cells.is_empty() or not board.geometry.all_see_each_other(rest.cells) { continue }
+    var sets = digits.combinations(board.marks_in(rest.cells), rest.cells.size, rest.total)
+    sets.retain(set => rest.cells.all(cell => board.marks[cell] & set != 0))
+
+    var usable: DigitSet = 0
+    for set in sets { usable |= set }
+    removals = board.removals(rest.cells, ~usable)
+    if not removals.is_empty() {
+      return Deduction { reason: :combinations(sum, rest, sets), change: :remove(removals) }
+    }
+  }
+
+  none
+}
+
+// Returns a sum's empty cells, and what they still have to add up to.
+fn unfilled(board: Board, sum: Sum) -> Sum {
+  Sum {
+    cells: sum.cells.filter(cell => board.is_open(cell)),
+    total: sum.total - sum.cells.sum(cell => board.placed[cell] else 0),
+  }
+}
