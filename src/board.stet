@@ -1,6 +1,6 @@
 // A puzzle as a person sees it partway through: the digits written in, and the pencil marks.
 import ./design { Cell, Clues, Design }
-import ./digits { Digit, DigitSet, at_most, only }
+import ./digits { Digit, DigitSet, at_most, has, only }
 import ./geometry { Geometry }
 import ./step { Change, Removal }
 
@@ -44,6 +44,10 @@ pub fn Board.marks_in(self, cells: [Cell]) -> DigitSet {
   marks
 }
 
+pub fn Board.places(self, cells: [Cell], digit: Digit) -> List<Cell> {
+  cells.filter(cell => has(@marks[cell], digit))
+}
+
 // Returns what it would take to rub these digits out of these cells.
 pub fn Board.removals(self, cells: [Cell], unwanted: DigitSet) -> List<Removal> {
   var removals = List<Removal>()
@@ -54,6 +58,17 @@ pub fn Board.removals(self, cells: [Cell], unwanted: DigitSet) -> List<Removal> 
   }
 
   removals
+}
+
+// The same, for each cell that sees all of these.
+pub fn Board.removals_seeing(self, cells: [Cell], unwanted: DigitSet) -> List<Removal> {
+  require cells.size > 0
+
+  witnesses = @geometry.peers[cells[0]].filter(peer => {
+    @marks[peer] & unwanted != 0 and cells[1..].all(cell => @geometry.sees(cell, peer))
+  })
+
+  @removals(witnesses, unwanted)
 }
 
 pub fn Board.apply(edit self, change: Change) {

@@ -2,6 +2,7 @@
 import ./board { Board }
 import ./deductions/arithmetic
 import ./deductions/singles
+import ./deductions/subsets
 import ./step { Deduction, Grade, Step, Technique }
 
 // Returns one use of the technique that would change the board, if there is any.
@@ -14,6 +15,11 @@ pub fn find(technique: Technique, board: Board) -> Deduction? {
     :rise => arithmetic.rise(board)
     :sum_range => arithmetic.sum_range(board)
     :sum_combinations => arithmetic.sum_combinations(board)
+    :locked_digit => subsets.locked_digit(board)
+    :naked_pair => subsets.naked_set(board, 2)
+    :hidden_pair => subsets.hidden_set(board, 2)
+    :naked_triple => subsets.naked_set(board, 3)
+    :hidden_triple => subsets.hidden_set(board, 3)
   }
 }
 

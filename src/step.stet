@@ -13,6 +13,11 @@ pub table Technique | grade: Grade | title: Str {
   rise              | :easy        | "Rise"
   sum_range         | :medium      | "Range of a sum"
   sum_combinations  | :medium      | "Combinations"
+  locked_digit      | :medium      | "Locked digit"
+  naked_pair        | :medium      | "Naked pair"
+  hidden_pair       | :hard        | "Hidden pair"
+  naked_triple      | :hard        | "Naked triple"
+  hidden_triple     | :hard        | "Hidden triple"
 }
 
 // A deduction that's tried later never has a lower grade.
@@ -38,6 +43,9 @@ pub type Reason =
   | above(Rise, least: Digit)
   | range(Sum, cell: Cell, others_least: Int, others_most: Int)
   | combinations(Sum, rest: Sum, sets: List<DigitSet>)
+  | locked(region: Size, digit: Digit, places: List<Cell>)
+  | naked_set(region: Size, cells: List<Cell>, digits: DigitSet)
+  | hidden_set(region: Size, cells: List<Cell>, digits: DigitSet)
 
 pub data Deduction { reason: Reason, change: Change }
 

@@ -73,6 +73,10 @@ fn reason(design: Design, reason: Reason) -> Text {
       choices = sets.map(set => digits.list(set).map(digit => "{digit}").join("+"))
       "{narrowed_equation(design, sum, rest)}, which can only be made of {listed(choices, "or")}"
     }
+    :locked(region, digit, places) =>
+      "The {digit} of {design.regions[region].name} has to be in {cell_list(design, places, "or")}"
+    :naked_set(region, cells, set) => "In {design.regions[region].name}, {cell_list(design, cells, "and")} use up {digit_list(set, "and")}"
+    :hidden_set(region, cells, set) => "In {design.regions[region].name}, {digit_list(set, "and")} fit only in {cell_list(design, cells, "and")}"
   }
 }
 
@@ -99,6 +103,10 @@ fn narrowed_equation(design: Design, sum: Sum, rest: Sum) -> Text {
 
 fn cell_names(design: Design, cells: [Cell]) -> List<Text> {
   cells.map(cell => design.cell_name(cell))
+}
+
+fn cell_list(design: Design, cells: [Cell], conjunction: Str) -> Text {
+  listed(cell_names(design, cells), conjunction)
 }
 
 fn digit_list(set: DigitSet, conjunction: Str) -> Text {

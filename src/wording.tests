@@ -73,3 +73,12 @@ test "rises and sums are explained" {
   expect first_use(:sum_combinations, cage, "..4")
     == "Combinations. r1c1 + r1c2 + r1c3 = 11 leaves r1c1 + r1c2 = 7, which can only be made of 2+5, so r1c1 isn't 1 or 3; r1c2 isn't 1 or 3."
 }
+
+test "confined digits are explained" {
+  expect first_use(:locked_digit, "grid 2x3 digits 3\nrows\nregion r1c1 r1c2 r2c1", "..3...")
+    == "Locked digit. The 1 of row 1 has to be in r1c1 or r1c2, so r2c1 isn't 1."
+  expect first_use(:naked_pair, "grid 2x4 digits 4\nrows\nregion r1c1 r1c2 r2c1", "..34....")
+    == "Naked pair. In row 1, r1c1 and r1c2 use up 1 and 2, so r2c1 isn't 1 or 2."
+  expect first_use(:hidden_pair, "grid 2x4 digits 4\nrows\nboxes 2x2", "....12..")
+    == "Hidden pair. In row 1, 1 and 2 fit only in r1c3 and r1c4, so r1c3 isn't 3 or 4; r1c4 isn't 3 or 4."
+}

@@ -19,6 +19,11 @@ pub fn conclusions(technique: Technique, board: Board) -> List<Conclusion> {
     :rise => board.design.rises.flat_map(rise => unable_to_rise(board, rise))
     :sum_range => board.design.sums.flat_map(sum => out_of_range(board, sum))
     :sum_combinations => board.design.sums.flat_map(sum => in_no_combination(board, sum))
+    :locked_digit => full_regions(board).flat_map(cells => locked_out(board, cells))
+    :naked_pair => board.design.regions.flat_map(region => used_up(board, region.cells, 2))
+    :naked_triple => board.design.regions.flat_map(region => used_up(board, region.cells, 3))
+    :hidden_pair => full_regions(board).flat_map(cells => crowded_out(board, cells, 2))
+    :hidden_triple => full_regions(board).flat_map(cells => crowded_out(board, cells, 3))
   }
 }
 
@@ -112,4 +117,38 @@ fn in_no_combination(board: Board, sum: Sum) -> List<Conclusion> {
   })
 
   marked(board, cells).filter(((_, digit)) => not sets.any(set => set.has(digit)))
+}
+
+// The digit, in each cell that sees all of these.
+fn seeing_all(board: Board, cells: [Cell], digit: Digit) -> List<Conclusion> {
+  places(board, all_cells(board), digit)
+    .filter(other => cells.all(cell => sees(board, cell, other)))
+    .map(other => (other, digit))
+}
+
+fn missing_digits(board: Board, region: [Cell]) -> List<Digit> {
+  all_digits(board).filter(digit => region.all(cell => board.placed[cell] != digit))
+}
+
+fn locked_out(board: Board, region: [Cell]) -> List<Conclusion> {
+  missing_digits(board, region)
+    .flat_map(digit => seeing_all(board, places(board, region, digit), digit))
+}
+
+fn used_up(board: Board, region: [Cell], size: Int) -> List<Conclusion> {
+  subsets(open(board, region), size).flat_map(cells => {
+    held = Set.of(cells.flat_map(cell => marks(board, cell))).keys()
+    if held.size == size { held.flat_map(digit => seeing_all(board, cells, digit)) } else { [] }
+  })
+}
+
+fn crowded_out(board: Board, region: [Cell], size: Int) -> List<Conclusion> {
+  subsets(missing_digits(board, region), size).flat_map(chosen => {
+    cells = Set.of(chosen.flat_map(digit => places(board, region, digit))).keys()
+    if cells.size == size {
+      marked(board, cells).filter(((_, digit)) => not chosen.has(digit))
+    } else {
+      []
+    }
+  })
 }
