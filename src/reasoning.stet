@@ -17,7 +17,9 @@ pub fn find(technique: Technique, board: Board) -> Deduction? {
     :sum_combinations => arithmetic.sum_combinations(board)
     :locked_digit => subsets.locked_digit(board)
     :naked_pair => subsets.naked_set(board, 2)
+    :sum_arrangements => arithmetic.sum_arrangements(board)
     :hidden_pair => subsets.hidden_set(board, 2)
+    :region_total => arithmetic.region_total(board)
     :naked_triple => subsets.naked_set(board, 3)
     :hidden_triple => subsets.hidden_set(board, 3)
   }

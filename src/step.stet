@@ -15,7 +15,9 @@ pub table Technique | grade: Grade | title: Str {
   sum_combinations  | :medium      | "Combinations"
   locked_digit      | :medium      | "Locked digit"
   naked_pair        | :medium      | "Naked pair"
+  sum_arrangements  | :hard        | "Arrangements"
   hidden_pair       | :hard        | "Hidden pair"
+  region_total      | :hard        | "Region total"
   naked_triple      | :hard        | "Naked triple"
   hidden_triple     | :hard        | "Hidden triple"
 }
@@ -43,6 +45,8 @@ pub type Reason =
   | above(Rise, least: Digit)
   | range(Sum, cell: Cell, others_least: Int, others_most: Int)
   | combinations(Sum, rest: Sum, sets: List<DigitSet>)
+  | arrangements(Sum, rest: Sum)
+  | leftover(region: Size, open_total: Int, parts: List<Sum>, rest: Sum)
   | locked(region: Size, digit: Digit, places: List<Cell>)
   | naked_set(region: Size, cells: List<Cell>, digits: DigitSet)
   | hidden_set(region: Size, cells: List<Cell>, digits: DigitSet)

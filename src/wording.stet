@@ -73,6 +73,12 @@ fn reason(design: Design, reason: Reason) -> Text {
       choices = sets.map(set => digits.list(set).map(digit => "{digit}").join("+"))
       "{narrowed_equation(design, sum, rest)}, which can only be made of {listed(choices, "or")}"
     }
+    :arrangements(sum, rest) =>
+      "{narrowed_equation(design, sum, rest)}, and some marks are in no way of making that"
+    :leftover(region, open_total, parts, rest) => {
+      taken = listed(parts.map(part => equation(design, part)), "and")
+      "The empty cells of {design.regions[region].name} total {open_total}, and taking away {taken} leaves {equation(design, rest)}"
+    }
     :locked(region, digit, places) =>
       "The {digit} of {design.regions[region].name} has to be in {cell_list(design, places, "or")}"
     :naked_set(region, cells, set) => "In {design.regions[region].name}, {cell_list(design, cells, "and")} use up {digit_list(set, "and")}"

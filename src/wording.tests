@@ -82,3 +82,10 @@ test "confined digits are explained" {
   expect first_use(:hidden_pair, "grid 2x4 digits 4\nrows\nboxes 2x2", "....12..")
     == "Hidden pair. In row 1, 1 and 2 fit only in r1c3 and r1c4, so r1c3 isn't 3 or 4; r1c4 isn't 3 or 4."
 }
+
+test "arrangements and region totals are explained" {
+  expect first_use(:sum_arrangements, "grid 1x2 digits 3\ncage 4 r1c1 r1c2", "..")
+    == "Arrangements. r1c1 + r1c2 = 4, and some marks are in no way of making that, so r1c1 isn't 2; r1c2 isn't 2."
+  expect first_use(:region_total, "grid 1x4 digits 4\nrows\nsum 6 r1c1 r1c2", "...1")
+    == "Region total. The empty cells of row 1 total 9, and taking away r1c1 + r1c2 = 6 leaves r1c3 = 3, so r1c3 isn't 2 or 4."
+}

@@ -1,8 +1,11 @@
 // The deductions about rises and sums.
 import /src/board { Board }
 import /src/design { Cell, Sum }
-import /src/digits { DigitSet, at_most, between, highest, lowest }
-import /src/step { Deduction, Reason }
+import /src/digits { DigitSet, at_most, between, highest, lowest, only }
+import /src/step { Deduction, Reason, Removal }
+
+// A person can try out every way to fill this many cells. More than that would be guessing.
+const max_arranged = 3
 
 // A cell is below the most that its higher neighbor can be, and above the least of its lower one.
 pub fn rise(board: Board) -> Deduction? {
@@ -75,6 +78,90 @@ pub fn sum_combinations(board: Board) -> Deduction? {
   }
 
   none
+}
+
+// A sum has few enough empty cells to try every way of filling them, and none has this digit there.
+pub fn sum_arrangements(board: Board) -> Deduction? {
+  for sum in board.design.sums {
+    rest = unfilled(board, sum)
+    removals = unarrangeable(board, rest)
+    if not removals.is_empty() {
+      return Deduction { reason: :arrangements(sum, rest), change: :remove(removals) }
+    }
+  }
+
+  none
+}
+
+// A region that holds every digit has a known total. Taking away the sums inside it leaves a new
+// sum for its other cells.
+pub fn region_total(board: Board) -> Deduction? {
+  rests =
+    board.design.sums.map(sum => unfilled(board, sum)).filter(rest => not rest.cells.is_empty())
+  if rests.is_empty() { return none }
+
+  top = board.design.top_digit
+  for region in board.geometry.full_regions {
+    whole =
+      unfilled(board, Sum { cells: board.design.regions[region].cells, total: top * (top + 1) / 2 })
+    var leftover = copy whole, parts = List<Sum>()
+    for rest in rests {
+      if not rest.cells.all(cell => leftover.cells.has(cell)) { continue }
+      leftover.cells.retain(cell => not rest.cells.has(cell))
+      leftover.total -= rest.total
+      parts.push(rest)
+    }
+
+    if parts.is_empty() { continue }
+    removals = unarrangeable(board, leftover)
+    if not removals.is_empty() {
+      return Deduction {
+        reason: :leftover(region, whole.total, parts, leftover),
+        change: :remove(removals),
+      }
+    }
+  }
+
+  none
+}
+
+// Returns the marks that no way of filling these empty cells would use.
+fn unarrangeable(board: Board, rest: Sum) -> List<Removal> {
+  if not (1 <= rest.cells.size <= max_arranged) { return [] }
+  var chosen = [u16(0); max_arranged], used = [u16(0); max_arranged]
+  arrange(board, rest.cells, 0, rest.total, edit chosen, edit used)
+
+  var removals = List<Removal>()
+  for at, cell in rest.cells { removals.append(board.removals([cell], ~used[at])) }
+  removals
+}
+
+// Fills the cells from `at` on in every way that makes the total, and adds each way to `used`.
+fn arrange(
+  board: Board,
+  cells: [Cell],
+  at: Size,
+  total: Int,
+  edit chosen: [DigitSet],
+  edit used: [DigitSet],
+) {
+  if at == cells.size {
+    for i in 0..at { used[i] |= chosen[i] }
+    return
+  }
+
+  var choices = board.marks[cells[at]]
+  if at == cells.size - 1 { choices &= between(total, total) }
+  for earlier in 0..at {
+    if board.geometry.sees(cells[earlier], cells[at]) { choices &= ~chosen[earlier] }
+  }
+
+  while choices != 0 {
+    digit = lowest(choices)
+    choices &= choices - 1
+    chosen[at] = only(digit)
+    arrange(board, cells, at + 1, total - digit, edit chosen, edit used)
+  }
 }
 
 // Returns a sum's empty cells, and what they still have to add up to.

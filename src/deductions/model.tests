@@ -19,6 +19,10 @@ pub fn conclusions(technique: Technique, board: Board) -> List<Conclusion> {
     :rise => board.design.rises.flat_map(rise => unable_to_rise(board, rise))
     :sum_range => board.design.sums.flat_map(sum => out_of_range(board, sum))
     :sum_combinations => board.design.sums.flat_map(sum => in_no_combination(board, sum))
+    :sum_arrangements => board.design.sums.flat_map(sum => {
+      in_no_arrangement(board, open(board, sum.cells), still_needed(board, sum))
+    })
+    :region_total => full_regions(board).flat_map(cells => left_over(board, cells))
     :locked_digit => full_regions(board).flat_map(cells => locked_out(board, cells))
     :naked_pair => board.design.regions.flat_map(region => used_up(board, region.cells, 2))
     :naked_triple => board.design.regions.flat_map(region => used_up(board, region.cells, 3))
@@ -117,6 +121,35 @@ fn in_no_combination(board: Board, sum: Sum) -> List<Conclusion> {
   })
 
   marked(board, cells).filter(((_, digit)) => not sets.any(set => set.has(digit)))
+}
+
+fn in_no_arrangement(board: Board, cells: [Cell], total: Int) -> List<Conclusion> {
+  if cells.size > 3 { return [] }
+  var ways: List<List<Conclusion>> = [[]]
+  for cell in cells {
+    ways = ways.flat_map(way => marked(board, [cell]).map(next => way + [next]))
+  }
+
+  ways.retain(way => {
+    way.sum(((_, digit)) => digit) == total
+      and subsets(way, 2).all(two => two[0].1 != two[1].1 or not sees(board, two[0].0, two[1].0))
+  })
+
+  marked(board, cells).filter(mark => not ways.any(way => way.has(mark)))
+}
+
+// Where two sums inside the region overlap, the one that comes first in the design is taken away.
+fn left_over(board: Board, region: [Cell]) -> List<Conclusion> {
+  var covered = List<Cell>(), total = missing_digits(board, region).sum()
+  for sum in board.design.sums {
+    if open(board, sum.cells).all(cell => region.has(cell) and not covered.has(cell)) {
+      covered += open(board, sum.cells)
+      total -= still_needed(board, sum)
+    }
+  }
+
+  if covered.is_empty() { return [] }
+  in_no_arrangement(board, open(board, region).filter(cell => not covered.has(cell)), total)
 }
 
 // The digit, in each cell that sees all of these.
