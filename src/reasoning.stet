@@ -1,6 +1,7 @@
 // The second solver. It uses only named deductions, easiest first, and never guesses.
 import ./board { Board }
 import ./deductions/arithmetic
+import ./deductions/chains
 import ./deductions/singles
 import ./deductions/subsets
 import ./step { Deduction, Grade, Step, Technique }
@@ -22,6 +23,9 @@ pub fn find(technique: Technique, board: Board) -> Deduction? {
     :region_total => arithmetic.region_total(board)
     :naked_triple => subsets.naked_set(board, 3)
     :hidden_triple => subsets.hidden_set(board, 3)
+    :x_wing => chains.x_wing(board)
+    :y_wing => chains.y_wing(board)
+    :two_link_chain => chains.two_link_chain(board)
   }
 }
 

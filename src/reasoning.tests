@@ -5,6 +5,7 @@ import ./design_file
 import ./digits { Digit, has }
 import ./geometry { Geometry }
 import ./plain
+import ./setter { Request }
 import ./solver { Solver }
 
 // Works through a puzzle, which may have many solutions, and tries every technique at every step.
@@ -57,6 +58,19 @@ fn audit_random_design(edit rng: Rng) {
 test "the deductions agree with the model, and keep every solution" (seed: u32) {
   var rng = random.new(seed)
   for _ in 0..3 { audit_random_design(edit rng) }
+}
+
+const ladders: [u8] = embed "../designs/ladders.txt"
+
+test "every technique is put to work on real puzzles" {
+  design = design_file.parse(ladders.utf8_lossy())
+  var applied = Set<Technique>()
+  for number in 1..=3 {
+    puzzle = setter.set(design, Request { seed: 1, grade: :expert }, number).puzzle
+    applied.add_all(audit(puzzle.design, puzzle.clues, [copy puzzle.solution]))
+  }
+
+  expect Technique.all.filter(technique => not applied.has(technique)) == []
 }
 
 test "singles finish an easy puzzle, and are stuck on an empty grid" {

@@ -20,6 +20,9 @@ pub table Technique | grade: Grade | title: Str {
   region_total      | :hard        | "Region total"
   naked_triple      | :hard        | "Naked triple"
   hidden_triple     | :hard        | "Hidden triple"
+  x_wing            | :expert      | "X-wing"
+  y_wing            | :expert      | "Y-wing"
+  two_link_chain    | :expert      | "Two-link chain"
 }
 
 // A deduction that's tried later never has a lower grade.
@@ -33,6 +36,9 @@ pub data Removal { cell: Cell, digits: DigitSet }
 
 // Placing a digit also removes it from the cells that share a region with it.
 pub type Change = place(cell: Cell, digit: Digit) | remove(List<Removal>)
+
+// The only two places for a digit, in a region that has to hold it.
+pub data Link { region: Size, from: Cell, to: Cell }
 
 // What an explanation needs to know. A region is given by its position in the design, and
 // a `rest` is the part of a sum that is still empty.
@@ -50,6 +56,9 @@ pub type Reason =
   | locked(region: Size, digit: Digit, places: List<Cell>)
   | naked_set(region: Size, cells: List<Cell>, digits: DigitSet)
   | hidden_set(region: Size, cells: List<Cell>, digits: DigitSet)
+  | x_wing(digit: Digit, first: Link, second: Link)
+  | y_wing(pivot: Cell, pivot_marks: DigitSet, first: Cell, second: Cell, digit: Digit)
+  | chain(digit: Digit, first: Link, second: Link)
 
 pub data Deduction { reason: Reason, change: Change }
 

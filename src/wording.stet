@@ -1,8 +1,8 @@
 // A puzzle's rules, grade and steps, in plain words. Every kind of page uses these.
 import ./design { Cell, Design, Region, Sum }
-import ./digits { DigitSet }
+import ./digits { Digit, DigitSet }
 import ./puzzle { Puzzle }
-import ./step { Change, Reason, Step }
+import ./step { Change, Link, Reason, Step }
 
 pub const notation = "A name such as r2c5 means row 2, column 5."
 
@@ -60,31 +60,72 @@ pub fn step(design: Design, step: Step) -> Text {
 
 fn reason(design: Design, reason: Reason) -> Text {
   match reason {
-    :last_cell(region) => "Just one cell of {design.regions[region].name} is empty"
+    :last_cell(region) => "Just one cell of {region_name(design, region)} is empty"
     :only_place(region, digit) =>
-      "There's just one place for {digit} in {design.regions[region].name}"
+      "There's just one place for {digit} in {region_name(design, region)}"
     :only_digit(cell) => "Every other digit is ruled out of {design.cell_name(cell)}"
     :remainder(sum, rest) => "{equation(design, sum)}, with {sum.total - rest.total} filled in"
-    :below(rise, most) =>
-      "{design.cell_name(rise.low)} is below {design.cell_name(rise.high)}, which is at most {most}"
-    :above(rise, least) => "{design.cell_name(rise.high)} is above {design.cell_name(rise.low)}, which is at least {least}"
-    :range(sum, cell, least, most) => "{equation(design, sum)}, and without {design.cell_name(cell)} that comes to between {least} and {most}"
+    :below(rise, most) => {
+      (low, high) = (design.cell_name(rise.low), design.cell_name(rise.high))
+      "{low} is below {high}, which is at most {most}"
+    }
+    :above(rise, least) => {
+      (low, high) = (design.cell_name(rise.low), design.cell_name(rise.high))
+      "{high} is above {low}, which is at least {least}"
+    }
+    :range(sum, cell, least, most) => {
+      others = "without {design.cell_name(cell)} that comes to between {least} and {most}"
+      "{equation(design, sum)}, and {others}"
+    }
     :combinations(sum, rest, sets) => {
       choices = sets.map(set => digits.list(set).map(digit => "{digit}").join("+"))
       "{narrowed_equation(design, sum, rest)}, which can only be made of {listed(choices, "or")}"
     }
-    :arrangements(sum, rest) =>
+    :arrangements(sum, rest) => {
       "{narrowed_equation(design, sum, rest)}, and some marks are in no way of making that"
-    :leftover(region, open_total, parts, rest) => {
-      taken = listed(parts.map(part => equation(design, part)), "and")
-      "The empty cells of {design.regions[region].name} total {open_total}, and taking away {taken} leaves {equation(design, rest)}"
     }
-    :locked(region, digit, places) =>
-      "The {digit} of {design.regions[region].name} has to be in {cell_list(design, places, "or")}"
-    :naked_set(region, cells, set) => "In {design.regions[region].name}, {cell_list(design, cells, "and")} use up {digit_list(set, "and")}"
-    :hidden_set(region, cells, set) => "In {design.regions[region].name}, {digit_list(set, "and")} fit only in {cell_list(design, cells, "and")}"
+    :leftover(region, open_total, parts, rest) => {
+      whole = "The empty cells of {region_name(design, region)} total {open_total}"
+      taken = listed(parts.map(part => equation(design, part)), "and")
+      "{whole}, and taking away {taken} leaves {equation(design, rest)}"
+    }
+    :locked(region, digit, places) => {
+      "The {digit} of {region_name(design, region)} has to be in {cell_list(design, places, "or")}"
+    }
+    :naked_set(region, cells, set) => {
+      names = cell_list(design, cells, "and")
+      "In {region_name(design, region)}, {names} use up {digit_list(set, "and")}"
+    }
+    :hidden_set(region, cells, set) => {
+      names = cell_list(design, cells, "and")
+      "In {region_name(design, region)}, {digit_list(set, "and")} fit only in {names}"
+    }
+    :x_wing(digit, first, second) => {
+      one_way = cell_list(design, [first.from, second.from], "and")
+      other_way = cell_list(design, [first.to, second.to], "and")
+      "{links(design, digit, first, second)}. That puts it in {one_way}, or in {other_way}"
+    }
+    :y_wing(pivot, pivot_marks, first, second, digit) => {
+      choice = "{design.cell_name(pivot)} is {digit_list(pivot_marks, "or")}"
+      "{choice}, and either way that leaves only {digit} in {cell_list(design, [first, second], "or")}"
+    }
+    :chain(digit, first, second) => {
+      near = cell_list(design, [first.to, second.from], "and")
+      far = cell_list(design, [first.from, second.to], "or")
+      "{links(design, digit, first, second)}. It can't be in both {near}, which puts it in {far}"
+    }
   }
 }
+
+fn links(design: Design, digit: Digit, first: Link, second: Link) -> Text {
+  parts = [first, second].map(link => {
+    "{digit} of {region_name(design, link.region)} is in {cell_list(design, [link.from, link.to], "or")}"
+  })
+
+  "The {parts[0]}, and the {parts[1]}"
+}
+
+fn region_name(design: Design, region: Size) -> Str { design.regions[region].name }
 
 fn change(design: Design, change: Change) -> Text {
   match change {

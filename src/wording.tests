@@ -89,3 +89,16 @@ test "arrangements and region totals are explained" {
   expect first_use(:region_total, "grid 1x4 digits 4\nrows\nsum 6 r1c1 r1c2", "...1")
     == "Region total. The empty cells of row 1 total 9, and taking away r1c1 + r1c2 = 6 leaves r1c3 = 3, so r1c3 isn't 2 or 4."
 }
+
+test "chains are explained" {
+  rectangle = "grid 3x3 digits 3\nrows\nregion r1c1-r3c1\nregion r1c2 r2c2"
+  expect first_use(:x_wing, rectangle, "..3..3...")
+    == "X-wing. The 1 of row 1 is in r1c1 or r1c2, and the 1 of row 2 is in r2c2 or r2c1. That puts it in r1c1 and r2c2, or in r1c2 and r2c1, so r3c1 isn't 1."
+  expect first_use(:two_link_chain, rectangle, "..3..3...")
+    == "Two-link chain. The 1 of row 1 is in r1c1 or r1c2, and the 1 of row 2 is in r2c2 or r2c1. It can't be in both r1c2 and r2c2, which puts it in r1c1 or r2c1, so r3c1 isn't 1."
+
+  // The bottom row's clues leave the first three cells with 1 or 2, 1 or 3, and 2 or 3.
+  wing = "grid 2x4 digits 3\ncolumns\nregion r1c1 r1c2\nregion r1c1 r1c3\nregion r1c2 r1c4\nregion r1c3 r1c4"
+  expect first_use(:y_wing, wing, "....321.")
+    == "Y-wing. r1c1 is 1 or 2, and either way that leaves only 3 in r1c2 or r1c3, so r1c4 isn't 3."
+}

@@ -28,6 +28,18 @@ pub fn conclusions(technique: Technique, board: Board) -> List<Conclusion> {
     :naked_triple => board.design.regions.flat_map(region => used_up(board, region.cells, 3))
     :hidden_pair => full_regions(board).flat_map(cells => crowded_out(board, cells, 2))
     :hidden_triple => full_regions(board).flat_map(cells => crowded_out(board, cells, 3))
+    :x_wing => all_digits(board).flat_map(digit => {
+      chains(board, digit)
+        .filter(ends => sees(board, ends[0], ends[3]))
+        .flat_map(
+          ends => seeing_all(board, [ends[0], ends[3]], digit)
+            + seeing_all(board, ends[1..3], digit)
+        )
+    })
+    :y_wing => all_cells(board).flat_map(pivot => winged(board, pivot))
+    :two_link_chain => all_digits(board).flat_map(digit => {
+      chains(board, digit).flat_map(ends => seeing_all(board, [ends[0], ends[3]], digit))
+    })
   }
 }
 
@@ -183,5 +195,26 @@ fn crowded_out(board: Board, region: [Cell], size: Int) -> List<Conclusion> {
     } else {
       []
     }
+  })
+}
+
+// Four different cells: the digit's only places in one region, and then in another, where the
+// middle two see each other.
+fn chains(board: Board, digit: Digit) -> List<List<Cell>> {
+  pairs =
+    full_regions(board).map(cells => places(board, cells, digit)).filter(cells => cells.size == 2)
+  links = pairs + pairs.map(pair => pair.reversed())
+  links
+    .flat_map(first => links.map(second => first + second))
+    .filter(ends => Set.of(ends).size == 4 and sees(board, ends[1], ends[2]))
+}
+
+fn winged(board: Board, pivot: Cell) -> List<Conclusion> {
+  [x, y] = marks(board, pivot) else return []
+  seen = all_cells(board).filter(cell => sees(board, pivot, cell))
+  all_digits(board).filter(z => z != x and z != y).flat_map(z => {
+    firsts = seen.filter(cell => marks(board, cell) == [x, z].sorted())
+    seconds = seen.filter(cell => marks(board, cell) == [y, z].sorted())
+    firsts.flat_map(first => seconds.flat_map(second => seeing_all(board, [first, second], z)))
   })
 }
