@@ -1,0 +1,164 @@
+// A grid as an SVG picture.
+import markup
+import ./design { Cell, Clues, Design, Rise, Sum }
+import ./digits { Digit }
+import ./outline
+
+const side = 48    // of a cell
+const margin = 22  // for the numbers of the rows and columns
+const inset = 4    // from a cell's edge to a sum's outline
+const tints = ["#f2c94c", "#56ccf2", "#6fcf97", "#eb8fb0"]
+
+data Point { x: Int, y: Int }
+
+// With a solution, the digits that aren't clues are drawn in a lighter hand.
+pub fn svg(design: Design, clues: Clues, solution: [Digit]?) -> Html {
+  var parts = shading(design) + [lines(design)] + labels(design)
+  for sum in drawable_sums(design) { parts.push(sum_outline(design, sum)) }
+  for rise in design.rises { parts.push(rise_sign(design, rise)) }
+  for cell, clue in clues {
+    if clue is some(digit) {
+      parts.push(digit_in(design, cell, digit, "#000", "bold"))
+    } else if solution is some(filled) {
+      parts.push(digit_in(design, cell, filled[cell], "#2456a6", "normal"))
+    }
+  }
+
+  (width, height) = (design.columns * side + 2 * margin, design.rows * side + 2 * margin)
+  """
+    <svg xmlns="http://www.w3.org/2000/svg" width="{width}" height="{height}" viewBox="0 0 {width} {height}" font-family="sans-serif">{parts}</svg>
+    """
+}
+
+fn corner(row: Int, column: Int) -> Point {
+  Point { x: margin + column * side, y: margin + row * side }
+}
+
+fn center(design: Design, cell: Cell) -> Point {
+  top_left = corner(cell / design.columns, cell % design.columns)
+  Point { x: top_left.x + side / 2, y: top_left.y + side / 2 }
+}
+
+fn digit_in(design: Design, cell: Cell, digit: Digit, color: Str, weight: Str) -> Html {
+  at = center(design, cell)
+  "<text x='{at.x}' y='{at.y + 9}' font-size='24' text-anchor='middle' fill='{color}' font-weight='{weight}'>{digit}</text>"
+}
+
+fn labels(design: Design) -> List<Html> {
+  List.filled_by(design.rows, row => label(margin / 2, corner(row, 0).y + side / 2 + 4, row + 1))
+    + List.filled_by(
+      design.columns,
+      column => label(corner(0, column).x + side / 2, margin - 7, column + 1),
+    )
+}
+
+fn label(x: Int, y: Int, number: Int) -> Html {
+  "<text x='{x}' y='{y}' font-size='11' text-anchor='middle' fill='#777'>{number}</text>"
+}
+
+// The regions that have no walls are tinted.
+fn shading(design: Design) -> List<Html> {
+  var parts = List<Html>()
+  for region in design.regions {
+    if region.kind is not :diagonal | :listed { continue }
+    var path = ""
+    for cell in region.cells {
+      at = corner(cell / design.columns, cell % design.columns)
+      path.add("M{at.x} {at.y}h{side}v{side}h-{side}z")
+    }
+
+    parts.push("<path d='{path}' fill='{tints[parts.size % tints.size]}' fill-opacity='0.35'/>")
+  }
+
+  parts
+}
+
+fn lines(design: Design) -> Html {
+  var thin = "", thick = ""
+  for row in 1..design.rows {
+    thin.add("M{margin} {corner(row, 0).y}h{design.columns * side}")
+  }
+
+  for column in 1..design.columns {
+    thin.add("M{corner(0, column).x} {margin}v{design.rows * side}")
+  }
+
+  for edge in outline.walls(design) {
+    at = corner(edge.row, edge.column)
+    thick.add("M{at.x} {at.y}{if edge.is_across { "h" } else { "v" }}{side}")
+  }
+
+  "<path d='{thin}' fill='none' stroke='#aaa'/><path d='{thick}' fill='none' stroke='#000' stroke-width='3' stroke-linecap='square'/>"
+}
+
+// An outline would mislead if its sum were in pieces or crossed another. Those are only listed.
+fn drawable_sums(design: Design) -> List<Sum> {
+  var taken = Set<Cell>(), sums = List<Sum>()
+  for sum in design.sums {
+    if is_in_one_piece(design, sum.cells) and not sum.cells.any(cell => taken.has(cell)) {
+      taken.extend(sum.cells)
+      sums.push(sum)
+    }
+  }
+
+  sums
+}
+
+fn is_in_one_piece(design: Design, cells: [Cell]) -> Bool {
+  var reached: List<Cell> = [cells[0]], done = 0
+  while done < reached.size {
+    for cell in cells {
+      if design.are_neighbors(reached[done], cell) { reached.push_unique(cell) }
+    }
+
+    done += 1
+  }
+
+  reached.size == cells.size
+}
+
+fn sum_outline(design: Design, sum: Sum) -> Html {
+  centers = Set.of(sum.cells.map(cell => center(design, cell)))
+  var path = ""
+  for at in centers {
+    for (dx, dy) in [(0, -1), (1, 0), (0, 1), (-1, 0)] {
+      if centers.has(at.moved(dx, dy, side)) { continue }
+      middle = at.moved(dx, dy, side / 2 - inset)
+      from = middle.moved(dy, dx, reach(centers, at.moved(dy, dx, side), dx, dy))
+      to = middle.moved(-dy, -dx, reach(centers, at.moved(-dy, -dx, side), dx, dy))
+      path.add("M{from.x} {from.y}L{to.x} {to.y}")
+    }
+  }
+
+  first = center(design, sum.cells.min() else panic("a sum has a cell"))
+  (x, y) = (first.x - side / 2 + 2, first.y - side / 2 + 2)
+  """
+    <path d="{path}" fill="none" stroke="#333" stroke-dasharray="4 3"/>
+    <rect x="{x}" y="{y}" width="{7 * "{sum.total}".size + 2}" height="12" fill="#fff"/>
+    <text x="{x + 1}" y="{y + 10}" font-size="11">{sum.total}</text>
+    """
+}
+
+// How far an outline that faces (dx, dy) runs from the middle of a cell toward the cell beside it.
+// It stops short at an outer corner, and runs over at an inner one.
+fn reach(centers: Set<Point>, beside: Point, dx: Int, dy: Int) -> Int {
+  if not centers.has(beside) { return side / 2 - inset }
+  if centers.has(beside.moved(dx, dy, side)) { side / 2 + inset } else { side / 2 }
+}
+
+fn Point.moved(self, dx: Int, dy: Int, distance: Int) -> Point {
+  Point { x: @x + dx * distance, y: @y + dy * distance }
+}
+
+// The sign sits on the edge between the two cells, and points at the smaller digit.
+fn rise_sign(design: Design, rise: Rise) -> Html {
+  (low, high) = (center(design, rise.low), center(design, rise.high))
+  (dx, dy) = ((high.x - low.x).sign(), (high.y - low.y).sign())
+  middle = low.moved(dx, dy, side / 2)
+  (tip, mouth) = (middle.moved(dx, dy, -4), middle.moved(dx, dy, 4))
+  (left, right) = (mouth.moved(dy, dx, 6), mouth.moved(dy, dx, -6))
+  """
+    <circle cx="{middle.x}" cy="{middle.y}" r="9" fill="#fff"/>
+    <path d="M{left.x} {left.y}L{tip.x} {tip.y}L{right.x} {right.y}" fill="none" stroke="#000" stroke-width="2"/>
+    """
+}

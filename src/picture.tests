@@ -1,0 +1,25 @@
+import ./design_file
+
+test "only sums that are in one piece and apart are outlined" {
+  design = design_file.parse("""
+    grid 2x3 digits 9
+    sum 5 r1c1 r2c2
+    sum 6 r1c1 r1c3 r1c2
+    sum 7 r1c3 r2c3
+    cage 8 r2c1 r2c2
+    """)
+  expect drawable_sums(design).map(sum => sum.total) == [6, 8]
+}
+
+test "a rise's sign points at the smaller digit" {
+  design = design_file.parse("grid 2x2 digits 2")
+  expect rise_sign(design, Rise { low: 0, high: 1 }).text().contains("M74 52L66 46L74 40")
+  expect rise_sign(design, Rise { low: 2, high: 0 }).text().contains("M40 66L46 74L52 66")
+}
+
+test "a picture shows the answer only when it's given one" {
+  design = design_file.parse("grid 1x2 digits 9")
+  puzzle = svg(design, [7, none], none).into_text()
+  expect puzzle.contains(">7</text>") and not puzzle.contains(">9</text>")
+  expect svg(design, [7, none], [7, 9]).text().contains(">9</text>")
+}
