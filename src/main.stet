@@ -7,7 +7,8 @@ import parallel
 import system
 import ./design { Design }
 import ./design_file
-import ./setter { Failure, Request }
+import ./html_page
+import ./setter { Failure, Request, Success }
 import ./step { Grade }
 import ./text_page
 
@@ -24,6 +25,7 @@ data Options {
   grade: Grade?,               // set only puzzles of this grade
   seed: Seed?,                 // the same seed gives the same puzzles
   no_answers: Bool,            // leave out the answers and explanations
+  html: Bool,                  // write a web page to print, in place of text
   attempts: Count = 1000,      // how many grids to try for each puzzle
   guesses: Count = 1_000_000,  // how long to search for a way to fill each grid
   stats: Bool,                 // report the speed on standard error
@@ -35,13 +37,18 @@ Options is cli.Cli {
 
 data Page { text: Text, trial_count: Size }
 
-fn make_page(design: Design, request: Request, number: Int, with_answer: Bool) -> Page {
-  success = setter.set(design, request, number)
+data Look { is_html: Bool, with_answer: Bool }
+
+fn make_page(design: Design, request: Request, look: Look, number: Int) -> Page {
+  Success { puzzle, trial_count } = setter.set(design, request, number)
   heading = "{design.title}, no. {number} (seed {request.seed})"
-  Page {
-    text: text_page.page(success.puzzle, heading, with_answer),
-    trial_count: success.trial_count,
+  text = if look.is_html {
+    html_page.page(puzzle, heading, look.with_answer)
+  } else {
+    text_page.page(puzzle, heading, look.with_answer)
   }
+
+  Page { text, trial_count }
 }
 
 fn run(options: Options) {
@@ -53,13 +60,17 @@ fn run(options: Options) {
     max_guesses: options.guesses,
   }
 
-  with_answer = not options.no_answers
+  look = Look { is_html: options.html, with_answer: not options.no_answers }
   start = Clock.monotonic()
   var trial_count = 0
   for done in 0..options.count by batch_size {
     size = min(batch_size, options.count - done)
-    pages = parallel.filled_by(size, i => make_page(design, request, done + i + 1, with_answer))
-    io.with_stdout(add => for page in pages { add(page.text) })
+    pages = parallel.filled_by(size, i => make_page(design, request, look, done + i + 1))
+    io.with_stdout(add => {
+      if look.is_html and done == 0 { add(html_page.opening(design.title)) }
+      for page in pages { add(page.text) }
+    })
+
     trial_count += pages.sum(page => page.trial_count)
   }
 

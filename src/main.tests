@@ -53,6 +53,24 @@ test "a seed gives the same puzzles, with or without answers, and however many f
   })
 }
 
+test "the web page says what the text says, with its title escaped" with scenarios {
+  with_tool(() => {
+    design = small + "title <b>\nrise r1c1 r1c2\ncage ? r4c1-r4c2"
+    html = run_command("- --seed 2 -n 2 --html", input: design).stdout
+    expect html.starts_with("<!doctype html>")
+      and html.count("<svg") == 4
+      and not html.contains("<b>")
+    for line in run_command("- --seed 2 -n 2", input: design).stdout.lines() {
+      if line.ends_with(".") {
+        sentence = line.trim_chars(ascii_set("0123456789. "))
+        expect html.replace("&lt;", "<").replace("&#39;", "'").contains(sentence)
+      }
+    }
+
+    expect run_command("small --html --no-answers").stdout.count("<svg") == 1
+  })
+}
+
 test "each failure has its message and its exit code" with scenarios {
   with_tool(() => {
     expect run_command("-", input: "grid 1x2 digits 2\nrows\nsum 4 r1c1 r1c2")

@@ -1,0 +1,45 @@
+// Puzzles as a web page to print. Each puzzle and each answer starts a new sheet.
+import markup
+import ./picture
+import ./puzzle { Puzzle }
+import ./wording
+
+const style: Html = embed "style.html"
+
+// This goes before the first page. HTML needs nothing after the last.
+pub fn opening(title: Str) -> Text {
+  html: Html =
+    "<!doctype html>\n<html lang='en'><meta charset='utf-8'><title>{title}</title>\n{style}"
+  html.into_text()
+}
+
+pub fn page(puzzle: Puzzle, heading: Str, with_answer: Bool) -> Text {
+  var text = question(puzzle, heading).into_text() + "\n"
+  if with_answer { text.add("{answer(puzzle, heading).text()}\n") }
+  text
+}
+
+fn question(puzzle: Puzzle, heading: Str) -> Html {
+  """
+    <section>
+    <h1>{heading}</h1>
+    <p>{wording.summary(puzzle)}</p>
+    {picture.svg(puzzle.design, puzzle.clues, none)}
+    <ul>{wording.rules(puzzle.design).map(rule => item(rule))}</ul>
+    <p>{wording.notation}</p>
+    </section>
+    """
+}
+
+fn answer(puzzle: Puzzle, heading: Str) -> Html {
+  """
+    <section>
+    <h1>Answer to {heading}</h1>
+    {picture.svg(puzzle.design, puzzle.clues, puzzle.solution)}
+    <p>{wording.pencil_marks}</p>
+    <ol>{puzzle.steps.map(step => item(wording.step(puzzle.design, step)))}</ol>
+    </section>
+    """
+}
+
+fn item(text: Str) -> Html { "<li>{text}</li>\n" }
