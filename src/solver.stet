@@ -27,6 +27,10 @@ data State {
 
   // How often each cell has been in a rule that broke. Guessing there first finds dead ends sooner.
   conflicts: List<Int>,
+
+  // For each sum, the last masks of its cells that it couldn't narrow. What a sum does depends on
+  // nothing else, so these stay true when a guess is undone.
+  quiet_masks: List<List<DigitSet>>,
 }
 
 // One solver serves many searches, which reuse its memory.
@@ -63,6 +67,7 @@ pub fn Solver.new(design: Design, geometry: Geometry, take rng: Rng) -> Solver {
     masks: List.filled(design.cell_count(), all_digits),
     pending: [],
     conflicts: List.filled(design.cell_count(), 1),
+    quiet_masks: design.sums.map(sum => List.filled(sum.cells.size, u16(0))),
   }
 
   Solver { rules, state, rng }
@@ -202,8 +207,8 @@ fn State.settle(edit self, rules: Rules) -> Bool {
       if not @narrow_rise(rise) { return @blame([rise.low, rise.high]) }
     }
 
-    for sum in rules.sums {
-      if not @narrow_sum(sum) { return @blame(sum.cells) }
+    for at, sum in rules.sums {
+      if not @revisit_sum(at, sum) { return @blame(sum.cells) }
     }
 
     if not @has_changed { return true }
@@ -234,6 +239,22 @@ inline fn State.place_lone_digits(edit self, cells: [Cell], all_digits: DigitSet
 fn State.narrow_rise(edit self, rise: Rise) -> Bool {
   @narrow(rise.low, at_most(highest(@masks[rise.high]) - 1))
     and @narrow(rise.high, ~at_most(lowest(@masks[rise.low])))
+}
+
+// Most guesses touch few of the sums, so the others are skipped.
+fn State.revisit_sum(edit self, at: Size, sum: SumRule) -> Bool {
+  var difference: DigitSet = 0
+  for i, cell in sum.cells { difference |= @masks[cell] ^ @quiet_masks[at][i] }
+  if difference == 0 { return true }
+
+  had_changed = replace(edit @has_changed, false)
+  if not @narrow_sum(sum) { return false }
+  if not @has_changed {
+    for i, cell in sum.cells { @quiet_masks[at][i] = @masks[cell] }
+  }
+
+  @has_changed |= had_changed
+  true
 }
 
 fn State.narrow_sum(edit self, sum: SumRule) -> Bool {
