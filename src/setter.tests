@@ -1,4 +1,6 @@
+import ./deductions/model
 import ./design_file
+import ./step { Technique }
 import ./plain
 
 test "every puzzle has exactly one solution, by the plain solver" (seed: u32, ceiling: Grade?) {
@@ -18,6 +20,22 @@ test "every puzzle has exactly one solution, by the plain solver" (seed: u32, ce
     expect puzzle.design.sums[..design.sums.size] == design.sums
     expect puzzle.design.sums[design.sums.size..].map(sum => copy sum.cells) == design.open_sums
   }
+}
+
+test "no step of an explanation is harder than it had to be, by the model" (seed: u32) {
+  design = design_file.parse(
+    "grid 5x5 digits 5\nrows\ncolumns\ncage ? r1c1-r1c3\nsum ? r4c4-r5c5\nrise r2c2-r4c2"
+  )
+  puzzle = set(design, Request { seed }, 1).puzzle
+  geometry = Geometry.new(puzzle.design)
+  var board = Board.new(puzzle.design, geometry, puzzle.clues)
+  for step in puzzle.steps {
+    expect Technique.all.first_where(each => not model.conclusions(each, board).is_empty())
+      == step.technique
+    board.apply(step.deduction.change)
+  }
+
+  expect board.placed == puzzle.solution.map(digit => some(digit))
 }
 
 test "no clue is left that the puzzle could do without" {
