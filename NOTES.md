@@ -17,3 +17,16 @@
 5. A harder deduction is used only when no easier one applies.
 6. A puzzle's grade is that of the hardest deduction used.
 7. The page tells me every rule that I need to solve the puzzle.
+
+## Other rules that a user would notice
+- `--grade` means exactly that grade. Without it, a puzzle has whatever grade it comes to.
+- Each clue is tried once. It stays if the puzzle would have a second solution or be too hard without
+  it, or if the fast solver can't tell within 2,000 guesses. So a puzzle may not have the fewest clues.
+- A puzzle has at least one empty cell, and may have no clues.
+- Puzzles are set independently, so a design that allows few of them may give the same one twice.
+- A search for a fill that runs out of guesses says so, and doesn't call the design impossible.
+- If a later puzzle can't be set, the program stops with 1, and some earlier ones may have been printed.
+- In a region total, where two sums inside the region overlap, only one is taken away: the first in
+  the design, with fixed totals coming before each `?`.
+- Every page lists all of the rules in words. Text draws only walls and rises. HTML also tints the
+  other regions, and outlines each sum that's in one piece and crosses no earlier outline.
