@@ -23,3 +23,13 @@ test "a picture shows the answer only when it's given one" {
   expect puzzle.contains(">7</text>") and not puzzle.contains(">9</text>")
   expect svg(design, [7, none], [7, 9]).text().contains(">9</text>")
 }
+
+test "an outline meets itself at an inner corner" {
+  drawing = sum_outline(design_file.parse("grid 2x2 digits 9"), Sum { cells: [0, 2, 3], total: 9 })
+  expect drawing.text().contains("M66 74L66 26") and drawing.text().contains("M66 74L114 74")
+}
+
+test "a region without walls is tinted" {
+  tinted = shading(design_file.parse("grid 2x2 digits 2\nrows\nregion r2c1"))
+  expect tinted.size == 1 and tinted[0].text().contains("M22 70h48v48h-48z")
+}

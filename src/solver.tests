@@ -61,3 +61,9 @@ test "each fill is a new one" {
   expect solver.fill(10_000) == :solved and solver.solution() != first
   expect solver.fill(3) == :gave_up
 }
+
+test "a fill that starts again stops at its limit, and doesn't call the design impossible" {
+  // Two rows always total 90, but the solver could only learn that by trying them all.
+  var solver = solver_for(design_file.parse(plain.classic + "\nsum 89 r1c1-r2c9"))
+  expect solver.fill(1000) == :gave_up
+}
