@@ -92,11 +92,7 @@ fn total_of(cells: [Cell], filled: [Digit]) -> Int {
   claim result == cells.sum(cell => held(filled, cell))
 
   var total = 0
-  for at, cell in cells {
-    invariant total == cells[..at].sum(each => held(filled, each))
-
-    total += filled[cell]
-  }
+  for cell in cells { total += filled[cell] }
 
   total
 }
