@@ -14,6 +14,8 @@ pub type Board {
 
 // The clues have to allow at least one solution.
 pub fn Board.new(design: Design, geometry: Geometry, clues: Clues) -> Board {
+  require clues.size == design.cell_count()
+
   var board = Board {
     design,
     geometry,
