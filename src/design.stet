@@ -41,6 +41,11 @@ pub fn Design.are_neighbors(self, a: Cell, b: Cell) -> Bool {
   (a / @columns - b / @columns).abs() + (a % @columns - b % @columns).abs() == 1
 }
 
+// The cells of each sum, in the order that they have once the totals are known.
+pub fn Design.sum_cells(self) -> List<List<Cell>> { @sums.map(sum => copy sum.cells) + @open_sums }
+
+pub fn Design.totals(self) -> List<Int> { @sums.map(sum => sum.total) }
+
 // Returns the design with each open sum's total set to what its cells hold.
 pub fn Design.with_totals(self, filled: [Digit]) -> Design {
   settled = @open_sums.map(cells => Sum { cells, total: total_of(cells, filled) })

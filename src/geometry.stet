@@ -1,37 +1,79 @@
-// What both solvers look up about a design's regions, worked out once.
+// What the solvers look up about a design's regions, worked out once.
 import ./design { Cell, Design }
+import ./vector { Vector, width }
 
 pub type Geometry {
-  cell_count: Size,
-
   // A cell's peers are the other cells that share a region with it.
   pub readonly peers: List<List<Cell>>,
-  is_peer: List<Bool>,
+  peer_bits: List<u64>,
+  word_count: Size,  // of `peer_bits`, for each cell
 
   // The positions of the regions that have as many cells as there are digits, and so hold them all.
   pub readonly full_regions: List<Size>,
+
+  // The vectors below have a lane for each region, which holds a bit for each position in the
+  // region's list of cells. It takes this many vectors to cover the regions.
+  pub readonly blocks: Size,
+  pub readonly every_position: List<Vector>,
+  pub readonly own_positions: List<Vector>,   // for each cell in turn, where it is
+  pub readonly peer_positions: List<Vector>,  // and where its peers are
+  pub readonly full_lanes: List<vector.LaneSet>,
 }
 
 pub fn Geometry.new(design: Design) -> Geometry {
   cell_count = design.cell_count()
-  var peers = List.filled(cell_count, List<Cell>())
-  var is_peer = List.filled(cell_count * cell_count, false), full_regions = List<Size>()
-  for at, region in design.regions {
-    if region.cells.size == design.top_digit { full_regions.push(at) }
-    for cell in region.cells {
-      for other in region.cells {
-        if other == cell or is_peer[cell * cell_count + other] { continue }
-        is_peer[cell * cell_count + other] = true
-        peers[cell].push(other)
-      }
-    }
+  word_count = cell_count.ceil_div(64)
+  blocks = max(design.regions.size.ceil_div(width), 1)
+  var geometry = Geometry {
+    peers: List.filled(cell_count, List<Cell>()),
+    peer_bits: List.filled(cell_count * word_count, 0),
+    word_count,
+    full_regions: [],
+    blocks,
+    every_position: List.filled(blocks, vector.all(0)),
+    own_positions: List.filled(cell_count * blocks, vector.all(0)),
+    peer_positions: List.filled(cell_count * blocks, vector.all(0)),
+    full_lanes: List.filled(blocks, 0),
   }
 
-  Geometry { cell_count, peers, is_peer, full_regions }
+  for at, region in design.regions { geometry.add_region(at, region.cells, design.top_digit) }
+  for cell in 0..cell_count { geometry.find_peer_positions(cell) }
+  geometry
+}
+
+fn Geometry.add_region(edit self, at: Size, cells: [Cell], top_digit: Int) {
+  (block, lane) = (at / width, at % width)
+  if cells.size == top_digit {
+    @full_regions.push(at)
+    @full_lanes[block] |= u32(1) << lane
+  }
+
+  for position, cell in cells {
+    @every_position[block][lane] |= u16(1) << position
+    @own_positions[cell * @blocks + block][lane] = u16(1) << position
+    for other in cells {
+      if other == cell or @sees(cell, other) { continue }
+      @peer_bits[cell * @word_count + other / 64] |= u64(1) << (other % 64)
+      @peers[cell].push(other)
+    }
+  }
+}
+
+simd fn Geometry.find_peer_positions(edit self, cell: Cell) {
+  for block in 0..@blocks {
+    var seen = vector.all(0)
+    for peer in @peers[cell] {
+      seen = vector.union(seen, @own_positions[peer * @blocks + block])
+    }
+
+    @peer_positions[cell * @blocks + block] = seen
+  }
 }
 
 // Two cells that see each other can't hold the same digit. No cell sees itself.
-pub inline fn Geometry.sees(self, a: Cell, b: Cell) -> Bool { @is_peer[a * @cell_count + b] }
+pub inline fn Geometry.sees(self, a: Cell, b: Cell) -> Bool {
+  (@peer_bits[a * @word_count + b / 64] >> (b % 64)) & 1 == 1
+}
 
 pub fn Geometry.all_see_each_other(self, cells: [Cell]) -> Bool {
   cells.all(a => cells.all(b => a == b or @sees(a, b)))

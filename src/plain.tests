@@ -6,6 +6,23 @@ import ./digits { Digit }
 
 pub const classic = "grid 9x9 digits 9\nrows\ncolumns\nboxes 3x3"
 
+pub const samples = embed "../designs/"
+
+// A design with over 64 regions, more than four of them at some cells, and 77 rises and sums.
+pub fn crowded() -> Text {
+  var text = "{classic}\ndiagonals\nrise r1c1-r1c3\nrise r9c9-r6c9\n"
+  for row in 1..=9 {
+    for column in 1..=8 {
+      pair = "r{row}c{column} r{(row + 3) % 9 + 1}c{column + 1}"
+      text.add(
+        if (row * 8 + column) % 9 < 4 or row == 5 { "cage ? {pair}\n" } else { "sum ? {pair}\n" }
+      )
+    }
+  }
+
+  text
+}
+
 // Returns up to `limit` solutions, by trying each digit in each empty cell in turn.
 pub fn solutions(design: Design, clues: Clues, limit: Int) -> List<List<Digit>> {
   var found = List<List<Digit>>(), grid = copy clues

@@ -6,7 +6,7 @@ import ./digits { Digit, has }
 import ./geometry { Geometry }
 import ./plain
 import ./setter { Request }
-import ./solver { Solver }
+import ./plain_solver { PlainSolver }
 
 // Works through a puzzle, which may have many solutions, and tries every technique at every step.
 // Each has to apply just when the model says so, and has to leave all of the solutions possible.
@@ -47,7 +47,7 @@ fn audit(design: Design, clues: Clues, solutions: [List<Digit>]) -> Set<Techniqu
 
 fn audit_random_design(edit rng: Rng) {
   open_design = plain.random_design(edit rng, 5)
-  var solver = Solver.new(open_design, Geometry.new(open_design), rng)
+  var solver = PlainSolver.new(open_design, Geometry.new(open_design), rng)
   if solver.fill(1000) != :solved { return }
   filled = solver.solution()
   design = open_design.with_totals(filled)

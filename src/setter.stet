@@ -2,7 +2,9 @@
 import random { Rng }
 import ./board { Board }
 import ./design { Cell, Clues, Design }
-import ./digits { Digit }
+import ./digits { Digit, at_most, only }
+import ./history { History }
+import ./solver_rules { Rules }
 import ./geometry { Geometry }
 import ./puzzle { Puzzle }
 import ./reasoning
@@ -29,16 +31,19 @@ pub fn set(design: Design, request: Request, number: Int) -> Success {
 
   var rng = random.stream(request.seed, number), trial_count = 0
   geometry = Geometry.new(design)
-  var filler = Solver.new(design, geometry, random.new(rng.next()))
+  rules = Rules.new(design, geometry)
+  var solver = Solver.new(rules), history = History.new(design.cell_count(), random.new(rng.next()))
   for _ in 0..request.max_attempts {
-    solution = match filler.fill(request.max_guesses) {
-      :solved => filler.solution()
+    solver.set_totals(design.totals())
+    solution = match solver.fill(edit history, request.max_guesses) {
+      :solved => solver.solution()
       :impossible => fail Failure.no_solution
       :gave_up => fail Failure.out_of_guesses
     }
 
     settled = design.with_totals(solution)
-    clues = remove_clues(settled, geometry, solution, request.grade else :expert, edit rng)
+    clues =
+      remove_clues(settled, geometry, solution, request.grade else :expert, edit solver, edit rng)
     trial_count += clues.size
 
     puzzle = Puzzle.explain(settled, clues, solution) else continue
@@ -57,18 +62,24 @@ fn remove_clues(
   geometry: Geometry,
   solution: [Digit],
   ceiling: Grade,
+  edit solver: Solver,
   edit rng: Rng,
 ) -> Clues {
   var clues: Clues = solution.map(digit => some(digit))
   var order: List<Cell> = List.filled_by(solution.size, cell => cell)
   rng.shuffle(edit order)
 
-  var solver = Solver.new(design, geometry, random.new(rng.next()))
+  var history = History.new(solution.size, random.new(rng.next()))
+  var given = solution.map(digit => only(digit))
+  solver.set_totals(design.totals())
   for cell in order {
     clues[cell] = none
-    is_unique = solver.solve_without(clues, cell, solution[cell], trial_guesses) == :impossible
-    if not is_unique or reasoning.solve(Board.new(design, geometry, clues), ceiling) is none {
+    given[cell] = at_most(design.top_digit)
+    outcome = solver.solve_without(edit history, given, cell, solution[cell], trial_guesses)
+    if outcome != :impossible
+        or reasoning.solve(Board.new(design, geometry, clues), ceiling) is none {
       clues[cell] = solution[cell]
+      given[cell] = only(solution[cell])
     }
   }
 

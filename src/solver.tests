@@ -1,69 +1,144 @@
+import ./design { Clues, Design }
 import ./design_file
+import ./geometry { Geometry }
 import ./plain
+import ./plain_solver { PlainSolver }
 
-fn solver_for(design: Design, seed: Int = 1) -> Solver {
-  Solver.new(design, Geometry.new(design), random.new(seed))
+// Runs both solvers side by side. They have to agree on each outcome and each grid, which depend on
+// all of the guesses and conflicts so far.
+type Pair { design: read Design, fast: Solver, history: History, plain: PlainSolver }
+
+fn with_solver(design: Design, seed: Int, scene: fn(edit Pair)) {
+  geometry = Geometry.new(design)
+  rules = Rules.new(design, geometry)
+  var pair = Pair {
+    design,
+    fast: Solver.new(rules),
+    history: History.new(design.cell_count(), random.new(seed)),
+    plain: PlainSolver.new(design, geometry, random.new(seed)),
+  }
+
+  pair.fast.set_totals(design.totals())
+  scene(edit pair)
 }
+
+fn Pair.fill(edit self, max_guesses: Size) -> Outcome {
+  @agreed(@fast.fill(edit @history, max_guesses), @plain.fill(max_guesses))
+}
+
+fn Pair.solve_without(edit self, clues: Clues, cell: Cell, digit: Digit, limit: Size) -> Outcome {
+  given =
+    clues.map(clue => if clue is some(held) { only(held) } else { at_most(@design.top_digit) })
+  @agreed(
+    @fast.solve_without(edit @history, given, cell, digit, limit),
+    @plain.solve_without(clues, cell, digit, limit),
+  )
+}
+
+fn Pair.agreed(self, fast: Outcome, plain: Outcome) -> Outcome {
+  expect fast == plain
+  if fast == :solved { expect @fast.solution() == @plain.solution() }
+  fast
+}
+
+fn Pair.solution(self) -> List<Digit> { @fast.solution() }
 
 test "it finds what the plain solver finds" (seed: u32) {
   var rng = random.new(seed)
   for _ in 0..10 {
     design = plain.random_design(edit rng, 3)
-    var solver = solver_for(design, seed)
     has_solution = not plain.solutions(design, List.filled(design.cell_count(), none), 1).is_empty()
-    expect solver.fill(1_000_000) == if has_solution { :solved } else { :impossible }
-    if has_solution {
-      expect design.is_solved_by(solver.solution())
-      compare_trials(design.with_totals(solver.solution()), solver.solution(), edit rng)
-    }
+    with_solver(design, seed, (edit solver) => {
+      expect solver.fill(1_000_000) == if has_solution { :solved } else { :impossible }
+      if has_solution {
+        expect design.is_solved_by(solver.solution())
+        compare_trials(design.with_totals(solver.solution()), solver.solution(), edit rng)
+      }
+    })
   }
 }
 
 test "it finds what the plain solver finds, on larger grids" (seed: u32) {
   var rng = random.new(seed)
   design = plain.random_design(edit rng, 5)
-  var solver = solver_for(design, seed)
-  if solver.fill(1000) == :solved {
-    expect design.is_solved_by(solver.solution())
-    compare_trials(design.with_totals(solver.solution()), solver.solution(), edit rng)
+  with_solver(design, seed, (edit solver) => {
+    if solver.fill(1000) == :solved {
+      expect design.is_solved_by(solver.solution())
+      compare_trials(design.with_totals(solver.solution()), solver.solution(), edit rng)
+    }
+  })
+}
+
+// Takes clues away until there are many solutions, with a limit that some trials run into.
+fn compare_guesses(design: Design, edit rng: Rng) {
+  with_solver(design, rng.below(1000), (edit filler) => {
+    for _ in 0..2 {
+      if filler.fill(300) != :solved { continue }
+      filled = filler.solution()
+      var clues: Clues = filled.map(digit => some(digit))
+      with_solver(design.with_totals(filled), rng.below(1000), (edit solver) => {
+        for cell in rng.sample(List.filled_by(filled.size, at => at), filled.size) {
+          clues[cell] = none
+          _ = solver.solve_without(clues, cell, filled[cell], 20)
+        }
+      })
+    }
+  })
+}
+
+test "it makes the same guesses as it did when it was first written" (seed: u32) {
+  var rng = random.new(seed)
+  compare_guesses(plain.random_design(edit rng, 7), edit rng)
+}
+
+test "it does so with many regions in a cell, and more rules than it has batches" {
+  var rng = random.new(1)
+  for (_, text) in plain.samples {
+    compare_guesses(design_file.parse(text.utf8_lossy()), edit rng)
   }
+
+  compare_guesses(design_file.parse(plain.crowded()), edit rng)
 }
 
 // Asks of each cell whether it could hold another digit. Now and then a clue is wrong.
 fn compare_trials(design: Design, filled: [Digit], edit rng: Rng) {
-  var solver = solver_for(design)
   var clues: Clues = filled.map(digit => if rng.chance(0.5) { some(digit) } else { none })
   if rng.chance(0.1) { clues[0] = rng.between(1, design.top_digit) }
   every_solution = plain.solutions(design, clues, Int.max_value())
-  for cell, digit in filled {
-    others = every_solution.filter(solution => solution[cell] != digit)
-    outcome = solver.solve_without(clues, cell, digit, 1_000_000)
-    expect outcome == if others.is_empty() { :impossible } else { :solved }
-    if outcome == :solved { expect others.has(solver.solution()) }
-  }
+  with_solver(design, 1, (edit solver) => {
+    for cell, digit in filled {
+      others = every_solution.filter(solution => solution[cell] != digit)
+      outcome = solver.solve_without(clues, cell, digit, 1_000_000)
+      expect outcome == if others.is_empty() { :impossible } else { :solved }
+      if outcome == :solved { expect others.has(solver.solution()) }
+    }
+  })
 }
 
 test "it settles a famously hard puzzle, unless it runs out of guesses" {
   clues = plain.clues_of(
     "8..........36......7..9.2...5...7.......457.....1...3...1....68..85...1..9....4.."
   )
-  var solver = solver_for(design_file.parse(plain.classic))
-  expect solver.solve_without(clues, 1, 1, 2) == :gave_up
-  expect solver.solve_without(clues, 1, 1, 10_000) == :impossible
-  expect solver.solve_without(clues, 1, 2, 10_000) == :solved
-  expect solver.solution()[..9] == [8, 1, 2, 7, 5, 3, 6, 4, 9]
+  with_solver(design_file.parse(plain.classic), 1, (edit solver) => {
+    expect solver.solve_without(clues, 1, 1, 2) == :gave_up
+    expect solver.solve_without(clues, 1, 1, 10_000) == :impossible
+    expect solver.solve_without(clues, 1, 2, 10_000) == :solved
+    expect solver.solution()[..9] == [8, 1, 2, 7, 5, 3, 6, 4, 9]
+  })
 }
 
 test "each fill is a new one" {
-  var solver = solver_for(design_file.parse(plain.classic))
-  expect solver.fill(10_000) == :solved
-  first = solver.solution()
-  expect solver.fill(10_000) == :solved and solver.solution() != first
-  expect solver.fill(3) == :gave_up
+  with_solver(design_file.parse(plain.classic), 1, (edit solver) => {
+    expect solver.fill(10_000) == :solved
+    first = solver.solution()
+    expect solver.fill(10_000) == :solved and solver.solution() != first
+    expect solver.fill(3) == :gave_up
+  })
 }
 
 test "a fill that starts again stops at its limit, and doesn't call the design impossible" {
   // Two rows always total 90, but the solver could only learn that by trying them all.
-  var solver = solver_for(design_file.parse(plain.classic + "\nsum 89 r1c1-r2c9"))
-  expect solver.fill(1000) == :gave_up
+  with_solver(design_file.parse(plain.classic + "\nsum 89 r1c1-r2c9"), 1, (edit solver) => {
+    expect solver.fill(1000) == :gave_up
+  })
 }
