@@ -64,6 +64,17 @@ pub fn combinations(pool: DigitSet, count: Int, total: Int) -> List<DigitSet> {
   found
 }
 
+// The sets of different digits, by their size and then by their total.
+pub type Combinations = List<List<List<DigitSet>>>
+
+// Returns them for these sizes, and leaves the others empty.
+pub fn all_combinations(top_digit: Digit, sizes: [Int]) -> Combinations {
+  List.filled_by(top_digit + 1, size => {
+    total_count = if sizes.has(size) { size * top_digit + 1 } else { 0 }
+    List.filled_by(total_count, total => combinations(at_most(top_digit), size, total))
+  })
+}
+
 fn add_combinations(
   edit found: List<DigitSet>,
   chosen: DigitSet,
@@ -82,4 +93,14 @@ fn add_combinations(
     rest &= rest - 1
     add_combinations(edit found, chosen | only(digit), rest, count - 1, total - digit)
   }
+}
+
+// Returns the items whose positions have their bit set.
+pub fn pick<T: Copy>(items: [T], positions: u16) -> List<T> {
+  var picked = List<T>()
+  for at, item in items {
+    if (positions >> at) & 1 == 1 { picked.push(item) }
+  }
+
+  picked
 }

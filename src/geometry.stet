@@ -78,3 +78,17 @@ pub inline fn Geometry.sees(self, a: Cell, b: Cell) -> Bool {
 pub fn Geometry.all_see_each_other(self, cells: [Cell]) -> Bool {
   cells.all(a => cells.all(b => a == b or @sees(a, b)))
 }
+
+pub fn Geometry.share_full_region(self, cells: [Cell]) -> Bool {
+  for block, full in @full_lanes {
+    var shared = full
+    for cell in cells {
+      own = @own_positions[cell * @blocks + block]
+      shared &= vector.lanes_where(k => own[k] != 0)
+    }
+
+    if shared != 0 { return true }
+  }
+
+  false
+}

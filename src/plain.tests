@@ -96,3 +96,24 @@ pub fn random_design(edit rng: Rng, max_side: Int) -> Design {
 
 // Reads clues from a digit or a dot for each cell.
 pub fn clues_of(text: Str) -> Clues { text.bytes.map(byte => Digit.of(Int(byte) - Int('0'))) }
+
+// Returns a design with up to 16 digits, whose cages run across the ends of its rows.
+pub fn random_cages(edit rng: Rng) -> Design {
+  top = rng.choice([4, 5, 6, 7, 16]) else 4
+  rows = if top == 16 { 2 } else { top }
+  columns = top - Int(rng.chance(0.2))
+  var lines: List<Text> = ["grid {rows}x{columns} digits {top}", "rows", "columns"], at = 0
+  names = List.filled_by(rows * columns, cell => "r{cell / columns + 1}c{cell % columns + 1}")
+  while at < names.size {
+    end = min(at + rng.between(1, 4), names.size)
+    if rng.chance(0.7) { lines.push("cage ? {names[at..end].join(" ")}") }
+    at = end
+  }
+
+  if rng.chance(0.5) {
+    lines.push("region {rng.sample(names, rng.between(3, 4)).join(" ")}")
+  }
+
+  if rng.chance(0.5) { lines.push("rise r1c1 r1c2 r2c2") }
+  design_file.parse(lines.join("\n"))
+}

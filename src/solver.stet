@@ -449,6 +449,7 @@ inline fn Solver.usable_digits(
   decided: DigitSet,
   present: DigitSet,
 ) -> DigitSet {
+  // More cells than there are digits can all see each other, through different regions.
   if cells.size > @rules.top_digit { return 0 }
   var usable: DigitSet = 0
   for sets in @rules.combinations[cells.size][total] {

@@ -1,7 +1,7 @@
 // A design's rules, laid out for the fast solver's inner loops. They leave out the sums' totals,
 // so that one layout serves all of a design's puzzles.
 import ./design { Cell, Design, Region, Rise }
-import ./digits { Digit, DigitSet, at_most, max_digit }
+import ./digits { Digit, DigitSet, max_digit }
 import ./geometry { Geometry }
 import ./vector { Vector, width }
 
@@ -49,15 +49,9 @@ pub fn Rules.new(design: Design, geometry: Geometry) -> Rules {
     for cell in members { cells[cell].batches |= u64(1) << (at / batch_size) }
   }
 
-  var combinations = List.filled(max_digit + 1, List<List<Vector>>())
-  for sum in sums {
-    // More cells than digits can all see each other, through different regions.
-    size = sum.cells.size
-    if sum.can_repeat or size > design.top_digit or not combinations[size].is_empty() { continue }
-    combinations[size] = List.filled_by(size * design.top_digit + 1, total => {
-      in_vectors(digits.combinations(at_most(design.top_digit), size, total))
-    })
-  }
+  sizes = sums.filter_map(sum => if sum.can_repeat { none } else { some(sum.cells.size) })
+  combinations = digits.all_combinations(design.top_digit, sizes)
+    .map(by_total => by_total.map(sets => in_vectors(sets)))
 
   Rules {
     geometry,

@@ -22,3 +22,18 @@ pub inline fn lanes_where(holds: fn(Lane) -> Bool) -> LaneSet { masks.bitmask_x3
 pub inline fn union(a: Vector, b: Vector) -> Vector { of(k => a[k] | b[k]) }
 
 pub inline fn without(a: Vector, b: Vector) -> Vector { of(k => a[k] & ~b[k]) }
+
+pub inline fn common(a: Vector, b: Vector) -> Vector { of(k => a[k] & b[k]) }
+
+pub inline fn choose(test: Vector, if_any: Vector, if_zero: Vector) -> Vector {
+  of(k => if test[k] != 0 { if_any[k] } else { if_zero[k] })
+}
+
+// Returns all ones in these lanes, and 0 in the others.
+pub inline fn spread(lanes: LaneSet) -> Vector {
+  (low, high) = (u16.wrap(lanes), u16(lanes >> 16))
+  of(k => if (low & low_bits[k]) | (high & high_bits[k]) != 0 { u16.max_value() } else { 0 })
+}
+
+const low_bits = of(k => u16.wrap(1 << k))
+const high_bits = of(k => u16((1 << k) >> 16))

@@ -1,7 +1,6 @@
 // The deductions in which a few digits are confined to a few cells of a region.
 import /src/board { Board }
-import /src/design { Cell }
-import /src/digits { only }
+import /src/digits { only, pick }
 import /src/step { Deduction }
 
 // A region has to hold a digit somewhere, so a cell that sees all of its places can't hold it.
@@ -88,13 +87,4 @@ fn extend_choice(choice: Choice, masks: [u16], size: Int, edit found: List<Choic
       )
     }
   }
-}
-
-fn pick(cells: [Cell], positions: u16) -> List<Cell> {
-  var picked = List<Cell>()
-  for at, cell in cells {
-    if (positions >> at) & 1 == 1 { picked.push(cell) }
-  }
-
-  picked
 }

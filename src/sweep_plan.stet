@@ -1,0 +1,116 @@
+// What the sweeps look at in a design, worked out once.
+import ./design { Cell, Design, Rise }
+import ./digits { Combinations, DigitSet, at_most }
+import ./geometry { Geometry }
+
+pub type Cells = List<u16>
+
+// A full region, cut in two. If a digit has no place `outside`, the witnesses can't hold it, since
+// they see all of `inside`.
+pub data Lock { inside: Cells, outside: Cells, witnesses: Cells }
+
+// Two or three cells that share a region, but no full one, and the cells that see them all.
+pub data Huddle { cells: Cells, witnesses: Cells }
+
+pub data SumPlan { cells: Cells, can_repeat: Bool }
+
+// The part of a sum that's in a full region, as a bit for each position, and the sum's other cells.
+pub data Part { positions: u16, beyond: Cells }
+
+pub data Divided { cells: Cells, parts: List<Part> }
+
+pub data Plan {
+  cell_count: Size,
+  all_digits: DigitSet,
+  full_regions: List<Cells>,
+  other_regions: List<Cells>,  // Those that lie within a full one are left out.
+  locks: List<Lock>,
+  pairs: List<Huddle>,
+  triples: List<Huddle>,
+  rises: List<Rise>,
+  sums: List<SumPlan>,
+  combinations: Combinations,
+  divided_regions: List<Divided>,
+}
+
+pub fn Plan.new(design: Design, geometry: Geometry) -> Plan {
+  full = geometry.full_regions.map(at => copy design.regions[at].cells)
+  others = design.regions.filter_map(region => if geometry.share_full_region(region.cells) {
+    none
+  } else {
+    some(region.cells)
+  })
+
+  sums = design.sum_cells()
+  Plan {
+    cell_count: design.cell_count(),
+    all_digits: at_most(design.top_digit),
+    full_regions: full.map(cells => compact(cells)),
+    other_regions: others.map(cells => compact(cells)),
+    locks: full.flat_map(cells => locks(geometry, cells)),
+    pairs: others.flat_map(cells => huddles(geometry, cells, 2)),
+    triples: others.flat_map(cells => huddles(geometry, cells, 3)),
+    rises: design.rises,
+    sums: sums.map(cells => SumPlan {
+      cells: compact(cells),
+      can_repeat: not geometry.all_see_each_other(cells),
+    }),
+    combinations: digits.all_combinations(
+      design.top_digit,
+      sums.filter(cells => geometry.all_see_each_other(cells)).map(cells => cells.size),
+    ),
+    divided_regions: full.filter_map(cells => divide(cells, sums)),
+  }
+}
+
+fn compact(cells: [Cell]) -> Cells { cells.map(cell => u16(cell)) }
+
+fn chosen(cells: [Cell], positions: u16) -> Cells { compact(digits.pick(cells, positions)) }
+
+// A cell that sees just one of the region is left out, as a hidden single covers it.
+fn locks(geometry: Geometry, region: [Cell]) -> List<Lock> {
+  var seen = List.filled(geometry.peers.size, u16(0)), witnesses = Map<u16, Cells>()
+  for position, cell in region {
+    for peer in geometry.peers[cell] { seen[peer] |= u16(1) << position }
+  }
+
+  for cell in region { seen[cell] = 0 }
+  for cell, positions in seen {
+    if digits.has_several(positions) { witnesses.get_or_insert(positions, []).push(u16(cell)) }
+  }
+
+  witnesses.map((positions, cells) => Lock {
+    inside: chosen(region, positions),
+    outside: chosen(region, ~positions),
+    witnesses: cells,
+  })
+}
+
+fn huddles(geometry: Geometry, region: [Cell], size: Int) -> List<Huddle> {
+  var found = List<Huddle>()
+  for positions in 0..1 << region.size {
+    if positions.count_ones() != size { continue }
+    cells = digits.pick(region, u16(positions))
+    if geometry.share_full_region(cells) { continue }
+    witnesses =
+      geometry.peers[cells[0]].filter(peer => cells[1..].all(cell => geometry.sees(cell, peer)))
+    if not witnesses.is_empty() {
+      found.push(Huddle { cells: compact(cells), witnesses: compact(witnesses) })
+    }
+  }
+
+  found
+}
+
+fn divide(region: [Cell], sums: [List<Cell>]) -> Divided? {
+  var parts = List<Part>()
+  for sum in sums {
+    var positions: u16 = 0
+    for position, cell in region { positions |= u16(sum.has(cell)) << position }
+    if positions != 0 {
+      parts.push(Part { positions, beyond: compact(sum.filter(cell => not region.has(cell))) })
+    }
+  }
+
+  if parts.is_empty() { none } else { Divided { cells: compact(region), parts } }
+}
