@@ -1,6 +1,6 @@
 // A puzzle as a person sees it partway through: the digits written in, and the pencil marks.
 import ./design { Cell, Clues, Design }
-import ./digits { Digit, DigitSet, at_most, has, only }
+import ./digits { Digit, DigitSet, at_most, has, has_several, lowest, only }
 import ./geometry { Geometry }
 import ./step { Change, Removal }
 
@@ -29,6 +29,17 @@ pub fn Board.new(design: Design, geometry: Geometry, clues: Clues) -> Board {
   }
 
   board
+}
+
+// A cell with one digit counts as placed, and its peers must have lost that digit already.
+pub fn Board.of_masks(design: Design, geometry: Geometry, masks: [DigitSet]) -> Board {
+  Board {
+    design,
+    geometry,
+    placed: masks.map(mask => if has_several(mask) { none } else { some(lowest(mask)) }),
+    marks: masks.map(mask => if has_several(mask) { mask } else { 0 }),
+    open_count: masks.count(mask => has_several(mask)),
+  }
 }
 
 pub fn Board.is_full(self) -> Bool { @open_count == 0 }

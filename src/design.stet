@@ -46,6 +46,11 @@ pub fn Design.sum_cells(self) -> List<List<Cell>> { @sums.map(sum => copy sum.ce
 
 pub fn Design.totals(self) -> List<Int> { @sums.map(sum => sum.total) }
 
+// The totals of all the sums, open or not.
+pub fn Design.totals_in(self, filled: [Digit]) -> List<Int> {
+  @totals() + @open_sums.map(cells => total_of(cells, filled))
+}
+
 // Returns the design with each open sum's total set to what its cells hold.
 pub fn Design.with_totals(self, filled: [Digit]) -> Design {
   settled = @open_sums.map(cells => Sum { cells, total: total_of(cells, filled) })

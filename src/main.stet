@@ -5,10 +5,12 @@ import cli
 import io
 import parallel
 import system
-import ./design { Design }
 import ./design_file
 import ./html_page
-import ./setter { Failure, Request, Success }
+import ./geometry { Geometry }
+import ./setter { Draft, Failure, Request, Workshop }
+import ./solver_rules { Rules }
+import ./sweep_plan { Plan }
 import ./step { Grade }
 import ./text_page
 
@@ -35,20 +37,16 @@ Options is cli.Cli {
   design as "DESIGN", count as "-n --count", grade as "-g --grade"
 }
 
-data Page { text: Text, trial_count: Size }
-
 data Look { is_html: Bool, with_answer: Bool }
 
-fn make_page(design: Design, request: Request, look: Look, number: Int) -> Page {
-  Success { puzzle, trial_count } = setter.set(design, request, number)
-  heading = "{design.title}, no. {number} (seed {request.seed})"
-  text = if look.is_html {
+fn make_page(workshop: Workshop, look: Look, number: Int, draft: Draft) -> Text {
+  puzzle = workshop.finish(draft)
+  heading = "{workshop.design.title}, no. {number} (seed {workshop.request.seed})"
+  if look.is_html {
     html_page.page(puzzle, heading, look.with_answer)
   } else {
     text_page.page(puzzle, heading, look.with_answer)
   }
-
-  Page { text, trial_count }
 }
 
 fn run(options: Options) {
@@ -62,16 +60,38 @@ fn run(options: Options) {
 
   look = Look { is_html: options.html, with_answer: not options.no_answers }
   start = Clock.monotonic()
+  geometry = Geometry.new(design)
+  (rules, plan) = (Rules.new(design, geometry), Plan.new(design, geometry))
+  workshop = Workshop { design, rules, plan, request }
   var trial_count = 0
   for done in 0..options.count by batch_size {
     size = min(batch_size, options.count - done)
-    pages = parallel.filled_by(size, i => make_page(design, request, look, done + i + 1))
-    io.with_stdout(add => {
-      if look.is_html and done == 0 { add(html_page.opening(design.title)) }
-      for page in pages { add(page.text) }
+    drafts = parallel
+      .filled_by(4, core => {
+        var at = core - 4
+        workshop.draft((_, _) => {
+          at += 4
+          if at < size { done + at + 1 } else { none }
+        })
+      })
+      .flatten()
+      .sorted_by(result => result.number)
+
+    pages = parallel.map(drafts, result => match result.ending {
+      :found(draft) => make_page(workshop, look, result.number, draft)
+      :failed(failure) => fail failure
     })
 
-    trial_count += pages.sum(page => page.trial_count)
+    io.with_stdout(add => {
+      if look.is_html and done == 0 { add(html_page.opening(design.title)) }
+      for page in pages { add(page) }
+    })
+
+    trial_count += drafts.sum(result => if result.ending is :found(draft) {
+      draft.trial_count
+    } else {
+      0
+    })
   }
 
   if options.stats {

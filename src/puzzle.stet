@@ -44,6 +44,7 @@ spec fn keeps(change: Change, solution: [Digit]) -> Bool {
 // puzzle, or if there's nothing to solve.
 pub fn Puzzle.explain(
   take design: Design,
+  geometry: Geometry,
   take clues: Clues,
   take solution: List<Digit>,
 ) -> Puzzle? {
@@ -53,7 +54,6 @@ pub fn Puzzle.explain(
 
   if not agrees(clues, solution) { panic("a clue isn't in the answer") }
 
-  geometry = Geometry.new(design)
   steps = try reasoning.solve(Board.new(design, geometry, clues), :expert)
   if not steps.all(step => is_correct(step.deduction.change, solution)) { panic("a step is wrong") }
   if not reaches_every_cell(steps, clues) { panic("the explanation skips a cell") }

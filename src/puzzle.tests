@@ -4,7 +4,7 @@ import ./step { Removal }
 
 fn explain_square(clues: Str) -> Puzzle? {
   design = design_file.parse("grid 2x2 digits 2\nrows\ncolumns")
-  Puzzle.explain(design, plain.clues_of(clues), [1, 2, 2, 1])
+  Puzzle.explain(design, Geometry.new(design), plain.clues_of(clues), [1, 2, 2, 1])
 }
 
 test "a puzzle needs something to solve, and a way to solve it" {

@@ -66,7 +66,7 @@ test "every technique is put to work on real puzzles" {
   design = design_file.parse(ladders.utf8_lossy())
   var applied = Set<Technique>()
   for number in 1..=3 {
-    puzzle = setter.set(design, Request { seed: 1, grade: :expert }, number).puzzle
+    puzzle = setter.set(design, Request { seed: 1, grade: :expert }, number)
     applied.add_all(audit(puzzle.design, puzzle.clues, [copy puzzle.solution]))
   }
 

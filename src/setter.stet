@@ -1,87 +1,231 @@
-// Sets a puzzle: fills the grid, and then removes its clues one by one.
+// Sets puzzles: fills a grid, removes its clues one by one, and tries again if the grade is wrong.
+//
+// The lanes of `Trials` are kept busy with attempts at several puzzles, and with a puzzle's later
+// attempts before it's known that they're needed. A puzzle still comes from its first attempt that
+// succeeds, so it depends only on the seed and its number.
 import random { Rng }
-import ./board { Board }
+import ./attempt { Attempt }
 import ./design { Cell, Clues, Design }
-import ./digits { Digit, at_most, only }
-import ./history { History }
-import ./solver_rules { Rules }
+import ./digits { Digit }
 import ./geometry { Geometry }
+import ./history { History }
+import ./judge { Judge }
 import ./puzzle { Puzzle }
-import ./reasoning
 import ./solver { Solver }
+import ./solver_rules { Rules }
 import ./step { Grade }
-
-// A trial that needs more guesses than this is dropped, and its clue stays.
-const trial_guesses = 2000
+import ./sweep_plan { Plan }
+import ./trials { Trials }
+import ./vector { Lane, LaneSet }
 
 pub data Request {
   seed: Int,
   grade: Grade? = none,  // With none, any grade will do.
   max_attempts: Size = 1000,
   max_guesses: Size = 1_000_000,  // for each fill
+  trial_guesses: Size = 2000,     // A trial that needs more is dropped, and its clue stays.
 }
-
-pub data Success { puzzle: Puzzle, trial_count: Size }
 
 pub type Failure = no_solution | out_of_guesses | out_of_attempts
 
-// Sets one of the seed's puzzles. The same number gives the same puzzle, whatever others are set.
-pub fn set(design: Design, request: Request, number: Int) -> Success {
-  claim if succeeds and request.grade is some(wanted) { result.puzzle.grade() == wanted }
+// A puzzle that has yet to be explained and checked. Many are held at once, so each cell is one
+// byte: its digit, with `clue_flag` added if it's a clue.
+pub type Draft { cells: List<u8>, pub readonly trial_count: Size }
 
-  var rng = random.stream(request.seed, number), trial_count = 0
-  geometry = Geometry.new(design)
-  rules = Rules.new(design, geometry)
-  var solver = Solver.new(rules), history = History.new(design.cell_count(), random.new(rng.next()))
-  for _ in 0..request.max_attempts {
-    solver.set_totals(design.totals())
-    solution = match solver.fill(edit history, request.max_guesses) {
-      :solved => solver.solution()
-      :impossible => fail Failure.no_solution
-      :gave_up => fail Failure.out_of_guesses
-    }
+const clue_flag = 32
 
-    settled = design.with_totals(solution)
-    clues =
-      remove_clues(settled, geometry, solution, request.grade else :expert, edit solver, edit rng)
-    trial_count += clues.size
+pub type Ending = found(Draft) | failed(Failure)
 
-    puzzle = Puzzle.explain(settled, clues, solution) else continue
-    if request.grade is none or request.grade == puzzle.grade() {
-      return Success { puzzle, trial_count }
-    }
-  }
+pub data Result { number: Int, ending: Ending }
 
-  fail Failure.out_of_attempts
+// What all of a request's puzzles share.
+pub data Workshop { design: read Design, rules: read Rules, plan: read Plan, request: Request }
+
+// A puzzle that's being set.
+data Job {
+  number: Int,
+  rng: Rng,
+  history: History,  // of its fills
+  started: Size = 0,
+  lanes: LaneSet = 0,
+
+  // How it ends, unless one of the attempts that are still in its lanes succeeds.
+  ending: Ending? = none,
 }
 
-// Tries each clue once, in a random order. The puzzle has one solution before each trial, so any
-// second one has to differ in the cell that was just emptied, and the trial looks only for that.
-fn remove_clues(
-  design: Design,
-  geometry: Geometry,
-  solution: [Digit],
-  ceiling: Grade,
-  edit solver: Solver,
-  edit rng: Rng,
-) -> Clues {
-  var clues: Clues = solution.map(digit => some(digit))
-  var order: List<Cell> = List.filled_by(solution.size, cell => cell)
-  rng.shuffle(edit order)
+type Worker {
+  workshop: read Workshop,
+  judge: Judge,
+  solver: Solver,
+  trials: Trials?,
+  jobs: List<Job> = [],
+  results: List<Result> = [],
+  busy: LaneSet = 0,
+  attempt_in: [Size; vector.width] = [0; vector.width],
+  rejected_count: Size = 0,
+  found_count: Size = 0,
+  has_failed: Bool = false,
+}
 
-  var history = History.new(solution.size, random.new(rng.next()))
-  var given = solution.map(digit => only(digit))
-  solver.set_totals(design.totals())
-  for cell in order {
-    clues[cell] = none
-    given[cell] = at_most(design.top_digit)
-    outcome = solver.solve_without(edit history, given, cell, solution[cell], trial_guesses)
-    if outcome != :impossible
-        or reasoning.solve(Board.new(design, geometry, clues), ceiling) is none {
-      clues[cell] = solution[cell]
-      given[cell] = only(solution[cell])
+// Sets one of the seed's puzzles. The same number gives the same puzzle, whatever others are set.
+pub fn set(design: Design, request: Request, number: Int) -> Puzzle {
+  claim if succeeds and request.grade is some(wanted) { result.grade() == wanted }
+
+  geometry = Geometry.new(design)
+  (rules, plan) = (Rules.new(design, geometry), Plan.new(design, geometry))
+  workshop = Workshop { design, rules, plan, request }
+  var next: Int? = number
+  match workshop.draft((_, _) => next.take())[0].ending {
+    :found(draft) => workshop.finish(draft)
+    :failed(failure) => fail failure
+  }
+}
+
+pub fn Workshop.finish(self, draft: Draft) -> Puzzle {
+  claim if @request.grade is some(wanted) { result.grade() == wanted }
+
+  solution: List<Digit> = draft.cells.map(cell => cell % clue_flag)
+  clues: Clues = draft.cells.map(cell => Digit.of(Int(cell) - clue_flag))
+  puzzle = Puzzle.explain(@design.with_totals(solution), @rules.geometry, clues, solution)
+    else panic("the deductions can't finish a puzzle")
+
+  if @request.grade is some(wanted) and puzzle.grade() != wanted { panic("the grade is wrong") }
+  puzzle
+}
+
+// Drafts the puzzles whose numbers `next` gives, and returns them in any order. It tells `next` how
+// many it has under way, and whether one has failed. It ends at a none while it has none under way.
+pub fn Workshop.draft(self, next: fn(Size, Bool) -> Int?) -> List<Result> {
+  Request { grade, trial_guesses, .. } = @request
+  ceiling = grade else :expert
+  var worker = Worker {
+    workshop: self,
+    judge: Judge { design: @design, rules: @rules, wanted: grade, trial_guesses },
+    solver: Solver.new(@rules),
+    trials: if trials.can_forecast(@design, ceiling) {
+      Trials.new(@design, @rules, @plan, ceiling)
+    } else {
+      none
+    },
+  }
+
+  var may_ask = true
+  loop {
+    while worker.busy != u32.max_value() {
+      if worker.neediest_job() is some(at) {
+        worker.start_attempt(at)
+      } else if (may_ask or worker.jobs.is_empty())
+          and next(worker.jobs.size, worker.has_failed) is some(number) {
+        worker.add_job(number)
+      } else {
+        may_ask = false
+        break
+      }
+    }
+
+    if worker.jobs.is_empty() { return take worker.results }
+    job_count = worker.jobs.size
+    worker.finish_attempt()
+    may_ask |= worker.jobs.size < job_count
+  }
+}
+
+fn Worker.add_job(edit self, number: Int) {
+  var rng = random.stream(@workshop.request.seed, number)
+  history = History.new(@workshop.design.cell_count(), random.new(rng.next()))
+  @jobs.push(Job { number, rng, history })
+}
+
+// An attempt that starts early is wasted if an earlier one succeeds. So a job gets more lanes only
+// as far as success has been rare.
+fn Worker.neediest_job(self) -> Size? {
+  var best: Size? = none, fewest = 1 + @rejected_count / (4 * (@found_count + 1))
+  for at, job in @jobs {
+    if job.ending is none and job.lanes.count_ones() < fewest {
+      (best, fewest) = (at, job.lanes.count_ones())
     }
   }
 
-  clues
+  best
+}
+
+fn Worker.start_attempt(edit self, at: Size) {
+  index = @jobs[at].started
+  attempt = @fill(at) catch failure {
+    @end_job(at, index, :failed(failure))
+    return
+  }
+
+  if edit @trials is some(trials) {
+    lane = (~@busy).trailing_zeros()
+    @busy |= u32(1) << lane
+    @jobs[at].lanes |= u32(1) << lane
+    @attempt_in[lane] = index
+    trials.start(lane, attempt)
+  } else {
+    @conclude(at, index, attempt, @judge.clues_without_forecast(edit @solver, attempt))
+  }
+}
+
+fn Worker.fill(edit self, at: Size) -> Attempt {
+  edit job = @jobs[at]
+  if job.started == @workshop.request.max_attempts { fail Failure.out_of_attempts }
+  job.started += 1
+  @solver.set_totals(@workshop.design.totals())
+  solution = match @solver.fill(edit job.history, @workshop.request.max_guesses) {
+    :solved => @solver.solution()
+    :impossible => fail Failure.no_solution
+    :gave_up => fail Failure.out_of_guesses
+  }
+
+  var order: List<Cell> = List.filled_by(solution.size, cell => cell)
+  job.rng.shuffle(edit order)
+  Attempt { solution, order, seed: job.rng.next() }
+}
+
+fn Worker.finish_attempt(edit self) {
+  edit trials = @trials else panic("only a job that has a lane is left waiting")
+  (lane, attempt, forecast) = trials.finish_one()
+  at = @jobs.find_where(job => (job.lanes >> lane) & 1 == 1) else panic("a lane has a job")
+  @free(at, lane)
+  @conclude(at, @attempt_in[lane], attempt, @judge.clues(edit @solver, attempt, forecast))
+}
+
+fn Worker.free(edit self, at: Size, lane: Lane) {
+  @busy &= ~(u32(1) << lane)
+  @jobs[at].lanes &= ~(u32(1) << lane)
+}
+
+fn Worker.conclude(edit self, at: Size, index: Size, attempt: Attempt, clues: Clues?) {
+  if clues is some(found) {
+    @found_count += 1
+    cells = List.filled_by(found.size, cell => {
+      u8(attempt.solution[cell] + (if found[cell] is none { 0 } else { clue_flag }))
+    })
+
+    @end_job(at, index, :found(Draft { cells, trial_count: (index + 1) * cells.size }))
+  } else {
+    @rejected_count += 1
+    @retire_if_done(at)
+  }
+}
+
+// This ending stands unless an earlier attempt has one, so the later attempts are dropped.
+fn Worker.end_job(edit self, at: Size, index: Size, take ending: Ending) {
+  @jobs[at].ending = ending
+  vector.for_each_lane(@jobs[at].lanes, lane => {
+    if @attempt_in[lane] > index and edit @trials is some(trials) {
+      trials.cancel(lane)
+      @free(at, lane)
+    }
+  })
+
+  @retire_if_done(at)
+}
+
+fn Worker.retire_if_done(edit self, at: Size) {
+  if @jobs[at].lanes != 0 { return }
+  ending = @jobs[at].ending.take() else return
+  @has_failed |= ending is :failed(_)
+  @results.push(Result { number: @jobs.swap_remove(at).number, ending })
 }

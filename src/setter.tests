@@ -1,20 +1,21 @@
+import ./board { Board }
 import ./deductions/model
 import ./design_file
 import ./step { Technique }
 import ./plain
+import ./plain_setter
 
 test "every puzzle has exactly one solution, by the plain solver" (seed: u32, ceiling: Grade?) {
   var rng = random.new(seed)
   for number in 0..3 {
     design = plain.random_design(edit rng, 4)
-    success = set(design, Request { seed, grade: ceiling, max_attempts: 3 }, number) catch failure {
+    puzzle = set(design, Request { seed, grade: ceiling, max_attempts: 3 }, number) catch failure {
       // A random design may contradict itself, or have no puzzle of that grade.
       is_impossible = plain.solutions(design, List.filled(design.cell_count(), none), 1).is_empty()
       expect failure == if is_impossible { :no_solution } else { :out_of_attempts }
       continue
     }
 
-    puzzle = success.puzzle
     expect plain.solutions(puzzle.design, puzzle.clues, 2) == [copy puzzle.solution]
     expect puzzle.design.regions == design.regions and puzzle.design.rises == design.rises
     expect puzzle.design.sums[..design.sums.size] == design.sums
@@ -26,7 +27,7 @@ test "no step of an explanation is harder than it had to be, by the model" (seed
   design = design_file.parse(
     "grid 5x5 digits 5\nrows\ncolumns\ncage ? r1c1-r1c3\nsum ? r4c4-r5c5\nrise r2c2-r4c2"
   )
-  puzzle = set(design, Request { seed }, 1).puzzle
+  puzzle = set(design, Request { seed }, 1)
   geometry = Geometry.new(puzzle.design)
   var board = Board.new(puzzle.design, geometry, puzzle.clues)
   for step in puzzle.steps {
@@ -40,22 +41,22 @@ test "no step of an explanation is harder than it had to be, by the model" (seed
 
 test "no clue is left that the puzzle could do without" {
   design = design_file.parse(plain.classic)
-  puzzle = set(design, Request { seed: 7 }, 1).puzzle
+  puzzle = set(design, Request { seed: 7 }, 1)
   expect puzzle.clue_count() < 30
   for cell, clue in puzzle.clues {
     if clue is none { continue }
     var fewer = copy puzzle.clues
     fewer[cell] = none
-    expect Puzzle.explain(design, fewer, puzzle.solution) is none
+    expect Puzzle.explain(design, Geometry.new(design), fewer, puzzle.solution) is none
   }
 }
 
 test "a puzzle depends on its seed and its number" {
   design = design_file.parse("grid 6x6 digits 6\nrows\ncolumns\nboxes 2x3")
-  clues = set(design, Request { seed: 1 }, 1).puzzle.clues
-  expect set(design, Request { seed: 1 }, 1).puzzle.clues == clues
-  expect set(design, Request { seed: 1 }, 2).puzzle.clues != clues
-  expect set(design, Request { seed: 2 }, 1).puzzle.clues != clues
+  clues = set(design, Request { seed: 1 }, 1).clues
+  expect set(design, Request { seed: 1 }, 1).clues == clues
+  expect set(design, Request { seed: 1 }, 2).clues != clues
+  expect set(design, Request { seed: 2 }, 1).clues != clues
 }
 
 test "it says why there's no puzzle" {
@@ -67,4 +68,56 @@ test "it says why there's no puzzle" {
     1,
   ) fails :out_of_guesses
   expect set(design_file.parse("grid 2x2 digits 2"), Request { seed: 1 }, 1) fails :out_of_attempts
+}
+
+// Drafts the puzzles together, and compares each with what the plain setter makes of it alone.
+fn compare(design: Design, request: Request, count: Int) {
+  geometry = Geometry.new(design)
+  (rules, plan) = (Rules.new(design, geometry), Plan.new(design, geometry))
+  workshop = Workshop { design, rules, plan, request }
+  var numbers = List.filled_by(count, at => at + 1)
+  results = workshop.draft((_, _) => numbers.pop())
+  expect results.map(each => each.number).sorted() == List.filled_by(count, at => at + 1)
+  for result in results {
+    expected = plain_setter.set(design, request, result.number) catch failure {
+      expect result.ending == :failed(failure)
+      continue
+    }
+
+    :found(draft) = result.ending else panic("the plain setter found a puzzle")
+    puzzle = workshop.finish(draft)
+    expect puzzle.solution == expected.puzzle.solution and puzzle.clues == expected.puzzle.clues
+    expect draft.trial_count == expected.trial_count
+  }
+}
+
+// With so few guesses, the fast solver often gives up on a trial or a fill.
+test "it sets the plain setter's puzzles, or fails as that does" (seed: u32, grade: Grade?) {
+  var rng = random.new(seed)
+  design = if rng.chance(0.5) {
+    plain.random_design(edit rng, 6)
+  } else {
+    plain.random_cages(edit rng)
+  }
+
+  request = Request {
+    seed,
+    grade,
+    max_attempts: rng.between(1, 8),
+    max_guesses: rng.choice([30, 300]) else 0,
+    trial_guesses: rng.choice([0, 1, 3, 100]) else 0,
+  }
+
+  compare(design, request, 3)
+}
+
+test "and so it does on the samples, at each grade" {
+  (name, text) = plain.samples[each(0..plain.samples.size)]
+  request = Request { seed: 3, grade: each(Grade.all), max_attempts: 2, trial_guesses: 20 }
+  compare(design_file.parse(text.utf8_lossy()), request, if name == "giant.txt" { 1 } else { 3 })
+}
+
+test "and with more puzzles than lanes, and many attempts at each" {
+  design = design_file.parse("grid 5x5 digits 5\nrows\ncolumns\ncage ? r1c1-r1c3\nsum ? r4c4-r5c5")
+  compare(design, Request { seed: 1, grade: :expert, max_attempts: 12, trial_guesses: 2 }, 40)
 }

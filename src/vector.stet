@@ -19,6 +19,14 @@ pub inline fn of(value_in: fn(Lane) -> u16) -> Vector {
 
 pub inline fn lanes_where(holds: fn(Lane) -> Bool) -> LaneSet { masks.bitmask_x32(holds) }
 
+pub inline fn for_each_lane(lanes: LaneSet, handle: fn(Lane)) {
+  var rest = lanes
+  while rest != 0 {
+    handle(rest.trailing_zeros())
+    rest &= rest - 1
+  }
+}
+
 pub inline fn union(a: Vector, b: Vector) -> Vector { of(k => a[k] | b[k]) }
 
 pub inline fn without(a: Vector, b: Vector) -> Vector { of(k => a[k] & ~b[k]) }

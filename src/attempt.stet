@@ -1,0 +1,20 @@
+// One try at a puzzle: a filled grid, and what becomes of each clue in its turn.
+import ./design { Cell }
+import ./digits { Digit }
+import ./step { Grade }
+
+pub data Attempt {
+  solution: List<Digit>,
+  order: List<Cell>,  // in which the clues are tried
+  seed: u64,          // for the fast solver's guesses in the trials
+}
+
+pub type Verdict =
+  | kept     // The deductions can't do without the clue.
+  | obvious  // The other clues in the cell's regions have every other digit.
+  | forced   // The fast solver's own narrowing finds the digit again, so it needs no guess.
+  | deduced  // It takes deductions that the fast solver lacks.
+
+// The verdict of each trial, if the fast solver never runs out of guesses. The grade is that of the
+// clues that are left, or none if they're all left.
+pub data Forecast { verdicts: List<Verdict>, grade: Grade? }

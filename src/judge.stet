@@ -1,0 +1,138 @@
+// Decides which clues an attempt ends with, and whether that's a puzzle of the grade that's wanted.
+//
+// A forecast assumes that the fast solver never runs out of guesses. How many it needs depends on
+// all of its earlier trials, so they're run in order here, up to the last one whose outcome
+// matters.
+import random
+import ./attempt { Attempt, Forecast, Verdict }
+import ./board { Board }
+import ./design { Cell, Clues, Design }
+import ./digits { DigitSet, at_most, lowest, only }
+import ./history { History }
+import ./reasoning
+import ./solver { Outcome, Solver }
+import ./solver_rules { Rules }
+import ./step { Grade }
+
+pub data Judge { design: read Design, rules: read Rules, wanted: Grade?, trial_guesses: Size }
+
+// The clues partway through an attempt, as the fast solver takes them.
+type Replay {
+  answer: List<DigitSet>,
+  all_digits: DigitSet,
+  given: List<DigitSet>,
+  history: History,
+}
+
+fn Judge.replay(self, attempt: Attempt) -> Replay {
+  answer = attempt.solution.map(digit => only(digit))
+  Replay {
+    answer,
+    all_digits: at_most(@design.top_digit),
+    given: answer,
+    history: History.new(attempt.solution.size, random.new(attempt.seed)),
+  }
+}
+
+inline fn Replay.set_clue(edit self, cell: Cell, is_clue: Bool) {
+  @given[cell] = if is_clue { @answer[cell] } else { @all_digits }
+}
+
+// The puzzle had one solution with the clue, so any second one has to differ in its cell, and the
+// search looks only for that.
+fn Replay.try_without(edit self, edit solver: Solver, cell: Cell, max_guesses: Size) -> Outcome {
+  @set_clue(cell, false)
+  solver.solve_without(edit @history, @given, cell, lowest(@answer[cell]), max_guesses)
+}
+
+// Returns the clues, unless the attempt is of no use.
+pub fn Judge.clues(self, edit solver: Solver, attempt: Attempt, forecast: Forecast) -> Clues? {
+  verdicts = forecast.verdicts
+  is_wanted = @wants(forecast.grade)
+
+  // After the last clue that's kept, running out of guesses could only add clues. That wouldn't
+  // help a puzzle that's too easy already.
+  end = if is_wanted { verdicts.size } else { verdicts.find_last(:kept) else 0 }
+  if verdicts[..end].has(:deduced) {
+    solver.set_totals(@design.totals_in(attempt.solution))
+    last = @last_guessing(edit solver, attempt, verdicts[..end]) else -1
+    var replay = @replay(attempt)
+    for trial, cell in attempt.order[..last + 1] {
+      verdict = verdicts[trial]
+      if verdict != :obvious {
+        outcome = replay.try_without(edit solver, cell, @trial_guesses)
+        if verdict != :kept and outcome != :impossible {
+          replay.set_clue(cell, true)
+          clues = clues_after(attempt, verdicts[..trial])
+          return @one_by_one(edit solver, edit replay, attempt, clues, trial + 1)
+        }
+      }
+
+      replay.set_clue(cell, verdict == :kept)
+    }
+  }
+
+  if is_wanted { clues_after(attempt, verdicts) } else { none }
+}
+
+pub fn Judge.clues_without_forecast(self, edit solver: Solver, attempt: Attempt) -> Clues? {
+  solver.set_totals(@design.totals_in(attempt.solution))
+  var replay = @replay(attempt)
+  @one_by_one(edit solver, edit replay, attempt, clues_after(attempt, []), 0)
+}
+
+fn Judge.wants(self, grade: Grade?) -> Bool {
+  grade is not none and (@wanted is none or @wanted == grade)
+}
+
+fn clues_after(attempt: Attempt, verdicts: [Verdict]) -> Clues {
+  var clues: Clues = attempt.solution.map(digit => some(digit))
+  for trial, verdict in verdicts {
+    if verdict != :kept { clues[attempt.order[trial]] = none }
+  }
+
+  clues
+}
+
+// Returns the last of these trials that removes its clue and needs a guess. Whether a trial needs
+// one doesn't depend on the earlier trials.
+fn Judge.last_guessing(self, edit solver: Solver, attempt: Attempt, verdicts: [Verdict]) -> Size? {
+  var replay = @replay(attempt)
+  for trial, verdict in verdicts { replay.set_clue(attempt.order[trial], verdict == :kept) }
+  for trial, verdict in reverse verdicts {
+    cell = attempt.order[trial]
+    if verdict == :deduced and replay.try_without(edit solver, cell, 0) != :impossible {
+      return trial
+    }
+
+    replay.set_clue(cell, true)
+  }
+
+  none
+}
+
+// Runs the trials from `first` on, each with both solvers.
+fn Judge.one_by_one(
+  self,
+  edit solver: Solver,
+  edit replay: Replay,
+  attempt: Attempt,
+  take clues: Clues,
+  first: Size,
+) -> Clues? {
+  solution = attempt.solution
+  design = @design.with_totals(solution)
+  ceiling = @wanted else :expert
+  for cell in attempt.order[first..] {
+    clues[cell] = none
+    is_unique = replay.try_without(edit solver, cell, @trial_guesses) == :impossible
+    if not is_unique
+        or reasoning.solve(Board.new(design, @rules.geometry, clues), ceiling) is none {
+      clues[cell] = solution[cell]
+      replay.set_clue(cell, true)
+    }
+  }
+
+  steps = try reasoning.solve(Board.new(design, @rules.geometry, clues), :expert)
+  if @wants(steps.max_by(step => Int(step.technique))?.technique.grade) { clues } else { none }
+}

@@ -1,0 +1,248 @@
+// Runs the trials of up to 32 attempts side by side, one in each lane.
+//
+// The deductions could finish the puzzle before each trial. So they still can if they find the
+// digit that was just removed, and then it's the only one that the cell can hold. A board goes on
+// to a harder stage only when the easier ones are stuck, which also gives the puzzle's grade.
+import ./attempt { Attempt, Forecast, Verdict }
+import ./board { Board }
+import ./design { Design }
+import ./reasoning
+import ./solver_rules { Rules }
+import ./step { Grade, Technique }
+import ./swaps { Grid }
+import ./sweep_plan { Plan }
+import ./sweeps { Boards }
+import ./vector { Lane, LaneSet, for_each_lane }
+
+// A sweep costs the same however many boards are waiting for it, so a costly one has a low urgency,
+// and waits for more. The stages that work on one board at a time have nothing to wait for.
+table Stage          | grade: Grade | urgency: Int | is_in_solver: Bool {
+  singles            | :easy        | 10           | true
+  ranges             | :medium      | 8            | true
+  pairs              | :medium      | 4            | false
+  other_combinations | :medium      | 1000         | false
+  arrangements       | :hard        | 4            | false
+  triples            | :hard        | 3            | false
+  other_arrangements | :hard        | 1000         | false
+  chains             | :expert      | 1000         | false
+}
+
+data Level {
+  stage: Stage,
+  waiting: LaneSet = 0,  // These boards are stuck at all of the easier stages.
+  reached: LaneSet = 0,  // These have been so in the trial that they're on.
+}
+
+data Run {
+  attempt: Attempt,
+  verdicts: List<Verdict>,
+  hardest: Stage? = none,  // of the stages that a removed clue has needed
+  design: Design? = none,  // with its totals, once a stage has needed them
+}
+
+pub type Trials {
+  design: read Design,
+  rules: read Rules,
+  plan: read Plan,
+  boards: Boards,
+  levels: List<Level>,
+  runs: List<Run>,
+  grids: List<Grid>,
+  emptied: [u16; vector.width] = [0; vector.width],  // the cell of each board's trial
+  unset: LaneSet = 0,                                // These have yet to be reset to their clues.
+  finished: LaneSet = 0,
+  beyond_easy: LaneSet = 0,  // These have a grade that the range of a sum can't raise.
+}
+
+// Where sums overlap, which of them a region total takes away depends on the order of the steps.
+pub fn can_forecast(design: Design, ceiling: Grade) -> Bool {
+  cells = design.sum_cells().flatten()
+  Int(ceiling) < Int(Grade.hard) or Set.of(cells).size == cells.size
+}
+
+pub fn Trials.new(design: Design, rules: Rules, plan: Plan, ceiling: Grade) -> Trials {
+  stages = Stage.all.filter(stage => Int(stage.grade) <= Int(ceiling) and has_work(stage, plan))
+  Trials {
+    design,
+    rules,
+    plan,
+    boards: Boards.new(plan),
+    levels: stages.map(stage => Level { stage }),
+    runs: [],
+    grids: [],
+  }
+}
+
+fn has_work(stage: Stage, plan: Plan) -> Bool {
+  match stage {
+    :singles | :pairs | :triples | :chains => true
+    :ranges | :arrangements => not plan.sums.is_empty()
+    :other_combinations | :other_arrangements => plan.sums.any(sum => sum.can_repeat)
+  }
+}
+
+// The lane has to be free, and those before it must have been used.
+pub fn Trials.start(edit self, lane: Lane, take attempt: Attempt) {
+  if lane == @grids.size { @grids.push(Grid.new(@rules)) }
+  @grids[lane].load(attempt.solution)
+  @boards.load(lane, attempt.solution)
+  var verdicts = List<Verdict>()
+  verdicts.reserve(attempt.order.size)
+  run = Run { attempt, verdicts }
+  if lane == @runs.size { @runs.push(run) } else { @runs[lane] = run }
+  @beyond_easy &= ~bit(lane)
+  @next_trial(lane)
+}
+
+// Frees a lane whose attempt is no longer wanted.
+pub fn Trials.cancel(edit self, lane: Lane) {
+  @leave_levels(bit(lane))
+  @finished &= ~bit(lane)
+}
+
+// Works until an attempt is done, and frees its lane. Some lane has to be in use.
+pub fn Trials.finish_one(edit self) -> (Lane, Attempt, Forecast) {
+  while @finished == 0 {
+    if @unset != 0 { @boards.reset(replace(edit @unset, 0)) }
+    @work_on(@most_urgent())
+  }
+
+  lane = @finished.trailing_zeros()
+  @finished &= @finished - 1
+  blank = Run { attempt: Attempt { solution: [], order: [], seed: 0 }, verdicts: [] }
+  Run { attempt, verdicts, hardest, .. } = replace(edit @runs[lane], blank)
+  (lane, attempt, Forecast { verdicts, grade: hardest?.grade })
+}
+
+inline fn bit(lane: Lane) -> LaneSet { u32(1) << lane }
+
+fn Trials.most_urgent(self) -> Size {
+  var best = 0, most = 0
+  for at, level in @levels {
+    urgency = level.waiting.count_ones() * level.stage.urgency
+    if urgency > most { (best, most) = (at, urgency) }
+  }
+
+  if most == 0 { panic("no lane is in use") }
+  best
+}
+
+fn Trials.work_on(edit self, at: Size) {
+  Level { stage, waiting, reached } = @levels[at]
+
+  // A sweep is free for other boards, if it can't affect their grade or their verdict.
+  changed = match stage {
+    :singles => waiting & (@boards.sweep_singles() | @sweep_remainders())
+    :ranges => @boards.sweep_ranges(reached | (@levels[0].waiting & @beyond_easy))
+    :pairs => @boards.sweep_pairs(reached)
+    :arrangements => @boards.sweep_arrangements(reached)
+    :triples => @boards.sweep_triples(reached)
+    :other_combinations => @deduce_on_each(waiting, [:sum_combinations])
+    :other_arrangements => @deduce_on_each(waiting, [:sum_arrangements])
+    :chains => @deduce_on_each(waiting, [:y_wing, :two_link_chain])  // These cover an X-wing.
+  }
+
+  var found: LaneSet = 0
+  if stage == :singles {
+    for_each_lane(waiting, lane => {
+      found |= u32(@boards.is_decided(lane, @emptied[lane])) << lane
+    })
+  }
+
+  stuck = waiting & ~changed & ~found
+  for edit level in @levels { level.waiting &= ~(changed | stuck) }
+  @levels[0].waiting |= changed
+  for_each_lane(found, lane => @end_trial(lane, true))
+  if at + 1 < @levels.size {
+    @levels[at + 1].waiting |= stuck
+    @levels[at + 1].reached |= stuck
+  } else {
+    for_each_lane(stuck, lane => @end_trial(lane, false))
+  }
+}
+
+fn Trials.sweep_remainders(edit self) -> LaneSet {
+  if @plan.sums.is_empty() and @plan.rises.is_empty() { 0 } else { @boards.sweep_remainders() }
+}
+
+// Uses the second solver's own code, for the deductions that have no sweep.
+fn Trials.deduce_on_each(edit self, lanes: LaneSet, techniques: [Technique]) -> LaneSet {
+  var changed: LaneSet = 0
+  for_each_lane(lanes, lane => {
+    edit run = @runs[lane]
+    if run.design is none and @plan.sums.any(sum => sum.can_repeat) {
+      run.design = @design.with_totals(run.attempt.solution)
+    }
+
+    masks = @boards.masks(lane)
+    board = if run.design is some(settled) {
+      Board.of_masks(settled, @rules.geometry, masks)
+    } else {
+      Board.of_masks(@design, @rules.geometry, masks)
+    }
+
+    for technique in techniques {
+      if reasoning.find(technique, board)?.change is some(:remove(removals)) {
+        for removal in removals { @boards.remove(lane, removal.cell, removal.digits) }
+        changed |= bit(lane)
+      }
+    }
+  })
+
+  changed
+}
+
+fn Trials.leave_levels(edit self, lanes: LaneSet) {
+  for edit level in @levels {
+    level.waiting &= ~lanes
+    level.reached &= ~lanes
+  }
+}
+
+fn Trials.end_trial(edit self, lane: Lane, is_found: Bool) {
+  edit run = @runs[lane]
+  if is_found {
+    var stage = Stage.singles
+    for level in @levels {
+      stage = if level.reached & bit(lane) != 0 { level.stage } else { stage }
+    }
+
+    if Int(stage) >= Int(run.hardest else :singles) { run.hardest = stage }
+    @beyond_easy |= u32(stage != :singles) << lane
+    run.verdicts.push(if stage.is_in_solver { :forced } else { :deduced })
+  } else {
+    run.verdicts.push(:kept)
+    @grids[lane].restore_clue(@emptied[lane])
+    @boards.set_clue(lane, @emptied[lane], true)
+  }
+
+  @leave_levels(bit(lane))
+  @next_trial(lane)
+}
+
+// Goes on to the next trial that needs the sweeps.
+fn Trials.next_trial(edit self, lane: Lane) {
+  edit run = @runs[lane]
+  edit grid = @grids[lane]
+  for cell in run.attempt.order[run.verdicts.size..] {
+    others = grid.remove_clue(cell)
+    if others != 0 and grid.can_swap_any(cell, others) {
+      grid.restore_clue(cell)
+      run.verdicts.push(:kept)
+      continue
+    }
+
+    @boards.set_clue(lane, cell, false)
+    if others != 0 {
+      @emptied[lane] = u16(cell)
+      @unset |= bit(lane)
+      @levels[0].waiting |= bit(lane)
+      return
+    }
+
+    run.verdicts.push(:obvious)
+    run.hardest = run.hardest else :singles
+  }
+
+  @finished |= bit(lane)
+}
