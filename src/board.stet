@@ -1,8 +1,10 @@
 // A puzzle as a person sees it partway through: the digits written in, and the pencil marks.
+import cpu/simd512
 import ./design { Cell, Clues, Design }
 import ./digits { Digit, DigitSet, at_most, has, has_several, lowest, only }
 import ./geometry { Geometry }
 import ./step { Change, Removal }
+import ./vector { LaneSet, Vector, without, width }
 
 pub type Board {
   pub readonly design: read Design,
@@ -10,18 +12,24 @@ pub type Board {
   pub readonly placed: Clues,
   pub readonly marks: List<DigitSet>,  // A cell that has its digit has no marks.
   open_count: Size,
+
+  // The positions in each region of the empty cells, and then of each digit's marks. They're laid
+  // out as the geometry's vectors are.
+  positions: List<Vector>,
 }
 
 // The clues have to allow at least one solution.
-pub fn Board.new(design: Design, geometry: Geometry, clues: Clues) -> Board {
+pub simd fn Board.new(design: Design, geometry: Geometry, clues: Clues) -> Board {
   require clues.size == design.cell_count()
 
+  simd512.enable()
   var board = Board {
     design,
     geometry,
     placed: List.filled(clues.size, none),
     marks: List.filled(clues.size, at_most(design.top_digit)),
     open_count: clues.size,
+    positions: geometry.every_position.repeat(design.top_digit + 1),
   }
 
   for cell, clue in clues {
@@ -32,14 +40,64 @@ pub fn Board.new(design: Design, geometry: Geometry, clues: Clues) -> Board {
 }
 
 // A cell with one digit counts as placed, and its peers must have lost that digit already.
-pub fn Board.of_masks(design: Design, geometry: Geometry, masks: [DigitSet]) -> Board {
-  Board {
-    design,
-    geometry,
-    placed: masks.map(mask => if has_several(mask) { none } else { some(lowest(mask)) }),
-    marks: masks.map(mask => if has_several(mask) { mask } else { 0 }),
-    open_count: masks.count(mask => has_several(mask)),
+pub simd fn Board.of_masks(
+  design: Design,
+  geometry: Geometry,
+  take masks: List<DigitSet>,
+) -> Board {
+  simd512.enable()
+  blocks = geometry.blocks
+  var placed: Clues = List.filled(masks.size, none), open_count = 0
+  var positions = List.filled((design.top_digit + 1) * blocks, vector.all(0))
+  for cell, edit mask in masks {
+    if not has_several(mask) {
+      placed[cell] = lowest(replace(edit mask, 0))
+      continue
+    }
+
+    open_count += 1
+    for block in 0..blocks {
+      own = geometry.own_positions[cell * blocks + block]
+      positions[block] = vector.union(positions[block], own)
+      digits.for_each(mask, digit => {
+        positions[digit * blocks + block] = vector.union(positions[digit * blocks + block], own)
+      })
+    }
   }
+
+  Board { design, geometry, placed, marks: masks, open_count, positions }
+}
+
+pub inline fn Board.open_positions(self, block: Size) -> Vector { @positions[block] }
+
+pub inline fn Board.positions_of(self, digit: Digit, block: Size) -> Vector {
+  @positions[digit * @geometry.blocks + block]
+}
+
+// Returns the first full region for which this gives anything but 0, and what it gives.
+pub inline fn Board.first_full_region(self, look: fn(Size) -> Vector) -> (Size, u16)? {
+  for block, full in @geometry.full_lanes {
+    if full == 0 { continue }
+    found = look(block)
+    lanes: LaneSet = full & vector.lanes_where(k => found[k] != 0)
+    if lanes != 0 {
+      return (block * width + lanes.trailing_zeros(), found[lanes.trailing_zeros()])
+    }
+  }
+
+  none
+}
+
+// Returns whether a cell that sees both of these has a mark for the digit.
+pub inline fn Board.has_witness(self, a: Cell, b: Cell, digit: Digit) -> Bool {
+  var lanes: LaneSet = 0
+  for block in 0..@geometry.blocks {
+    (near_a, near_b) = (@geometry.peers_in(a, block), @geometry.peers_in(b, block))
+    marked = @positions_of(digit, block)
+    lanes |= vector.lanes_where(k => near_a[k] & near_b[k] & marked[k] != 0)
+  }
+
+  lanes != 0
 }
 
 pub fn Board.is_full(self) -> Bool { @open_count == 0 }
@@ -84,16 +142,40 @@ pub fn Board.removals_seeing(self, cells: [Cell], unwanted: DigitSet) -> List<Re
   @removals(witnesses, unwanted)
 }
 
-pub fn Board.apply(edit self, change: Change) {
+pub simd fn Board.apply(edit self, change: Change) {
+  simd512.enable()
   match change {
     :place(cell, digit) => @place(cell, digit)
-    :remove(removals) => for removal in removals { @marks[removal.cell] &= ~removal.digits }
+    :remove(removals) => for removal in removals { @rub_out(removal.cell, removal.digits) }
   }
 }
 
-fn Board.place(edit self, cell: Cell, digit: Digit) {
+inline fn Board.rub_out(edit self, cell: Cell, unwanted: DigitSet) {
+  blocks = @geometry.blocks
+  digits.for_each(@marks[cell] & unwanted, digit => {
+    for block in 0..blocks {
+      edit positions = @positions[digit * blocks + block]
+      positions = without(positions, @geometry.own_positions[cell * blocks + block])
+    }
+  })
+
+  @marks[cell] &= ~unwanted
+}
+
+inline fn Board.place(edit self, cell: Cell, digit: Digit) {
   @placed[cell] = digit
   @marks[cell] = 0
   @open_count -= 1
   for peer in @geometry.peers[cell] { @marks[peer] &= ~only(digit) }
+
+  blocks = @geometry.blocks
+  for block in 0..blocks {
+    own = @geometry.own_positions[cell * blocks + block]
+    for row in 0..=@design.top_digit {
+      @positions[row * blocks + block] = without(@positions[row * blocks + block], own)
+    }
+
+    edit positions = @positions[digit * blocks + block]
+    positions = without(positions, @geometry.peers_in(cell, block))
+  }
 }

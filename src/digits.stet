@@ -46,14 +46,18 @@ pub inline fn highest(set: DigitSet) -> Digit {
   set.bit_width()
 }
 
-// Returns the set's digits in rising order.
-pub fn list(set: DigitSet) -> List<Digit> {
-  var members = List<Digit>(), rest = set
+pub inline fn for_each(set: DigitSet, handle: fn(Digit)) {
+  var rest = set
   while rest != 0 {
-    members.push(lowest(rest))
+    handle(lowest(rest))
     rest &= rest - 1
   }
+}
 
+// Returns the set's digits in rising order.
+pub fn list(set: DigitSet) -> List<Digit> {
+  var members = List<Digit>()
+  for_each(set, digit => members.push(digit))
   members
 }
 
@@ -62,17 +66,6 @@ pub fn combinations(pool: DigitSet, count: Int, total: Int) -> List<DigitSet> {
   var found = List<DigitSet>()
   add_combinations(edit found, 0, pool, count, total)
   found
-}
-
-// The sets of different digits, by their size and then by their total.
-pub type Combinations = List<List<List<DigitSet>>>
-
-// Returns them for these sizes, and leaves the others empty.
-pub fn all_combinations(top_digit: Digit, sizes: [Int]) -> Combinations {
-  List.filled_by(top_digit + 1, size => {
-    total_count = if sizes.has(size) { size * top_digit + 1 } else { 0 }
-    List.filled_by(total_count, total => combinations(at_most(top_digit), size, total))
-  })
 }
 
 fn add_combinations(

@@ -1,5 +1,6 @@
-// What the solvers look up about a design's regions, worked out once.
+// What the solvers look up about a design, worked out once.
 import ./design { Cell, Design }
+import ./digits { DigitSet, at_most }
 import ./vector { Vector, width }
 
 pub type Geometry {
@@ -18,6 +19,8 @@ pub type Geometry {
   pub readonly own_positions: List<Vector>,   // for each cell in turn, where it is
   pub readonly peer_positions: List<Vector>,  // and where its peers are
   pub readonly full_lanes: List<vector.LaneSet>,
+
+  sets: List<List<List<DigitSet>>>,  // by their size, and then by their total
 }
 
 pub fn Geometry.new(design: Design) -> Geometry {
@@ -34,11 +37,20 @@ pub fn Geometry.new(design: Design) -> Geometry {
     own_positions: List.filled(cell_count * blocks, vector.all(0)),
     peer_positions: List.filled(cell_count * blocks, vector.all(0)),
     full_lanes: List.filled(blocks, 0),
+    sets: all_combinations(design),
   }
 
   for at, region in design.regions { geometry.add_region(at, region.cells, design.top_digit) }
   for cell in 0..cell_count { geometry.find_peer_positions(cell) }
   geometry
+}
+
+fn all_combinations(design: Design) -> List<List<List<DigitSet>>> {
+  top = design.top_digit
+  largest = design.sum_cells().map(cells => cells.size).max() else 0
+  List.filled_by(min(largest, top) + 1, size => {
+    List.filled_by(size * top + 1, total => digits.combinations(at_most(top), size, total))
+  })
 }
 
 fn Geometry.add_region(edit self, at: Size, cells: [Cell], top_digit: Int) {
@@ -68,6 +80,16 @@ simd fn Geometry.find_peer_positions(edit self, cell: Cell) {
 
     @peer_positions[cell * @blocks + block] = seen
   }
+}
+
+pub inline fn Geometry.peers_in(self, cell: Cell, block: Size) -> Vector {
+  @peer_positions[cell * @blocks + block]
+}
+
+// Returns the sets of `size` different digits that make the total. Some sum has to have that many
+// cells or more.
+pub inline fn Geometry.combinations(self, size: Size, total: Int) -> [DigitSet] {
+  if size < @sets.size and 0 <= total < @sets[size].size { @sets[size][total] } else { [] }
 }
 
 // Two cells that see each other can't hold the same digit. No cell sees itself.

@@ -1,5 +1,6 @@
 import random { Rng }
 import ./deductions/model
+import ./deductions/plain_finder
 import ./design { Clues, Design }
 import ./design_file
 import ./digits { Digit, has }
@@ -20,6 +21,7 @@ fn audit(design: Design, clues: Clues, solutions: [List<Digit>]) -> Set<Techniqu
       allowed = model.conclusions(technique, board)
       found = find(technique, board)
       expect (technique, found is none) == (technique, allowed.is_empty())
+      expect found == plain_finder.find(technique, board)
       deduction = found else continue
       applied.add(technique)
       if easiest is none { easiest = technique }
@@ -71,6 +73,22 @@ test "every technique is put to work on real puzzles" {
   }
 
   expect Technique.all.filter(technique => not applied.has(technique)) == []
+}
+
+test "each deduction is the one that the plain finder gives, all through the samples" {
+  (name, text) = plain.samples[each(0..plain.samples.size)]
+  design =
+    design_file.parse(if name == "classic.txt" { plain.crowded() } else { text.utf8_lossy() })
+  puzzle = setter.set(design, Request { seed: 1 }, 1)
+  geometry = Geometry.new(design)
+  var board = Board.new(puzzle.design, geometry, puzzle.clues)
+  for step in puzzle.steps {
+    for technique in Technique.all {
+      expect find(technique, board) == plain_finder.find(technique, board)
+    }
+
+    board.apply(step.deduction.change)
+  }
 }
 
 test "singles finish an easy puzzle, and are stuck on an empty grid" {

@@ -49,9 +49,13 @@ pub fn Rules.new(design: Design, geometry: Geometry) -> Rules {
     for cell in members { cells[cell].batches |= u64(1) << (at / batch_size) }
   }
 
-  sizes = sums.filter_map(sum => if sum.can_repeat { none } else { some(sum.cells.size) })
-  combinations = digits.all_combinations(design.top_digit, sizes)
-    .map(by_total => by_total.map(sets => in_vectors(sets)))
+  largest = sums.filter(sum => not sum.can_repeat).map(sum => sum.cells.size).max() else 0
+  combinations = List.filled_by(min(largest, design.top_digit) + 1, size => {
+    List.filled_by(
+      size * design.top_digit + 1,
+      total => in_vectors(geometry.combinations(size, total)),
+    )
+  })
 
   Rules {
     geometry,

@@ -1,6 +1,6 @@
 // What the sweeps look at in a design, worked out once.
 import ./design { Cell, Design, Rise }
-import ./digits { Combinations, DigitSet, at_most }
+import ./digits { DigitSet, at_most }
 import ./geometry { Geometry }
 
 pub type Cells = List<u16>
@@ -20,6 +20,7 @@ pub data Part { positions: u16, beyond: Cells }
 pub data Divided { cells: Cells, parts: List<Part> }
 
 pub data Plan {
+  geometry: read Geometry,
   cell_count: Size,
   all_digits: DigitSet,
   full_regions: List<Cells>,
@@ -29,7 +30,6 @@ pub data Plan {
   triples: List<Huddle>,
   rises: List<Rise>,
   sums: List<SumPlan>,
-  combinations: Combinations,
   divided_regions: List<Divided>,
 }
 
@@ -43,6 +43,7 @@ pub fn Plan.new(design: Design, geometry: Geometry) -> Plan {
 
   sums = design.sum_cells()
   Plan {
+    geometry,
     cell_count: design.cell_count(),
     all_digits: at_most(design.top_digit),
     full_regions: full.map(cells => compact(cells)),
@@ -55,10 +56,6 @@ pub fn Plan.new(design: Design, geometry: Geometry) -> Plan {
       cells: compact(cells),
       can_repeat: not geometry.all_see_each_other(cells),
     }),
-    combinations: digits.all_combinations(
-      design.top_digit,
-      sums.filter(cells => geometry.all_see_each_other(cells)).map(cells => cells.size),
-    ),
     divided_regions: full.filter_map(cells => divide(cells, sums)),
   }
 }

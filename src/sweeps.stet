@@ -49,7 +49,7 @@ pub fn Boards.load(edit self, lane: Lane, solution: [Digit]) {
 
   for at, sum in @plan.sums {
     if sum.can_repeat { continue }
-    sets = @plan.combinations[sum.cells.size][sum.cells.sum(cell => Int(solution[cell]))]
+    sets = @plan.geometry.combinations(sum.cells.size, sum.cells.sum(cell => Int(solution[cell])))
     edit all = @combinations[at]
     all.grow_to(sets.size, vector.all(0))
     for i, edit each in all {

@@ -63,27 +63,38 @@ pub fn sum_range(board: Board) -> Deduction? {
 
 // A sum's empty cells all differ, and a digit is in none of the sets that could make up the total.
 pub fn sum_combinations(board: Board) -> Deduction? {
+  var rest = Sum { cells: [], total: 0 }
   for sum in board.design.sums {
-    rest = unfilled(board, sum)
-    if rest.cells.is_empty() or not board.geometry.all_see_each_other(rest.cells) { continue }
-    var sets = digits.combinations(board.marks_in(rest.cells), rest.cells.size, rest.total)
-    sets.retain(set => rest.cells.all(cell => board.marks[cell] & set != 0))
-
+    find_unfilled(board, sum, edit rest)
+    marks = board.marks_in(rest.cells)
+    all_sets = board.geometry.combinations(rest.cells.size, rest.total)
     var usable: DigitSet = 0
-    for set in sets { usable |= set }
-    removals = board.removals(rest.cells, ~usable)
-    if not removals.is_empty() {
-      return Deduction { reason: :combinations(sum, rest, sets), change: :remove(removals) }
+    for set in all_sets {
+      usable |= set & (0 -% u16(fits(board, rest.cells, marks, set)))
     }
+
+    if marks & ~usable == 0 or not board.geometry.all_see_each_other(rest.cells) { continue }
+
+    sets = all_sets.filter(set => fits(board, rest.cells, marks, set))
+    removals = board.removals(rest.cells, ~usable)
+    return Deduction { reason: :combinations(sum, rest, sets), change: :remove(removals) }
   }
 
   none
 }
 
+// Each of the set's digits is among the cells' marks, and each cell has one of them.
+inline fn fits(board: Board, cells: [Cell], marks: DigitSet, set: DigitSet) -> Bool {
+  var is_fit = set & ~marks == 0
+  for cell in cells { is_fit &= board.marks[cell] & set != 0 }
+  is_fit
+}
+
 // A sum has few enough empty cells to try every way of filling them, and none has this digit there.
 pub fn sum_arrangements(board: Board) -> Deduction? {
+  var rest = Sum { cells: [], total: 0 }
   for sum in board.design.sums {
-    rest = unfilled(board, sum)
+    find_unfilled(board, sum, edit rest)
     removals = unarrangeable(board, rest)
     if not removals.is_empty() {
       return Deduction { reason: :arrangements(sum, rest), change: :remove(removals) }
@@ -101,22 +112,33 @@ pub fn region_total(board: Board) -> Deduction? {
   if rests.is_empty() { return none }
 
   top = board.design.top_digit
+  var is_left = List.filled(board.marks.size, false), parts = List<Size>()
   for region in board.geometry.full_regions {
-    whole =
-      unfilled(board, Sum { cells: board.design.regions[region].cells, total: top * (top + 1) / 2 })
-    var leftover = copy whole, parts = List<Sum>()
-    for rest in rests {
-      if not rest.cells.all(cell => leftover.cells.has(cell)) { continue }
-      leftover.cells.retain(cell => not rest.cells.has(cell))
-      leftover.total -= rest.total
-      parts.push(rest)
+    cells = board.design.regions[region].cells
+    var open_total = top * (top + 1) / 2
+    for cell in cells {
+      is_left[cell] = board.is_open(cell)
+      open_total -= board.placed[cell] else 0
     }
 
+    parts.clear()
+    for at, rest in rests {
+      if not rest.cells.all(cell => is_left[cell]) { continue }
+      for cell in rest.cells { is_left[cell] = false }
+      parts.push(at)
+    }
+
+    leftover = Sum {
+      cells: cells.filter(cell => is_left[cell]),
+      total: open_total - parts.sum(at => rests[at].total),
+    }
+
+    for cell in cells { is_left[cell] = false }
     if parts.is_empty() { continue }
     removals = unarrangeable(board, leftover)
     if not removals.is_empty() {
       return Deduction {
-        reason: :leftover(region, whole.total, parts, leftover),
+        reason: :leftover(region, open_total, parts.map(at => copy rests[at]), leftover),
         change: :remove(removals),
       }
     }
@@ -132,7 +154,11 @@ fn unarrangeable(board: Board, rest: Sum) -> List<Removal> {
   arrange(board, rest.cells, 0, rest.total, edit chosen, edit used)
 
   var removals = List<Removal>()
-  for at, cell in rest.cells { removals.append(board.removals([cell], ~used[at])) }
+  for at, cell in rest.cells {
+    unused = board.marks[cell] & ~used[at]
+    if unused != 0 { removals.push(Removal { cell, digits: unused }) }
+  }
+
   removals
 }
 
@@ -166,8 +192,15 @@ fn arrange(
 
 // Returns a sum's empty cells, and what they still have to add up to.
 fn unfilled(board: Board, sum: Sum) -> Sum {
-  Sum {
-    cells: sum.cells.filter(cell => board.is_open(cell)),
-    total: sum.total - sum.cells.sum(cell => board.placed[cell] else 0),
+  var rest = Sum { cells: [], total: 0 }
+  find_unfilled(board, sum, edit rest)
+  rest
+}
+
+inline fn find_unfilled(board: Board, sum: Sum, edit rest: Sum) {
+  rest.cells.clear()
+  rest.total = sum.total
+  for cell in sum.cells {
+    if board.placed[cell] is some(digit) { rest.total -= digit } else { rest.cells.push(cell) }
   }
 }

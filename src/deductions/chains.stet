@@ -1,44 +1,64 @@
 // The deductions that show that one of two cells holds a digit, without saying which.
+import cpu/simd512
 import /src/board { Board }
-import /src/digits { Digit, lowest, only }
+import /src/design { Cell }
+import /src/digits { Digit, DigitSet, lowest, only }
 import /src/step { Deduction, Link, Reason }
+import /src/vector { LaneSet, Vector, width }
 
 // Two links for a digit whose ends see each other in pairs. Each pair then holds it once.
-pub fn x_wing(board: Board) -> Deduction? {
-  find_in_joined_links(board, (digit, first, second) => {
-    if not board.geometry.sees(first.from, second.to) { return none }
-    var removals = board.removals_seeing([first.to, second.from], only(digit))
-    for removal in board.removals_seeing([first.from, second.to], only(digit)) {
-      removals.push_unique(removal)
-    }
-
-    if removals.is_empty() { return none }
-    Deduction { reason: :x_wing(digit, first, second), change: :remove(removals) }
+pub simd fn x_wing(board: Board) -> Deduction? {
+  simd512.enable()
+  (digit, first, second) = try find_joined_links(board, (digit, first, second) => {
+    board.geometry.sees(first.from, second.to)
+      and (board.has_witness(first.to, second.from, digit)
+        or board.has_witness(first.from, second.to, digit))
   })
+
+  var removals = board.removals_seeing([first.to, second.from], only(digit))
+  for removal in board.removals_seeing([first.from, second.to], only(digit)) {
+    removals.push_unique(removal)
+  }
+
+  Deduction { reason: :x_wing(digit, first, second), change: :remove(removals) }
 }
 
 // The near ends of two joined links can't both hold the digit, so one of the far ends does.
-pub fn two_link_chain(board: Board) -> Deduction? {
-  find_in_joined_links(board, (digit, first, second) => {
-    removals = board.removals_seeing([first.from, second.to], only(digit))
-    if removals.is_empty() { return none }
-    Deduction { reason: :chain(digit, first, second), change: :remove(removals) }
+pub simd fn two_link_chain(board: Board) -> Deduction? {
+  simd512.enable()
+  (digit, first, second) = try find_joined_links(board, (digit, first, second) => {
+    board.has_witness(first.from, second.to, digit)
   })
+
+  removals = board.removals_seeing([first.from, second.to], only(digit))
+  Deduction { reason: :chain(digit, first, second), change: :remove(removals) }
 }
 
 // Tries each two links for one digit that share no cell, where the first's end sees the second's
-// start.
-fn find_in_joined_links(board: Board, deduce: fn(Digit, Link, Link) -> Deduction?) -> Deduction? {
+// start. The links are in the order of their regions, each forward and then backward.
+inline fn find_joined_links(
+  board: Board,
+  is_useful: fn(Digit, Link, Link) -> Bool,
+) -> (Digit, Link, Link)? {
+  var links = List<Link>()
+  links.reserve(2 * board.geometry.full_regions.size)
   for digit in 1..=board.design.top_digit {
-    all_links = links(board, digit)
-    for at, first in all_links {
-      for second in all_links[at + 1..] {
-        if not board.geometry.sees(first.to, second.from) { continue }
-        if first.from == second.from or first.from == second.to or first.to == second.to {
-          continue
+    list_links(board, digit, edit links)
+    for at, first in links {
+      // Few links are joined, so each batch is sifted without a branch.
+      for start in (at | 1) + 1..links.size by 64 {
+        var joined: u64 = 0
+        for i, second in links[start..min(start + 64, links.size)] {
+          joined |= u64(board.geometry.sees(first.to, second.from)) << i
         }
 
-        if deduce(digit, first, second) is some(deduction) { return deduction }
+        while joined != 0 {
+          second = links[start + joined.trailing_zeros()]
+          joined &= joined - 1
+          are_apart =
+            (first.from != second.from) & (first.from != second.to) & (first.to != second.to)
+          if are_apart & is_useful(digit, first, second) { return (digit, first, second) }
+        }
       }
     }
   }
@@ -46,36 +66,65 @@ fn find_in_joined_links(board: Board, deduce: fn(Digit, Link, Link) -> Deduction
   none
 }
 
-// Returns each of the digit's links, in both directions.
-fn links(board: Board, digit: Digit) -> List<Link> {
-  var found = List<Link>()
-  for region in board.geometry.full_regions {
-    [from, to] = board.places(board.design.regions[region].cells, digit) else continue
-    found.push(Link { region, from, to })
-    found.push(Link { region, from: to, to: from })
+inline fn list_links(board: Board, digit: Digit, edit links: List<Link>) {
+  links.clear()
+  for block, full in board.geometry.full_lanes {
+    places = board.positions_of(digit, block)
+    vector.for_each_lane(full & vector.lanes_where(k => u16(places[k].count_ones()) == 2), lane => {
+      region = block * width + lane
+      cells = board.design.regions[region].cells
+      (from, to) = (cells[places[lane].trailing_zeros()], cells[places[lane].bit_width() - 1])
+      links.push(Link { region, from, to })
+      links.push(Link { region, from: to, to: from })
+    })
   }
-
-  found
 }
 
 // A pivot that's x or y sees one cell that's x or z, and one that's y or z. One of those two is z.
-pub fn y_wing(board: Board) -> Deduction? {
-  for pivot, pivot_marks in board.marks {
-    if pivot_marks.count_ones() != 2 { continue }
-    wings = board.geometry.peers[pivot].filter(peer => {
-      board.marks[peer].count_ones() == 2 and (board.marks[peer] & pivot_marks).count_ones() == 1
-    })
+pub simd fn y_wing(board: Board) -> Deduction? {
+  simd512.enable()
+  var pairs = List.filled(board.marks.size + 1, u16(0)), pair_count = 0
+  for cell, marks in board.marks {
+    pairs[pair_count] = u16(cell)
+    pair_count += Int(marks.count_ones() == 2)
+  }
 
-    for at, first in wings {
-      for second in wings[at + 1..] {
-        if board.marks[first] ^ board.marks[second] != pivot_marks { continue }
-        shared = board.marks[first] & board.marks[second]
-        removals = board.removals_seeing([first, second], shared)
-        if not removals.is_empty() {
-          reason = Reason.y_wing(pivot, pivot_marks, first, second, lowest(shared))
-          return Deduction { reason, change: :remove(removals) }
-        }
-      }
+  var wings = List.filled(pair_count + 1, u16(0))
+  for pivot in pairs[..pair_count] {
+    pivot_marks = board.marks[pivot]
+    var wing_count = 0
+    for cell in pairs[..pair_count] {
+      wings[wing_count] = cell
+      wing_count += Int(board.geometry.sees(pivot, cell) & is_wing(board.marks[cell], pivot_marks))
+    }
+
+    if find_wings(board, pivot_marks, wings[..wing_count]) is none { continue }
+
+    // The explanation takes the first two in the order of the pivot's peers.
+    in_order = board.geometry.peers[pivot].filter_map(
+      peer => if wings[..wing_count].has(u16(peer)) { some(u16(peer)) } else { none }
+    )
+    (first, second) = find_wings(board, pivot_marks, in_order) else panic("they were just found")
+    shared = board.marks[first] & board.marks[second]
+    return Deduction {
+      reason: :y_wing(pivot, pivot_marks, first, second, lowest(shared)),
+      change: :remove(board.removals_seeing([first, second], shared)),
+    }
+  }
+
+  none
+}
+
+inline fn is_wing(marks: DigitSet, pivot_marks: DigitSet) -> Bool {
+  (marks & pivot_marks).count_ones() == 1
+}
+
+inline fn find_wings(board: Board, pivot_marks: DigitSet, wings: [u16]) -> (Cell, Cell)? {
+  for at, first in wings {
+    for second in wings[at + 1..] {
+      if board.marks[first] ^ board.marks[second] != pivot_marks { continue }
+      digit = lowest(board.marks[first] & board.marks[second])
+      if board.has_witness(first, second, digit) { return (Int(first), Int(second)) }
     }
   }
 
