@@ -2,7 +2,7 @@
 import markup
 import ./picture
 import ./puzzle { Puzzle }
-import ./wording
+import ./wording { Wording }
 
 const style: Html = embed "style.html"
 
@@ -13,31 +13,31 @@ pub fn opening(title: Str) -> Text {
   html.into_text()
 }
 
-pub fn page(puzzle: Puzzle, heading: Str, with_answer: Bool) -> Text {
-  var text = question(puzzle, heading).into_text() + "\n"
-  if with_answer { text.add("{answer(puzzle, heading).text()}\n") }
+pub fn page(words: Wording, puzzle: Puzzle, heading: Str, with_answer: Bool) -> Text {
+  var text = question(words, puzzle, heading).into_text() + "\n"
+  if with_answer { text.add("{answer(words, puzzle, heading).text()}\n") }
   text
 }
 
-fn question(puzzle: Puzzle, heading: Str) -> Html {
+fn question(words: Wording, puzzle: Puzzle, heading: Str) -> Html {
   """
     <section>
     <h1>{heading}</h1>
     <p>{wording.summary(puzzle)}</p>
     {picture.svg(puzzle.design, puzzle.clues, none)}
-    <ul>{wording.rules(puzzle.design).map(rule => item(rule))}</ul>
+    <ul>{words.rules(puzzle.design.sums).lines().map(rule => item(rule))}</ul>
     <p>{wording.notation}</p>
     </section>
     """
 }
 
-fn answer(puzzle: Puzzle, heading: Str) -> Html {
+fn answer(words: Wording, puzzle: Puzzle, heading: Str) -> Html {
   """
     <section>
     <h1>Answer to {heading}</h1>
     {picture.svg(puzzle.design, puzzle.clues, puzzle.solution)}
     <p>{wording.pencil_marks}</p>
-    <ol>{puzzle.steps.map(step => item(wording.step(puzzle.design, step)))}</ol>
+    <ol>{puzzle.steps.map(step => item(words.step(step)))}</ol>
     </section>
     """
 }

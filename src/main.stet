@@ -12,7 +12,8 @@ import ./setter { Draft, Failure, Request, Workshop }
 import ./solver_rules { Rules }
 import ./sweep_plan { Plan }
 import ./step { Grade }
-import ./text_page
+import ./text_page { Sheet }
+import ./wording { Wording }
 
 // Only this many pages are held in memory, however many are asked for.
 const batch_size = 256
@@ -37,15 +38,17 @@ Options is cli.Cli {
   design as "DESIGN", count as "-n --count", grade as "-g --grade"
 }
 
-data Look { is_html: Bool, with_answer: Bool }
+data Look { is_html: Bool, with_answer: Bool, words: read Wording, sheet: read Sheet }
 
 fn make_page(workshop: Workshop, look: Look, number: Int, draft: Draft) -> Text {
   puzzle = workshop.finish(draft)
   heading = "{workshop.design.title}, no. {number} (seed {workshop.request.seed})"
   if look.is_html {
-    html_page.page(puzzle, heading, look.with_answer)
+    html_page.page(look.words, puzzle, heading, look.with_answer)
   } else {
-    text_page.page(puzzle, heading, look.with_answer)
+    var out = ""
+    look.sheet.add_page(edit out, puzzle, heading, look.with_answer)
+    out
   }
 }
 
@@ -58,7 +61,9 @@ fn run(options: Options) {
     max_guesses: options.guesses,
   }
 
-  look = Look { is_html: options.html, with_answer: not options.no_answers }
+  words = Wording.new(design)
+  sheet = Sheet.new(design, words)
+  look = Look { is_html: options.html, with_answer: not options.no_answers, words, sheet }
   start = Clock.monotonic()
   geometry = Geometry.new(design)
   (rules, plan) = (Rules.new(design, geometry), Plan.new(design, geometry))

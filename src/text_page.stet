@@ -1,30 +1,52 @@
 // A puzzle as plain text.
-import ./design { Cell, Clues, Design, Rise }
+import ./design { Cell, Design, Rise }
+import ./digits { Digit }
 import ./outline
 import ./puzzle { Puzzle }
-import ./wording
+import ./wording { Wording }
 
-pub fn page(puzzle: Puzzle, heading: Str, with_answer: Bool) -> Text {
-  design = puzzle.design
-  var out = "{heading}\n{wording.summary(puzzle)}\n\n{grid(design, puzzle.clues)}\n"
-  for rule in wording.rules(design) { out.add("{rule}\n") }
+// What all of a design's pages share: an empty grid, and where in it each cell's dot is.
+pub type Sheet { wording: read Wording, empty_grid: List<Ascii>, dots: List<Size> }
+
+pub fn Sheet.new(design: Design, wording: Wording) -> Sheet {
+  empty_grid: List<Ascii> = draw_grid(design).map(byte => byte)
+  dots = List.filled_by(empty_grid.size, at => Size(at)).filter(at => empty_grid[at] == '.')
+  Sheet { wording, empty_grid, dots }
+}
+
+pub fn Sheet.add_page(self, edit out: Text, puzzle: Puzzle, heading: Str, with_answer: Bool) {
+  var grid = copy @empty_grid
+  for cell, clue in puzzle.clues {
+    if clue is some(digit) { @write_in(edit grid, cell, digit) }
+  }
+
+  out.add("{heading}\n{wording.summary(puzzle)}\n\n{grid.as_str()}\n")
+  @wording.add_rules(edit out, puzzle.design.sums)
   out.add("{wording.notation}\n\n")
-  if not with_answer { return out }
+  if not with_answer { return }
 
-  out.add("Answer\n\n{grid(design, puzzle.solution.map(digit => some(digit)))}\n")
-  out.add("{wording.pencil_marks}\n")
-  for at, step in puzzle.steps { out.add("{at + 1}. {wording.step(design, step)}\n") }
-  out + "\n"
+  for cell, digit in puzzle.solution { @write_in(edit grid, cell, digit) }
+  out.add("Answer\n\n{grid.as_str()}\n{wording.pencil_marks}\n")
+  for at, step in puzzle.steps {
+    out.add("{at + 1}. ")
+    @wording.add_step(edit out, step)
+    out.push('\n')
+  }
+
+  out.push('\n')
+}
+
+inline fn Sheet.write_in(self, edit grid: [Ascii], cell: Cell, digit: Digit) {
+  grid[@dots[cell] - 1] = if digit >= 10 { '1' } else { ' ' }
+  grid[@dots[cell]] = u8(digit % 10) + '0'
 }
 
 // Draws on a canvas in which a cell is 4 wide and 2 high, counting its left and top edges.
-fn grid(design: Design, clues: Clues) -> Text {
+fn draw_grid(design: Design) -> List<u8> {
   var canvas = List.filled(2 * design.rows + 1, List.filled(4 * design.columns + 1, u8(' ')))
-  for cell, clue in clues {
+  for cell in 0..design.cell_count() {
     (y, x) = center(design, cell)
-    canvas[y][x - 1..x + 1].copy_from(
-      if clue is some(digit) { "{digit}".pad_start(2) } else { " ." }
-    )
+    canvas[y][x] = '.'
   }
 
   for edge in outline.walls(design) {
@@ -46,7 +68,7 @@ fn grid(design: Design, clues: Clues) -> Text {
     out.add("{label.pad_start(2)} {line.utf8_lossy()}\n")
   }
 
-  out
+  out.into_bytes()
 }
 
 fn draw_line(edit spot: u8, line: u8) {

@@ -1,4 +1,8 @@
+import random
 import ./design_file
+import ./plain
+import ./plain_page
+import ./setter { Request }
 
 test "a grid shows its walls, its clues and which way each rise goes" {
   design = design_file.parse("""
@@ -9,7 +13,12 @@ test "a grid shows its walls, its clues and which way each rise goes" {
     rise r1c1 r1c2 r2c2 r2c1
     rise r2c1 r1c1
     """)
-  expect grid(design, [12, none, none, none, none, 3]).lines() == [
+  words = Wording.new(design)
+  sheet = Sheet.new(design, words)
+  var grid = copy sheet.empty_grid
+  sheet.write_in(edit grid, 0, 12)
+  sheet.write_in(edit grid, 5, 3)
+  expect grid.as_str().lines() == [
     "     1   2   3",
     "   +-------+---+",
     " 1 |12 < . | . |",
@@ -17,4 +26,24 @@ test "a grid shows its walls, its clues and which way each rise goes" {
     " 2 | . > .   3 |",
     "   +---+-------+",
   ]
+}
+
+fn compare(design: Design, request: Request) {
+  puzzle = setter.set(design, request, 1) catch _ { return }
+  words = Wording.new(design)
+  for with_answer in [false, true] {
+    var out = ""
+    Sheet.new(design, words).add_page(edit out, puzzle, "Heading", with_answer)
+    expect out == plain_page.page(puzzle, "Heading", with_answer)
+  }
+}
+
+test "a page is what the plain version writes" (seed: u32) {
+  var rng = random.new(seed)
+  compare(plain.random_design(edit rng, 6), Request { seed, max_attempts: 2, max_guesses: 300 })
+}
+
+test "and so it is for the samples" {
+  (_, text) = plain.samples[each(0..plain.samples.size)]
+  compare(design_file.parse(text.utf8_lossy()), Request { seed: each(1..=3) })
 }

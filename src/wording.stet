@@ -8,24 +8,57 @@ pub const notation = "A name such as r2c5 means row 2, column 5."
 
 pub const pencil_marks = "Pencil in each digit that a cell's regions allow. Whenever you place a digit, rub it out of the cells that share a region with it."
 
-pub fn summary(puzzle: Puzzle) -> Text {
-  clues = puzzle.clue_count().with_noun("clue", "clues")
-  "Grade: {puzzle.grade().name}. Hardest deduction: {puzzle.hardest.title.lower_ascii()}. {clues}."
+// The words that all of a design's puzzles share. A drawing can't show every design clearly, so the
+// sentences state all of the rules, each on a line of its own.
+pub type Wording {
+  regions: [Region],
+  cell_names: List<Text>,
+  region_rules: Text,
+  sum_rules: List<SumRule>,
+  rise_rules: Text,
 }
 
-// A drawing can't show every design clearly, so these sentences state all of the rules.
-pub fn rules(design: Design) -> List<Text> {
+// The text on each side of the total.
+data SumRule { before: Text, after: Text }
+
+pub fn Wording.new(design: Design) -> Wording {
   var lines: List<Text> = ["Fill each cell with a digit from 1 to {design.top_digit}."]
   for region in design.regions {
     if region_rule(design, region) is some(line) { lines.push_unique(line) }
   }
 
-  for sum in design.sums {
-    is_cage = design.regions.any(region => region.kind == :cage and region.cells == sum.cells)
-    lines.push("{equation(design, sum)}{if is_cage { ", with no repeats" } else { "" }}.")
+  Wording {
+    regions: design.regions,
+    cell_names: List.filled_by(design.cell_count(), cell => design.cell_name(cell)),
+    region_rules: lines.join("\n") + "\n",
+    sum_rules: design.sum_cells().map(cells => sum_rule(design, cells)),
+    rise_rules: rise_rules(design).map(line => line + "\n").join(""),
   }
+}
 
-  lines + rise_rules(design)
+pub fn summary(puzzle: Puzzle) -> Text {
+  clues = puzzle.clue_count().with_noun("clue", "clues")
+  "Grade: {puzzle.grade().name}. Hardest deduction: {puzzle.hardest.title.lower_ascii()}. {clues}."
+}
+
+pub fn Wording.add_rules(self, edit out: Text, sums: [Sum]) {
+  out.add(@region_rules)
+  for at, rule in @sum_rules { out.add("{rule.before}{sums[at].total}{rule.after}") }
+  out.add(@rise_rules)
+}
+
+pub fn Wording.rules(self, sums: [Sum]) -> Text {
+  var out = ""
+  @add_rules(edit out, sums)
+  out
+}
+
+fn sum_rule(design: Design, cells: [Cell]) -> SumRule {
+  is_cage = design.regions.any(region => region.kind == :cage and region.cells == cells)
+  SumRule {
+    before: "{cell_names(design, cells).join(" + ")} = ",
+    after: if is_cage { ", with no repeats.\n" } else { ".\n" },
+  }
 }
 
 fn region_rule(design: Design, region: Region) -> Text? {
@@ -54,114 +87,152 @@ fn rise_rules(design: Design) -> List<Text> {
   chains.map(chain => "{cell_names(design, chain).join(" < ")}.")
 }
 
-pub fn step(design: Design, step: Step) -> Text {
-  "{step.technique.title}. {reason(design, step.deduction.reason)}, so {change(design, step.deduction.change)}."
-}
-
-fn reason(design: Design, reason: Reason) -> Text {
-  match reason {
-    :last_cell(region) => "Just one cell of {region_name(design, region)} is empty"
-    :only_place(region, digit) =>
-      "There's just one place for {digit} in {region_name(design, region)}"
-    :only_digit(cell) => "Every other digit is ruled out of {design.cell_name(cell)}"
-    :remainder(sum, rest) => "{equation(design, sum)}, with {sum.total - rest.total} filled in"
-    :below(rise, most) => {
-      (low, high) = (design.cell_name(rise.low), design.cell_name(rise.high))
-      "{low} is below {high}, which is at most {most}"
-    }
-    :above(rise, least) => {
-      (low, high) = (design.cell_name(rise.low), design.cell_name(rise.high))
-      "{high} is above {low}, which is at least {least}"
-    }
-    :range(sum, cell, least, most) => {
-      others = "without {design.cell_name(cell)} that comes to between {least} and {most}"
-      "{equation(design, sum)}, and {others}"
-    }
-    :combinations(sum, rest, sets) => {
-      choices = sets.map(set => digits.list(set).map(digit => "{digit}").join("+"))
-      "{narrowed_equation(design, sum, rest)}, which can only be made of {listed(choices, "or")}"
-    }
-    :arrangements(sum, rest) => {
-      "{narrowed_equation(design, sum, rest)}, and some marks are in no way of making that"
-    }
-    :leftover(region, open_total, parts, rest) => {
-      whole = "The empty cells of {region_name(design, region)} total {open_total}"
-      taken = listed(parts.map(part => equation(design, part)), "and")
-      "{whole}, and taking away {taken} leaves {equation(design, rest)}"
-    }
-    :locked(region, digit, places) => {
-      "The {digit} of {region_name(design, region)} has to be in {cell_list(design, places, "or")}"
-    }
-    :naked_set(region, cells, set) => {
-      names = cell_list(design, cells, "and")
-      "In {region_name(design, region)}, {names} use up {digit_list(set, "and")}"
-    }
-    :hidden_set(region, cells, set) => {
-      names = cell_list(design, cells, "and")
-      "In {region_name(design, region)}, {digit_list(set, "and")} fit only in {names}"
-    }
-    :x_wing(digit, first, second) => {
-      one_way = cell_list(design, [first.from, second.from], "and")
-      other_way = cell_list(design, [first.to, second.to], "and")
-      "{links(design, digit, first, second)}. That puts it in {one_way}, or in {other_way}"
-    }
-    :y_wing(pivot, pivot_marks, first, second, digit) => {
-      choice = "{design.cell_name(pivot)} is {digit_list(pivot_marks, "or")}"
-      "{choice}, and either way that leaves only {digit} in {cell_list(design, [first, second], "or")}"
-    }
-    :chain(digit, first, second) => {
-      near = cell_list(design, [first.to, second.from], "and")
-      far = cell_list(design, [first.from, second.to], "or")
-      "{links(design, digit, first, second)}. It can't be in both {near}, which puts it in {far}"
-    }
-  }
-}
-
-fn links(design: Design, digit: Digit, first: Link, second: Link) -> Text {
-  parts = [first, second].map(link => {
-    "{digit} of {region_name(design, link.region)} is in {cell_list(design, [link.from, link.to], "or")}"
-  })
-
-  "The {parts[0]}, and the {parts[1]}"
-}
-
-fn region_name(design: Design, region: Size) -> Str { design.regions[region].name }
-
-fn change(design: Design, change: Change) -> Text {
-  match change {
-    :place(cell, digit) => "{design.cell_name(cell)} is {digit}"
-    :remove(removals) => {
-      parts = removals.map(
-        removal => "{design.cell_name(removal.cell)} isn't {digit_list(removal.digits, "or")}"
-      )
-      parts.join("; ")
-    }
-  }
-}
-
-fn equation(design: Design, sum: Sum) -> Text {
-  "{cell_names(design, sum.cells).join(" + ")} = {sum.total}"
-}
-
-fn narrowed_equation(design: Design, sum: Sum, rest: Sum) -> Text {
-  if rest == sum { return equation(design, sum) }
-  "{equation(design, sum)} leaves {equation(design, rest)}"
-}
-
 fn cell_names(design: Design, cells: [Cell]) -> List<Text> {
   cells.map(cell => design.cell_name(cell))
 }
 
-fn cell_list(design: Design, cells: [Cell], conjunction: Str) -> Text {
-  listed(cell_names(design, cells), conjunction)
+pub fn Wording.step(self, step: Step) -> Text {
+  var out = ""
+  @add_step(edit out, step)
+  out
 }
 
-fn digit_list(set: DigitSet, conjunction: Str) -> Text {
-  listed(digits.list(set).map(digit => "{digit}"), conjunction)
+pub fn Wording.add_step(self, edit out: Text, step: Step) {
+  out.add("{step.technique.title}. ")
+  @add_reason(edit out, step.deduction.reason)
+  out.add(", so ")
+  @add_change(edit out, step.deduction.change)
+  out.push('.')
 }
 
-// Returns a list such as "a, b and c".
-fn listed(items: [Text], conjunction: Str) -> Text {
-  if items.size < 2 { return items.join("") }
-  "{items[..items.size - 1].join(", ")} {conjunction} {items[items.size - 1]}"
+inline fn Wording.name(self, cell: Cell) -> Str { @cell_names[cell] }
+
+inline fn Wording.region_name(self, region: Size) -> Str { @regions[region].name }
+
+fn Wording.add_reason(self, edit out: Text, reason: Reason) {
+  match reason {
+    :last_cell(region) => out.add("Just one cell of {@region_name(region)} is empty")
+    :only_place(region, digit) =>
+      out.add("There's just one place for {digit} in {@region_name(region)}")
+    :only_digit(cell) => out.add("Every other digit is ruled out of {@name(cell)}")
+    :remainder(sum, rest) => {
+      @add_equation(edit out, sum)
+      out.add(", with {sum.total - rest.total} filled in")
+    }
+    :below(rise, most) =>
+      out.add("{@name(rise.low)} is below {@name(rise.high)}, which is at most {most}")
+    :above(rise, least) =>
+      out.add("{@name(rise.high)} is above {@name(rise.low)}, which is at least {least}")
+    :range(sum, cell, least, most) => {
+      @add_equation(edit out, sum)
+      out.add(", and without {@name(cell)} that comes to between {least} and {most}")
+    }
+    :combinations(sum, rest, sets) => {
+      @add_narrowed_equation(edit out, sum, rest)
+      out.add(", which can only be made of ")
+      for at, set in sets {
+        add_separator(edit out, at, sets.size, "or")
+        digits.for_each(set, digit => out.add("{digit}+"))
+        _ = out.pop()
+      }
+    }
+    :arrangements(sum, rest) => {
+      @add_narrowed_equation(edit out, sum, rest)
+      out.add(", and some marks are in no way of making that")
+    }
+    :leftover(region, open_total, parts, rest) => {
+      out.add("The empty cells of {@region_name(region)} total {open_total}, and taking away ")
+      for at, part in parts {
+        add_separator(edit out, at, parts.size, "and")
+        @add_equation(edit out, part)
+      }
+
+      out.add(" leaves ")
+      @add_equation(edit out, rest)
+    }
+    :locked(region, digit, places) => {
+      out.add("The {digit} of {@region_name(region)} has to be in ")
+      @add_cells(edit out, places, "or")
+    }
+    :naked_set(region, cells, set) => {
+      out.add("In {@region_name(region)}, ")
+      @add_cells(edit out, cells, "and")
+      out.add(" use up ")
+      add_digits(edit out, set, "and")
+    }
+    :hidden_set(region, cells, set) => {
+      out.add("In {@region_name(region)}, ")
+      add_digits(edit out, set, "and")
+      out.add(" fit only in ")
+      @add_cells(edit out, cells, "and")
+    }
+    :x_wing(digit, first, second) => {
+      out.add("The {@link(digit, first)}, and the {@link(digit, second)}.")
+      out.add(" That puts it in {@name(first.from)} and {@name(second.from)},")
+      out.add(" or in {@name(first.to)} and {@name(second.to)}")
+    }
+    :y_wing(pivot, pivot_marks, first, second, digit) => {
+      out.add("{@name(pivot)} is ")
+      add_digits(edit out, pivot_marks, "or")
+      out.add(", and either way that leaves only {digit} in {@name(first)} or {@name(second)}")
+    }
+    :chain(digit, first, second) => {
+      out.add("The {@link(digit, first)}, and the {@link(digit, second)}.")
+      out.add(" It can't be in both {@name(first.to)} and {@name(second.from)},")
+      out.add(" which puts it in {@name(first.from)} or {@name(second.to)}")
+    }
+  }
+}
+
+fn Wording.link(self, digit: Digit, link: Link) -> Text {
+  "{digit} of {@region_name(link.region)} is in {@name(link.from)} or {@name(link.to)}"
+}
+
+fn Wording.add_change(self, edit out: Text, change: Change) {
+  match change {
+    :place(cell, digit) => out.add("{@name(cell)} is {digit}")
+    :remove(removals) => for at, removal in removals {
+      if at > 0 { out.add("; ") }
+      out.add("{@name(removal.cell)} isn't ")
+      add_digits(edit out, removal.digits, "or")
+    }
+  }
+}
+
+fn Wording.add_equation(self, edit out: Text, sum: Sum) {
+  for at, cell in sum.cells {
+    if at > 0 { out.add(" + ") }
+    out.add(@name(cell))
+  }
+
+  out.add(" = {sum.total}")
+}
+
+fn Wording.add_narrowed_equation(self, edit out: Text, sum: Sum, rest: Sum) {
+  @add_equation(edit out, sum)
+  if rest == sum { return }
+  out.add(" leaves ")
+  @add_equation(edit out, rest)
+}
+
+fn Wording.add_cells(self, edit out: Text, cells: [Cell], conjunction: Str) {
+  for at, cell in cells {
+    add_separator(edit out, at, cells.size, conjunction)
+    out.add(@name(cell))
+  }
+}
+
+inline fn add_digits(edit out: Text, set: DigitSet, conjunction: Str) {
+  var at = 0
+  digits.for_each(set, digit => {
+    add_separator(edit out, at, set.count_ones(), conjunction)
+    out.add_int(digit)
+    at += 1
+  })
+}
+
+// Adds what goes before an item of a list such as "a, b and c".
+inline fn add_separator(edit out: Text, at: Int, count: Int, conjunction: Str) {
+  if at == 0 { return }
+  if at < count - 1 { out.add(", ") } else { out.add(" {conjunction} ") }
 }

@@ -18,7 +18,7 @@ test "every rule of a design is stated" {
     rise r2c3-r2c1
     rise r4c4 r3c4
     """)
-  expect rules(design) == [
+  expect Wording.new(design).rules(design.sums).lines() == [
     "Fill each cell with a digit from 1 to 7.",
     "No digit repeats in a row.",
     "No digit repeats in a column.",
@@ -30,6 +30,12 @@ test "every rule of a design is stated" {
     "r2c3 < r2c2 < r2c1.",
     "r4c4 < r3c4.",
   ]
+}
+
+fn change(design: Design, made: Change) -> Text {
+  var out = ""
+  Wording.new(design).add_change(edit out, made)
+  out
 }
 
 test "a change names each cell and digit" {
@@ -47,7 +53,7 @@ fn first_use(technique: Technique, design_text: Str, clues: Str) -> Text {
   geometry = Geometry.new(design)
   deduction =
     reasoning.find(technique, Board.new(design, geometry, plain.clues_of(clues))) else return "none"
-  step(design, Step { technique, deduction })
+  Wording.new(design).step(Step { technique, deduction })
 }
 
 test "singles are explained" {
