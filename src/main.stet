@@ -2,21 +2,26 @@
 //
 // Reads the command line and the design, sets the puzzles on all cores, and prints them in order.
 import cli
+import cores
 import io
-import parallel
 import system
 import ./design_file
 import ./html_page
 import ./geometry { Geometry }
 import ./setter { Draft, Failure, Request, Workshop }
 import ./solver_rules { Rules }
+import ./stock
 import ./sweep_plan { Plan }
 import ./step { Grade }
 import ./text_page { Sheet }
 import ./wording { Wording }
 
-// Only this many pages are held in memory, however many are asked for.
+// Puzzles are printed in whole batches of this many, until a batch has one that can't be set.
 const batch_size = 256
+
+// Batches are drafted together, up to about this many cells, and a core writes this many at a time.
+const drafted_cells = 180_000
+const written_cells = 400
 
 type Count = Int where 1 <= it <= 1_000_000_000
 type Seed = Int where it >= 0
@@ -40,16 +45,50 @@ Options is cli.Cli {
 
 data Look { is_html: Bool, with_answer: Bool, words: read Wording, sheet: read Sheet }
 
-fn make_page(workshop: Workshop, look: Look, number: Int, draft: Draft) -> Text {
+fn add_page(edit out: Text, workshop: Workshop, look: Look, number: Int, draft: Draft) {
   puzzle = workshop.finish(draft)
   heading = "{workshop.design.title}, no. {number} (seed {workshop.request.seed})"
   if look.is_html {
-    html_page.page(look.words, puzzle, heading, look.with_answer)
+    if number == 1 { out.add(html_page.opening(workshop.design.title)) }
+    out.add(html_page.page(look.words, puzzle, heading, look.with_answer))
   } else {
-    var out = ""
     look.sheet.add_page(edit out, puzzle, heading, look.with_answer)
-    out
   }
+}
+
+// Prints the puzzles from number `first` on, and returns how many trials they took.
+fn print_puzzles(workshop: Workshop, look: Look, first: Int, count: Size) -> Int {
+  var drafts = List<Draft>(), failure: Failure? = none
+  for ending in take stock.draft(workshop, first, count) {
+    match take ending {
+      :found(draft) => drafts.push(draft)
+      :failed(reason) => {
+        failure = reason
+        drafts.truncate(drafts.size.round_down(batch_size))
+        break
+      }
+    }
+  }
+
+  step = written_cells.ceil_div(workshop.design.cell_count())
+  starts = List.filled_by(drafts.size.ceil_div(step), at => at * step)
+  _ = cores.fold(
+    starts,
+    :in_order,
+    0,
+    start => {
+      var out = ""
+      for at in start..min(start + step, drafts.size) {
+        add_page(edit out, workshop, look, first + at, drafts[at])
+      }
+
+      out
+    },
+    (edit _, take text) => io.with_stdout(add => add(text)),
+  )
+
+  if failure is some(reason) { fail reason }
+  drafts.sum(draft => draft.trial_count)
 }
 
 fn run(options: Options) {
@@ -69,34 +108,9 @@ fn run(options: Options) {
   (rules, plan) = (Rules.new(design, geometry), Plan.new(design, geometry))
   workshop = Workshop { design, rules, plan, request }
   var trial_count = 0
-  for done in 0..options.count by batch_size {
-    size = min(batch_size, options.count - done)
-    drafts = parallel
-      .filled_by(4, core => {
-        var at = core - 4
-        workshop.draft((_, _) => {
-          at += 4
-          if at < size { done + at + 1 } else { none }
-        })
-      })
-      .flatten()
-      .sorted_by(result => result.number)
-
-    pages = parallel.map(drafts, result => match result.ending {
-      :found(draft) => make_page(workshop, look, result.number, draft)
-      :failed(failure) => fail failure
-    })
-
-    io.with_stdout(add => {
-      if look.is_html and done == 0 { add(html_page.opening(design.title)) }
-      for page in pages { add(page) }
-    })
-
-    trial_count += drafts.sum(result => if result.ending is :found(draft) {
-      draft.trial_count
-    } else {
-      0
-    })
+  step = batch_size * max(drafted_cells / (batch_size * design.cell_count()), 1)
+  for done in 0..options.count by step {
+    trial_count += print_puzzles(workshop, look, done + 1, min(step, options.count - done))
   }
 
   if options.stats {
