@@ -14,7 +14,7 @@ pub type Board {
   open_count: Size,
 
   // The positions in each region of the empty cells, and then of each digit's marks. They're laid
-  // out as the geometry's vectors are.
+  // out as the geometry's layout is.
   positions: List<Vector>,
 }
 
@@ -29,7 +29,7 @@ pub simd fn Board.new(design: Design, geometry: Geometry, clues: Clues) -> Board
     placed: List.filled(clues.size, none),
     marks: List.filled(clues.size, at_most(design.top_digit)),
     open_count: clues.size,
-    positions: geometry.every_position.repeat(design.top_digit + 1),
+    positions: geometry.layout.every_position.repeat(design.top_digit + 1),
   }
 
   for cell, clue in clues {
@@ -46,7 +46,7 @@ pub simd fn Board.of_masks(
   take masks: List<DigitSet>,
 ) -> Board {
   simd512.enable()
-  blocks = geometry.blocks
+  blocks = geometry.layout.blocks
   var placed: Clues = List.filled(masks.size, none), open_count = 0
   var positions = List.filled((design.top_digit + 1) * blocks, vector.all(0))
   for cell, edit mask in masks {
@@ -57,7 +57,7 @@ pub simd fn Board.of_masks(
 
     open_count += 1
     for block in 0..blocks {
-      own = geometry.own_positions[cell * blocks + block]
+      own = geometry.layout.own(cell, block)
       positions[block] = vector.union(positions[block], own)
       digits.for_each(mask, digit => {
         positions[digit * blocks + block] = vector.union(positions[digit * blocks + block], own)
@@ -71,7 +71,7 @@ pub simd fn Board.of_masks(
 pub inline fn Board.open_positions(self, block: Size) -> Vector { @positions[block] }
 
 pub inline fn Board.positions_of(self, digit: Digit, block: Size) -> Vector {
-  @positions[digit * @geometry.blocks + block]
+  @positions[digit * @geometry.layout.blocks + block]
 }
 
 // Returns the first full region for which this gives anything but 0, and what it gives.
@@ -91,8 +91,8 @@ pub inline fn Board.first_full_region(self, look: fn(Size) -> Vector) -> (Size, 
 // Returns whether a cell that sees both of these has a mark for the digit.
 pub inline fn Board.has_witness(self, a: Cell, b: Cell, digit: Digit) -> Bool {
   var lanes: LaneSet = 0
-  for block in 0..@geometry.blocks {
-    (near_a, near_b) = (@geometry.peers_in(a, block), @geometry.peers_in(b, block))
+  for block in 0..@geometry.layout.blocks {
+    (near_a, near_b) = (@geometry.layout.peers(a, block), @geometry.layout.peers(b, block))
     marked = @positions_of(digit, block)
     lanes |= vector.lanes_where(k => near_a[k] & near_b[k] & marked[k] != 0)
   }
@@ -151,11 +151,11 @@ pub simd fn Board.apply(edit self, change: Change) {
 }
 
 inline fn Board.rub_out(edit self, cell: Cell, unwanted: DigitSet) {
-  blocks = @geometry.blocks
+  blocks = @geometry.layout.blocks
   digits.for_each(@marks[cell] & unwanted, digit => {
     for block in 0..blocks {
       edit positions = @positions[digit * blocks + block]
-      positions = without(positions, @geometry.own_positions[cell * blocks + block])
+      positions = without(positions, @geometry.layout.own(cell, block))
     }
   })
 
@@ -168,14 +168,14 @@ inline fn Board.place(edit self, cell: Cell, digit: Digit) {
   @open_count -= 1
   for peer in @geometry.peers[cell] { @marks[peer] &= ~only(digit) }
 
-  blocks = @geometry.blocks
+  blocks = @geometry.layout.blocks
   for block in 0..blocks {
-    own = @geometry.own_positions[cell * blocks + block]
+    own = @geometry.layout.own(cell, block)
     for row in 0..=@design.top_digit {
       @positions[row * blocks + block] = without(@positions[row * blocks + block], own)
     }
 
     edit positions = @positions[digit * blocks + block]
-    positions = without(positions, @geometry.peers_in(cell, block))
+    positions = without(positions, @geometry.layout.peers(cell, block))
   }
 }

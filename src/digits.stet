@@ -46,6 +46,19 @@ pub inline fn highest(set: DigitSet) -> Digit {
   set.bit_width()
 }
 
+// How far a set's lowest digit is above 1, and its highest below 16. Both are 16 for an empty set.
+pub inline fn low_gap(set: DigitSet) -> u16 { u16(set.trailing_zeros()) }
+
+pub inline fn high_gap(set: DigitSet) -> u16 { low_gap(set.reverse_bits()) }
+
+// Keeps the digits that are at most `up` above the set's lowest, and at most `down` below its
+// highest.
+pub inline fn within_room(set: DigitSet, up: u16, down: u16) -> DigitSet {
+  too_high = u16(0xfffe) <<% Int(min(low_gap(set).saturating_add(up), 15))
+  too_low = u16(0x7fff) >> Int(min(high_gap(set).saturating_add(down), 15))
+  set & ~(too_high | too_low)
+}
+
 pub inline fn for_each(set: DigitSet, handle: fn(Digit)) {
   var rest = set
   while rest != 0 {

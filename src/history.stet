@@ -2,6 +2,7 @@
 import random { Rng }
 import ./design { Cell }
 import ./digits { DigitSet, has_several }
+import ./vector
 
 // Each count of digits divides this, so a cell's conflicts for each of its digits is a whole number
 // of these parts. The table has the parts for each count from 1, which is never chosen.
@@ -10,6 +11,9 @@ const parts_for_count: [u32; 16] = shares()
 
 // Up to this many conflicts, a score fits in 32 bits.
 const max_light = Int(u32.max_value()) / (parts / 2)
+
+// Lane k has bits 0 to k.
+const up_to = vector.of(k => digits.at_most(k + 1))
 
 fn shares() -> [u32; 16] {
   var all = [u32(0); 16]
@@ -23,7 +27,7 @@ pub type History {
   // How often each cell has been in a rule that broke. Guessing there first finds dead ends sooner.
   conflicts: List<Int>,
 
-  // The same, for as long as none is above `max_light`.
+  // The same, for as long as none is above `max_light`. Zeros fill the last vector.
   light_conflicts: List<u32>,
   is_light: Bool = true,
 }
@@ -32,7 +36,7 @@ pub fn History.new(cell_count: Size, take rng: Rng) -> History {
   History {
     rng,
     conflicts: List.filled(cell_count, 1),
-    light_conflicts: List.filled(cell_count.round_up(16), 1),
+    light_conflicts: List.filled_by(cell_count.round_up(16), cell => u32(cell < cell_count)),
   }
 }
 
@@ -49,13 +53,12 @@ pub inline fn History.blame(edit self, cells: [Cell]) -> Bool {
 
 // Returns one of the digits, at random.
 pub inline fn History.pick(edit self, choices: DigitSet) -> DigitSet {
-  var rest = choices
-  for _ in 0..@rng.below(choices.count_ones()) { rest &= rest - 1 }
-  rest & (0 -% rest)
+  index = u16(@rng.below(choices.count_ones()))
+  u16(1) << vector.lanes_where(k => u16((choices & up_to[k]).count_ones()) > index).trailing_zeros()
 }
 
 // Returns the first undecided cell that has the fewest digits for its number of conflicts. The
-// masks have to fill whole vectors, with none empty.
+// masks have to fill whole vectors.
 pub inline fn History.best_cell(self, masks: [DigitSet]) -> Cell? {
   if not @is_light { return @best_heavy_cell(masks) }
   var best = [u32(0); 16], best_at = [u32(0); 16]

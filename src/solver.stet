@@ -3,13 +3,16 @@
 // The order of its work matters. The first rule to break steers the later guesses, and those decide
 // which grid a seed gives. So it does just what plain_solver.tests does, less the steps that would
 // change nothing.
-import random { Rng }
+part solver_start, solver_sums
+
+import hint
 import cpu/simd512
 import ./design { Cell, Rise }
-import ./digits { Digit, DigitSet, at_most, between, has_several, highest, lowest, only }
+import ./digits { Digit, DigitSet, at_most, has_several, high_gap, highest, low_gap, lowest, only }
 import ./history { History }
-import ./solver_rules { Rules, Sight, SumRule }
-import ./vector { Vector, width }
+import ./layout { Spot }
+import ./solver_rules { RegionWave, Rules, SmallCell, SumWave, max_cells, max_wave_regions }
+import ./vector { Lane, LaneSet, Vector, load, store, union, width, without }
 
 pub type Outcome = solved | impossible | gave_up
 
@@ -18,61 +21,51 @@ data Guess { cell: Cell, choice: DigitSet }
 // One solver serves many searches, which reuse its memory.
 pub type Solver {
   rules: read Rules,
-  totals: List<Int> = [],
+  top_digit: Digit,
+  padded_count: Size,  // The cells, and enough empty masks to fill the last vector.
 
-  // Each cell's possible digits, with decided cells added to fill the last vector.
-  masks: List<DigitSet>,
+  // Each cell's possible digits.
+  masks: [DigitSet; max_cells] = [0; max_cells],
 
-  // The same facts the other way around: for each digit, its positions in each region.
-  places: List<Vector>,
+  // The same facts the other way around: for each digit, its positions in each full region.
+  places: List<u16>,
 
-  // For each region, the digits that have come down to one place or none since it was looked at.
+  // For each full region, the digits that have come down to one place or none since it was looked
+  // at.
   scarce: List<Vector>,
 
-  // For each region, the digits of its clues.
-  used: List<Vector>,
-
   // The cells that have just come down to one digit, which their peers still have.
-  pending: List<u16>,
+  pending: [SmallCell; max_cells + 1] = [0; max_cells + 1],
   pending_count: Size = 0,
-
-  // The batches of rises and sums that have a cell which changed since they were looked at.
-  stale_batches: u64 = 0,
-  live_batches: u64 = 0,  // These have a rule that isn't ignored.
 
   // The guesses that are still open, and the masks and places from before each.
   guesses: List<Guess> = [],
-  saved_masks: List<DigitSet> = [],
-  saved_places: List<Vector> = [],
+  saved: List<u16> = [],
+
+  clues: ClueFacts,
+  sums: List<Sums>,
+  live_wave_count: Size = 0,
 }
 
 pub fn Solver.new(rules: Rules) -> Solver {
   Solver {
     rules,
-    masks: List.filled(rules.cells.size.round_up(width), 1),
-    places: List.filled(rules.top_digit * rules.geometry.blocks, vector.all(0)),
-    scarce: List.filled(rules.geometry.blocks, vector.all(0)),
-    used: List.filled(rules.geometry.blocks, vector.all(0)),
-    pending: List.filled(rules.cells.size + 2, 0),
+    top_digit: rules.top_digit,
+    padded_count: rules.cell_count.round_up(width),
+    places: List.filled(rules.top_digit * rules.layout.blocks * width, 0),
+    scarce: List.filled(rules.layout.blocks, vector.all(0)),
+    clues: ClueFacts.new(rules),
+    sums: rules.sum_waves.map(wave => Sums.new(wave)),
   }
-}
-
-// Call this before searching. The sums after these are ignored.
-pub fn Solver.set_totals(edit self, totals: [Int]) {
-  @totals.clear()
-  @totals.extend(totals)
-  count = (@rules.rises.size + totals.size).ceil_div(@rules.batch_size)
-  @live_batches = if count == 0 { 0 } else { u64.max_value() >> (64 - count) }
 }
 
 // Looks for a random way to fill the empty grid. A search that starts badly can take very long to
 // recover, so this starts again with more patience each time.
 pub fn Solver.fill(edit self, edit history: History, max_guesses: Size) -> Outcome {
-  cell_count = @rules.cells.size
-  var left = max_guesses, patience = 2 * cell_count
+  var left = max_guesses, patience = 2 * @rules.cell_count
   loop {
-    @masks[..cell_count].fill(at_most(@rules.top_digit))
-    outcome = @search(edit history, min(patience, left))
+    @masks[..@rules.cell_count].fill(at_most(@top_digit))
+    outcome = @search(edit history, none, min(patience, left))
     if outcome != :gave_up or left <= patience { return outcome }
     left -= patience
     patience += patience / 4 + 1
@@ -89,267 +82,170 @@ pub fn Solver.solve_without(
   digit: Digit,
   max_guesses: Size,
 ) -> Outcome {
-  @masks[..given.size].copy_from(given)
+  @masks[..@rules.cell_count].copy_from(given)
   @masks[cell] &= ~only(digit)
-  if @masks[cell] == 0 { :impossible } else { @search(edit history, max_guesses) }
+  if @masks[cell] == 0 { :impossible } else { @search(edit history, (cell, digit), max_guesses) }
 }
 
 // Returns the grid that was found, after an outcome of `:solved`.
 pub fn Solver.solution(self) -> List<Digit> {
-  @masks[..@rules.cells.size].map(mask => lowest(mask))
+  @masks[..@rules.cell_count].map(mask => lowest(mask))
 }
 
 // Most designs have few regions, and get a copy of the code whose loops over them are unrolled.
-simd fn Solver.search(edit self, edit history: History, max_guesses: Size) -> Outcome {
-  simd512.enable()
-  match @rules.geometry.blocks {
-    1 => @search_in(1, edit history, max_guesses)
-    2 => @search_in(2, edit history, max_guesses)
-    else => @search_in(@rules.geometry.blocks, edit history, max_guesses)
+inline fn by_blocks(rules: Rules, work: fn(Size) -> Bool) -> Bool {
+  match rules.layout.blocks {
+    1 => work(1)
+    2 => work(2)
+    else => work(rules.layout.blocks)
   }
 }
 
 // Tries a digit in one cell. If that leads nowhere, the digit is ruled out, and it chooses again.
-inline fn Solver.search_in(
+simd fn Solver.search(
   edit self,
-  blocks: Size,
   edit history: History,
+  barred: (Cell, Digit)?,
   max_guesses: Size,
 ) -> Outcome {
-  if not @start(blocks) { return :impossible }
-  var guesses_left = max_guesses
+  simd512.enable()
+  if not @start(barred) { return :impossible }
+  @guesses.clear()
+  var guesses_left = max_guesses, next = Guess { cell: 0, choice: u16.max_value() }
   loop {
-    var next = Guess { cell: 0, choice: 0 }
-    if @settle(blocks, edit history) {
+    if @settle(next, edit history) {
       cell = history.best_cell(@masks) else return :solved
       if guesses_left == 0 { return :gave_up }
       guesses_left -= 1
       next = Guess { cell, choice: history.pick(@masks[cell]) }
+      @save()
       @guesses.push(next)
-      @saved_masks.extend(@masks)
-      @saved_places.extend(@places)
     } else {
       failed = @guesses.pop() else return :impossible
-      @restore(blocks)
+      @restore()
       next = Guess { cell: failed.cell, choice: ~failed.choice }
     }
-
-    _ = @narrow(blocks, next.cell, next.choice)
   }
 }
 
-inline fn Solver.restore(edit self, blocks: Size) {
-  depth = @guesses.size
-  @masks.copy_from(@saved_masks[depth * @masks.size..])
-  @places.copy_from(@saved_places[depth * @places.size..])
-  @saved_masks.truncate(depth * @masks.size)
-  @saved_places.truncate(depth * @places.size)
-  for block in 0..blocks { @scarce[block] = vector.all(0) }
+inline fn Solver.save(edit self) {
+  size = @padded_count + @places.size
+  start = @guesses.size * size
+  if @saved.size < start + size { @saved.grow_to(start + size, 0) }
+  edit frame = @saved[start..start + size]
+  vector.copy_all(@masks[..@padded_count], edit frame[..@padded_count])
+  vector.copy_all(@places, edit frame[@padded_count..])
+}
+
+inline fn Solver.restore(edit self) {
+  size = @padded_count + @places.size
+  frame = @saved.chunk(@guesses.size, size)
+  vector.copy_all(frame[..@padded_count], edit @masks[..@padded_count])
+  vector.copy_all(frame[@padded_count..], edit @places)
+  for edit scarce in @scarce { scarce = vector.all(0) }
   @pending_count = 0
-  @stale_batches = 0
 }
 
 // Each method below returns false if it finds that there's no solution.
 
-// Works out the places from the masks, and rules each clue's digit out of its peers.
-inline fn Solver.start(edit self, blocks: Size) -> Bool {
-  @guesses.clear()
-  @saved_masks.clear()
-  @saved_places.clear()
-  @pending_count = 0
-  @stale_batches = u64.max_value()
-  for block in 0..blocks {
-    if not @find_places(blocks, block) { return false }
-  }
-
-  @spread_clues()
-}
-
-inline fn Solver.find_places(edit self, blocks: Size, block: Size) -> Bool {
-  geometry = @rules.geometry
-  all_digits = at_most(@rules.top_digit)
-  for bit in 0..@rules.top_digit {
-    @places[bit * blocks + block] = geometry.every_position[block]
-  }
-
-  var filled = vector.all(0), used = vector.all(0), repeated = vector.all(0)
-  for first in 0..@rules.cells.size by width {
-    chunk = @masks[first..first + width]
-    var narrowed = vector.lanes_where(k => chunk[k] != all_digits or all_digits == 1)
-    while narrowed != 0 {
-      cell = first + narrowed.trailing_zeros()
-      narrowed &= narrowed - 1
-      if cell >= @rules.cells.size { break }
-      mask = @masks[cell]
-      own = geometry.own_positions[cell * blocks + block]
-      if has_several(mask) {
-        edit places = @places[(all_digits & ~mask).trailing_zeros() * blocks + block]
-        places = vector.without(places, own)
-        continue
-      }
-
-      edit places = @places[mask.trailing_zeros() * blocks + block]
-      places = vector.without(places, geometry.peer_positions[cell * blocks + block])
-      filled = vector.union(filled, own)
-      digit = vector.of(k => if own[k] != 0 { mask } else { 0 })
-      repeated = vector.of(k => repeated[k] | (used[k] & digit[k]))
-      used = vector.union(used, digit)
+// Makes the guess, and applies the rules, cheapest first, until none of them narrows a mask.
+simd fn Solver.settle(edit self, guess: Guess, edit history: History) -> Bool {
+  simd512.enable()
+  hint.no_inline()
+  by_blocks(@rules, blocks => {
+    @narrow(blocks, guess.cell, guess.choice)
+    loop {
+      if not @clear_pending(blocks, edit history) { return false }
+      if not @place_lone_digits(blocks, edit history) { return false }
+      if @pending_count > 0 { continue }
+      if @rules.rises.is_empty() and @live_wave_count == 0 { return true }
+      if not (@narrow_rises_and_sums(edit history) else return false) { return true }
     }
-  }
-
-  var scarce = vector.all(0)
-  for bit in 0..@rules.top_digit {
-    places = vector.without(@places[bit * blocks + block], filled)
-    @places[bit * blocks + block] = places
-    digit = u16(1) << bit
-    scarce = vector.of(k => if has_several(places[k]) { scarce[k] } else { scarce[k] | digit })
-  }
-
-  @scarce[block] = vector.without(scarce, used)
-  @used[block] = used
-  vector.lanes_where(k => repeated[k] != 0) == 0
+  })
 }
 
-// A search starts with many clues, so it's quicker to go by regions than by each clue's peers. A
-// cell that this decides counts as a clue in the later regions. The places don't show that until
-// it has been settled.
-inline fn Solver.spread_clues(edit self) -> Bool {
-  for region, cells in @rules.region_cells {
-    used = @used[region / width][region % width]
-    if used == 0 { continue }
-    for cell in cells[..@rules.regions[region].cells.size] {
-      before = @masks[cell]
-      unwanted = used & (0 -% u16(has_several(before)))
-      after = before & ~unwanted
-      @masks[cell] = after
-      if (after != before) & (not has_several(after)) {
-        if not @decide_while_spreading(region, cell) { return false }
-      }
-    }
-  }
-
-  true
-}
-
-inline fn Solver.decide_while_spreading(edit self, region: Size, cell: Cell) -> Bool {
-  digit = @masks[cell]
-  @pending[@pending_count] = u16(cell)
-  @pending_count += 1
-  for later in @rules.cells[cell].regions {
-    edit used = @used[later / width][later % width]
-    if (later > region) & (used & digit != 0) { return false }
-    used |= digit
-  }
-
-  digit != 0
-}
-
-inline fn Solver.narrow(edit self, blocks: Size, cell: Cell, allowed: DigitSet) -> Bool {
+// The cell has to keep some digit.
+inline fn Solver.narrow(edit self, blocks: Size, cell: Cell, allowed: DigitSet) {
   var removed = @masks[cell] & ~allowed
-  if removed == 0 { return true }
+  if removed == 0 { return }
   after = @masks[cell] & allowed
   @masks[cell] = after
-  @stale_batches |= @rules.cells[cell].batches
   @pending[@pending_count] = u16(cell)
   @pending_count += Int(not has_several(after))
+
+  spots = @rules.layout.spots.chunk(cell, blocks)
+  edit all_scarce = @scarce[..blocks]
   while removed != 0 {
-    bit = removed.trailing_zeros()
+    edit row = @places.chunk(removed.trailing_zeros(), blocks * width)
     digit = removed & (0 -% removed)
     removed &= removed - 1
     for block in 0..blocks {
-      own = @rules.geometry.own_positions[cell * blocks + block]
-      places = vector.without(@places[bit * blocks + block], own)
-      @places[bit * blocks + block] = places
-      scarce = @scarce[block]
-      @scarce[block] = vector.of(k => {
+      (own, scarce) = (spots[block].own, all_scarce[block])
+      places = without(load(row, block * width), own)
+      store(edit row, block * width, places)
+      all_scarce[block] = vector.of(k => {
         if (own[k] != 0) & (not has_several(places[k])) { scarce[k] | digit } else { scarce[k] }
       })
     }
   }
-
-  after != 0
 }
 
-// Applies the rules, cheapest first, until none of them narrows a mask.
-inline fn Solver.settle(edit self, blocks: Size, edit history: History) -> Bool {
-  loop {
-    while @pending_count > 0 {
-      @pending_count -= 1
-      if not @clear_peers(blocks, @pending[@pending_count], edit history) { return false }
+// Rules each decided cell's digit out of its peers.
+inline fn Solver.clear_pending(edit self, blocks: Size, edit history: History) -> Bool {
+  (sights, all_spots) = (@rules.sights[..], @rules.layout.spots[..])
+  edit all_places = @places[..]
+  edit all_scarce = @scarce[..blocks]
+  var count = @pending_count
+  while count > 0 {
+    count -= 1
+    cell = @pending[count]
+    digit = @masks[cell]
+    edit row = all_places.chunk(digit.trailing_zeros(), blocks * width)
+    var at: Int = cell
+    loop {
+      sight = sights[at]
+      var holders = sight.others | (sight.in_full & four_lanes(row, sight.lanes))
+      while holders != 0 {
+        peer = sight.peers[holders.trailing_zeros()]
+        holders &= holders - 1
+        before = @masks[peer]
+        if before == digit { return history.blame([Int(cell), Int(peer)]) }
+        @masks[peer] = before & ~digit
+        @pending[count] = peer
+        count += Int((before ^ digit).count_ones() == 1)
+      }
+
+      at = sight.next
+      if at == 0 { break }
     }
 
-    if not @place_lone_digits(blocks, edit history) { return false }
-    if @pending_count > 0 { continue }
-    if @stale_batches & @live_batches == 0 { return true }
-    if not @narrow_batches(blocks, edit history) { return false }
-  }
-}
+    spots = all_spots.chunk(cell, blocks)
+    for block in 0..blocks {
+      (own, was) = (spots[block].own, all_scarce[block])
+      before = load(row, block * width)
+      after = without(before, spots[block].peers)
+      store(edit row, block * width, after)
+      now = vector.of(k => {
+        if (after[k] != before[k]) & (not has_several(after[k])) { was[k] | digit } else { was[k] }
+      })
 
-// Rules a decided cell's digit out of its peers.
-inline fn Solver.clear_peers(edit self, blocks: Size, cell: Cell, edit history: History) -> Bool {
-  digit = @masks[cell]
-  first = digit.trailing_zeros() * blocks
-  about = @rules.cells[cell]
-  if not @clear_sight(first, cell, digit, about.sight, edit history) { return false }
-  for sight in about.more_sights {
-    if not @clear_sight(first, cell, digit, sight, edit history) { return false }
+      all_scarce[block] = vector.of(k => if own[k] != 0 { now[k] & ~digit } else { now[k] })
+    }
   }
 
-  for block in 0..blocks {
-    own = @rules.geometry.own_positions[cell * blocks + block]
-    before = @places[first + block]
-    after = vector.without(before, @rules.geometry.peer_positions[cell * blocks + block])
-    @places[first + block] = after
-    was = @scarce[block]
-    now = vector.of(k => {
-      if (after[k] != before[k]) & (not has_several(after[k])) { was[k] | digit } else { was[k] }
-    })
-
-    @scarce[block] = vector.of(k => if own[k] != 0 { now[k] & ~digit } else { now[k] })
-  }
-
+  @pending_count = 0
   true
 }
 
-inline fn Solver.clear_sight(
-  edit self,
-  first: Size,
-  cell: Cell,
-  digit: DigitSet,
-  sight: Sight,
-  edit history: History,
-) -> Bool {
-  [a, b, c, d] = sight.regions
-  var holders = sight.peers
-    & (@places_in(first, a)
-      | (@places_in(first, b) << 16)
-      | (@places_in(first, c) << 32)
-      | (@places_in(first, d) << 48))
-
-  while holders != 0 {
-    at = holders.trailing_zeros()
-    holders &= holders - 1
-    peer = @rules.region_cells[sight.regions[at / 16]][at % 16]
-    before = @masks[peer]
-    if before == digit { return history.blame([cell, Int(peer)]) }
-    after = before & ~digit
-    @masks[peer] = after
-    @stale_batches |= @rules.cells[peer].batches
-    @pending[@pending_count] = peer
-    @pending_count += Int((after != before) & (not has_several(after)))
-  }
-
-  true
-}
-
-inline fn Solver.places_in(self, first: Size, region: u32) -> u64 {
-  @places[first + region / width][region % width]
+inline fn four_lanes(row: [u16], lanes: [u32; 4]) -> u64 {
+  (u64(row[lanes[0]]) | (u64(row[lanes[1]]) << 16))
+    | ((u64(row[lanes[2]]) << 32) | (u64(row[lanes[3]]) << 48))
 }
 
 // In a region that holds every digit, a digit that has only one place goes there.
 inline fn Solver.place_lone_digits(edit self, blocks: Size, edit history: History) -> Bool {
   for block in 0..blocks {
-    var later = @rules.geometry.full_lanes[block]
+    var later = u32.max_value()
     loop {
       scarce = @scarce[block]
       due = later & vector.lanes_where(k => scarce[k] != 0)
@@ -357,7 +253,11 @@ inline fn Solver.place_lone_digits(edit self, blocks: Size, edit history: Histor
       lane = due.trailing_zeros()
       later &= ~(due ^ (due - 1))
       if not @place_in_region(blocks, block, lane) {
-        return history.blame(@rules.regions[block * width + lane].cells)
+        for cell in @rules.full_regions[block * width + lane][..@top_digit] {
+          _ = history.blame([Int(cell)])
+        }
+
+        return false
       }
     }
   }
@@ -365,105 +265,29 @@ inline fn Solver.place_lone_digits(edit self, blocks: Size, edit history: Histor
   true
 }
 
-inline fn Solver.place_in_region(edit self, blocks: Size, block: Size, lane: vector.Lane) -> Bool {
+inline fn Solver.place_in_region(edit self, blocks: Size, block: Size, lane: Lane) -> Bool {
+  region = block * width + lane
   lone = @scarce[block][lane]
   var positions: u16 = 0, rest = lone
   while rest != 0 {
-    place = @places[rest.trailing_zeros() * blocks + block][lane]
-    if place == 0 or positions & place != 0 { return false }
+    place = @places[rest.trailing_zeros() * blocks * width + region]
+    if (place == 0) | (positions & place != 0) { return false }
     positions |= place
     rest &= rest - 1
   }
 
   while positions != 0 {
-    cell = @rules.region_cells[block * width + lane][positions.trailing_zeros()]
+    cell = @rules.full_regions[region][positions.trailing_zeros()]
     positions &= positions - 1
     digit = @masks[cell] & lone
-    _ = @narrow(blocks, cell, digit)
+    spots = @rules.layout.spots.chunk(cell, blocks)
     for each in 0..blocks {
-      own = @rules.geometry.own_positions[cell * blocks + each]
-      scarce = @scarce[each]
+      (own, scarce) = (spots[each].own, @scarce[each])
       @scarce[each] = vector.of(k => if own[k] != 0 { scarce[k] & ~digit } else { scarce[k] })
     }
+
+    @narrow(blocks, cell, digit)
   }
 
   true
-}
-
-// Goes once through the rises and then the sums, skipping those that can't have more to give.
-inline fn Solver.narrow_batches(edit self, blocks: Size, edit history: History) -> Bool {
-  rise_count = @rules.rises.size
-  var later = @live_batches
-  while @stale_batches & later != 0 {
-    due = @stale_batches & later
-    later &= ~(due ^ (due - 1))
-    @stale_batches &= ~(due & (0 -% due))
-    first = due.trailing_zeros() * @rules.batch_size
-    for at in first..min(first + @rules.batch_size, rise_count + @totals.size) {
-      if at < rise_count {
-        rise = @rules.rises[at]
-        if not @narrow_rise(blocks, rise) { return history.blame([rise.low, rise.high]) }
-      } else {
-        sum = @rules.sums[at - rise_count]
-        if not @narrow_sum(blocks, sum, @totals[at - rise_count]) {
-          return history.blame(sum.cells)
-        }
-      }
-    }
-  }
-
-  true
-}
-
-inline fn Solver.narrow_rise(edit self, blocks: Size, rise: Rise) -> Bool {
-  @narrow(blocks, rise.low, at_most(highest(@masks[rise.high]) - 1))
-    and @narrow(blocks, rise.high, ~at_most(lowest(@masks[rise.low])))
-}
-
-inline fn Solver.narrow_sum(edit self, blocks: Size, sum: SumRule, total: Int) -> Bool {
-  var least = 0, most = 0, decided: DigitSet = 0, present: DigitSet = 0
-  for cell in sum.cells {
-    mask = @masks[cell]
-    least += lowest(mask)
-    most += highest(mask)
-    decided |= mask & (u16(has_several(mask)) -% 1)
-    present |= mask
-  }
-
-  if least == most { return least == total }
-  usable = if sum.can_repeat { 0xffff } else { @usable_digits(sum.cells, total, decided, present) }
-  for cell in sum.cells {
-    mask = @masks[cell]
-    reach = between(total - most + highest(mask), total - least + lowest(mask))
-    if not @narrow(blocks, cell, usable & reach) { return false }
-  }
-
-  true
-}
-
-// Returns the digits of the combinations that the cells could still hold.
-inline fn Solver.usable_digits(
-  self,
-  cells: [Cell],
-  total: Int,
-  decided: DigitSet,
-  present: DigitSet,
-) -> DigitSet {
-  // More cells than there are digits can all see each other, through different regions.
-  if cells.size > @rules.top_digit { return 0 }
-  var usable: DigitSet = 0
-  for sets in @rules.combinations[cells.size][total] {
-    var fitting = vector.of(k => {
-      if (decided & ~sets[k]) | (sets[k] & ~present) == 0 { sets[k] } else { 0 }
-    })
-
-    for cell in cells {
-      mask = @masks[cell]
-      fitting = vector.of(k => if fitting[k] & mask != 0 { fitting[k] } else { 0 })
-    }
-
-    for k in 0..width { usable |= fitting[k] }
-  }
-
-  usable
 }

@@ -1,3 +1,4 @@
+import random
 import ./design { Clues, Design }
 import ./design_file
 import ./geometry { Geometry }
@@ -70,7 +71,7 @@ test "it finds what the plain solver finds, on larger grids" (seed: u32) {
 }
 
 // Takes clues away until there are many solutions, with a limit that some trials run into.
-fn compare_guesses(design: Design, edit rng: Rng) {
+fn compare_guesses(design: Design, edit rng: random.Rng) {
   with_solver(design, rng.below(1000), (edit filler) => {
     for _ in 0..2 {
       if filler.fill(300) != :solved { continue }
@@ -91,7 +92,7 @@ test "it makes the same guesses as it did when it was first written" (seed: u32)
   compare_guesses(plain.random_design(edit rng, 7), edit rng)
 }
 
-test "it does so with many regions in a cell, and more rules than it has batches" {
+test "it does so with many regions in a cell, and sums that overlap" {
   var rng = random.new(1)
   for (_, text) in plain.samples {
     compare_guesses(design_file.parse(text.utf8_lossy()), edit rng)
@@ -101,7 +102,7 @@ test "it does so with many regions in a cell, and more rules than it has batches
 }
 
 // Asks of each cell whether it could hold another digit. Now and then a clue is wrong.
-fn compare_trials(design: Design, filled: [Digit], edit rng: Rng) {
+fn compare_trials(design: Design, filled: [Digit], edit rng: random.Rng) {
   var clues: Clues = filled.map(digit => if rng.chance(0.5) { some(digit) } else { none })
   if rng.chance(0.1) { clues[0] = rng.between(1, design.top_digit) }
   every_solution = plain.solutions(design, clues, Int.max_value())

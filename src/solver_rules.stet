@@ -1,112 +1,155 @@
 // A design's rules, laid out for the fast solver's inner loops. They leave out the sums' totals,
 // so that one layout serves all of a design's puzzles.
-import ./design { Cell, Design, Region, Rise }
-import ./digits { Digit, DigitSet, max_digit }
+import ./design { Cell, Design, Region, Rise, max_side }
+import ./digits { Digit, max_digit }
 import ./geometry { Geometry }
+import ./layout { Layout }
 import ./vector { Vector, width }
 
-// Up to four of a cell's regions, in the design's order. `peers` has 16 bits for each, with the
-// positions of the peers that no earlier region has.
-pub data Sight { regions: [u32; 4], peers: u64 }
+pub const max_cells = max_side * max_side
 
-pub data SumRule { cells: List<Cell>, can_repeat: Bool }
+pub type SmallCell = u16 where it < max_cells
 
-pub data CellRules {
-  sight: Sight,
-  more_sights: List<Sight>,
-  regions: List<Size>,
-
-  // The batches of rises and sums that the cell is in.
-  batches: u64,
+// A cell's peers in up to four of its regions, in the design's order, with 16 bits for each region.
+// A peer has a bit only in the first region that it's in. `lanes` has the lanes of the full
+// regions, and `in_full` has their peers' bits. The other regions have no lanes, and their bits are
+// `others`.
+pub data Sight {
+  lanes: [u32; 4] = [0; 4],
+  in_full: u64 = 0,
+  others: u64 = 0,
+  next: u32 = 0,  // the position of the cell's next sight, if that isn't 0
+  peers: [SmallCell; 64] = [0; 64],
 }
+
+// Regions or sums that follow on from each other and share no cell, so they can be done at once.
+pub data Wave { first: Size, end: Size }
+
+pub const max_wave_regions = 16
+
+// Each cell's slot is the position of its region in the wave, or `max_wave_regions` if it has none.
+// Its rank orders the cells by region, and then by position.
+pub data RegionWave { regions: Wave, slots: List<Vector>, ranks: List<u8> }
+
+// Each sum has a lane, in a vector for each position. `sources` says where each cell's mask goes.
+pub data SumWave { sums: Wave, size: Size, can_repeat: Vector, sources: List<(SmallCell, u16)> }
 
 pub data Rules {
   geometry: read Geometry,
+  cell_count: Size,
   top_digit: Digit,
-  cells: List<CellRules>,
-  regions: [Region],
-  region_cells: List<[u16; max_digit]>,
+  full_regions: List<[SmallCell; max_digit]>,
+  layout: Layout,       // of the full regions
+  sights: List<Sight>,  // Each cell's first is at the cell's own position.
+  region_waves: List<RegionWave>,
   rises: List<Rise>,
-  sums: List<SumRule>,  // The open ones come last.
-
-  // The rises and then the sums are cut into at most 64 batches of this size.
-  batch_size: Size,
-
-  // The sets of different digits, by their size and then by their total. Spare lanes are empty.
-  combinations: List<List<List<Vector>>>,
+  sums: List<List<Cell>>,  // The open ones come last, and start a new wave.
+  sum_waves: List<SumWave>,
 }
 
 pub fn Rules.new(design: Design, geometry: Geometry) -> Rules {
-  sums = design.sum_cells().map(cells => {
-    SumRule { cells, can_repeat: not geometry.all_see_each_other(cells) }
-  })
-
-  batch_size = max((design.rises.size + sums.size).ceil_div(64), 1)
-  var cells = cell_rules(design)
-
-  rule_cells = design.rises.map(rise => [rise.low, rise.high].list()) + design.sum_cells()
-  for at, members in rule_cells {
-    for cell in members { cells[cell].batches |= u64(1) << (at / batch_size) }
-  }
-
-  largest = sums.filter(sum => not sum.can_repeat).map(sum => sum.cells.size).max() else 0
-  combinations = List.filled_by(min(largest, design.top_digit) + 1, size => {
-    List.filled_by(
-      size * design.top_digit + 1,
-      total => in_vectors(geometry.combinations(size, total)),
-    )
-  })
-
+  cell_count = design.cell_count()
+  regions = design.regions.map(region => copy region.cells)
+  full_regions = geometry.full_regions.map(at => copy regions[at])
+  sums = design.sum_cells()
   Rules {
     geometry,
+    cell_count,
     top_digit: design.top_digit,
-    cells,
-    region_cells: design.regions.map(region => packed(region.cells)),
-    regions: design.regions,
+    full_regions: full_regions.map(cells => packed(cells)),
+    layout: Layout.new(full_regions, geometry.peers),
+    sights: sights(design, geometry),
+    region_waves: waves(regions, max_wave_regions, 0)
+      .map(wave => region_wave(wave, regions, cell_count)),
     rises: design.rises,
     sums,
-    batch_size,
-    combinations,
+    sum_waves: waves(sums, width, design.sums.size).map(wave => sum_wave(wave, sums, geometry)),
   }
 }
 
-// A cell's sights list its peers once each, in the geometry's order.
-fn cell_rules(design: Design) -> List<CellRules> {
-  var regions_of = List.filled(design.cell_count(), List<Size>())
-  for at, region in design.regions {
-    for cell in region.cells { regions_of[cell].push(at) }
-  }
-
-  blank = Sight { regions: [0; 4], peers: 0 }
-  var listed_for = List.filled(design.cell_count(), -1), all = List<CellRules>()
-  for cell, regions in regions_of {
-    var found: List<Sight> = [blank], count = 0
-    listed_for[cell] = cell
-    for region in regions {
-      var fresh: u64 = 0
-      for position, peer in design.regions[region].cells {
-        if replace(edit listed_for[peer], cell) != cell { fresh |= u64(1) << position }
-      }
-
-      if fresh == 0 { continue }
-      if count == 4 * found.size { found.push(blank) }
-      found[count / 4].regions[count % 4] = u32(region)
-      found[count / 4].peers |= fresh << (16 * (count % 4))
-      count += 1
-    }
-
-    all.push(CellRules { sight: found[0], more_sights: copy found[1..], regions, batches: 0 })
-  }
-
-  all
-}
-
-fn packed(cells: [Cell]) -> [u16; max_digit] {
-  var all = [u16(0); max_digit]
+fn packed(cells: [Cell]) -> [SmallCell; max_digit] {
+  var all: [SmallCell; max_digit] = [0; max_digit]
   for at, cell in cells { all[at] = u16(cell) }
   all
 }
 
-fn in_vectors(sets: [DigitSet]) -> List<Vector> {
-  sets.chunks(width).map(chunk => vector.of(k => if k < chunk.size { chunk[k] } else { 0 }))
+fn sights(design: Design, geometry: Geometry) -> List<Sight> {
+  var all = List.filled(design.cell_count(), Sight {})
+  var listed_for = List.filled(design.cell_count(), -1)
+  for cell, regions in geometry.regions_of {
+    var at = cell, slot = 0
+    listed_for[cell] = cell
+    for region in regions {
+      cells = design.regions[region].cells
+      var fresh: u64 = 0
+      for position, peer in cells {
+        if replace(edit listed_for[peer], cell) != cell { fresh |= u64(1) << position }
+      }
+
+      if fresh == 0 { continue }
+      if slot == 4 {
+        all[at].next = u32(all.size)
+        (at, slot) = (all.size, 0)
+        all.push(Sight {})
+      }
+
+      edit sight = all[at]
+      sight.peers[16 * slot..16 * slot + 16].copy_from(packed(cells))
+      if cells.size == design.top_digit {
+        sight.lanes[slot] = u32(geometry.full_regions.partition_point(each => each < region))
+        sight.in_full |= fresh << (16 * slot)
+      } else {
+        sight.others |= fresh << (16 * slot)
+      }
+
+      slot += 1
+    }
+  }
+
+  all
+}
+
+// A wave has at most `most` groups, and one starts at `divide`.
+fn waves(groups: [List<Cell>], most: Size, divide: Size) -> List<Wave> {
+  var all = List<Wave>(), taken_by = [0; max_cells], first = 0
+  for at, cells in groups {
+    if at == 0
+        or at == divide
+        or at - first == most
+        or cells.any(cell => taken_by[cell] == all.size) {
+      first = at
+      all.push(Wave { first, end: first })
+    }
+
+    all[all.size - 1].end = at + 1
+    for cell in cells { taken_by[cell] = all.size }
+  }
+
+  all
+}
+
+fn region_wave(wave: Wave, regions: [List<Cell>], cell_count: Size) -> RegionWave {
+  var slots = List.filled(cell_count.ceil_div(width), vector.all(max_wave_regions))
+  var ranks = List.filled(cell_count, u8(0))
+  for slot, cells in regions[wave.first..wave.end] {
+    for position, cell in cells {
+      slots[cell / width][cell % width] = u16(slot)
+      ranks[cell] = u8(slot * max_digit + position)
+    }
+  }
+
+  RegionWave { regions: wave, slots, ranks }
+}
+
+fn sum_wave(wave: Wave, sums: [List<Cell>], geometry: Geometry) -> SumWave {
+  var found = SumWave { sums: wave, size: 0, can_repeat: vector.all(0), sources: [] }
+  for lane, cells in sums[wave.first..wave.end] {
+    found.size = max(found.size, cells.size)
+    found.can_repeat[lane] = if geometry.all_see_each_other(cells) { 0 } else { u16.max_value() }
+    for position, cell in cells {
+      found.sources.push((u16(cell), u16(position * width + lane)))
+    }
+  }
+
+  found
 }

@@ -32,11 +32,6 @@ pub simd fn Boards.sweep_remainders(edit self) -> LaneSet {
   vector.lanes_where(k => changes[k] != 0)
 }
 
-// How far a mask's lowest digit is above 1, and its highest below 16.
-inline fn low_gap(mask: DigitSet) -> u16 { u16(mask.trailing_zeros()) }
-
-inline fn high_gap(mask: DigitSet) -> u16 { low_gap(mask.reverse_bits()) }
-
 // The ranges of sums, and the combinations of those in which no digit can repeat.
 pub simd fn Boards.sweep_ranges(edit self, lanes: LaneSet) -> LaneSet {
   simd512.enable()
@@ -85,11 +80,8 @@ inline fn Boards.keep_in_range(edit self, cells: [u16]) {
 
   for cell in cells {
     (mask, wrong) = (@mask(cell), @cells[cell].wrong)
-    @cells[cell].wrong = vector.of(k => {
-      too_high = u16(0xfffe) <<% Int(min(low_gap(mask[k]) +% room_up[k], 15))
-      too_low = u16(0x7fff) >> Int(min(high_gap(mask[k]) +% room_down[k], 15))
-      wrong[k] & ~(too_high | too_low)
-    })
+    @cells[cell].wrong =
+      vector.of(k => wrong[k] & digits.within_room(mask[k], room_up[k], room_down[k]))
   }
 }
 
@@ -149,10 +141,10 @@ inline fn Boards.arrange(edit self, cells: [u16], open: [Vector], lanes: LaneSet
   })
 
   keep_b = vector.of(k => if count[k] == 2 { keep_b[k] } else { 0 })
-  var keep_c = vector.all(0), choices: DigitSet = 0
+  var keep_c = vector.all(0)
   chosen = vector.spread(lanes)
   third = vector.of(k => if count[k] == 3 { c[k] & chosen[k] } else { 0 })
-  for k in 0..vector.width { choices |= third[k] }
+  var choices = vector.combined(third)
   while choices != 0 {
     digit = choices & (0 -% choices)
     value = low_gap(choices) + 1

@@ -1,13 +1,13 @@
 // A quick way to find a second solution: swap two digits in some cells that have no clue.
 import ./design { Cell }
 import ./digits { Digit, DigitSet, lowest, max_digit, only }
-import ./solver_rules { Rules }
+import ./sweep_plan { Plan }
 
 const nowhere = u16.max_value()
 
 // A filled grid, some of whose cells have clues.
 pub type Grid {
-  rules: read Rules,
+  plan: read Plan,
   solution: List<u8>,
   is_clue: List<Bool>,
   clue_digits: List<DigitSet>,      // for each region
@@ -19,15 +19,15 @@ pub type Grid {
   stamp: Int = 0,
 }
 
-pub fn Grid.new(rules: Rules) -> Grid {
+pub fn Grid.new(plan: Plan) -> Grid {
   Grid {
-    rules,
-    solution: List.filled(rules.cells.size, 0),
-    is_clue: List.filled(rules.cells.size, true),
-    clue_digits: List.filled(rules.regions.size, 0),
-    holders: List.filled(rules.regions.size, [nowhere; max_digit]),
+    plan,
+    solution: List.filled(plan.cell_count, 0),
+    is_clue: List.filled(plan.cell_count, true),
+    clue_digits: List.filled(plan.regions.size, 0),
+    holders: List.filled(plan.regions.size, [nowhere; max_digit]),
     swapped: [],
-    stamps: List.filled(rules.cells.size, 0),
+    stamps: List.filled(plan.cell_count, 0),
   }
 }
 
@@ -35,11 +35,11 @@ pub fn Grid.new(rules: Rules) -> Grid {
 pub fn Grid.load(edit self, solution: [Digit]) {
   for cell, digit in solution { @solution[cell] = u8(digit) }
   @is_clue.fill(true)
-  for at, region in @rules.regions {
+  for at, region in @plan.regions {
     edit holders = @holders[at]
     holders = [nowhere; max_digit]
     var held: DigitSet = 0
-    for cell in region.cells {
+    for cell in region {
       holders[solution[cell] - 1] = u16(cell)
       held |= only(solution[cell])
     }
@@ -53,17 +53,17 @@ pub inline fn Grid.remove_clue(edit self, cell: Cell) -> DigitSet {
   @is_clue[cell] = false
   digit = only(@solution[cell])
   var seen = digit
-  for region in @rules.cells[cell].regions {
+  for region in @plan.geometry.regions_of[cell] {
     seen |= @clue_digits[region]
     @clue_digits[region] &= ~digit
   }
 
-  digits.at_most(@rules.top_digit) & ~seen
+  @plan.all_digits & ~seen
 }
 
 pub inline fn Grid.restore_clue(edit self, cell: Cell) {
   @is_clue[cell] = true
-  for region in @rules.cells[cell].regions { @clue_digits[region] |= only(@solution[cell]) }
+  for region in @plan.geometry.regions_of[cell] { @clue_digits[region] |= only(@solution[cell]) }
 }
 
 // Returns true only if some solution has one of these other digits in the empty cell.
@@ -89,9 +89,9 @@ inline fn Grid.can_swap(edit self, start: Cell, other: Digit) -> Bool {
   while done < @swapped.size {
     cell = @swapped[done]
     done += 1
-    if @rules.cells[cell].batches != 0 { return false }
+    if @plan.is_in_rise_or_sum[cell] { return false }
     new_digit = both - @solution[cell]
-    for region in @rules.cells[cell].regions {
+    for region in @plan.geometry.regions_of[cell] {
       holder = @holders[region][new_digit - 1]
       if holder == nowhere or @stamps[holder] == @stamp { continue }
       if @is_clue[holder] { return false }

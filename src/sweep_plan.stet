@@ -23,6 +23,8 @@ pub data Plan {
   geometry: read Geometry,
   cell_count: Size,
   all_digits: DigitSet,
+  regions: List<Cells>,
+  is_in_rise_or_sum: List<Bool>,
   full_regions: List<Cells>,
   other_regions: List<Cells>,  // Those that lie within a full one are left out.
   locks: List<Lock>,
@@ -42,10 +44,18 @@ pub fn Plan.new(design: Design, geometry: Geometry) -> Plan {
   })
 
   sums = design.sum_cells()
+  var is_in_rise_or_sum = List.filled(design.cell_count(), false)
+  for cell in sums.flatten() { is_in_rise_or_sum[cell] = true }
+  for rise in design.rises {
+    (is_in_rise_or_sum[rise.low], is_in_rise_or_sum[rise.high]) = (true, true)
+  }
+
   Plan {
     geometry,
     cell_count: design.cell_count(),
     all_digits: at_most(design.top_digit),
+    regions: design.regions.map(region => compact(region.cells)),
+    is_in_rise_or_sum,
     full_regions: full.map(cells => compact(cells)),
     other_regions: others.map(cells => compact(cells)),
     locks: full.flat_map(cells => locks(geometry, cells)),

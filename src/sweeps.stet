@@ -11,7 +11,7 @@ part sum_sweeps
 
 import cpu/simd512
 import ./design { Cell }
-import ./digits { Digit, DigitSet, max_digit, only }
+import ./digits { Digit, DigitSet, high_gap, low_gap, max_digit, only }
 import ./sweep_plan { Divided, Huddle, Plan }
 import ./vector { Lane, LaneSet, Vector, union, without }
 

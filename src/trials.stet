@@ -7,7 +7,6 @@ import ./attempt { Attempt, Forecast, Verdict }
 import ./board { Board }
 import ./design { Design }
 import ./reasoning
-import ./solver_rules { Rules }
 import ./step { Grade, Technique }
 import ./swaps { Grid }
 import ./sweep_plan { Plan }
@@ -42,7 +41,6 @@ data Run {
 
 pub type Trials {
   design: read Design,
-  rules: read Rules,
   plan: read Plan,
   boards: Boards,
   levels: List<Level>,
@@ -60,11 +58,10 @@ pub fn can_forecast(design: Design, ceiling: Grade) -> Bool {
   Int(ceiling) < Int(Grade.hard) or Set.of(cells).size == cells.size
 }
 
-pub fn Trials.new(design: Design, rules: Rules, plan: Plan, ceiling: Grade) -> Trials {
+pub fn Trials.new(design: Design, plan: Plan, ceiling: Grade) -> Trials {
   stages = Stage.all.filter(stage => Int(stage.grade) <= Int(ceiling) and has_work(stage, plan))
   Trials {
     design,
-    rules,
     plan,
     boards: Boards.new(plan),
     levels: stages.map(stage => Level { stage }),
@@ -83,7 +80,7 @@ fn has_work(stage: Stage, plan: Plan) -> Bool {
 
 // The lane has to be free, and those before it must have been used.
 pub fn Trials.start(edit self, lane: Lane, take attempt: Attempt) {
-  if lane == @grids.size { @grids.push(Grid.new(@rules)) }
+  if lane == @grids.size { @grids.push(Grid.new(@plan)) }
   @grids[lane].load(attempt.solution)
   @boards.load(lane, attempt.solution)
   var verdicts = List<Verdict>()
@@ -176,9 +173,9 @@ fn Trials.deduce_on_each(edit self, lanes: LaneSet, techniques: [Technique]) -> 
 
     masks = @boards.masks(lane)
     board = if run.design is some(settled) {
-      Board.of_masks(settled, @rules.geometry, masks)
+      Board.of_masks(settled, @plan.geometry, masks)
     } else {
-      Board.of_masks(@design, @rules.geometry, masks)
+      Board.of_masks(@design, @plan.geometry, masks)
     }
 
     for technique in techniques {

@@ -45,3 +45,36 @@ pub inline fn spread(lanes: LaneSet) -> Vector {
 
 const low_bits = of(k => u16.wrap(1 << k))
 const high_bits = of(k => u16((1 << k) >> 16))
+
+pub inline fn combined(values: Vector) -> u16 {
+  var bits: u16 = 0
+  for k in 0..width { bits |= values[k] }
+  bits
+}
+
+pub inline fn load(items: [u16], first: Size) -> Vector {
+  part = items[first..first + width]
+  of(k => part[k])
+}
+
+pub inline fn store(edit items: [u16], first: Size, values: Vector) {
+  edit part = items[first..first + width]
+  for k in 0..width { part[k] = values[k] }
+}
+
+// The lists have to be a whole number of vectors.
+pub inline fn copy_all(from: [u16], edit to: [u16]) {
+  require from.size == to.size
+
+  for first in 0..from.size - (width - 1) by width { store(edit to, first, load(from, first)) }
+}
+
+// Keeps each set that has only digits that are present, and that has a digit of every mask.
+pub inline fn fitting_sets(sets: Vector, present: Vector, masks: [Vector]) -> Vector {
+  var fitting = of(k => if sets[k] & ~present[k] == 0 { sets[k] } else { 0 })
+  for mask in masks {
+    fitting = of(k => if fitting[k] & mask[k] != 0 { fitting[k] } else { 0 })
+  }
+
+  fitting
+}

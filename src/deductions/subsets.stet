@@ -11,7 +11,7 @@ pub simd fn locked_digit(board: Board) -> Deduction? {
   (region, locked) = try board.first_full_region(block => {
     var found = vector.all(0)
     for cell, marks in board.marks {
-      seen = board.geometry.peers_in(cell, block)
+      seen = board.geometry.layout.peers(cell, block)
       digits.for_each(marks, digit => {
         (places, bit) = (board.positions_of(digit, block), only(digit))
         found = vector.of(k => {
