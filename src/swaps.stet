@@ -1,104 +1,83 @@
-// A quick way to find a second solution: swap two digits in some cells that have no clue.
+// Two quick ways to settle a trial: the other clues leave the cell one digit, or two digits can be
+// swapped to give a second solution. They hold sets of regions in one word, so a design that has
+// more regions than that goes without them.
+import masks
 import ./design { Cell }
-import ./digits { Digit, DigitSet, lowest, max_digit, only }
-import ./sweep_plan { Plan }
+import ./digits { Digit, DigitSet, max_digit }
+import ./sweep_plan { Plan, RegionSet }
 
-const nowhere = u16.max_value()
+pub type Finding = one_digit | second_solution | unknown
 
 // A filled grid, some of whose cells have clues.
 pub type Grid {
   plan: read Plan,
-  solution: List<u8>,
-  is_clue: List<Bool>,
-  clue_digits: List<DigitSet>,      // for each region
-  holders: List<[u16; max_digit]>,  // for each region, the cell that has each digit
+  bits: List<u8>,  // each cell's digit, less 1
 
-  // The cells of the swap that's being tried. They have `stamp` in `stamps`.
-  swapped: List<u16>,
-  stamps: List<Int>,
-  stamp: Int = 0,
+  // For each digit, the regions that have it as a clue, and those that have it in a rise or a sum.
+  clued: [RegionSet; max_digit] = [0; max_digit],
+  pinned: [RegionSet; max_digit] = [0; max_digit],
+
+  // For each region, the cell that has each digit. If none has, it's the one after the last.
+  holders: List<[u16; max_digit]>,
 }
 
 pub fn Grid.new(plan: Plan) -> Grid {
   Grid {
     plan,
-    solution: List.filled(plan.cell_count, 0),
-    is_clue: List.filled(plan.cell_count, true),
-    clue_digits: List.filled(plan.regions.size, 0),
-    holders: List.filled(plan.regions.size, [nowhere; max_digit]),
-    swapped: [],
-    stamps: List.filled(plan.cell_count, 0),
+    bits: List.filled(plan.cell_count, 0),
+    holders: List.filled(plan.word_regions.size, [0; max_digit]),
   }
 }
 
 // Starts again, with a clue in every cell.
 pub fn Grid.load(edit self, solution: [Digit]) {
-  for cell, digit in solution { @solution[cell] = u8(digit) }
-  @is_clue.fill(true)
-  for at, region in @plan.regions {
-    edit holders = @holders[at]
-    holders = [nowhere; max_digit]
-    var held: DigitSet = 0
-    for cell in region {
-      holders[solution[cell] - 1] = u16(cell)
-      held |= only(solution[cell])
-    }
+  @clued.fill(0)
+  @pinned.fill(0)
+  for cell, digit in solution {
+    regions = @plan.region_sets[cell]
+    @bits[cell] = u8(digit - 1)
+    @clued[digit - 1] |= regions
+    if @plan.is_in_rise_or_sum[cell] { @pinned[digit - 1] |= regions }
+  }
 
-    @clue_digits[at] = held
+  for at, region in @plan.word_regions {
+    edit holders = @holders[at]
+    holders = [u16(solution.size); max_digit]
+    for cell in region { holders[solution[cell] - 1] = cell }
   }
 }
 
-// Returns the other digits that the remaining clues allow in the cell.
-pub inline fn Grid.remove_clue(edit self, cell: Cell) -> DigitSet {
-  @is_clue[cell] = false
-  digit = only(@solution[cell])
-  var seen = digit
-  for region in @plan.geometry.regions_of[cell] {
-    seen |= @clue_digits[region]
-    @clue_digits[region] &= ~digit
+pub inline fn Grid.remove_clue(edit self, cell: Cell) -> Finding {
+  (bit, regions) = (@bits[cell], @plan.region_sets[cell])
+  if regions == 0 { return :unknown }
+  unseen = masks.bitmask_x16(k => @clued[k] & regions == 0)
+  @clued[bit] &= ~regions
+
+  var others: DigitSet = unseen & @plan.all_digits
+  if others == 0 { return :one_digit }
+  if @plan.is_in_rise_or_sum[cell] { return :unknown }
+  while others != 0 {
+    if @can_swap(regions, bit, others.trailing_zeros()) { return :second_solution }
+    others &= others - 1
   }
 
-  @plan.all_digits & ~seen
+  :unknown
 }
 
 pub inline fn Grid.restore_clue(edit self, cell: Cell) {
-  @is_clue[cell] = true
-  for region in @plan.geometry.regions_of[cell] { @clue_digits[region] |= only(@solution[cell]) }
+  @clued[@bits[cell]] |= @plan.region_sets[cell]
 }
 
-// Returns true only if some solution has one of these other digits in the empty cell.
-pub fn Grid.can_swap_any(edit self, cell: Cell, others: DigitSet) -> Bool {
-  var rest = others
-  while rest != 0 {
-    if @can_swap(cell, lowest(rest)) { return true }
-    rest &= rest - 1
+// If the two digits swap in a region, they swap in the other regions of the cells that hold them.
+inline fn Grid.can_swap(self, start: RegionSet, a: Int, b: Int) -> Bool {
+  fixed = @clued[a] | @clued[b] | @pinned[a] | @pinned[b]
+  var swapped = start, done: RegionSet = 0
+  while (swapped != done) & (swapped & fixed == 0) {
+    due = swapped & ~done
+    holders = @holders[due.trailing_zeros()]
+    done |= due & (0 -% due)
+    swapped |= @plan.region_sets[holders[a]] | @plan.region_sets[holders[b]]
   }
 
-  false
-}
-
-// Each cell that changes makes the cells that have its new digit in its regions change too. This
-// gives up at a clue, and at a cell of a rise or a sum.
-inline fn Grid.can_swap(edit self, start: Cell, other: Digit) -> Bool {
-  both = Int(@solution[start]) + other
-  @stamp += 1
-  @stamps[start] = @stamp
-  @swapped.clear()
-  @swapped.push(u16(start))
-  var done = 0
-  while done < @swapped.size {
-    cell = @swapped[done]
-    done += 1
-    if @plan.is_in_rise_or_sum[cell] { return false }
-    new_digit = both - @solution[cell]
-    for region in @plan.geometry.regions_of[cell] {
-      holder = @holders[region][new_digit - 1]
-      if holder == nowhere or @stamps[holder] == @stamp { continue }
-      if @is_clue[holder] { return false }
-      @stamps[holder] = @stamp
-      @swapped.push(holder)
-    }
-  }
-
-  true
+  swapped & fixed == 0
 }

@@ -4,6 +4,7 @@ import ./digits { DigitSet, at_most }
 import ./geometry { Geometry }
 
 pub type Cells = List<u16>
+pub type RegionSet = u64
 
 // A full region, cut in two. If a digit has no place `outside`, the witnesses can't hold it, since
 // they see all of `inside`.
@@ -23,8 +24,6 @@ pub data Plan {
   geometry: read Geometry,
   cell_count: Size,
   all_digits: DigitSet,
-  regions: List<Cells>,
-  is_in_rise_or_sum: List<Bool>,
   full_regions: List<Cells>,
   other_regions: List<Cells>,  // Those that lie within a full one are left out.
   locks: List<Lock>,
@@ -33,6 +32,11 @@ pub data Plan {
   rises: List<Rise>,
   sums: List<SumPlan>,
   divided_regions: List<Divided>,
+  is_in_rise_or_sum: List<Bool>,
+
+  // The full regions and then the others, or none of them if they don't fit in a `RegionSet`.
+  word_regions: List<Cells>,
+  region_sets: List<RegionSet>,  // of each cell, and then an empty one
 }
 
 pub fn Plan.new(design: Design, geometry: Geometry) -> Plan {
@@ -50,11 +54,18 @@ pub fn Plan.new(design: Design, geometry: Geometry) -> Plan {
     (is_in_rise_or_sum[rise.low], is_in_rise_or_sum[rise.high]) = (true, true)
   }
 
+  word_regions: List<List<Cell>> = if full.size + others.size <= 64 { full + others } else { [] }
+  var region_sets = List.filled(design.cell_count() + 1, u64(0))
+  for at, cells in word_regions {
+    for cell in cells { region_sets[cell] |= u64(1) << at }
+  }
+
   Plan {
     geometry,
     cell_count: design.cell_count(),
     all_digits: at_most(design.top_digit),
-    regions: design.regions.map(region => compact(region.cells)),
+    word_regions: word_regions.map(cells => compact(cells)),
+    region_sets,
     is_in_rise_or_sum,
     full_regions: full.map(cells => compact(cells)),
     other_regions: others.map(cells => compact(cells)),

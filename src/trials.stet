@@ -3,6 +3,7 @@
 // The deductions could finish the puzzle before each trial. So they still can if they find the
 // digit that was just removed, and then it's the only one that the cell can hold. A board goes on
 // to a harder stage only when the easier ones are stuck, which also gives the puzzle's grade.
+import cpu/simd512
 import ./attempt { Attempt, Forecast, Verdict }
 import ./board { Board }
 import ./design { Design }
@@ -218,27 +219,29 @@ fn Trials.end_trial(edit self, lane: Lane, is_found: Bool) {
 }
 
 // Goes on to the next trial that needs the sweeps.
-fn Trials.next_trial(edit self, lane: Lane) {
+simd fn Trials.next_trial(edit self, lane: Lane) {
+  simd512.enable()
   edit run = @runs[lane]
   edit grid = @grids[lane]
   for cell in run.attempt.order[run.verdicts.size..] {
-    others = grid.remove_clue(cell)
-    if others != 0 and grid.can_swap_any(cell, others) {
-      grid.restore_clue(cell)
-      run.verdicts.push(:kept)
-      continue
+    match grid.remove_clue(cell) {
+      :one_digit => {
+        @boards.set_clue(lane, cell, false)
+        run.verdicts.push(:obvious)
+        run.hardest = run.hardest else :singles
+      }
+      :second_solution => {
+        grid.restore_clue(cell)
+        run.verdicts.push(:kept)
+      }
+      :unknown => {
+        @boards.set_clue(lane, cell, false)
+        @emptied[lane] = u16(cell)
+        @unset |= bit(lane)
+        @levels[0].waiting |= bit(lane)
+        return
+      }
     }
-
-    @boards.set_clue(lane, cell, false)
-    if others != 0 {
-      @emptied[lane] = u16(cell)
-      @unset |= bit(lane)
-      @levels[0].waiting |= bit(lane)
-      return
-    }
-
-    run.verdicts.push(:obvious)
-    run.hardest = run.hardest else :singles
   }
 
   @finished |= bit(lane)
