@@ -1,7 +1,7 @@
 // A puzzle as a person sees it partway through: the digits written in, and the pencil marks.
 import cpu/simd512
 import ./design { Cell, Clues, Design }
-import ./digits { Digit, DigitSet, at_most, has, has_several, lowest, only }
+import ./digits { Digit, DigitSet, at_most, has, has_several, lowest, max_digit, only }
 import ./geometry { Geometry }
 import ./step { Change, Removal }
 import ./vector { LaneSet, Vector, without, width }
@@ -46,22 +46,31 @@ pub simd fn Board.of_masks(
   take masks: List<DigitSet>,
 ) -> Board {
   simd512.enable()
-  blocks = geometry.layout.blocks
   var placed: Clues = List.filled(masks.size, none), open_count = 0
-  var positions = List.filled((design.top_digit + 1) * blocks, vector.all(0))
   for cell, edit mask in masks {
-    if not has_several(mask) {
-      placed[cell] = lowest(replace(edit mask, 0))
-      continue
+    is_open = has_several(mask)
+    placed[cell] = Digit.of(lowest(mask) * Int(not is_open))
+    mask &= 0 -% u16(is_open)
+    open_count += Int(is_open)
+  }
+
+  blocks = geometry.layout.blocks
+  var positions = List.filled((design.top_digit + 1) * blocks, vector.all(0))
+  for block in 0..blocks {
+    var by_position = [vector.all(0); max_digit]
+    for lane, region in design.regions.chunk_up_to(block, width) {
+      for position, cell in region.cells { by_position[position][lane] = masks[cell] }
     }
 
-    open_count += 1
-    for block in 0..blocks {
-      own = geometry.layout.own(cell, block)
-      positions[block] = vector.union(positions[block], own)
-      digits.for_each(mask, digit => {
-        positions[digit * blocks + block] = vector.union(positions[digit * blocks + block], own)
-      })
+    for digit in 1..=design.top_digit {
+      var found = vector.all(0)
+      for position, marks in by_position[..design.top_digit] {
+        (wanted, bit) = (only(digit), u16(1) << position)
+        found = vector.of(k => found[k] | (if marks[k] & wanted != 0 { bit } else { 0 }))
+      }
+
+      positions[digit * blocks + block] = found
+      positions[block] = vector.union(positions[block], found)
     }
   }
 
@@ -72,6 +81,10 @@ pub inline fn Board.open_positions(self, block: Size) -> Vector { @positions[blo
 
 pub inline fn Board.positions_of(self, digit: Digit, block: Size) -> Vector {
   @positions[digit * @geometry.layout.blocks + block]
+}
+
+pub inline fn Board.positions_in(self, digit: Digit, region: Size) -> u16 {
+  @positions[digit * @geometry.layout.blocks + region / width][region % width]
 }
 
 // Returns the first full region for which this gives anything but 0, and what it gives.

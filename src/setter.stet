@@ -103,7 +103,7 @@ pub fn Workshop.draft(self, next: fn(Size, Bool) -> Int?) -> List<Result> {
     judge: Judge { design: @design, rules: @rules, wanted: grade, trial_guesses },
     solver: Solver.new(@rules),
     trials: if trials.can_forecast(@design, ceiling) {
-      Trials.new(@design, @plan, ceiling)
+      Trials.new(@design, @rules, @plan, ceiling)
     } else {
       none
     },

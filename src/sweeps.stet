@@ -81,6 +81,11 @@ pub fn Boards.masks(self, lane: Lane) -> List<DigitSet> {
   @cells.map(marks => marks.right[lane] | marks.wrong[lane])
 }
 
+// Returns the digit of each decided cell, and all digits for the others.
+pub fn Boards.as_clues(self, lane: Lane) -> List<DigitSet> {
+  @cells.map(marks => marks.right[lane] | (@plan.all_digits & (0 -% u16(marks.wrong[lane] != 0))))
+}
+
 pub fn Boards.remove(edit self, lane: Lane, cell: Cell, digits: DigitSet) {
   @cells[cell].wrong[lane] &= ~digits
 }

@@ -3,11 +3,15 @@
 // The deductions could finish the puzzle before each trial. So they still can if they find the
 // digit that was just removed, and then it's the only one that the cell can hold. A board goes on
 // to a harder stage only when the easier ones are stuck, which also gives the puzzle's grade.
+import random
 import cpu/simd512
 import ./attempt { Attempt, Forecast, Verdict }
 import ./board { Board }
 import ./design { Design }
+import ./history { History }
 import ./reasoning
+import ./solver { Solver }
+import ./solver_rules { Rules }
 import ./step { Grade, Technique }
 import ./swaps { Grid }
 import ./sweep_plan { Plan }
@@ -27,6 +31,12 @@ table Stage          | grade: Grade | urgency: Int | is_in_solver: Bool {
   chains             | :expert      | 1000         | false
 }
 
+// A two-link chain removes whatever an X-wing does.
+const chain_techniques = [Technique.y_wing, :two_link_chain]
+
+// After this many guesses, it's quicker to look for chains than for a second solution.
+const short_search = 16
+
 data Level {
   stage: Stage,
   waiting: LaneSet = 0,  // These boards are stuck at all of the easier stages.
@@ -43,6 +53,8 @@ data Run {
 pub type Trials {
   design: read Design,
   plan: read Plan,
+  solver: Solver,
+  history: History,  // It affects only how soon a second solution is found.
   boards: Boards,
   levels: List<Level>,
   runs: List<Run>,
@@ -50,6 +62,7 @@ pub type Trials {
   emptied: [u16; vector.width] = [0; vector.width],  // the cell of each board's trial
   unset: LaneSet = 0,                                // These have yet to be reset to their clues.
   finished: LaneSet = 0,
+  searched: LaneSet = 0,     // in the trial that they're on
   beyond_easy: LaneSet = 0,  // These have a grade that the range of a sum can't raise.
 }
 
@@ -59,11 +72,13 @@ pub fn can_forecast(design: Design, ceiling: Grade) -> Bool {
   Int(ceiling) < Int(Grade.hard) or Set.of(cells).size == cells.size
 }
 
-pub fn Trials.new(design: Design, plan: Plan, ceiling: Grade) -> Trials {
+pub fn Trials.new(design: Design, rules: Rules, plan: Plan, ceiling: Grade) -> Trials {
   stages = Stage.all.filter(stage => Int(stage.grade) <= Int(ceiling) and has_work(stage, plan))
   Trials {
     design,
     plan,
+    solver: Solver.new(rules),
+    history: History.new(plan.cell_count, random.new(0)),
     boards: Boards.new(plan),
     levels: stages.map(stage => Level { stage }),
     runs: [],
@@ -137,7 +152,7 @@ fn Trials.work_on(edit self, at: Size) {
     :triples => @boards.sweep_triples(reached)
     :other_combinations => @deduce_on_each(waiting, [:sum_combinations])
     :other_arrangements => @deduce_on_each(waiting, [:sum_arrangements])
-    :chains => @deduce_on_each(waiting, [:y_wing, :two_link_chain])  // These cover an X-wing.
+    :chains => @deduce_on_each(waiting & ~@find_second_solutions(waiting), chain_techniques)
   }
 
   var found: LaneSet = 0
@@ -161,6 +176,21 @@ fn Trials.work_on(edit self, at: Size) {
 
 fn Trials.sweep_remainders(edit self) -> LaneSet {
   if @plan.sums.is_empty() and @plan.rises.is_empty() { 0 } else { @boards.sweep_remainders() }
+}
+
+// Most boards that get this far have a second solution, and then no deduction can help.
+fn Trials.find_second_solutions(edit self, lanes: LaneSet) -> LaneSet {
+  var found: LaneSet = 0
+  for_each_lane(lanes & ~@searched, lane => {
+    (solution, cell) = (@runs[lane].attempt.solution[..], @emptied[lane])
+    @solver.set_totals(@design.totals_in(solution))
+    given = @boards.as_clues(lane)
+    outcome = @solver.solve_without(edit @history, given, cell, solution[cell], short_search)
+    found |= u32(outcome == :solved) << lane
+  })
+
+  @searched |= lanes
+  found
 }
 
 // Uses the second solver's own code, for the deductions that have no sweep.
@@ -191,6 +221,7 @@ fn Trials.deduce_on_each(edit self, lanes: LaneSet, techniques: [Technique]) -> 
 }
 
 fn Trials.leave_levels(edit self, lanes: LaneSet) {
+  @searched &= ~lanes
   for edit level in @levels {
     level.waiting &= ~lanes
     level.reached &= ~lanes

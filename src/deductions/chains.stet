@@ -2,9 +2,9 @@
 import cpu/simd512
 import /src/board { Board }
 import /src/design { Cell }
-import /src/digits { Digit, DigitSet, lowest, only }
+import /src/digits { Digit, highest, lowest, only }
 import /src/step { Deduction, Link, Reason }
-import /src/vector { LaneSet, Vector, width }
+import /src/vector { LaneSet, Vector, common, union, width }
 
 // Two links for a digit whose ends see each other in pairs. Each pair then holds it once.
 pub simd fn x_wing(board: Board) -> Deduction? {
@@ -40,24 +40,34 @@ inline fn find_joined_links(
   board: Board,
   is_useful: fn(Digit, Link, Link) -> Bool,
 ) -> (Digit, Link, Link)? {
-  var links = List<Link>()
-  links.reserve(2 * board.geometry.full_regions.size)
+  layout = board.geometry.layout
   for digit in 1..=board.design.top_digit {
-    list_links(board, digit, edit links)
-    for at, first in links {
-      // Few links are joined, so each batch is sifted without a branch.
-      for start in (at | 1) + 1..links.size by 64 {
-        var joined: u64 = 0
-        for i, second in links[start..min(start + 64, links.size)] {
-          joined |= u64(board.geometry.sees(first.to, second.from)) << i
-        }
+    for block in 0..layout.blocks {
+      var later = linked_lanes(board, digit, block)
+      while later != 0 {
+        forward = link_in(board, digit, block * width + later.trailing_zeros())
+        later &= later - 1
+        for first in [forward, reversed(forward)] {
+          for other_block in block..layout.blocks {
+            (places, seen) =
+              (board.positions_of(digit, other_block), layout.peers(first.to, other_block))
+            linked = if other_block == block {
+              later
+            } else {
+              linked_lanes(board, digit, other_block)
+            }
 
-        while joined != 0 {
-          second = links[start + joined.trailing_zeros()]
-          joined &= joined - 1
-          are_apart =
-            (first.from != second.from) & (first.from != second.to) & (first.to != second.to)
-          if are_apart & is_useful(digit, first, second) { return (digit, first, second) }
+            var joined = linked & vector.lanes_where(k => places[k] & seen[k] != 0)
+            while joined != 0 {
+              link = link_in(board, digit, other_block * width + joined.trailing_zeros())
+              joined &= joined - 1
+              for second in [link, reversed(link)] {
+                if are_joined(board, first, second) & is_useful(digit, first, second) {
+                  return (digit, first, second)
+                }
+              }
+            }
+          }
         }
       }
     }
@@ -66,65 +76,95 @@ inline fn find_joined_links(
   none
 }
 
-inline fn list_links(board: Board, digit: Digit, edit links: List<Link>) {
-  links.clear()
-  for block, full in board.geometry.full_lanes {
-    places = board.positions_of(digit, block)
-    vector.for_each_lane(full & vector.lanes_where(k => u16(places[k].count_ones()) == 2), lane => {
-      region = block * width + lane
-      cells = board.design.regions[region].cells
-      (from, to) = (cells[places[lane].trailing_zeros()], cells[places[lane].bit_width() - 1])
-      links.push(Link { region, from, to })
-      links.push(Link { region, from: to, to: from })
-    })
-  }
+inline fn linked_lanes(board: Board, digit: Digit, block: Size) -> LaneSet {
+  places = board.positions_of(digit, block)
+  board.geometry.full_lanes[block] & vector.lanes_where(k => u16(places[k].count_ones()) == 2)
+}
+
+inline fn link_in(board: Board, digit: Digit, region: Size) -> Link {
+  places = board.positions_in(digit, region)
+  cells = board.design.regions[region].cells
+  Link { region, from: cells[places.trailing_zeros()], to: cells[places.bit_width() - 1] }
+}
+
+inline fn reversed(link: Link) -> Link {
+  Link { region: link.region, from: link.to, to: link.from }
+}
+
+inline fn are_joined(board: Board, first: Link, second: Link) -> Bool {
+  are_apart = (first.from != second.from) & (first.from != second.to) & (first.to != second.to)
+  are_apart & board.geometry.sees(first.to, second.from)
 }
 
 // A pivot that's x or y sees one cell that's x or z, and one that's y or z. One of those two is z.
 pub simd fn y_wing(board: Board) -> Deduction? {
   simd512.enable()
-  var pairs = List.filled(board.marks.size + 1, u16(0)), pair_count = 0
-  for cell, marks in board.marks {
-    pairs[pair_count] = u16(cell)
-    pair_count += Int(marks.count_ones() == 2)
-  }
-
-  var wings = List.filled(pair_count + 1, u16(0))
-  for pivot in pairs[..pair_count] {
-    pivot_marks = board.marks[pivot]
-    var wing_count = 0
-    for cell in pairs[..pair_count] {
-      wings[wing_count] = cell
-      wing_count += Int(board.geometry.sees(pivot, cell) & is_wing(board.marks[cell], pivot_marks))
+  pair_positions =
+    List.filled_by(board.geometry.layout.blocks, block => with_two_marks(board, block))
+  for first in 0..board.marks.size by width {
+    var pivots: LaneSet = 0
+    for at, marks in board.marks.chunk_up_to(first / width, width) {
+      pivots |= u32(marks.count_ones() == 2) << at
     }
 
-    if find_wings(board, pivot_marks, wings[..wing_count]) is none { continue }
-
-    // The explanation takes the first two in the order of the pivot's peers.
-    in_order = board.geometry.peers[pivot].filter_map(
-      peer => if wings[..wing_count].has(u16(peer)) { some(u16(peer)) } else { none }
-    )
-    (first, second) = find_wings(board, pivot_marks, in_order) else panic("they were just found")
-    shared = board.marks[first] & board.marks[second]
-    return Deduction {
-      reason: :y_wing(pivot, pivot_marks, first, second, lowest(shared)),
-      change: :remove(board.removals_seeing([first, second], shared)),
+    while pivots != 0 {
+      pivot = first + pivots.trailing_zeros()
+      pivots &= pivots - 1
+      if has_wings(board, pivot, pair_positions) and y_wing_at(board, pivot) is some(deduction) {
+        return deduction
+      }
     }
   }
 
   none
 }
 
-inline fn is_wing(marks: DigitSet, pivot_marks: DigitSet) -> Bool {
-  (marks & pivot_marks).count_ones() == 1
+inline fn with_two_marks(board: Board, block: Size) -> Vector {
+  var once = vector.all(0), twice = vector.all(0), often = vector.all(0)
+  for digit in 1..=board.design.top_digit {
+    places = board.positions_of(digit, block)
+    often = union(often, common(twice, places))
+    twice = union(twice, common(once, places))
+    once = union(once, places)
+  }
+
+  vector.without(twice, often)
 }
 
-inline fn find_wings(board: Board, pivot_marks: DigitSet, wings: [u16]) -> (Cell, Cell)? {
+// Returns whether some third digit is paired with each of the pivot's two, in cells that it sees.
+inline fn has_wings(board: Board, pivot: Cell, pair_positions: [Vector]) -> Bool {
+  marks = board.marks[pivot]
+  var with_low = vector.all(0), with_high = vector.all(0)
+  for block, pairs in pair_positions {
+    near = common(pairs, board.geometry.layout.peers(pivot, block))
+    low = common(near, board.positions_of(lowest(marks), block))
+    high = common(near, board.positions_of(highest(marks), block))
+    for digit in 1..=board.design.top_digit {
+      (places, bit) = (board.positions_of(digit, block), only(digit))
+      with_low = vector.of(k => with_low[k] | (if places[k] & low[k] != 0 { bit } else { 0 }))
+      with_high = vector.of(k => with_high[k] | (if places[k] & high[k] != 0 { bit } else { 0 }))
+    }
+  }
+
+  vector.combined(with_low) & vector.combined(with_high) & ~marks != 0
+}
+
+inline fn y_wing_at(board: Board, pivot: Cell) -> Deduction? {
+  pivot_marks = board.marks[pivot]
+  wings = board.geometry.peers[pivot].filter(peer => {
+    (board.marks[peer].count_ones() == 2) & ((board.marks[peer] & pivot_marks).count_ones() == 1)
+  })
+
   for at, first in wings {
     for second in wings[at + 1..] {
       if board.marks[first] ^ board.marks[second] != pivot_marks { continue }
-      digit = lowest(board.marks[first] & board.marks[second])
-      if board.has_witness(first, second, digit) { return (Int(first), Int(second)) }
+      shared = board.marks[first] & board.marks[second]
+      if board.has_witness(first, second, lowest(shared)) {
+        return Deduction {
+          reason: :y_wing(pivot, pivot_marks, first, second, lowest(shared)),
+          change: :remove(board.removals_seeing([first, second], shared)),
+        }
+      }
     }
   }
 

@@ -53,9 +53,7 @@ pub fn hidden_set(board: Board, size: SetSize) -> Deduction? {
   var places = [u16(0); max_digit]
   top = board.design.top_digit
   for region in board.geometry.full_regions {
-    for bit in 0..top {
-      places[bit] = board.positions_of(bit + 1, region / width)[region % width]
-    }
+    for bit in 0..top { places[bit] = board.positions_in(bit + 1, region) }
 
     found = find_in_closed_sets(places[..top], size, (set, positions) => {
       cells = pick(board.design.regions[region].cells, positions)
