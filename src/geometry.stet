@@ -1,8 +1,19 @@
 // What the solvers look up about a design, worked out once.
-import ./design { Cell, Design }
-import ./digits { DigitSet, at_most }
+import ./design { Cell, Design, max_side }
+import ./digits { DigitSet, at_most, max_digit }
 import ./layout { Layout }
 import ./vector { LaneSet, width }
+
+pub const max_cells = max_side * max_side
+
+pub type SmallCell = u16 where it < max_cells
+
+// Returns a region's cells in an array.
+pub fn packed(cells: [Cell]) -> [SmallCell; max_digit] {
+  var all: [SmallCell; max_digit] = [0; max_digit]
+  for at, cell in cells { all[at] = u16(cell) }
+  all
+}
 
 pub type Geometry {
   // A cell's peers are the other cells that share a region with it.

@@ -9,9 +9,10 @@ import hint
 import cpu/simd512
 import ./design { Cell, Rise }
 import ./digits { Digit, DigitSet, at_most, has_several, high_gap, highest, low_gap, lowest, only }
+import ./geometry { SmallCell, max_cells }
 import ./history { History }
 import ./layout { Spot }
-import ./solver_rules { RegionWave, Rules, SmallCell, SumWave, max_cells, max_wave_regions }
+import ./solver_rules { RegionWave, Rules, SumWave, max_wave_regions }
 import ./vector { Lane, LaneSet, Vector, load, store, union, width, without }
 
 pub type Outcome = solved | impossible | gave_up

@@ -2,13 +2,9 @@
 // so that one layout serves all of a design's puzzles.
 import ./design { Cell, Design, Region, Rise, max_side }
 import ./digits { Digit, max_digit }
-import ./geometry { Geometry }
+import ./geometry { Geometry, SmallCell, max_cells, packed }
 import ./layout { Layout }
 import ./vector { Vector, width }
-
-pub const max_cells = max_side * max_side
-
-pub type SmallCell = u16 where it < max_cells
 
 // A cell's peers in up to four of its regions, in the design's order, with 16 bits for each region.
 // A peer has a bit only in the first region that it's in. `lanes` has the lanes of the full
@@ -65,12 +61,6 @@ pub fn Rules.new(design: Design, geometry: Geometry) -> Rules {
     sums,
     sum_waves: waves(sums, width, design.sums.size).map(wave => sum_wave(wave, sums, geometry)),
   }
-}
-
-fn packed(cells: [Cell]) -> [SmallCell; max_digit] {
-  var all: [SmallCell; max_digit] = [0; max_digit]
-  for at, cell in cells { all[at] = u16(cell) }
-  all
 }
 
 fn sights(design: Design, geometry: Geometry) -> List<Sight> {

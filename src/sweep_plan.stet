@@ -1,14 +1,16 @@
 // What the sweeps look at in a design, worked out once.
 import ./design { Cell, Design, Rise }
-import ./digits { DigitSet, at_most }
-import ./geometry { Geometry }
+import ./digits { Digit, DigitSet, at_most, max_digit }
+import ./geometry { Geometry, SmallCell, packed }
 
 pub type Cells = List<u16>
 pub type RegionSet = u64
 
 // A full region, cut in two. If a digit has no place `outside`, the witnesses can't hold it, since
-// they see all of `inside`.
-pub data Lock { inside: Cells, outside: Cells, witnesses: Cells }
+// they see all of the other part. Each number in `outside` has the bits of four positions.
+pub data Lock { outside: [Nibble; 4], witnesses: Cells }
+
+pub type Nibble = u8 where it < 16
 
 // Two or three cells that share a region, but no full one, and the cells that see them all.
 pub data Huddle { cells: Cells, witnesses: Cells }
@@ -23,10 +25,11 @@ pub data Divided { cells: Cells, parts: List<Part> }
 pub data Plan {
   geometry: read Geometry,
   cell_count: Size,
+  top_digit: Digit,
   all_digits: DigitSet,
-  full_regions: List<Cells>,
+  full_regions: List<[SmallCell; max_digit]>,
   other_regions: List<Cells>,  // Those that lie within a full one are left out.
-  locks: List<Lock>,
+  locks: List<List<Lock>>,     // for each full region
   pairs: List<Huddle>,
   triples: List<Huddle>,
   rises: List<Rise>,
@@ -63,13 +66,14 @@ pub fn Plan.new(design: Design, geometry: Geometry) -> Plan {
   Plan {
     geometry,
     cell_count: design.cell_count(),
+    top_digit: design.top_digit,
     all_digits: at_most(design.top_digit),
     word_regions: word_regions.map(cells => compact(cells)),
     region_sets,
     is_in_rise_or_sum,
-    full_regions: full.map(cells => compact(cells)),
+    full_regions: full.map(cells => packed(cells)),
     other_regions: others.map(cells => compact(cells)),
-    locks: full.flat_map(cells => locks(geometry, cells)),
+    locks: full.map(cells => locks(geometry, cells)),
     pairs: others.flat_map(cells => huddles(geometry, cells, 2)),
     triples: others.flat_map(cells => huddles(geometry, cells, 3)),
     rises: design.rises,
@@ -83,8 +87,6 @@ pub fn Plan.new(design: Design, geometry: Geometry) -> Plan {
 
 fn compact(cells: [Cell]) -> Cells { cells.map(cell => u16(cell)) }
 
-fn chosen(cells: [Cell], positions: u16) -> Cells { compact(digits.pick(cells, positions)) }
-
 // A cell that sees just one of the region is left out, as a hidden single covers it.
 fn locks(geometry: Geometry, region: [Cell]) -> List<Lock> {
   var seen = List.filled(geometry.peers.size, u16(0)), witnesses = Map<u16, Cells>()
@@ -97,10 +99,13 @@ fn locks(geometry: Geometry, region: [Cell]) -> List<Lock> {
     if digits.has_several(positions) { witnesses.get_or_insert(positions, []).push(u16(cell)) }
   }
 
-  witnesses.map((positions, cells) => Lock {
-    inside: chosen(region, positions),
-    outside: chosen(region, ~positions),
-    witnesses: cells,
+  witnesses.map((positions, cells) => {
+    var outside: [Nibble; 4] = [0; 4]
+    for at, edit nibble in outside {
+      nibble = u8(((at_most(region.size) & ~positions) >> (4 * at)) % 16)
+    }
+
+    Lock { outside, witnesses: cells }
   })
 }
 

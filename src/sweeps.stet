@@ -96,42 +96,77 @@ inline fn Boards.rub_out(edit self, cell: Int, digits: Vector) {
   @cells[cell].wrong = without(@cells[cell].wrong, digits)
 }
 
+// A full region's marks, by their positions in it.
+data Group { right: [Vector; max_digit], wrong: [Vector; max_digit] }
+
+inline fn Group.mask(self, at: Int) -> Vector { union(@right[at], @wrong[at]) }
+
+// Lets `narrow` change each full region's wrong marks, and passes it the region's size.
+// The usual sizes each get a copy of the code, whose loops are unrolled and work in registers.
+inline fn Boards.for_each_group(edit self, narrow: fn(edit Group, Digit)) {
+  match @plan.top_digit {
+    6 => @for_each_group_of(6, narrow)
+    7 => @for_each_group_of(7, narrow)
+    8 => @for_each_group_of(8, narrow)
+    9 => @for_each_group_of(9, narrow)
+    16 => @for_each_group_of(16, narrow)
+    else => @for_each_group_of(@plan.top_digit, narrow)
+  }
+}
+
+inline fn Boards.for_each_group_of(edit self, size: Digit, narrow: fn(edit Group, Digit)) {
+  var group = Group { right: [vector.all(0); max_digit], wrong: [vector.all(0); max_digit] }
+  edit cells = @cells[..]
+  for region in @plan.full_regions {
+    for at in 0..size {
+      group.right[at] = cells[region[at]].right
+      group.wrong[at] = cells[region[at]].wrong
+    }
+
+    narrow(edit group, size)
+    for at in 0..size { cells[region[at]].wrong = group.wrong[at] }
+  }
+}
+
 // Each sweep returns the boards that it changed.
 
 // Last cells, hidden singles and naked singles, on every board.
 pub simd fn Boards.sweep_singles(edit self) -> LaneSet {
   simd512.enable()
   var changes = vector.all(0)
-  all_digits = @plan.all_digits
-  for region in @plan.full_regions {
-    (doubted, placed) = @survey(region)
-    changes = vector.of(k => changes[k] | (doubted[k] ^ placed[k] ^ all_digits))
-    for cell in region {
-      Marks { right, wrong } = @cells[cell]
-      @cells[cell].wrong =
+  all_digits = vector.all(@plan.all_digits)
+  @for_each_group((edit group, size) => {
+    var doubted = vector.all(0), placed = vector.all(0)
+    for at in 0..size {
+      doubted = union(doubted, group.wrong[at])
+      placed = union(placed, if_decided(group.right[at], group.wrong[at]))
+    }
+
+    changes = vector.of(k => changes[k] | (doubted[k] ^ placed[k] ^ all_digits[k]))
+    for at in 0..size {
+      (right, wrong) = (group.right[at], group.wrong[at])
+      group.wrong[at] =
         vector.of(k => if right[k] & doubted[k] != 0 { wrong[k] & ~placed[k] } else { 0 })
     }
-  }
+  })
 
   for region in @plan.other_regions {
-    (doubted, placed) = @survey(region)
-    changes = vector.of(k => changes[k] | (doubted[k] & placed[k]))
-    for cell in region { @rub_out(cell, placed) }
+    var placed = vector.all(0)
+    for cell in region {
+      placed = union(placed, if_decided(@cells[cell].right, @cells[cell].wrong))
+    }
+
+    for cell in region {
+      changes = union(changes, vector.common(@cells[cell].wrong, placed))
+      @rub_out(cell, placed)
+    }
   }
 
   vector.lanes_where(k => changes[k] != 0)
 }
 
-// Returns the digits that are wrong marks somewhere in the region, and those of its decided cells.
-inline fn Boards.survey(self, region: [u16]) -> (Vector, Vector) {
-  var doubted = vector.all(0), placed = vector.all(0)
-  for cell in region {
-    Marks { right, wrong } = @cells[cell]
-    doubted = union(doubted, wrong)
-    placed = vector.of(k => placed[k] | (if wrong[k] == 0 { right[k] } else { 0 }))
-  }
-
-  (doubted, placed)
+inline fn if_decided(right: Vector, wrong: Vector) -> Vector {
+  vector.choose(wrong, vector.all(0), right)
 }
 
 // Runs a sweep, and undoes it on all but these boards.
@@ -155,41 +190,64 @@ pub simd fn Boards.sweep_pairs(edit self, lanes: LaneSet) -> LaneSet {
   simd512.enable()
   @only_on(lanes, (edit boards) => {
     boards.lock_digits()
-    boards.use_up_pairs()
+    boards.for_each_group((edit group, size) => use_up_pairs(edit group, size))
     boards.use_up_huddles(boards.plan.pairs, 2)
   })
 }
 
 inline fn Boards.lock_digits(edit self) {
-  for lock in @plan.locks {
-    var elsewhere = vector.all(0)
-    for cell in lock.outside { elsewhere = union(elsewhere, @mask(cell)) }
-    locked = vector.of(k => ~elsewhere[k])
-    for cell in lock.witnesses { @rub_out(cell, locked) }
+  // For every four positions of a region, the digits in each choice among them.
+  var unions = [[vector.all(0); 16]; 4]
+  size = @plan.top_digit
+  edit cells = @cells[..]
+  for number, locks in @plan.locks {
+    region = @plan.full_regions[number]
+    for at in 0..size {
+      marks = cells[region[at]]
+      mask = union(marks.right, marks.wrong)
+      edit table = unions[at / 4]
+      match at % 4 {
+        0 => table[1] = mask
+        1 => for choice in 0..2 { table[2 + choice] = union(table[choice], mask) }
+        2 => for choice in 0..4 { table[4 + choice] = union(table[choice], mask) }
+        else => for choice in 0..8 { table[8 + choice] = union(table[choice], mask) }
+      }
+    }
+
+    for lock in locks {
+      [a, b, c, d] = lock.outside
+      elsewhere = union(union(unions[0][a], unions[1][b]), union(unions[2][c], unions[3][d]))
+      for cell in lock.witnesses {
+        cells[cell].wrong = vector.common(cells[cell].wrong, elsewhere)
+      }
+    }
   }
 }
 
 // A pair's digits leave the rest of its region. For other cells that see both, they're then locked.
-inline fn Boards.use_up_pairs(edit self) {
-  var pairs = [vector.all(0); max_digit]
-  for region in @plan.full_regions {
-    var used_up = vector.all(0)
-    for at, cell in region {
-      mask = @mask(cell)
-      pair = vector.of(k => if mask[k].count_ones() == 2 { mask[k] } else { 0 })
-      for earlier in pairs[..at] {
-        used_up = vector.of(k => used_up[k] | (if pair[k] == earlier[k] { pair[k] } else { 0 }))
-      }
-
-      pairs[at] = pair
+inline fn use_up_pairs(edit group: Group, size: Digit) {
+  var pairs = [vector.all(0); max_digit], used_up = vector.all(0)
+  for at in 0..size {
+    mask = group.mask(at)
+    pair = vector.of(k => if u16(mask[k].count_ones()) == 2 { mask[k] } else { 0 })
+    var difference = vector.all(u16.max_value())
+    for earlier in 0..at {
+      other = pairs[earlier]
+      difference = vector.of(k => min(difference[k], pair[k] ^ other[k]))
     }
 
-    for cell in region {
-      Marks { right, wrong } = @cells[cell]
-      @cells[cell].wrong =
-        vector.of(k => if right[k] & used_up[k] == 0 { wrong[k] & ~used_up[k] } else { wrong[k] })
-    }
+    used_up = union(used_up, vector.choose(difference, vector.all(0), pair))
+    pairs[at] = pair
   }
+
+  for at in 0..size { group.keep_apart(at, used_up) }
+}
+
+// Rubs these digits out of the cell, unless one of them is its own.
+inline fn Group.keep_apart(edit self, at: Int, digits: Vector) {
+  (right, wrong) = (@right[at], @wrong[at])
+  @wrong[at] =
+    vector.of(k => if right[k] & digits[k] == 0 { wrong[k] & ~digits[k] } else { wrong[k] })
 }
 
 inline fn Boards.use_up_huddles(edit self, huddles: [Huddle], size: u16) {
@@ -206,11 +264,7 @@ inline fn Boards.use_up_huddles(edit self, huddles: [Huddle], size: u16) {
 pub simd fn Boards.sweep_triples(edit self, lanes: LaneSet) -> LaneSet {
   simd512.enable()
   @only_on(lanes, (edit boards) => {
-    var reach = [vector.all(0); max_digit]
-    for region in boards.plan.full_regions {
-      boards.confine_sets(region, edit reach[..region.size])
-    }
-
+    boards.for_each_group((edit group, size) => confine_sets(edit group, size))
     boards.use_up_huddles(boards.plan.triples, 3)
   })
 }
@@ -218,19 +272,22 @@ pub simd fn Boards.sweep_triples(edit self, lanes: LaneSet) -> LaneSet {
 // Say that a cell reaches each digit in its mask, and all that the cell which really holds that
 // digit reaches. What it reaches is then the smallest naked set that it's in, and the cells that
 // reach a digit are the digit's smallest hidden set. So no sets have to be tried one by one.
-inline fn Boards.confine_sets(edit self, region: [u16], edit reach: [Vector]) {
-  for at, cell in region { reach[at] = @mask(cell) }
-  for at, cell in region {
-    (digit, onward) = (@cells[cell].right, reach[at])
-    for edit reached in reach {
-      reached =
+inline fn confine_sets(edit group: Group, size: Digit) {
+  var reach = [vector.all(0); max_digit]
+  for at in 0..size { reach[at] = group.mask(at) }
+  for via in 0..size {
+    (digit, onward) = (group.right[via], reach[via])
+    for at in 0..size {
+      reached = reach[at]
+      reach[at] =
         vector.of(k => reached[k] | (if reached[k] & digit[k] != 0 { onward[k] } else { 0 }))
     }
   }
 
   var naked = vector.all(0), once = vector.all(0), twice = vector.all(0)
   var thrice = vector.all(0), often = vector.all(0)
-  for reached in reach {
+  for at in 0..size {
+    reached = reach[at]
     naked =
       vector.of(k => naked[k] | (if u16(reached[k].count_ones()) <= 3 { reached[k] } else { 0 }))
     often = vector.of(k => often[k] | (thrice[k] & reached[k]))
@@ -239,10 +296,8 @@ inline fn Boards.confine_sets(edit self, region: [u16], edit reach: [Vector]) {
     once = union(once, reached)
   }
 
-  for cell in region {
-    Marks { right, wrong } = @cells[cell]
-    rest = vector.of(k => if right[k] & naked[k] == 0 { wrong[k] & ~naked[k] } else { wrong[k] })
-    @cells[cell].wrong =
-      vector.of(k => if right[k] & often[k] == 0 { rest[k] & ~often[k] } else { rest[k] })
+  for at in 0..size {
+    group.keep_apart(at, naked)
+    group.keep_apart(at, often)
   }
 }
