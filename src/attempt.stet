@@ -18,3 +18,9 @@ pub type Verdict =
 // The verdict of each trial, if the fast solver never runs out of guesses. The grade is that of the
 // clues that are left, or none if they're all left.
 pub data Forecast { verdicts: List<Verdict>, grade: Grade? }
+
+// After the last clue that's kept, running out of guesses could only add clues. That wouldn't help
+// a puzzle that's too easy already, so for such a puzzle only these trials matter.
+pub fn before_last_kept(verdicts: [Verdict]) -> [Verdict] {
+  verdicts[..verdicts.find_last(:kept) else 0]
+}

@@ -4,7 +4,7 @@
 // all of its earlier trials, so they're run in order here, up to the last one whose outcome
 // matters.
 import random
-import ./attempt { Attempt, Forecast, Verdict }
+import ./attempt { Attempt, Forecast, Verdict, before_last_kept }
 import ./board { Board }
 import ./design { Cell, Clues, Design }
 import ./digits { DigitSet, at_most, lowest, only }
@@ -49,13 +49,10 @@ fn Replay.try_without(edit self, edit solver: Solver, cell: Cell, max_guesses: S
 pub fn Judge.clues(self, edit solver: Solver, attempt: Attempt, forecast: Forecast) -> Clues? {
   verdicts = forecast.verdicts
   is_wanted = @wants(forecast.grade)
-
-  // After the last clue that's kept, running out of guesses could only add clues. That wouldn't
-  // help a puzzle that's too easy already.
-  end = if is_wanted { verdicts.size } else { verdicts.find_last(:kept) else 0 }
-  if verdicts[..end].has(:deduced) {
+  critical = if is_wanted { verdicts[..] } else { before_last_kept(verdicts) }
+  if critical.has(:deduced) {
     solver.set_totals(@design.totals_in(attempt.solution))
-    last = @last_guessing(edit solver, attempt, verdicts[..end]) else -1
+    last = @last_guessing(edit solver, attempt, critical) else -1
     var replay = @replay(attempt)
     for trial, cell in attempt.order[..last + 1] {
       verdict = verdicts[trial]

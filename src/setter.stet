@@ -97,13 +97,12 @@ pub fn Workshop.finish(self, draft: Draft) -> Puzzle {
 // many it has under way, and whether one has failed. It ends at a none while it has none under way.
 pub fn Workshop.draft(self, next: fn(Size, Bool) -> Int?) -> List<Result> {
   Request { grade, trial_guesses, .. } = @request
-  ceiling = grade else :expert
   var worker = Worker {
     workshop: self,
     judge: Judge { design: @design, rules: @rules, wanted: grade, trial_guesses },
     solver: Solver.new(@rules),
-    trials: if trials.can_forecast(@design, ceiling) {
-      Trials.new(@design, @rules, @plan, ceiling)
+    trials: if trials.can_forecast(@design, grade else :expert) {
+      Trials.new(@design, @rules, @plan, grade)
     } else {
       none
     },
@@ -188,7 +187,8 @@ fn Worker.finish_attempt(edit self) {
   (lane, attempt, forecast) = trials.finish_one()
   at = @jobs.find_where(job => (job.lanes >> lane) & 1 == 1) else panic("a lane has a job")
   @free(at, lane)
-  @conclude(at, @attempt_in[lane], attempt, @judge.clues(edit @solver, attempt, forecast))
+  clues = if forecast is some(each) { @judge.clues(edit @solver, attempt, each) } else { none }
+  @conclude(at, @attempt_in[lane], attempt, clues)
 }
 
 fn Worker.free(edit self, at: Size, lane: Lane) {

@@ -5,7 +5,7 @@
 // to a harder stage only when the easier ones are stuck, which also gives the puzzle's grade.
 import random
 import cpu/simd512
-import ./attempt { Attempt, Forecast, Verdict }
+import ./attempt { Attempt, Forecast, Verdict, before_last_kept }
 import ./board { Board }
 import ./design { Design }
 import ./history { History }
@@ -43,16 +43,25 @@ data Level {
   reached: LaneSet = 0,  // These have been so in the trial that they're on.
 }
 
+// An attempt that's too easy could still be wanted if the fast solver gave up on a trial, since a
+// later clue might then go in place of that one. Running the solver to find out is slow. So if
+// there are few such trials, each way that they could go is forecast instead, up to this many.
+const max_doubts = 2
+const max_branches = 8
+
 data Run {
   attempt: Attempt,
   verdicts: List<Verdict>,
-  hardest: Stage? = none,  // of the stages that a removed clue has needed
-  design: Design? = none,  // with its totals, once a stage has needed them
+  hardest: Stage? = none,   // of the stages that a removed clue has needed
+  design: Design? = none,   // with its totals, once a stage has needed them
+  first: Forecast? = none,  // once it has gone on to other branches
+  branch_count: Size = 0,
 }
 
 pub type Trials {
   design: read Design,
   plan: read Plan,
+  wanted: Grade?,
   solver: Solver,
   history: History,  // It affects only how soon a second solution is found.
   boards: Boards,
@@ -72,11 +81,13 @@ pub fn can_forecast(design: Design, ceiling: Grade) -> Bool {
   Int(ceiling) < Int(Grade.hard) or Set.of(cells).size == cells.size
 }
 
-pub fn Trials.new(design: Design, rules: Rules, plan: Plan, ceiling: Grade) -> Trials {
+pub fn Trials.new(design: Design, rules: Rules, plan: Plan, wanted: Grade?) -> Trials {
+  ceiling = wanted else :expert
   stages = Stage.all.filter(stage => Int(stage.grade) <= Int(ceiling) and has_work(stage, plan))
   Trials {
     design,
     plan,
+    wanted,
     solver: Solver.new(rules),
     history: History.new(plan.cell_count, random.new(0)),
     boards: Boards.new(plan),
@@ -113,18 +124,57 @@ pub fn Trials.cancel(edit self, lane: Lane) {
   @finished &= ~bit(lane)
 }
 
-// Works until an attempt is done, and frees its lane. Some lane has to be in use.
-pub fn Trials.finish_one(edit self) -> (Lane, Attempt, Forecast) {
-  while @finished == 0 {
-    if @unset != 0 { @boards.reset(replace(edit @unset, 0)) }
-    @work_on(@most_urgent())
+// Works until an attempt is done, and frees its lane. Some lane has to be in use. The forecast is
+// none if the attempt is too easy whatever the fast solver does.
+pub fn Trials.finish_one(edit self) -> (Lane, Attempt, Forecast?) {
+  loop {
+    while @finished == 0 {
+      if @unset != 0 { @boards.reset(replace(edit @unset, 0)) }
+      @work_on(@most_urgent())
+    }
+
+    lane = @finished.trailing_zeros()
+    @finished &= @finished - 1
+    edit run = @runs[lane]
+    is_too_easy = @wanted is not none and @wanted != run.hardest?.grade
+    if is_too_easy and last_doubt(run.verdicts) is none { return (lane, run.take_attempt(), none) }
+
+    if run.first is none {
+      run.first = Forecast { verdicts: run.verdicts, grade: run.hardest?.grade }
+    }
+
+    if is_too_easy and run.may_branch() {
+      @branch(lane)
+    } else {
+      return (lane, run.take_attempt(), run.first.take())
+    }
+  }
+}
+
+fn Run.take_attempt(edit self) -> Attempt {
+  replace(edit @attempt, Attempt { solution: [], order: [], seed: 0 })
+}
+
+fn Run.may_branch(self) -> Bool {
+  @branch_count < max_branches
+    and before_last_kept(@verdicts).count(each => each == :deduced) <= max_doubts
+}
+
+fn last_doubt(verdicts: [Verdict]) -> Size? { before_last_kept(verdicts).find_last(:deduced) }
+
+// Goes back to the last doubtful trial, and carries on as if the fast solver had given up there.
+fn Trials.branch(edit self, lane: Lane) {
+  edit run = @runs[lane]
+  trial = last_doubt(run.verdicts) else panic("there's a doubt to go back to")
+  for cell in run.attempt.order[trial..] {
+    @grids[lane].restore_clue(cell)
+    @boards.set_clue(lane, cell, true)
   }
 
-  lane = @finished.trailing_zeros()
-  @finished &= @finished - 1
-  blank = Run { attempt: Attempt { solution: [], order: [], seed: 0 }, verdicts: [] }
-  Run { attempt, verdicts, hardest, .. } = replace(edit @runs[lane], blank)
-  (lane, attempt, Forecast { verdicts, grade: hardest?.grade })
+  run.verdicts.truncate(trial)
+  run.verdicts.push(:kept)
+  run.branch_count += 1
+  @next_trial(lane)
 }
 
 inline fn bit(lane: Lane) -> LaneSet { u32(1) << lane }
