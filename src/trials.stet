@@ -22,11 +22,11 @@ import ./vector { Lane, LaneSet, for_each_lane }
 // and waits for more. The stages that work on one board at a time have nothing to wait for.
 table Stage          | grade: Grade | urgency: Int | is_in_solver: Bool {
   singles            | :easy        | 10           | true
-  ranges             | :medium      | 8            | true
-  pairs              | :medium      | 4            | false
+  ranges             | :medium      | 9            | true
+  pairs              | :medium      | 6            | false
   other_combinations | :medium      | 1000         | false
-  arrangements       | :hard        | 4            | false
-  triples            | :hard        | 3            | false
+  arrangements       | :hard        | 6            | false
+  triples            | :hard        | 5            | false
   other_arrangements | :hard        | 1000         | false
   chains             | :expert      | 1000         | false
 }
