@@ -78,7 +78,7 @@ pub fn Judge.clues_without_forecast(self, edit solver: Solver, attempt: Attempt)
   @one_by_one(edit solver, edit replay, attempt, clues_after(attempt, []), 0)
 }
 
-fn Judge.wants(self, grade: Grade?) -> Bool {
+pub fn Judge.wants(self, grade: Grade?) -> Bool {
   grade is not none and (@wanted is none or @wanted == grade)
 }
 

@@ -4,7 +4,7 @@
 // attempts before it's known that they're needed. A puzzle still comes from its first attempt that
 // succeeds, so it depends only on the seed and its number.
 import random { Rng }
-import ./attempt { Attempt }
+import ./attempt { Attempt, Forecast }
 import ./design { Cell, Clues, Design }
 import ./digits { Digit }
 import ./geometry { Geometry }
@@ -36,7 +36,13 @@ const clue_flag = 32
 
 pub type Ending = found(Draft) | failed(Failure)
 
-pub data Result { number: Int, ending: Ending }
+// Judging a forecast can take far longer than making it. So with its last few puzzles, a core
+// leaves that to `confirm`, and the cores can share the work.
+type Lead = sure(Ending) | likely(Box<Unjudged>)
+
+data Unjudged { index: Size, attempt: Attempt, forecast: Forecast }
+
+pub type Result { pub readonly number: Int, lead: Lead }
 
 // What all of a request's puzzles share.
 pub data Workshop { design: read Design, rules: read Rules, plan: read Plan, request: Request }
@@ -50,7 +56,7 @@ data Job {
   lanes: LaneSet = 0,
 
   // How it ends, unless one of the attempts that are still in its lanes succeeds.
-  ending: Ending? = none,
+  lead: Lead? = none,
 }
 
 type Worker {
@@ -65,6 +71,7 @@ type Worker {
   rejected_count: Size = 0,
   found_count: Size = 0,
   has_failed: Bool = false,
+  is_finishing: Bool = false,
 }
 
 // Sets one of the seed's puzzles. The same number gives the same puzzle, whatever others are set.
@@ -75,7 +82,7 @@ pub fn set(design: Design, request: Request, number: Int) -> Puzzle {
   (rules, plan) = (Rules.new(design, geometry), Plan.new(design, geometry))
   workshop = Workshop { design, rules, plan, request }
   var next: Int? = number
-  match workshop.draft((_, _) => next.take())[0].ending {
+  match workshop.confirm(workshop.draft((_, _) => next.take())[0]) {
     :found(draft) => workshop.finish(draft)
     :failed(failure) => fail failure
   }
@@ -95,11 +102,48 @@ pub fn Workshop.finish(self, draft: Draft) -> Puzzle {
 
 // Drafts the puzzles whose numbers `next` gives, and returns them in any order. It tells `next` how
 // many it has under way, and whether one has failed. It ends at a none while it has none under way.
-pub fn Workshop.draft(self, next: fn(Size, Bool) -> Int?) -> List<Result> {
-  Request { grade, trial_guesses, .. } = @request
+pub fn Workshop.draft(self, next: fn(Size, Bool) -> Int?) -> List<Result> { @work(true, next) }
+
+pub fn Result.is_sure(self) -> Bool { @lead is :sure(_) }
+
+pub fn Workshop.confirm(self, take result: Result) -> Ending {
+  match take result.lead {
+    :sure(ending) => ending
+    :likely(unjudged) => {
+      var solver = Solver.new(@rules)
+      if @judge().clues(edit solver, unjudged.attempt, unjudged.forecast) is some(clues) {
+        return found(unjudged.index, unjudged.attempt, clues)
+      }
+
+      // The fast solver gave up on a trial, and that spoiled the attempt.
+      var next: Int? = result.number
+      @confirm(@work(false, (_, _) => next.take())[0])
+    }
+  }
+}
+
+fn Workshop.judge(self) -> Judge {
+  Judge {
+    design: @design,
+    rules: @rules,
+    wanted: @request.grade,
+    trial_guesses: @request.trial_guesses,
+  }
+}
+
+fn found(index: Size, attempt: Attempt, clues: Clues) -> Ending {
+  cells = List.filled_by(clues.size, cell => {
+    u8(attempt.solution[cell] + clue_flag * Int(clues[cell] is not none))
+  })
+
+  :found(Draft { cells, trial_count: (index + 1) * cells.size })
+}
+
+fn Workshop.work(self, may_leave_judging: Bool, next: fn(Size, Bool) -> Int?) -> List<Result> {
+  grade = @request.grade
   var worker = Worker {
     workshop: self,
-    judge: Judge { design: @design, rules: @rules, wanted: grade, trial_guesses },
+    judge: @judge(),
     solver: Solver.new(@rules),
     trials: if trials.can_forecast(@design, grade else :expert) {
       Trials.new(@design, @rules, @plan, grade)
@@ -118,6 +162,7 @@ pub fn Workshop.draft(self, next: fn(Size, Bool) -> Int?) -> List<Result> {
         worker.add_job(number)
       } else {
         may_ask = false
+        worker.is_finishing = may_leave_judging
         break
       }
     }
@@ -140,7 +185,7 @@ fn Worker.add_job(edit self, number: Int) {
 fn Worker.neediest_job(self) -> Size? {
   var best: Size? = none, fewest = 1 + @rejected_count / (4 * (@found_count + 1))
   for at, job in @jobs {
-    if job.ending is none and job.lanes.count_ones() < fewest {
+    if job.lead is none and job.lanes.count_ones() < fewest {
       (best, fewest) = (at, job.lanes.count_ones())
     }
   }
@@ -151,7 +196,7 @@ fn Worker.neediest_job(self) -> Size? {
 fn Worker.start_attempt(edit self, at: Size) {
   index = @jobs[at].started
   attempt = @fill(at) catch failure {
-    @end_job(at, index, :failed(failure))
+    @end_job(at, index, :sure(:failed(failure)))
     return
   }
 
@@ -187,8 +232,15 @@ fn Worker.finish_attempt(edit self) {
   (lane, attempt, forecast) = trials.finish_one()
   at = @jobs.find_where(job => (job.lanes >> lane) & 1 == 1) else panic("a lane has a job")
   @free(at, lane)
-  clues = if forecast is some(each) { @judge.clues(edit @solver, attempt, each) } else { none }
-  @conclude(at, @attempt_in[lane], attempt, clues)
+  index = @attempt_in[lane]
+  match take forecast {
+    none => @conclude(at, index, attempt, none)
+    some(made) if @is_finishing and @judge.wants(made.grade) and made.verdicts.has(:deduced) => {
+      @found_count += 1
+      @end_job(at, index, :likely(Box.of(Unjudged { index, attempt, forecast: made })))
+    }
+    some(made) => @conclude(at, index, attempt, @judge.clues(edit @solver, attempt, made))
+  }
 }
 
 fn Worker.free(edit self, at: Size, lane: Lane) {
@@ -197,13 +249,9 @@ fn Worker.free(edit self, at: Size, lane: Lane) {
 }
 
 fn Worker.conclude(edit self, at: Size, index: Size, attempt: Attempt, clues: Clues?) {
-  if clues is some(found) {
+  if clues is some(kept) {
     @found_count += 1
-    cells = List.filled_by(found.size, cell => {
-      u8(attempt.solution[cell] + (if found[cell] is none { 0 } else { clue_flag }))
-    })
-
-    @end_job(at, index, :found(Draft { cells, trial_count: (index + 1) * cells.size }))
+    @end_job(at, index, :sure(found(index, attempt, kept)))
   } else {
     @rejected_count += 1
     @retire_if_done(at)
@@ -211,8 +259,8 @@ fn Worker.conclude(edit self, at: Size, index: Size, attempt: Attempt, clues: Cl
 }
 
 // This ending stands unless an earlier attempt has one, so the later attempts are dropped.
-fn Worker.end_job(edit self, at: Size, index: Size, take ending: Ending) {
-  @jobs[at].ending = ending
+fn Worker.end_job(edit self, at: Size, index: Size, take lead: Lead) {
+  @jobs[at].lead = lead
   vector.for_each_lane(@jobs[at].lanes, lane => {
     if @attempt_in[lane] > index and edit @trials is some(trials) {
       trials.cancel(lane)
@@ -225,7 +273,7 @@ fn Worker.end_job(edit self, at: Size, index: Size, take ending: Ending) {
 
 fn Worker.retire_if_done(edit self, at: Size) {
   if @jobs[at].lanes != 0 { return }
-  ending = @jobs[at].ending.take() else return
-  @has_failed |= ending is :failed(_)
-  @results.push(Result { number: @jobs.swap_remove(at).number, ending })
+  lead = @jobs[at].lead.take() else return
+  @has_failed |= lead is :sure(:failed(_))
+  @results.push(Result { number: @jobs.swap_remove(at).number, lead })
 }

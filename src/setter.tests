@@ -80,11 +80,11 @@ fn compare(design: Design, request: Request, count: Int) {
   expect results.map(each => each.number).sorted() == List.filled_by(count, at => at + 1)
   for result in results {
     expected = plain_setter.set(design, request, result.number) catch failure {
-      expect result.ending == :failed(failure)
+      expect workshop.confirm(result) == :failed(failure)
       continue
     }
 
-    :found(draft) = result.ending else panic("the plain setter found a puzzle")
+    :found(draft) = workshop.confirm(result) else panic("the plain setter found a puzzle")
     puzzle = workshop.finish(draft)
     expect puzzle.solution == expected.puzzle.solution and puzzle.clues == expected.puzzle.clues
     expect draft.trial_count == expected.trial_count
