@@ -17,6 +17,9 @@ import ./vector { Lane, LaneSet, Vector, load, store, union, width, without }
 
 pub type Outcome = solved | impossible | gave_up
 
+// A search seldom undoes more guesses than this in a row.
+const ring_size = 16
+
 data Guess { cell: Cell, choice: DigitSet }
 
 // One solver serves many searches, which reuse its memory.
@@ -39,9 +42,12 @@ pub type Solver {
   pending: [SmallCell; max_cells + 1] = [0; max_cells + 1],
   pending_count: Size = 0,
 
-  // The guesses that are still open, and the masks and places from before each.
+  // The guesses that are still open, and the masks from before each. The places take more room, so
+  // they're kept in a ring, which has them for the guesses from `ring_start` on.
   guesses: List<Guess> = [],
-  saved: List<u16> = [],
+  saved_masks: List<DigitSet> = [],
+  saved_places: List<u16> = [],
+  ring_start: Size = 0,
 
   clues: ClueFacts,
   sums: List<Sums>,
@@ -112,6 +118,7 @@ simd fn Solver.search(
   simd512.enable()
   if not @start(barred) { return :impossible }
   @guesses.clear()
+  @ring_start = 0
   var guesses_left = max_guesses, next = Guess { cell: 0, choice: u16.max_value() }
   loop {
     if @settle(next, edit history) {
@@ -130,21 +137,39 @@ simd fn Solver.search(
 }
 
 inline fn Solver.save(edit self) {
-  size = @padded_count + @places.size
-  start = @guesses.size * size
-  if @saved.size < start + size { @saved.grow_to(start + size, 0) }
-  edit frame = @saved[start..start + size]
-  vector.copy_all(@masks[..@padded_count], edit frame[..@padded_count])
-  vector.copy_all(@places, edit frame[@padded_count..])
+  depth = @guesses.size
+  slot = depth % ring_size
+  @ring_start = max(@ring_start, depth + 1 - ring_size)
+  if @saved_masks.size <= depth * @padded_count { @saved_masks.grow_by(@padded_count, 0) }
+  if @saved_places.size <= slot * @places.size { @saved_places.grow_by(@places.size, 0) }
+  vector.copy_all(@masks[..@padded_count], edit @saved_masks.chunk(depth, @padded_count))
+  vector.copy_all(@places, edit @saved_places.chunk(slot, @places.size))
 }
 
 inline fn Solver.restore(edit self) {
-  size = @padded_count + @places.size
-  frame = @saved.chunk(@guesses.size, size)
-  vector.copy_all(frame[..@padded_count], edit @masks[..@padded_count])
-  vector.copy_all(frame[@padded_count..], edit @places)
+  depth = @guesses.size
+  vector.copy_all(@saved_masks.chunk(depth, @padded_count), edit @masks[..@padded_count])
+  if depth >= @ring_start {
+    vector.copy_all(@saved_places.chunk(depth % ring_size, @places.size), edit @places)
+  } else {
+    @ring_start = depth
+    @places_from_masks()
+  }
+
   for edit scarce in @scarce { scarce = vector.all(0) }
   @pending_count = 0
+}
+
+fn Solver.places_from_masks(edit self) {
+  @places.fill(0)
+  lane_count = @rules.layout.blocks * width
+  for region, cells in @rules.full_regions {
+    for position, cell in cells[..@top_digit] {
+      digits.for_each(@masks[cell], digit => {
+        @places[(digit - 1) * lane_count + region] |= u16(1) << position
+      })
+    }
+  }
 }
 
 // Each method below returns false if it finds that there's no solution.

@@ -28,7 +28,7 @@ fn ClueFacts.new(rules: Rules) -> ClueFacts {
   }
 }
 
-inline fn ClueFacts.update(edit self, rules: Rules, masks: [DigitSet]) {
+inline fn ClueFacts.update(edit self, blocks: Blocks, rules: Rules, masks: [DigitSet]) {
   var changes = vector.all(0)
   for first in 0..@masks.size by width {
     (before, mask) = (load(@masks, first), load(masks, first))
@@ -37,24 +37,35 @@ inline fn ClueFacts.update(edit self, rules: Rules, masks: [DigitSet]) {
     store(edit @masks, first, after)
   }
 
-  digits.for_each(vector.combined(changes), digit => @find_digit(rules, digit))
+  digits.for_each(vector.combined(changes), digit => @find_digit(blocks, rules, digit))
 }
 
-inline fn ClueFacts.find_digit(edit self, rules: Rules, digit: Digit) {
+inline fn ClueFacts.find_digit(edit self, blocks: Blocks, rules: Rules, digit: Digit) {
   bit = only(digit)
-  edit spots = @spots.chunk(digit - 1, rules.layout.blocks)
-  for edit spot in spots { spot = Spot { own: vector.all(0), peers: vector.all(0) } }
-  for edit held in @in_regions { held &= ~bit }
+  edit spots = @spots.chunk(digit - 1, blocks.full)
+  for block in 0..blocks.full {
+    spots[block] = Spot { own: vector.all(0), peers: vector.all(0) }
+  }
+
+  for block in 0..blocks.all {
+    store(
+      edit @in_regions,
+      block * width,
+      without(load(@in_regions, block * width), vector.all(bit)),
+    )
+  }
+
   var repeats: LaneSet = 0
   for first in 0..@masks.size by width {
     chunk = load(@masks, first)
     vector.for_each_lane(vector.lanes_where(k => chunk[k] == bit), lane => {
-      for block, edit spot in spots {
-        spot.own = union(spot.own, rules.layout.own(first + lane, block))
-        spot.peers = union(spot.peers, rules.layout.peers(first + lane, block))
+      added = rules.layout.spots.chunk(first + lane, blocks.full)
+      for block in 0..blocks.full {
+        spots[block].own = union(spots[block].own, added[block].own)
+        spots[block].peers = union(spots[block].peers, added[block].peers)
       }
 
-      repeats |= add_to_regions(rules, edit @in_regions, first + lane, bit, 0)
+      repeats |= add_to_regions(blocks, rules, edit @in_regions, first + lane, bit, 0)
     })
   }
 
@@ -64,6 +75,7 @@ inline fn ClueFacts.find_digit(edit self, rules: Rules, digit: Digit) {
 // Notes the digit in each of the cell's regions. Returns other than 0 if one of them from `first`
 // on had it already.
 inline fn add_to_regions(
+  blocks: Blocks,
   rules: Rules,
   edit used: [DigitSet],
   cell: Cell,
@@ -71,11 +83,13 @@ inline fn add_to_regions(
   first: Size,
 ) -> LaneSet {
   var repeats: u64 = 0
-  for block in first / width..rules.geometry.layout.blocks {
-    (own, before) = (rules.geometry.layout.own(cell, block), load(used, block * width))
+  spots = rules.geometry.layout.spots.chunk(cell, blocks.all)
+  for block in 0..blocks.all {
+    (own, before) = (spots[block].own, load(used, block * width))
     added = vector.of(k => if own[k] != 0 { digit } else { 0 })
     store(edit used, block * width, union(before, added))
-    repeats |= vector.lanes_where(k => before[k] & added[k] != 0) >> max(first - block * width, 0)
+    earlier_count = (first - block * width).clamp(0, width)
+    repeats |= u64(vector.lanes_where(k => before[k] & added[k] != 0)) >> earlier_count
   }
 
   u32(repeats)
@@ -86,21 +100,34 @@ inline fn add_to_regions(
 simd fn Solver.start(edit self, barred: (Cell, Digit)?) -> Bool {
   simd512.enable()
   hint.no_inline()
+  match (@rules.layout.blocks, @rules.geometry.layout.blocks) {
+    (1, 1) => @start_in(Blocks { full: 1, all: 1 }, barred)
+    (1, 2) => @start_in(Blocks { full: 1, all: 2 }, barred)
+    (2, 2) => @start_in(Blocks { full: 2, all: 2 }, barred)
+    (full, all) => @start_in(Blocks { full, all }, barred)
+  }
+}
+
+// How many vectors cover the full regions, and all the regions. As in `by_blocks`, the usual
+// numbers get their own copies of the code.
+data Blocks { full: Size, all: Size }
+
+inline fn Solver.start_in(edit self, blocks: Blocks, barred: (Cell, Digit)?) -> Bool {
   @pending_count = 0
-  @clues.update(@rules, @masks)
+  @clues.update(blocks, @rules, @masks)
   if @clues.repeated != 0 { return false }
 
-  vector.copy_all(@clues.in_regions, edit @clues.used)
+  vector.copy_all(@clues.in_regions[..blocks.all * width], edit @clues.used[..blocks.all * width])
   for wave in @rules.region_waves {
-    if not @spread_clues(wave) { return false }
+    if not @spread_clues(blocks, wave) { return false }
   }
 
-  for block in 0..@rules.layout.blocks { @find_places(block, barred) }
+  for block in 0..blocks.full { @find_places(blocks, block, barred) }
   true
 }
 
 // A cell that this decides counts as a clue in the later regions.
-inline fn Solver.spread_clues(edit self, wave: RegionWave) -> Bool {
+inline fn Solver.spread_clues(edit self, blocks: Blocks, wave: RegionWave) -> Bool {
   var used = [u16(0); max_wave_regions]
   used.copy_from(@clues.used[wave.regions.first..wave.regions.first + max_wave_regions])
   first_new = @pending_count
@@ -125,7 +152,8 @@ inline fn Solver.spread_clues(edit self, wave: RegionWave) -> Bool {
 
   for cell in @pending[first_new..@pending_count] {
     digit = @masks[cell]
-    if digit == 0 or add_to_regions(@rules, edit @clues.used, cell, digit, wave.regions.end) != 0 {
+    if digit == 0
+        or add_to_regions(blocks, @rules, edit @clues.used, cell, digit, wave.regions.end) != 0 {
       return false
     }
   }
@@ -146,21 +174,21 @@ inline fn Solver.insert_pending(edit self, ranks: [u8], first: Size, cell: Cell)
 
 // The places follow from the clues alone. They catch up with the masks as the pending cells are
 // cleared from their peers.
-inline fn Solver.find_places(edit self, block: Size, barred: (Cell, Digit)?) {
+inline fn Solver.find_places(edit self, blocks: Blocks, block: Size, barred: (Cell, Digit)?) {
   layout = @rules.layout
   var open = layout.every_position[block], scarce = vector.all(0)
   for bit in 0..@top_digit {
-    open = without(open, @clues.spots[bit * layout.blocks + block].own)
+    open = without(open, @clues.spots[bit * blocks.full + block].own)
   }
 
   for bit in 0..@top_digit {
-    Spot { own, peers } = @clues.spots[bit * layout.blocks + block]
+    Spot { own, peers } = @clues.spots[bit * blocks.full + block]
     var places = without(open, peers)
     if barred is some((cell, digit)) and digit == bit + 1 {
       places = without(places, layout.own(cell, block))
     }
 
-    store(edit @places, (bit * layout.blocks + block) * width, places)
+    store(edit @places, (bit * blocks.full + block) * width, places)
     mask = u16(1) << bit
     scarce = vector.of(k => if (places[k] & (places[k] -% 1)) | own[k] == 0 {
       scarce[k] | mask

@@ -24,6 +24,9 @@ pub type Boards {
   opening: List<Vector>,  // Each cell's wrong marks before any deduction, so none for a clue.
   before: List<Vector>,   // Its wrong marks before the sweep that's under way.
 
+  // For every four positions of a region, the digits in each choice among them.
+  unions: List<[Vector; 16]>,
+
   // For each sum, the sets of digits that make its total. A lane with fewer has empty ones.
   combinations: List<List<Vector>>,
 }
@@ -35,6 +38,7 @@ pub fn Boards.new(plan: Plan) -> Boards {
     cells: List.filled(plan.cell_count, Marks { right: vector.all(0), wrong: vector.all(0) }),
     opening: blank,
     before: blank,
+    unions: List.filled(4, [vector.all(0); 16]),
     combinations: List.filled(plan.sums.size, List<Vector>()),
   }
 }
@@ -102,15 +106,18 @@ data Group { right: [Vector; max_digit], wrong: [Vector; max_digit] }
 inline fn Group.mask(self, at: Int) -> Vector { union(@right[at], @wrong[at]) }
 
 // Lets `narrow` change each full region's wrong marks, and passes it the region's size.
-// The usual sizes each get a copy of the code, whose loops are unrolled and work in registers.
 inline fn Boards.for_each_group(edit self, narrow: fn(edit Group, Digit)) {
-  match @plan.top_digit {
-    6 => @for_each_group_of(6, narrow)
-    7 => @for_each_group_of(7, narrow)
-    8 => @for_each_group_of(8, narrow)
-    9 => @for_each_group_of(9, narrow)
-    16 => @for_each_group_of(16, narrow)
-    else => @for_each_group_of(@plan.top_digit, narrow)
+  by_size(@plan.top_digit, size => @for_each_group_of(size, narrow))
+}
+
+// The usual sizes each get a copy of the code, whose loops are unrolled and work in registers.
+inline fn by_size(size: Digit, work: fn(Digit)) {
+  match size {
+    6 => work(6)
+    7 => work(7)
+    9 => work(9)
+    16 => work(16)
+    else => work(size)
   }
 }
 
@@ -189,16 +196,14 @@ inline fn Boards.only_on(edit self, lanes: LaneSet, sweep: fn(edit Boards)) -> L
 pub simd fn Boards.sweep_pairs(edit self, lanes: LaneSet) -> LaneSet {
   simd512.enable()
   @only_on(lanes, (edit boards) => {
-    boards.lock_digits()
+    by_size(boards.plan.top_digit, size => boards.lock_digits(size))
     boards.for_each_group((edit group, size) => use_up_pairs(edit group, size))
     boards.use_up_huddles(boards.plan.pairs, 2)
   })
 }
 
-inline fn Boards.lock_digits(edit self) {
-  // For every four positions of a region, the digits in each choice among them.
-  var unions = [[vector.all(0); 16]; 4]
-  size = @plan.top_digit
+inline fn Boards.lock_digits(edit self, size: Digit) {
+  edit unions = @unions[..4]
   edit cells = @cells[..]
   for number, locks in @plan.locks {
     region = @plan.full_regions[number]
