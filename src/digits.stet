@@ -74,33 +74,6 @@ pub fn list(set: DigitSet) -> List<Digit> {
   members
 }
 
-// Returns every way to choose `count` different digits from the pool that add up to the total.
-pub fn combinations(pool: DigitSet, count: Int, total: Int) -> List<DigitSet> {
-  var found = List<DigitSet>()
-  add_combinations(edit found, 0, pool, count, total)
-  found
-}
-
-fn add_combinations(
-  edit found: List<DigitSet>,
-  chosen: DigitSet,
-  pool: DigitSet,
-  count: Int,
-  total: Int,
-) {
-  if count == 0 {
-    if total == 0 { found.push(chosen) }
-    return
-  }
-
-  var rest = pool
-  while rest != 0 and count * lowest(rest) <= total <= count * highest(rest) {
-    digit = lowest(rest)
-    rest &= rest - 1
-    add_combinations(edit found, chosen | only(digit), rest, count - 1, total - digit)
-  }
-}
-
 // Returns the items whose positions have their bit set.
 pub fn pick<T: Copy>(items: [T], positions: u16) -> List<T> {
   var picked = List<T>()

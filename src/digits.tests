@@ -1,3 +1,5 @@
+import ./plain { combinations }
+
 expect list(between(3, 5)) == [3, 4, 5]
 expect list(between(-4, 1)) == [1] and list(between(16, 99)) == [16] and between(5, 4) == 0
 expect combinations(at_most(9), 3, 8).map(set => list(set)) == [[1, 2, 5], [1, 3, 4]]

@@ -1,6 +1,6 @@
 // What the solvers look up about a design, worked out once.
 import ./design { Cell, Design, max_side }
-import ./digits { DigitSet, at_most, max_digit }
+import ./digits { Digit, DigitSet, max_digit, only }
 import ./layout { Layout }
 import ./vector { LaneSet, width }
 
@@ -27,7 +27,7 @@ pub type Geometry {
   pub readonly regions_of: List<List<Size>>,  // for each cell
   pub readonly layout: Layout,                // of all the regions
   pub readonly full_lanes: List<LaneSet>,     // for each of its blocks
-  sets: List<List<List<DigitSet>>>,           // by their size, and then by their total
+  sets: Combinations,
 }
 
 pub fn Geometry.new(design: Design) -> Geometry {
@@ -56,12 +56,25 @@ pub fn Geometry.new(design: Design) -> Geometry {
   Geometry { peers, peer_bits, word_count, full_regions, regions_of, layout, full_lanes, sets }
 }
 
-fn all_combinations(design: Design) -> List<List<List<DigitSet>>> {
+// The sets of different digits, by their size and then by their total.
+type Combinations = List<List<List<DigitSet>>>
+
+fn all_combinations(design: Design) -> Combinations {
   top = design.top_digit
   largest = design.sum_cells().map(cells => cells.size).max() else 0
-  List.filled_by(min(largest, top) + 1, size => {
-    List.filled_by(size * top + 1, total => digits.combinations(at_most(top), size, total))
-  })
+  var all: Combinations =
+    List.filled_by(min(largest, top) + 1, size => List.filled(size * top + 1, List<DigitSet>()))
+  add_combinations(edit all, 0, 0, top)
+  all
+}
+
+// Adds the set, and each that's made from it by adding higher digits.
+fn add_combinations(edit all: Combinations, set: DigitSet, total: Size, top: Digit) {
+  all[set.count_ones()][total].push(set)
+  if set.count_ones() + 1 == all.size { return }
+  for digit in set.bit_width() + 1..=top {
+    add_combinations(edit all, set | only(digit), total + digit, top)
+  }
 }
 
 // Returns the sets of `size` different digits that make the total. Some sum has to have that many

@@ -19,9 +19,12 @@ import ./wording { Wording }
 // Puzzles are printed in whole batches of this many, until a batch has one that can't be set.
 const batch_size = 256
 
-// Batches are drafted together, up to about this many cells, and a core writes this many at a time.
-const drafted_cells = 180_000
-const written_cells = 400
+// This many batches are drafted together, or fewer if they'd have more than this many cells.
+const max_drafted_batches = 8
+const max_drafted_cells = 180_000
+
+// A core writes enough pages at a time to have this many cells.
+const written_cells = 150
 
 type Count = Int where 1 <= it <= 1_000_000_000
 type Seed = Int where it >= 0
@@ -84,7 +87,7 @@ fn print_puzzles(workshop: Workshop, look: Look, first: Int, count: Size) -> Int
 
       out
     },
-    (edit _, take text) => io.with_stdout(add => add(text)),
+    (edit _, take text) => io.write_stdout(text),
   )
 
   if failure is some(reason) { fail reason }
@@ -108,7 +111,8 @@ fn run(options: Options) {
   (rules, plan) = (Rules.new(design, geometry), Plan.new(design, geometry))
   workshop = Workshop { design, rules, plan, request }
   var trial_count = 0
-  step = batch_size * max(drafted_cells / (batch_size * design.cell_count()), 1)
+  batch_count = max_drafted_cells / (batch_size * design.cell_count())
+  step = batch_size * batch_count.clamp(1, max_drafted_batches)
   for done in 0..options.count by step {
     trial_count += print_puzzles(workshop, look, done + 1, min(step, options.count - done))
   }
@@ -147,6 +151,7 @@ fn main() -> u8 {
     return match e {
       Failure(failure) => report(1, describe(failure, options.grade))
       design_file.Mistake(mistake) => report(2, "line {mistake.line_number}: {mistake.message}")
+      io.Error { reason: :closed, .. } => 141  // as for any program whose reader has gone
       io.Error(error) => report(2, "{error}")
     }
   }

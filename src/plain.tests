@@ -2,7 +2,7 @@
 import random { Rng }
 import ./design { Cell, Clues, Design }
 import ./design_file
-import ./digits { Digit }
+import ./digits { Digit, DigitSet, highest, lowest, only }
 
 pub const classic = "grid 9x9 digits 9\nrows\ncolumns\nboxes 3x3"
 
@@ -116,4 +116,31 @@ pub fn random_cages(edit rng: Rng) -> Design {
 
   if rng.chance(0.5) { lines.push("rise r1c1 r1c2 r2c2") }
   design_file.parse(lines.join("\n"))
+}
+
+// Returns every way to choose `count` different digits from the pool that add up to the total.
+pub fn combinations(pool: DigitSet, count: Int, total: Int) -> List<DigitSet> {
+  var found = List<DigitSet>()
+  add_combinations(edit found, 0, pool, count, total)
+  found
+}
+
+fn add_combinations(
+  edit found: List<DigitSet>,
+  chosen: DigitSet,
+  pool: DigitSet,
+  count: Int,
+  total: Int,
+) {
+  if count == 0 {
+    if total == 0 { found.push(chosen) }
+    return
+  }
+
+  var rest = pool
+  while rest != 0 and count * lowest(rest) <= total <= count * highest(rest) {
+    digit = lowest(rest)
+    rest &= rest - 1
+    add_combinations(edit found, chosen | only(digit), rest, count - 1, total - digit)
+  }
 }

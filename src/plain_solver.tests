@@ -4,6 +4,7 @@ import random { Rng }
 import ./design { Cell, Clues, Design, Rise }
 import ./digits { Digit, DigitSet, at_most, between, has_several, highest, lowest, only }
 import ./geometry { Geometry }
+import ./plain
 import ./solver { Outcome }
 
 // `combinations` is none if a digit may repeat in the sum.
@@ -48,7 +49,7 @@ pub fn PlainSolver.new(design: Design, geometry: Geometry, take rng: Rng) -> Pla
     cells: sum.cells,
     total: sum.total,
     combinations: if geometry.all_see_each_other(sum.cells) {
-      digits.combinations(all_digits, sum.cells.size, sum.total)
+      plain.combinations(all_digits, sum.cells.size, sum.total)
     } else {
       none
     },

@@ -34,8 +34,10 @@ table Stage          | grade: Grade | urgency: Int | is_in_solver: Bool {
 // A two-link chain removes whatever an X-wing does.
 const chain_techniques = [Technique.y_wing, :two_link_chain]
 
-// After this many guesses, it's quicker to look for chains than for a second solution.
+// A search of up to this many guesses is quicker than looking for chains, or than sweeping this few
+// boards for triples.
 const short_search = 16
+const few_boards = 2
 
 data Level {
   stage: Stage,
@@ -192,6 +194,9 @@ fn Trials.most_urgent(self) -> Size {
 
 fn Trials.work_on(edit self, at: Size) {
   Level { stage, waiting, reached } = @levels[at]
+  if stage == :chains or (stage == :triples and waiting.count_ones() <= few_boards) {
+    if @end_those_with_second_solutions(waiting) { return }
+  }
 
   // A sweep is free for other boards, if it can't affect their grade or their verdict.
   changed = match stage {
@@ -202,7 +207,7 @@ fn Trials.work_on(edit self, at: Size) {
     :triples => @boards.sweep_triples(reached)
     :other_combinations => @deduce_on_each(waiting, [:sum_combinations])
     :other_arrangements => @deduce_on_each(waiting, [:sum_arrangements])
-    :chains => @deduce_on_each(waiting & ~@find_second_solutions(waiting), chain_techniques)
+    :chains => @deduce_on_each(waiting, chain_techniques)
   }
 
   var found: LaneSet = 0
@@ -228,19 +233,23 @@ fn Trials.sweep_remainders(edit self) -> LaneSet {
   if @plan.sums.is_empty() and @plan.rises.is_empty() { 0 } else { @boards.sweep_remainders() }
 }
 
-// Most boards that get this far have a second solution, and then no deduction can help.
-fn Trials.find_second_solutions(edit self, lanes: LaneSet) -> LaneSet {
-  var found: LaneSet = 0
+// Most boards that get this far have a second solution, and then no deduction can help. Returns
+// whether it ended any trial.
+fn Trials.end_those_with_second_solutions(edit self, lanes: LaneSet) -> Bool {
+  var has_ended = false
   for_each_lane(lanes & ~@searched, lane => {
     (solution, cell) = (@runs[lane].attempt.solution[..], @emptied[lane])
     @solver.set_totals(@design.totals_in(solution))
     given = @boards.as_clues(lane)
     outcome = @solver.solve_without(edit @history, given, cell, solution[cell], short_search)
-    found |= u32(outcome == :solved) << lane
+    @searched |= bit(lane)
+    if outcome == :solved {
+      @end_trial(lane, false)
+      has_ended = true
+    }
   })
 
-  @searched |= lanes
-  found
+  has_ended
 }
 
 // Uses the second solver's own code, for the deductions that have no sweep.

@@ -62,7 +62,7 @@ inline fn find_joined_links(
               link = link_in(board, digit, other_block * width + joined.trailing_zeros())
               joined &= joined - 1
               for second in [link, reversed(link)] {
-                if are_joined(board, first, second) & is_useful(digit, first, second) {
+                if are_joined(board, first, second) and is_useful(digit, first, second) {
                   return (digit, first, second)
                 }
               }

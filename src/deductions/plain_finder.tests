@@ -3,6 +3,7 @@
 import /src/board { Board }
 import /src/design { Cell, Sum }
 import /src/digits { Digit, DigitSet, at_most, between, has_several, highest, lowest, only }
+import /src/plain
 import /src/step { Deduction, Link, Reason, Removal, Technique }
 
 pub fn find(technique: Technique, board: Board) -> Deduction? {
@@ -141,7 +142,7 @@ fn sum_combinations(board: Board) -> Deduction? {
   for sum in board.design.sums {
     rest = unfilled(board, sum)
     if rest.cells.is_empty() or not board.geometry.all_see_each_other(rest.cells) { continue }
-    var sets = digits.combinations(board.marks_in(rest.cells), rest.cells.size, rest.total)
+    var sets = plain.combinations(board.marks_in(rest.cells), rest.cells.size, rest.total)
     sets.retain(set => rest.cells.all(cell => board.marks[cell] & set != 0))
 
     var usable: DigitSet = 0
