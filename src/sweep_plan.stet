@@ -13,7 +13,9 @@ pub data Lock { outside: [Nibble; 4], witnesses: Cells }
 pub type Nibble = u8 where it < 16
 
 // Two or three cells that share a region, but no full one, and the cells that see them all.
-pub data Huddle { cells: Cells, witnesses: Cells }
+pub data Huddle { positions: u16, witnesses: Cells }
+
+pub data Huddles { region: Cells, all: List<Huddle> }
 
 pub data SumPlan { cells: Cells, can_repeat: Bool }
 
@@ -30,8 +32,8 @@ pub data Plan {
   full_regions: List<[SmallCell; max_digit]>,
   other_regions: List<Cells>,  // Those that lie within a full one are left out.
   locks: List<List<Lock>>,     // for each full region
-  pairs: List<Huddle>,
-  triples: List<Huddle>,
+  pairs: List<Huddles>,
+  triples: List<Huddles>,
   rises: List<Rise>,
   sums: List<SumPlan>,
   divided_regions: List<Divided>,
@@ -74,8 +76,8 @@ pub fn Plan.new(design: Design, geometry: Geometry) -> Plan {
     full_regions: full.map(cells => packed(cells)),
     other_regions: others.map(cells => compact(cells)),
     locks: full.map(cells => locks(geometry, cells)),
-    pairs: others.flat_map(cells => huddles(geometry, cells, 2)),
-    triples: others.flat_map(cells => huddles(geometry, cells, 3)),
+    pairs: others.map(cells => huddles(geometry, cells, 2)),
+    triples: others.map(cells => huddles(geometry, cells, 3)),
     rises: design.rises,
     sums: sums.map(cells => SumPlan {
       cells: compact(cells),
@@ -109,7 +111,7 @@ fn locks(geometry: Geometry, region: [Cell]) -> List<Lock> {
   })
 }
 
-fn huddles(geometry: Geometry, region: [Cell], size: Int) -> List<Huddle> {
+fn huddles(geometry: Geometry, region: [Cell], size: Int) -> Huddles {
   var found = List<Huddle>()
   for positions in 0..1 << region.size {
     if positions.count_ones() != size { continue }
@@ -118,11 +120,11 @@ fn huddles(geometry: Geometry, region: [Cell], size: Int) -> List<Huddle> {
     witnesses =
       geometry.peers[cells[0]].filter(peer => cells[1..].all(cell => geometry.sees(cell, peer)))
     if not witnesses.is_empty() {
-      found.push(Huddle { cells: compact(cells), witnesses: compact(witnesses) })
+      found.push(Huddle { positions: u16(positions), witnesses: compact(witnesses) })
     }
   }
 
-  found
+  Huddles { region: compact(region), all: found }
 }
 
 fn divide(region: [Cell], sums: [List<Cell>]) -> Divided? {

@@ -11,8 +11,8 @@ part sum_sweeps
 
 import cpu/simd512
 import ./design { Cell }
-import ./digits { Digit, DigitSet, high_gap, low_gap, max_digit, only }
-import ./sweep_plan { Divided, Huddle, Plan }
+import ./digits { Digit, DigitSet, has_several, high_gap, low_gap, max_digit, only }
+import ./sweep_plan { Divided, Huddles, Plan }
 import ./vector { Lane, LaneSet, Vector, union, without }
 
 // The cell is decided when it has no wrong marks.
@@ -198,7 +198,7 @@ pub simd fn Boards.sweep_pairs(edit self, lanes: LaneSet) -> LaneSet {
   @only_on(lanes, (edit boards) => {
     by_size(boards.plan.top_digit, size => boards.lock_digits(size))
     boards.for_each_group((edit group, size) => use_up_pairs(edit group, size))
-    boards.use_up_huddles(boards.plan.pairs, 2)
+    boards.use_up_huddles(boards.plan.pairs, 2, lanes)
   })
 }
 
@@ -255,13 +255,28 @@ inline fn Group.keep_apart(edit self, at: Int, digits: Vector) {
     vector.of(k => if right[k] & digits[k] == 0 { wrong[k] & ~digits[k] } else { wrong[k] })
 }
 
-inline fn Boards.use_up_huddles(edit self, huddles: [Huddle], size: u16) {
-  for huddle in huddles {
-    var held = vector.all(0)
-    for cell in huddle.cells { held = union(held, @mask(cell)) }
-    used_up = vector.of(k => if u16(held[k].count_ones()) == size { held[k] } else { 0 })
-    if vector.lanes_where(k => used_up[k] != 0) == 0 { continue }
-    for cell in huddle.witnesses { @rub_out(cell, used_up) }
+inline fn Boards.use_up_huddles(edit self, regions: [Huddles], size: u16, lanes: LaneSet) {
+  for huddles in regions {
+    // Only a cell that has from two to `size` marks on one of the boards can take part.
+    var able: u16 = 0
+    for at, cell in huddles.region {
+      mask = @mask(cell)
+      small = vector.lanes_where(k => has_several(mask[k]) & (u16(mask[k].count_ones()) <= size))
+      able |= u16(small & lanes != 0) << at
+    }
+
+    if able.count_ones() < size { continue }
+    for huddle in huddles.all {
+      if huddle.positions & ~able != 0 { continue }
+      var held = vector.all(0)
+      vector.for_each_lane(huddle.positions, at => {
+        held = union(held, @mask(huddles.region[at]))
+      })
+
+      used_up = vector.of(k => if u16(held[k].count_ones()) == size { held[k] } else { 0 })
+      if vector.lanes_where(k => used_up[k] != 0) == 0 { continue }
+      for cell in huddle.witnesses { @rub_out(cell, used_up) }
+    }
   }
 }
 
@@ -270,7 +285,7 @@ pub simd fn Boards.sweep_triples(edit self, lanes: LaneSet) -> LaneSet {
   simd512.enable()
   @only_on(lanes, (edit boards) => {
     boards.for_each_group((edit group, size) => confine_sets(edit group, size))
-    boards.use_up_huddles(boards.plan.triples, 3)
+    boards.use_up_huddles(boards.plan.triples, 3, lanes)
   })
 }
 
