@@ -7,7 +7,7 @@ import ./vector
 // Each count of digits divides this, so a cell's conflicts for each of its digits is a whole number
 // of these parts. The table has the parts for each count from 1, which is never chosen.
 const parts = 720_720
-const parts_for_count: [u32; 16] = shares()
+const parts_for_count: [Share; 16] = shares()
 
 // Up to this many conflicts, a score fits in 32 bits.
 const max_light = Int(u32.max_value()) / (parts / 2)
@@ -15,8 +15,11 @@ const max_light = Int(u32.max_value()) / (parts / 2)
 // Lane k has bits 0 to k.
 const up_to = vector.of(k => digits.at_most(k + 1))
 
-fn shares() -> [u32; 16] {
-  var all = [u32(0); 16]
+type Light = u32 where it <= max_light
+type Share = u32 where it <= parts / 2
+
+fn shares() -> [Share; 16] {
+  var all: [Share; 16] = [0; 16]
   for count in 2..=16 { all[count - 1] = u32(parts / count) }
   all
 }
@@ -28,7 +31,7 @@ pub type History {
   conflicts: List<Int>,
 
   // The same, for as long as none is above `max_light`. Zeros fill the last vector.
-  light_conflicts: List<u32>,
+  light_conflicts: List<Light>,
   is_light: Bool = true,
 }
 
@@ -58,7 +61,7 @@ pub inline fn History.pick(edit self, choices: DigitSet) -> DigitSet {
 }
 
 // Returns the first undecided cell that has the fewest digits for its number of conflicts. The
-// masks have to fill whole vectors.
+// masks have to fill whole vectors. An empty one wraps round the table, but has no conflicts.
 pub inline fn History.best_cell(self, masks: [DigitSet]) -> Cell? {
   if not @is_light { return @best_heavy_cell(masks) }
   var best = [u32(0); 16], best_at = [u32(0); 16]
@@ -66,7 +69,7 @@ pub inline fn History.best_cell(self, masks: [DigitSet]) -> Cell? {
     (chunk, conflicts) = (masks[first..first + 16], @light_conflicts[first..first + 16])
     at = u32(first)
     for k in 0..16 {
-      score = conflicts[k] *% parts_for_count[(u32(chunk[k]).count_ones() - 1) & 15]
+      score = conflicts[k] * parts_for_count[(u32(chunk[k]).count_ones() - 1) & 15]
       best_at[k] = if score > best[k] { at } else { best_at[k] }
       best[k] = max(best[k], score)
     }

@@ -26,6 +26,9 @@ const max_drafted_cells = 180_000
 // A core writes enough pages at a time to have this many cells.
 const written_cells = 150
 
+// Texts of one size can reuse each other's memory.
+const usual_text_size = 32_000
+
 type Count = Int where 1 <= it <= 1_000_000_000
 type Seed = Int where it >= 0
 
@@ -81,6 +84,7 @@ fn print_puzzles(workshop: Workshop, look: Look, first: Int, count: Size) -> Int
     0,
     start => {
       var out = ""
+      out.reserve(usual_text_size)
       for at in start..min(start + step, drafts.size) {
         add_page(edit out, workshop, look, first + at, drafts[at])
       }

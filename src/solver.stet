@@ -5,7 +5,6 @@
 // change nothing.
 part solver_start, solver_sums
 
-import hint
 import cpu/simd512
 import ./design { Cell, Rise }
 import ./digits { Digit, DigitSet, at_most, has_several, high_gap, highest, low_gap, lowest, only }
@@ -177,7 +176,6 @@ fn Solver.places_from_masks(edit self) {
 // Makes the guess, and applies the rules, cheapest first, until none of them narrows a mask.
 simd fn Solver.settle(edit self, guess: Guess, edit history: History) -> Bool {
   simd512.enable()
-  hint.no_inline()
   by_blocks(@rules, blocks => {
     @narrow(blocks, guess.cell, guess.choice)
     loop {

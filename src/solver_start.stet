@@ -99,7 +99,6 @@ inline fn add_to_regions(
 // one.
 simd fn Solver.start(edit self, barred: (Cell, Digit)?) -> Bool {
   simd512.enable()
-  hint.no_inline()
   match (@rules.layout.blocks, @rules.geometry.layout.blocks) {
     (1, 1) => @start_in(Blocks { full: 1, all: 1 }, barred)
     (1, 2) => @start_in(Blocks { full: 1, all: 2 }, barred)

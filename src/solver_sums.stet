@@ -39,7 +39,6 @@ pub fn Solver.set_totals(edit self, totals: [Int]) {
 // no solution.
 simd fn Solver.narrow_rises_and_sums(edit self, edit history: History) -> Bool? {
   simd512.enable()
-  hint.no_inline()
   var has_changed = false
   is_possible = by_blocks(@rules, blocks => {
     for rise in @rules.rises {
@@ -78,11 +77,12 @@ simd fn Solver.narrow_rises_and_sums(edit self, edit history: History) -> Bool? 
 inline fn Sums.weigh(edit self, wave: SumWave, masks: [DigitSet; max_cells]) -> (LaneSet, LaneSet) {
   for (cell, slot) in wave.sources { @before[slot] = masks[cell] }
 
+  // A spare position's mask is empty, and adds nothing to either bound.
   var least = vector.all(0), most = vector.all(0), present = vector.all(0)
   for position, edit filled in @after {
     mask = load(@before, position * width)
-    least = vector.of(k => least[k] +% low_gap(mask[k]) % 16)
-    most = vector.of(k => most[k] +% u16(15).saturating_sub(high_gap(mask[k])))
+    least = vector.of(k => least[k] + low_gap(mask[k]) % 16)
+    most = vector.of(k => most[k] + u16(15).saturating_sub(high_gap(mask[k])))
     present = union(present, mask)
     filled = vector.choose(mask, mask, vector.all(u16.max_value()))
   }

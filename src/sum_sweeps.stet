@@ -21,7 +21,7 @@ pub simd fn Boards.sweep_remainders(edit self) -> LaneSet {
     var open_count = vector.all(0)
     for cell in sum.cells {
       wrong = @cells[cell].wrong
-      open_count = vector.of(k => open_count[k] +% min(wrong[k], 1))
+      open_count = vector.of(k => open_count[k] + min(wrong[k], 1))
     }
 
     last = vector.of(k => if open_count[k] == 1 { u16.max_value() } else { 0 })
@@ -74,8 +74,8 @@ inline fn Boards.keep_in_range(edit self, cells: [u16]) {
   var room_up = vector.all(0), room_down = vector.all(0)
   for cell in cells {
     (mask, right) = (@mask(cell), @cells[cell].right)
-    room_up = vector.of(k => room_up[k] +% low_gap(right[k]) -% low_gap(mask[k]))
-    room_down = vector.of(k => room_down[k] +% 15 -% low_gap(right[k]) -% high_gap(mask[k]))
+    room_up = vector.of(k => room_up[k] + (low_gap(right[k]) - low_gap(mask[k])))
+    room_down = vector.of(k => room_down[k] + (high_gap(right[k]) - high_gap(mask[k])))
   }
 
   for cell in cells {
@@ -129,11 +129,11 @@ inline fn Boards.arrange(edit self, cells: [u16], open: [Vector], lanes: LaneSet
     c = vector.choose(is_open, b, c)
     b = vector.choose(is_open, a, b)
     a = vector.choose(is_open, mask, a)
-    count = vector.of(k => count[k] +% min(is_open[k], 1))
-    total = vector.of(k => total[k] +% (if is_open[k] != 0 { low_gap(right[k]) +% 1 } else { 0 }))
+    count = vector.of(k => count[k] + min(is_open[k], 1))
+    total = vector.of(k => total[k] + (if is_open[k] != 0 { low_gap(right[k]) + 1 } else { 0 }))
   }
 
-  if lanes & vector.lanes_where(k => count[k] -% 1 < 3) == 0 { return }
+  if lanes & vector.lanes_where(k => (count[k] >= 1) & (count[k] <= 3)) == 0 { return }
   var (keep_a, keep_b) = partners(a, b, total)
   keep_a = vector.of(k => {
     alone = u16(1) <<% Int((total[k] -% 1) & 15)
@@ -152,7 +152,7 @@ inline fn Boards.arrange(edit self, cells: [u16], open: [Vector], lanes: LaneSet
     (fit_a, fit_b) = partners(
       vector.of(k => if third[k] & digit != 0 { a[k] & ~digit } else { 0 }),
       vector.of(k => b[k] & ~digit),
-      vector.of(k => total[k] -% value),
+      vector.of(k => total[k].saturating_sub(value)),
     )
 
     keep_a = union(keep_a, fit_a)
@@ -176,13 +176,14 @@ inline fn Boards.arrange(edit self, cells: [u16], open: [Vector], lanes: LaneSet
 // Returns the digits of each mask that make the total with a different digit of the other.
 // Reversing a mask turns each digit d into 17 - d, and a shift then turns that into the total less
 // d.
+// A shift wraps only for a total that no two digits make, and that lane's result is dropped.
 inline fn partners(a: Vector, b: Vector, total: Vector) -> (Vector, Vector) {
   up = vector.of(k => total[k].saturating_sub(17) & 15)
   down = vector.of(k => u16(17).saturating_sub(total[k]) & 15)
   fit = vector.of(k => {
     half = (~total[k] & 1) <<% Int(((total[k] >> 1) -% 1) & 15)
     wanted = (b[k].reverse_bits() >> Int(down[k] & 15)) <<% Int(up[k] & 15)
-    if total[k] -% 2 <= 30 { a[k] & wanted & ~half } else { 0 }
+    if (total[k] >= 2) & (total[k] <= 32) { a[k] & wanted & ~half } else { 0 }
   })
 
   (fit, vector.of(k => (fit[k].reverse_bits() >> Int(down[k] & 15)) <<% Int(up[k] & 15)))
