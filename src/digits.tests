@@ -27,3 +27,9 @@ test "the combinations are just the subsets that add up" (
     .filter(set => set & ~u16(pool) == 0 and list(set).size == count and list(set).sum() == total)
   expect combinations(pool, count, total).sorted() == expected
 }
+
+test "a set keeps the digits within its room" (set: DigitSet, up: u8, down: u8) {
+  (above, below) = (u16(up % 20), u16(down % 20))
+  expected = list(set).filter(digit => highest(set) - below <= digit <= lowest(set) + above)
+  expect list(within_room(set, above, below)) == expected
+}

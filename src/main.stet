@@ -65,7 +65,7 @@ fn add_page(edit out: Text, workshop: Workshop, look: Look, number: Int, draft: 
 // Prints the puzzles from number `first` on, and returns how many trials they took.
 fn print_puzzles(workshop: Workshop, look: Look, first: Int, count: Size) -> Int {
   var drafts = List<Draft>(), failure: Failure? = none
-  for ending in take stock.draft(workshop, first, count) {
+  for ending in take stock.draft(workshop, first, count, cores.count()) {
     match take ending {
       :found(draft) => drafts.push(draft)
       :failed(reason) => {

@@ -143,3 +143,18 @@ test "a fill that starts again stops at its limit, and doesn't call the design i
     expect solver.fill(1000) == :gave_up
   })
 }
+
+test "it undoes more guesses in a row than it keeps the places for" {
+  design = design_file.parse(plain.classic)
+  with_solver(design, 1, (edit solver) => {
+    expect solver.fill(1000) == :solved and solver.fast.guesses.size > ring_size
+    filled = solver.solution()
+    while solver.fast.guesses.pop() is not none {
+      solver.fast.restore()
+      restored = copy solver.fast.places
+      solver.fast.places_from_masks()
+      expect restored == solver.fast.places
+      expect every cell, digit in filled { digits.has(solver.fast.masks[cell], digit) }
+    }
+  })
+}

@@ -16,9 +16,9 @@ fn Queue.hand_out(edit self, held_count: Size, has_failed: Bool) -> Int? {
 }
 
 // Returns the endings of `count` puzzles from `first` on. It may stop short after one that failed.
-pub fn draft(workshop: Workshop, first: Int, count: Size) -> List<Ending> {
+pub fn draft(workshop: Workshop, first: Int, count: Size, max_cores: Int) -> List<Ending> {
   // A few puzzles are held back, for the cores that get through theirs first.
-  core_count = min(cores.count(), count)
+  core_count = min(max_cores, count)
   share = count.ceil_div(core_count)
   most_held = max(share - 6, share.ceil_div(2))
   shares = with Numbers = Queue { next: first, end: first + count, most_held } {

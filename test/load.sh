@@ -1,6 +1,6 @@
 #!/bin/sh
 # Sets the ticket's stock of puzzles, and checks that each page is what it has always been.
-# Run it as: time PROGRAM=tmp/main slow/load.sh
+# Run it as: time PROGRAM=tmp/main test/load.sh
 set -e
 here=$(dirname "$0")
 
