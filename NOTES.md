@@ -6,6 +6,9 @@
 - **May a digit repeat among cells that total a sum?** The spec doesn't say, so the editor chooses:
   it may in a `sum`, and may not in a `cage`.
 - **Are cells that touch at a corner neighbors?** Taken as no. Neighbors share a side.
+- **Does the fast solver have to search in every trial?** Taken as no. Where narrowing the masks finds
+  the removed digit again, that is the check of uniqueness. The puzzles are those that a search in every
+  trial would give, which includes its limit of 2,000 guesses, below.
 - **How large can a grid be?** The spec gives no size. A mask has 16 bits, so digits go up to 16.
   A side has at most 32 cells, which is about what a printed page can show.
 
@@ -17,6 +20,7 @@
 5. A harder deduction is used only when no easier one applies.
 6. A puzzle's grade is that of the hardest deduction used.
 7. The page tells me every rule that I need to solve the puzzle.
+8. The same design, seed and options give the same puzzles, on any number of cores.
 
 ## Other rules that a user would notice
 - `--grade` means exactly that grade. Without it, a puzzle has whatever grade it comes to.

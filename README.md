@@ -69,15 +69,22 @@ A *full* region has as many cells as there are digits. Two cells *see* each othe
 
 ## Speed
 
-Measured on four cores. A trial is one attempt to remove a clue, and its time includes both solvers.
+Measured on four cores with AVX-512. With only AVX2 it takes about 1.4 times as long. A trial is one
+attempt to remove a clue.
 
 | Design | Puzzles a second | Trials a second |
 |-|-:|-:|
-| classic.txt (9x9) | 2,700 | 217,000 |
-| killer.txt (9x9 with cages) | 370 | 30,000 |
-| giant.txt (16x16) | 37 | 9,500 |
+| classic.txt (9x9) | 31,000 | 2,500,000 |
+| killer.txt (9x9 with cages) | 5,600 | 450,000 |
+| giant.txt (16x16) | 420 | 108,000 |
 
-One puzzle of the largest size, 32x32, takes about 5 seconds, or 20 if cages cover it.
+The stock of 15,950 puzzles in test/load.sh takes about 3 seconds, and no run in it needs more than
+about 8 MB. One puzzle of the largest size, 32x32, takes about 1.5 seconds.
+
+Each core runs the trials of 32 grids side by side, with a bitmask for each cell of each. A clue can go
+if the deductions find its digit again, which shows that there's still one solution. The fast solver
+searches only where its limit on guesses could change the puzzle, or to find a second solution sooner.
+If sums overlap, it searches in every trial, except for `--grade easy` and `--grade medium`.
 
 ## What's proved, checked and tested
 
@@ -91,10 +98,14 @@ One puzzle of the largest size, 32x32, takes about 5 seconds, or 20 if cages cov
 passing these checks. One that failed would stop the program.
 - The answer keeps every region, sum and rise, and agrees with every clue.
 - No step removes a correct digit or places a wrong one, and the steps fill every empty cell.
+- With `--grade`, the puzzle has that grade.
 
 **Only tested**
-- That a puzzle has exactly one solution. The fast solver has to find no second one, and the
-  deductions have to finish it from its clues, but neither is proved right. The tests compare the
-  first with a plain solver, and each deduction with a model of its definition, on random designs.
+- That a puzzle has exactly one solution. The deductions have to finish it from its clues before it's
+  printed, but they aren't proved to keep every solution. The tests count solutions with a plain
+  solver, and compare each deduction with a model of its definition, on random designs.
+- That the fast code sets the same puzzles as the plain code. The first versions of the solver, the
+  deductions, the setter and the text page are kept in the plain_*.tests files, and are compared with it
+  on the samples and on random designs. test/load.sh has checksums of their pages.
 - Reading a design, and the wording and drawing of pages. test/printed.py solves text pages again from
   what's printed alone.
