@@ -59,7 +59,11 @@ test "it finds what the plain solver finds" (seed: u32) {
   }
 }
 
-test "it finds what the plain solver finds, on larger grids" (seed: u32) {
+test "it finds what the plain solver finds, on larger grids" (seed: u32) { compare_larger(seed) }
+
+test "and on one that has only two regions" { compare_larger(1_134_914_877) }
+
+fn compare_larger(seed: u32) {
   var rng = random.new(seed)
   design = plain.random_design(edit rng, 5)
   with_solver(design, seed, (edit solver) => {
@@ -105,15 +109,28 @@ test "it does so with many regions in a cell, and sums that overlap" {
 fn compare_trials(design: Design, filled: [Digit], edit rng: random.Rng) {
   var clues: Clues = filled.map(digit => if rng.chance(0.5) { some(digit) } else { none })
   if rng.chance(0.1) { clues[0] = rng.between(1, design.top_digit) }
-  every_solution = plain.solutions(design, clues, Int.max_value())
   with_solver(design, 1, (edit solver) => {
     for cell, digit in filled {
-      others = every_solution.filter(solution => solution[cell] != digit)
       outcome = solver.solve_without(clues, cell, digit, 1_000_000)
-      expect outcome == if others.is_empty() { :impossible } else { :solved }
-      if outcome == :solved { expect others.has(solver.solution()) }
+      expect outcome == if can_differ(design, clues, cell, digit) { :solved } else { :impossible }
+      if outcome != :solved { continue }
+      found = solver.solution()
+      expect design.is_solved_by(found) and found[cell] != digit
+      expect every at, clue in clues { clue is none or clue == found[at] }
     }
   })
+}
+
+// A design with few rules has millions of solutions, so this asks for just one with each digit.
+fn can_differ(design: Design, clues: Clues, cell: Cell, digit: Digit) -> Bool {
+  for other in 1..=design.top_digit {
+    if other == digit or (clues[cell] is some(clue) and clue != other) { continue }
+    var with_other = copy clues
+    with_other[cell] = other
+    if not plain.solutions(design, with_other, 1).is_empty() { return true }
+  }
+
+  false
 }
 
 test "it settles a famously hard puzzle, unless it runs out of guesses" {
