@@ -51,8 +51,24 @@ pub fn Design.totals_in(self, filled: [Digit]) -> List<Int> {
   @totals() + @open_sums.map(cells => total_of(cells, filled))
 }
 
+// The design has the drawn one's grid and each of its rules, with a total for each open sum, and
+// has no other rule.
+pub spec fn settles(design: Design, drawn: Design) -> Bool {
+  design.rows == drawn.rows
+    and design.columns == drawn.columns
+    and design.top_digit == drawn.top_digit
+    and identical(design.regions, drawn.regions)
+    and design.rises == drawn.rises
+    and design.open_sums.is_empty()
+    and design.sums.size == drawn.sums.size + drawn.open_sums.size
+    and (every at, sum in drawn.sums { design.sums[at] == sum })
+    and (every at, cells in drawn.open_sums { design.sums[drawn.sums.size + at].cells == cells })
+}
+
 // Returns the design with each open sum's total set to what its cells hold.
 pub fn Design.with_totals(self, filled: [Digit]) -> Design {
+  claim settles(result, self)
+
   settled = @open_sums.map(cells => Sum { cells, total: total_of(cells, filled) })
   Design { ..self, sums: @sums + settled, open_sums: [] }
 }

@@ -5,6 +5,7 @@ import cli
 import cores
 import io
 import system
+import ./design { settles }
 import ./design_file
 import ./html_page
 import ./geometry { Geometry }
@@ -47,6 +48,15 @@ data Options {
 
 Options is cli.Cli {
   design as "DESIGN", count as "-n --count", grade as "-g --grade"
+}
+
+// Each puzzle that goes on a page has just the rules that were read from the editor's file.
+claim before html_page.page(_, puzzle, _, _) {
+  any design_file.parse(_) returned drawn { settles(puzzle.design, drawn) }
+}
+
+claim before Sheet.add_page(_, _, puzzle, _, _) {
+  any design_file.parse(_) returned drawn { settles(puzzle.design, drawn) }
 }
 
 data Look { is_html: Bool, with_answer: Bool, words: read Wording, sheet: read Sheet }

@@ -5,7 +5,7 @@
 // succeeds, so it depends only on the seed and its number.
 import random { Rng }
 import ./attempt { Attempt, Forecast }
-import ./design { Cell, Clues, Design }
+import ./design { Cell, Clues, Design, settles }
 import ./digits { Digit }
 import ./geometry { Geometry }
 import ./history { History }
@@ -76,6 +76,7 @@ type Worker {
 
 // Sets one of the seed's puzzles. The same number gives the same puzzle, whatever others are set.
 pub fn set(design: Design, request: Request, number: Int) -> Puzzle {
+  claim if succeeds { settles(result.design, design) }
   claim if succeeds and request.grade is some(wanted) { result.grade() == wanted }
 
   geometry = Geometry.new(design)
@@ -89,6 +90,7 @@ pub fn set(design: Design, request: Request, number: Int) -> Puzzle {
 }
 
 pub fn Workshop.finish(self, draft: Draft) -> Puzzle {
+  claim settles(result.design, @design)
   claim if @request.grade is some(wanted) { result.grade() == wanted }
 
   solution: List<Digit> = draft.cells.map(cell => cell % clue_flag)
