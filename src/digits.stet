@@ -7,6 +7,39 @@ pub type DigitSet = u16
 
 pub inline fn has(set: DigitSet, digit: Digit) -> Bool { (set >> (digit - 1)) & 1 == 1 }
 
+// The same for a mask of positions, which count from 0.
+pub spec fn is_set(mask: u16, at: Int) -> Bool {
+  opaque
+  0 <= at < 16 and (mask >> at) & 1 == 1
+}
+
+pub proof fn bit_of_union(a: u16, b: u16, at: Int) {
+  about is_set(a | b, at)
+  claim is_set(a | b, at) == (is_set(a, at) or is_set(b, at))
+}
+
+pub proof fn bit_of_common(a: u16, b: u16, at: Int) {
+  about is_set(a & b, at)
+  claim is_set(a & b, at) == (is_set(a, at) and is_set(b, at))
+}
+
+pub proof fn bit_of_opposite(a: u16, at: Int) {
+  about is_set(~a, at)
+  claim is_set(~a, at) == (0 <= at < 16 and not is_set(a, at))
+}
+
+pub proof fn bit_is_in_range(mask: u16, at: Int) {
+  about is_set(mask, at)
+  claim if is_set(mask, at) { mask != 0 and 0 <= at < 16 }
+}
+
+pub proof fn bit_of_one(place: Int, at: Int) {
+  require 0 <= place < 16
+
+  about is_set(u16(1) << place, at)
+  claim is_set(u16(1) << place, at) == (at == place)
+}
+
 pub inline fn only(digit: Digit) -> DigitSet {
   claim every other in 1..=max_digit { has(result, other) == (other == digit) } by bits
 

@@ -27,11 +27,23 @@ pub inline fn for_each_lane(lanes: LaneSet, handle: fn(Lane)) {
   }
 }
 
-pub inline fn union(a: Vector, b: Vector) -> Vector { of(k => a[k] | b[k]) }
+pub inline fn union(a: Vector, b: Vector) -> Vector {
+  claim every k in 0..width { result[k] == a[k] | b[k] }
 
-pub inline fn without(a: Vector, b: Vector) -> Vector { of(k => a[k] & ~b[k]) }
+  of(k => a[k] | b[k])
+}
 
-pub inline fn common(a: Vector, b: Vector) -> Vector { of(k => a[k] & b[k]) }
+pub inline fn without(a: Vector, b: Vector) -> Vector {
+  claim every k in 0..width { result[k] == a[k] & ~b[k] }
+
+  of(k => a[k] & ~b[k])
+}
+
+pub inline fn common(a: Vector, b: Vector) -> Vector {
+  claim every k in 0..width { result[k] == a[k] & b[k] }
+
+  of(k => a[k] & b[k])
+}
 
 pub inline fn choose(test: Vector, if_any: Vector, if_zero: Vector) -> Vector {
   of(k => if test[k] != 0 { if_any[k] } else { if_zero[k] })
