@@ -73,6 +73,46 @@ pub fn Design.with_totals(self, filled: [Digit]) -> Design {
   Design { ..self, sums: @sums + settled, open_sums: [] }
 }
 
+// Each region and sum has different cells of the grid, and no region has more cells than digits.
+pub spec fn well_formed(design: Design) -> Bool {
+  count = design.rows * design.columns
+  (every region in design.regions {
+    is_group(region.cells, count) and region.cells.size <= design.top_digit
+  })
+    and (every sum in design.sums { is_group(sum.cells, count) })
+    and (every cells in design.open_sums { is_group(cells, count) })
+}
+
+pub spec fn is_group(cells: [Cell], cell_count: Int) -> Bool {
+  (every cell in cells { cell < cell_count }) and cells.all_distinct(cell => cell)
+}
+
+pub fn Design.is_well_formed(self) -> Bool {
+  claim result == well_formed(self)
+
+  @regions.all(region => @can_group(region.cells) and region.cells.size <= @top_digit)
+    and @sums.all(sum => @can_group(sum.cells))
+    and @open_sums.all(cells => @can_group(cells))
+}
+
+fn Design.can_group(self, cells: [Cell]) -> Bool {
+  claim result == is_group(cells, @rows * @columns)
+
+  every at, cell in cells {
+    cell < @cell_count() and every earlier in 0..at { cells[earlier] != cell }
+  }
+}
+
+pub spec fn see_each_other(regions: [Region], a: Int, b: Int) -> Bool {
+  a != b and any region in regions { region.cells.has(a) and region.cells.has(b) }
+}
+
+pub spec fn Design.is_full(self, region: Int) -> Bool {
+  0 <= region < @regions.size and @regions[region].cells.size == @top_digit
+}
+
+pub spec fn cells_of(regions: [Region]) -> List<List<Cell>> { regions.map(region => region.cells) }
+
 // What a solution is. The solvers share no code with it.
 pub spec fn solves(design: Design, filled: [Digit]) -> Bool {
   filled.size == design.rows * design.columns

@@ -25,6 +25,19 @@ test "an open sum takes its total from the filled grid" {
   expect settled.open_sums.is_empty()
 }
 
+test "a region or a sum has different cells of the grid" {
+  expect sample().is_well_formed()
+  faulty: List<List<Cell>> = [[1, 1], [0, 6]]
+  for cells in faulty {
+    expect not Design { ..sample(), open_sums: [cells] }.is_well_formed()
+    expect not Design { ..sample(), sums: [Sum { cells, total: 4 }] }.is_well_formed()
+    region = Region { kind: :listed, name: "region 1", cells }
+    expect not Design { ..sample(), regions: [region] }.is_well_formed()
+  }
+
+  expect not Design { ..sample(), top_digit: 2 }.is_well_formed()
+}
+
 test "neighbors share a side" {
   expect sample().are_neighbors(0, 1) and sample().are_neighbors(4, 1)
   expect not sample().are_neighbors(2, 3) and not sample().are_neighbors(0, 4)

@@ -116,3 +116,23 @@ pub fn pick<T: Copy>(items: [T], positions: u16) -> List<T> {
 
   picked
 }
+
+pub spec fn digit_total(set: DigitSet) -> Int {
+  opaque
+
+  claim if set == 0 { result == 0 }
+
+  range_list(0, max_digit).sum(at => if is_set(set, at) { at + 1 } else { 0 })
+}
+
+pub proof fn adding_a_digit(set: DigitSet, digit: Digit) {
+  claim if not has(set, digit) { (set | only(digit)).count_ones() == set.count_ones() + 1 } by bits
+  claim if not has(set, digit) { digit_total(set | only(digit)) == digit_total(set) + digit }
+
+  sum_differs_at(
+    range_list(0, max_digit),
+    digit - 1,
+    at => if is_set(set, at) { at + 1 } else { 0 },
+    at => if is_set(set | only(digit), at) { at + 1 } else { 0 },
+  )
+}
