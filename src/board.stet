@@ -1,10 +1,12 @@
 // A puzzle as a person sees it partway through: the digits written in, and the pencil marks.
 import cpu/simd512
-import ./design { Cell, Clues, Design }
-import ./digits { Digit, DigitSet, at_most, has, has_several, lowest, max_digit, only }
+import ./design { Cell, Clues, Design, cells_of, see_each_other }
+import ./digits { Digit, DigitSet, at_most, has, has_several, is_set, lowest, max_digit, only }
 import ./geometry { Geometry }
+import ./layout { shows }
+import ./positions { has_mark, has_mark_below }
 import ./step { Change, Removal }
-import ./vector { LaneSet, Vector, without, width }
+import ./vector { LaneSet, Vector, width }
 
 pub type Board {
   pub readonly design: read Design,
@@ -17,12 +19,86 @@ pub type Board {
   // out as the geometry's layout is.
   positions: List<Vector>,
 }
+  claim @geometry.describes(@design)
+  claim @placed.size == @design.rows * @design.columns and @marks.size == @placed.size
+  claim every cell, marks in @marks {
+    every at in 0..16 {
+      if is_set(marks, at) { at < @design.top_digit and @placed[cell] is none }
+    }
+  }
+
+  // The positions agree with the digits and the marks.
+  claim @positions.size == (@design.top_digit + 1) * @geometry.layout.blocks
+  claim every row in 0..@design.top_digit + 1 {
+    every block in 0..@geometry.layout.blocks {
+      found = @positions[row * @geometry.layout.blocks + block]
+      shows(found, cells_of(@design.regions), block, cell => is_in_row(@placed, @marks, row, cell))
+    }
+  }
+
+spec fn is_in_row(placed: [Digit?], marks: [DigitSet], row: Int, cell: Int) -> Bool {
+  if row == 0 {
+    0 <= cell < placed.size and placed[cell] is none
+  } else {
+    has_mark(marks, cell, row)
+  }
+}
+
+// The board has just the clues, and a mark for each digit that an empty cell's regions allow.
+pub spec fn Board.starts_from(self, design: Design, clues: Clues) -> Bool {
+  identical(@design, design) and @placed == clues and are_pencilled(@design, @placed, @marks)
+}
+
+spec fn are_pencilled(design: Design, placed: [Digit?], marks: [DigitSet]) -> Bool {
+  every cell in 0..placed.size {
+    every digit in 1..design.top_digit + 1 {
+      is_taken = any other in 0..placed.size {
+        placed[other] == digit and see_each_other(design.regions, other, cell)
+      }
+
+      has_mark(marks, cell, digit) == (placed[cell] is none and not is_taken)
+    }
+  }
+}
+
+// The board is what a person has after making this change to the one before.
+pub spec fn Board.follows(self, before: Board, change: Change) -> Bool {
+  identical(@design, before.design)
+    and @placed.size == before.placed.size
+    and every cell in 0..@placed.size {
+      written = if change is :place(at, digit) and at == cell {
+        some(digit)
+      } else {
+        before.placed[cell]
+      }
+
+      @placed[cell] == written and every digit in 1..max_digit + 1 {
+        has_mark(@marks, cell, digit)
+          == (has_mark(before.marks, cell, digit) and not rubs_out(@design, change, cell, digit))
+      }
+    }
+}
+
+pub spec fn rubs_out(design: Design, change: Change, cell: Int, digit: Int) -> Bool {
+  match change {
+    :place(at, placed) =>
+      at == cell or (placed == digit and see_each_other(design.regions, at, cell))
+    :remove(removals) => removes(removals, cell, digit)
+  }
+}
+
+pub spec fn removes(removals: [Removal], cell: Int, digit: Int) -> Bool {
+  any removal in removals { removal.cell == cell and is_set(removal.digits, digit - 1) }
+}
 
 // The clues have to allow at least one solution.
 pub simd fn Board.new(design: Design, geometry: Geometry, clues: Clues) -> Board {
   require clues.size == design.cell_count()
+  proved require geometry.describes(design)
+  claim result.starts_from(design, clues)
 
   simd512.enable()
+  proof repeated_item(geometry.layout.every_position, design.top_digit + 1)
   var board = Board {
     design,
     geometry,
@@ -33,6 +109,13 @@ pub simd fn Board.new(design: Design, geometry: Geometry, clues: Clues) -> Board
   }
 
   for cell, clue in clues {
+    invariant identical(board.design, design)
+    invariant every at in 0..clues.size {
+      board.placed[at] == if at < cell { clues[at] } else { none }
+    }
+
+    invariant are_pencilled(design, board.placed, board.marks)
+
     if clue is some(digit) { board.place(cell, digit) }
   }
 
@@ -45,36 +128,41 @@ pub simd fn Board.of_masks(
   geometry: Geometry,
   take masks: List<DigitSet>,
 ) -> Board {
+  require masks.size == design.cell_count()
+  require masks.all(mask => mask & ~at_most(design.top_digit) == 0)
+  proved require geometry.describes(design)
+
   simd512.enable()
   var placed: Clues = List.filled(masks.size, none), open_count = 0
   for cell, edit mask in masks {
+    invariant placed.size == masks.size
+    invariant every at in 0..cell { (placed[at] is none) == (masks[at] != 0) }
+    invariant every at in 0..masks.size { masks[at] & ~at_most(design.top_digit) == 0 }
+
     is_open = has_several(mask)
     placed[cell] = Digit.of(lowest(mask) * Int(not is_open))
     mask &= 0 -% u16(is_open)
     open_count += Int(is_open)
   }
 
-  blocks = geometry.layout.blocks
-  var positions = List.filled((design.top_digit + 1) * blocks, vector.all(0))
-  for block in 0..blocks {
-    var by_position = [vector.all(0); max_digit]
-    for lane, region in design.regions.chunk_up_to(block, width) {
-      for position, cell in region.cells { by_position[position][lane] = masks[cell] }
-    }
-
-    for digit in 1..=design.top_digit {
-      var found = vector.all(0)
-      for position, marks in by_position[..design.top_digit] {
-        (wanted, bit) = (only(digit), u16(1) << position)
-        found = vector.of(k => found[k] | (if marks[k] & wanted != 0 { bit } else { 0 }))
+  prove every mask in masks {
+    every at in 0..16 {
+      if is_set(mask, at) {
+        not is_set(mask & ~at_most(design.top_digit), at) and at < design.top_digit
       }
-
-      positions[digit * blocks + block] = found
-      positions[block] = vector.union(positions[block], found)
     }
   }
 
-  Board { design, geometry, placed, marks: masks, open_count, positions }
+  prove every cell, mask in masks {
+    if mask != 0 { has_mark(masks, cell, lowest(mask)) }
+  }
+
+  prove every cell in 0..masks.size {
+    (placed[cell] is none) == has_mark_below(masks, cell, design.top_digit + 1)
+  }
+
+  found = positions.of_marks(design, geometry.layout.blocks, masks)
+  Board { design, geometry, placed, marks: masks, open_count, positions: found }
 }
 
 pub inline fn Board.open_positions(self, block: Size) -> Vector { @positions[block] }
@@ -156,39 +244,110 @@ pub fn Board.removals_seeing(self, cells: [Cell], unwanted: DigitSet) -> List<Re
 }
 
 pub simd fn Board.apply(edit self, change: Change) {
+  claim @follows(old self, change)
+
   simd512.enable()
   match change {
     :place(cell, digit) => @place(cell, digit)
-    :remove(removals) => for removal in removals { @rub_out(removal.cell, removal.digits) }
+    :remove(removals) => for done, removal in removals {
+      invariant identical(@design, old @design) and @placed == old @placed
+      invariant every cell in 0..@placed.size {
+        every digit in 1..max_digit + 1 {
+          has_mark(@marks, cell, digit)
+            == (has_mark(old @marks, cell, digit) and not removes(removals[..done], cell, digit))
+        }
+      }
+
+      @rub_out(removal.cell, removal.digits)
+    }
   }
 }
 
 inline fn Board.rub_out(edit self, cell: Cell, unwanted: DigitSet) {
-  blocks = @geometry.layout.blocks
-  digits.for_each(@marks[cell] & unwanted, digit => {
-    for block in 0..blocks {
-      edit positions = @positions[digit * blocks + block]
-      positions = without(positions, @geometry.layout.own(cell, block))
+  require cell < @marks.size
+  claim identical(@design, old @design) and @placed == old @placed
+  claim @marks == (old @marks).with_item_at(cell, (old @marks)[cell] & ~unwanted)
+
+  positions.rub_out(
+    edit @positions,
+    @geometry.layout,
+    @design.top_digit,
+    cell,
+    @marks[cell] & unwanted,
+  )
+  spec (regions, blocks) = (cells_of(@design.regions), @geometry.layout.blocks)
+  prove every block in 0..blocks {
+    shows(@geometry.layout.spots[cell * blocks + block].own, regions, block, c => c == cell)
+  }
+
+  prove every row in 0..@design.top_digit + 1 {
+    every block in 0..blocks {
+      shows(
+        @positions[row * blocks + block],
+        regions,
+        block,
+        c => is_in_row(@placed, @marks, row, c)
+          and not (c == cell and is_set(@marks[cell] & unwanted, row - 1)),
+      )
     }
-  })
+  }
 
   @marks[cell] &= ~unwanted
+  prove every at: Int {
+    is_set(@marks[cell], at) == (is_set((old @marks)[cell], at) and not is_set(unwanted, at))
+  }
+
+  prove every c: Int {
+    every row in 0..17 {
+      is_in_row(@placed, @marks, row, c)
+        == (is_in_row(@placed, old @marks, row, c)
+          and not (c == cell and is_set((old @marks)[cell] & unwanted, row - 1)))
+    }
+  }
 }
 
 inline fn Board.place(edit self, cell: Cell, digit: Digit) {
+  require cell < @placed.size
+  claim @follows(old self, :place(cell, digit))
+
+  positions.place(edit @positions, @geometry.layout, @design.top_digit, cell, digit)
+  rub_out_of(edit @marks, @geometry.peers[cell], digit)
   @placed[cell] = digit
   @marks[cell] = 0
   @open_count -= 1
-  for peer in @geometry.peers[cell] { @marks[peer] &= ~only(digit) }
+}
 
-  blocks = @geometry.layout.blocks
-  for block in 0..blocks {
-    own = @geometry.layout.own(cell, block)
-    for row in 0..=@design.top_digit {
-      @positions[row * blocks + block] = without(@positions[row * blocks + block], own)
+inline fn rub_out_of(edit marks: [DigitSet], cells: [Cell], digit: Digit) {
+  claim every c: Cell {
+    every at in 0..16 {
+      if c < marks.size {
+        is_set(marks[c], at)
+          == (is_set((old marks)[c], at) and not (at == digit - 1 and cells.has(c)))
+      }
+    }
+  }
+
+  for done, cell in cells {
+    invariant every c: Cell {
+      every at in 0..16 {
+        if c < marks.size {
+          is_set(marks[c], at)
+            == (is_set((old marks)[c], at) and not (at == digit - 1 and cells[..done].has(c)))
+        }
+      }
     }
 
-    edit positions = @positions[digit * blocks + block]
-    positions = without(positions, @geometry.layout.peers(cell, block))
+    marks[cell] &= ~only(digit)
   }
+}
+
+proof fn repeated_item(items: [Vector], count: Int) {
+  require count >= 0
+  claim every row in 0..count {
+    every at in 0..items.size {
+      identical(items.repeat(count)[row * items.size + at], items[at])
+    }
+  }
+
+  if count > 0 { repeated_item(items, count - 1) }
 }

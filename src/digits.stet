@@ -5,7 +5,11 @@ pub const max_digit = 16
 pub type Digit = Int where 1 <= it <= max_digit
 pub type DigitSet = u16
 
-pub inline fn has(set: DigitSet, digit: Digit) -> Bool { (set >> (digit - 1)) & 1 == 1 }
+pub inline fn has(set: DigitSet, digit: Digit) -> Bool {
+  claim result == is_set(set, digit - 1)
+
+  (set >> (digit - 1)) & 1 == 1
+}
 
 // The same for a mask of positions, which count from 0.
 pub spec fn is_set(mask: u16, at: Int) -> Bool {
@@ -42,6 +46,7 @@ pub proof fn bit_of_one(place: Int, at: Int) {
 
 pub inline fn only(digit: Digit) -> DigitSet {
   claim every other in 1..=max_digit { has(result, other) == (other == digit) } by bits
+  claim every at: Int { is_set(result, at) == (at == digit - 1) }
 
   u16(1) << (digit - 1)
 }
@@ -49,12 +54,14 @@ pub inline fn only(digit: Digit) -> DigitSet {
 // The digits from 1 to the limit, which may lie outside the range of digits.
 pub inline fn at_most(limit: Int) -> DigitSet {
   claim every digit in 1..=max_digit { has(result, digit) == (digit <= limit) } by bits
+  claim every at in 0..16 { is_set(result, at) == (at < limit) }
 
   u16((u32(1) << limit.clamp(0, max_digit)) - 1)
 }
 
 pub inline fn between(low: Int, high: Int) -> DigitSet {
   claim every digit in 1..=max_digit { has(result, digit) == (low <= digit <= high) }
+  claim every at in 0..16 { is_set(result, at) == (low <= at + 1 <= high) }
 
   at_most(high) & ~at_most(low - 1)
 }
@@ -68,6 +75,7 @@ pub inline fn has_several(set: DigitSet) -> Bool {
 pub inline fn lowest(set: DigitSet) -> Digit {
   require set != 0
   claim has(set, result) and set & at_most(result - 1) == 0 by bits
+  claim is_set(set, result - 1) and every at in 0..result - 1 { not is_set(set, at) }
 
   set.trailing_zeros() + 1
 }
@@ -75,8 +83,18 @@ pub inline fn lowest(set: DigitSet) -> Digit {
 pub inline fn highest(set: DigitSet) -> Digit {
   require set != 0
   claim has(set, result) and set & ~at_most(result) == 0 by bits
+  claim is_set(set, result - 1) and every at in result..16 { not is_set(set, at) }
 
   set.bit_width()
+}
+
+pub inline fn without_lowest(set: u16) -> u16 {
+  require set != 0
+  claim every at in 0..16 {
+    is_set(result, at) == (is_set(set, at) and at != set.trailing_zeros())
+  }
+
+  set & (set - 1)
 }
 
 // How far a set's lowest digit is above 1, and its highest below 16. Both are 16 for an empty set.

@@ -8,13 +8,21 @@ import ./attempt { Attempt, Forecast, Verdict, before_last_kept }
 import ./board { Board }
 import ./design { Cell, Clues, Design }
 import ./digits { DigitSet, at_most, lowest, only }
+import ./geometry { totals_keep_geometry }
 import ./history { History }
 import ./reasoning
 import ./solver { Outcome, Solver }
 import ./solver_rules { Rules }
 import ./step { Grade }
 
-pub data Judge { design: read Design, rules: read Rules, wanted: Grade?, trial_guesses: Size }
+pub type Judge { design: read Design, rules: read Rules, wanted: Grade?, trial_guesses: Size }
+  claim @rules.geometry.describes(@design)
+
+pub fn Judge.new(design: Design, rules: Rules, wanted: Grade?, trial_guesses: Size) -> Judge {
+  proved require rules.geometry.describes(design)
+
+  Judge { design, rules, wanted, trial_guesses }
+}
 
 // The clues partway through an attempt, as the fast solver takes them.
 type Replay {
@@ -119,6 +127,7 @@ fn Judge.one_by_one(
 ) -> Clues? {
   solution = attempt.solution
   design = @design.with_totals(solution)
+  proof totals_keep_geometry(@rules.geometry, @design, design)
   ceiling = @wanted else :expert
   for cell in attempt.order[first..] {
     clues[cell] = none

@@ -123,7 +123,7 @@ fn run(options: Options) {
   start = Clock.monotonic()
   geometry = Geometry.new(design)
   (rules, plan) = (Rules.new(design, geometry), Plan.new(design, geometry))
-  workshop = Workshop { design, rules, plan, request }
+  workshop = Workshop.new(design, rules, plan, request)
   var trial_count = 0
   batch_count = max_drafted_cells / (batch_size * design.cell_count())
   step = batch_size * batch_count.clamp(1, max_drafted_batches)

@@ -48,6 +48,8 @@ pub fn Puzzle.explain(
   take clues: Clues,
   take solution: List<Digit>,
 ) -> Puzzle? {
+  proved require geometry.describes(design)
+
   if not design.open_sums.is_empty() or not design.is_solved_by(solution) {
     panic("the answer breaks a rule")
   }

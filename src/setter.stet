@@ -7,7 +7,7 @@ import random { Rng }
 import ./attempt { Attempt, Forecast }
 import ./design { Cell, Clues, Design, settles }
 import ./digits { Digit }
-import ./geometry { Geometry }
+import ./geometry { Geometry, totals_keep_geometry }
 import ./history { History }
 import ./judge { Judge }
 import ./puzzle { Puzzle }
@@ -45,7 +45,19 @@ data Unjudged { index: Size, attempt: Attempt, forecast: Forecast }
 pub type Result { pub readonly number: Int, lead: Lead }
 
 // What all of a request's puzzles share.
-pub data Workshop { design: read Design, rules: read Rules, plan: read Plan, request: Request }
+pub type Workshop {
+  pub readonly design: read Design,
+  rules: read Rules,
+  plan: read Plan,
+  pub readonly request: Request,
+}
+  claim @rules.geometry.describes(@design) and @plan.geometry.describes(@design)
+
+pub fn Workshop.new(design: Design, rules: Rules, plan: Plan, request: Request) -> Workshop {
+  proved require rules.geometry.describes(design), plan.geometry.describes(design)
+
+  Workshop { design, rules, plan, request }
+}
 
 // A puzzle that's being set.
 data Job {
@@ -81,7 +93,7 @@ pub fn set(design: Design, request: Request, number: Int) -> Puzzle {
 
   geometry = Geometry.new(design)
   (rules, plan) = (Rules.new(design, geometry), Plan.new(design, geometry))
-  workshop = Workshop { design, rules, plan, request }
+  workshop = Workshop.new(design, rules, plan, request)
   var next: Int? = number
   match workshop.confirm(workshop.draft((_, _) => next.take())[0]) {
     :found(draft) => workshop.finish(draft)
@@ -95,7 +107,9 @@ pub fn Workshop.finish(self, draft: Draft) -> Puzzle {
 
   solution: List<Digit> = draft.cells.map(cell => cell % clue_flag)
   clues: Clues = draft.cells.map(cell => Digit.of(Int(cell) - clue_flag))
-  puzzle = Puzzle.explain(@design.with_totals(solution), @rules.geometry, clues, solution)
+  design = @design.with_totals(solution)
+  proof totals_keep_geometry(@rules.geometry, @design, design)
+  puzzle = Puzzle.explain(design, @rules.geometry, clues, solution)
     else panic("the deductions can't finish a puzzle")
 
   if @request.grade is some(wanted) and puzzle.grade() != wanted { panic("the grade is wrong") }
@@ -125,12 +139,7 @@ pub fn Workshop.confirm(self, take result: Result) -> Ending {
 }
 
 fn Workshop.judge(self) -> Judge {
-  Judge {
-    design: @design,
-    rules: @rules,
-    wanted: @request.grade,
-    trial_guesses: @request.trial_guesses,
-  }
+  Judge.new(@design, @rules, @request.grade, @request.trial_guesses)
 }
 
 fn found(index: Size, attempt: Attempt, clues: Clues) -> Ending {

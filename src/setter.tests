@@ -74,7 +74,7 @@ test "it says why there's no puzzle" {
 fn compare(design: Design, request: Request, count: Int) {
   geometry = Geometry.new(design)
   (rules, plan) = (Rules.new(design, geometry), Plan.new(design, geometry))
-  workshop = Workshop { design, rules, plan, request }
+  workshop = Workshop.new(design, rules, plan, request)
   var numbers = List.filled_by(count, at => at + 1)
   results = workshop.draft((_, _) => numbers.pop())
   expect results.map(each => each.number).sorted() == List.filled_by(count, at => at + 1)

@@ -44,6 +44,8 @@ pub data Rules {
 }
 
 pub fn Rules.new(design: Design, geometry: Geometry) -> Rules {
+  claim identical(result.geometry, geometry)
+
   cell_count = design.cell_count()
   regions = design.regions.map(region => copy region.cells)
   full_regions = geometry.full_regions.map(at => copy regions[at])

@@ -14,7 +14,7 @@ test "however the cores take turns, each puzzle is what it is alone, up to the f
   geometry = Geometry.new(design)
   (rules, plan) = (Rules.new(design, geometry), Plan.new(design, geometry))
   request = Request { seed: 1, grade: :medium, max_attempts: each(1, 50), trial_guesses: 1 }
-  workshop = Workshop { design, rules, plan, request }
+  workshop = Workshop.new(design, rules, plan, request)
   expected = List.filled_by(9, at => alone(workshop, 5 + at))
   needed = (expected.find_where(ending => ending is :failed(_)) else 8) + 1
   simulate(() => {

@@ -45,6 +45,8 @@ pub data Plan {
 }
 
 pub fn Plan.new(design: Design, geometry: Geometry) -> Plan {
+  claim identical(result.geometry, geometry)
+
   full = geometry.full_regions.map(at => copy design.regions[at].cells)
   others = design.regions.filter_map(region => if geometry.share_full_region(region.cells) {
     none

@@ -7,7 +7,8 @@ import random
 import cpu/simd512
 import ./attempt { Attempt, Forecast, Verdict, before_last_kept }
 import ./board { Board }
-import ./design { Design }
+import ./design { Design, settles }
+import ./geometry { totals_keep_geometry }
 import ./history { History }
 import ./reasoning
 import ./solver { Solver }
@@ -76,6 +77,10 @@ pub type Trials {
   searched: LaneSet = 0,     // in the trial that they're on
   beyond_easy: LaneSet = 0,  // These have a grade that the range of a sum can't raise.
 }
+  claim @plan.geometry.describes(@design)
+  claim every run in @runs {
+    if run.design is some(settled) { settles(settled, @design) }
+  }
 
 // Where sums overlap, which of them a region total takes away depends on the order of the steps.
 pub fn can_forecast(design: Design, ceiling: Grade) -> Bool {
@@ -84,6 +89,8 @@ pub fn can_forecast(design: Design, ceiling: Grade) -> Bool {
 }
 
 pub fn Trials.new(design: Design, rules: Rules, plan: Plan, wanted: Grade?) -> Trials {
+  proved require plan.geometry.describes(design)
+
   ceiling = wanted else :expert
   stages = Stage.all.filter(stage => Int(stage.grade) <= Int(ceiling) and has_work(stage, plan))
   Trials {
@@ -263,6 +270,7 @@ fn Trials.deduce_on_each(edit self, lanes: LaneSet, techniques: [Technique]) -> 
 
     masks = @boards.masks(lane)
     board = if run.design is some(settled) {
+      proof totals_keep_geometry(@plan.geometry, @design, settled)
       Board.of_masks(settled, @plan.geometry, masks)
     } else {
       Board.of_masks(@design, @plan.geometry, masks)
