@@ -3,7 +3,7 @@ import cpu/simd512
 import ./design { Cell, Clues, Design, cells_of, see_each_other }
 import ./digits { Digit, DigitSet, at_most, has, has_several, is_set, lowest, max_digit, only }
 import ./geometry { Geometry }
-import ./layout { shows }
+import ./layout { cell_at, shows }
 import ./positions { has_mark, has_mark_below }
 import ./step { Change, Removal }
 import ./vector { LaneSet, Vector, width }
@@ -165,23 +165,71 @@ pub simd fn Board.of_masks(
   Board { design, geometry, placed, marks: masks, open_count, positions: found }
 }
 
-pub inline fn Board.open_positions(self, block: Size) -> Vector { @positions[block] }
+pub spec fn Board.marked(self, cell: Int, digit: Int) -> Bool { has_mark(@marks, cell, digit) }
+
+pub spec fn Board.is_empty(self, cell: Int) -> Bool {
+  0 <= cell < @placed.size and @placed[cell] is none
+}
+
+pub spec fn Board.sees(self, a: Int, b: Int) -> Bool { see_each_other(@design.regions, a, b) }
+
+pub spec fn Board.cells(self, region: Int) -> [Cell] {
+  if 0 <= region < @design.regions.size { @design.regions[region].cells } else { [] }
+}
+
+// One region's positions in one row.
+pub spec fn Board.row(self, row: Int, region: Int) -> u16 {
+  opaque
+
+  claim every at in 0..16 {
+    is_set(result, at)
+      == (at < @cells(region).size and is_in_row(@placed, @marks, row, @cells(region)[at]))
+  }
+
+  blocks = @geometry.layout.blocks
+  if not (0 <= row <= @design.top_digit and 0 <= region < blocks * width) { return 0 }
+  prove every at in 0..16 {
+    cell_at(cells_of(@design.regions), region / width * width + region % width, at)
+      == if at < @cells(region).size { @cells(region)[at] } else { -1 }
+  }
+
+  @positions[row * blocks + region / width][region % width]
+}
+
+pub inline fn Board.open_positions(self, block: Size) -> Vector {
+  claim if block < @geometry.layout.blocks {
+    every k in 0..width { result[k] == @row(0, block * width + k) }
+  }
+
+  @positions[block]
+}
 
 pub inline fn Board.positions_of(self, digit: Digit, block: Size) -> Vector {
+  claim if block < @geometry.layout.blocks {
+    every k in 0..width { result[k] == @row(digit, block * width + k) }
+  }
+
   @positions[digit * @geometry.layout.blocks + block]
 }
 
 pub inline fn Board.positions_in(self, digit: Digit, region: Size) -> u16 {
+  claim if region < @design.regions.size { result == @row(digit, region) }
+
   @positions[digit * @geometry.layout.blocks + region / width][region % width]
 }
 
 // Returns the first full region for which this gives anything but 0, and what it gives.
 pub inline fn Board.first_full_region(self, look: fn(Size) -> Vector) -> (Size, u16)? {
+  claim if result is some((region, found)) {
+    @design.is_full(region) and found != 0 and found == look(region / width)[region % width]
+  }
+
   for block, full in @geometry.full_lanes {
     if full == 0 { continue }
     found = look(block)
     lanes: LaneSet = full & vector.lanes_where(k => found[k] != 0)
     if lanes != 0 {
+      prove has_bit32(lanes, lanes.trailing_zeros()) and has_bit32(full, lanes.trailing_zeros())
       return (block * width + lanes.trailing_zeros(), found[lanes.trailing_zeros()])
     }
   }
@@ -222,23 +270,79 @@ pub fn Board.places(self, cells: [Cell], digit: Digit) -> List<Cell> {
 
 // Returns what it would take to rub these digits out of these cells.
 pub fn Board.removals(self, cells: [Cell], unwanted: DigitSet) -> List<Removal> {
-  var removals = List<Removal>()
-  for cell in cells {
-    if @marks[cell] & unwanted != 0 {
-      removals.push(Removal { cell, digits: @marks[cell] & unwanted })
+  claim every c: Cell {
+    every d: Digit {
+      removes(result, c, d) == (cells.has(c) and @marked(c, d) and is_set(unwanted, d - 1))
     }
+  }
+
+  var removals = List<Removal>()
+  for done, cell in cells {
+    invariant every c: Cell {
+      every d: Digit {
+        removes(removals, c, d)
+          == (cells[..done].has(c) and @marked(c, d) and is_set(unwanted, d - 1))
+      }
+    }
+
+    lost = @marks[cell] & unwanted
+    prove every d: Digit {
+      is_set(lost, d - 1) == (@marked(cell, d) and is_set(unwanted, d - 1))
+    }
+
+    if lost != 0 { removals.push(Removal { cell, digits: lost }) }
   }
 
   removals
 }
 
-// The same, for each cell that sees all of these.
+pub spec fn Board.are_removals_seeing(
+  self,
+  cells: [Cell],
+  unwanted: DigitSet,
+  removals: [Removal],
+) -> Bool {
+  every c: Cell {
+    every d: Digit {
+      removes(removals, c, d) == (@sees_all(c, cells) and @marked(c, d) and is_set(unwanted, d - 1))
+    }
+  }
+}
+
+pub spec fn Board.sees_all(self, cell: Int, cells: [Cell]) -> Bool {
+  every other in cells { @sees(other, cell) }
+}
+
+pub inline fn Board.are_peers(self, a: Cell, b: Cell) -> Bool {
+  claim if a < @marks.size and b < @marks.size { result == @sees(a, b) }
+
+  @geometry.sees(a, b)
+}
+
+// Returns what it would take to rub these digits out of each cell that sees all of these.
 pub fn Board.removals_seeing(self, cells: [Cell], unwanted: DigitSet) -> List<Removal> {
   require cells.size > 0
+  proved require every cell in cells { cell < @marks.size }
+  claim @are_removals_seeing(cells, unwanted, result)
 
   witnesses = @geometry.peers[cells[0]].filter(peer => {
-    @marks[peer] & unwanted != 0 and cells[1..].all(cell => @geometry.sees(cell, peer))
+    @marks[peer] & unwanted != 0 and cells[1..].all(cell => @are_peers(cell, peer))
   })
+
+  prove every c: Cell { @geometry.peers[cells[0]].has(c) == @sees(cells[0], c) }
+  prove every c: Cell {
+    if @sees(cells[0], c) { c < @marks.size }
+  }
+
+  prove every c: Cell {
+    witnesses.has(c) == (c < @marks.size and @sees_all(c, cells) and @marks[c] & unwanted != 0)
+  }
+
+  prove every c: Cell {
+    every d: Digit {
+      if @marked(c, d) and is_set(unwanted, d - 1) { is_set(@marks[c] & unwanted, d - 1) }
+    }
+  }
 
   @removals(witnesses, unwanted)
 }

@@ -104,7 +104,10 @@ fn Design.can_group(self, cells: [Cell]) -> Bool {
 }
 
 pub spec fn see_each_other(regions: [Region], a: Int, b: Int) -> Bool {
-  a != b and any region in regions { region.cells.has(a) and region.cells.has(b) }
+  a != b
+    and 0 <= min(a, b)
+    and max(a, b) < max_side * max_side
+    and any region in regions { region.cells.has(a) and region.cells.has(b) }
 }
 
 pub spec fn Design.is_full(self, region: Int) -> Bool {
@@ -128,8 +131,8 @@ spec fn all_differ(cells: [Cell], filled: [Digit]) -> Bool {
   }
 }
 
-spec fn held(filled: [Digit], cell: Cell) -> Int {
-  if cell < filled.size { filled[cell] } else { 0 }
+pub spec fn held(filled: [Digit], cell: Int) -> Int {
+  if 0 <= cell < filled.size { filled[cell] } else { 0 }
 }
 
 pub fn Design.is_solved_by(self, filled: [Digit]) -> Bool {

@@ -44,6 +44,11 @@ pub proof fn bit_of_one(place: Int, at: Int) {
   claim is_set(u16(1) << place, at) == (at == place)
 }
 
+pub proof fn lowest_bit(mask: u16) {
+  claim mask == 0 or is_set(mask, mask.trailing_zeros())
+  claim every at in 0..mask.trailing_zeros() { not is_set(mask, at) }
+}
+
 pub inline fn only(digit: Digit) -> DigitSet {
   claim every other in 1..=max_digit { has(result, other) == (other == digit) } by bits
   claim every at: Int { is_set(result, at) == (at == digit - 1) }

@@ -1,46 +1,109 @@
 // The deductions that find a cell's digit from the regions alone.
 import cpu/simd512
 import /src/board { Board }
-import /src/digits { DigitSet, has_several, lowest }
+import /src/design { Cell }
+import /src/digits { DigitSet, has_several, is_set, lowest, lowest_bit }
 import /src/step { Deduction }
-import /src/vector { Vector }
+import /src/vector { Vector, width }
+import ./sound { digit_has_a_place, is_forced, is_sound }
 
 // A region that holds every digit has one empty cell left.
 pub simd fn last_cell(board: Board) -> Deduction? {
+  claim if result is some(found) { is_sound(board, found.change) }
+
   simd512.enable()
   (region, position) = try board.first_full_region(block => if_alone(board.open_positions(block)))
   cell = board.design.regions[region].cells[position.trailing_zeros()]
-  Deduction { reason: :last_cell(region), change: :place(cell, lowest(board.marks[cell])) }
+  digit = lowest(board.marks[cell])
+  proof {
+    lowest_bit(position)
+    prove is_alone(board.row(0, region), position.trailing_zeros())
+    prove every at, other in board.cells(region) {
+      if board.is_empty(other) { is_set(board.row(0, region), at) and other == cell }
+    }
+
+    digit_has_a_place(board, region, cell, digit)
+    prove is_forced(board, cell, digit)
+  }
+
+  Deduction { reason: :last_cell(region), change: :place(cell, digit) }
 }
 
 // A region that holds every digit has one place left for one of them.
 pub simd fn hidden_single(board: Board) -> Deduction? {
+  claim if result is some(found) { is_sound(board, found.change) }
+
   simd512.enable()
-  (region, positions) = try board.first_full_region(block => {
-    var lone = vector.all(0)
-    for digit in 1..=board.design.top_digit {
-      lone = vector.union(lone, if_alone(board.positions_of(digit, block)))
-    }
-
-    lone
-  })
-
+  (region, positions) = try board.first_full_region(block => lone_places(board, block))
   cells = board.design.regions[region].cells
   cell = cells[positions.trailing_zeros()]
-  var elsewhere: DigitSet = 0
-  for other in cells { elsewhere |= board.marks[other] & (u16(other == cell) -% 1) }
-  digit = lowest(board.marks[cell] & ~elsewhere)
+  digit = lowest(board.marks[cell] & ~marks_elsewhere(board, cells, cell))
+  proof digit_has_a_place(board, region, cell, digit)
+  prove every other in cells {
+    if board.marked(other, digit) { other == cell }
+  }
+
+  prove is_forced(board, cell, digit)
   Deduction { reason: :only_place(region, digit), change: :place(cell, digit) }
 }
 
+inline fn lone_places(board: Board, block: Size) -> Vector {
+  var lone = vector.all(0)
+  for digit in 1..board.design.top_digit + 1 {
+    lone = vector.union(lone, if_alone(board.positions_of(digit, block)))
+  }
+
+  lone
+}
+
+inline fn marks_elsewhere(board: Board, cells: [Cell], cell: Cell) -> DigitSet {
+  claim every other in cells {
+    every at in 0..16 {
+      if other != cell and board.marked(other, at + 1) { is_set(result, at) }
+    }
+  }
+
+  var elsewhere: DigitSet = 0
+  for done, other in cells {
+    invariant every each in cells[..done] {
+      every at in 0..16 {
+        if each != cell and board.marked(each, at + 1) { is_set(elsewhere, at) }
+      }
+    }
+
+    marks = board.marks[other] & (u16(other == cell) -% 1)
+    prove other == cell or marks == board.marks[other]
+    elsewhere |= marks
+  }
+
+  elsewhere
+}
+
+spec fn is_alone(mask: u16, at: Int) -> Bool {
+  is_set(mask, at) and every other in 0..16 { other == at or not is_set(mask, other) }
+}
+
 inline fn if_alone(positions: Vector) -> Vector {
+  claim every k in 0..width {
+    every at in 0..16 { is_set(result[k], at) == is_alone(positions[k], at) }
+  }
+
+  prove every mask: u16 {
+    every at in 0..16 {
+      is_alone(mask, at) == (is_set(mask, at) and not has_several(mask))
+    }
+  } by bits
+
   vector.of(k => if has_several(positions[k]) { 0 } else { positions[k] })
 }
 
 // A cell has one digit left.
 pub simd fn naked_single(board: Board) -> Deduction? {
+  claim if result is some(found) { is_sound(board, found.change) }
+
   for cell, marks in board.marks {
     if (marks != 0) & (not has_several(marks)) {
+      prove is_alone(marks, lowest(marks) - 1) by bits
       return Deduction { reason: :only_digit(cell), change: :place(cell, lowest(marks)) }
     }
   }
