@@ -322,7 +322,7 @@ pub inline fn Board.are_peers(self, a: Cell, b: Cell) -> Bool {
 // Returns what it would take to rub these digits out of each cell that sees all of these.
 pub fn Board.removals_seeing(self, cells: [Cell], unwanted: DigitSet) -> List<Removal> {
   require cells.size > 0
-  proved require every cell in cells { cell < @marks.size }
+  require cells.all(cell => cell < @marks.size)
   claim @are_removals_seeing(cells, unwanted, result)
 
   witnesses = @geometry.peers[cells[0]].filter(peer => {

@@ -131,10 +131,26 @@ pub fn list(set: DigitSet) -> List<Digit> {
 }
 
 // Returns the items whose positions have their bit set.
-pub fn pick<T: Copy>(items: [T], positions: u16) -> List<T> {
+pub fn pick<T: Copy + Equal>(items: [T], positions: u16) -> List<T> {
+  claim every item in result {
+    any at in 0..items.size { is_set(positions, at) and items[at] == item }
+  }
+
+  claim every at, item in items {
+    if is_set(positions, at) { result.has(item) }
+  }
+
   var picked = List<T>()
   for at, item in items {
-    if (positions >> at) & 1 == 1 { picked.push(item) }
+    invariant every each in picked {
+      any p in 0..at { is_set(positions, p) and items[p] == each }
+    }
+
+    invariant every p in 0..at {
+      if is_set(positions, p) { picked.has(items[p]) }
+    }
+
+    if has(positions, at + 1) { picked.push(item) }
   }
 
   picked
