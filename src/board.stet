@@ -6,7 +6,7 @@ import ./geometry { Geometry }
 import ./layout { cell_at, shows }
 import ./positions { has_mark, has_mark_below }
 import ./step { Change, Removal }
-import ./vector { LaneSet, Vector, width }
+import ./vector { LaneSet, Vector, has_lane, width }
 
 pub type Board {
   pub readonly design: read Design,
@@ -218,19 +218,31 @@ pub inline fn Board.positions_in(self, digit: Digit, region: Size) -> u16 {
   @positions[digit * @geometry.layout.blocks + region / width][region % width]
 }
 
+pub inline fn Board.full_lanes(self, block: Size) -> LaneSet {
+  claim block < @geometry.layout.blocks
+  claim every k in 0..width { has_lane(result, k) == @design.is_full(block * width + k) }
+
+  prove every region in @geometry.full_regions {
+    @geometry.full_regions.has(region) and @design.is_full(region)
+  }
+
+  @geometry.full_lanes[block]
+}
+
 // Returns the first full region for which this gives anything but 0, and what it gives.
 pub inline fn Board.first_full_region(self, look: fn(Size) -> Vector) -> (Size, u16)? {
   claim if result is some((region, found)) {
     @design.is_full(region) and found != 0 and found == look(region / width)[region % width]
   }
 
-  for block, full in @geometry.full_lanes {
+  for block in 0..@geometry.layout.blocks {
+    full = @full_lanes(block)
     if full == 0 { continue }
     found = look(block)
-    lanes: LaneSet = full & vector.lanes_where(k => found[k] != 0)
+    lanes = vector.lanes_among(full, k => found[k] != 0)
     if lanes != 0 {
-      prove has_bit32(lanes, lanes.trailing_zeros()) and has_bit32(full, lanes.trailing_zeros())
-      return (block * width + lanes.trailing_zeros(), found[lanes.trailing_zeros()])
+      lane = vector.first_lane(lanes)
+      return (block * width + lane, found[lane])
     }
   }
 

@@ -3,7 +3,7 @@ import ./combinations { Combinations, all_combinations, lists_combinations }
 import ./design { Cell, Design, Region, cells_of, max_side, see_each_other, settles, well_formed }
 import ./digits { DigitSet, max_digit }
 import ./layout { Layout }
-import ./vector { LaneSet, width }
+import ./vector { LaneSet, has_lane, width }
 
 pub const max_cells = max_side * max_side
 
@@ -65,7 +65,7 @@ spec fn bits_agree(bits: [u64], word_count: Int, peers: [List<Cell>]) -> Bool {
 spec fn lanes_agree(lanes: [LaneSet], regions: [Size]) -> Bool {
   every block in 0..lanes.size {
     every lane in 0..width {
-      has_bit32(lanes[block], lane) == regions.any(at => at == block * width + lane)
+      has_lane(lanes[block], lane) == regions.any(at => at == block * width + lane)
     }
   }
 }

@@ -19,6 +19,46 @@ pub inline fn of(value_in: fn(Lane) -> u16) -> Vector {
 
 pub inline fn lanes_where(holds: fn(Lane) -> Bool) -> LaneSet { masks.bitmask_x32(holds) }
 
+pub spec fn has_lane(lanes: LaneSet, lane: Int) -> Bool {
+  opaque
+
+  claim if result { lanes != 0 }
+
+  has_bit32(lanes, lane)
+}
+
+pub inline fn lanes_among(lanes: LaneSet, holds: fn(Lane) -> Bool) -> LaneSet {
+  claim every k in 0..width { has_lane(result, k) == (has_lane(lanes, k) and holds(k)) }
+
+  found = lanes_where(holds)
+  proof common_lanes(lanes, found)
+  lanes & found
+}
+
+proof fn common_lanes(a: LaneSet, b: LaneSet) {
+  claim every k in 0..32 {
+    has_lane(a & b, k) == (has_lane(a, k) and (u64(b) >> k) & 1 == 1)
+  } by bits
+}
+
+pub inline fn first_lane(lanes: LaneSet) -> Lane {
+  require lanes != 0
+  claim has_lane(lanes, result) and every k in 0..32 {
+    if k < result { not has_lane(lanes, k) }
+  } by bits
+
+  lanes.trailing_zeros()
+}
+
+pub inline fn without_first_lane(lanes: LaneSet) -> LaneSet {
+  require lanes != 0
+  claim every k in 0..32 {
+    has_lane(result, k) == (has_lane(lanes, k) and k != first_lane(lanes))
+  } by bits
+
+  lanes & (lanes - 1)
+}
+
 pub inline fn for_each_lane(lanes: LaneSet, handle: fn(Lane)) {
   var rest = lanes
   while rest != 0 {

@@ -1,22 +1,29 @@
 // The deductions that show that one of two cells holds a digit, without saying which.
 import cpu/simd512
 import /src/board { Board }
-import /src/design { Cell }
-import /src/digits { Digit, highest, lowest, only }
-import /src/step { Deduction, Link, Reason }
-import /src/vector { LaneSet, Vector, common, union, width }
+import /src/design { Cell, held }
+import /src/digits { Digit, highest, is_set, lowest, only }
+import /src/step { Deduction, Link, Reason, Removal }
+import /src/vector {
+  LaneSet, Vector, common, first_lane, has_lane, union, width, without_first_lane,
+}
+import ./sound { allows, are_sound, digit_has_a_place, is_among, is_sound, seen_digits_go }
 
 // Two links for a digit whose ends see each other in pairs. Each pair then holds it once.
 pub simd fn x_wing(board: Board) -> Deduction? {
+  claim if result is some(found) { is_sound(board, found.change) }
+
   simd512.enable()
   (digit, first, second) = try find_joined_links(board, (digit, first, second) => {
-    board.geometry.sees(first.from, second.to)
+    board.are_peers(first.from, second.to)
       and (board.has_witness(first.to, second.from, digit)
         or board.has_witness(first.from, second.to, digit))
   })
 
-  var removals = board.removals_seeing([first.to, second.from], only(digit))
-  for removal in board.removals_seeing([first.from, second.to], only(digit)) {
+  var removals = seeing_far_ends(board, digit, reversed(first), reversed(second))
+  for removal in seeing_far_ends(board, digit, first, second) {
+    invariant are_sound(board, removals)
+
     removals.push_unique(removal)
   }
 
@@ -25,13 +32,28 @@ pub simd fn x_wing(board: Board) -> Deduction? {
 
 // The near ends of two joined links can't both hold the digit, so one of the far ends does.
 pub simd fn two_link_chain(board: Board) -> Deduction? {
+  claim if result is some(found) { is_sound(board, found.change) }
+
   simd512.enable()
   (digit, first, second) = try find_joined_links(board, (digit, first, second) => {
     board.has_witness(first.from, second.to, digit)
   })
 
-  removals = board.removals_seeing([first.from, second.to], only(digit))
+  removals = seeing_far_ends(board, digit, first, second)
   Deduction { reason: :chain(digit, first, second), change: :remove(removals) }
+}
+
+inline fn seeing_far_ends(board: Board, digit: Digit, first: Link, second: Link) -> List<Removal> {
+  proved require is_chain(board, digit, first, second)
+  claim are_sound(board, result)
+
+  removals = board.removals_seeing([first.from, second.to], only(digit))
+  proof {
+    far_ends_hold(board, digit, first, second)
+    seen_digits_go(board, [first.from, second.to], only(digit), removals)
+  }
+
+  removals
 }
 
 // Tries each two links for one digit that share no cell, where the first's end sees the second's
@@ -40,33 +62,21 @@ inline fn find_joined_links(
   board: Board,
   is_useful: fn(Digit, Link, Link) -> Bool,
 ) -> (Digit, Link, Link)? {
-  layout = board.geometry.layout
-  for digit in 1..=board.design.top_digit {
-    for block in 0..layout.blocks {
+  claim if result is some((digit, first, second)) {
+    is_chain(board, digit, first, second) and is_useful(digit, first, second)
+  }
+
+  for digit in 1..board.design.top_digit + 1 {
+    for block in 0..board.geometry.layout.blocks {
       var later = linked_lanes(board, digit, block)
       while later != 0 {
-        forward = link_in(board, digit, block * width + later.trailing_zeros())
-        later &= later - 1
-        for first in [forward, reversed(forward)] {
-          for other_block in block..layout.blocks {
-            (places, seen) =
-              (board.positions_of(digit, other_block), layout.peers(first.to, other_block))
-            linked = if other_block == block {
-              later
-            } else {
-              linked_lanes(board, digit, other_block)
-            }
+        invariant are_linked(board, digit, block, later)
 
-            var joined = linked & vector.lanes_where(k => places[k] & seen[k] != 0)
-            while joined != 0 {
-              link = link_in(board, digit, other_block * width + joined.trailing_zeros())
-              joined &= joined - 1
-              for second in [link, reversed(link)] {
-                if are_joined(board, first, second) and is_useful(digit, first, second) {
-                  return (digit, first, second)
-                }
-              }
-            }
+        forward = link_in(board, digit, block * width + first_lane(later))
+        later = without_first_lane(later)
+        for first in [forward, reversed(forward)] {
+          if find_second(board, digit, first, block, later, is_useful) is some(second) {
+            return (digit, first, second)
           }
         }
       }
@@ -76,15 +86,91 @@ inline fn find_joined_links(
   none
 }
 
+// Tries the links in these later lanes of the first one's block, and then those of later blocks.
+inline fn find_second(
+  board: Board,
+  digit: Digit,
+  first: Link,
+  first_block: Size,
+  later: LaneSet,
+  is_useful: fn(Digit, Link, Link) -> Bool,
+) -> Link? {
+  proved require is_link(board, digit, first), are_linked(board, digit, first_block, later)
+  claim if result is some(second) {
+    is_chain(board, digit, first, second) and is_useful(digit, first, second)
+  }
+
+  layout = board.geometry.layout
+  for block in first_block..layout.blocks {
+    (places, seen) = (board.positions_of(digit, block), layout.peers(first.to, block))
+    linked = if block == first_block { later } else { linked_lanes(board, digit, block) }
+    var joined = vector.lanes_among(linked, k => places[k] & seen[k] != 0)
+    while joined != 0 {
+      invariant are_linked(board, digit, block, joined)
+
+      link = link_in(board, digit, block * width + first_lane(joined))
+      joined = without_first_lane(joined)
+      for second in [link, reversed(link)] {
+        if are_joined(board, first, second) and is_useful(digit, first, second) { return second }
+      }
+    }
+  }
+
+  none
+}
+
+// The link's ends are the digit's only two places in a full region.
+spec fn is_link(board: Board, digit: Digit, link: Link) -> Bool {
+  cells = board.cells(link.region)
+  board.design.is_full(link.region)
+    and link.from != link.to
+    and cells.has(link.from)
+    and board.marked(link.from, digit)
+    and cells.has(link.to)
+    and board.marked(link.to, digit)
+    and every cell in cells {
+      if board.marked(cell, digit) { cell == link.from or cell == link.to }
+    }
+}
+
+// Two links share no cell, and the first one's end sees the second one's start.
+spec fn is_chain(board: Board, digit: Digit, first: Link, second: Link) -> Bool {
+  is_link(board, digit, first)
+    and is_link(board, digit, second)
+    and first.from != second.from
+    and first.from != second.to
+    and first.to != second.to
+    and board.sees(first.to, second.from)
+}
+
+spec fn has_link(board: Board, digit: Digit, region: Int) -> Bool {
+  board.design.is_full(region) and board.row(digit, region).count_ones() == 2
+}
+
+spec fn are_linked(board: Board, digit: Digit, block: Int, lanes: LaneSet) -> Bool {
+  every k in 0..width {
+    if has_lane(lanes, k) { has_link(board, digit, block * width + k) }
+  }
+}
+
 inline fn linked_lanes(board: Board, digit: Digit, block: Size) -> LaneSet {
+  claim every k in 0..width {
+    has_lane(result, k) == has_link(board, digit, block * width + k)
+  }
+
   places = board.positions_of(digit, block)
-  board.geometry.full_lanes[block] & vector.lanes_where(k => u16(places[k].count_ones()) == 2)
+  vector.lanes_among(board.full_lanes(block), k => u16(places[k].count_ones()) == 2)
 }
 
 inline fn link_in(board: Board, digit: Digit, region: Size) -> Link {
+  proved require has_link(board, digit, region)
+  claim result.region == region and is_link(board, digit, result)
+
   places = board.positions_in(digit, region)
   cells = board.design.regions[region].cells
-  Link { region, from: cells[places.trailing_zeros()], to: cells[places.bit_width() - 1] }
+  (low, high) = (places.trailing_zeros(), places.bit_width() - 1)
+  proof two_bits(places)
+  Link { region, from: cells[low], to: cells[high] }
 }
 
 inline fn reversed(link: Link) -> Link {
@@ -93,11 +179,13 @@ inline fn reversed(link: Link) -> Link {
 
 inline fn are_joined(board: Board, first: Link, second: Link) -> Bool {
   are_apart = (first.from != second.from) & (first.from != second.to) & (first.to != second.to)
-  are_apart & board.geometry.sees(first.to, second.from)
+  are_apart & board.are_peers(first.to, second.from)
 }
 
 // A pivot that's x or y sees one cell that's x or z, and one that's y or z. One of those two is z.
 pub simd fn y_wing(board: Board) -> Deduction? {
+  claim if result is some(found) { is_sound(board, found.change) }
+
   simd512.enable()
   pair_positions =
     List.filled_by(board.geometry.layout.blocks, block => with_two_marks(board, block))
@@ -150,6 +238,8 @@ inline fn has_wings(board: Board, pivot: Cell, pair_positions: [Vector]) -> Bool
 }
 
 inline fn y_wing_at(board: Board, pivot: Cell) -> Deduction? {
+  claim if result is some(found) { is_sound(board, found.change) }
+
   pivot_marks = board.marks[pivot]
   wings = board.geometry.peers[pivot].filter(peer => {
     (board.marks[peer].count_ones() == 2) & ((board.marks[peer] & pivot_marks).count_ones() == 1)
@@ -160,13 +250,84 @@ inline fn y_wing_at(board: Board, pivot: Cell) -> Deduction? {
       if board.marks[first] ^ board.marks[second] != pivot_marks { continue }
       shared = board.marks[first] & board.marks[second]
       if board.has_witness(first, second, lowest(shared)) {
+        removals = board.removals_seeing([first, second], shared)
+        proof {
+          prove wings.has(first) and wings.has(second)
+          prove board.geometry.peers[pivot].has(first) and board.geometry.peers[pivot].has(second)
+          prove are_wings(pivot_marks, board.marks[first], board.marks[second])
+          prove every digit: Digit {
+            if is_set(shared, digit - 1) { is_among(board, [first, second], digit) }
+          } by {
+            a_wing_holds(board, pivot, first, second, digit)
+          }
+
+          seen_digits_go(board, [first, second], shared, removals)
+        }
+
         return Deduction {
           reason: :y_wing(pivot, pivot_marks, first, second, lowest(shared)),
-          change: :remove(board.removals_seeing([first, second], shared)),
+          change: :remove(removals),
         }
       }
     }
   }
 
   none
+}
+
+proof fn two_bits(mask: u16) {
+  require mask.count_ones() == 2
+  claim mask.trailing_zeros() < mask.bit_width() - 1 by bits
+  claim every at in 0..16 {
+    is_set(mask, at) == (at == mask.trailing_zeros() or at == mask.bit_width() - 1)
+  } by bits
+}
+
+// The near ends of a chain can't both hold the digit, so one of the far ends does.
+proof fn far_ends_hold(board: Board, digit: Digit, first: Link, second: Link) {
+  require is_chain(board, digit, first, second)
+  claim is_among(board, [first.from, second.to], digit)
+
+  digit_has_a_place(board, first.region, first.from, digit)
+  digit_has_a_place(board, second.region, second.from, digit)
+  prove every filled: List<Digit> {
+    if allows(board, filled) {
+      held(filled, first.from) == digit or held(filled, second.to) == digit
+    }
+  }
+}
+
+spec fn are_wings(pivot: u16, first: u16, second: u16) -> Bool {
+  first.count_ones() == 2
+    and second.count_ones() == 2
+    and (first & pivot).count_ones() == 1
+    and first ^ second == pivot
+}
+
+proof fn a_wing_is_shared(pivot: u16, first: u16, second: u16, x: Digit, y: Digit, z: Digit) {
+  require are_wings(pivot, first, second), x != y, x != z
+  require is_set(pivot, x - 1), is_set(first, y - 1), is_set(second, z - 1)
+  claim every at in 0..16 {
+    if is_set(first & second, at) { at == y - 1 or at == z - 1 }
+  } by bits
+}
+
+proof fn a_wing_holds(board: Board, pivot: Cell, first: Cell, second: Cell, digit: Digit) {
+  require max(pivot, max(first, second)) < board.marks.size
+  require board.sees(pivot, first), board.sees(pivot, second)
+  require are_wings(board.marks[pivot], board.marks[first], board.marks[second])
+  claim every filled: List<Digit> {
+    if allows(board, filled) and is_set(board.marks[first] & board.marks[second], digit - 1) {
+      held(filled, first) == digit or held(filled, second) == digit
+    }
+  } by {
+    a_wing_is_shared(
+      board.marks[pivot],
+      board.marks[first],
+      board.marks[second],
+      held(filled, pivot),
+      held(filled, first),
+      held(filled, second),
+    )
+  }
 }
