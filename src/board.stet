@@ -1,5 +1,6 @@
 // A puzzle as a person sees it partway through: the digits written in, and the pencil marks.
 import cpu/simd512
+import ./combinations { is_combination }
 import ./design { Cell, Clues, Design, cells_of, see_each_other }
 import ./digits { Digit, DigitSet, at_most, has, has_several, is_set, lowest, max_digit, only }
 import ./geometry { Geometry }
@@ -267,17 +268,53 @@ pub inline fn Board.is_open(self, cell: Cell) -> Bool { @placed[cell] is none }
 
 // Returns the cell's digit if it has one, and otherwise its marks.
 pub inline fn Board.possible(self, cell: Cell) -> DigitSet {
+  claim cell < @placed.size and result == @options(cell)
+
   if @placed[cell] is some(digit) { only(digit) } else { @marks[cell] }
 }
 
+pub spec fn Board.options(self, cell: Cell) -> DigitSet {
+  if cell >= @placed.size {
+    0
+  } else if @placed[cell] is some(digit) {
+    only(digit)
+  } else {
+    @marks[cell]
+  }
+}
+
 pub fn Board.marks_in(self, cells: [Cell]) -> DigitSet {
+  claim every at in 0..16 {
+    is_set(result, at) == any cell in cells { @marked(cell, at + 1) }
+  }
+
   var marks: DigitSet = 0
-  for cell in cells { marks |= @marks[cell] }
+  for done, cell in cells {
+    invariant every at in 0..16 {
+      is_set(marks, at) == any each in cells[..done] { @marked(each, at + 1) }
+    }
+
+    marks |= @marks[cell]
+  }
+
   marks
 }
 
 pub fn Board.places(self, cells: [Cell], digit: Digit) -> List<Cell> {
   cells.filter(cell => has(@marks[cell], digit))
+}
+
+// Returns the sets of `size` different digits that make the total, if some sum has that many cells.
+pub inline fn Board.combinations(self, size: Size, total: Int) -> [DigitSet] {
+  claim if any sum in @design.sums { size <= sum.cells.size } {
+    every set: DigitSet {
+      result.has(set)
+        == (size <= @design.top_digit and is_combination(set, size, total, @design.top_digit))
+    }
+  }
+
+  prove every set: DigitSet { set.count_ones() <= set.bit_width() } by bits
+  @geometry.combinations(size, total)
 }
 
 // Returns what it would take to rub these digits out of these cells.

@@ -44,6 +44,12 @@ pub proof fn bit_of_one(place: Int, at: Int) {
   claim is_set(u16(1) << place, at) == (at == place)
 }
 
+pub proof fn is_within(part: u16, whole: u16) {
+  claim (part & ~whole == 0) == every at in 0..16 {
+    if is_set(part, at) { is_set(whole, at) }
+  } by bits
+}
+
 pub proof fn lowest_bit(mask: u16) {
   claim mask == 0 or is_set(mask, mask.trailing_zeros())
   claim every at in 0..mask.trailing_zeros() { not is_set(mask, at) }
@@ -174,4 +180,24 @@ pub proof fn adding_a_digit(set: DigitSet, digit: Digit) {
     at => if is_set(set, at) { at + 1 } else { 0 },
     at => if is_set(set | only(digit), at) { at + 1 } else { 0 },
   )
+}
+
+pub proof fn total_of_all(set: DigitSet, top: Digit) {
+  require set.count_ones() == top, set.bit_width() <= top
+  claim digit_total(set) == top * (top + 1) / 2
+
+  prove set == at_most(top) by bits
+
+  total_up_to(top)
+}
+
+proof fn total_up_to(top: Int) {
+  require 0 <= top <= max_digit
+  claim 2 * digit_total(at_most(top)) == top * (top + 1)
+
+  if top > 0 {
+    total_up_to(top - 1)
+    adding_a_digit(at_most(top - 1), top)
+    prove at_most(top) == at_most(top - 1) | only(top) by bits
+  }
 }

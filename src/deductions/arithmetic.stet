@@ -1,24 +1,39 @@
 // The deductions about rises and sums.
 import /src/board { Board }
-import /src/design { Cell, Sum }
-import /src/digits { DigitSet, at_most, between, highest, lowest, only }
+import /src/design { Cell, Sum, held }
+import /src/digits {
+  Digit, DigitSet, at_most, between, highest, is_set, is_within, lowest, lowest_bit, only,
+  without_lowest,
+}
 import /src/step { Deduction, Reason, Removal }
+import ./equations {
+  Equation, all_see_each_other, can_hold, cell_is_in_range, equation, is_arranged, is_in_range,
+  is_usable, is_valid, is_way, least_in, left_over, left_over_is_valid, less, most_in,
+  rest_is_valid, rest_of, rules_hold, solutions_are_arranged, solutions_are_in_range,
+  solutions_are_usable, suits, written,
+}
+import ./sound { allows, are_sound, is_ruled_out, is_sound }
 
 // A person can try out every way to fill this many cells. More than that would be guessing.
 const max_arranged = 3
 
 // A cell is below the most that its higher neighbor can be, and above the least of its lower one.
 pub fn rise(board: Board) -> Deduction? {
+  claim if result is some(found) { is_sound(board, found.change) }
+
+  proof rules_hold(board)
   for pair in board.design.rises {
     most = highest(board.possible(pair.high))
     too_high = board.removals([pair.low], ~at_most(most - 1))
     if not too_high.is_empty() {
+      proof cell_is_in_range(board, pair.high)
       return Deduction { reason: :below(pair, most), change: :remove(too_high) }
     }
 
     least = lowest(board.possible(pair.low))
     too_low = board.removals([pair.high], at_most(least))
     if not too_low.is_empty() {
+      proof cell_is_in_range(board, pair.low)
       return Deduction { reason: :above(pair, least), change: :remove(too_low) }
     }
   }
@@ -28,30 +43,62 @@ pub fn rise(board: Board) -> Deduction? {
 
 // A sum has one empty cell left.
 pub fn sum_remainder(board: Board) -> Deduction? {
+  claim if result is some(found) { is_sound(board, found.change) }
+
+  proof rules_hold(board)
   for sum in board.design.sums {
-    if sum.cells.count(cell => board.is_open(cell)) != 1 { continue }
+    if open_count(board, sum.cells) != 1 { continue }
     rest = unfilled(board, sum)
+    proof rest_is_valid(board, equation(sum))
+    prove rest.cells.size == 1
     return Deduction { reason: :remainder(sum, rest), change: :place(rest.cells[0], rest.total) }
   }
 
   none
 }
 
+inline fn open_count(board: Board, cells: [Cell]) -> Size {
+  claim result == cells.filter(cell => board.is_empty(cell)).size
+
+  var count = 0
+  for done, cell in cells {
+    invariant count == cells[..done].filter(each => board.is_empty(each)).size
+
+    count += Int(board.is_open(cell))
+  }
+
+  count
+}
+
 // A digit is too large or too small for a sum, whatever its other cells hold.
 pub fn sum_range(board: Board) -> Deduction? {
+  claim if result is some(found) { is_sound(board, found.change) }
+
+  proof rules_hold(board)
   for sum in board.design.sums {
     var least = 0, most = 0
-    for cell in sum.cells {
+    for done, cell in sum.cells {
+      invariant least == sum.cells[..done].sum(each => least_in(board, each))
+      invariant most == sum.cells[..done].sum(each => most_in(board, each))
+
       least += lowest(board.possible(cell))
       most += highest(board.possible(cell))
     }
 
-    for cell in sum.cells {
+    for at, cell in sum.cells {
       marks = board.marks[cell]
       if marks == 0 { continue }
       (others_least, others_most) = (least - lowest(marks), most - highest(marks))
       unusable = marks & ~between(sum.total - others_most, sum.total - others_least)
+      proof lowest_bit(marks)
+      prove marks == board.options(cell)
+      prove every bit in 0..16 {
+        is_set(unusable, bit)
+          == (board.marked(cell, bit + 1) and not is_in_range(board, sum, cell, bit + 1))
+      }
+
       if unusable != 0 {
+        proof solutions_are_in_range(board, sum, at)
         reason = Reason.range(sum, cell, others_least, others_most)
         return Deduction { reason, change: :remove(board.removals([cell], unusable)) }
       }
@@ -63,40 +110,102 @@ pub fn sum_range(board: Board) -> Deduction? {
 
 // A sum's empty cells all differ, and a digit is in none of the sets that could make up the total.
 pub fn sum_combinations(board: Board) -> Deduction? {
+  claim if result is some(found) { is_sound(board, found.change) }
+
+  proof rules_hold(board)
   var rest = Sum { cells: [], total: 0 }
   for sum in board.design.sums {
     find_unfilled(board, sum, edit rest)
+    proof rest_is_valid(board, equation(sum))
     marks = board.marks_in(rest.cells)
-    all_sets = board.geometry.combinations(rest.cells.size, rest.total)
-    var usable: DigitSet = 0
-    for set in all_sets {
-      usable |= set & (0 -% u16(fits(board, rest.cells, marks, set)))
+    usable = usable_digits(board, rest, marks)
+    if marks & ~usable == 0 or not are_all_peers(board, rest.cells) { continue }
+
+    sets = board.combinations(rest.cells.size, rest.total)
+      .filter(set => fits(board, rest.cells, marks, set))
+    removals = board.removals(rest.cells, ~usable)
+    prove every filled: List<Digit> {
+      if allows(board, filled) {
+        every cell in rest.cells { is_set(usable, held(filled, cell) - 1) }
+      }
+    } by {
+      solutions_are_usable(board, equation(rest), filled)
     }
 
-    if marks & ~usable == 0 or not board.geometry.all_see_each_other(rest.cells) { continue }
-
-    sets = all_sets.filter(set => fits(board, rest.cells, marks, set))
-    removals = board.removals(rest.cells, ~usable)
     return Deduction { reason: :combinations(sum, rest, sets), change: :remove(removals) }
   }
 
   none
 }
 
+fn are_all_peers(board: Board, cells: [Cell]) -> Bool {
+  proved require every cell in cells { cell < board.marks.size }
+  claim result == all_see_each_other(board, cells)
+
+  cells.all(a => cells.all(b => a == b or board.are_peers(a, b)))
+}
+
+spec fn are_marks_in(board: Board, cells: [Cell], marks: DigitSet) -> Bool {
+  every at in 0..16 {
+    is_set(marks, at) == any cell in cells { board.marked(cell, at + 1) }
+  }
+}
+
+inline fn usable_digits(board: Board, rest: Sum, marks: DigitSet) -> DigitSet {
+  proved require are_marks_in(board, rest.cells, marks)
+  proved require any sum in board.design.sums { rest.cells.size <= sum.cells.size }
+  claim every at in 0..16 {
+    is_set(result, at)
+      == (rest.cells.size <= board.design.top_digit
+        and any set: DigitSet { is_usable(board, equation(rest), set) and is_set(set, at) })
+  }
+
+  sets = board.combinations(rest.cells.size, rest.total)
+  var usable: DigitSet = 0
+  for done, set in sets {
+    invariant every at in 0..16 {
+      is_set(usable, at)
+        == any each in sets[..done] { suits(board, rest.cells, each) and is_set(each, at) }
+    }
+
+    is_fit = fits(board, rest.cells, marks, set)
+    added = set & (0 -% u16(is_fit))
+    prove added == if is_fit { set } else { 0 }
+    usable |= added
+  }
+
+  prove every set in sets { sets.has(set) }
+  usable
+}
+
 // Each of the set's digits is among the cells' marks, and each cell has one of them.
 inline fn fits(board: Board, cells: [Cell], marks: DigitSet, set: DigitSet) -> Bool {
+  claim if are_marks_in(board, cells, marks) { result == suits(board, cells, set) }
+
+  proof is_within(set, marks)
   var is_fit = set & ~marks == 0
-  for cell in cells { is_fit &= board.marks[cell] & set != 0 }
+  for done, cell in cells {
+    invariant is_fit
+      == (set & ~marks == 0
+        and every each in cells[..done] { (board.marks.get(each) else 0) & set != 0 })
+
+    is_fit &= board.marks[cell] & set != 0
+  }
+
   is_fit
 }
 
 // A sum has few enough empty cells to try every way of filling them, and none has this digit there.
 pub fn sum_arrangements(board: Board) -> Deduction? {
+  claim if result is some(found) { is_sound(board, found.change) }
+
+  proof rules_hold(board)
   var rest = Sum { cells: [], total: 0 }
   for sum in board.design.sums {
     find_unfilled(board, sum, edit rest)
     removals = unarrangeable(board, rest)
     if not removals.is_empty() {
+      proof rest_is_valid(board, equation(sum))
       return Deduction { reason: :arrangements(sum, rest), change: :remove(removals) }
     }
   }
@@ -107,36 +216,20 @@ pub fn sum_arrangements(board: Board) -> Deduction? {
 // A region that holds every digit has a known total. Taking away the sums inside it leaves a new
 // sum for its other cells.
 pub fn region_total(board: Board) -> Deduction? {
-  rests =
-    board.design.sums.map(sum => unfilled(board, sum)).filter(rest => not rest.cells.is_empty())
-  if rests.is_empty() { return none }
+  claim if result is some(found) { is_sound(board, found.change) }
 
-  top = board.design.top_digit
+  if board.design.sums.is_empty() { return none }
+  rests = board.design.sums.map(sum => unfilled(board, sum))
   var is_left = List.filled(board.marks.size, false), parts = List<Size>()
   for region in board.geometry.full_regions {
-    cells = board.design.regions[region].cells
-    var open_total = top * (top + 1) / 2
-    for cell in cells {
-      is_left[cell] = board.is_open(cell)
-      open_total -= board.placed[cell] else 0
-    }
+    invariant has_just(is_left, [])
 
-    parts.clear()
-    for at, rest in rests {
-      if not rest.cells.all(cell => is_left[cell]) { continue }
-      for cell in rest.cells { is_left[cell] = false }
-      parts.push(at)
-    }
-
-    leftover = Sum {
-      cells: cells.filter(cell => is_left[cell]),
-      total: open_total - parts.sum(at => rests[at].total),
-    }
-
-    for cell in cells { is_left[cell] = false }
+    prove board.design.is_full(region)
+    (open_total, leftover) = take_away_sums(board, region, rests, edit is_left, edit parts)
     if parts.is_empty() { continue }
     removals = unarrangeable(board, leftover)
     if not removals.is_empty() {
+      proof left_over_is_valid(board, region, rests.size)
       return Deduction {
         reason: :leftover(region, open_total, parts.map(at => copy rests[at]), leftover),
         change: :remove(removals),
@@ -147,15 +240,113 @@ pub fn region_total(board: Board) -> Deduction? {
   none
 }
 
+spec fn has_just(flags: [Bool], cells: [Cell]) -> Bool {
+  every cell: Cell { cells.has(cell) == (cell < flags.size and flags[cell]) }
+}
+
+// Returns the total of the region's empty cells, and what's left of them without the rests that lie
+// among them. It puts those rests' positions in `parts`. `is_left` is room to work in.
+inline fn take_away_sums(
+  board: Board,
+  region: Size,
+  rests: [Sum],
+  edit is_left: [Bool],
+  edit parts: List<Size>,
+) -> (Int, Sum) {
+  spec open = left_over(board, region, 0)
+  proved require has_just(is_left, []), rests.size == board.design.sums.size
+  proved require every at, rest in rests {
+    equation(rest) == rest_of(board, equation(board.design.sums[at]))
+  }
+
+  claim has_just(is_left, [])
+  claim equation(result.1) == left_over(board, region, rests.size)
+  claim if parts.is_empty() { result.1.cells == open.cells }
+
+  top = board.design.top_digit
+  var left = Sum { cells: [], total: 0 }
+  left.cells.reserve(top)
+  find_rest(board, board.design.regions[region].cells, top * (top + 1) / 2, edit left)
+  prove equation(left) == open
+  set_each(edit is_left, left.cells, true)
+  parts.clear()
+  var total = left.total
+  for at, rest in rests {
+    spec so_far = left_over(board, region, at)
+
+    invariant has_just(is_left, so_far.cells) and total == so_far.total
+    invariant so_far.cells == open.cells.filter(cell => so_far.cells.has(cell))
+    invariant if parts.is_empty() { so_far.cells == open.cells }
+
+    prove left_over(board, region, at + 1) == less(so_far, equation(rest))
+    if rest.cells.is_empty() or not rest.cells.all(cell => is_left[cell]) { continue }
+    prove every cell in rest.cells { so_far.cells.has(cell) }
+    proof keeps_order(open.cells, so_far.cells, rest.cells, less(so_far, equation(rest)).cells)
+    set_each(edit is_left, rest.cells, false)
+    total -= rest.total
+    parts.push(at)
+  }
+
+  spec last = left_over(board, region, rests.size)
+  proof filter_same(left.cells, cell => is_left.get(cell) == true, cell => last.cells.has(cell))
+  left.cells.retain(cell => is_left.get(cell) == true)
+  prove left.cells == last.cells
+  set_each(edit is_left, left.cells, false)
+  (left.total, Sum { cells: take left.cells, total })
+}
+
+proof fn keeps_order(all: [Cell], left: [Cell], part: [Cell], after: [Cell]) {
+  require every cell: Cell { after.has(cell) == (left.has(cell) and not part.has(cell)) }
+  claim all.filter(cell => left.has(cell)).filter(cell => not part.has(cell))
+    == all.filter(cell => after.has(cell))
+}
+
+inline fn set_each(edit flags: [Bool], cells: [Cell], value: Bool) {
+  claim every cell in cells { cell < flags.size }
+  claim every c: Cell {
+    if c < flags.size {
+      flags[c] == if cells.has(c) { value } else { (old flags)[c] }
+    }
+  }
+
+  for done, cell in cells {
+    invariant every each in cells[..done] { each < flags.size }
+    invariant every c: Cell {
+      if c < flags.size {
+        flags[c] == if cells[..done].has(c) { value } else { (old flags)[c] }
+      }
+    }
+
+    flags[cell] = value
+  }
+}
+
 // Returns the marks that no way of filling these empty cells would use.
 fn unarrangeable(board: Board, rest: Sum) -> List<Removal> {
+  spec is_rest = is_valid(board, equation(rest))
+    and every cell in rest.cells { board.is_empty(cell) }
+  claim if is_rest { are_sound(board, result) }
+
   if not (1 <= rest.cells.size <= max_arranged) { return [] }
-  var chosen = [u16(0); max_arranged], used = [u16(0); max_arranged]
-  arrange(board, rest.cells, 0, rest.total, edit chosen, edit used)
+  var chosen: [Digit; max_arranged] = [1; max_arranged], used = [u16(0); max_arranged]
+  arrange(board, rest, 0, rest.total, edit chosen, edit used)
 
   var removals = List<Removal>()
   for at, cell in rest.cells {
+    invariant if is_rest { are_sound(board, removals) }
+
     unused = board.marks[cell] & ~used[at]
+    prove every digit: Digit {
+      if is_arranged(board, equation(rest), at, digit) { not is_set(unused, digit - 1) }
+    }
+
+    proof if is_rest {
+      solutions_are_arranged(board, equation(rest), at)
+      prove every digit: Digit {
+        if is_set(unused, digit - 1) { is_ruled_out(board, cell, digit) }
+      }
+    }
+
     if unused != 0 { removals.push(Removal { cell, digits: unused }) }
   }
 
@@ -165,42 +356,161 @@ fn unarrangeable(board: Board, rest: Sum) -> List<Removal> {
 // Fills the cells from `at` on in every way that makes the total, and adds each way to `used`.
 fn arrange(
   board: Board,
+  rest: Sum,
+  at: Size,
+  total: Int,
+  edit chosen: [Digit],
+  edit used: [DigitSet],
+) {
+  proved require at <= rest.cells.size <= min(chosen.size, used.size)
+  proved require can_hold(board, rest.cells, chosen, at), chosen[..at].sum() + total == rest.total
+  proved require at < rest.cells.size or total == 0
+  claim chosen[..at] == (old chosen)[..at]
+  claim gains_only_ways(board, rest, used, old used)
+  claim every way: List<Digit> {
+    if is_way(board, equation(rest), way) and way[..at] == (old chosen)[..at] {
+      has_way(used, way, rest.cells.size)
+    }
+  }
+
+  cells = rest.cells
+  if at == cells.size {
+    prove is_way(board, equation(rest), chosen)
+    add_way(edit used, chosen, at)
+    prove every i in 0..at { is_arranged(board, equation(rest), i, chosen[i]) }
+    return
+  }
+
+  var choices = choices_for(board, cells, at, total, chosen)
+  spec all_choices = choices
+  while choices != 0 {
+    invariant chosen[..at] == (old chosen)[..at]
+    invariant every bit in 0..16 {
+      if is_set(choices, bit) { is_set(all_choices, bit) }
+    }
+
+    invariant gains_only_ways(board, rest, used, old used)
+    invariant every way: List<Digit> {
+      if is_way(board, equation(rest), way) and way[..at] == (old chosen)[..at] {
+        is_set(choices, way[at] - 1) or has_way(used, way, cells.size)
+      }
+    }
+
+    digit = lowest(choices)
+    choices = without_lowest(choices)
+    chosen[at] = digit
+    prove chosen[..at + 1] == (old chosen)[..at] + [digit]
+    prove every i in 0..at { chosen[i] == (old chosen)[i] }
+    prove every way: List<Digit> {
+      if at < way.size and way[..at] == (old chosen)[..at] and way[at] == digit {
+        way[..at + 1] == chosen[..at + 1]
+      }
+    }
+
+    spec before = used
+    arrange(board, rest, at + 1, total - digit, edit chosen, edit used)
+    prove every way: List<Digit> {
+      if has_way(before, way, cells.size) { has_way(used, way, cells.size) }
+    }
+  }
+}
+
+spec fn has_way(used: [DigitSet], way: [Digit], count: Int) -> Bool {
+  count <= min(used.size, way.size) and every i in 0..count { is_set(used[i], way[i] - 1) }
+}
+
+spec fn gains_only_ways(board: Board, rest: Sum, used: [DigitSet], before: [DigitSet]) -> Bool {
+  used.size == before.size and every i in 0..used.size {
+    every bit in 0..16 {
+      if is_set(before[i], bit) {
+        is_set(used[i], bit)
+      } else {
+        not is_set(used[i], bit) or is_arranged(board, equation(rest), i, bit + 1)
+      }
+    }
+  }
+}
+
+inline fn add_way(edit used: [DigitSet], way: [Digit], count: Size) {
+  proved require count <= min(used.size, way.size)
+  claim every i in 0..used.size {
+    every bit in 0..16 {
+      is_set(used[i], bit) == (is_set((old used)[i], bit) or (i < count and way[i] == bit + 1))
+    }
+  }
+
+  for at in 0..count {
+    invariant every i in 0..used.size {
+      every bit in 0..16 {
+        is_set(used[i], bit) == (is_set((old used)[i], bit) or (i < at and way[i] == bit + 1))
+      }
+    }
+
+    used[at] |= only(way[at])
+  }
+}
+
+// Returns the digits that can go in the cell at this position, after those chosen before it.
+inline fn choices_for(
+  board: Board,
   cells: [Cell],
   at: Size,
   total: Int,
-  edit chosen: [DigitSet],
-  edit used: [DigitSet],
-) {
-  if at == cells.size {
-    for i in 0..at { used[i] |= chosen[i] }
-    return
+  chosen: [Digit],
+) -> DigitSet {
+  proved require at < cells.size, can_hold(board, cells, chosen, at)
+  claim every bit in 0..16 {
+    is_set(result, bit)
+      == (board.marked(cells[at], bit + 1)
+        and (at < cells.size - 1 or total == bit + 1)
+        and every j in 0..at {
+          if board.sees(cells[j], cells[at]) { chosen[j] != bit + 1 }
+        })
   }
 
   var choices = board.marks[cells[at]]
   if at == cells.size - 1 { choices &= between(total, total) }
   for earlier in 0..at {
-    if board.geometry.sees(cells[earlier], cells[at]) { choices &= ~chosen[earlier] }
+    invariant every bit in 0..16 {
+      is_set(choices, bit)
+        == (board.marked(cells[at], bit + 1)
+          and (at < cells.size - 1 or total == bit + 1)
+          and every j in 0..earlier {
+            if board.sees(cells[j], cells[at]) { chosen[j] != bit + 1 }
+          })
+    }
+
+    prove board.marked(cells[earlier], chosen[earlier])
+    if board.are_peers(cells[earlier], cells[at]) { choices &= ~only(chosen[earlier]) }
   }
 
-  while choices != 0 {
-    digit = lowest(choices)
-    choices &= choices - 1
-    chosen[at] = only(digit)
-    arrange(board, cells, at + 1, total - digit, edit chosen, edit used)
-  }
+  choices
 }
 
 // Returns a sum's empty cells, and what they still have to add up to.
 fn unfilled(board: Board, sum: Sum) -> Sum {
+  claim equation(result) == rest_of(board, equation(sum))
+
   var rest = Sum { cells: [], total: 0 }
   find_unfilled(board, sum, edit rest)
   rest
 }
 
 inline fn find_unfilled(board: Board, sum: Sum, edit rest: Sum) {
+  claim equation(rest) == rest_of(board, equation(sum))
+
+  find_rest(board, sum.cells, sum.total, edit rest)
+}
+
+inline fn find_rest(board: Board, cells: [Cell], total: Int, edit rest: Sum) {
+  claim equation(rest) == rest_of(board, Equation { cells, total })
+
   rest.cells.clear()
-  rest.total = sum.total
-  for cell in sum.cells {
+  rest.total = total
+  for done, cell in cells {
+    invariant rest.cells == cells[..done].filter(each => board.is_empty(each))
+    invariant rest.total == total - cells[..done].sum(each => written(board, each))
+
     if board.placed[cell] is some(digit) { rest.total -= digit } else { rest.cells.push(cell) }
   }
 }
