@@ -125,6 +125,12 @@ pub spec fn solves(design: Design, filled: [Digit]) -> Bool {
     and (every rise in design.rises { held(filled, rise.low) < held(filled, rise.high) })
 }
 
+pub spec fn solves_clues(design: Design, clues: Clues, filled: [Digit]) -> Bool {
+  solves(design, filled) and every cell, clue in clues {
+    if clue is some(digit) { held(filled, cell) == digit }
+  }
+}
+
 spec fn all_differ(cells: [Cell], filled: [Digit]) -> Bool {
   every i in 0..cells.size {
     every j in 0..i { held(filled, cells[i]) != held(filled, cells[j]) }

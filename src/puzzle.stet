@@ -1,6 +1,7 @@
 // A finished puzzle. Only this type is ever printed, and it can't be made without being checked.
 import ./board { Board }
-import ./design { Cell, Clues, Design, solves }
+import ./deductions/sound { start_allows_solutions }
+import ./design { Cell, Clues, Design, solves, solves_clues }
 import ./digits { Digit, has }
 import ./geometry { Geometry }
 import ./reasoning
@@ -17,6 +18,11 @@ pub type Puzzle {
   claim @design.open_sums.is_empty() and solves(@design, @solution)
   claim @clues.size == @solution.size
   claim every cell, clue in @clues { clue is none or clue == @solution[cell] }
+
+  // There's no other solution.
+  claim every filled: List<Digit> {
+    if solves_clues(@design, @clues, filled) { filled == @solution }
+  }
 
   // The explanation reaches every empty cell, and no step goes against the answer.
   claim every cell, clue in @clues {
@@ -56,9 +62,30 @@ pub fn Puzzle.explain(
 
   if not agrees(clues, solution) { panic("a clue isn't in the answer") }
 
-  steps = try reasoning.solve(Board.new(design, geometry, clues), :expert)
+  start = Board.new(design, geometry, clues)
+  proof start_allows_solutions(start, design, clues)
+  steps = try reasoning.solve(start, :expert)
   if not steps.all(step => is_correct(step.deduction.change, solution)) { panic("a step is wrong") }
   if not reaches_every_cell(steps, clues) { panic("the explanation skips a cell") }
+
+  prove every filled: List<Digit> {
+    if solves_clues(design, clues, filled) {
+      every step in steps { reasoning.is_borne_out(step, filled) }
+    }
+  }
+
+  prove every cell, clue in clues {
+    clue is not none or any step in steps { fills(step, cell) }
+  }
+
+  prove every step in steps { keeps(step.deduction.change, solution) }
+  prove clues.size == solution.size
+    and every cell, clue in clues { clue is none or clue == solution[cell] }
+  prove every filled: List<Digit> {
+    if solves_clues(design, clues, filled) {
+      every cell in 0..clues.size { filled[cell] == solution[cell] }
+    }
+  }
 
   hardest = (try steps.max_by(step => Int(step.technique))).technique
   Puzzle { design, clues, solution, steps, hardest }
@@ -75,6 +102,11 @@ pub fn Puzzle.grade(self) -> Grade {
 pub fn Puzzle.clue_count(self) -> Size { @clues.count(clue => clue is not none) }
 
 fn agrees(clues: Clues, solution: [Digit]) -> Bool {
+  claim if result {
+    clues.size == solution.size
+      and every cell, clue in clues { clue is none or clue == solution[cell] }
+  }
+
   clues.size == solution.size
     and every cell, clue in clues { clue is none or clue == solution[cell] }
 }

@@ -3,11 +3,16 @@ import ./board { Board }
 import ./deductions/arithmetic
 import ./deductions/chains
 import ./deductions/singles
+import ./deductions/sound { allows, change_keeps_solutions, is_sound }
 import ./deductions/subsets
+import ./design { held }
+import ./digits { Digit }
 import ./step { Deduction, Grade, Step, Technique }
 
 // Returns one use of the technique that would change the board, if there is any.
 pub fn find(technique: Technique, board: Board) -> Deduction? {
+  claim if result is some(found) { is_sound(board, found.change) }
+
   match technique {
     :last_cell => singles.last_cell(board)
     :hidden_single => singles.hidden_single(board)
@@ -39,6 +44,8 @@ pub fn next_step(board: Board, ceiling: Grade) -> Step? {
       }
   }
 
+  claim if result is some(step) { is_sound(board, step.deduction.change) }
+
   // It's stuck only when none of those that it may use applies.
   claim if result is none {
     every technique: Technique {
@@ -56,12 +63,34 @@ pub fn next_step(board: Board, ceiling: Grade) -> Step? {
 
 // Returns the steps that fill the board, or none if that needs more than the ceiling allows.
 pub fn solve(take board: Board, ceiling: Grade) -> List<Step>? {
+  // Each digit that's placed is in every solution.
+  claim if result is some(steps) {
+    every filled: List<Digit> {
+      if allows(board, filled) {
+        every step in steps { is_borne_out(step, filled) }
+      }
+    }
+  }
+
   var steps = List<Step>()
   while not board.is_full() {
+    invariant every filled: List<Digit> {
+      if allows(old board, filled) {
+        allows(board, filled) and every step in steps { is_borne_out(step, filled) }
+      }
+    }
+
     step = try next_step(board, ceiling)
+    spec before = board
+    prove is_sound(before, step.deduction.change)
     board.apply(step.deduction.change)
+    proof change_keeps_solutions(before, step.deduction.change, board)
     steps.push(step)
   }
 
   steps
+}
+
+pub spec fn is_borne_out(step: Step, filled: [Digit]) -> Bool {
+  if step.deduction.change is :place(cell, digit) { held(filled, cell) == digit }
 }

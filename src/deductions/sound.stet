@@ -1,7 +1,7 @@
 // What it means for a deduction to be sound, and the facts about solutions that the deductions
 // share.
-import /src/board { Board, removes }
-import /src/design { Cell, Design, held, see_each_other, solves, well_formed }
+import /src/board { Board, removes, rubs_out }
+import /src/design { Cell, Clues, Design, held, see_each_other, solves, solves_clues }
 import /src/digits { Digit, DigitSet, is_set }
 import /src/step { Change, Removal }
 
@@ -123,4 +123,42 @@ pub proof fn seen_digits_go(board: Board, cells: [Cell], unwanted: DigitSet, rem
 
   require board.are_removals_seeing(cells, unwanted, removals)
   claim are_sound(board, removals)
+}
+
+pub proof fn start_allows_solutions(board: Board, design: Design, clues: Clues) {
+  require board.starts_from(design, clues)
+  claim every filled: List<Digit> {
+    if solves_clues(design, clues, filled) { allows(board, filled) }
+  } by {
+    prove every a in 0..clues.size {
+      every b in 0..clues.size {
+        if board.sees(a, b) { held(filled, a) != held(filled, b) }
+      }
+    } by {
+      peers_differ(design, filled, a, b)
+    }
+
+    prove is_tidy(board)
+    unfold allows(board, filled)
+  }
+}
+
+pub proof fn change_keeps_solutions(before: Board, change: Change, board: Board) {
+  require is_sound(before, change), board.follows(before, change)
+  claim every filled: List<Digit> {
+    if allows(before, filled) { allows(board, filled) }
+  } by {
+    prove solves(board.design, filled) and is_tidy(before)
+    prove is_tidy(board)
+    prove every cell in 0..board.placed.size {
+      if board.is_empty(cell) {
+        before.marked(cell, held(filled, cell))
+          and not rubs_out(board.design, change, cell, held(filled, cell))
+      }
+    } by {
+      if change is :place(at, _) { peers_differ(board.design, filled, at, cell) }
+    }
+
+    unfold allows(board, filled)
+  }
 }
