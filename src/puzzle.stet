@@ -4,7 +4,7 @@ import ./deductions/sound { start_allows_solutions }
 import ./design { Cell, Clues, Design, solves, solves_clues }
 import ./digits { Digit, has }
 import ./geometry { Geometry }
-import ./reasoning
+import ./reasoning { Work }
 import ./step { Change, Grade, Step, Technique }
 
 pub type Puzzle {
@@ -29,6 +29,11 @@ pub type Puzzle {
     clue is not none or any step in @steps { fills(step, cell) }
   }
   claim every step in @steps { keeps(step.deduction.change, @solution) }
+
+  // Starting from the clues, each step is the easiest on the board that the earlier ones leave.
+  claim any work: Work {
+    work.takes(@steps) and work.boards[0].starts_from(@design, @clues)
+  }
 
   claim any step in @steps { step.technique == @hardest }
   claim every step in @steps { Int(step.technique) <= Int(@hardest) }

@@ -61,8 +61,29 @@ pub fn next_step(board: Board, ceiling: Grade) -> Step? {
   none
 }
 
+// The step is a use of its technique, and no easier technique applies.
+pub spec fn is_easiest(board: Board, step: Step) -> Bool {
+  opaque
+  find(step.technique, board) == step.deduction and every easier: Technique {
+    if Int(easier) < Int(step.technique) { find(easier, board) is none }
+  }
+}
+
+// The board before each step, and after the last.
+pub spec data Work { boards: List<Board> }
+
+pub spec fn Work.takes(self, steps: [Step]) -> Bool {
+  @boards.size == steps.size + 1 and every at, step in steps {
+    is_easiest(@boards[at], step) and @boards[at + 1].follows(@boards[at], step.deduction.change)
+  }
+}
+
 // Returns the steps that fill the board, or none if that needs more than the ceiling allows.
 pub fn solve(take board: Board, ceiling: Grade) -> List<Step>? {
+  claim if result is some(steps) {
+    any work: Work { work.takes(steps) and identical(work.boards[0], board) }
+  }
+
   // Each digit that's placed is in every solution.
   claim if result is some(steps) {
     every filled: List<Digit> {
@@ -73,7 +94,10 @@ pub fn solve(take board: Board, ceiling: Grade) -> List<Step>? {
   }
 
   var steps = List<Step>()
+  spec var work = Work { boards: [board] }
   while not board.is_full() {
+    invariant work.takes(steps)
+    invariant identical(work.boards[0], old board) and identical(work.boards[steps.size], board)
     invariant every filled: List<Digit> {
       if allows(old board, filled) {
         allows(board, filled) and every step in steps { is_borne_out(step, filled) }
@@ -85,6 +109,8 @@ pub fn solve(take board: Board, ceiling: Grade) -> List<Step>? {
     prove is_sound(before, step.deduction.change)
     board.apply(step.deduction.change)
     proof change_keeps_solutions(before, step.deduction.change, board)
+    prove is_easiest(before, step)
+    spec work = Work { boards: work.boards + [board] }
     steps.push(step)
   }
 
