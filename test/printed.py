@@ -1,6 +1,7 @@
 #!/usr/bin/env python3
 """Checks the built program's pages as a reader would, knowing only what's printed on them."""
-import itertools, os, pathlib, re, subprocess
+import collections, functools, itertools, os, pathlib, random, re, subprocess
+from xml.etree import ElementTree
 
 DESIGNS = pathlib.Path(__file__).parent.parent / "designs"
 LARGEST = "grid 32x32 digits 16\nboxes 4x4\nboxes 1x16\nboxes 16x1\n"
@@ -27,8 +28,8 @@ def read_grid(drawing):
 
 
 class Rules:
-    def __init__(self, text, cells):
-        first, *lines, _notation = text.splitlines()
+    def __init__(self, sentences, cells):
+        first, *lines = sentences
         self.top = int(re.search(r"from 1 to (\d+)", first)[1])
         self.regions, self.sums, self.rises = [], [], []
         for line in lines:
@@ -52,6 +53,24 @@ class Rules:
                 for _, group in itertools.groupby(sorted(cells, key=tile), tile):
                     self.regions.append(list(group))
 
+    def all(self):
+        sums = {(frozenset(cells), total) for cells, total in self.sums}
+        return set(map(frozenset, self.regions)), sums, set(self.rises)
+
+    @functools.cached_property
+    def equations(self):
+        """The sums, and what they leave of each full region, with whether their digits differ."""
+        sums = list(self.sums)
+        for region in self.regions:
+            left, total = set(region), self.top * (self.top + 1) // 2
+            for cells, part in self.sums:
+                if left.issuperset(cells):
+                    left, total = left.difference(cells), total - part
+            if len(region) == self.top and 0 < len(left) < self.top:
+                sums.append((sorted(left), total))
+        differ = lambda cells: any(set(cells) <= set(region) for region in self.regions)
+        return [(cells, total, differ(cells)) for cells, total in sums]
+
     def narrow(self, options):
         for region in self.regions:
             for cell in region:
@@ -59,19 +78,16 @@ class Rules:
                 options[cell] -= {min(other) for other in others if len(other) == 1}
                 if len(region) == self.top:
                     options[cell] = options[cell].difference(*others) or options[cell]
-        for cells, total in self.sums:
-            for cell in cells:
-                others = [options[other] or {0} for other in cells if other != cell]
-                least, most = sum(map(min, others)), sum(map(max, others))
-                options[cell] = {d for d in options[cell] if least <= total - d <= most}
+        for cells, total, differ in self.equations:
+            options.update(zip(cells, usable(tuple(options[cell] for cell in cells), total, differ)))
         for low, high in self.rises:
-            options[low] = {d for d in options[low] if d < max(options[high], default=0)}
-            options[high] = {d for d in options[high] if d > min(options[low], default=99)}
+            options[low] &= set(range(max(options[high], default=0)))
+            options[high] -= set(range(min(options[low], default=99) + 1))
 
     def solutions(self, options):
         before = None
         while options != before:
-            before, options = options, {cell: set(digits) for cell, digits in options.items()}
+            before, options = options, dict(options)
             self.narrow(options)
             if not all(options.values()):
                 return
@@ -81,35 +97,212 @@ class Rules:
             return
         cell = min(undecided, key=lambda cell: len(options[cell]))
         for digit in options[cell]:
-            yield from self.solutions({**options, cell: {digit}})
+            yield from self.solutions({**options, cell: frozenset([digit])})
 
 
-def check(design, grade, seed):
-    command = [os.environ["PROGRAM"], "-", "--grade", grade, "--seed", str(seed)]
-    page = subprocess.run(command, input=design, stdout=subprocess.PIPE, text=True, check=True).stdout
-    heading, puzzle, rule_text, _, answer, explanation, _ = page.split("\n\n")
-    clues = read_grid(puzzle)
-    answer = {cell: int(digit) for cell, digit in read_grid(answer).items()}
+@functools.lru_cache(100_000)
+def usable(options, total, differ):
+    """Of each cell's digits, those that are in some way of making the total."""
+    first, *others = options
+    if not others:
+        return [first & {total}]
+    found = [frozenset()] * len(options)
+    for digit in first & set(range(total)):
+        rest = usable(tuple(each - {digit} if differ else each for each in others), total - digit, differ)
+        if all(rest):
+            found = [old | new for old, new in zip(found, [{digit}, *rest])]
+    return found
 
-    rules = Rules(rule_text, list(clues))
-    any_digit = set(range(1, rules.top + 1))
-    options = {cell: any_digit if clue == "." else {int(clue)} for cell, clue in clues.items()}
+
+# The grids have a digit or a dot for each cell.
+Page = collections.namedtuple("Page", "heading summary clues rules answer steps")
+
+
+def read_text(text):
+    top, puzzle, rules, _, answer, explanation, _ = text.split("\n\n")
+    steps = [step.split(". ", 1) for step in explanation.splitlines()[1:]]
+    assert [int(number) for number, _ in steps] == list(range(1, len(steps) + 1))
+    steps = [step for _, step in steps]
+    return Page(*top.splitlines(), read_grid(puzzle), rules.splitlines()[:-1], read_grid(answer), steps)
+
+
+class Picture:
+    """What an SVG shows. A cell is found by the numbers that are printed beside its row and column."""
+
+    def __init__(self, svg):
+        shapes = collections.defaultdict(list)
+        for shape in svg:
+            shapes[shape.tag.split("}")[1]].append(shape)
+        texts = [(int(text.get("x")), int(text.get("y")), text) for text in shapes["text"]]
+        [walls] = [strokes(path) for path in shapes["path"] if path.get("stroke-width") == "3"]
+        (left, top), _ = min(walls)
+        rows = {int(text.text): y - 4 for x, y, text in texts if x < left}
+        columns = {int(text.text): x for x, y, text in texts if y < top}
+        self.half = columns[1] - left
+        self.centers = {(r, c): (x, y) for r, y in rows.items() for c, x in columns.items()}
+        _, _, width, height = map(int, svg.get("viewBox").split())
+        assert all(0 < x < width and 0 < y < height for wall in walls for x, y in wall)
+
+        self.grid, totals = dict.fromkeys(self.centers, "."), {}
+        for x, y, text in texts:
+            if x > left and y > top:
+                written = self.grid if text.get("font-size") == "24" else totals
+                assert written.get(self.cell_at(x, y), ".") == "."
+                written[self.cell_at(x, y)] = text.text
+
+        self.walls = {((x0 + x1) // 2, (y0 + y1) // 2) for (x0, y0), (x1, y1) in walls}
+        self.tinted, self.sums, self.rises = set(), set(), set()
+        for path in shapes["path"]:
+            if path.get("fill-opacity"):
+                self.tinted.add(self.inside(strokes(path)))
+            elif path.get("stroke-dasharray"):
+                cells = self.inside(strokes(path))
+                self.sums.add((cells, int(totals.pop(min(cells)))))
+            elif path.get("stroke-width") == "2":
+                (mouth, tip), _ = strokes(path)
+                self.rises.add((self.cell_at(*tip), self.cell_at(*mouth)))
+        assert not totals
+
+    def cell_at(self, x, y):
+        [cell] = [c for c, (cx, cy) in self.centers.items() if max(abs(x - cx), abs(y - cy)) < self.half]
+        return cell
+
+    def inside(self, outline):
+        ends = collections.Counter(end for stroke in outline for end in stroke)
+        assert all(count % 2 == 0 for count in ends.values()), "an outline has a gap"
+        crossings = lambda x, y: sum(x0 < x and (y0 < y) != (y1 < y) for (x0, y0), (_, y1) in outline)
+        return frozenset(cell for cell, center in self.centers.items() if crossings(*center) % 2)
+
+    def edges(self, cells):
+        """The middle of each side of a cell that's on the edge of the group."""
+        found = set()
+        for x, y in map(self.centers.get, cells):
+            found ^= {(x - self.half, y), (x + self.half, y), (x, y - self.half), (x, y + self.half)}
+        return found
+
+    def check(self, sentences):
+        """It draws nothing that the sentences don't say, and all that NOTES.md says it does."""
+        stated = lambda lines: Rules([sentences[0], *lines], list(self.grid)).all()
+        regions, sums, rises = stated(sentences[1:])
+        assert self.rises == rises and self.sums <= sums and self.tinted <= regions
+        for cells, _ in sums - self.sums:
+            assert not is_one_piece(cells) or any(cells & drawn for drawn, _ in self.sums)
+        shown, _, _ = stated(line for line in sentences if re.search("box|region|diagonal", line))
+        walled = {region for region in shown if self.edges(region) <= self.walls}
+        assert shown == walled | self.tinted
+        assert self.walls == self.edges(self.grid).union(*map(self.edges, walled))
+
+
+def strokes(path):
+    found = []
+    for command, numbers in re.findall(r"([MLhvz])([-\d ]*)", path.get("d")):
+        numbers = tuple(map(int, numbers.split()))
+        if command == "M":
+            start = at = numbers
+            continue
+        x, y = at
+        to = {"L": numbers, "h": (x + sum(numbers), y), "v": (x, y + sum(numbers)), "z": start}[command]
+        found.append((at, to))
+        at = to
+    return found
+
+
+def is_one_piece(cells):
+    reached = [min(cells)]
+    for r, c in reached:
+        reached += cells & {(r - 1, c), (r + 1, c), (r, c - 1), (r, c + 1)} - set(reached)
+    return len(reached) == len(cells)
+
+
+def sheets(html):
+    return re.findall(r"<section>.*?</section>", html, re.DOTALL)
+
+
+def read_html(html):
+    question, answer = map(ElementTree.fromstring, sheets(html))
+    heading, rules = question.findtext("h1"), [item.text for item in question.iter("li")]
+    assert answer.findtext("h1") == f"Answer to {heading}"
+    puzzle, solved = (Picture(sheet.find("{*}svg")) for sheet in [question, answer])
+    puzzle.check(rules)
+    solved.check(rules)
+    steps = [item.text for item in answer.iter("li")]
+    return Page(heading, question.findtext("p"), puzzle.grid, rules, solved.grid, steps)
+
+
+def check_page(page):
+    answer = {cell: int(digit) for cell, digit in page.answer.items()}
+    rules = Rules(page.rules, list(page.clues))
+    any_digit = range(1, rules.top + 1)
+    options = {at: frozenset(any_digit if clue == "." else [int(clue)]) for at, clue in page.clues.items()}
     assert list(itertools.islice(rules.solutions(options), 2)) == [answer], page
 
     filled, used = [], []
-    for step in explanation.splitlines()[1:]:
-        used.append(step.split(". ")[1])
+    for step in page.steps:
+        used.append(step.split(". ")[0])
         for conclusion in step.rsplit(", so ", 1)[1].split("; "):
             name, verb, rest = conclusion.split(" ", 2)
             [cell] = cells_in(name)
             assert (str(answer[cell]) in re.findall(r"\d+", rest)) == (verb == "is"), step
             if verb == "is":
                 filled.append(cell)
-    assert sorted(filled) == [cell for cell, clue in clues.items() if clue == "."], page
+    assert sorted(filled) == [cell for cell, clue in page.clues.items() if clue == "."], page
 
     hardest = max(used, key=LADDER.index)
-    assert hardest in GRADES[grade], page
-    assert f"Grade: {grade}. Hardest deduction: {hardest.lower()}." in heading, page
+    [grade] = [grade for grade in GRADES if hardest in GRADES[grade]]
+    count = len(answer) - len(filled)
+    clues = "1 clue" if count == 1 else f"{count:,} clues"
+    assert page.summary == f"Grade: {grade}. Hardest deduction: {hardest.lower()}. {clues}.", page
+
+
+def run(design, *options):
+    command = [os.environ["PROGRAM"], "-", *options]
+    return subprocess.run(command, input=design, stdout=subprocess.PIPE, text=True, check=True).stdout
+
+
+def check(design, grade, seed):
+    options = ["--seed", str(seed)] + (["--grade", grade] if grade else [])
+    html, text = run(design, *options, "--html"), run(design, *options)
+    page = read_html(html)
+    check_page(page)
+    assert read_text(text) == page, text
+    assert page.summary.startswith(f"Grade: {grade or ''}"), page
+
+    # Leaving out the answers changes nothing else.
+    assert sheets(run(design, *options, "--html", "--no-answers")) == sheets(html)[:1]
+    assert run(design, *options, "--no-answers") == text.split("Answer\n")[0]
+    return page
+
+
+def check_random_design(seed):
+    """Draws rules that some grid keeps, and expects the page to state just those."""
+    rng = random.Random(seed)
+    rows, columns, top = rng.randint(2, 4), rng.randint(2, 5), rng.choice([5, 6, 12])
+    digits = rng.sample(range(1, top + 1), top)
+    grid = {(r + 1, c + 1): digits[(r + c) % top] for r in range(rows) for c in range(columns)}
+    names = lambda cells: " ".join(f"r{r}c{c}" for r, c in cells)
+    lines = [f"grid {rows}x{columns} digits {top}", "title <b>Odd & 'even'", "rows"]
+    regions = {frozenset(cell for cell in grid if cell[0] == row + 1) for row in range(rows)}
+    sums, rises = [], set()
+    for kind in ["sum"] + rng.choices(["region", "sum", "cage", "rise"], k=6):
+        r, c = rng.randint(1, rows - 1), rng.randint(1, columns - 1)
+        block = [(r, c), (r, c + 1), (r + 1, c), (r + 1, c + 1)]
+        cells = rng.sample(rng.choice([block, list(grid)]), rng.randint(1, 4))
+        if kind == "rise":
+            cells = sorted([block[0], rng.choice(block[1:3])], key=grid.get)
+            rises.add(tuple(cells))
+        if kind in ["region", "cage"]:
+            cells = list({grid[cell]: cell for cell in cells}.values())
+            regions.add(frozenset(cells))
+        if kind in ["sum", "cage"]:
+            sums.append((cells, rng.choice([None, sum(map(grid.get, cells))])))
+            kind += f" {sums[-1][1] or '?'}"
+        lines.append(f"{kind} {names(cells)}")
+
+    page = check("\n".join(lines), None, seed)
+    held = lambda cells: sum(int(page.answer[cell]) for cell in cells)
+    sums = {(frozenset(cells), total or held(cells)) for cells, total in sums}
+    stated = Rules(page.rules, list(page.clues))
+    assert (stated.top, list(page.clues), stated.all()) == (top, list(grid), (regions, sums, rises)), lines
 
 
 def sample(name):
@@ -117,11 +310,13 @@ def sample(name):
 
 
 for grade, seed in itertools.product(GRADES, range(3)):
-    for name in ["classic", "jigsaw", "ladders", "windows"]:
+    for name in ["classic", "jigsaw", "killer", "ladders", "windows"]:
         check(sample(name), grade, seed)
     check(sample("classic") + "diagonals\n", grade, seed)
 
+for seed in range(100):
+    check_random_design(seed)
+
 # The solver above is too plain for the harder grades of these.
-check(sample("killer"), "medium", 1)
 check(sample("giant"), "easy", 1)
 check(LARGEST, "easy", 1)
