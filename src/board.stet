@@ -236,7 +236,17 @@ pub inline fn Board.first_full_region(self, look: fn(Size) -> Vector) -> (Size, 
     @design.is_full(region) and found != 0 and found == look(region / width)[region % width]
   }
 
+  claim if result is none {
+    every region in 0..@design.regions.size {
+      if @design.is_full(region) { look(region / width)[region % width] == 0 }
+    }
+  }
+
   for block in 0..@geometry.layout.blocks {
+    invariant every region in 0..block * width {
+      if @design.is_full(region) { look(region / width)[region % width] == 0 }
+    }
+
     full = @full_lanes(block)
     if full == 0 { continue }
     found = look(block)

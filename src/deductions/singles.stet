@@ -7,8 +7,31 @@ import /src/step { Deduction }
 import /src/vector { Vector, width }
 import ./sound { digit_has_a_place, is_forced, is_sound }
 
+pub spec fn has_last_cell(board: Board) -> Bool {
+  any region in 0..board.design.regions.size {
+    board.design.is_full(region) and any at in 0..16 { is_alone(board.row(0, region), at) }
+  }
+}
+
+pub spec fn has_hidden_single(board: Board) -> Bool {
+  any region in 0..board.design.regions.size {
+    board.design.is_full(region)
+      and any at in 0..16 { is_lone_place(board, region, at, board.design.top_digit + 1) }
+  }
+}
+
+// This position is the region's only place for some digit below the limit.
+spec fn is_lone_place(board: Board, region: Int, at: Int, limit: Int) -> Bool {
+  any digit in 1..limit { is_alone(board.row(digit, region), at) }
+}
+
+pub spec fn has_naked_single(board: Board) -> Bool {
+  any marks in board.marks { marks.count_ones() == 1 }
+}
+
 // A region that holds every digit has one empty cell left.
 pub simd fn last_cell(board: Board) -> Deduction? {
+  claim (result is not none) == has_last_cell(board)
   claim if result is some(found) { is_sound(board, found.change) }
 
   simd512.enable()
@@ -31,10 +54,13 @@ pub simd fn last_cell(board: Board) -> Deduction? {
 
 // A region that holds every digit has one place left for one of them.
 pub simd fn hidden_single(board: Board) -> Deduction? {
+  claim (result is not none) == has_hidden_single(board)
   claim if result is some(found) { is_sound(board, found.change) }
 
   simd512.enable()
   (region, positions) = try board.first_full_region(block => lone_places(board, block))
+  proof lowest_bit(positions)
+  prove is_lone_place(board, region, positions.trailing_zeros(), board.design.top_digit + 1)
   cells = board.design.regions[region].cells
   cell = cells[positions.trailing_zeros()]
   digit = lowest(board.marks[cell] & ~marks_elsewhere(board, cells, cell))
@@ -48,8 +74,25 @@ pub simd fn hidden_single(board: Board) -> Deduction? {
 }
 
 inline fn lone_places(board: Board, block: Size) -> Vector {
+  claim if block < board.geometry.layout.blocks {
+    every k in 0..width {
+      every at in 0..16 {
+        is_set(result[k], at)
+          == is_lone_place(board, block * width + k, at, board.design.top_digit + 1)
+      }
+    }
+  }
+
   var lone = vector.all(0)
   for digit in 1..board.design.top_digit + 1 {
+    invariant if block < board.geometry.layout.blocks {
+      every k in 0..width {
+        every at in 0..16 {
+          is_set(lone[k], at) == is_lone_place(board, block * width + k, at, digit)
+        }
+      }
+    }
+
     lone = vector.union(lone, if_alone(board.positions_of(digit, block)))
   }
 
@@ -99,6 +142,7 @@ inline fn if_alone(positions: Vector) -> Vector {
 
 // A cell has one digit left.
 pub simd fn naked_single(board: Board) -> Deduction? {
+  claim (result is not none) == has_naked_single(board)
   claim if result is some(found) { is_sound(board, found.change) }
 
   for cell, marks in board.marks {
