@@ -329,6 +329,12 @@ pub inline fn Board.combinations(self, size: Size, total: Int) -> [DigitSet] {
 
 // Returns what it would take to rub these digits out of these cells.
 pub fn Board.removals(self, cells: [Cell], unwanted: DigitSet) -> List<Removal> {
+  claim if not result.is_empty() {
+    any c: Cell {
+      any d: Digit { removes(result, c, d) }
+    }
+  }
+
   claim every c: Cell {
     every d: Digit {
       removes(result, c, d) == (cells.has(c) and @marked(c, d) and is_set(unwanted, d - 1))
@@ -344,12 +350,19 @@ pub fn Board.removals(self, cells: [Cell], unwanted: DigitSet) -> List<Removal> 
       }
     }
 
+    invariant every removal in removals { removal.digits != 0 }
+
     lost = @marks[cell] & unwanted
     prove every d: Digit {
       is_set(lost, d - 1) == (@marked(cell, d) and is_set(unwanted, d - 1))
     }
 
     if lost != 0 { removals.push(Removal { cell, digits: lost }) }
+  }
+
+  proof if removals.first() is some(first) {
+    digits.lowest_bit(first.digits)
+    prove removes(removals, first.cell, first.digits.trailing_zeros() + 1)
   }
 
   removals
@@ -368,6 +381,13 @@ pub spec fn Board.are_removals_seeing(
   }
 }
 
+// A cell that sees all of these has a mark for one of the digits.
+pub spec fn Board.is_seen_marked(self, cells: [Cell], set: DigitSet) -> Bool {
+  any c: Cell {
+    any d: Digit { @sees_all(c, cells) and @marked(c, d) and is_set(set, d - 1) }
+  }
+}
+
 pub spec fn Board.sees_all(self, cell: Int, cells: [Cell]) -> Bool {
   every other in cells { @sees(other, cell) }
 }
@@ -383,6 +403,7 @@ pub fn Board.removals_seeing(self, cells: [Cell], unwanted: DigitSet) -> List<Re
   require cells.size > 0
   require cells.all(cell => cell < @marks.size)
   claim @are_removals_seeing(cells, unwanted, result)
+  claim result.is_empty() == not @is_seen_marked(cells, unwanted)
 
   witnesses = @geometry.peers[cells[0]].filter(peer => {
     @marks[peer] & unwanted != 0 and cells[1..].all(cell => @are_peers(cell, peer))

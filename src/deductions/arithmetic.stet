@@ -17,8 +17,70 @@ import ./sound { allows, are_sound, is_ruled_out, is_sound }
 // A person can try out every way to fill this many cells. More than that would be guessing.
 const max_arranged = 3
 
+pub spec fn has_rise(board: Board) -> Bool {
+  any pair in board.design.rises {
+    any digit: Digit {
+      (board.marked(pair.low, digit) and digit >= most_in(board, pair.high))
+        or (board.marked(pair.high, digit) and digit <= least_in(board, pair.low))
+    }
+  }
+}
+
+pub spec fn has_remainder(board: Board) -> Bool {
+  any sum in board.design.sums { rest_of(board, equation(sum)).cells.size == 1 }
+}
+
+pub spec fn has_range(board: Board) -> Bool {
+  any sum in board.design.sums {
+    any cell in sum.cells { is_out_of_range(board, sum, cell) }
+  }
+}
+
+spec fn is_out_of_range(board: Board, sum: Sum, cell: Cell) -> Bool {
+  any digit: Digit {
+    board.marked(cell, digit) and not is_in_range(board, sum, cell, digit)
+  }
+}
+
+pub spec fn has_combinations(board: Board) -> Bool {
+  any sum in board.design.sums { has_unusable_mark(board, rest_of(board, equation(sum))) }
+}
+
+spec fn has_unusable_mark(board: Board, rest: Equation) -> Bool {
+  all_see_each_other(board, rest.cells) and any at in 0..16 {
+    (any cell in rest.cells { board.marked(cell, at + 1) })
+      and not any set: DigitSet { is_usable(board, rest, set) and is_set(set, at) }
+  }
+}
+
+pub spec fn has_arrangements(board: Board) -> Bool {
+  any sum in board.design.sums { has_unarranged_mark(board, rest_of(board, equation(sum))) }
+}
+
+pub spec fn has_region_total(board: Board) -> Bool {
+  any region in 0..board.design.regions.size {
+    board.design.is_full(region) and has_telling_total(board, region)
+  }
+}
+
+spec fn has_telling_total(board: Board, region: Int) -> Bool {
+  left = left_over(board, region, board.design.sums.size)
+  left.cells != left_over(board, region, 0).cells and has_unarranged_mark(board, left)
+}
+
+spec fn has_unarranged_mark(board: Board, rest: Equation) -> Bool {
+  rest.cells.size <= 3 and any at in 0..rest.cells.size { is_unarranged(board, rest, at) }
+}
+
+spec fn is_unarranged(board: Board, rest: Equation, at: Int) -> Bool {
+  0 <= at < rest.cells.size and any digit: Digit {
+    board.marked(rest.cells[at], digit) and not is_arranged(board, rest, at, digit)
+  }
+}
+
 // A cell is below the most that its higher neighbor can be, and above the least of its lower one.
 pub fn rise(board: Board) -> Deduction? {
+  claim (result is not none) == has_rise(board)
   claim if result is some(found) { is_sound(board, found.change) }
 
   proof rules_hold(board)
@@ -43,6 +105,7 @@ pub fn rise(board: Board) -> Deduction? {
 
 // A sum has one empty cell left.
 pub fn sum_remainder(board: Board) -> Deduction? {
+  claim (result is not none) == has_remainder(board)
   claim if result is some(found) { is_sound(board, found.change) }
 
   proof rules_hold(board)
@@ -72,10 +135,15 @@ inline fn open_count(board: Board, cells: [Cell]) -> Size {
 
 // A digit is too large or too small for a sum, whatever its other cells hold.
 pub fn sum_range(board: Board) -> Deduction? {
+  claim (result is not none) == has_range(board)
   claim if result is some(found) { is_sound(board, found.change) }
 
   proof rules_hold(board)
-  for sum in board.design.sums {
+  for index, sum in board.design.sums {
+    invariant every earlier in board.design.sums[..index] {
+      every cell in earlier.cells { not is_out_of_range(board, earlier, cell) }
+    }
+
     var least = 0, most = 0
     for done, cell in sum.cells {
       invariant least == sum.cells[..done].sum(each => least_in(board, each))
@@ -86,6 +154,8 @@ pub fn sum_range(board: Board) -> Deduction? {
     }
 
     for at, cell in sum.cells {
+      invariant every earlier in sum.cells[..at] { not is_out_of_range(board, sum, earlier) }
+
       marks = board.marks[cell]
       if marks == 0 { continue }
       (others_least, others_most) = (least - lowest(marks), most - highest(marks))
@@ -99,6 +169,8 @@ pub fn sum_range(board: Board) -> Deduction? {
 
       if unusable != 0 {
         proof solutions_are_in_range(board, sum, at)
+        proof lowest_bit(unusable)
+        prove is_out_of_range(board, sum, cell)
         reason = Reason.range(sum, cell, others_least, others_most)
         return Deduction { reason, change: :remove(board.removals([cell], unusable)) }
       }
@@ -110,15 +182,24 @@ pub fn sum_range(board: Board) -> Deduction? {
 
 // A sum's empty cells all differ, and a digit is in none of the sets that could make up the total.
 pub fn sum_combinations(board: Board) -> Deduction? {
+  claim (result is not none) == has_combinations(board)
   claim if result is some(found) { is_sound(board, found.change) }
 
   proof rules_hold(board)
   var rest = Sum { cells: [], total: 0 }
-  for sum in board.design.sums {
+  for index, sum in board.design.sums {
+    invariant every earlier in board.design.sums[..index] {
+      not has_unusable_mark(board, rest_of(board, equation(earlier)))
+    }
+
     find_unfilled(board, sum, edit rest)
     proof rest_is_valid(board, equation(sum))
     marks = board.marks_in(rest.cells)
     usable = usable_digits(board, rest, marks)
+    proof is_within(marks, usable)
+    prove every set: DigitSet { set.count_ones() <= set.bit_width() } by bits
+    prove has_unusable_mark(board, equation(rest))
+      == (marks & ~usable != 0 and all_see_each_other(board, rest.cells))
     if marks & ~usable == 0 or not are_all_peers(board, rest.cells) { continue }
 
     sets = board.combinations(rest.cells.size, rest.total)
@@ -197,11 +278,16 @@ inline fn fits(board: Board, cells: [Cell], marks: DigitSet, set: DigitSet) -> B
 
 // A sum has few enough empty cells to try every way of filling them, and none has this digit there.
 pub fn sum_arrangements(board: Board) -> Deduction? {
+  claim (result is not none) == has_arrangements(board)
   claim if result is some(found) { is_sound(board, found.change) }
 
   proof rules_hold(board)
   var rest = Sum { cells: [], total: 0 }
-  for sum in board.design.sums {
+  for index, sum in board.design.sums {
+    invariant every earlier in board.design.sums[..index] {
+      not has_unarranged_mark(board, rest_of(board, equation(earlier)))
+    }
+
     find_unfilled(board, sum, edit rest)
     removals = unarrangeable(board, rest)
     if not removals.is_empty() {
@@ -216,12 +302,17 @@ pub fn sum_arrangements(board: Board) -> Deduction? {
 // A region that holds every digit has a known total. Taking away the sums inside it leaves a new
 // sum for its other cells.
 pub fn region_total(board: Board) -> Deduction? {
+  claim (result is not none) == has_region_total(board)
   claim if result is some(found) { is_sound(board, found.change) }
 
   if board.design.sums.is_empty() { return none }
   rests = board.design.sums.map(sum => unfilled(board, sum))
   var is_left = List.filled(board.marks.size, false), parts = List<Size>()
-  for region in board.geometry.full_regions {
+  for done, region in board.geometry.full_regions {
+    invariant every earlier in board.geometry.full_regions[..done] {
+      not has_telling_total(board, earlier)
+    }
+
     invariant has_just(is_left, [])
 
     prove board.design.is_full(region)
@@ -261,7 +352,7 @@ inline fn take_away_sums(
 
   claim has_just(is_left, [])
   claim equation(result.1) == left_over(board, region, rests.size)
-  claim if parts.is_empty() { result.1.cells == open.cells }
+  claim parts.is_empty() == (result.1.cells == open.cells)
 
   top = board.design.top_digit
   var left = Sum { cells: [], total: 0 }
@@ -277,6 +368,7 @@ inline fn take_away_sums(
     invariant has_just(is_left, so_far.cells) and total == so_far.total
     invariant so_far.cells == open.cells.filter(cell => so_far.cells.has(cell))
     invariant if parts.is_empty() { so_far.cells == open.cells }
+    invariant parts.is_empty() or any cell in open.cells { not so_far.cells.has(cell) }
 
     prove left_over(board, region, at + 1) == less(so_far, equation(rest))
     if rest.cells.is_empty() or not rest.cells.all(cell => is_left[cell]) { continue }
@@ -326,6 +418,7 @@ fn unarrangeable(board: Board, rest: Sum) -> List<Removal> {
   spec is_rest = is_valid(board, equation(rest))
     and every cell in rest.cells { board.is_empty(cell) }
   claim if is_rest { are_sound(board, result) }
+  claim result.is_empty() == not has_unarranged_mark(board, equation(rest))
 
   if not (1 <= rest.cells.size <= max_arranged) { return [] }
   var chosen: [Digit; max_arranged] = [1; max_arranged], used = [u16(0); max_arranged]
@@ -334,6 +427,8 @@ fn unarrangeable(board: Board, rest: Sum) -> List<Removal> {
   var removals = List<Removal>()
   for at, cell in rest.cells {
     invariant if is_rest { are_sound(board, removals) }
+    invariant removals.is_empty()
+      == not any earlier in 0..at { is_unarranged(board, equation(rest), earlier) }
 
     unused = board.marks[cell] & ~used[at]
     prove every digit: Digit {
@@ -347,6 +442,13 @@ fn unarrangeable(board: Board, rest: Sum) -> List<Removal> {
       }
     }
 
+    proof lowest_bit(unused)
+    prove every digit: Digit {
+      is_set(unused, digit - 1)
+        == (board.marked(cell, digit) and not is_arranged(board, equation(rest), at, digit))
+    }
+
+    prove (unused != 0) == is_unarranged(board, equation(rest), at)
     if unused != 0 { removals.push(Removal { cell, digits: unused }) }
   }
 
