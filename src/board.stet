@@ -219,6 +219,32 @@ pub inline fn Board.positions_in(self, digit: Digit, region: Size) -> u16 {
   @positions[digit * @geometry.layout.blocks + region / width][region % width]
 }
 
+// Returns the positions, in each of the block's regions, of the cells that this one sees.
+pub inline fn Board.seen_from(self, cell: Cell, block: Size) -> Vector {
+  claim if cell < @marks.size and block < @geometry.layout.blocks {
+    every k in 0..width { @are_seen(cell, block * width + k, result[k]) }
+  }
+
+  seen = @geometry.layout.peers(cell, block)
+  proof if cell < @marks.size and block < @geometry.layout.blocks {
+    prove shows(seen, cells_of(@design.regions), block, other => @sees(cell, other))
+    prove every k in 0..width {
+      every at in 0..16 {
+        cell_at(cells_of(@design.regions), block * width + k, at)
+          == if at < @cells(block * width + k).size { @cells(block * width + k)[at] } else { -1 }
+      }
+    }
+  }
+
+  seen
+}
+
+pub spec fn Board.are_seen(self, cell: Int, region: Int, seen: u16) -> Bool {
+  every at in 0..16 {
+    is_set(seen, at) == (at < @cells(region).size and @sees(cell, @cells(region)[at]))
+  }
+}
+
 pub inline fn Board.full_lanes(self, block: Size) -> LaneSet {
   claim block < @geometry.layout.blocks
   claim every k in 0..width { has_lane(result, k) == @design.is_full(block * width + k) }

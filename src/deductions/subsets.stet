@@ -7,8 +7,60 @@ import /src/step { Deduction }
 import /src/vector { Vector, width }
 import ./sound { allows, digit_has_a_place, is_among, is_ruled_out, is_sound, seen_digits_go }
 
+pub spec fn has_locked_digit(board: Board) -> Bool {
+  any region in 0..board.design.regions.size {
+    board.design.is_full(region)
+      and any at in 0..16 { is_locked(board, region, at + 1, board.marks.size) }
+  }
+}
+
+// The region locks the digit out of one of the first `count` cells.
+spec fn is_locked(board: Board, region: Int, digit: Int, count: Int) -> Bool {
+  any cell in 0..count { is_locked_out(board, region, digit, cell) }
+}
+
+spec fn is_locked_out(board: Board, region: Int, digit: Int, cell: Int) -> Bool {
+  board.marked(cell, digit)
+    and board.row(digit, region) != 0
+    and every place in board.cells(region) {
+      if board.marked(place, digit) { board.sees(cell, place) }
+    }
+}
+
+pub spec fn has_naked_set(board: Board, size: Int) -> Bool {
+  any region in 0..board.design.regions.size {
+    any choice: Choice { is_naked_set(board, region, size, choice) }
+  }
+}
+
+spec fn is_naked_set(board: Board, region: Int, size: Int, choice: Choice) -> Bool {
+  cells = board.cells(region)
+  is_closed(marks_of(board, region), size, choice)
+    and board.is_seen_marked(
+      [cells[choice.first], cells[choice.second], cells[choice.last]],
+      choice.union,
+    )
+}
+
+pub spec fn has_hidden_set(board: Board, size: Int) -> Bool {
+  any region in 0..board.design.regions.size {
+    any choice: Choice { is_hidden_set(board, region, size, choice) }
+  }
+}
+
+spec fn is_hidden_set(board: Board, region: Int, size: Int, choice: Choice) -> Bool {
+  board.design.is_full(region)
+    and is_closed(places_of(board, region), size, choice)
+    and any at, cell in board.cells(region) {
+      is_set(choice.union, at) and any digit: Digit {
+        board.marked(cell, digit) and not is_set(choice.members(), digit - 1)
+      }
+    }
+}
+
 // A region has to hold a digit somewhere, so a cell that sees all of its places can't hold it.
 pub simd fn locked_digit(board: Board) -> Deduction? {
+  claim (result is not none) == has_locked_digit(board)
   claim if result is some(found) { is_sound(board, found.change) }
 
   simd512.enable()
@@ -30,26 +82,80 @@ pub simd fn locked_digit(board: Board) -> Deduction? {
 }
 
 inline fn locked_digits(board: Board, block: Size) -> Vector {
+  require block < board.geometry.layout.blocks
+  claim every k in 0..width {
+    every at in 0..16 {
+      is_set(result[k], at) == is_locked(board, block * width + k, at + 1, board.marks.size)
+    }
+  }
+
   var found = vector.all(0)
   for cell, marks in board.marks {
-    seen = board.geometry.layout.peers(cell, block)
-    digits.for_each(marks, digit => {
-      (places, bit) = (board.positions_of(digit, block), only(digit))
-      found = vector.of(k => {
-        if (places[k] != 0) & (places[k] & ~seen[k] == 0) { found[k] | bit } else { found[k] }
-      })
-    })
+    invariant every k in 0..width {
+      every at in 0..16 {
+        is_set(found[k], at) == is_locked(board, block * width + k, at + 1, cell)
+      }
+    }
+
+    spec before = found
+    seen = board.seen_from(cell, block)
+    var rest = marks
+    while rest != 0 {
+      invariant every at in 0..16 {
+        if is_set(rest, at) { is_set(marks, at) }
+      }
+
+      invariant every k in 0..width {
+        every at in 0..16 {
+          is_set(found[k], at)
+            == (is_set(before[k], at)
+              or (not is_set(rest, at) and is_locked_out(board, block * width + k, at + 1, cell)))
+        }
+      }
+
+      digit = lowest(rest)
+      rest = without_lowest(rest)
+      places = board.positions_of(digit, block)
+      prove every k in 0..width {
+        (places[k] != 0 and places[k] & ~seen[k] == 0)
+          == is_locked_out(board, block * width + k, digit, cell)
+      } by {
+        sees_every_place(board, block * width + k, digit, cell, seen[k])
+      }
+
+      found = add_where_seen(found, places, seen, digit)
+    }
   }
 
   found
 }
 
+inline fn add_where_seen(found: Vector, places: Vector, seen: Vector, digit: Digit) -> Vector {
+  claim every k in 0..width {
+    every at in 0..16 {
+      is_set(result[k], at)
+        == (is_set(found[k], at)
+          or (at == digit - 1 and places[k] != 0 and places[k] & ~seen[k] == 0))
+    }
+  }
+
+  bit = only(digit)
+  vector.of(k => {
+    if (places[k] != 0) & (places[k] & ~seen[k] == 0) { found[k] | bit } else { found[k] }
+  })
+}
+
 // Some cells of a region have only as many digits between them, so they use those digits up.
 pub fn naked_set(board: Board, size: SetSize) -> Deduction? {
+  claim (result is not none) == has_naked_set(board, size)
   claim if result is some(found) { is_sound(board, found.change) }
 
   var marks = [u16(0); max_digit]
   for at, region in board.design.regions {
+    invariant every earlier in 0..at {
+      every choice: Choice { not is_naked_set(board, earlier, size, choice) }
+    }
+
     for position, cell in region.cells {
       invariant every p in 0..position { marks[p] == board.marks[region.cells[p]] }
 
@@ -58,7 +164,7 @@ pub fn naked_set(board: Board, size: SetSize) -> Deduction? {
 
     masks = marks[..region.cells.size]
     prove masks == marks_of(board, at)
-    found = find_in_closed_sets(masks, size, choice => use_up(board, at, size, choice))
+    found = find_in_closed_sets(board, :naked, at, size, masks)
     if found is not none { return found }
   }
 
@@ -66,6 +172,10 @@ pub fn naked_set(board: Board, size: SetSize) -> Deduction? {
 }
 
 fn use_up(board: Board, region: Size, _size: SetSize, choice: Choice) -> Deduction? {
+  claim if is_closed(marks_of(board, region), _size, choice) {
+    (result is not none) == is_naked_set(board, region, _size, choice)
+  }
+
   claim if is_closed(marks_of(board, region), _size, choice) and result is some(found) {
     is_sound(board, found.change)
   }
@@ -86,6 +196,10 @@ fn use_up(board: Board, region: Size, _size: SetSize, choice: Choice) -> Deducti
     }
 
     seen_digits_go(board, cells, choice.union, removals)
+    prove every cell: Cell {
+      board.sees_all(cell, cells)
+        == board.sees_all(cell, [all[choice.first], all[choice.second], all[choice.last]])
+    }
   }
 
   if removals.is_empty() { return none }
@@ -94,12 +208,17 @@ fn use_up(board: Board, region: Size, _size: SetSize, choice: Choice) -> Deducti
 
 // Some digits of a region have only as many places between them, so nothing else goes there.
 pub fn hidden_set(board: Board, size: SetSize) -> Deduction? {
+  claim (result is not none) == has_hidden_set(board, size)
   claim if result is some(found) { is_sound(board, found.change) }
 
   // This swaps the roles of cells and digits. Each digit gets a mask of its places.
   var places = [u16(0); max_digit]
   top = board.design.top_digit
-  for region in board.geometry.full_regions {
+  for done, region in board.geometry.full_regions {
+    invariant every earlier in board.geometry.full_regions[..done] {
+      every choice: Choice { not is_hidden_set(board, earlier, size, choice) }
+    }
+
     prove board.design.is_full(region)
     for bit in 0..top {
       invariant every b in 0..bit { places[b] == board.row(b + 1, region) }
@@ -109,7 +228,7 @@ pub fn hidden_set(board: Board, size: SetSize) -> Deduction? {
 
     masks = places[..top]
     prove masks == places_of(board, region)
-    found = find_in_closed_sets(masks, size, choice => crowd_out(board, region, size, choice))
+    found = find_in_closed_sets(board, :hidden, region, size, masks)
     if found is not none { return found }
   }
 
@@ -119,6 +238,10 @@ pub fn hidden_set(board: Board, size: SetSize) -> Deduction? {
 fn crowd_out(board: Board, region: Size, _size: SetSize, choice: Choice) -> Deduction? {
   spec is_hidden =
     board.design.is_full(region) and is_closed(places_of(board, region), _size, choice)
+  claim if is_hidden {
+    (result is not none) == is_hidden_set(board, region, _size, choice)
+  }
+
   claim if is_hidden and result is some(found) { is_sound(board, found.change) }
 
   (cells, set) = (pick(board.design.regions[region].cells, choice.union), choice.members())
@@ -175,17 +298,31 @@ spec fn places_of(board: Board, region: Int) -> [u16] {
   range_list(0, board.design.top_digit).map(bit => board.row(bit + 1, region))
 }
 
+type Kind = naked | hidden
+
+spec fn is_useful(board: Board, kind: Kind, region: Int, size: Int, choice: Choice) -> Bool {
+  match kind {
+    :naked => is_naked_set(board, region, size, choice)
+    :hidden => is_hidden_set(board, region, size, choice)
+  }
+}
+
 // Tries each closed choice.
 inline fn find_in_closed_sets(
-  masks: [u16],
+  board: Board,
+  kind: Kind,
+  region: Size,
   size: SetSize,
-  deduce: fn(Choice) -> Deduction?,
+  masks: [u16],
 ) -> Deduction? {
-  claim if result is some(found) {
-    any choice: Choice {
-      is_closed(masks, size, choice) and identical(deduce(choice), some(found))
-    }
+  proved require if kind == :naked {
+    masks == marks_of(board, region)
+  } else {
+    masks == places_of(board, region) and board.design.is_full(region)
   }
+
+  claim (result is not none) == any choice: Choice { is_useful(board, kind, region, size, choice) }
+  claim if result is some(found) { is_sound(board, found.change) }
 
   var firsts: u16 = 0
   for at, mask in masks {
@@ -199,6 +336,12 @@ inline fn find_in_closed_sets(
       if is_set(firsts, p) { is_small(masks, size, p) }
     }
 
+    invariant every c: Choice {
+      if is_closed(masks, size, c) and not is_ahead(c, firsts) {
+        not is_useful(board, kind, region, size, c)
+      }
+    }
+
     proof lowest_bit(firsts)
     first = firsts.trailing_zeros()
     firsts = without_lowest(firsts)
@@ -206,6 +349,14 @@ inline fn find_in_closed_sets(
     while seconds != 0 {
       invariant every p in 0..16 {
         if is_set(seconds, p) { first < p and is_small(masks, size, p) }
+      }
+
+      invariant every c: Choice {
+        if is_closed(masks, size, c)
+            and c.first == first
+            and not (is_set(seconds, c.second) and is_set(seconds, c.last)) {
+          not is_useful(board, kind, region, size, c)
+        }
       }
 
       proof lowest_bit(seconds)
@@ -222,6 +373,15 @@ inline fn find_in_closed_sets(
           }
         }
 
+        invariant every c: Choice {
+          if is_closed(masks, size, c)
+              and c.first == first
+              and c.second == second
+              and not is_set(lasts, c.last) {
+            not is_useful(board, kind, region, size, c)
+          }
+        }
+
         proof lowest_bit(lasts)
         last = lasts.trailing_zeros()
         lasts = without_lowest(lasts)
@@ -229,12 +389,28 @@ inline fn find_in_closed_sets(
         if union.count_ones() != size { continue }
         choice = Choice { first, second, last, union }
         prove is_closed(masks, size, choice)
-        if deduce(choice) is some(deduction) { return deduction }
+        found = match kind {
+          :naked => use_up(board, region, size, choice)
+          :hidden => crowd_out(board, region, size, choice)
+        }
+
+        prove (found is not none) == is_useful(board, kind, region, size, choice)
+        if found is not none { return found }
       }
     }
   }
 
+  prove every c: Choice {
+    if is_closed(masks, size, c) { not is_ahead(c, firsts) }
+  } by {
+    has_at_least(firsts, c.first, c.second, c.last)
+  }
+
   none
+}
+
+spec fn is_ahead(choice: Choice, left: u16) -> Bool {
+  is_set(left, choice.first) and is_set(left, choice.second) and is_set(left, choice.last)
 }
 
 spec fn is_small(masks: [u16], size: Int, at: Int) -> Bool {
@@ -337,4 +513,43 @@ proof fn digits_fill_places(board: Board, region: Int, size: SetSize, choice: Ch
       place_of(board, filled, region, c),
     )
   }
+}
+
+proof fn sees_every_place(board: Board, region: Int, digit: Digit, cell: Int, seen: u16) {
+  require board.marked(cell, digit), board.are_seen(cell, region, seen)
+
+  spec places = board.row(digit, region)
+  claim (places != 0 and places & ~seen == 0) == is_locked_out(board, region, digit, cell)
+
+  digits.is_within(places, seen)
+  prove board.cells(region).size <= 16
+  prove every at, place in board.cells(region) {
+    board.marked(place, digit) == is_set(places, at) and board.sees(cell, place) == is_set(seen, at)
+  }
+}
+
+proof fn parts_are_small(masks: [u16], size: Int, choice: Choice) {
+  about is_closed(masks, size, choice)
+  claim if is_closed(masks, size, choice) {
+    is_small(masks, size, choice.first)
+      and is_small(masks, size, choice.second)
+      and is_small(masks, size, choice.last)
+      and (masks[choice.first] | masks[choice.second]).count_ones() <= size
+  }
+
+  if is_closed(masks, size, choice) {
+    union_is_larger(masks[choice.first], masks[choice.second])
+    union_is_larger(masks[choice.first] | masks[choice.second], masks[choice.last])
+  }
+}
+
+proof fn union_is_larger(a: u16, b: u16) {
+  claim a.count_ones() <= (a | b).count_ones() by bits
+  claim b.count_ones() <= (a | b).count_ones() by bits
+}
+
+proof fn has_at_least(mask: u16, a: Place, b: Place, c: Place) {
+  claim if a < b <= c and is_set(mask, a) and is_set(mask, b) and is_set(mask, c) {
+    mask.count_ones() >= 2 + Int(b != c)
+  } by bits
 }
