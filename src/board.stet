@@ -286,16 +286,46 @@ pub inline fn Board.first_full_region(self, look: fn(Size) -> Vector) -> (Size, 
   none
 }
 
-// Returns whether a cell that sees both of these has a mark for the digit.
+// A cell that sees both of these has a mark for the digit.
+pub spec fn Board.is_witnessed(self, a: Int, b: Int, digit: Int) -> Bool {
+  any cell: Cell { @sees(a, cell) and @sees(b, cell) and @marked(cell, digit) }
+}
+
+spec fn Board.is_witnessed_in(self, region: Int, a: Int, b: Int, digit: Int) -> Bool {
+  any cell in @cells(region) { @sees(a, cell) and @sees(b, cell) and @marked(cell, digit) }
+}
+
 pub inline fn Board.has_witness(self, a: Cell, b: Cell, digit: Digit) -> Bool {
-  var lanes: LaneSet = 0
+  proved require a < @marks.size, b < @marks.size
+  claim result == @is_witnessed(a, b, digit)
+
+  var is_found = false
   for block in 0..@geometry.layout.blocks {
-    (near_a, near_b) = (@geometry.layout.peers(a, block), @geometry.layout.peers(b, block))
+    invariant is_found == any region in 0..block * width { @is_witnessed_in(region, a, b, digit) }
+
+    (near_a, near_b) = (@seen_from(a, block), @seen_from(b, block))
     marked = @positions_of(digit, block)
-    lanes |= vector.lanes_where(k => near_a[k] & near_b[k] & marked[k] != 0)
+    lanes = vector.lanes_among(u32.max_value(), k => near_a[k] & near_b[k] & marked[k] != 0)
+    prove every k in 0..width { has_lane(u32.max_value(), k) }
+    prove every k in 0..width {
+      has_lane(lanes, k) == @is_witnessed_in(block * width + k, a, b, digit)
+    } by {
+      witness_in_region(self, block * width + k, a, b, digit, near_a[k], near_b[k])
+    }
+
+    prove every region in block * width..(block + 1) * width {
+      has_lane(lanes, region - block * width) == @is_witnessed_in(region, a, b, digit)
+    }
+
+    prove if lanes != 0 {
+      @is_witnessed_in(block * width + vector.first_lane(lanes), a, b, digit)
+    }
+
+    is_found |= lanes != 0
   }
 
-  lanes != 0
+  proof seen_cells_have_regions(self, a)
+  is_found
 }
 
 pub fn Board.is_full(self) -> Bool { @open_count == 0 }
@@ -560,4 +590,35 @@ proof fn repeated_item(items: [Vector], count: Int) {
   }
 
   if count > 0 { repeated_item(items, count - 1) }
+}
+
+proof fn witness_in_region(
+  board: Board,
+  region: Int,
+  a: Int,
+  b: Int,
+  digit: Digit,
+  near_a: u16,
+  near_b: u16,
+) {
+  require board.are_seen(a, region, near_a), board.are_seen(b, region, near_b)
+
+  spec found = near_a & near_b & board.row(digit, region)
+  claim (found != 0) == board.is_witnessed_in(region, a, b, digit)
+
+  digits.lowest_bit(found)
+  prove board.cells(region).size <= 16
+  prove every at, cell in board.cells(region) {
+    is_set(found, at) == (board.sees(a, cell) and board.sees(b, cell) and board.marked(cell, digit))
+  }
+}
+
+pub proof fn seen_cells_have_regions(board: Board, from: Int) {
+  claim every cell: Cell {
+    if board.sees(from, cell) {
+      any region in 0..board.design.regions.size { board.cells(region).has(cell) }
+    }
+  }
+
+  prove every at, region in board.design.regions { board.cells(at) == region.cells }
 }

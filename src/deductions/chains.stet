@@ -9,17 +9,33 @@ import /src/vector {
 }
 import ./sound { allows, are_sound, digit_has_a_place, is_among, is_sound, seen_digits_go }
 
+// An X-wing is a chain that's closed: its far ends see each other too.
+pub type Shape = open | closed
+
+pub spec fn has_chain(board: Board, shape: Shape) -> Bool {
+  any digit: Digit {
+    any first: Link {
+      any second: Link { is_useful(board, shape, digit, first, second) }
+    }
+  }
+}
+
+spec fn is_useful(board: Board, shape: Shape, digit: Digit, first: Link, second: Link) -> Bool {
+  is_chain(board, digit, first, second) and match shape {
+    :open => board.is_witnessed(first.from, second.to, digit)
+    :closed => board.sees(first.from, second.to)
+      and (board.is_witnessed(first.to, second.from, digit)
+        or board.is_witnessed(first.from, second.to, digit))
+  }
+}
+
 // Two links for a digit whose ends see each other in pairs. Each pair then holds it once.
 pub simd fn x_wing(board: Board) -> Deduction? {
+  claim (result is not none) == has_chain(board, :closed)
   claim if result is some(found) { is_sound(board, found.change) }
 
   simd512.enable()
-  (digit, first, second) = try find_joined_links(board, (digit, first, second) => {
-    board.are_peers(first.from, second.to)
-      and (board.has_witness(first.to, second.from, digit)
-        or board.has_witness(first.from, second.to, digit))
-  })
-
+  (digit, first, second) = try find_joined_links(board, :closed)
   var removals = seeing_far_ends(board, digit, reversed(first), reversed(second))
   for removal in seeing_far_ends(board, digit, first, second) {
     invariant are_sound(board, removals)
@@ -32,13 +48,11 @@ pub simd fn x_wing(board: Board) -> Deduction? {
 
 // The near ends of two joined links can't both hold the digit, so one of the far ends does.
 pub simd fn two_link_chain(board: Board) -> Deduction? {
+  claim (result is not none) == has_chain(board, :open)
   claim if result is some(found) { is_sound(board, found.change) }
 
   simd512.enable()
-  (digit, first, second) = try find_joined_links(board, (digit, first, second) => {
-    board.has_witness(first.from, second.to, digit)
-  })
-
+  (digit, first, second) = try find_joined_links(board, :open)
   removals = seeing_far_ends(board, digit, first, second)
   Deduction { reason: :chain(digit, first, second), change: :remove(removals) }
 }
@@ -58,27 +72,107 @@ inline fn seeing_far_ends(board: Board, digit: Digit, first: Link, second: Link)
 
 // Tries each two links for one digit that share no cell, where the first's end sees the second's
 // start. The links are in the order of their regions, each forward and then backward.
-inline fn find_joined_links(
-  board: Board,
-  is_useful: fn(Digit, Link, Link) -> Bool,
-) -> (Digit, Link, Link)? {
-  claim if result is some((digit, first, second)) {
-    is_chain(board, digit, first, second) and is_useful(digit, first, second)
-  }
+inline fn find_joined_links(board: Board, shape: Shape) -> (Digit, Link, Link)? {
+  claim if result is some((digit, first, second)) { is_useful(board, shape, digit, first, second) }
+  claim if result is none { not has_chain(board, shape) }
 
   for digit in 1..board.design.top_digit + 1 {
-    for block in 0..board.geometry.layout.blocks {
-      var later = linked_lanes(board, digit, block)
-      while later != 0 {
-        invariant are_linked(board, digit, block, later)
+    invariant every d in 1..digit {
+      every a: Link { not starts_chain(board, shape, d, a) }
+    }
 
-        forward = link_in(board, digit, block * width + first_lane(later))
+    for block in 0..board.geometry.layout.blocks {
+      invariant every a: Link {
+        if a.region < block * width { not starts_chain(board, shape, digit, a) }
+      }
+
+      var later = linked_lanes(board, digit, block)
+      spec var done = 0
+      while later != 0 {
+        invariant 0 <= done <= width and are_linked_from(board, digit, block, later, done)
+        invariant every a: Link {
+          if a.region < block * width + done { not starts_chain(board, shape, digit, a) }
+        }
+
+        lane = first_lane(later)
+        proof links_are_in_lanes(board, digit, block, later, done)
+        forward = link_in(board, digit, block * width + lane)
         later = without_first_lane(later)
-        for first in [forward, reversed(forward)] {
-          if find_second(board, digit, first, block, later, is_useful) is some(second) {
-            return (digit, first, second)
+        spec done = lane + 1
+        if find_second(board, shape, digit, forward, later) is some(second) {
+          return (digit, forward, second)
+        }
+
+        backward = reversed(forward)
+        if find_second(board, shape, digit, backward, later) is some(second) {
+          return (digit, backward, second)
+        }
+
+        prove every a: Link {
+          if a.region == forward.region and is_link(board, digit, a) {
+            a == forward or a == backward
           }
         }
+      }
+
+      proof links_are_in_lanes(board, digit, block, later, done)
+    }
+  }
+
+  proof chains_run_both_ways(board, shape)
+  none
+}
+
+// Tries the links in these later lanes of the first one's block, and then those of later blocks.
+inline fn find_second(
+  board: Board,
+  shape: Shape,
+  digit: Digit,
+  first: Link,
+  later: LaneSet,
+) -> Link? {
+  proved require is_link(board, digit, first)
+  proved require are_linked_from(
+    board,
+    digit,
+    first.region / width,
+    later,
+    first.region % width + 1,
+  )
+  claim if result is some(second) { is_useful(board, shape, digit, first, second) }
+  claim if result is none { not starts_chain(board, shape, digit, first) }
+
+  first_block = first.region / width
+  for block in first_block..board.geometry.layout.blocks {
+    invariant every b: Link {
+      if first.region < b.region < block * width { not is_useful(board, shape, digit, first, b) }
+    }
+
+    linked = if block == first_block { later } else { linked_lanes(board, digit, block) }
+    proof links_are_in_lanes(
+      board,
+      digit,
+      block,
+      linked,
+      if block == first_block { first.region % width + 1 } else { 0 },
+    )
+    var joined = lanes_seen(board, digit, first.to, block, linked)
+    while joined != 0 {
+      invariant are_linked(board, digit, block, joined)
+      invariant every b: Link {
+        if first.region < b.region < (block + 1) * width
+            and is_useful(board, shape, digit, first, b) {
+          b.region >= block * width and has_lane(joined, b.region - block * width)
+        }
+      }
+
+      link = link_in(board, digit, block * width + first_lane(joined))
+      joined = without_first_lane(joined)
+      if can_use(board, shape, digit, first, link) { return link }
+      backward = reversed(link)
+      if can_use(board, shape, digit, first, backward) { return backward }
+      prove every b: Link {
+        if b.region == link.region and is_link(board, digit, b) { b == link or b == backward }
       }
     }
   }
@@ -86,37 +180,63 @@ inline fn find_joined_links(
   none
 }
 
-// Tries the links in these later lanes of the first one's block, and then those of later blocks.
-inline fn find_second(
+// Returns those of the lanes in which the cell sees one of the digit's places.
+inline fn lanes_seen(
   board: Board,
   digit: Digit,
-  first: Link,
-  first_block: Size,
-  later: LaneSet,
-  is_useful: fn(Digit, Link, Link) -> Bool,
-) -> Link? {
-  proved require is_link(board, digit, first), are_linked(board, digit, first_block, later)
-  claim if result is some(second) {
-    is_chain(board, digit, first, second) and is_useful(digit, first, second)
+  cell: Cell,
+  block: Size,
+  lanes: LaneSet,
+) -> LaneSet {
+  proved require cell < board.marks.size, block < board.geometry.layout.blocks
+  claim every k in 0..width {
+    if has_lane(result, k) { has_lane(lanes, k) }
   }
 
-  layout = board.geometry.layout
-  for block in first_block..layout.blocks {
-    (places, seen) = (board.positions_of(digit, block), layout.peers(first.to, block))
-    linked = if block == first_block { later } else { linked_lanes(board, digit, block) }
-    var joined = vector.lanes_among(linked, k => places[k] & seen[k] != 0)
-    while joined != 0 {
-      invariant are_linked(board, digit, block, joined)
-
-      link = link_in(board, digit, block * width + first_lane(joined))
-      joined = without_first_lane(joined)
-      for second in [link, reversed(link)] {
-        if are_joined(board, first, second) and is_useful(digit, first, second) { return second }
-      }
+  claim every link: Link {
+    k = link.region - block * width
+    if 0 <= k < width
+        and has_lane(lanes, k)
+        and is_link(board, digit, link)
+        and board.sees(cell, link.from) {
+      has_lane(result, k)
     }
   }
 
-  none
+  (places, seen) = (board.positions_of(digit, block), board.seen_from(cell, block))
+  prove every k in 0..width {
+    every at, place in board.cells(block * width + k) {
+      if board.marked(place, digit) and board.sees(cell, place) { is_set(places[k] & seen[k], at) }
+    }
+  }
+
+  vector.lanes_among(lanes, k => places[k] & seen[k] != 0)
+}
+
+inline fn can_use(board: Board, shape: Shape, digit: Digit, first: Link, second: Link) -> Bool {
+  proved require is_link(board, digit, first), is_link(board, digit, second)
+  claim result == is_useful(board, shape, digit, first, second)
+
+  are_joined(board, first, second) and match shape {
+    :open => board.has_witness(first.from, second.to, digit)
+    :closed => board.are_peers(first.from, second.to)
+      and (board.has_witness(first.to, second.from, digit)
+        or board.has_witness(first.from, second.to, digit))
+  }
+}
+
+spec fn starts_chain(board: Board, shape: Shape, digit: Digit, first: Link) -> Bool {
+  claim if result { is_link(board, digit, first) }
+
+  any second: Link {
+    first.region < second.region and is_useful(board, shape, digit, first, second)
+  }
+}
+
+spec fn are_linked_from(board: Board, digit: Digit, block: Int, lanes: LaneSet, from: Int) -> Bool {
+  every k in 0..width {
+    has_lane(lanes, k) == (k >= from and has_link(board, digit, block * width + k))
+  }
 }
 
 // The link's ends are the digit's only two places in a full region.
@@ -329,5 +449,52 @@ proof fn a_wing_holds(board: Board, pivot: Cell, first: Cell, second: Cell, digi
       held(filled, first),
       held(filled, second),
     )
+  }
+}
+
+proof fn link_has_two_places(board: Board, digit: Digit, link: Link) {
+  require is_link(board, digit, link)
+  claim has_link(board, digit, link.region)
+
+  cells = board.cells(link.region)
+  (a, b) = (cells.find(link.from) else 0, cells.find(link.to) else 0)
+  prove cells.size <= 16 and cells.all_distinct(cell => cell)
+  just_two_bits(board.row(digit, link.region), a, b)
+}
+
+proof fn just_two_bits(mask: u16, a: Int, b: Int) {
+  require 0 <= a < 16, 0 <= b < 16, a != b
+  require every at in 0..16 { is_set(mask, at) == (at == a or at == b) }
+  claim mask.count_ones() == 2 by bits
+}
+
+proof fn links_are_in_lanes(board: Board, digit: Digit, block: Int, lanes: LaneSet, from: Int) {
+  require from >= 0, are_linked_from(board, digit, block, lanes, from)
+  claim every link: Link {
+    if is_link(board, digit, link) and from <= link.region - block * width < width {
+      has_lane(lanes, link.region - block * width)
+    }
+  } by {
+    link_has_two_places(board, digit, link)
+  }
+}
+
+// So it's enough to try the links in the order of their regions.
+proof fn chains_run_both_ways(board: Board, shape: Shape) {
+  claim every digit: Digit {
+    every a: Link {
+      every b: Link {
+        if is_useful(board, shape, digit, a, b) {
+          starts_chain(board, shape, digit, a) or starts_chain(board, shape, digit, reversed(b))
+        }
+      }
+    }
+  } by {
+    prove every x: Int {
+      every y: Int { board.sees(x, y) == board.sees(y, x) }
+    }
+
+    prove a.region != b.region
+    prove is_useful(board, shape, digit, reversed(b), reversed(a))
   }
 }
