@@ -201,3 +201,11 @@ proof fn total_up_to(top: Int) {
     prove at_most(top) == at_most(top - 1) | only(top) by bits
   }
 }
+
+pub proof fn two_bits(mask: u16) {
+  require mask.count_ones() == 2
+  claim mask.trailing_zeros() < mask.bit_width() - 1 by bits
+  claim every at in 0..16 {
+    is_set(mask, at) == (at == mask.trailing_zeros() or at == mask.bit_width() - 1)
+  } by bits
+}

@@ -5,6 +5,7 @@ import ./deductions/chains
 import ./deductions/singles
 import ./deductions/sound { allows, change_keeps_solutions, is_sound }
 import ./deductions/subsets
+import ./deductions/wings
 import ./design { held }
 import ./digits { Digit }
 import ./step { Deduction, Grade, Step, Technique }
@@ -29,7 +30,7 @@ pub fn find(technique: Technique, board: Board) -> Deduction? {
     :naked_triple => subsets.naked_set(board, 3)
     :hidden_triple => subsets.hidden_set(board, 3)
     :x_wing => chains.x_wing(board)
-    :y_wing => chains.y_wing(board)
+    :y_wing => wings.y_wing(board)
     :two_link_chain => chains.two_link_chain(board)
   }
 }

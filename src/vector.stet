@@ -1,5 +1,6 @@
 // Thirty-two masks side by side, which a processor can work on all at once.
 import masks { Lane32 }
+import ./digits { is_set }
 
 pub const width = 32
 
@@ -99,8 +100,23 @@ const low_bits = of(k => u16.wrap(1 << k))
 const high_bits = of(k => u16((1 << k) >> 16))
 
 pub inline fn combined(values: Vector) -> u16 {
+  claim every k in 0..width {
+    every at in 0..16 {
+      if is_set(values[k], at) { is_set(result, at) }
+    }
+  }
+
   var bits: u16 = 0
-  for k in 0..width { bits |= values[k] }
+  for k in 0..width {
+    invariant every done in 0..k {
+      every at in 0..16 {
+        if is_set(values[done], at) { is_set(bits, at) }
+      }
+    }
+
+    bits |= values[k]
+  }
+
   bits
 }
 

@@ -2,11 +2,9 @@
 import cpu/simd512
 import /src/board { Board }
 import /src/design { Cell, held }
-import /src/digits { Digit, highest, is_set, lowest, only }
+import /src/digits { Digit, is_set, only }
 import /src/step { Deduction, Link, Reason, Removal }
-import /src/vector {
-  LaneSet, Vector, common, first_lane, has_lane, union, width, without_first_lane,
-}
+import /src/vector { LaneSet, first_lane, has_lane, width, without_first_lane }
 import ./sound { allows, are_sound, digit_has_a_place, is_among, is_sound, seen_digits_go }
 
 // An X-wing is a chain that's closed: its far ends see each other too.
@@ -289,7 +287,7 @@ inline fn link_in(board: Board, digit: Digit, region: Size) -> Link {
   places = board.positions_in(digit, region)
   cells = board.design.regions[region].cells
   (low, high) = (places.trailing_zeros(), places.bit_width() - 1)
-  proof two_bits(places)
+  proof digits.two_bits(places)
   Link { region, from: cells[low], to: cells[high] }
 }
 
@@ -300,107 +298,6 @@ inline fn reversed(link: Link) -> Link {
 inline fn are_joined(board: Board, first: Link, second: Link) -> Bool {
   are_apart = (first.from != second.from) & (first.from != second.to) & (first.to != second.to)
   are_apart & board.are_peers(first.to, second.from)
-}
-
-// A pivot that's x or y sees one cell that's x or z, and one that's y or z. One of those two is z.
-pub simd fn y_wing(board: Board) -> Deduction? {
-  claim if result is some(found) { is_sound(board, found.change) }
-
-  simd512.enable()
-  pair_positions =
-    List.filled_by(board.geometry.layout.blocks, block => with_two_marks(board, block))
-  for first in 0..board.marks.size by width {
-    var pivots: LaneSet = 0
-    for at, marks in board.marks.chunk_up_to(first / width, width) {
-      pivots |= u32(marks.count_ones() == 2) << at
-    }
-
-    while pivots != 0 {
-      pivot = first + pivots.trailing_zeros()
-      pivots &= pivots - 1
-      if has_wings(board, pivot, pair_positions) and y_wing_at(board, pivot) is some(deduction) {
-        return deduction
-      }
-    }
-  }
-
-  none
-}
-
-inline fn with_two_marks(board: Board, block: Size) -> Vector {
-  var once = vector.all(0), twice = vector.all(0), often = vector.all(0)
-  for digit in 1..=board.design.top_digit {
-    places = board.positions_of(digit, block)
-    often = union(often, common(twice, places))
-    twice = union(twice, common(once, places))
-    once = union(once, places)
-  }
-
-  vector.without(twice, often)
-}
-
-// Returns whether some third digit is paired with each of the pivot's two, in cells that it sees.
-inline fn has_wings(board: Board, pivot: Cell, pair_positions: [Vector]) -> Bool {
-  marks = board.marks[pivot]
-  var with_low = vector.all(0), with_high = vector.all(0)
-  for block, pairs in pair_positions {
-    near = common(pairs, board.geometry.layout.peers(pivot, block))
-    low = common(near, board.positions_of(lowest(marks), block))
-    high = common(near, board.positions_of(highest(marks), block))
-    for digit in 1..=board.design.top_digit {
-      (places, bit) = (board.positions_of(digit, block), only(digit))
-      with_low = vector.of(k => with_low[k] | (if places[k] & low[k] != 0 { bit } else { 0 }))
-      with_high = vector.of(k => with_high[k] | (if places[k] & high[k] != 0 { bit } else { 0 }))
-    }
-  }
-
-  vector.combined(with_low) & vector.combined(with_high) & ~marks != 0
-}
-
-inline fn y_wing_at(board: Board, pivot: Cell) -> Deduction? {
-  claim if result is some(found) { is_sound(board, found.change) }
-
-  pivot_marks = board.marks[pivot]
-  wings = board.geometry.peers[pivot].filter(peer => {
-    (board.marks[peer].count_ones() == 2) & ((board.marks[peer] & pivot_marks).count_ones() == 1)
-  })
-
-  for at, first in wings {
-    for second in wings[at + 1..] {
-      if board.marks[first] ^ board.marks[second] != pivot_marks { continue }
-      shared = board.marks[first] & board.marks[second]
-      if board.has_witness(first, second, lowest(shared)) {
-        removals = board.removals_seeing([first, second], shared)
-        proof {
-          prove wings.has(first) and wings.has(second)
-          prove board.geometry.peers[pivot].has(first) and board.geometry.peers[pivot].has(second)
-          prove are_wings(pivot_marks, board.marks[first], board.marks[second])
-          prove every digit: Digit {
-            if is_set(shared, digit - 1) { is_among(board, [first, second], digit) }
-          } by {
-            a_wing_holds(board, pivot, first, second, digit)
-          }
-
-          seen_digits_go(board, [first, second], shared, removals)
-        }
-
-        return Deduction {
-          reason: :y_wing(pivot, pivot_marks, first, second, lowest(shared)),
-          change: :remove(removals),
-        }
-      }
-    }
-  }
-
-  none
-}
-
-proof fn two_bits(mask: u16) {
-  require mask.count_ones() == 2
-  claim mask.trailing_zeros() < mask.bit_width() - 1 by bits
-  claim every at in 0..16 {
-    is_set(mask, at) == (at == mask.trailing_zeros() or at == mask.bit_width() - 1)
-  } by bits
 }
 
 // The near ends of a chain can't both hold the digit, so one of the far ends does.
@@ -414,41 +311,6 @@ proof fn far_ends_hold(board: Board, digit: Digit, first: Link, second: Link) {
     if allows(board, filled) {
       held(filled, first.from) == digit or held(filled, second.to) == digit
     }
-  }
-}
-
-spec fn are_wings(pivot: u16, first: u16, second: u16) -> Bool {
-  first.count_ones() == 2
-    and second.count_ones() == 2
-    and (first & pivot).count_ones() == 1
-    and first ^ second == pivot
-}
-
-proof fn a_wing_is_shared(pivot: u16, first: u16, second: u16, x: Digit, y: Digit, z: Digit) {
-  require are_wings(pivot, first, second), x != y, x != z
-  require is_set(pivot, x - 1), is_set(first, y - 1), is_set(second, z - 1)
-  claim every at in 0..16 {
-    if is_set(first & second, at) { at == y - 1 or at == z - 1 }
-  } by bits
-}
-
-proof fn a_wing_holds(board: Board, pivot: Cell, first: Cell, second: Cell, digit: Digit) {
-  require max(pivot, max(first, second)) < board.marks.size
-  require board.sees(pivot, first), board.sees(pivot, second)
-  require are_wings(board.marks[pivot], board.marks[first], board.marks[second])
-  claim every filled: List<Digit> {
-    if allows(board, filled) and is_set(board.marks[first] & board.marks[second], digit - 1) {
-      held(filled, first) == digit or held(filled, second) == digit
-    }
-  } by {
-    a_wing_is_shared(
-      board.marks[pivot],
-      board.marks[first],
-      board.marks[second],
-      held(filled, pivot),
-      held(filled, first),
-      held(filled, second),
-    )
   }
 }
 
