@@ -1,17 +1,42 @@
 // The second solver. It uses only named deductions, easiest first, and never guesses.
-import ./board { Board }
+import ./board { Board, removes }
 import ./deductions/arithmetic
 import ./deductions/chains
 import ./deductions/singles
 import ./deductions/sound { allows, change_keeps_solutions, is_sound }
 import ./deductions/subsets
 import ./deductions/wings
-import ./design { held }
+import ./design { Cell, held }
 import ./digits { Digit }
 import ./step { Deduction, Grade, Step, Technique }
 
+// Whether the board has a use for the technique, by its definition and not by any search.
+pub spec fn applies(technique: Technique, board: Board) -> Bool {
+  opaque
+  match technique {
+    :last_cell => singles.has_last_cell(board)
+    :hidden_single => singles.has_hidden_single(board)
+    :naked_single => singles.has_naked_single(board)
+    :sum_remainder => arithmetic.has_remainder(board)
+    :rise => arithmetic.has_rise(board)
+    :sum_range => arithmetic.has_range(board)
+    :sum_combinations => arithmetic.has_combinations(board)
+    :locked_digit => subsets.has_locked_digit(board)
+    :naked_pair => subsets.has_naked_set(board, 2)
+    :sum_arrangements => arithmetic.has_arrangements(board)
+    :hidden_pair => subsets.has_hidden_set(board, 2)
+    :region_total => arithmetic.has_region_total(board)
+    :naked_triple => subsets.has_naked_set(board, 3)
+    :hidden_triple => subsets.has_hidden_set(board, 3)
+    :x_wing => chains.has_chain(board, :closed)
+    :y_wing => wings.has_y_wing(board)
+    :two_link_chain => chains.has_chain(board, :open)
+  }
+}
+
 // Returns one use of the technique that would change the board, if there is any.
 pub fn find(technique: Technique, board: Board) -> Deduction? {
+  claim (result is not none) == applies(technique, board)
   claim if result is some(found) { is_sound(board, found.change) }
 
   match technique {
@@ -45,7 +70,9 @@ pub fn next_step(board: Board, ceiling: Grade) -> Step? {
       }
   }
 
-  claim if result is some(step) { is_sound(board, step.deduction.change) }
+  claim if result is some(step) {
+    is_easiest(board, step) and is_sound(board, step.deduction.change)
+  }
 
   // It's stuck only when none of those that it may use applies.
   claim if result is none {
@@ -65,9 +92,11 @@ pub fn next_step(board: Board, ceiling: Grade) -> Step? {
 // The step is a use of its technique, and no easier technique applies.
 pub spec fn is_easiest(board: Board, step: Step) -> Bool {
   opaque
-  find(step.technique, board) == step.deduction and every easier: Technique {
-    if Int(easier) < Int(step.technique) { find(easier, board) is none }
-  }
+  find(step.technique, board) == step.deduction
+    and applies(step.technique, board)
+    and every easier: Technique {
+      if Int(easier) < Int(step.technique) { not applies(easier, board) }
+    }
 }
 
 // The board before each step, and after the last.
@@ -85,7 +114,7 @@ pub fn solve(take board: Board, ceiling: Grade) -> List<Step>? {
     any work: Work { work.takes(steps) and identical(work.boards[0], board) }
   }
 
-  // Each digit that's placed is in every solution.
+  // No step goes against any solution.
   claim if result is some(steps) {
     every filled: List<Digit> {
       if allows(board, filled) {
@@ -119,5 +148,8 @@ pub fn solve(take board: Board, ceiling: Grade) -> List<Step>? {
 }
 
 pub spec fn is_borne_out(step: Step, filled: [Digit]) -> Bool {
-  if step.deduction.change is :place(cell, digit) { held(filled, cell) == digit }
+  match step.deduction.change {
+    :place(cell, digit) => held(filled, cell) == digit
+    :remove(removals) => every cell: Cell { not removes(removals, cell, held(filled, cell)) }
+  }
 }
