@@ -110,7 +110,6 @@ pub simd fn Board.new(design: Design, geometry: Geometry, clues: Clues) -> Board
   }
 
   for cell, clue in clues {
-    invariant identical(board.design, design)
     invariant every at in 0..clues.size {
       board.placed[at] == if at < cell { clues[at] } else { none }
     }
@@ -136,7 +135,6 @@ pub simd fn Board.of_masks(
   simd512.enable()
   var placed: Clues = List.filled(masks.size, none), open_count = 0
   for cell, edit mask in masks {
-    invariant placed.size == masks.size
     invariant every at in 0..cell { (placed[at] is none) == (masks[at] != 0) }
     invariant every at in 0..masks.size { masks[at] & ~at_most(design.top_digit) == 0 }
 
@@ -228,12 +226,6 @@ pub inline fn Board.seen_from(self, cell: Cell, block: Size) -> Vector {
   seen = @geometry.layout.peers(cell, block)
   proof if cell < @marks.size and block < @geometry.layout.blocks {
     prove shows(seen, cells_of(@design.regions), block, other => @sees(cell, other))
-    prove every k in 0..width {
-      every at in 0..16 {
-        cell_at(cells_of(@design.regions), block * width + k, at)
-          == if at < @cells(block * width + k).size { @cells(block * width + k)[at] } else { -1 }
-      }
-    }
   }
 
   seen
@@ -248,10 +240,6 @@ pub spec fn Board.are_seen(self, cell: Int, region: Int, seen: u16) -> Bool {
 pub inline fn Board.full_lanes(self, block: Size) -> LaneSet {
   claim block < @geometry.layout.blocks
   claim every k in 0..width { has_lane(result, k) == @design.is_full(block * width + k) }
-
-  prove every region in @geometry.full_regions {
-    @geometry.full_regions.has(region) and @design.is_full(region)
-  }
 
   @geometry.full_lanes[block]
 }
@@ -306,15 +294,10 @@ pub inline fn Board.has_witness(self, a: Cell, b: Cell, digit: Digit) -> Bool {
     (near_a, near_b) = (@seen_from(a, block), @seen_from(b, block))
     marked = @positions_of(digit, block)
     lanes = vector.lanes_among(u32.max_value(), k => near_a[k] & near_b[k] & marked[k] != 0)
-    prove every k in 0..width { has_lane(u32.max_value(), k) }
     prove every k in 0..width {
       has_lane(lanes, k) == @is_witnessed_in(block * width + k, a, b, digit)
     } by {
       witness_in_region(self, block * width + k, a, b, digit, near_a[k], near_b[k])
-    }
-
-    prove every region in block * width..(block + 1) * width {
-      has_lane(lanes, region - block * width) == @is_witnessed_in(region, a, b, digit)
     }
 
     prove if lanes != 0 {
@@ -324,7 +307,6 @@ pub inline fn Board.has_witness(self, a: Cell, b: Cell, digit: Digit) -> Bool {
     is_found |= lanes != 0
   }
 
-  proof seen_cells_have_regions(self, a)
   is_found
 }
 
@@ -355,13 +337,7 @@ pub fn Board.marks_in(self, cells: [Cell]) -> DigitSet {
   }
 
   var marks: DigitSet = 0
-  for done, cell in cells {
-    invariant every at in 0..16 {
-      is_set(marks, at) == any each in cells[..done] { @marked(each, at + 1) }
-    }
-
-    marks |= @marks[cell]
-  }
+  for cell in cells { marks |= @marks[cell] }
 
   marks
 }
@@ -406,8 +382,6 @@ pub fn Board.removals(self, cells: [Cell], unwanted: DigitSet) -> List<Removal> 
       }
     }
 
-    invariant every removal in removals { removal.digits != 0 }
-
     lost = @marks[cell] & unwanted
     prove every d: Digit {
       is_set(lost, d - 1) == (@marked(cell, d) and is_set(unwanted, d - 1))
@@ -417,7 +391,6 @@ pub fn Board.removals(self, cells: [Cell], unwanted: DigitSet) -> List<Removal> 
   }
 
   proof if removals.first() is some(first) {
-    digits.lowest_bit(first.digits)
     prove removes(removals, first.cell, first.digits.trailing_zeros() + 1)
   }
 
@@ -466,9 +439,6 @@ pub fn Board.removals_seeing(self, cells: [Cell], unwanted: DigitSet) -> List<Re
   })
 
   prove every c: Cell { @geometry.peers[cells[0]].has(c) == @sees(cells[0], c) }
-  prove every c: Cell {
-    if @sees(cells[0], c) { c < @marks.size }
-  }
 
   prove every c: Cell {
     witnesses.has(c) == (c < @marks.size and @sees_all(c, cells) and @marks[c] & unwanted != 0)
@@ -490,7 +460,6 @@ pub simd fn Board.apply(edit self, change: Change) {
   match change {
     :place(cell, digit) => @place(cell, digit)
     :remove(removals) => for done, removal in removals {
-      invariant identical(@design, old @design) and @placed == old @placed
       invariant every cell in 0..@placed.size {
         every digit in 1..max_digit + 1 {
           has_mark(@marks, cell, digit)
@@ -520,29 +489,9 @@ inline fn Board.rub_out(edit self, cell: Cell, unwanted: DigitSet) {
     shows(@geometry.layout.spots[cell * blocks + block].own, regions, block, c => c == cell)
   }
 
-  prove every row in 0..@design.top_digit + 1 {
-    every block in 0..blocks {
-      shows(
-        @positions[row * blocks + block],
-        regions,
-        block,
-        c => is_in_row(@placed, @marks, row, c)
-          and not (c == cell and is_set(@marks[cell] & unwanted, row - 1)),
-      )
-    }
-  }
-
   @marks[cell] &= ~unwanted
   prove every at: Int {
     is_set(@marks[cell], at) == (is_set((old @marks)[cell], at) and not is_set(unwanted, at))
-  }
-
-  prove every c: Int {
-    every row in 0..17 {
-      is_in_row(@placed, @marks, row, c)
-        == (is_in_row(@placed, old @marks, row, c)
-          and not (c == cell and is_set((old @marks)[cell] & unwanted, row - 1)))
-    }
   }
 }
 
@@ -607,10 +556,6 @@ proof fn witness_in_region(
   claim (found != 0) == board.is_witnessed_in(region, a, b, digit)
 
   digits.lowest_bit(found)
-  prove board.cells(region).size <= 16
-  prove every at, cell in board.cells(region) {
-    is_set(found, at) == (board.sees(a, cell) and board.sees(b, cell) and board.marked(cell, digit))
-  }
 }
 
 pub proof fn seen_cells_have_regions(board: Board, from: Int) {
@@ -619,6 +564,4 @@ pub proof fn seen_cells_have_regions(board: Board, from: Int) {
       any region in 0..board.design.regions.size { board.cells(region).has(cell) }
     }
   }
-
-  prove every at, region in board.design.regions { board.cells(at) == region.cells }
 }

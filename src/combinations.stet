@@ -32,7 +32,7 @@ pub fn all_combinations(design: Design) -> Combinations {
   var all: Combinations =
     List.filled_by(min(largest, top) + 1, size => List.filled(size * top + 1, List<DigitSet>()))
   add_combinations(edit all, 0, 0, top)
-  prove every set: DigitSet { grows_from(set, 0, 17) } by { growth_ends(set, 0, 17) }
+  prove every set: DigitSet { grows_from(set, 0, 17) }
   all
 }
 
@@ -42,7 +42,6 @@ fn add_combinations(edit all: Combinations, set: DigitSet, total: Size, top: Dig
   claim adds(all, old all, set, 17, top)
 
   all[set.count_ones()][total].push(set)
-  prove adds(all, old all, set, set.bit_width() + 1, top)
   prove every other: DigitSet {
     if other.count_ones() <= set.count_ones() { grows_from(other, set, 17) == (other == set) }
   } by {
@@ -54,8 +53,6 @@ fn add_combinations(edit all: Combinations, set: DigitSet, total: Size, top: Dig
     if other.bit_width() <= top {
       grows_from(other, set, 17) == grows_from(other, set, top + 1)
     }
-  } by {
-    growth_ends(other, set, top + 1)
   }
 
   for digit in set.bit_width() + 1..top + 1 {

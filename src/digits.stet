@@ -148,14 +148,6 @@ pub fn pick<T: Copy + Equal>(items: [T], positions: u16) -> List<T> {
 
   var picked = List<T>()
   for at, item in items {
-    invariant every each in picked {
-      any p in 0..at { is_set(positions, p) and items[p] == each }
-    }
-
-    invariant every p in 0..at {
-      if is_set(positions, p) { picked.has(items[p]) }
-    }
-
     if has(positions, at + 1) { picked.push(item) }
   }
 
@@ -187,19 +179,6 @@ pub proof fn total_of_all(set: DigitSet, top: Digit) {
   claim digit_total(set) == top * (top + 1) / 2
 
   prove set == at_most(top) by bits
-
-  total_up_to(top)
-}
-
-proof fn total_up_to(top: Int) {
-  require 0 <= top <= max_digit
-  claim 2 * digit_total(at_most(top)) == top * (top + 1)
-
-  if top > 0 {
-    total_up_to(top - 1)
-    adding_a_digit(at_most(top - 1), top)
-    prove at_most(top) == at_most(top - 1) | only(top) by bits
-  }
 }
 
 pub proof fn two_bits(mask: u16) {

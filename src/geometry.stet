@@ -80,11 +80,7 @@ pub fn Geometry.new(design: Design) -> Geometry {
   var peer_bits = List.filled(cell_count * word_count, u64(0))
   var regions_of = List.filled(cell_count, List<Size>()), full_regions = List<Size>()
   for at, region in design.regions {
-    invariant peers.size == cell_count and bits_agree(peer_bits, word_count, peers)
     invariant lists_peers(peers, design.regions[..at])
-    invariant every each: Size {
-      full_regions.has(each) == (each < at and design.is_full(each))
-    }
 
     if region.cells.size == design.top_digit { full_regions.push(at) }
     for cell in region.cells { regions_of[cell].push(at) }
@@ -108,7 +104,6 @@ fn add_peers(edit peers: [List<Cell>], edit bits: [u64], word_count: Size, cells
   }
 
   for i, cell in cells {
-    invariant bits_agree(bits, word_count, peers)
     invariant every a in 0..peers.size {
       every b: Cell {
         peers[a].has(b)
@@ -118,7 +113,6 @@ fn add_peers(edit peers: [List<Cell>], edit bits: [u64], word_count: Size, cells
 
     spec before = peers
     for j, other in cells {
-      invariant bits_agree(bits, word_count, peers)
       invariant every a in 0..peers.size {
         every b: Cell {
           peers[a].has(b) == (before[a].has(b) or (a != b and a == cell and cells[..j].has(b)))

@@ -1,7 +1,7 @@
 // What steers the fast solver's guesses. It carries over from each search to the next.
 import random { Rng }
 import ./design { Cell }
-import ./digits { DigitSet, has_several }
+import ./digits { DigitSet }
 import ./vector
 
 // Each count of digits divides this, so a cell's conflicts for each of its digits is a whole number

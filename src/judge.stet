@@ -8,7 +8,6 @@ import ./attempt { Attempt, Forecast, Verdict, before_last_kept }
 import ./board { Board }
 import ./design { Cell, Clues, Design }
 import ./digits { DigitSet, at_most, lowest, only }
-import ./geometry { totals_keep_geometry }
 import ./history { History }
 import ./reasoning
 import ./solver { Outcome, Solver }
@@ -127,7 +126,6 @@ fn Judge.one_by_one(
 ) -> Clues? {
   solution = attempt.solution
   design = @design.with_totals(solution)
-  proof totals_keep_geometry(@rules.geometry, @design, design)
   ceiling = @wanted else :expert
   for cell in attempt.order[first..] {
     clues[cell] = none

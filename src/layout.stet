@@ -134,26 +134,12 @@ pub simd fn Layout.new(regions: [List<Cell>], peers: [List<Cell>]) -> Layout {
         }
       }
 
-      invariant every b in 0..block {
-        shows(spots[cell * blocks + b].peers, regions, b, c => others.has(c))
-      }
-
       var seen = vector.all(0)
       for done, peer in others {
         invariant shows(seen, regions, block, c => others[..done].has(c))
 
-        spec before = seen
         seen = vector.union(seen, spots[peer * blocks + block].own)
-        prove peer < peers.size
         prove shows(spots[peer * blocks + block].own, regions, block, c => c == peer)
-        prove every k in 0..width {
-          every p in 0..16 {
-            is_set(seen[k], p)
-              == (is_set(before[k], p) or is_set(spots[peer * blocks + block].own[k], p))
-          }
-        }
-
-        prove shows(seen, regions, block, c => others[..done].has(c) or c == peer)
       }
 
       spots[cell * blocks + block].peers = seen

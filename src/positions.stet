@@ -27,31 +27,9 @@ pub inline fn of_marks(design: Design, blocks: Size, marks: [DigitSet]) -> List<
 
   var positions = List.filled((design.top_digit + 1) * blocks, vector.all(0))
   for block in 0..blocks {
-    invariant positions.size == rows * blocks
-    invariant every b in 0..block {
-      shows(positions[b], regions, b, cell => has_mark_below(marks, cell, rows))
-    }
-
-    invariant every row in 1..rows {
-      every b in 0..block {
-        shows(positions[row * blocks + b], regions, b, cell => has_mark(marks, cell, row))
-      }
-    }
-
     by_position = marks_by_position(design, marks, block)
     var open = vector.all(0)
     for digit in 1..design.top_digit + 1 {
-      invariant positions.size == rows * blocks
-      invariant every b in 0..block {
-        shows(positions[b], regions, b, cell => has_mark_below(marks, cell, rows))
-      }
-
-      invariant every row in 1..rows {
-        every b in 0..block + Int(row < digit) {
-          shows(positions[row * blocks + b], regions, b, cell => has_mark(marks, cell, row))
-        }
-      }
-
       invariant shows(open, regions, block, cell => has_mark_below(marks, cell, digit))
 
       found = marked_with(by_position[..design.top_digit], digit)
@@ -79,13 +57,6 @@ inline fn marks_by_position(design: Design, marks: [DigitSet], block: Size) -> [
 
   var by_position = [vector.all(0); max_digit]
   for lane, region in design.regions.chunk_up_to(block, width) {
-    invariant every p in 0..max_digit {
-      every k in 0..width {
-        by_position[p][k]
-          == if k < lane { marks_at(design, marks, block * width + k, p) } else { 0 }
-      }
-    }
-
     for position, cell in region.cells {
       invariant every p in 0..max_digit {
         every k in 0..width {
@@ -154,16 +125,6 @@ pub inline fn rub_out(
     invariant every at in 0..16 {
       if is_set(rest, at) { is_set(unwanted, at) }
     }
-
-    invariant has_lost(
-      positions,
-      old positions,
-      layout,
-      top,
-      cell,
-      (row, _) => is_set(unwanted & ~rest, row - 1),
-      (_, _) => false,
-    )
 
     digit = lowest(rest)
     for block in 0..layout.blocks {

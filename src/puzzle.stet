@@ -1,7 +1,7 @@
 // A finished puzzle. Only this type is ever printed, and it can't be made without being checked.
 import ./board { Board }
 import ./deductions/sound { start_allows_solutions }
-import ./design { Cell, Clues, Design, solves, solves_clues }
+import ./design { Clues, Design, solves, solves_clues }
 import ./digits { Digit, has }
 import ./geometry { Geometry }
 import ./reasoning { Work }
@@ -73,6 +73,7 @@ pub fn Puzzle.explain(
   if not steps.all(step => is_correct(step.deduction.change, solution)) { panic("a step is wrong") }
   if not reaches_every_cell(steps, clues) { panic("the explanation skips a cell") }
 
+  // Any solution bears out every step, and the steps place the answer's digit in each empty cell.
   prove every filled: List<Digit> {
     if solves_clues(design, clues, filled) {
       every step in steps { reasoning.is_borne_out(step, filled) }
@@ -84,8 +85,6 @@ pub fn Puzzle.explain(
   }
 
   prove every step in steps { keeps(step.deduction.change, solution) }
-  prove clues.size == solution.size
-    and every cell, clue in clues { clue is none or clue == solution[cell] }
   prove every filled: List<Digit> {
     if solves_clues(design, clues, filled) {
       every cell in 0..clues.size { filled[cell] == solution[cell] }

@@ -136,10 +136,8 @@ pub fn solve(take board: Board, ceiling: Grade) -> List<Step>? {
 
     step = try next_step(board, ceiling)
     spec before = board
-    prove is_sound(before, step.deduction.change)
     board.apply(step.deduction.change)
     proof change_keeps_solutions(before, step.deduction.change, board)
-    prove is_easiest(before, step)
     spec work = Work { boards: work.boards + [board] }
     steps.push(step)
   }

@@ -7,7 +7,7 @@ import random { Rng }
 import ./attempt { Attempt, Forecast }
 import ./design { Cell, Clues, Design, settles }
 import ./digits { Digit }
-import ./geometry { Geometry, totals_keep_geometry }
+import ./geometry { Geometry }
 import ./history { History }
 import ./judge { Judge }
 import ./puzzle { Puzzle }
@@ -108,7 +108,6 @@ pub fn Workshop.finish(self, draft: Draft) -> Puzzle {
   solution: List<Digit> = draft.cells.map(cell => cell % clue_flag)
   clues: Clues = draft.cells.map(cell => Digit.of(Int(cell) - clue_flag))
   design = @design.with_totals(solution)
-  proof totals_keep_geometry(@rules.geometry, @design, design)
   puzzle = Puzzle.explain(design, @rules.geometry, clues, solution)
     else panic("the deductions can't finish a puzzle")
 

@@ -1,6 +1,6 @@
 // A design's rules, laid out for the fast solver's inner loops. They leave out the sums' totals,
 // so that one layout serves all of a design's puzzles.
-import ./design { Cell, Design, Region, Rise, max_side }
+import ./design { Cell, Design, Rise }
 import ./digits { Digit, max_digit }
 import ./geometry { Geometry, SmallCell, max_cells, packed }
 import ./layout { Layout }

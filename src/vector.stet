@@ -32,14 +32,7 @@ pub inline fn lanes_among(lanes: LaneSet, holds: fn(Lane) -> Bool) -> LaneSet {
   claim every k in 0..width { has_lane(result, k) == (has_lane(lanes, k) and holds(k)) }
 
   found = lanes_where(holds)
-  proof common_lanes(lanes, found)
   lanes & found
-}
-
-proof fn common_lanes(a: LaneSet, b: LaneSet) {
-  claim every k in 0..32 {
-    has_lane(a & b, k) == (has_lane(a, k) and (u64(b) >> k) & 1 == 1)
-  } by bits
 }
 
 pub inline fn first_lane(lanes: LaneSet) -> Lane {
@@ -107,15 +100,7 @@ pub inline fn combined(values: Vector) -> u16 {
   }
 
   var bits: u16 = 0
-  for k in 0..width {
-    invariant every done in 0..k {
-      every at in 0..16 {
-        if is_set(values[done], at) { is_set(bits, at) }
-      }
-    }
-
-    bits |= values[k]
-  }
+  for k in 0..width { bits |= values[k] }
 
   bits
 }

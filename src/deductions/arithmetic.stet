@@ -10,7 +10,7 @@ import ./equations {
   Equation, all_see_each_other, can_hold, cell_is_in_range, equation, is_arranged, is_in_range,
   is_usable, is_valid, is_way, least_in, left_over, left_over_is_valid, less, most_in,
   rest_is_valid, rest_of, rules_hold, solutions_are_arranged, solutions_are_in_range,
-  solutions_are_usable, suits, written,
+  solutions_are_usable, suits,
 }
 import ./sound { allows, are_sound, is_ruled_out, is_sound }
 
@@ -88,7 +88,6 @@ pub fn rise(board: Board) -> Deduction? {
     most = highest(board.possible(pair.high))
     too_high = board.removals([pair.low], ~at_most(most - 1))
     if not too_high.is_empty() {
-      proof cell_is_in_range(board, pair.high)
       return Deduction { reason: :below(pair, most), change: :remove(too_high) }
     }
 
@@ -124,11 +123,7 @@ inline fn open_count(board: Board, cells: [Cell]) -> Size {
   claim result == cells.filter(cell => board.is_empty(cell)).size
 
   var count = 0
-  for done, cell in cells {
-    invariant count == cells[..done].filter(each => board.is_empty(each)).size
-
-    count += Int(board.is_open(cell))
-  }
+  for cell in cells { count += Int(board.is_open(cell)) }
 
   count
 }
@@ -160,7 +155,6 @@ pub fn sum_range(board: Board) -> Deduction? {
       if marks == 0 { continue }
       (others_least, others_most) = (least - lowest(marks), most - highest(marks))
       unusable = marks & ~between(sum.total - others_most, sum.total - others_least)
-      proof lowest_bit(marks)
       prove marks == board.options(cell)
       prove every bit in 0..16 {
         is_set(unusable, bit)
@@ -187,11 +181,7 @@ pub fn sum_combinations(board: Board) -> Deduction? {
 
   proof rules_hold(board)
   var rest = Sum { cells: [], total: 0 }
-  for index, sum in board.design.sums {
-    invariant every earlier in board.design.sums[..index] {
-      not has_unusable_mark(board, rest_of(board, equation(earlier)))
-    }
-
+  for sum in board.design.sums {
     find_unfilled(board, sum, edit rest)
     proof rest_is_valid(board, equation(sum))
     marks = board.marks_in(rest.cells)
@@ -283,11 +273,7 @@ pub fn sum_arrangements(board: Board) -> Deduction? {
 
   proof rules_hold(board)
   var rest = Sum { cells: [], total: 0 }
-  for index, sum in board.design.sums {
-    invariant every earlier in board.design.sums[..index] {
-      not has_unarranged_mark(board, rest_of(board, equation(earlier)))
-    }
-
+  for sum in board.design.sums {
     find_unfilled(board, sum, edit rest)
     removals = unarrangeable(board, rest)
     if not removals.is_empty() {
@@ -313,9 +299,6 @@ pub fn region_total(board: Board) -> Deduction? {
       not has_telling_total(board, earlier)
     }
 
-    invariant has_just(is_left, [])
-
-    prove board.design.is_full(region)
     (open_total, leftover) = take_away_sums(board, region, rests, edit is_left, edit parts)
     if parts.is_empty() { continue }
     removals = unarrangeable(board, leftover)
@@ -401,16 +384,7 @@ inline fn set_each(edit flags: [Bool], cells: [Cell], value: Bool) {
     }
   }
 
-  for done, cell in cells {
-    invariant every each in cells[..done] { each < flags.size }
-    invariant every c: Cell {
-      if c < flags.size {
-        flags[c] == if cells[..done].has(c) { value } else { (old flags)[c] }
-      }
-    }
-
-    flags[cell] = value
-  }
+  for cell in cells { flags[cell] = value }
 }
 
 // Returns the marks that no way of filling these empty cells would use.
@@ -431,9 +405,6 @@ fn unarrangeable(board: Board, rest: Sum) -> List<Removal> {
       == not any earlier in 0..at { is_unarranged(board, equation(rest), earlier) }
 
     unused = board.marks[cell] & ~used[at]
-    prove every digit: Digit {
-      if is_arranged(board, equation(rest), at, digit) { not is_set(unused, digit - 1) }
-    }
 
     proof if is_rest {
       solutions_are_arranged(board, equation(rest), at)
@@ -448,7 +419,6 @@ fn unarrangeable(board: Board, rest: Sum) -> List<Removal> {
         == (board.marked(cell, digit) and not is_arranged(board, equation(rest), at, digit))
     }
 
-    prove (unused != 0) == is_unarranged(board, equation(rest), at)
     if unused != 0 { removals.push(Removal { cell, digits: unused }) }
   }
 
@@ -477,9 +447,7 @@ fn arrange(
 
   cells = rest.cells
   if at == cells.size {
-    prove is_way(board, equation(rest), chosen)
     add_way(edit used, chosen, at)
-    prove every i in 0..at { is_arranged(board, equation(rest), i, chosen[i]) }
     return
   }
 
@@ -491,7 +459,6 @@ fn arrange(
       if is_set(choices, bit) { is_set(all_choices, bit) }
     }
 
-    invariant gains_only_ways(board, rest, used, old used)
     invariant every way: List<Digit> {
       if is_way(board, equation(rest), way) and way[..at] == (old chosen)[..at] {
         is_set(choices, way[at] - 1) or has_way(used, way, cells.size)
@@ -501,19 +468,8 @@ fn arrange(
     digit = lowest(choices)
     choices = without_lowest(choices)
     chosen[at] = digit
-    prove chosen[..at + 1] == (old chosen)[..at] + [digit]
-    prove every i in 0..at { chosen[i] == (old chosen)[i] }
-    prove every way: List<Digit> {
-      if at < way.size and way[..at] == (old chosen)[..at] and way[at] == digit {
-        way[..at + 1] == chosen[..at + 1]
-      }
-    }
 
-    spec before = used
     arrange(board, rest, at + 1, total - digit, edit chosen, edit used)
-    prove every way: List<Digit> {
-      if has_way(before, way, cells.size) { has_way(used, way, cells.size) }
-    }
   }
 }
 
@@ -541,15 +497,7 @@ inline fn add_way(edit used: [DigitSet], way: [Digit], count: Size) {
     }
   }
 
-  for at in 0..count {
-    invariant every i in 0..used.size {
-      every bit in 0..16 {
-        is_set(used[i], bit) == (is_set((old used)[i], bit) or (i < at and way[i] == bit + 1))
-      }
-    }
-
-    used[at] |= only(way[at])
-  }
+  for at in 0..count { used[at] |= only(way[at]) }
 }
 
 // Returns the digits that can go in the cell at this position, after those chosen before it.
@@ -609,10 +557,7 @@ inline fn find_rest(board: Board, cells: [Cell], total: Int, edit rest: Sum) {
 
   rest.cells.clear()
   rest.total = total
-  for done, cell in cells {
-    invariant rest.cells == cells[..done].filter(each => board.is_empty(each))
-    invariant rest.total == total - cells[..done].sum(each => written(board, each))
-
+  for cell in cells {
     if board.placed[cell] is some(digit) { rest.total -= digit } else { rest.cells.push(cell) }
   }
 }

@@ -1,11 +1,11 @@
 // The deductions that show that one of two cells holds a digit, without saying which.
 import cpu/simd512
 import /src/board { Board }
-import /src/design { Cell, held }
+import /src/design { Cell }
 import /src/digits { Digit, is_set, only }
-import /src/step { Deduction, Link, Reason, Removal }
+import /src/step { Deduction, Link, Removal }
 import /src/vector { LaneSet, first_lane, has_lane, width, without_first_lane }
-import ./sound { allows, are_sound, digit_has_a_place, is_among, is_sound, seen_digits_go }
+import ./sound { are_sound, digit_has_a_place, is_among, is_sound }
 
 // An X-wing is a chain that's closed: its far ends see each other too.
 pub type Shape = open | closed
@@ -35,11 +35,7 @@ pub simd fn x_wing(board: Board) -> Deduction? {
   simd512.enable()
   (digit, first, second) = try find_joined_links(board, :closed)
   var removals = seeing_far_ends(board, digit, reversed(first), reversed(second))
-  for removal in seeing_far_ends(board, digit, first, second) {
-    invariant are_sound(board, removals)
-
-    removals.push_unique(removal)
-  }
+  for removal in seeing_far_ends(board, digit, first, second) { removals.push_unique(removal) }
 
   Deduction { reason: :x_wing(digit, first, second), change: :remove(removals) }
 }
@@ -60,10 +56,7 @@ inline fn seeing_far_ends(board: Board, digit: Digit, first: Link, second: Link)
   claim are_sound(board, result)
 
   removals = board.removals_seeing([first.from, second.to], only(digit))
-  proof {
-    far_ends_hold(board, digit, first, second)
-    seen_digits_go(board, [first.from, second.to], only(digit), removals)
-  }
+  proof { far_ends_hold(board, digit, first, second) }
 
   removals
 }
@@ -105,15 +98,7 @@ inline fn find_joined_links(board: Board, shape: Shape) -> (Digit, Link, Link)? 
         if find_second(board, shape, digit, backward, later) is some(second) {
           return (digit, backward, second)
         }
-
-        prove every a: Link {
-          if a.region == forward.region and is_link(board, digit, a) {
-            a == forward or a == backward
-          }
-        }
       }
-
-      proof links_are_in_lanes(board, digit, block, later, done)
     }
   }
 
@@ -169,9 +154,6 @@ inline fn find_second(
       if can_use(board, shape, digit, first, link) { return link }
       backward = reversed(link)
       if can_use(board, shape, digit, first, backward) { return backward }
-      prove every b: Link {
-        if b.region == link.region and is_link(board, digit, b) { b == link or b == backward }
-      }
     }
   }
 
@@ -307,11 +289,6 @@ proof fn far_ends_hold(board: Board, digit: Digit, first: Link, second: Link) {
 
   digit_has_a_place(board, first.region, first.from, digit)
   digit_has_a_place(board, second.region, second.from, digit)
-  prove every filled: List<Digit> {
-    if allows(board, filled) {
-      held(filled, first.from) == digit or held(filled, second.to) == digit
-    }
-  }
 }
 
 proof fn link_has_two_places(board: Board, digit: Digit, link: Link) {
@@ -352,11 +329,6 @@ proof fn chains_run_both_ways(board: Board, shape: Shape) {
       }
     }
   } by {
-    prove every x: Int {
-      every y: Int { board.sees(x, y) == board.sees(y, x) }
-    }
-
-    prove a.region != b.region
     prove is_useful(board, shape, digit, reversed(b), reversed(a))
   }
 }

@@ -1,10 +1,8 @@
 // What claims say of sums, and why the deductions about them keep every solution.
 import /src/board { Board }
 import /src/combinations { is_combination }
-import /src/design { Cell, Sum, held, is_group, solves }
-import /src/digits {
-  Digit, DigitSet, adding_a_digit, digit_total, is_set, lowest_bit, only, total_of_all,
-}
+import /src/design { Cell, Sum, held, is_group }
+import /src/digits { Digit, DigitSet, adding_a_digit, digit_total, is_set, only, total_of_all }
 import ./sound { allows }
 
 pub spec data Equation { cells: List<Cell>, total: Int }
@@ -37,22 +35,12 @@ pub proof fn rules_hold(board: Board) {
       if allows(board, filled) { held(filled, rise.low) < held(filled, rise.high) }
     }
   }
-
-  prove every filled: List<Digit> {
-    if allows(board, filled) { solves(board.design, filled) }
-  }
-}
-
-pub proof fn part_of_group(cells: [Cell], count: Int, keeps: fn(Cell) -> Bool) {
-  require is_group(cells, count)
-  claim is_group(cells.filter(keeps), count)
 }
 
 pub proof fn rest_is_valid(board: Board, sum: Equation) {
   require is_valid(board, sum)
   claim is_valid(board, rest_of(board, sum))
 
-  part_of_group(sum.cells, board.placed.size, cell => board.is_empty(cell))
   prove every filled: List<Digit> {
     if allows(board, filled) {
       rest_of(board, sum).cells.sum(cell => held(filled, cell)) == rest_of(board, sum).total
@@ -83,7 +71,6 @@ pub proof fn cell_is_in_range(board: Board, cell: Cell) {
       least_in(board, cell) <= held(filled, cell) <= most_in(board, cell)
     }
   } by {
-    prove is_set(board.options(cell), held(filled, cell) - 1)
     bits_are_in_range(board.options(cell))
   }
 }
@@ -119,9 +106,11 @@ pub proof fn solutions_are_in_range(board: Board, sum: Sum, at: Int) {
     }
 
     sum_without(sum.cells, at, cell => held(filled, cell))
+
+    // The other cells come to no less than their least, and no more than their most.
     sum_without(sum.cells, at, cell => least_in(board, cell))
-    sum_without(sum.cells, at, cell => most_in(board, cell))
     sum_le(others, cell => least_in(board, cell), cell => held(filled, cell))
+    sum_without(sum.cells, at, cell => most_in(board, cell))
     sum_le(others, cell => held(filled, cell), cell => most_in(board, cell))
   }
 }
@@ -182,11 +171,6 @@ proof fn peers_hold_a_combination(board: Board, filled: [Digit], cells: [Cell]) 
   )
   claim cells.size <= board.design.top_digit
 
-  prove solves(board.design, filled)
-  prove every i in 0..cells.size {
-    every j in 0..i { board.sees(cells[i], cells[j]) }
-  }
-
   different_digits(filled, cells)
   bits_are_in_range(digits_in(filled, cells))
 }
@@ -233,10 +217,6 @@ pub proof fn solutions_are_arranged(board: Board, rest: Equation, at: Int) {
   } by {
     way: List<Digit> = rest.cells.map(cell => filled.get(cell) else 1)
     prove every i in 0..way.size { way[i] == held(filled, rest.cells[i]) }
-    prove can_hold(board, rest.cells, way, rest.cells.size)
-    prove way[..rest.cells.size].sum() == rest.cells.sum(cell => held(filled, cell)) by {
-      cases rest.cells.size
-    }
 
     prove is_way(board, rest, way)
   }
@@ -274,7 +254,6 @@ pub proof fn left_over_is_valid(board: Board, region: Int, count: Int) {
     left_over_is_valid(board, region, count - 1)
     rules_hold(board)
     sum = equation(board.design.sums[count - 1])
-    rest_is_valid(board, sum)
     less_is_valid(board, left_over(board, region, count - 1), rest_of(board, sum))
   }
 }
@@ -285,7 +264,6 @@ proof fn region_is_valid(board: Board, region: Int) {
   spec (cells, top) = (board.cells(region), board.design.top_digit)
   claim is_valid(board, Equation { cells, total: top * (top + 1) / 2 })
 
-  prove is_group(cells, board.placed.size) and all_see_each_other(board, cells)
   prove every filled: List<Digit> {
     if allows(board, filled) { cells.sum(cell => held(filled, cell)) == top * (top + 1) / 2 }
   } by {
@@ -299,7 +277,6 @@ proof fn less_is_valid(board: Board, left: Equation, part: Equation) {
   claim is_valid(board, less(left, part))
 
   if every cell in part.cells { left.cells.has(cell) } {
-    part_of_group(left.cells, board.placed.size, cell => not part.cells.has(cell))
     prove every filled: List<Digit> {
       if allows(board, filled) {
         less(left, part).cells.sum(cell => held(filled, cell)) == less(left, part).total

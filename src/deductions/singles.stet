@@ -5,7 +5,7 @@ import /src/design { Cell }
 import /src/digits { DigitSet, has_several, is_set, lowest, lowest_bit }
 import /src/step { Deduction }
 import /src/vector { Vector, width }
-import ./sound { digit_has_a_place, is_forced, is_sound }
+import ./sound { digit_has_a_place, is_sound }
 
 pub spec fn has_last_cell(board: Board) -> Bool {
   any region in 0..board.design.regions.size {
@@ -40,13 +40,8 @@ pub simd fn last_cell(board: Board) -> Deduction? {
   digit = lowest(board.marks[cell])
   proof {
     lowest_bit(position)
-    prove is_alone(board.row(0, region), position.trailing_zeros())
-    prove every at, other in board.cells(region) {
-      if board.is_empty(other) { is_set(board.row(0, region), at) and other == cell }
-    }
 
     digit_has_a_place(board, region, cell, digit)
-    prove is_forced(board, cell, digit)
   }
 
   Deduction { reason: :last_cell(region), change: :place(cell, digit) }
@@ -60,16 +55,11 @@ pub simd fn hidden_single(board: Board) -> Deduction? {
   simd512.enable()
   (region, positions) = try board.first_full_region(block => lone_places(board, block))
   proof lowest_bit(positions)
-  prove is_lone_place(board, region, positions.trailing_zeros(), board.design.top_digit + 1)
   cells = board.design.regions[region].cells
   cell = cells[positions.trailing_zeros()]
   digit = lowest(board.marks[cell] & ~marks_elsewhere(board, cells, cell))
   proof digit_has_a_place(board, region, cell, digit)
-  prove every other in cells {
-    if board.marked(other, digit) { other == cell }
-  }
 
-  prove is_forced(board, cell, digit)
   Deduction { reason: :only_place(region, digit), change: :place(cell, digit) }
 }
 
@@ -115,7 +105,6 @@ inline fn marks_elsewhere(board: Board, cells: [Cell], cell: Cell) -> DigitSet {
     }
 
     marks = board.marks[other] & (u16(other == cell) -% 1)
-    prove other == cell or marks == board.marks[other]
     elsewhere |= marks
   }
 

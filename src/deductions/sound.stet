@@ -1,6 +1,6 @@
 // What it means for a deduction to be sound, and the facts about solutions that the deductions
 // share.
-import /src/board { Board, removes, rubs_out }
+import /src/board { Board, removes }
 import /src/design { Cell, Clues, Design, held, see_each_other, solves, solves_clues }
 import /src/digits { Digit, DigitSet, is_set }
 import /src/step { Change, Removal }
@@ -87,8 +87,6 @@ pub proof fn peers_differ(design: Design, filled: [Digit], a: Int, b: Int) {
 pub proof fn allowed_peers_differ(board: Board, filled: [Digit], a: Int, b: Int) {
   about allows(board, filled), board.sees(a, b)
   claim if allows(board, filled) and board.sees(a, b) { held(filled, a) != held(filled, b) }
-
-  peers_differ(board.design, filled, a, b)
 }
 
 // A full region holds every digit, so one that's marked there is in one of its marked cells.
@@ -101,18 +99,16 @@ pub proof fn digit_has_a_place(board: Board, region: Int, cell: Cell, digit: Dig
       }
     }
   } by {
-    prove solves(board.design, filled) and is_tidy(board)
     pigeonhole_in_range(
       board.cells(region),
       each => held(filled, each),
       1,
       board.design.top_digit + 1,
     )
+
+    // The digit is somewhere in the region. If it were placed there, the cell would have no mark.
     prove any place in board.cells(region) { held(filled, place) == digit }
     prove every place in board.cells(region) { place == cell or board.sees(place, cell) }
-    prove every place in board.cells(region) {
-      if held(filled, place) == digit { board.marked(place, digit) }
-    }
   }
 }
 
@@ -137,9 +133,6 @@ pub proof fn start_allows_solutions(board: Board, design: Design, clues: Clues) 
     } by {
       peers_differ(design, filled, a, b)
     }
-
-    prove is_tidy(board)
-    unfold allows(board, filled)
   }
 }
 
@@ -150,15 +143,5 @@ pub proof fn change_keeps_solutions(before: Board, change: Change, board: Board)
   } by {
     prove solves(board.design, filled) and is_tidy(before)
     prove is_tidy(board)
-    prove every cell in 0..board.placed.size {
-      if board.is_empty(cell) {
-        before.marked(cell, held(filled, cell))
-          and not rubs_out(board.design, change, cell, held(filled, cell))
-      }
-    } by {
-      if change is :place(at, _) { peers_differ(board.design, filled, at, cell) }
-    }
-
-    unfold allows(board, filled)
   }
 }

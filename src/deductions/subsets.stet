@@ -70,9 +70,6 @@ pub simd fn locked_digit(board: Board) -> Deduction? {
   removals = board.removals_seeing(places, only(digit))
   proof {
     digit_has_a_place(board, region, places[0], digit)
-    prove every cell in board.cells(region) {
-      if board.marked(cell, digit) { places.has(cell) }
-    }
 
     prove is_among(board, places, digit)
     seen_digits_go(board, places, only(digit), removals)
@@ -91,12 +88,6 @@ inline fn locked_digits(board: Board, block: Size) -> Vector {
 
   var found = vector.all(0)
   for cell, marks in board.marks {
-    invariant every k in 0..width {
-      every at in 0..16 {
-        is_set(found[k], at) == is_locked(board, block * width + k, at + 1, cell)
-      }
-    }
-
     spec before = found
     seen = board.seen_from(cell, block)
     var rest = marks
@@ -152,18 +143,9 @@ pub fn naked_set(board: Board, size: SetSize) -> Deduction? {
 
   var marks = [u16(0); max_digit]
   for at, region in board.design.regions {
-    invariant every earlier in 0..at {
-      every choice: Choice { not is_naked_set(board, earlier, size, choice) }
-    }
-
-    for position, cell in region.cells {
-      invariant every p in 0..position { marks[p] == board.marks[region.cells[p]] }
-
-      marks[position] = board.marks[cell]
-    }
+    for position, cell in region.cells { marks[position] = board.marks[cell] }
 
     masks = marks[..region.cells.size]
-    prove masks == marks_of(board, at)
     found = find_in_closed_sets(board, :naked, at, size, masks)
     if found is not none { return found }
   }
@@ -219,15 +201,9 @@ pub fn hidden_set(board: Board, size: SetSize) -> Deduction? {
       every choice: Choice { not is_hidden_set(board, earlier, size, choice) }
     }
 
-    prove board.design.is_full(region)
-    for bit in 0..top {
-      invariant every b in 0..bit { places[b] == board.row(b + 1, region) }
-
-      places[bit] = board.positions_in(bit + 1, region)
-    }
+    for bit in 0..top { places[bit] = board.positions_in(bit + 1, region) }
 
     masks = places[..top]
-    prove masks == places_of(board, region)
     found = find_in_closed_sets(board, :hidden, region, size, masks)
     if found is not none { return found }
   }
@@ -388,7 +364,6 @@ inline fn find_in_closed_sets(
         union = both | masks[last]
         if union.count_ones() != size { continue }
         choice = Choice { first, second, last, union }
-        prove is_closed(masks, size, choice)
         found = match kind {
           :naked => use_up(board, region, size, choice)
           :hidden => crowd_out(board, region, size, choice)
@@ -457,6 +432,13 @@ proof fn cells_use_up_digits(
     prove board.marked(a, held(filled, a))
       and board.marked(b, held(filled, b))
       and board.marked(c, held(filled, c))
+    prove is_set(choice.union, held(filled, a) - 1)
+    prove is_set(choice.union, held(filled, b) - 1)
+    prove is_set(choice.union, held(filled, c) - 1)
+
+    // The cells hold as many different digits of the union as it has.
+    prove held(filled, a) != held(filled, b) and held(filled, a) != held(filled, c)
+    prove (held(filled, b) == held(filled, c)) == (size == 2)
     has_only(choice.union, size, held(filled, a) - 1, held(filled, b) - 1, held(filled, c) - 1)
   }
 }
@@ -520,12 +502,6 @@ proof fn sees_every_place(board: Board, region: Int, digit: Digit, cell: Int, se
 
   spec places = board.row(digit, region)
   claim (places != 0 and places & ~seen == 0) == is_locked_out(board, region, digit, cell)
-
-  digits.is_within(places, seen)
-  prove board.cells(region).size <= 16
-  prove every at, place in board.cells(region) {
-    board.marked(place, digit) == is_set(places, at) and board.sees(cell, place) == is_set(seen, at)
-  }
 }
 
 proof fn parts_are_small(masks: [u16], size: Int, choice: Choice) {
@@ -536,16 +512,6 @@ proof fn parts_are_small(masks: [u16], size: Int, choice: Choice) {
       and is_small(masks, size, choice.last)
       and (masks[choice.first] | masks[choice.second]).count_ones() <= size
   }
-
-  if is_closed(masks, size, choice) {
-    union_is_larger(masks[choice.first], masks[choice.second])
-    union_is_larger(masks[choice.first] | masks[choice.second], masks[choice.last])
-  }
-}
-
-proof fn union_is_larger(a: u16, b: u16) {
-  claim a.count_ones() <= (a | b).count_ones() by bits
-  claim b.count_ones() <= (a | b).count_ones() by bits
 }
 
 proof fn has_at_least(mask: u16, a: Place, b: Place, c: Place) {

@@ -45,10 +45,6 @@ pub simd fn y_wing(board: Board) -> Deduction? {
   simd512.enable()
   pairs = List.filled_by(board.geometry.layout.blocks, block => with_two_marks(board, block))
   for chunk in 0..board.marks.size.ceil_div(width) {
-    invariant every cell: Cell {
-      if cell < chunk * width { not is_pivot(board, cell) }
-    }
-
     var pivots = lanes_with_two(board.marks.chunk_up_to(chunk, width))
     prove every cell: Cell {
       if is_pivot(board, cell) { board.marks[cell].count_ones() == 2 }
@@ -199,7 +195,6 @@ inline fn paired_with(board: Board, pivot: Cell, digit: Digit, pairs: [Vector]) 
   }
 
   all = vector.combined(found)
-  prove board.design.regions.size <= pairs.size * width
   prove every b in 0..pairs.size {
     every k in 0..width { has_paired(board, pivot, digit, b * width + k, all) }
   } by {
@@ -247,7 +242,6 @@ inline fn paired_in(board: Board, pivot: Cell, digit: Digit, block: Size, pairs:
     prove at < 16
     prove marks_below(board, block * width + k, at, 17) == 2
     prove is_set(pairs[k], at) and is_set(seen[k], at) and is_set(places[k], at)
-    prove is_set(board.row(z, block * width + k), at)
   }
 
   found
@@ -302,7 +296,6 @@ inline fn y_wing_at(board: Board, pivot: Cell) -> Deduction? {
     for later in at + 1..wings.size {
       invariant every j in at + 1..later { not is_y_wing(board, pivot, first, wings[j]) }
 
-      prove wings.has(first) and wings.has(wings[later])
       if use_wings(board, pivot, first, wings[later]) is some(deduction) { return deduction }
     }
   }
@@ -311,7 +304,6 @@ inline fn y_wing_at(board: Board, pivot: Cell) -> Deduction? {
     every b: Cell { not is_y_wing(board, pivot, a, b) }
   } by {
     wings_swap(board, pivot, a, b)
-    prove wings.has(a) and wings.has(b)
   }
 
   none
@@ -389,7 +381,6 @@ proof fn wings_match(pivot: u16, first: u16, second: u16) {
   claim (is_set(first, low) and is_set(second, high))
     or (is_set(first, high) and is_set(second, low))
 
-  prove pivot.count_ones() == 2 by bits
   prove every at in 0..16 {
     is_set(pivot, at) == (is_set(first, at) != is_set(second, at))
   } by bits
@@ -408,8 +399,6 @@ proof fn one_bit(mask: u16) {
 proof fn wings_swap(board: Board, pivot: Cell, first: Cell, second: Cell) {
   require is_y_wing(board, pivot, first, second)
   claim is_y_wing(board, pivot, second, first) and first != second
-
-  wings_match(board.marks[pivot], board.marks[first], board.marks[second])
 }
 
 proof fn pivot_has_pairs(board: Board, pivot: Cell) {
@@ -479,10 +468,5 @@ proof fn lanes_cover_regions(
 
   claim every region in 0..blocks * width { has_paired(board, pivot, digit, region, found) }
 
-  if blocks > 0 {
-    lanes_cover_regions(board, pivot, digit, blocks - 1, found)
-    prove every k in 0..width {
-      has_paired(board, pivot, digit, (blocks - 1) * width + k, found)
-    }
-  }
+  if blocks > 0 { lanes_cover_regions(board, pivot, digit, blocks - 1, found) }
 }
