@@ -19,7 +19,7 @@
 4. No explained step removes a correct digit, or places a wrong one.
 5. A harder deduction is used only when no easier one applies.
 6. A puzzle's grade is that of the hardest deduction used.
-7. The page tells me every rule that I need to solve the puzzle.
+7. The page tells me every rule that I need to solve the puzzle, and its picture shows no other.
 8. The same design, seed and options give the same puzzles, on any number of cores.
 
 ## Other rules that a user would notice

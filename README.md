@@ -88,24 +88,44 @@ If sums overlap, it searches in every trial, except for `--grade easy` and `--gr
 
 ## What's proved, checked and tested
 
-**Proved**
-- The choice of each next step: it's never a harder deduction when the search for an easier one finds
-  something. That each search finds all that it should is only tested.
-- A puzzle's grade is that of the hardest deduction in its explanation.
-- The masks for one digit and for a range of digits, and finding a mask's lowest and highest digit.
+**Proved** of every puzzle that's handed to a page. The claims are on `Puzzle`, in src/puzzle.stet, and
+at the top of src/main.stet.
+- It has no solution but its answer. Each of the 17 deductions keeps every solution, so one that's
+  reached by them alone is the only one. This rests on the first two checks below, and not on the fast
+  solver.
+- No step removes a digit that any solution has there, or places one that any solution lacks.
+- Each step's deduction applies, and no easier one does, on the board that the clues and the earlier
+  steps leave. Each search finds something just when its deduction's definition holds. `applies`, in
+  src/reasoning.stet, lists the definitions.
+- Its grade is that of the hardest deduction in its explanation.
+- It has the grid, the digits and each region, sum and rise that were read from the design, and no other
+  rule. Fixed totals are unchanged.
+
+On the way, it's proved that a board's positions always agree with its marks, and that the tables of
+peers, full regions and combinations are right for the design.
+
+The proofs start at the design as it was read, and stop before the puzzle is worded or drawn. They don't
+say that a puzzle is ever found, or that the program never stops with a panic.
 
 **Checked on every puzzle before it's printed.** It's proved that a puzzle can't be made without
 passing these checks. One that failed would stop the program.
 - The answer keeps every region, sum and rise, and agrees with every clue.
-- No step removes a correct digit or places a wrong one, and the steps fill every empty cell.
+- The steps agree with the answer, and fill every empty cell.
 - With `--grade`, the puzzle has that grade.
 
+The design is checked once as well: no region or sum repeats a cell or leaves the grid, and no region has
+more cells than there are digits.
+
 **Only tested**
-- That a puzzle has exactly one solution. The deductions have to finish it from its clues before it's
-  printed, but they aren't proved to keep every solution. The tests count solutions with a plain
-  solver, and compare each deduction with a model of its definition, on random designs.
-- That the fast code sets the same puzzles as the plain code. The first versions of the solver, the
-  deductions, the setter and the text page are kept in the plain_*.tests files, and are compared with it
-  on the samples and on random designs. test/load.sh has checksums of their pages.
-- Reading a design, and the wording and drawing of pages. test/printed.py solves text pages again from
-  what's printed alone.
+- That a step's conclusion is one that its named deduction gives, and that the reason it states is the
+  right one. The tests compare each deduction with a separate model and with its first version, on
+  random designs.
+- Filling a grid and choosing which clues to remove, and that a seed gives the same puzzles on any number
+  of cores. The first versions of the solver, the deductions, the setter and the text page are kept in
+  the plain_*.tests files, and are compared with the fast code on the samples and on random designs.
+  test/load.sh has checksums of their pages.
+- Reading a design, and the wording and drawing of pages. test/printed.py solves HTML pages again from
+  their pictures and sentences alone. It checks that the walls, tints, outlines and signs agree with the
+  sentences, and that the text page has the same clues, rules, answer and steps. It tries the samples at
+  every grade, grids of 16 digits only at easy, and 100 random designs, whose pages have to state just
+  the rules that were written. It reads the page's markup, and no test shows it in a browser.
