@@ -429,6 +429,9 @@ proof fn cells_use_up_digits(
   } by {
     prove board.sees(a, b) and board.sees(a, c) and (size == 2 or board.sees(b, c))
     union_has_each(marks_of(board, region), size, choice)
+    prove marks_of(board, region)[choice.first] == board.marks[a]
+    prove marks_of(board, region)[choice.second] == board.marks[b]
+    prove marks_of(board, region)[choice.last] == board.marks[c]
     prove board.marked(a, held(filled, a))
       and board.marked(b, held(filled, b))
       and board.marked(c, held(filled, c))
