@@ -82,3 +82,10 @@ test complaint {
   "grid 4x4 digits 4\nrise r1c4"             => "2: a rise needs at least two cells"
   "grid 4x4 digits 4\ntitle \u{1b}[2J"       => "2: the title can't be printed"
 }
+
+test "a drawing that's a row short doesn't take the next rule for its last row" {
+  // A row that starts with # is a comment.
+  row = each("", "# # c c")
+  expect complaint("grid 4x4 digits 4\ncages\na a b b\n{row}\nd d e e\nf f g g\nsum 5 r3c1 r4c1")
+    == "7: the drawing ends before row 4, since sum starts a rule"
+}
