@@ -89,3 +89,16 @@ test "a drawing that's a row short doesn't take the next rule for its last row" 
   expect complaint("grid 4x4 digits 4\ncages\na a b b\n{row}\nd d e e\nf f g g\nsum 5 r3c1 r4c1")
     == "7: the drawing ends before row 4, since sum starts a rule"
 }
+
+const every_kind_of_line = [
+  "grid 2x2 digits 9", "title Two words", "rows", "columns", "boxes 1x1", "diagonals",
+  "region r1c1 r2c1", "sum 5 r1c1 r2c1", "cage ? r1c1", "rise r1c1-r2c1", "regions", "cages",
+]
+
+test "a short drawing is refused at the line after it, whatever that is" {
+  (columns, drawn) = (each(1..=4), each(0..2))
+  drawing = each("regions\n", "cages\n") + "{"a ".repeat(columns)}\n".repeat(drawn)
+  next = every_kind_of_line[each(0..every_kind_of_line.size)]
+  expect complaint("grid 2x{columns} digits 9\n{drawing}{next}")
+    .starts_with("{drawn + 3}: the drawing ends before row {drawn + 1}")
+}
