@@ -42,6 +42,8 @@ and with 2 for a mistake in the design or the command line.
 | `regions`, `cages` | A drawing follows, with a label or a dot for each cell. Each label is a region, or a `cage ?` |
 
 `r2c5` is row 2, column 5, and `r1c1-r2c3` is the block with those corners. designs/ has more samples.
+A line that starts with `#` is a comment, so a row of a drawing can't start with that, or with a rule's
+first word.
 
 ## Grades
 

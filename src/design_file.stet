@@ -4,6 +4,21 @@ import ./digits { Digit, max_digit }
 
 pub data Mistake { line_number: Size, message: Text }
 
+// The words that start a rule. None of them can start a row of a drawing.
+type Keyword =
+  | grid
+  | title
+  | rows
+  | columns
+  | boxes
+  | diagonals
+  | region
+  | sum
+  | cage
+  | rise
+  | regions
+  | cages
+
 type Reader { lines: List<Str>, line_number: Size = 0 }
 
 pub fn parse(text: Str) -> Design {
@@ -43,21 +58,23 @@ fn Reader.grid(edit self) -> Design {
 }
 
 fn Reader.statement(edit self, edit design: Design, words: [Text]) {
-  match words {
-    ["title", _, ..] => design.title = @title(words[1..])
-    ["rows"] => @add_tiles(edit design, :row, 1, design.columns)
-    ["columns"] => @add_tiles(edit design, :column, design.rows, 1)
-    ["boxes", size] => {
+  match (Keyword.from_name(words[0]), words[1..]) {
+    (some(:title), [_, ..]) => design.title = @title(words[1..])
+    (some(:rows), []) => @add_tiles(edit design, :row, 1, design.columns)
+    (some(:columns), []) => @add_tiles(edit design, :column, design.rows, 1)
+    (some(:boxes), [size]) => {
       (height, width) = @size(size)
       @add_tiles(edit design, :box, height, width)
     }
-    ["diagonals"] => @add_diagonals(edit design)
-    ["region", _, ..] => @add_region(edit design, :listed, @cells(design, words[1..]))
-    ["sum", total, _, ..] => @add_sum(edit design, total, @cells(design, words[2..]))
-    ["cage", total, _, ..] => @add_cage(edit design, total, @cells(design, words[2..]))
-    ["rise", _, ..] => @add_rises(edit design, @cells(design, words[1..]))
-    ["regions"] => for cells in @drawing(design) { @add_region(edit design, :drawn, cells) }
-    ["cages"] => for cells in @drawing(design) { @add_cage(edit design, "?", cells) }
+    (some(:diagonals), []) => @add_diagonals(edit design)
+    (some(:region), [_, ..]) => @add_region(edit design, :listed, @cells(design, words[1..]))
+    (some(:sum), [total, _, ..]) => @add_sum(edit design, total, @cells(design, words[2..]))
+    (some(:cage), [total, _, ..]) => @add_cage(edit design, total, @cells(design, words[2..]))
+    (some(:rise), [_, ..]) => @add_rises(edit design, @cells(design, words[1..]))
+    (some(:regions), []) => for cells in @drawing(design) {
+      @add_region(edit design, :drawn, cells)
+    }
+    (some(:cages), []) => for cells in @drawing(design) { @add_cage(edit design, "?", cells) }
     else => fail @mistake("this isn't a rule: {words.join(" ")}")
   }
 }
@@ -121,6 +138,10 @@ fn Reader.drawing(edit self, design: Design) -> List<List<Cell>> {
   var groups = Map<Text, List<Cell>>()
   for row in 0..design.rows {
     labels = @next_words() else fail @mistake("the drawing ends before row {row + 1}")
+    if Keyword.from_name(labels[0]) is some(keyword) {
+      fail @mistake("the drawing ends before row {row + 1}, since {keyword.name} starts a rule")
+    }
+
     if labels.size != design.columns {
       fail @mistake(
         "row {row + 1} of the drawing needs {design.columns} labels, with spaces between"
