@@ -89,3 +89,12 @@ test "each failure has its message and its exit code" with scenarios {
     expect run_command("small -n 0").exit_code == 2
   })
 }
+
+test "two labels in Latin-1 aren't taken for one" with scenarios {
+  with_tool(() => {
+    labels: List<u8> = [0xe4, ' ', 0xf6]
+    scenarios.write_file("latin", concat(["grid 1x2 digits 4\ncages\n", labels]))
+    expect run_command("latin --seed 1 --no-answers")
+      == refusal(2, "line 3: this has a character that wasn't saved as UTF-8")
+  })
+}
