@@ -102,3 +102,12 @@ test "a short drawing is refused at the line after it, whatever that is" {
   expect complaint("grid 2x{columns} digits 9\n{drawing}{next}")
     .starts_with("{drawn + 3}: the drawing ends before row {drawn + 1}")
 }
+
+test "a stray byte is never printed or used as another character, and is harmless in a comment" {
+  stray: List<u8> = [u8(each(128..256))]
+  for line in ["title A", "cages\n", "regions\na"] {
+    expect parse(concat(["grid 1x1 digits 1\n{line}", stray]).utf8_lossy()) fails Mistake { .. }
+  }
+
+  expect complaint(concat(["grid 1x1 digits 1\n# ", stray]).utf8_lossy()) == "none"
+}
