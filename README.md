@@ -43,7 +43,7 @@ and with 2 for a mistake in the design or the command line.
 
 `r2c5` is row 2, column 5, and `r1c1-r2c3` is the block with those corners. designs/ has more samples.
 A line that starts with `#` is a comment, so a row of a drawing can't start with that, or with a rule's
-first word.
+first word. Save the file as UTF-8.
 
 ## Grades
 

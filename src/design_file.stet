@@ -2,6 +2,9 @@
 import ./design { Cell, Design, Region, RegionKind, Rise, Side, Sum, max_side }
 import ./digits { Digit, max_digit }
 
+// Every byte that isn't UTF-8 is read as this, so labels that differed would seem the same.
+const lost_character = "\u{fffd}"
+
 pub data Mistake { line_number: Size, message: Text }
 
 // The words that start a rule. None of them can start a row of a drawing.
@@ -33,9 +36,12 @@ fn Reader.next_words(edit self) -> List<Text>? {
   while @line_number < @lines.size {
     line = @lines[@line_number].trim()
     @line_number += 1
-    if not line.is_empty() and not line.starts_with("#") {
-      return line.words().map(word => copy word)
+    if line.is_empty() or line.starts_with("#") { continue }
+    if line.contains(lost_character) {
+      fail @mistake("this has a character that wasn't saved as UTF-8")
     }
+
+    return line.words().map(word => copy word)
   }
 
   none
