@@ -98,3 +98,16 @@ test "two labels in Latin-1 aren't taken for one" with scenarios {
       == refusal(2, "line 3: this has a character that wasn't saved as UTF-8")
   })
 }
+
+const one_sum = "grid 1x2 digits 3\nsum ? r1c1 r1c2"
+
+test "a search that fails after one that succeeded names its puzzle" with scenarios {
+  with_tool(() => {
+    expect run_command("small --seed 2 --guesses 6 -g expert") == refusal(
+      1,
+      "the grid can be filled, but no. 1 ran out of guesses. --guesses searches longer",
+    )
+    expect run_command("- --seed 4 -n 3 --attempts 1 -g medium", input: one_sum)
+      == refusal(1, "found no medium puzzle for no. 2. --attempts tries more grids")
+  })
+}
