@@ -111,3 +111,15 @@ test "a search that fails after one that succeeded names its puzzle" with scenar
       == refusal(1, "found no medium puzzle for no. 2. --attempts tries more grids")
   })
 }
+
+test "a run doubts just what its first searches didn't find" with scenarios {
+  with_tool(() => {
+    command = "- -g medium --seed {each(1..=8)} --guesses {each(1, 6, 1000)}"
+    design = each(small, one_sum)
+    first = run_command("{command} --attempts 1", input: design).stderr
+    more_grids = run_command("{command} --attempts 4 -n 4", input: design).stderr
+    more_puzzles = run_command("{command} --attempts 1 -n 4", input: design).stderr
+    expect more_grids.contains("no way to fill") == first.contains("no way to fill")
+    expect more_puzzles.contains(" may ") == (first != "")
+  })
+}
