@@ -29,7 +29,8 @@
 - A puzzle has at least one empty cell, and may have no clues.
 - Puzzles are set independently, so a design that allows few of them may give the same one twice.
 - A search for a fill that runs out of guesses says so, and doesn't call the design impossible.
-- If a later puzzle can't be set, the program stops with 1, and some earlier ones may have been printed.
+- If a later puzzle can't be set, the program names it and stops with 1. Some earlier ones may have been
+  printed. It never says that a design may lack a fill or a grade that an earlier search has found.
 - In a region total, where two sums inside the region overlap, only one is taken away: the first in
   the design, with fixed totals coming before each `?`.
 - Every page lists all of the rules in words. Text draws only walls and rises. HTML also tints the

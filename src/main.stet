@@ -59,6 +59,9 @@ claim before Sheet.add_page(_, _, puzzle, _, _) {
   any design_file.parse(_) returned drawn { settles(puzzle.design, drawn) }
 }
 
+// The first puzzle that couldn't be set.
+data Setback { number: Int, failure: Failure }
+
 data Look { is_html: Bool, with_answer: Bool, words: read Wording, sheet: read Sheet }
 
 fn add_page(edit out: Text, workshop: Workshop, look: Look, number: Int, draft: Draft) {
@@ -74,12 +77,12 @@ fn add_page(edit out: Text, workshop: Workshop, look: Look, number: Int, draft: 
 
 // Prints the puzzles from number `first` on, and returns how many trials they took.
 fn print_puzzles(workshop: Workshop, look: Look, first: Int, count: Size) -> Int {
-  var drafts = List<Draft>(), failure: Failure? = none
+  var drafts = List<Draft>(), setback: Setback? = none
   for ending in take stock.draft(workshop, first, count, cores.count()) {
     match take ending {
       :found(draft) => drafts.push(draft)
-      :failed(reason) => {
-        failure = reason
+      :failed(failure) => {
+        setback = Setback { number: first + drafts.size, failure }
         drafts.truncate(drafts.size.round_down(batch_size))
         break
       }
@@ -104,7 +107,7 @@ fn print_puzzles(workshop: Workshop, look: Look, first: Int, count: Size) -> Int
     (edit _, take text) => io.write_stdout(text),
   )
 
-  if failure is some(reason) { fail reason }
+  if setback is some(reason) { fail reason }
   drafts.sum(draft => draft.trial_count)
 }
 
@@ -138,11 +141,14 @@ fn run(options: Options) {
   }
 }
 
-fn describe(failure: Failure, grade: Grade?) -> Text {
+fn describe(setback: Setback, grade: Grade?) -> Text {
+  Setback { number, failure } = setback
   match failure {
     :no_solution => "no way of filling the grid keeps all of the rules"
-    :out_of_guesses =>
+    :out_of_guesses(0) if number == 1 =>
       "found no way to fill the grid, and there may be none. --guesses searches longer"
+    :out_of_guesses(_) =>
+      "the grid can be filled, but no. {number} ran out of guesses. --guesses searches longer"
     :out_of_attempts => {
       kind = if grade is some(wanted) {
         "{wanted.name} puzzle"
@@ -150,7 +156,11 @@ fn describe(failure: Failure, grade: Grade?) -> Text {
         "puzzle with a cell to solve"
       }
 
-      "found no {kind}, and this design may have none. --attempts tries more grids"
+      if number == 1 {
+        "found no {kind}, and this design may have none. --attempts tries more grids"
+      } else {
+        "found no {kind} for no. {number}. --attempts tries more grids"
+      }
     }
   }
 }
@@ -163,7 +173,7 @@ fn main() -> u8 {
   options = cli.read<Options>("setter") catch e { return cli.report(e) }
   run(options) catch e {
     return match e {
-      Failure(failure) => report(1, describe(failure, options.grade))
+      Setback(setback) => report(1, describe(setback, options.grade))
       design_file.Mistake(mistake) => report(2, "line {mistake.line_number}: {mistake.message}")
       io.Error { reason: :closed, .. } => 141  // as for any program whose reader has gone
       io.Error(error) => report(2, "{error}")

@@ -15,11 +15,11 @@ pub fn set(design: Design, request: Request, number: Int) -> Success {
   var rng = random.stream(request.seed, number), trial_count = 0
   geometry = Geometry.new(design)
   var filler = PlainSolver.new(design, geometry, random.new(rng.next()))
-  for _ in 0..request.max_attempts {
+  for filled_count in 0..request.max_attempts {
     solution = match filler.fill(request.max_guesses) {
       :solved => filler.solution()
       :impossible => fail Failure.no_solution
-      :gave_up => fail Failure.out_of_guesses
+      :gave_up => fail Failure.out_of_guesses(filled_count)
     }
 
     settled = design.with_totals(solution)

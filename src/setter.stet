@@ -26,7 +26,7 @@ pub data Request {
   trial_guesses: Size = 2000,     // A trial that needs more is dropped, and its clue stays.
 }
 
-pub type Failure = no_solution | out_of_guesses | out_of_attempts
+pub type Failure = no_solution | out_of_guesses(filled_count: Size) | out_of_attempts
 
 // A puzzle that has yet to be explained and checked. Many are held at once, so each cell is one
 // byte: its digit, with `clue_flag` added if it's a clue.
@@ -229,7 +229,7 @@ fn Worker.fill(edit self, at: Size) -> Attempt {
   solution = match @solver.fill(edit job.history, @workshop.request.max_guesses) {
     :solved => @solver.solution()
     :impossible => fail Failure.no_solution
-    :gave_up => fail Failure.out_of_guesses
+    :gave_up => fail Failure.out_of_guesses(job.started - 1)
   }
 
   var order: List<Cell> = List.filled_by(solution.size, cell => cell)

@@ -66,7 +66,7 @@ test "it says why there's no puzzle" {
     design_file.parse(plain.classic),
     Request { seed: 1, max_guesses: 3 },
     1,
-  ) fails :out_of_guesses
+  ) fails :out_of_guesses(0)
   expect set(design_file.parse("grid 2x2 digits 2"), Request { seed: 1 }, 1) fails :out_of_attempts
 }
 

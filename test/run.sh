@@ -19,6 +19,7 @@ status=0
 "$PROGRAM" "$designs/ladders.txt" --seed 2 -n 900 -g medium --attempts 2 > some 2> error || status=$?
 [ $status = 1 ]
 [ "$(grep -c Answer some)" = 512 ]
+grep -q "found no medium puzzle for no. 514\." error
 
 # It ends quietly when its reader does.
 { "$PROGRAM" "$designs/classic.txt" -n 600 2> error || echo $? > status; } | head -1 > /dev/null
