@@ -33,3 +33,8 @@ test "a region without walls is tinted" {
   tinted = shading(design_file.parse("grid 2x2 digits 2\nrows\nregion r2c1"))
   expect tinted.size == 1 and tinted[0].text().contains("M22 70h48v48h-48z")
 }
+
+test "a fifth region doesn't have the tint of the first" {
+  design = design_file.parse("grid 3x3 digits 3\ndiagonals\nregion r1c2\nregion r2c1\nregion r2c3")
+  expect shading(design).count(part => part.text().contains(tints[0])) == 1
+}

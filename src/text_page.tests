@@ -47,3 +47,8 @@ test "and so it is for the samples" {
   (_, text) = plain.samples[each(0..plain.samples.size)]
   compare(design_file.parse(text.utf8_lossy()), Request { seed: each(1..=3) })
 }
+
+test "cells that are in no region aren't walled in like one" {
+  design = design_file.parse("grid 1x6 digits 2\nregions\na a b b . .")
+  expect draw_grid(design).utf8_lossy().lines()[2] == " 1 | .   . | .   .   .   . |"
+}
