@@ -12,6 +12,7 @@ GRADES = {
     "expert": ["X-wing", "Y-wing", "Two-link chain"],
 }
 LADDER = sum(GRADES.values(), [])
+TINT_COUNT = 9
 
 
 def cells_in(text):
@@ -151,10 +152,10 @@ class Picture:
                 written[self.cell_at(x, y)] = text.text
 
         self.walls = {((x0 + x1) // 2, (y0 + y1) // 2) for (x0, y0), (x1, y1) in walls}
-        self.tinted, self.sums, self.rises = set(), set(), set()
+        colors, self.sums, self.rises = collections.defaultdict(frozenset), set(), set()
         for path in shapes["path"]:
             if path.get("fill-opacity"):
-                self.tinted.add(self.inside(strokes(path)))
+                colors[path.get("fill")] |= self.inside(strokes(path))
             elif path.get("stroke-dasharray"):
                 cells = self.inside(strokes(path))
                 self.sums.add((cells, int(totals.pop(min(cells)))))
@@ -162,6 +163,7 @@ class Picture:
                 (mouth, tip), _ = strokes(path)
                 self.rises.add((self.cell_at(*tip), self.cell_at(*mouth)))
         assert not totals
+        self.tinted, self.tint_count = set(colors.values()), len(colors)
 
     def cell_at(self, x, y):
         [cell] = [c for c, (cx, cy) in self.centers.items() if max(abs(x - cx), abs(y - cy)) < self.half]
@@ -180,6 +182,18 @@ class Picture:
             found ^= {(x - self.half, y), (x + self.half, y), (x, y - self.half), (x, y + self.half)}
         return found
 
+    def rooms(self):
+        """The areas that the walls cut the grid into."""
+        left = set(self.grid)
+        while left:
+            room = [left.pop()]
+            for cell in room:
+                open_sides = self.edges([cell]) - self.walls
+                found = {other for other in beside(*cell) & left if self.edges([other]) & open_sides}
+                left -= found
+                room += found
+            yield set(room)
+
     def check(self, sentences):
         """It draws nothing that the sentences don't say, and all that NOTES.md says it does."""
         stated = lambda lines: Rules([sentences[0], *lines], list(self.grid)).all()
@@ -189,8 +203,13 @@ class Picture:
             assert not is_one_piece(cells) or any(cells & drawn for drawn, _ in self.sums)
         shown, _, _ = stated(line for line in sentences if re.search("box|region|diagonal", line))
         walled = {region for region in shown if self.edges(region) <= self.walls}
-        assert shown == walled | self.tinted
+        assert self.tinted <= shown
+        assert shown == walled | self.tinted or self.tint_count == TINT_COUNT
         assert self.walls == self.edges(self.grid).union(*map(self.edges, walled))
+        top = Rules(sentences[:1], []).top
+        for room in self.rooms():
+            looks_like_region = 1 < len(room) <= top and len(room) < len(self.grid)
+            assert not looks_like_region or any(room <= region for region in regions), room
 
 
 def strokes(path):
@@ -207,10 +226,14 @@ def strokes(path):
     return found
 
 
+def beside(r, c):
+    return {(r - 1, c), (r + 1, c), (r, c - 1), (r, c + 1)}
+
+
 def is_one_piece(cells):
     reached = [min(cells)]
     for r, c in reached:
-        reached += cells & {(r - 1, c), (r + 1, c), (r, c - 1), (r, c + 1)} - set(reached)
+        reached += cells & beside(r, c) - set(reached)
     return len(reached) == len(cells)
 
 
@@ -305,6 +328,22 @@ def check_random_design(seed):
     assert (stated.top, list(page.clues), stated.all()) == (top, list(grid), (regions, sums, rises)), lines
 
 
+def check_random_drawing(seed):
+    """Draws regions that may have gaps between them, and lists up to a dozen more."""
+    rng = random.Random(seed)
+    rows, columns = rng.randint(2, 4), rng.randint(2, 4)
+    cells = list(itertools.product(range(1, rows + 1), range(1, columns + 1)))
+    labels = dict(zip(cells, rng.choices(rng.choice(["abc", "a.", "abc..", "abcdef..."]), k=len(cells))))
+    drawn = [[cell for cell in cells if labels[cell] == label] for label in set(labels.values()) - {"."}]
+    listed = rng.sample(cells, min(len(cells), rng.choice([0, 12])))
+    lines = [f"grid {rows}x{columns} digits {max([4, *map(len, drawn)])}", "sum ? r1c1", "regions"]
+    lines += [" ".join(labels[cell] for cell in cells if cell[0] == row + 1) for row in range(rows)]
+    lines += [f"region r{r}c{c}" for r, c in listed]
+
+    page = check("\n".join(lines), None, seed)
+    assert sorted(Rules(page.rules, cells).regions) == sorted(drawn + [[cell] for cell in listed]), lines
+
+
 def sample(name):
     return (DESIGNS / f"{name}.txt").read_text()
 
@@ -316,6 +355,7 @@ for grade, seed in itertools.product(GRADES, range(3)):
 
 for seed in range(100):
     check_random_design(seed)
+    check_random_drawing(seed)
 
 # The solver above is too plain for the harder grades of these.
 check(sample("giant"), "easy", 1)
