@@ -34,4 +34,7 @@
 - In a region total, where two sums inside the region overlap, only one is taken away: the first in
   the design, with fixed totals coming before each `?`.
 - Every page lists all of the rules in words. Text draws only walls and rises. HTML also tints the
-  other regions, and outlines each sum that's in one piece and crosses no earlier outline.
+  first nine diagonals and regions that have no walls, each in its own color, and outlines each sum that's
+  in one piece and crosses no earlier outline.
+- Boxes and drawn regions have walls. But if a gap between them could pass for a region that the design
+  lacks, the last region beside it has none. A gap of one cell can't, nor can one of more cells than digits.

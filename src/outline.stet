@@ -1,19 +1,72 @@
 // The lines that a page draws around groups of cells.
-import ./design { Cell, Design }
+import ./design { Cell, Design, Region }
 
 // One side of a cell. It starts at the top left corner of this row and column, which count from 0,
 // and runs across or down.
 pub data Edge { row: Size, column: Size, is_across: Bool }
 
-// Returns the edge of the grid, and of each box and drawn region.
+// Returns the edge of the grid, and of each region that has walls.
 pub fn walls(design: Design) -> List<Edge> {
-  var edges = Set.of(around(design, List.filled_by(design.cell_count(), cell => cell)))
-  for region in design.regions {
-    if region.kind is :box | :drawn { edges.extend(around(design, region.cells)) }
-  }
+  var edges = Set.of(around(design, all_cells(design)))
+  for region in walled_regions(design) { edges.extend(around(design, region.cells)) }
 
   edges.keys()
 }
+
+// Boxes and drawn regions have walls. But a gap between them mustn't be walled in so that it looks
+// like another region, so the last region beside such a gap goes without.
+pub fn walled_regions(design: Design) -> List<Region> {
+  var walled = design.regions.filter(region => region.kind is :box | :drawn)
+  while not walled.is_empty() and misleading_gap(design, walled) is some(gap) {
+    beside = gap.flat_map(cell => neighbors(design, cell))
+    last = walled.find_last_where(region => region.cells.any(cell => beside.has(cell)))
+      else panic("a gap ends at some region")
+    _ = walled.remove(last)
+  }
+
+  walled
+}
+
+// Returns a gap that's small enough to be a region, but that no region covers.
+fn misleading_gap(design: Design, walled: [Region]) -> List<Cell>? {
+  var is_covered = List.filled(design.cell_count(), false)
+  for region in walled {
+    for cell in region.cells { is_covered[cell] = true }
+  }
+
+  pieces(design, all_cells(design).filter(cell => not is_covered[cell])).first_where(gap => {
+    1 < gap.size <= design.top_digit
+      and not design.regions.any(region => gap.all(cell => region.cells.has(cell)))
+  })
+}
+
+// Splits the cells into groups that are joined by their sides.
+pub fn pieces(design: Design, cells: [Cell]) -> List<List<Cell>> {
+  var left = Set.of(cells), found = List<List<Cell>>()
+  for first in cells {
+    if not left.swap_remove(first) { continue }
+    var piece: List<Cell> = [first], done = 0
+    while done < piece.size {
+      for cell in neighbors(design, piece[done]) {
+        if left.swap_remove(cell) { piece.push(cell) }
+      }
+
+      done += 1
+    }
+
+    found.push(piece)
+  }
+
+  found
+}
+
+fn neighbors(design: Design, cell: Cell) -> List<Cell> {
+  [-design.columns, -1, 1, design.columns]
+    .filter_map(offset => Cell.of(cell + offset))
+    .filter(other => other < design.cell_count() and design.are_neighbors(cell, other))
+}
+
+fn all_cells(design: Design) -> List<Cell> { List.filled_by(design.cell_count(), cell => cell) }
 
 // An edge that two of the cells share is inside the group. The outline is the rest.
 fn around(design: Design, cells: [Cell]) -> List<Edge> {

@@ -7,7 +7,10 @@ import ./outline
 const side = 48    // of a cell
 const margin = 22  // for the numbers of the rows and columns
 const inset = 4    // from a cell's edge to a sum's outline
-const tints = ["#f2c94c", "#56ccf2", "#6fcf97", "#eb8fb0"]
+
+const tints = [
+  "#f2c94c", "#56ccf2", "#6fcf97", "#eb8fb0", "#7a2ee6", "#ff6a00", "#707070", "#b4e600", "#00787a",
+]
 
 data Point { x: Int, y: Int }
 
@@ -56,18 +59,20 @@ fn label(x: Int, y: Int, number: Int) -> Html {
   "<text x='{x}' y='{y}' font-size='11' text-anchor='middle' fill='#777'>{number}</text>"
 }
 
-// The regions that have no walls are tinted.
+// The regions that have no walls are tinted, for as long as each can have a color of its own.
 fn shading(design: Design) -> List<Html> {
+  walled = outline.walled_regions(design)
   var parts = List<Html>()
   for region in design.regions {
-    if region.kind is not :diagonal | :listed { continue }
+    if region.kind is :row | :column | :cage or walled.has(region) { continue }
+    tint = tints.get(parts.size) else break
     var path = ""
     for cell in region.cells {
       at = corner(cell / design.columns, cell % design.columns)
       path.add("M{at.x} {at.y}h{side}v{side}h-{side}z")
     }
 
-    parts.push("<path d='{path}' fill='{tints[parts.size % tints.size]}' fill-opacity='0.35'/>")
+    parts.push("<path d='{path}' fill='{tint}' fill-opacity='0.35'/>")
   }
 
   parts
@@ -95,26 +100,13 @@ fn lines(design: Design) -> Html {
 fn drawable_sums(design: Design) -> List<Sum> {
   var taken = Set<Cell>(), sums = List<Sum>()
   for sum in design.sums {
-    if is_in_one_piece(design, sum.cells) and not sum.cells.any(cell => taken.has(cell)) {
+    if outline.pieces(design, sum.cells).size == 1 and not sum.cells.any(cell => taken.has(cell)) {
       taken.extend(sum.cells)
       sums.push(sum)
     }
   }
 
   sums
-}
-
-fn is_in_one_piece(design: Design, cells: [Cell]) -> Bool {
-  var reached: List<Cell> = [cells[0]], done = 0
-  while done < reached.size {
-    for cell in cells {
-      if design.are_neighbors(reached[done], cell) { reached.push_unique(cell) }
-    }
-
-    done += 1
-  }
-
-  reached.size == cells.size
 }
 
 fn sum_outline(design: Design, sum: Sum) -> Html {
