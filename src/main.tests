@@ -123,3 +123,12 @@ test "a run doubts just what its first searches didn't find" with scenarios {
     expect more_puzzles.contains(" may ") == (first != "")
   })
 }
+
+test "a step says which of two boxes with the same corner it means" with scenarios {
+  with_tool(() => {
+    design = "grid 6x6 digits 6\nrows\ncolumns\nboxes 2x3\nboxes 3x2"
+    page = run_command("- --seed 1", input: design).stdout
+    expect page.contains("Just one cell of the box from r1c1 to r2c3 is empty, so r2c3 is 4.")
+    expect page.contains("Just one cell of the box from r1c1 to r3c2 is empty, so r3c2 is 1.")
+  })
+}
