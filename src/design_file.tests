@@ -111,3 +111,33 @@ test "a stray byte is never printed or used as another character, and is harmles
 
   expect complaint(concat(["grid 1x1 digits 1\n# ", stray]).utf8_lossy()) == "none"
 }
+
+const overlapping_rules = [
+  "rows",
+  "columns",
+  "diagonals",
+  "boxes 1x2",
+  "boxes 2x2",
+  "boxes 4x1",
+  "region r1c1-r2c2",
+  "cage 3 r1c1-r1c2",
+  "cage ? r1c1-r2c1",
+  "cage ? r2c1-r1c2",
+  "cage ? r1c2",
+  "cage ? r4c4 r3c3",
+  "cages\na a b b\nc c b d\n. . . d\n. . e e",
+  "regions\na a b b\na a b b\n. . . .\n. . . .",
+]
+
+test "a region's name fits no other region" (choices: List<u8>) {
+  design = four(choices.map(at => overlapping_rules[at % overlapping_rules.size]).join("\n"))
+  for named in design.regions {
+    for other in design.regions {
+      fits = other.name == named.name
+        or other.cells.any(
+          cell => named.name == "the {other.kind.name} at {design.cell_name(cell)}"
+        )
+      expect not fits or other.cells == named.cells
+    }
+  }
+}
