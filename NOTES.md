@@ -33,6 +33,8 @@
   printed. It never says that a design may lack a fill or a grade that an earlier search has found.
 - In a region total, where two sums inside the region overlap, only one is taken away: the first in
   the design, with fixed totals coming before each `?`.
+- A step names a box or a cage by its first cell. If another of its kind has that cell, the step gives
+  the box's corners, or all of the cage's cells.
 - Every page lists all of the rules in words. Text draws only walls and rises. HTML also tints the
   first nine diagonals and regions that have no walls, each in its own color, and outlines each sum that's
   in one piece and crosses no earlier outline.

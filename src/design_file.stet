@@ -28,6 +28,7 @@ pub fn parse(text: Str) -> Design {
   var reader = Reader { lines: text.trim_prefix("\u{feff}").lines() }
   var design = reader.grid()
   while reader.next_words() is some(words) { reader.statement(edit design, words) }
+  name_apart(edit design)
   design
 }
 
@@ -179,6 +180,25 @@ fn region_name(design: Design, kind: RegionKind, first: Cell) -> Text {
     :column => "column {first % design.columns + 1}"
     :box | :diagonal | :cage => "the {kind.name} at {design.cell_name(first)}"
     :drawn | :listed => "region {design.regions.count(other => other.kind is :drawn | :listed) + 1}"
+  }
+}
+
+// A box or a cage needs more than its first cell for a name, if another of its kind has that cell.
+fn name_apart(edit design: Design) {
+  var counts = Map<(RegionKind, Cell), Int>()
+  for region in design.regions {
+    for cell in region.cells { counts.increment((region.kind, cell)) }
+  }
+
+  for at in 0..design.regions.size {
+    Region { kind, cells, .. } = design.regions[at]
+    if counts.get((kind, cells[0])) == 1 { continue }
+    names = cells.map(cell => design.cell_name(cell))
+    design.regions[at].name = match kind {
+      :box => "the box from {names[0]} to {names[names.size - 1]}"
+      :cage => "the cage {names.join(" + ")}"
+      else => continue
+    }
   }
 }
 
