@@ -21,3 +21,12 @@ test "the checks reject what's wrong" {
   expect not agrees(plain.clues_of(".1"), [1, 2])
   expect not reaches_every_cell([], plain.clues_of("1."))
 }
+
+test "the order of two sums that overlap doesn't decide the grade" {
+  (pair, triple) = ("sum 7 r1c1-r1c2\n", "sum 9 r1c2-r1c4\n")
+  design =
+    design_file.parse("grid 5x5 digits 5\nrows\ncolumns\n" + each(pair + triple, triple + pair))
+  clues = plain.clues_of("........45..3.....51.....")
+  answer = plain.clues_of("2513413245543123245141523").filter_map(digit => digit)
+  expect Puzzle.explain(design, Geometry.new(design), clues, answer)?.hardest == :region_total
+}
