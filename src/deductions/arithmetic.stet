@@ -8,9 +8,9 @@ import /src/digits {
 import /src/step { Deduction, Reason, Removal }
 import ./equations {
   Equation, all_see_each_other, can_hold, cell_is_in_range, equation, is_arranged, is_in_range,
-  is_usable, is_valid, is_way, least_in, left_over, left_over_is_valid, less, most_in,
-  rest_is_valid, rest_of, rules_hold, solutions_are_arranged, solutions_are_in_range,
-  solutions_are_usable, suits,
+  is_usable, is_valid, is_way, least_in, left_over, left_over_is_valid, less, lies_within,
+  open_part, rest_at, most_in, rest_is_valid, rest_of, rules_hold, solutions_are_arranged,
+  solutions_are_in_range, solutions_are_usable, suits,
 }
 import ./sound { allows, are_sound, is_ruled_out, is_sound }
 
@@ -59,13 +59,21 @@ pub spec fn has_arrangements(board: Board) -> Bool {
 
 pub spec fn has_region_total(board: Board) -> Bool {
   any region in 0..board.design.regions.size {
-    board.design.is_full(region) and has_telling_total(board, region)
+    board.design.is_full(region) and has_telling_total(board, open_part(board, region))
   }
 }
 
-spec fn has_telling_total(board: Board, region: Int) -> Bool {
-  left = left_over(board, region, board.design.sums.size)
-  left.cells != left_over(board, region, 0).cells and has_unarranged_mark(board, left)
+// Taking one or more sums away from what's left, in any order, leaves a few cells with a mark that
+// can't be used.
+spec fn has_telling_total(board: Board, left: Equation) -> Bool {
+  decreases left.cells.size
+
+  any at in 0..board.design.sums.size {
+    part = rest_at(board, at)
+    lies_within(part, left)
+      and (has_unarranged_mark(board, less(left, part))
+        or has_telling_total(board, less(left, part)))
+  }
 }
 
 spec fn has_unarranged_mark(board: Board, rest: Equation) -> Bool {
@@ -296,7 +304,7 @@ pub fn region_total(board: Board) -> Deduction? {
   var is_left = List.filled(board.marks.size, false), parts = List<Size>()
   for done, region in board.geometry.full_regions {
     invariant every earlier in board.geometry.full_regions[..done] {
-      not has_telling_total(board, earlier)
+      not has_telling_total(board, open_part(board, earlier))
     }
 
     (open_total, leftover) = take_away_sums(board, region, rests, edit is_left, edit parts)

@@ -222,6 +222,22 @@ pub proof fn solutions_are_arranged(board: Board, rest: Equation, at: Int) {
   }
 }
 
+// A full region's empty cells, and what they have to add up to.
+pub spec fn open_part(board: Board, region: Int) -> Equation {
+  top = board.design.top_digit
+  rest_of(board, Equation { cells: board.cells(region), total: top * (top + 1) / 2 })
+}
+
+// The rest of the design's sum at this position.
+pub spec fn rest_at(board: Board, at: Int) -> Equation {
+  sum = board.design.sums.get(at) else return Equation { cells: [], total: 0 }
+  rest_of(board, equation(sum))
+}
+
+pub spec fn lies_within(part: Equation, whole: Equation) -> Bool {
+  part.cells.size > 0 and every cell in part.cells { whole.cells.has(cell) }
+}
+
 // What's left of a full region's empty cells, once those of the design's first `count` sums that
 // lie among them have been taken away, each in its turn.
 pub spec fn left_over(board: Board, region: Int, count: Int) -> Equation {
@@ -234,7 +250,9 @@ pub spec fn left_over(board: Board, region: Int, count: Int) -> Equation {
 }
 
 pub spec fn less(left: Equation, part: Equation) -> Equation {
-  if part.cells.is_empty() or any cell in part.cells { not left.cells.has(cell) } { return left }
+  claim if lies_within(part, left) { result.cells.size < left.cells.size }
+
+  if not lies_within(part, left) { return left }
   Equation {
     cells: left.cells.filter(cell => not part.cells.has(cell)),
     total: left.total - part.total,

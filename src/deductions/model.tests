@@ -150,18 +150,18 @@ fn in_no_arrangement(board: Board, cells: [Cell], total: Int) -> List<Conclusion
   marked(board, cells).filter(mark => not ways.any(way => way.has(mark)))
 }
 
-// Where two sums inside the region overlap, the one that comes first in the design is taken away.
+// Any of the sums inside the region can be taken away, if no two of them share an empty cell.
 fn left_over(board: Board, region: [Cell]) -> List<Conclusion> {
-  var covered = List<Cell>(), total = missing_digits(board, region).sum()
-  for sum in board.design.sums {
-    if open(board, sum.cells).all(cell => region.has(cell) and not covered.has(cell)) {
-      covered += open(board, sum.cells)
-      total -= still_needed(board, sum)
-    }
-  }
+  inside = board.design.sums.filter(sum => {
+    not open(board, sum.cells).is_empty() and open(board, sum.cells).all(cell => region.has(cell))
+  })
 
-  if covered.is_empty() { return [] }
-  in_no_arrangement(board, open(board, region).filter(cell => not covered.has(cell)), total)
+  List.filled_by(inside.size, at => subsets(inside, at + 1)).flatten().flat_map(chosen => {
+    covered = chosen.flat_map(sum => open(board, sum.cells))
+    if Set.of(covered).size < covered.size { return [] }
+    total = missing_digits(board, region).sum() - chosen.sum(sum => still_needed(board, sum))
+    in_no_arrangement(board, open(board, region).filter(cell => not covered.has(cell)), total)
+  })
 }
 
 // The digit, in each cell that sees all of these.
