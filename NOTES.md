@@ -31,8 +31,7 @@
 - A search for a fill that runs out of guesses says so, and doesn't call the design impossible.
 - If a later puzzle can't be set, the program names it and stops with 1. Some earlier ones may have been
   printed. It never says that a design may lack a fill or a grade that an earlier search has found.
-- In a region total, where two sums inside the region overlap, only one is taken away: the first in
-  the design, with fixed totals coming before each `?`.
+- A region total may take away any of the sums inside the region that share no empty cell.
 - A step names a box or a cage by its first cell. If another of its kind has that cell, the step gives
   the box's corners, or all of the cage's cells.
 - Every page lists all of the rules in words. Text draws only walls and rises. HTML also tints the

@@ -63,7 +63,7 @@ A *full* region has as many cells as there are digits. Two cells *see* each othe
 | | Naked pair | Two cells of a region have two digits between them |
 | hard | Arrangements | A sum has up to three empty cells, and no way of filling them has a digit there |
 | | Hidden pair | Two digits have two places between them in a full region |
-| | Region total | A full region, less the sums inside it, leaves up to three cells with a known total |
+| | Region total | A full region, less some sums inside it, leaves up to three cells with a known total |
 | | Naked triple, hidden triple | As the pairs, with three |
 | expert | X-wing | A digit has two places in each of two full regions, and they see each other in pairs |
 | | Y-wing | Either digit of one cell forces the same third digit into one of two others |
@@ -120,10 +120,10 @@ more cells than there are digits.
 
 **Only tested**
 - That a step's conclusion is one that its named deduction gives, and that the reason it states is the
-  right one. The tests compare each deduction with a separate model and with its first version, on
+  right one. The tests compare each deduction with a separate model and with a plain version, on
   random designs.
 - Filling a grid and choosing which clues to remove, and that a seed gives the same puzzles on any number
-  of cores. The first versions of the solver, the deductions, the setter and the text page are kept in
+  of cores. Plain versions of the solver, the deductions, the setter and the text page are kept in
   the plain_*.tests files, and are compared with the fast code on the samples and on random designs.
   test/load.sh has checksums of their pages.
 - Reading a design, and the wording and drawing of pages. test/printed.py solves HTML pages again from

@@ -3,7 +3,7 @@
 // A sweep makes every use of its deductions that it finds, and keeps no record. Repeating the
 // sweeps until nothing changes leaves the marks that the named deductions would get stuck on,
 // because a deduction that applies now is never lost by making another first.
-// The exception is a region total, where sums overlap.
+// The exception is a region total where sums overlap, which the sweeps can't be used for.
 //
 // Each board's answer is known, so a cell's mask is held in two parts. That only makes the tests
 // cheaper. A digit has one place in a full region just when it's a wrong mark nowhere in it.

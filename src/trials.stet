@@ -82,7 +82,7 @@ pub type Trials {
     if run.design is some(settled) { settles(settled, @design) }
   }
 
-// Where sums overlap, which of them a region total takes away depends on the order of the steps.
+// The sweep for region totals takes away all of the sums inside a region, so none may overlap.
 pub fn can_forecast(design: Design, ceiling: Grade) -> Bool {
   cells = design.sum_cells().flatten()
   Int(ceiling) < Int(Grade.hard) or Set.of(cells).size == cells.size

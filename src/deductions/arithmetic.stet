@@ -8,9 +8,9 @@ import /src/digits {
 import /src/step { Deduction, Reason, Removal }
 import ./equations {
   Equation, all_see_each_other, can_hold, cell_is_in_range, equation, is_arranged, is_in_range,
-  is_usable, is_valid, is_way, least_in, left_over, left_over_is_valid, less, lies_within,
-  open_part, rest_at, most_in, rest_is_valid, rest_of, rules_hold, solutions_are_arranged,
-  solutions_are_in_range, solutions_are_usable, suits,
+  is_usable, is_valid, is_way, least_in, less_a_sum_is_valid, open_part_is_valid, either_goes_first,
+  less, lies_within, open_part, rest_at, most_in, rest_is_valid, rest_of, rules_hold,
+  solutions_are_arranged, solutions_are_in_range, solutions_are_usable, suits,
 }
 import ./sound { allows, are_sound, is_ruled_out, is_sound }
 
@@ -293,106 +293,133 @@ pub fn sum_arrangements(board: Board) -> Deduction? {
   none
 }
 
-// A region that holds every digit has a known total. Taking away the sums inside it leaves a new
-// sum for its other cells.
+// A region that holds every digit has a known total. Taking away sums inside it leaves a new sum
+// for its other cells.
 pub fn region_total(board: Board) -> Deduction? {
   claim (result is not none) == has_region_total(board)
   claim if result is some(found) { is_sound(board, found.change) }
 
   if board.design.sums.is_empty() { return none }
   rests = board.design.sums.map(sum => unfilled(board, sum))
-  var is_left = List.filled(board.marks.size, false), parts = List<Size>()
+  top = board.design.top_digit
+  var open = Sum { cells: [], total: 0 }
   for done, region in board.geometry.full_regions {
     invariant every earlier in board.geometry.full_regions[..done] {
       not has_telling_total(board, open_part(board, earlier))
     }
 
-    (open_total, leftover) = take_away_sums(board, region, rests, edit is_left, edit parts)
-    if parts.is_empty() { continue }
-    removals = unarrangeable(board, leftover)
-    if not removals.is_empty() {
-      proof left_over_is_valid(board, region, rests.size)
-      return Deduction {
-        reason: :leftover(region, open_total, parts.map(at => copy rests[at]), leftover),
-        change: :remove(removals),
-      }
+    find_rest(board, board.design.regions[region].cells, top * (top + 1) / 2, edit open)
+    proof open_part_is_valid(board, region)
+    proof any_order_will_do(board, equation(open))
+    if take_away_sums(board, open, rests, 0) is some(Leftover { parts, rest, removals }) {
+      reason = Reason.leftover(region, open.total, parts, rest)
+      return Deduction { reason, change: :remove(removals) }
     }
   }
 
   none
 }
 
-spec fn has_just(flags: [Bool], cells: [Cell]) -> Bool {
-  every cell: Cell { cells.has(cell) == (cell < flags.size and flags[cell]) }
-}
+// The parts that were taken away, what they leave, and the marks that it rules out.
+data Leftover { parts: List<Sum>, rest: Sum, removals: List<Removal> }
 
-// Returns the total of the region's empty cells, and what's left of them without the rests that lie
-// among them. It puts those rests' positions in `parts`. `is_left` is room to work in.
-inline fn take_away_sums(
-  board: Board,
-  region: Size,
-  rests: [Sum],
-  edit is_left: [Bool],
-  edit parts: List<Size>,
-) -> (Int, Sum) {
-  spec open = left_over(board, region, 0)
-  proved require has_just(is_left, []), rests.size == board.design.sums.size
-  proved require every at, rest in rests {
-    equation(rest) == rest_of(board, equation(board.design.sums[at]))
+// Tries each choice among the rests from `first` on, and takes away as many as it can at first.
+fn take_away_sums(board: Board, left: Sum, rests: [Sum], first: Size) -> Leftover? {
+  spec is_rest = is_valid(board, equation(left))
+    and every cell in left.cells { board.is_empty(cell) }
+  proved require first <= rests.size, rests.size == board.design.sums.size
+  proved require every at, rest in rests { equation(rest) == rest_at(board, at) }
+
+  claim (result is not none) == tells_in_order(board, equation(left), first)
+  claim if is_rest and result is some(found) { is_sound(board, :remove(found.removals)) }
+
+  for at in first..rests.size {
+    invariant tells_in_order(board, equation(left), first)
+      == tells_in_order(board, equation(left), at)
+
+    part = rests[at]
+    if part.cells.is_empty() or not part.cells.all(cell => left.cells.has(cell)) { continue }
+    rest = Sum {
+      cells: left.cells.filter(cell => not part.cells.has(cell)),
+      total: left.total - part.total,
+    }
+
+    prove equation(rest) == less(equation(left), rest_at(board, at))
+    proof if is_rest { less_a_sum_is_valid(board, equation(left), at) }
+    if take_away_sums(board, rest, rests, at + 1) is some(found) {
+      return Leftover { ..found, parts: [part] + found.parts }
+    }
+
+    removals = unarrangeable(board, rest)
+    if not removals.is_empty() { return Leftover { parts: [part], rest, removals } }
   }
 
-  claim has_just(is_left, [])
-  claim equation(result.1) == left_over(board, region, rests.size)
-  claim parts.is_empty() == (result.1.cells == open.cells)
-
-  top = board.design.top_digit
-  var left = Sum { cells: [], total: 0 }
-  left.cells.reserve(top)
-  find_rest(board, board.design.regions[region].cells, top * (top + 1) / 2, edit left)
-  prove equation(left) == open
-  set_each(edit is_left, left.cells, true)
-  parts.clear()
-  var total = left.total
-  for at, rest in rests {
-    spec so_far = left_over(board, region, at)
-
-    invariant has_just(is_left, so_far.cells) and total == so_far.total
-    invariant so_far.cells == open.cells.filter(cell => so_far.cells.has(cell))
-    invariant if parts.is_empty() { so_far.cells == open.cells }
-    invariant parts.is_empty() or any cell in open.cells { not so_far.cells.has(cell) }
-
-    prove left_over(board, region, at + 1) == less(so_far, equation(rest))
-    if rest.cells.is_empty() or not rest.cells.all(cell => is_left[cell]) { continue }
-    prove every cell in rest.cells { so_far.cells.has(cell) }
-    proof keeps_order(open.cells, so_far.cells, rest.cells, less(so_far, equation(rest)).cells)
-    set_each(edit is_left, rest.cells, false)
-    total -= rest.total
-    parts.push(at)
-  }
-
-  spec last = left_over(board, region, rests.size)
-  proof filter_same(left.cells, cell => is_left.get(cell) == true, cell => last.cells.has(cell))
-  left.cells.retain(cell => is_left.get(cell) == true)
-  prove left.cells == last.cells
-  set_each(edit is_left, left.cells, false)
-  (left.total, Sum { cells: take left.cells, total })
+  none
 }
 
-proof fn keeps_order(all: [Cell], left: [Cell], part: [Cell], after: [Cell]) {
-  require every cell: Cell { after.has(cell) == (left.has(cell) and not part.has(cell)) }
-  claim all.filter(cell => left.has(cell)).filter(cell => not part.has(cell))
-    == all.filter(cell => after.has(cell))
+// As `has_telling_total`, but with the sums from `first` on, in the design's order.
+spec fn tells_in_order(board: Board, left: Equation, first: Int) -> Bool {
+  decreases board.design.sums.size - first
+
+  0 <= first < board.design.sums.size
+    and (tells_in_order(board, left, first + 1) or {
+      rest = less(left, rest_at(board, first))
+      lies_within(rest_at(board, first), left)
+        and (has_unarranged_mark(board, rest) or tells_in_order(board, rest, first + 1))
+    })
 }
 
-inline fn set_each(edit flags: [Bool], cells: [Cell], value: Bool) {
-  claim every cell in cells { cell < flags.size }
-  claim every c: Cell {
-    if c < flags.size {
-      flags[c] == if cells.has(c) { value } else { (old flags)[c] }
+proof fn any_order_will_do(board: Board, left: Equation) {
+  claim has_telling_total(board, left) == tells_in_order(board, left, 0)
+  decreases left.cells.size
+
+  order_is_one_way(board, left, 0)
+  prove every at in 0..board.design.sums.size {
+    rest = less(left, rest_at(board, at))
+    if lies_within(rest_at(board, at), left)
+        and (has_unarranged_mark(board, rest) or has_telling_total(board, rest)) {
+      tells_in_order(board, left, 0)
+    }
+  } by {
+    if lies_within(rest_at(board, at), left) {
+      any_order_will_do(board, less(left, rest_at(board, at)))
+      takes_its_turn(board, left, at, 0)
     }
   }
+}
 
-  for cell in cells { flags[cell] = value }
+proof fn order_is_one_way(board: Board, left: Equation, first: Int) {
+  claim if tells_in_order(board, left, first) { has_telling_total(board, left) }
+  decreases board.design.sums.size - first
+
+  if 0 <= first < board.design.sums.size {
+    order_is_one_way(board, left, first + 1)
+    order_is_one_way(board, less(left, rest_at(board, first)), first + 1)
+  }
+}
+
+// A sum that's taken away before the others could as well wait for its turn among them.
+proof fn takes_its_turn(board: Board, left: Equation, at: Int, first: Int) {
+  require 0 <= first <= at < board.design.sums.size, lies_within(rest_at(board, at), left)
+
+  spec rest = less(left, rest_at(board, at))
+  claim if has_unarranged_mark(board, rest) or tells_in_order(board, rest, first) {
+    tells_in_order(board, left, first)
+  }
+
+  decreases at - first
+
+  if first < at {
+    takes_its_turn(board, left, at, first + 1)
+    if lies_within(rest_at(board, first), rest) {
+      either_goes_first(left, rest_at(board, at), rest_at(board, first))
+      takes_its_turn(board, less(left, rest_at(board, first)), at, first + 1)
+    }
+  } else {
+    prove not lies_within(rest_at(board, at), rest) by {
+      prove not rest.cells.has(rest_at(board, at).cells[0])
+    }
+  }
 }
 
 // Returns the marks that no way of filling these empty cells would use.

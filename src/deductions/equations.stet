@@ -238,17 +238,6 @@ pub spec fn lies_within(part: Equation, whole: Equation) -> Bool {
   part.cells.size > 0 and every cell in part.cells { whole.cells.has(cell) }
 }
 
-// What's left of a full region's empty cells, once those of the design's first `count` sums that
-// lie among them have been taken away, each in its turn.
-pub spec fn left_over(board: Board, region: Int, count: Int) -> Equation {
-  top = board.design.top_digit
-  if not (0 < count <= board.design.sums.size) {
-    return rest_of(board, Equation { cells: board.cells(region), total: top * (top + 1) / 2 })
-  }
-
-  less(left_over(board, region, count - 1), rest_of(board, equation(board.design.sums[count - 1])))
-}
-
 pub spec fn less(left: Equation, part: Equation) -> Equation {
   claim if lies_within(part, left) { result.cells.size < left.cells.size }
 
@@ -259,21 +248,35 @@ pub spec fn less(left: Equation, part: Equation) -> Equation {
   }
 }
 
-pub proof fn left_over_is_valid(board: Board, region: Int, count: Int) {
-  require board.design.is_full(region), 0 <= count <= board.design.sums.size
-  claim is_valid(board, left_over(board, region, count))
-  claim every cell in left_over(board, region, count).cells { board.is_empty(cell) }
+pub proof fn either_goes_first(left: Equation, a: Equation, b: Equation) {
+  require lies_within(a, left), lies_within(b, less(left, a))
+  claim lies_within(b, left) and lies_within(a, less(left, b))
+  claim less(less(left, a), b) == less(less(left, b), a)
+
+  filters_commute(left.cells, a.cells, b.cells)
+}
+
+proof fn filters_commute(cells: [Cell], a: [Cell], b: [Cell]) {
+  claim cells.filter(cell => not a.has(cell)).filter(cell => not b.has(cell))
+    == cells.filter(cell => not b.has(cell)).filter(cell => not a.has(cell))
+}
+
+pub proof fn open_part_is_valid(board: Board, region: Int) {
+  require board.design.is_full(region)
+  claim is_valid(board, open_part(board, region))
 
   top = board.design.top_digit
-  if count == 0 {
-    region_is_valid(board, region)
-    rest_is_valid(board, Equation { cells: board.cells(region), total: top * (top + 1) / 2 })
-  } else {
-    left_over_is_valid(board, region, count - 1)
-    rules_hold(board)
-    sum = equation(board.design.sums[count - 1])
-    less_is_valid(board, left_over(board, region, count - 1), rest_of(board, sum))
-  }
+  region_is_valid(board, region)
+  rest_is_valid(board, Equation { cells: board.cells(region), total: top * (top + 1) / 2 })
+}
+
+pub proof fn less_a_sum_is_valid(board: Board, left: Equation, at: Int) {
+  require is_valid(board, left), 0 <= at < board.design.sums.size
+  claim is_valid(board, less(left, rest_at(board, at)))
+
+  rules_hold(board)
+  rest_is_valid(board, equation(board.design.sums[at]))
+  less_is_valid(board, left, rest_at(board, at))
 }
 
 proof fn region_is_valid(board: Board, region: Int) {

@@ -180,25 +180,33 @@ fn region_total(board: Board) -> Deduction? {
   for region in board.geometry.full_regions {
     whole =
       unfilled(board, Sum { cells: board.design.regions[region].cells, total: top * (top + 1) / 2 })
-    var leftover = copy whole, parts = List<Sum>()
-    for rest in rests {
-      if not rest.cells.all(cell => leftover.cells.has(cell)) { continue }
-      leftover.cells.retain(cell => not rest.cells.has(cell))
-      leftover.total -= rest.total
-      parts.push(rest)
-    }
+    for parts in choices(whole.cells, rests) {
+      if parts.is_empty() { continue }
+      leftover = Sum {
+        cells: whole.cells.filter(cell => not parts.any(part => part.cells.has(cell))),
+        total: whole.total - parts.sum(part => part.total),
+      }
 
-    if parts.is_empty() { continue }
-    removals = unarrangeable(board, leftover)
-    if not removals.is_empty() {
-      return Deduction {
-        reason: :leftover(region, whole.total, parts, leftover),
-        change: :remove(removals),
+      removals = unarrangeable(board, leftover)
+      if not removals.is_empty() {
+        return Deduction {
+          reason: :leftover(region, whole.total, parts, leftover),
+          change: :remove(removals),
+        }
       }
     }
   }
 
   none
+}
+
+// Returns each choice of the sums that fits among the cells. Those with the first sum come first.
+fn choices(cells: [Cell], sums: [Sum]) -> List<List<Sum>> {
+  first = sums.first() else return [[]]
+  without = choices(cells, sums[1..])
+  if not first.cells.all(cell => cells.has(cell)) { return without }
+  others = cells.filter(cell => not first.cells.has(cell))
+  choices(others, sums[1..]).map(chosen => sums[..1] + chosen) + without
 }
 
 // Returns the marks that no way of filling these empty cells would use.
