@@ -1,6 +1,6 @@
 #!/usr/bin/env python3
 """Checks the built program's pages as a reader would, knowing only what's printed on them."""
-import collections, functools, itertools, os, pathlib, random, re, subprocess
+import collections, functools, itertools, math, os, pathlib, random, re, subprocess
 from xml.etree import ElementTree
 
 DESIGNS = pathlib.Path(__file__).parent.parent / "designs"
@@ -13,6 +13,7 @@ GRADES = {
 }
 LADDER = sum(GRADES.values(), [])
 TINT_COUNT = 9
+PICTURE_ROOM = 210  # mm down a Letter sheet, less its margins and the heading. A4 has more.
 
 
 def cells_in(text):
@@ -241,6 +242,16 @@ def sheets(html):
     return re.findall(r"<section>.*?</section>", html, re.DOTALL)
 
 
+def check_fit(html):
+    """Each picture fits on its sheet, once the style's limits have shrunk it."""
+    limit = lambda rule: float(found[1]) if (found := re.search(rule + r": (\d+)mm", html)) else math.inf
+    assert re.search("svg {[^}]*max-width: 100%; height: auto", html)
+    for size in re.findall(r'<svg [^>]*width="(\d+)" height="(\d+)"', html):
+        width, height = (int(pixels) * 25.4 / 96 for pixels in size)
+        height *= min(1, limit("body {[^}]*max-width") / width)
+        assert min(height, limit("svg {[^}]*max-height")) <= PICTURE_ROOM, f"{height:.0f} mm high"
+
+
 def read_html(html):
     question, answer = map(ElementTree.fromstring, sheets(html))
     heading, rules = question.findtext("h1"), [item.text for item in question.iter("li")]
@@ -356,6 +367,8 @@ for grade, seed in itertools.product(GRADES, range(3)):
 for seed in range(100):
     check_random_design(seed)
     check_random_drawing(seed)
+
+check_fit(run("grid 27x9 digits 9\nrows\nboxes 3x3\nboxes 9x1", "--seed", "1", "--html"))
 
 # The solver above is too plain for the harder grades of these.
 check(sample("giant"), "easy", 1)
