@@ -369,6 +369,8 @@ for seed in range(100):
     check_random_drawing(seed)
 
 check_fit(run("grid 27x9 digits 9\nrows\nboxes 3x3\nboxes 9x1", "--seed", "1", "--html"))
+for rows, columns in itertools.product([1, 9, 16, 17, 24, 32], repeat=2):
+    check_fit(run(f"grid {rows}x{columns} digits 1", "--seed", "1", "--html"))
 
 # The solver above is too plain for the harder grades of these.
 check(sample("giant"), "easy", 1)
