@@ -37,5 +37,6 @@
 - Every page lists all of the rules in words. Text draws only walls and rises. HTML also tints the
   first nine diagonals and regions that have no walls, each in its own color, and outlines each sum that's
   in one piece and crosses no earlier outline.
+- In HTML, a large grid is shrunk to fit on one sheet of A4 or Letter.
 - Boxes and drawn regions have walls. But if a gap between them could pass for a region that the design
   lacks, the last region beside it has none. A gap of one cell can't, nor can one of more cells than digits.
