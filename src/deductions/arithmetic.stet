@@ -415,10 +415,6 @@ proof fn takes_its_turn(board: Board, left: Equation, at: Int, first: Int) {
       either_goes_first(left, rest_at(board, at), rest_at(board, first))
       takes_its_turn(board, less(left, rest_at(board, first)), at, first + 1)
     }
-  } else {
-    prove not lies_within(rest_at(board, at), rest) by {
-      prove not rest.cells.has(rest_at(board, at).cells[0])
-    }
   }
 }
 

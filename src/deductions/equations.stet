@@ -274,7 +274,6 @@ pub proof fn less_a_sum_is_valid(board: Board, left: Equation, at: Int) {
   require is_valid(board, left), 0 <= at < board.design.sums.size
   claim is_valid(board, less(left, rest_at(board, at)))
 
-  rules_hold(board)
   rest_is_valid(board, equation(board.design.sums[at]))
   less_is_valid(board, left, rest_at(board, at))
 }
