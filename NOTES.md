@@ -11,6 +11,15 @@
   trial would give, which includes its limit of 2,000 guesses, below.
 - **How large can a grid be?** The spec gives no size. A mask has 16 bits, so digits go up to 16.
   A side has at most 32 cells, which is about what a printed page can show.
+- **May one run print the same puzzle twice?** Taken as yes, with no warning, since each puzzle depends
+  only on the seed and its number. It happens with small designs: 13 of 1,000 on a 4x4 with boxes.
+  The alternative is to skip repeats, and stop with 1 when there are no more.
+- **If a puzzle can't be set, should all of the earlier ones be printed?** Now only whole batches of 256
+  are, so a failure at no. 60 prints nothing. The same seed with `--count 59` gives those.
+- **Should a `sum` look different from a `cage` in HTML?** Both have a dashed outline, and only the
+  sentences say where a digit may repeat. Someone who's used to killer puzzles may assume that it can't.
+- **Does "thousands of trial solves a second" cover every design?** Taken as no. The samples do far
+  more, but the largest grids don't (see Speed in README.md).
 
 ## Rules that must always hold
 1. Every printed puzzle has exactly one solution.
@@ -27,7 +36,6 @@
 - Each clue is tried once. It stays if the puzzle would have a second solution or be too hard without
   it, or if the fast solver can't tell within 2,000 guesses. So a puzzle may not have the fewest clues.
 - A puzzle has at least one empty cell, and may have no clues.
-- Puzzles are set independently, so a design that allows few of them may give the same one twice.
 - A search for a fill that runs out of guesses says so, and doesn't call the design impossible.
 - If a later puzzle can't be set, the program names it and stops with 1. Some earlier ones may have been
   printed. It never says that a design may lack a fill or a grade that an earlier search has found.

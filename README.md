@@ -11,7 +11,7 @@ worked explanation.
 
 The HTML is for printing from a browser. The same design, seed and grade give the same puzzles, and
 each page shows its seed. `--help` lists the other options. It exits with 1 if it finds no puzzle,
-and with 2 for a mistake in the design or the command line.
+and with 2 for a mistake in the design or the command line, or if it can't read or write.
 
 ## Writing a design
 
@@ -81,7 +81,8 @@ attempt to remove a clue.
 | giant.txt (16x16) | 420 | 108,000 |
 
 The stock of 15,950 puzzles in test/load.sh takes about 3 seconds, and no run in it needs more than
-about 8 MB. One puzzle of the largest size, 32x32, takes about 1.5 seconds.
+about 8 MB. One puzzle of the largest size, 32x32, takes about 1.5 seconds. So can one of 16x16
+that's covered in sums whose digits may repeat. Those are only hundreds of trials a second.
 
 Each core runs the trials of 32 grids side by side, with a bitmask for each cell of each. A clue can go
 if the deductions find its digit again, which shows that there's still one solution. The fast solver
@@ -130,4 +131,6 @@ more cells than there are digits.
   their pictures and sentences alone. It checks that the walls, tints, outlines and signs agree with the
   sentences, and that the text page has the same clues, rules, answer and steps. It tries the samples at
   every grade, grids of 16 digits only at easy, and 100 random designs, whose pages have to state just
-  the rules that were written. It reads the page's markup, and no test shows it in a browser.
+  the rules that were written. On 100 random drawings, it checks that no gap or color passes for a region.
+  It works out that grids of each proportion fit on a sheet. It reads the page's markup, and no test
+  shows it in a browser.
