@@ -129,7 +129,10 @@ const overlapping_rules = [
   "regions\na a b b\na a b b\n. . . .\n. . . .",
 ]
 
-test "a region's name fits no other region" (choices: List<u8>) {
+// That's room for each rule twice. The test compares every two regions.
+type Choices = List<u8> where it.size <= 2 * overlapping_rules.size
+
+test "a region's name fits no other region" (choices: Choices) {
   design = four(choices.map(at => overlapping_rules[at % overlapping_rules.size]).join("\n"))
   for named in design.regions {
     for other in design.regions {
