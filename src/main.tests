@@ -132,3 +132,37 @@ test "a step says which of two boxes with the same corner it means" with scenari
     expect page.contains("Just one cell of the box from r1c1 to r3c2 is empty, so r3c2 is 1.")
   })
 }
+
+const sum_and_cage = "grid 4x4 digits 4\nrows\ncolumns\nsum ? r1c1 r1c2 r2c2\ncage ? r3c3 r3c4 r4c4"
+
+test "a sum whose digits may repeat isn't drawn as a cage, and its page says so" with scenarios {
+  with_tool(() => {
+    html = run_command("- --seed 5 --html", input: sum_and_cage).stdout
+    (puzzle, some(answer)) = html.cut_text("Answer to") else panic("the page has an answer")
+    expect puzzle.count("stroke-dasharray") == 1 and answer.count("stroke-dasharray") == 1
+    expect puzzle.count("may repeat") == 1 and answer.count("may repeat") == 0
+    expect run_command("- --seed 5 --no-answers", input: sum_and_cage).stdout.lines() == [
+      "Puzzle, no. 1 (seed 5)",
+      "Grade: hard. Hardest deduction: arrangements. 2 clues.",
+      "",
+      "     1   2   3   4",
+      "   +---------------+",
+      " 1 | .   .   .   . |",
+      "   |               |",
+      " 2 | .   .   .   . |",
+      "   |               |",
+      " 3 | .   .   .   . |",
+      "   |               |",
+      " 4 | 1   .   .   4 |",
+      "   +---------------+",
+      "",
+      "Fill each cell with a digit from 1 to 4.",
+      "No digit repeats in a row.",
+      "No digit repeats in a column.",
+      "r1c1 + r1c2 + r2c2 = 10.",
+      "r3c3 + r3c4 + r4c4 = 9, with no repeats.",
+      "A name such as r2c5 means row 2, column 5.",
+      "",
+    ]
+  })
+}
