@@ -13,6 +13,7 @@ GRADES = {
 }
 LADDER = sum(GRADES.values(), [])
 TINT_COUNT = 9
+ZIGZAG_NOTE = "A digit may repeat inside a zigzag outline, unless another rule forbids that."
 PICTURE_ROOM = 210  # mm down a Letter sheet, less its margins and the heading. A4 has more.
 
 
@@ -153,13 +154,13 @@ class Picture:
                 written[self.cell_at(x, y)] = text.text
 
         self.walls = {((x0 + x1) // 2, (y0 + y1) // 2) for (x0, y0), (x1, y1) in walls}
-        colors, self.sums, self.rises = collections.defaultdict(frozenset), set(), set()
+        colors, self.outlines, self.rises = collections.defaultdict(frozenset), set(), set()
         for path in shapes["path"]:
             if path.get("fill-opacity"):
                 colors[path.get("fill")] |= self.inside(strokes(path))
-            elif path.get("stroke-dasharray"):
+            elif path.get("stroke") == "#333":
                 cells = self.inside(strokes(path))
-                self.sums.add((cells, int(totals.pop(min(cells)))))
+                self.outlines.add((cells, int(totals.pop(min(cells))), line_style(path)))
             elif path.get("stroke-width") == "2":
                 (mouth, tip), _ = strokes(path)
                 self.rises.add((self.cell_at(*tip), self.cell_at(*mouth)))
@@ -199,9 +200,15 @@ class Picture:
         """It draws nothing that the sentences don't say, and all that NOTES.md says it does."""
         stated = lambda lines: Rules([sentences[0], *lines], list(self.grid)).all()
         regions, sums, rises = stated(sentences[1:])
-        assert self.rises == rises and self.sums <= sums and self.tinted <= regions
-        for cells, _ in sums - self.sums:
-            assert not is_one_piece(cells) or any(cells & drawn for drawn, _ in self.sums)
+        assert self.rises == rises and self.tinted <= regions
+        fitting = {
+            (cells, total, "dashed" if "with no repeats" in line else "zigzag")
+            for line in sentences[1:]
+            for cells, total in stated([line])[1]
+        }
+        assert self.outlines <= fitting, f"no sentence bears out {self.outlines - fitting}"
+        for cells, _ in sums:
+            assert not is_one_piece(cells) or any(cells & drawn for drawn, _, _ in self.outlines)
         shown, _, _ = stated(line for line in sentences if re.search("box|region|diagonal", line))
         walled = {region for region in shown if self.edges(region) <= self.walls}
         assert self.tinted <= shown
@@ -225,6 +232,13 @@ def strokes(path):
         found.append((at, to))
         at = to
     return found
+
+
+def line_style(path):
+    """Tells an outline by its shape, since a printer may have no colors. A wall is thick and straight."""
+    assert path.get("stroke-width") is None
+    [is_slanted] = {x0 != x1 and y0 != y1 for (x0, y0), (x1, y1) in strokes(path)}
+    return {(True, False): "dashed", (False, True): "zigzag"}["stroke-dasharray" in path.attrib, is_slanted]
 
 
 def beside(r, c):
@@ -257,6 +271,10 @@ def read_html(html):
     heading, rules = question.findtext("h1"), [item.text for item in question.iter("li")]
     assert answer.findtext("h1") == f"Answer to {heading}"
     puzzle, solved = (Picture(sheet.find("{*}svg")) for sheet in [question, answer])
+    if any(style == "zigzag" for _, _, style in puzzle.outlines):
+        rules.remove(ZIGZAG_NOTE)
+    assert not any("may repeat" in rule for rule in rules), rules
+    assert solved.outlines == puzzle.outlines
     puzzle.check(rules)
     solved.check(rules)
     steps = [item.text for item in answer.iter("li")]
