@@ -16,8 +16,6 @@
   The alternative is to skip repeats, and stop with 1 when there are no more.
 - **If a puzzle can't be set, should all of the earlier ones be printed?** Now only whole batches of 256
   are, so a failure at no. 60 prints nothing. The same seed with `--count 59` gives those.
-- **Should a `sum` look different from a `cage` in HTML?** Both have a dashed outline, and only the
-  sentences say where a digit may repeat. Someone who's used to killer puzzles may assume that it can't.
 - **Does "thousands of trial solves a second" cover every design?** Taken as no. The samples do far
   more, but the largest grids don't (see Speed in README.md).
 
@@ -45,6 +43,8 @@
 - Every page lists all of the rules in words. Text draws only walls and rises. HTML also tints the
   first nine diagonals and regions that have no walls, each in its own color, and outlines each sum that's
   in one piece and crosses no earlier outline.
+- An outline is dashed only if its sum's sentence says "with no repeats". Any other is a zigzag, and a
+  puzzle that has one says once, after its rules, that a digit may repeat inside it.
 - In HTML, a large grid is shrunk to fit on one sheet of A4 or Letter.
 - Boxes and drawn regions have walls. But if a gap between them could pass for a region that the design
   lacks, the last region beside it has none. A gap of one cell can't, nor can one of more cells than digits.

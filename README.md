@@ -13,6 +13,8 @@ The HTML is for printing from a browser. The same design, seed and grade give th
 each page shows its seed. `--help` lists the other options. It exits with 1 if it finds no puzzle,
 and with 2 for a mistake in the design or the command line, or if it can't read or write.
 
+In HTML a cage has a dashed outline, and a sum whose digits may repeat has a zigzag one.
+
 ## Writing a design
 
     grid 4x4 digits 4

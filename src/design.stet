@@ -41,6 +41,11 @@ pub fn Design.are_neighbors(self, a: Cell, b: Cell) -> Bool {
   (a / @columns - b / @columns).abs() + (a % @columns - b % @columns).abs() == 1
 }
 
+// Whether the sum of these cells is stated and drawn as one in which no digit repeats.
+pub fn Design.is_cage(self, cells: [Cell]) -> Bool {
+  @regions.any(region => region.kind == :cage and region.cells == cells)
+}
+
 // The cells of each sum, in the order that they have once the totals are known.
 pub fn Design.sum_cells(self) -> List<List<Cell>> { @sums.map(sum => copy sum.cells) + @open_sums }
 

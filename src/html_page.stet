@@ -20,12 +20,14 @@ pub fn page(words: Wording, puzzle: Puzzle, heading: Str, with_answer: Bool) -> 
 }
 
 fn question(words: Wording, puzzle: Puzzle, heading: Str) -> Html {
+  var rules = words.rules(puzzle.design.sums).lines().map(rule => item(rule))
+  if picture.has_zigzag(puzzle.design) { rules.push(item(wording.zigzag)) }
   """
     <section>
     <h1>{heading}</h1>
     <p>{wording.summary(puzzle)}</p>
     {picture.svg(puzzle.design, puzzle.clues, none)}
-    <ul>{words.rules(puzzle.design.sums).lines().map(rule => item(rule))}</ul>
+    <ul>{rules}</ul>
     <p>{wording.notation}</p>
     </section>
     """

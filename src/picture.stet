@@ -8,6 +8,10 @@ const side = 48    // of a cell
 const margin = 22  // for the numbers of the rows and columns
 const inset = 4    // from a cell's edge to a sum's outline
 
+// Each stroke of a zigzag runs this far along the outline, and this far in or out.
+const zigzag_run = 4
+const zigzag_depth = 3
+
 const tints = [
   "#f2c94c", "#56ccf2", "#6fcf97", "#eb8fb0", "#7a2ee6", "#ff6a00", "#707070", "#b4e600", "#00787a",
 ]
@@ -109,26 +113,58 @@ fn drawable_sums(design: Design) -> List<Sum> {
   sums
 }
 
+pub fn has_zigzag(design: Design) -> Bool {
+  drawable_sums(design).any(sum => not design.is_cage(sum.cells))
+}
+
+// Solvers take a dashed outline to forbid repeats, so only a cage has one. Other sums get a zigzag.
 fn sum_outline(design: Design, sum: Sum) -> Html {
+  is_cage = design.is_cage(sum.cells)
   centers = Set.of(sum.cells.map(cell => center(design, cell)))
   var path = ""
   for at in centers {
     for (dx, dy) in [(0, -1), (1, 0), (0, 1), (-1, 0)] {
       if centers.has(at.moved(dx, dy, side)) { continue }
       middle = at.moved(dx, dy, side / 2 - inset)
-      from = middle.moved(dy, dx, reach(centers, at.moved(dy, dx, side), dx, dy))
-      to = middle.moved(-dy, -dx, reach(centers, at.moved(-dy, -dx, side), dx, dy))
-      path.add("M{from.x} {from.y}L{to.x} {to.y}")
+      before = reach(centers, at.moved(dy, dx, side), dx, dy)
+      after = reach(centers, at.moved(-dy, -dx, side), dx, dy)
+      if is_cage {
+        (from, to) = (middle.moved(dy, dx, before), middle.moved(dy, dx, -after))
+        path.add("M{from.x} {from.y}L{to.x} {to.y}")
+      } else {
+        path.add(zigzag(middle, before, after, dx, dy))
+      }
     }
   }
 
   first = center(design, sum.cells.min() else panic("a sum has a cell"))
   (x, y) = (first.x - side / 2 + 2, first.y - side / 2 + 2)
+  line: Html = if is_cage {
+    """
+      <path d="{path}" fill="none" stroke="#333" stroke-dasharray="4 3"/>
+      """
+  } else {
+    "<path d='{path}' fill='none' stroke='#333' stroke-linejoin='round'/>"
+  }
+
   """
-    <path d="{path}" fill="none" stroke="#333" stroke-dasharray="4 3"/>
+    {line}
     <rect x="{x}" y="{y}" width="{7 * "{sum.total}".size + 2}" height="12" fill="#fff"/>
     <text x="{x + 1}" y="{y + 10}" font-size="11">{sum.total}</text>
     """
+}
+
+// A side that faces (dx, dy), and runs on each way from its middle. Every second point is pulled
+// inward. A corner is an odd number of strokes from the middle, so the sides still meet there.
+fn zigzag(middle: Point, before: Int, after: Int, dx: Int, dy: Int) -> Text {
+  var path = ""
+  for along in -after..=before by zigzag_run {
+    depth = if along % (2 * zigzag_run) == 0 { zigzag_depth } else { 0 }
+    at = middle.moved(dy, dx, along).moved(dx, dy, -depth)
+    path.add("{if path.is_empty() { "M" } else { "L" }}{at.x} {at.y}")
+  }
+
+  path
 }
 
 // How far an outline that faces (dx, dy) runs from the middle of a cell toward the cell beside it.

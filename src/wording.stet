@@ -6,6 +6,8 @@ import ./step { Change, Link, Reason, Step }
 
 pub const notation = "A name such as r2c5 means row 2, column 5."
 
+pub const zigzag = "A digit may repeat inside a zigzag outline, unless another rule forbids that."
+
 pub const pencil_marks = "Pencil in each digit that a cell's regions allow. Whenever you place a digit, rub it out of the cells that share a region with it."
 
 // The words that all of a design's puzzles share. A drawing can't show every design clearly, so the
@@ -54,10 +56,9 @@ pub fn Wording.rules(self, sums: [Sum]) -> Text {
 }
 
 fn sum_rule(design: Design, cells: [Cell]) -> SumRule {
-  is_cage = design.regions.any(region => region.kind == :cage and region.cells == cells)
   SumRule {
     before: "{cell_names(design, cells).join(" + ")} = ",
-    after: if is_cage { ", with no repeats.\n" } else { ".\n" },
+    after: if design.is_cage(cells) { ", with no repeats.\n" } else { ".\n" },
   }
 }
 
