@@ -1,5 +1,6 @@
 // These tests run the real main on a simulated machine.
 import server/scenarios { CommandResult, run_command }
+import ./plain
 
 const small = "grid 4x4 digits 4\ntitle Small\nrows\ncolumns\nboxes 2x2\n"
 
@@ -107,8 +108,8 @@ test "a search that fails after one that succeeded names its puzzle" with scenar
       1,
       "the grid can be filled, but no. 1 ran out of guesses. --guesses searches longer",
     )
-    expect run_command("- --seed 4 -n 3 --attempts 1 -g medium", input: one_sum)
-      == refusal(1, "found no medium puzzle for no. 2. --attempts tries more grids")
+    message = "found no medium puzzle for no. 2. --attempts tries more grids"
+    expect_stop(one_sum, "--seed 4 --attempts 1 -g medium", 3, 1, message)
   })
 }
 
@@ -164,5 +165,49 @@ test "a sum whose digits may repeat isn't drawn as a cage, and its page says so"
       "A name such as r2c5 means row 2, column 5.",
       "",
     ]
+  })
+}
+
+// Each puzzle of a run with --no-answers, as its rows and then its totals, such as "1. .. =4".
+fn puzzles_in(pages: Str) -> List<Text> {
+  var puzzles = List<Text>()
+  for line in pages.lines() {
+    if line.contains(", no. ") {
+      expect line.contains(", no. {puzzles.size + 1} (seed ")
+      puzzles.push("")
+    } else if line.cut('|') is (label, some(row)) and not label.is_blank() {
+      puzzles[puzzles.size - 1].add(" " + row.replace(" ", "").replace("|", ""))
+    } else if line.cut_text(" = ") is (_, some(total)) {
+      puzzles[puzzles.size - 1].add(" =" + total.trim_suffix("."))
+    }
+  }
+
+  puzzles.map(puzzle => copy puzzle.trim())
+}
+
+// Expects a run to print just what the smaller count does, and then to stop with the message.
+fn expect_stop(design: Str, options: Str, count: Int, printed_count: Int, message: Str) {
+  for look in ["", " --html", " --no-answers"] {
+    smaller = run_command("- {options} -n {printed_count}{look}", input: design)
+    expect smaller.exit_code == 0
+    expect run_command("- {options} -n {count}{look}", input: design)
+      == CommandResult { ..refusal(1, message), stdout: smaller.stdout }
+  }
+}
+
+fn puzzles_of(design: Str, options: Str) -> List<Text> {
+  puzzles_in(run_command("- {options} --no-answers", input: design).stdout)
+}
+
+test "the puzzles before one that can't be set are printed" with scenarios {
+  with_tool(() => {
+    (design, options) = (plain.classic, "--grade expert --seed 1 --attempts 5")
+    expect puzzles_of(design, "{options} -n 100") == [
+      "....8.... .1....43. ..925.... 4........ ...32.7.. 972.45... 13....8.4 .......97 ..7.....5",
+      ".8..6.... ..4....3. ......9.. .9..4..6. 7.6..95.. .....61.8 .....87.. ...21..4. 5...3.8.9",
+    ]
+
+    message = "found no expert puzzle for no. 3. --attempts tries more grids"
+    expect_stop(design, options, 3, 2, message)
   })
 }

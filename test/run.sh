@@ -14,12 +14,19 @@ sed -n 's/^Classic, no\. \([0-9]*\) .*/\1/p' first | diff expected -
 "$PROGRAM" "$designs/classic.txt" --seed 1 -n 2100 -g medium > first
 STET_CORES=1 "$PROGRAM" "$designs/classic.txt" --seed 1 -n 2100 -g medium | cmp first -
 
-# The first puzzle that can't be set is in the third batch, and the two before it are printed.
+# Every puzzle before the first that can't be set is printed.
 status=0
 "$PROGRAM" "$designs/ladders.txt" --seed 2 -n 900 -g medium --attempts 2 > some 2> error || status=$?
 [ $status = 1 ]
-[ "$(grep -c Answer some)" = 512 ]
+[ "$(grep -c Answer some)" = 513 ]
 grep -q "found no medium puzzle for no. 514\." error
+
+printf 'grid 6x6 digits 6\nrows\ncolumns\n' > latin
+status=0
+"$PROGRAM" latin --seed 1 -n 100 -g expert > some 2> error || status=$?
+[ $status = 1 ]
+"$PROGRAM" latin --seed 1 -n 5 -g expert | cmp some -
+grep -q "found no expert puzzle for no. 6\." error
 
 # It ends quietly when its reader does.
 { "$PROGRAM" "$designs/classic.txt" -n 600 2> error || echo $? > status; } | head -1 > /dev/null
