@@ -1,4 +1,5 @@
 // These tests run the real main on a simulated machine.
+import random
 import server/scenarios { CommandResult, run_command }
 import ./plain
 
@@ -209,5 +210,44 @@ test "the puzzles before one that can't be set are printed" with scenarios {
 
     message = "found no expert puzzle for no. 3. --attempts tries more grids"
     expect_stop(design, options, 3, 2, message)
+  })
+}
+
+const max_count = 8
+
+// With such small grids and limits, many runs stop short, and for each of the reasons.
+fn random_run(seed: u32) -> (Text, Request) {
+  var rng = random.stream(seed, each(0..5))
+  design = plain.random_design_text(edit rng, rng.between(2, 4))
+  grade: Grade? = if rng.chance(0.7) { rng.choice(Grade.all[..3]) } else { none }
+  max_guesses = rng.choice([4, 6, 1000]) else 0
+  (design, Request { seed, grade, max_attempts: rng.between(1, 4), max_guesses })
+}
+
+fn options_for(request: Request) -> Text {
+  grade = if request.grade is some(wanted) { " -g {wanted.name}" } else { "" }
+  "--seed {request.seed} --attempts {request.max_attempts} --guesses {request.max_guesses}{grade}"
+}
+
+test "one more puzzle adds a page, or else only a message" (seed: u32, is_html: Bool)
+    with scenarios {
+  (design, request) = random_run(seed)
+  options = options_for(request) + if is_html { " --html" } else { "" }
+  with_tool(() => {
+    var before = CommandResult { exit_code: 0 }
+    for count in 1..=max_count {
+      result = run_command("- {options} -n {count}", input: design)
+      if before.exit_code != 0 {
+        expect result == before
+      } else if result.exit_code == 0 {
+        added = result.stdout.strip_prefix(before.stdout) else panic("an earlier page changed")
+        expect added.count("Grade: ") == 1 and added.contains(", no. {count} (seed ")
+      } else {
+        expect result.exit_code == 1 and result.stdout == before.stdout
+        expect count == 1 or result.stderr.contains(" no. {count}")
+      }
+
+      before = result
+    }
   })
 }

@@ -62,6 +62,10 @@ fn keeps_rules(design: Design, grid: Clues, cell: Cell) -> Bool {
 
 // Returns a design of up to `max_side` cells a side, with a mix of rules that may have no solution.
 pub fn random_design(edit rng: Rng, max_side: Int) -> Design {
+  design_file.parse(random_design_text(edit rng, max_side))
+}
+
+pub fn random_design_text(edit rng: Rng, max_side: Int) -> Text {
   rows = rng.between(2, max_side)
   columns = if rng.chance(0.7) { rows } else { rng.between(2, max_side) }
   top = max(rows, columns) + Int(rng.chance(0.2))
@@ -91,7 +95,7 @@ pub fn random_design(edit rng: Rng, max_side: Int) -> Design {
     })
   }
 
-  design_file.parse(lines.join("\n"))
+  lines.join("\n")
 }
 
 // Reads clues from a digit or a dot for each cell.
