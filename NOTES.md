@@ -14,8 +14,6 @@
 - **May one run print the same puzzle twice?** Taken as yes, with no warning, since each puzzle depends
   only on the seed and its number. It happens with small designs: 13 of 1,000 on a 4x4 with boxes.
   The alternative is to skip repeats, and stop with 1 when there are no more.
-- **If a puzzle can't be set, should all of the earlier ones be printed?** Now only whole batches of 256
-  are, so a failure at no. 60 prints nothing. The same seed with `--count 59` gives those.
 - **Does "thousands of trial solves a second" cover every design?** Taken as no. The samples do far
   more, but the largest grids don't (see Speed in README.md).
 
@@ -27,7 +25,8 @@
 5. A harder deduction is used only when no easier one applies.
 6. A puzzle's grade is that of the hardest deduction used.
 7. The page tells me every rule that I need to solve the puzzle, and its picture shows no other.
-8. The same design, seed and options give the same puzzles, on any number of cores.
+8. The same design, seed and options give the same puzzles, on any number of cores. A smaller count
+   prints the start of what a larger one prints, even if the larger run stops short.
 
 ## Other rules that a user would notice
 - `--grade` means exactly that grade. Without it, a puzzle has whatever grade it comes to.
@@ -35,8 +34,7 @@
   it, or if the fast solver can't tell within 2,000 guesses. So a puzzle may not have the fewest clues.
 - A puzzle has at least one empty cell, and may have no clues.
 - A search for a fill that runs out of guesses says so, and doesn't call the design impossible.
-- If a later puzzle can't be set, the program names it and stops with 1. Some earlier ones may have been
-  printed. It never says that a design may lack a fill or a grade that an earlier search has found.
+- A run never says that a design may lack a fill or a grade that an earlier search has found.
 - A region total may take away any of the sums inside the region that share no empty cell.
 - A step names a box or a cage by its first cell. If another of its kind has that cell, the step gives
   the box's corners, or all of the cage's cells.

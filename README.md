@@ -10,8 +10,9 @@ worked explanation.
     ./setter designs/killer.txt --grade hard --count 10 --seed 7 --html --no-answers > puzzles.html
 
 The HTML is for printing from a browser. The same design, seed and grade give the same puzzles, and
-each page shows its seed. `--help` lists the other options. It exits with 1 if it finds no puzzle,
-and with 2 for a mistake in the design or the command line, or if it can't read or write.
+each page shows its seed. `--help` lists the other options. If it can't set a puzzle, it prints
+all of the earlier ones, says why it stopped and exits with 1. It exits with 2 for a mistake in the
+design or the command line, or if it can't read or write.
 
 In HTML a cage has a dashed outline, and a sum whose digits may repeat has a zigzag one.
 

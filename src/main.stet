@@ -17,10 +17,8 @@ import ./step { Grade }
 import ./text_page { Sheet }
 import ./wording { Wording }
 
-// Puzzles are printed in whole batches of this many, until a batch has one that can't be set.
+// Puzzles are drafted several batches at a time, or fewer batches if they'd have too many cells.
 const batch_size = 256
-
-// This many batches are drafted together, or fewer if they'd have more than this many cells.
 const max_drafted_batches = 8
 const max_drafted_cells = 180_000
 
@@ -83,7 +81,6 @@ fn print_puzzles(workshop: Workshop, look: Look, first: Int, count: Size) -> Int
       :found(draft) => drafts.push(draft)
       :failed(failure) => {
         setback = Setback { number: first + drafts.size, failure }
-        drafts.truncate(drafts.size.round_down(batch_size))
         break
       }
     }
