@@ -251,3 +251,33 @@ test "one more puzzle adds a page, or else only a message" (seed: u32, is_html: 
     }
   })
 }
+
+fn no_new_puzzle(number: Int) -> Text {
+  "found no new puzzle for no. {number}. --attempts tries more grids"
+}
+
+test "a 4x4 doesn't print no. 81 again as no. 270" with scenarios {
+  with_tool(() => {
+    puzzles = puzzles_of(small, "--seed 1 -n 300")
+    expect puzzles.size == 300 and Set.of(puzzles).size == 300
+  })
+}
+
+test "a turned or relabeled puzzle is new, and a run stops when it finds only repeats"
+    with scenarios {
+  with_tool(() => {
+    square = "grid 2x2 digits 2\nrows\ncolumns"
+    expect puzzles_of(square, "--seed 1 -n 8")
+      == [".. .1", ".1 ..", ".2 ..", ".. 1.", "2. ..", "1. ..", ".. 2.", ".. .2"]
+    expect_stop(square, "--seed 1", 9, 8, no_new_puzzle(9))
+    expect_stop(square, "--seed 1 --attempts 2", 8, 4, no_new_puzzle(5))
+    expect_stop("grid 1x2 digits 2\nrise r1c1 r1c2", "--seed 1", 3, 1, no_new_puzzle(2))
+  })
+}
+
+test "the same clues with another total are a new puzzle" with scenarios {
+  with_tool(() => {
+    expect puzzles_of(one_sum, "--seed 1 -n 10")
+      == [".3 =4", "3. =5", "2. =3", "1. =4", ".. =6", ".. =2", ".2 =3", ".2 =4", "1. =3", "3. =4"]
+  })
+}
