@@ -1,7 +1,10 @@
 // These tests run the real main on a simulated machine.
 import random
 import server/scenarios { CommandResult, run_command }
+import ./design { Design }
 import ./plain
+import ./plain_page
+import ./puzzle { Puzzle }
 
 const small = "grid 4x4 digits 4\ntitle Small\nrows\ncolumns\nboxes 2x2\n"
 
@@ -279,5 +282,41 @@ test "the same clues with another total are a new puzzle" with scenarios {
   with_tool(() => {
     expect puzzles_of(one_sum, "--seed 1 -n 10")
       == [".3 =4", "3. =5", "2. =3", "1. =4", ".. =6", ".. =2", ".2 =3", ".2 =4", "1. =3", "3. =4"]
+  })
+}
+
+// What a run prints and why it stops, from the ticket's words. Each puzzle is set by itself.
+fn modeled_run(design: Design, request: Request, count: Int) -> (Text, Text?) {
+  var pages = "", printed = List<Puzzle>(), source = 0, left_out = 0
+  while printed.size < count {
+    number = printed.size + 1
+    if left_out == request.max_attempts { return (pages, no_new_puzzle(number)) }
+    source += 1
+    puzzle = setter.set(design, request, source) catch failure {
+      return (pages, describe(Setback { number, failure }, request.grade))
+    }
+
+    if printed.any(
+      other => other.clues == puzzle.clues and other.design.sums == puzzle.design.sums
+    ) {
+      left_out += 1
+    } else {
+      left_out = 0
+      pages.add(plain_page.page(puzzle, "Puzzle, no. {number} (seed {request.seed})", true))
+      printed.push(puzzle)
+    }
+  }
+
+  (pages, none)
+}
+
+test "a run prints the seed's puzzles in order, less the repeats" (seed: u32) with scenarios {
+  (design, request) = random_run(seed)
+  count = each(3, 30)
+  (stdout, message) = modeled_run(design_file.parse(design), request, count)
+  ending = if message is some(reason) { refusal(1, reason) } else { CommandResult { exit_code: 0 } }
+  with_tool(() => {
+    expect run_command("- {options_for(request)} -n {count}", input: design)
+      == CommandResult { ..ending, stdout }
   })
 }

@@ -28,6 +28,20 @@ status=0
 "$PROGRAM" latin --seed 1 -n 5 -g expert | cmp some -
 grep -q "found no expert puzzle for no. 6\." error
 
+# Repeats are left out across rounds of drafting, and one core stops where several do.
+printf 'grid 4x4 digits 4\nrows\ncolumns\nboxes 2x2\n' > small
+status=0
+"$PROGRAM" small --seed 1 -n 90000 --attempts 4 --no-answers > some 2> error || status=$?
+[ $status = 1 ]
+count=$(grep -c Grade some)
+[ "$count" -gt 5000 ]
+grep -q "found no new puzzle for no. $((count + 1))\." error
+[ "$(grep '^ [1-4] |' some | paste - - - - | sort -u | wc -l)" = "$count" ]
+STET_CORES=1 "$PROGRAM" small --seed 1 -n 90000 --attempts 4 --no-answers 2> other | cmp some -
+cmp error other
+"$PROGRAM" small --seed 1 -n "$count" --attempts 4 --no-answers > first
+cmp some first
+
 # It ends quietly when its reader does.
 { "$PROGRAM" "$designs/classic.txt" -n 600 2> error || echo $? > status; } | head -1 > /dev/null
 [ "$(cat status error)" = 141 ]
