@@ -11,9 +11,6 @@
   trial would give, which includes its limit of 2,000 guesses, below.
 - **How large can a grid be?** The spec gives no size. A mask has 16 bits, so digits go up to 16.
   A side has at most 32 cells, which is about what a printed page can show.
-- **May one run print the same puzzle twice?** Taken as yes, with no warning, since each puzzle depends
-  only on the seed and its number. It happens with small designs: 13 of 1,000 on a 4x4 with boxes.
-  The alternative is to skip repeats, and stop with 1 when there are no more.
 - **Does "thousands of trial solves a second" cover every design?** Taken as no. The samples do far
   more, but the largest grids don't (see Speed in README.md).
 
@@ -27,6 +24,7 @@
 7. The page tells me every rule that I need to solve the puzzle, and its picture shows no other.
 8. The same design, seed and options give the same puzzles, on any number of cores. A smaller count
    prints the start of what a larger one prints, even if the larger run stops short.
+9. No run prints the same puzzle twice.
 
 ## Other rules that a user would notice
 - `--grade` means exactly that grade. Without it, a puzzle has whatever grade it comes to.
@@ -34,6 +32,7 @@
   it, or if the fast solver can't tell within 2,000 guesses. So a puzzle may not have the fewest clues.
 - A puzzle has at least one empty cell, and may have no clues.
 - A search for a fill that runs out of guesses says so, and doesn't call the design impossible.
+- `--stats` counts the trials of the repeats that were left out, as it does those of rejected grids.
 - A run never says that a design may lack a fill or a grade that an earlier search has found.
 - A region total may take away any of the sums inside the region that share no empty cell.
 - A step names a box or a cage by its first cell. If another of its kind has that cell, the step gives

@@ -14,6 +14,10 @@ each page shows its seed. `--help` lists the other options. If it can't set a pu
 all of the earlier ones, says why it stopped and exits with 1. It exits with 2 for a mistake in the
 design or the command line, or if it can't read or write.
 
+A run leaves out each puzzle that has the same clues and totals as an earlier one. A turned, mirrored or
+relabeled puzzle counts as new. `--count` and the pages' numbers count only those that are printed. Once
+as many in a row have been left out as `--attempts` says, the run stops with 1.
+
 In HTML a cage has a dashed outline, and a sum whose digits may repeat has a zigzag one.
 
 ## Writing a design
@@ -87,6 +91,10 @@ The stock of 15,950 puzzles in test/load.sh takes about 3 seconds, and no run in
 about 8 MB. One puzzle of the largest size, 32x32, takes about 1.5 seconds. So can one of 16x16
 that's covered in sums whose digits may repeat. Those are only hundreds of trials a second.
 
+To find repeats, a run keeps every puzzle that it has printed. Each takes a byte for each cell and about
+60 more, so a million of 9x9 need about 150 MB. Repeats take as long to set as other puzzles, which slows
+a design that has few: for 500 expert puzzles, ladders.txt sets about 1,800.
+
 Each core runs the trials of 32 grids side by side, with a bitmask for each cell of each. A clue can go
 if the deductions find its digit again, which shows that there's still one solution. The fast solver
 searches only where its limit on guesses could change the puzzle, or to find a second solution sooner.
@@ -106,6 +114,10 @@ at the top of src/main.stet.
 - Its grade is that of the hardest deduction in its explanation.
 - It has the grid, the digits and each region, sum and rise that were read from the design, and no other
   rule. Fixed totals are unchanged.
+
+It's also proved, in src/book.stet, that no two puzzles in a run's book have the same clues and totals,
+and that adding to the book leaves its earlier puzzles as they are. That each is printed just once is
+only tested.
 
 On the way, it's proved that a board's positions always agree with its marks, and that the tables of
 peers, full regions and combinations are right for the design.
@@ -130,10 +142,12 @@ more cells than there are digits.
   of cores. Plain versions of the solver, the deductions, the setter and the text page are kept in
   the plain_*.tests files, and are compared with the fast code on the samples and on random designs.
   test/load.sh has checksums of their pages.
+- That a run leaves out nothing but repeats, stops when it should, and first prints just what a smaller
+  count would. Random runs are compared with a model, and with each smaller count.
 - Reading a design, and the wording and drawing of pages. test/printed.py solves HTML pages again from
   their pictures and sentences alone. It checks that the walls, tints, outlines and signs agree with the
-  sentences, and that the text page has the same clues, rules, answer and steps. It tries the samples at
-  every grade, grids of 16 digits only at easy, and 100 random designs, whose pages have to state just
-  the rules that were written. On 100 random drawings, it checks that no gap or color passes for a region.
-  It works out that grids of each proportion fit on a sheet. It reads the page's markup, and no test
-  shows it in a browser.
+  sentences, that only a sum with no repeats is dashed, and that the text page has the same clues, rules,
+  answer and steps. It tries the samples at every grade, grids of 16 digits only at easy, and 100 random
+  designs, whose pages have to state just the rules that were written. On 100 random drawings, it checks
+  that no gap or color passes for a region. It works out that grids of each proportion fit on a sheet. It
+  reads the page's markup, and no test shows it in a browser.

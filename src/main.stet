@@ -5,11 +5,12 @@ import cli
 import cores
 import io
 import system
+import ./book { Book, Count, Setback }
 import ./design { settles }
 import ./design_file
 import ./html_page
 import ./geometry { Geometry }
-import ./setter { Draft, Failure, Request, Workshop }
+import ./setter { Draft, Request, Workshop }
 import ./solver_rules { Rules }
 import ./stock
 import ./sweep_plan { Plan }
@@ -28,7 +29,6 @@ const written_cells = 150
 // Texts of one size can reuse each other's memory.
 const usual_text_size = 32_000
 
-type Count = Int where 1 <= it <= 1_000_000_000
 type Seed = Int where it >= 0
 
 // Sets number puzzles that have one solution and need no guessing.
@@ -57,9 +57,6 @@ claim before Sheet.add_page(_, _, puzzle, _, _) {
   any design_file.parse(_) returned drawn { settles(puzzle.design, drawn) }
 }
 
-// The first puzzle that couldn't be set.
-data Setback { number: Int, failure: Failure }
-
 data Look { is_html: Bool, with_answer: Bool, words: read Wording, sheet: read Sheet }
 
 fn add_page(edit out: Text, workshop: Workshop, look: Look, number: Int, draft: Draft) {
@@ -73,21 +70,11 @@ fn add_page(edit out: Text, workshop: Workshop, look: Look, number: Int, draft: 
   }
 }
 
-// Prints the puzzles from number `first` on, and returns how many trials they took.
-fn print_puzzles(workshop: Workshop, look: Look, first: Int, count: Size) -> Int {
-  var drafts = List<Draft>(), setback: Setback? = none
-  for ending in take stock.draft(workshop, first, count, cores.count()) {
-    match take ending {
-      :found(draft) => drafts.push(draft)
-      :failed(failure) => {
-        setback = Setback { number: first + drafts.size, failure }
-        break
-      }
-    }
-  }
-
+// Prints the book's pages from number `first` on.
+fn print_pages(workshop: Workshop, look: Look, book: Book, first: Int) {
+  end = book.page_count() + 1
   step = written_cells.ceil_div(workshop.design.cell_count())
-  starts = List.filled_by(drafts.size.ceil_div(step), at => at * step)
+  starts = List.filled_by((end - first).ceil_div(step), at => first + at * step)
   _ = cores.fold(
     starts,
     :in_order,
@@ -95,17 +82,14 @@ fn print_puzzles(workshop: Workshop, look: Look, first: Int, count: Size) -> Int
     start => {
       var out = ""
       out.reserve(usual_text_size)
-      for at in start..min(start + step, drafts.size) {
-        add_page(edit out, workshop, look, first + at, drafts[at])
+      for number in start..min(start + step, end) {
+        add_page(edit out, workshop, look, number, book.draft(number))
       }
 
       out
     },
     (edit _, take text) => io.write_stdout(text),
   )
-
-  if setback is some(reason) { fail reason }
-  drafts.sum(draft => draft.trial_count)
 }
 
 fn run(options: Options) {
@@ -124,17 +108,21 @@ fn run(options: Options) {
   geometry = Geometry.new(design)
   (rules, plan) = (Rules.new(design, geometry), Plan.new(design, geometry))
   workshop = Workshop.new(design, rules, plan, request)
-  var trial_count = 0
+  var book = Book.new(options.count, options.attempts)
   batch_count = max_drafted_cells / (batch_size * design.cell_count())
   step = batch_size * batch_count.clamp(1, max_drafted_batches)
-  for done in 0..options.count by step {
-    trial_count += print_puzzles(workshop, look, done + 1, min(step, options.count - done))
+  while not book.is_full() {
+    first = book.page_count() + 1
+    endings = stock.draft(workshop, book.next_source, min(step, book.wanted()), cores.count())
+    setback = book.extend(endings)
+    print_pages(workshop, look, book, first)
+    if setback is some(reason) { fail reason }
   }
 
   if options.stats {
     elapsed = Clock.monotonic() - start
     puzzles = options.count.with_noun("puzzle", "puzzles")
-    io.print_error("{puzzles}, {trial_count.with_commas()} trial solves, {elapsed.ms()} ms")
+    io.print_error("{puzzles}, {book.trial_count.with_commas()} trial solves, {elapsed.ms()} ms")
   }
 }
 
@@ -146,6 +134,7 @@ fn describe(setback: Setback, grade: Grade?) -> Text {
       "found no way to fill the grid, and there may be none. --guesses searches longer"
     :out_of_guesses(_) =>
       "the grid can be filled, but no. {number} ran out of guesses. --guesses searches longer"
+    :only_repeats => "found no new puzzle for no. {number}. --attempts tries more grids"
     :out_of_attempts => {
       kind = if grade is some(wanted) {
         "{wanted.name} puzzle"

@@ -38,6 +38,11 @@ pub type Puzzle {
   claim any step in @steps { step.technique == @hardest }
   claim every step in @steps { Int(step.technique) <= Int(@hardest) }
 
+// Two puzzles of one design are the same if they have the same clues and the same totals.
+pub spec fn are_same(a: Puzzle, b: Puzzle) -> Bool {
+  a.clues == b.clues and a.design.sums == b.design.sums
+}
+
 spec fn fills(step: Step, cell: Int) -> Bool {
   step.deduction.change is :place(at, _) and at == cell
 }
@@ -60,6 +65,9 @@ pub fn Puzzle.explain(
   take solution: List<Digit>,
 ) -> Puzzle? {
   proved require geometry.describes(design)
+  claim if result is some(puzzle) {
+    puzzle.clues == old clues and puzzle.solution == old solution
+  }
 
   if not design.open_sums.is_empty() or not design.is_solved_by(solution) {
     panic("the answer breaks a rule")

@@ -5,12 +5,12 @@
 // succeeds, so it depends only on the seed and its number.
 import random { Rng }
 import ./attempt { Attempt, Forecast }
-import ./design { Cell, Clues, Design, settles }
+import ./design { Cell, Clues, Design, settles, solves_clues }
 import ./digits { Digit }
 import ./geometry { Geometry }
 import ./history { History }
 import ./judge { Judge }
-import ./puzzle { Puzzle }
+import ./puzzle { Puzzle, are_same }
 import ./solver { Solver }
 import ./solver_rules { Rules }
 import ./step { Grade }
@@ -26,15 +26,21 @@ pub data Request {
   trial_guesses: Size = 2000,     // A trial that needs more is dropped, and its clue stays.
 }
 
-pub type Failure = no_solution | out_of_guesses(filled_count: Size) | out_of_attempts
+pub type Failure =
+  | no_solution
+  | out_of_guesses(filled_count: Size)
+  | out_of_attempts
+  | only_repeats  // A book has left out too many puzzles in a row.
 
 // A puzzle that has yet to be explained and checked. Many are held at once, so each cell is one
 // byte: its digit, with `clue_flag` added if it's a clue.
-pub type Draft { cells: List<u8>, pub readonly trial_count: Size }
+pub type Draft { cells: List<DraftCell> }
+
+type DraftCell = u8 where it < 2 * clue_flag
 
 const clue_flag = 32
 
-pub type Ending = found(Draft) | failed(Failure)
+pub type Ending = found(Draft, trial_count: Size) | failed(Failure)
 
 // Judging a forecast can take far longer than making it. So with its last few puzzles, a core
 // leaves that to `confirm`, and the cores can share the work.
@@ -96,13 +102,14 @@ pub fn set(design: Design, request: Request, number: Int) -> Puzzle {
   workshop = Workshop.new(design, rules, plan, request)
   var next: Int? = number
   match workshop.confirm(workshop.draft((_, _) => next.take())[0]) {
-    :found(draft) => workshop.finish(draft)
+    :found(draft, _) => workshop.finish(draft)
     :failed(failure) => fail failure
   }
 }
 
 pub fn Workshop.finish(self, draft: Draft) -> Puzzle {
   claim settles(result.design, @design)
+  claim is_draft_of(draft, result)
   claim if @request.grade is some(wanted) { result.grade() == wanted }
 
   solution: List<Digit> = draft.cells.map(cell => cell % clue_flag)
@@ -113,6 +120,33 @@ pub fn Workshop.finish(self, draft: Draft) -> Puzzle {
 
   if @request.grade is some(wanted) and puzzle.grade() != wanted { panic("the grade is wrong") }
   puzzle
+}
+
+pub spec fn is_draft_of(draft: Draft, puzzle: Puzzle) -> Bool {
+  draft.cells.size == puzzle.solution.size and every cell in 0..draft.cells.size {
+    draft.cells[cell]
+      == puzzle.solution[cell] + if puzzle.clues[cell] is none { 0 } else { clue_flag }
+  }
+}
+
+// A draft holds the answer in place of the totals. But a puzzle has only one answer, so repeats can
+// be found by comparing drafts.
+pub proof fn same_puzzle_same_draft(
+  drawn: Design,
+  a: Draft,
+  first: Puzzle,
+  b: Draft,
+  second: Puzzle,
+) {
+  require settles(first.design, drawn), is_draft_of(a, first)
+  require settles(second.design, drawn), is_draft_of(b, second)
+  require are_same(first, second)
+
+  claim a == b
+
+  prove solves_clues(first.design, first.clues, second.solution)
+  prove first.solution == second.solution
+  prove every cell in 0..a.cells.size { a.cells[cell] == b.cells[cell] }
 }
 
 // Drafts the puzzles whose numbers `next` gives, and returns them in any order. It tells `next` how
@@ -142,11 +176,11 @@ fn Workshop.judge(self) -> Judge {
 }
 
 fn found(index: Size, attempt: Attempt, clues: Clues) -> Ending {
-  cells = List.filled_by(clues.size, cell => {
+  cells: List<DraftCell> = List.filled_by(clues.size, cell => {
     u8(attempt.solution[cell] + clue_flag * Int(clues[cell] is not none))
   })
 
-  :found(Draft { cells, trial_count: (index + 1) * cells.size })
+  :found(Draft { cells }, (index + 1) * clues.size)
 }
 
 fn Workshop.work(self, may_leave_judging: Bool, next: fn(Size, Bool) -> Int?) -> List<Result> {

@@ -84,10 +84,11 @@ fn compare(design: Design, request: Request, count: Int) {
       continue
     }
 
-    :found(draft) = workshop.confirm(result) else panic("the plain setter found a puzzle")
+    :found(draft, trial_count) =
+      workshop.confirm(result) else panic("the plain setter found a puzzle")
     puzzle = workshop.finish(draft)
     expect puzzle.solution == expected.puzzle.solution and puzzle.clues == expected.puzzle.clues
-    expect draft.trial_count == expected.trial_count
+    expect trial_count == expected.trial_count
   }
 }
 

@@ -14,19 +14,26 @@ sed -n 's/^Classic, no\. \([0-9]*\) .*/\1/p' first | diff expected -
 "$PROGRAM" "$designs/classic.txt" --seed 1 -n 2100 -g medium > first
 STET_CORES=1 "$PROGRAM" "$designs/classic.txt" --seed 1 -n 2100 -g medium | cmp first -
 
-# Every puzzle before the first that can't be set is printed.
-status=0
-"$PROGRAM" "$designs/ladders.txt" --seed 2 -n 900 -g medium --attempts 2 > some 2> error || status=$?
-[ $status = 1 ]
-[ "$(grep -c Answer some)" = 513 ]
-grep -q "found no medium puzzle for no. 514\." error
+# Every puzzle before the first that can't be set is printed, as a smaller count prints it.
+stops_after() {
+  count=$1 reason=$2
+  shift 2
+  status=0
+  "$PROGRAM" "$@" -n 9000 > some 2> error || status=$?
+  [ $status = 1 ]
+  [ "$(grep -c Answer some)" = "$count" ]
+  grep -q "found no $reason puzzle for no. $((count + 1))\." error
+  "$PROGRAM" "$@" -n "$count" > first
+  cmp some first
+}
 
 printf 'grid 6x6 digits 6\nrows\ncolumns\n' > latin
-status=0
-"$PROGRAM" latin --seed 1 -n 100 -g expert > some 2> error || status=$?
-[ $status = 1 ]
-"$PROGRAM" latin --seed 1 -n 5 -g expert | cmp some -
-grep -q "found no expert puzzle for no. 6\." error
+stops_after 5 expert latin --seed 1 -g expert
+stops_after 6230 medium "$designs/classic.txt" --seed 2 -g medium --attempts 25
+stops_after 195 new "$designs/ladders.txt" --seed 2 -g medium --attempts 2
+
+# This fails at the seed's 198th puzzle, after five repeats.
+stops_after 192 medium "$designs/ladders.txt" --seed 20 -g medium --attempts 2
 
 # Repeats are left out across rounds of drafting, and one core stops where several do.
 printf 'grid 4x4 digits 4\nrows\ncolumns\nboxes 2x2\n' > small
