@@ -144,9 +144,9 @@ pub proof fn same_puzzle_same_draft(
 
   claim a == b
 
+  // The second's answer solves the first, which has no other.
   prove solves_clues(first.design, first.clues, second.solution)
   prove first.solution == second.solution
-  prove every cell in 0..a.cells.size { a.cells[cell] == b.cells[cell] }
 }
 
 // Drafts the puzzles whose numbers `next` gives, and returns them in any order. It tells `next` how
