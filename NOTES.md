@@ -1,18 +1,7 @@
 # Notes
 
 ## Open questions about the spec
-- **What happens to a puzzle that has one solution, but that the named deductions can't finish?**
-  The title says "without guessing", so it's never printed. A clue stays if they can't do without it.
-- **May a digit repeat among cells that total a sum?** The spec doesn't say, so the editor chooses:
-  it may in a `sum`, and may not in a `cage`.
-- **Are cells that touch at a corner neighbors?** Taken as no. Neighbors share a side.
-- **Does the fast solver have to search in every trial?** Taken as no. Where narrowing the masks finds
-  the removed digit again, that is the check of uniqueness. The puzzles are those that a search in every
-  trial would give, which includes its limit of 2,000 guesses, below.
-- **How large can a grid be?** The spec gives no size. A mask has 16 bits, so digits go up to 16.
-  A side has at most 32 cells, which is about what a printed page can show.
-- **Does "thousands of trial solves a second" cover every design?** Taken as no. The samples do far
-  more, but the largest grids don't (see Speed in README.md).
+None.
 
 ## Rules that must always hold
 1. Every printed puzzle has exactly one solution.
@@ -28,10 +17,7 @@
 
 ## Other rules that a user would notice
 - `--grade` means exactly that grade. Without it, a puzzle has whatever grade it comes to.
-- Each clue is tried once. It stays if the puzzle would have a second solution or be too hard without
-  it, or if the fast solver can't tell within 2,000 guesses. So a puzzle may not have the fewest clues.
 - A puzzle has at least one empty cell, and may have no clues.
-- A search for a fill that runs out of guesses says so, and doesn't call the design impossible.
 - `--stats` counts the trials of the repeats that were left out, as it does those of rejected grids.
 - A run never says that a design may lack a fill or a grade that an earlier search has found.
 - A region total may take away any of the sums inside the region that share no empty cell.
@@ -45,3 +31,14 @@
 - In HTML, a large grid is shrunk to fit on one sheet of A4 or Letter.
 - Boxes and drawn regions have walls. But if a gap between them could pass for a region that the design
   lacks, the last region beside it has none. A gap of one cell can't, nor can one of more cells than digits.
+
+The owner has settled these:
+- A puzzle that the named deductions can't finish is never printed, even if it has one solution.
+- A digit may repeat in a `sum`, and may not in a `cage`.
+- Neighbors share a side. Cells that touch at a corner aren't neighbors.
+- The fast solver needn't search in every trial. The puzzles are those that such a search would give.
+- Each clue is tried once. It stays if the puzzle would have a second solution or be too hard without
+  it, or if the fast solver can't tell within 2,000 guesses. So a puzzle may not have the fewest clues.
+- Digits go up to 16, and a side has at most 32 cells.
+- The largest designs may do fewer than thousands of trials a second (see Speed in README.md).
+- A search that gives up may say that "there may be none". It doesn't call the design impossible.
