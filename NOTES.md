@@ -14,11 +14,26 @@ None.
 8. The same design, seed and options give the same puzzles, on any number of cores. A smaller count
    prints the start of what a larger one prints, even if the larger run stops short.
 9. No run prints the same puzzle twice.
+10. Every printed puzzle has the symmetry, the drawn clues and empty cells, and the number of clues that
+    I asked for.
+11. Whatever I'm told about my own puzzle is true.
 
 ## Other rules that a user would notice
 - `--grade` means exactly that grade. Without it, a puzzle has whatever grade it comes to.
 - A puzzle has at least one empty cell, and may have no clues.
 - `--stats` counts the trials of the repeats that were left out, as it does those of rejected grids.
+- For each grid, `--stats` counts a trial for each set of partners that's left to the setter, and one for
+  all of the cells that have to be empty. My own puzzle takes no trials.
+- With a range of counts, the setter removes clues toward the low end.
+- The cells that have to be empty are emptied first, all at once. Only the deductions judge that, so the
+  limit of 2,000 guesses doesn't apply. A count may settle cells too, as an even one does the center of a
+  half-turn 9x9.
+- A drawing that has a `*` isn't my own puzzle, even if partners settle every `*`.
+- My own puzzle is printed whenever the deductions finish it, however small `--guesses` is. Otherwise
+  `--guesses` limits the search for a solution, and then the search for a second. The seed affects neither.
+- My own puzzle is one page. With a larger `--count`, the run prints it and stops as it does for repeats.
+- `symmetry` and `clues` can still be labels. A row that starts with one ends a drawing only if it's a
+  whole rule, or has the wrong number of labels.
 - A run never says that a design may lack a fill or a grade that an earlier search has found.
 - A region total may take away any of the sums inside the region that share no empty cell.
 - A step names a box or a cage by its first cell. If another of its kind has that cell, the step gives
@@ -37,8 +52,9 @@ The owner has settled these:
 - A digit may repeat in a `sum`, and may not in a `cage`.
 - Neighbors share a side. Cells that touch at a corner aren't neighbors.
 - The fast solver needn't search in every trial. The puzzles are those that such a search would give.
-- Each clue is tried once. It stays if the puzzle would have a second solution or be too hard without
-  it, or if the fast solver can't tell within 2,000 guesses. So a puzzle may not have the fewest clues.
+- Each clue is tried once, together with its partners. They stay if the puzzle would go below the count,
+  have a second solution or be too hard without them, or if the fast solver can't tell within 2,000
+  guesses. So a puzzle may not have the fewest clues.
 - Digits go up to 16, and a side has at most 32 cells.
 - The largest designs may do fewer than thousands of trials a second (see Speed in README.md).
 - A search that gives up may say that "there may be none". It doesn't call the design impossible.
