@@ -1,11 +1,12 @@
-// One try at a puzzle: a filled grid, and what becomes of each clue in its turn.
+// One try at a puzzle: a filled grid, and what becomes of each clue in its turn. A trial is of a
+// clue together with its partners.
 import ./design { Cell }
 import ./digits { Digit }
 import ./step { Grade }
 
 pub data Attempt {
   solution: List<Digit>,
-  order: List<Cell>,  // in which the clues are tried
+  order: List<Cell>,  // in which the clues are tried, with one cell for each set of partners
   seed: u64,          // for the fast solver's guesses in the trials
 }
 

@@ -22,6 +22,13 @@ pub data Sum { cells: List<Cell>, total: Int }
 // Two neighbors, of which `high` holds the larger digit.
 pub data Rise { low: Cell, high: Cell }
 
+// A move that carries each clue onto a clue. Only a square grid has a quarter-turn.
+pub table Symmetry | word: Str {
+  half_turn        | "half-turn"
+  quarter_turn     | "quarter-turn"
+  mirror           | "mirror"
+}
+
 pub data Design {
   title: Text = "Puzzle",
   rows: Side,
@@ -31,14 +38,38 @@ pub data Design {
   sums: List<Sum> = [],
   open_sums: List<List<Cell>> = [],  // Their totals are read off once the grid has been filled.
   rises: List<Rise> = [],
+  symmetry: Symmetry? = none,
 }
 
 pub fn Design.cell_count(self) -> Size { @rows * @columns }
+
+pub fn Design.cells(self) -> List<Cell> { List.filled_by(@cell_count(), cell => cell) }
 
 pub fn Design.cell_name(self, cell: Cell) -> Text { "r{cell / @columns + 1}c{cell % @columns + 1}" }
 
 pub fn Design.are_neighbors(self, a: Cell, b: Cell) -> Bool {
   (a / @columns - b / @columns).abs() + (a % @columns - b % @columns).abs() == 1
+}
+
+// Returns the cell and those that the symmetry carries it onto, in rising order.
+pub fn Design.partners(self, cell: Cell) -> List<Cell> {
+  var found: List<Cell> = [cell], next = @moved(cell)
+  while next != cell {
+    found.push(next)
+    next = @moved(next)
+  }
+
+  found.sorted()
+}
+
+fn Design.moved(self, cell: Cell) -> Cell {
+  (row, column) = (cell / @columns, cell % @columns)
+  symmetry = @symmetry else return cell
+  match symmetry {
+    :half_turn => @cell_count() - 1 - cell
+    :quarter_turn => column * @columns + @columns - 1 - row
+    :mirror => row * @columns + @columns - 1 - column
+  }
 }
 
 // Whether the sum of these cells is stated and drawn as one in which no digit repeats.

@@ -44,3 +44,12 @@ test "neighbors share a side" {
 }
 
 expect sample().cell_name(5) == "r2c3"
+
+test "partners are the cells that the symmetry carries onto each other" {
+  expect sample().partners(4) == [4]
+  expect Design { ..sample(), symmetry: :half_turn }.partners(4) == [1, 4]
+  mirrored = Design { ..sample(), symmetry: :mirror }
+  expect mirrored.partners(5) == [3, 5] and mirrored.partners(4) == [4]
+  turned = Design { rows: 4, columns: 4, top_digit: 4, symmetry: :quarter_turn }
+  expect turned.partners(7) == [1, 7, 8, 14]
+}

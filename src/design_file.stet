@@ -1,5 +1,5 @@
 // Reads the text in which an editor writes a design. README.md describes the format.
-import ./design { Cell, Design, Region, RegionKind, Rise, Side, Sum, max_side }
+import ./design { Cell, Design, Region, RegionKind, Rise, Side, Sum, Symmetry, max_side }
 import ./digits { Digit, max_digit }
 
 // Every byte that isn't UTF-8 is read as this, so labels that differed would seem the same.
@@ -7,7 +7,7 @@ const lost_character = "\u{fffd}"
 
 pub data Mistake { line_number: Size, message: Text }
 
-// The words that start a rule. None of them can start a row of a drawing.
+// The words that start a rule.
 type Keyword =
   | grid
   | title
@@ -21,6 +21,7 @@ type Keyword =
   | rise
   | regions
   | cages
+  | symmetry
 
 type Reader { lines: List<Str>, line_number: Size = 0 }
 
@@ -82,6 +83,7 @@ fn Reader.statement(edit self, edit design: Design, words: [Text]) {
       @add_region(edit design, :drawn, cells)
     }
     (some(:cages), []) => for cells in @drawing(design) { @add_cage(edit design, "?", cells) }
+    (some(:symmetry), [word]) => @set_symmetry(edit design, word)
     else => fail @mistake("this isn't a rule: {words.join(" ")}")
   }
 }
@@ -91,6 +93,20 @@ fn Reader.title(self, words: [Text]) -> Text {
   if title.chars.any(c => c.is_unsafe_to_print()) { fail @mistake("the title can't be printed") }
   title
 }
+
+fn Reader.set_symmetry(self, edit design: Design, word: Str) {
+  if design.symmetry is not none { fail @mistake("this is a second symmetry line") }
+  symmetry = parse_symmetry(word)
+    else fail @mistake("expected a symmetry of half-turn, quarter-turn or mirror, not {word}")
+
+  if symmetry == :quarter_turn and design.rows != design.columns {
+    fail @mistake("only a square grid can have quarter-turn symmetry")
+  }
+
+  design.symmetry = symmetry
+}
+
+fn parse_symmetry(word: Str) -> Symmetry? { Symmetry.all.first_where(each => each.word == word) }
 
 fn Reader.size(self, word: Str) -> (Side, Side) {
   parse_size(word)
@@ -145,8 +161,8 @@ fn Reader.drawing(edit self, design: Design) -> List<List<Cell>> {
   var groups = Map<Text, List<Cell>>()
   for row in 0..design.rows {
     labels = @next_words() else fail @mistake("the drawing ends before row {row + 1}")
-    if Keyword.from_name(labels[0]) is some(keyword) {
-      fail @mistake("the drawing ends before row {row + 1}, since {keyword.name} starts a rule")
+    if is_rule(labels, design.columns) {
+      fail @mistake("the drawing ends before row {row + 1}, since {labels[0]} starts a rule")
     }
 
     if labels.size != design.columns {
@@ -163,6 +179,17 @@ fn Reader.drawing(edit self, design: Design) -> List<List<Cell>> {
   }
 
   groups.values()
+}
+
+// A keyword can't start a row of a drawing. But those that choose the clues came later, and designs
+// may have them as labels.
+fn is_rule(words: [Text], row_size: Side) -> Bool {
+  keyword = Keyword.from_name(words[0]) else return false
+  match keyword {
+    :symmetry =>
+      words.size != row_size or (words.size == 2 and parse_symmetry(words[1]) is not none)
+    else => true
+  }
 }
 
 fn Reader.add_region(self, edit design: Design, kind: RegionKind, take cells: List<Cell>) {

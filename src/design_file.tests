@@ -83,6 +83,18 @@ test complaint {
   "grid 4x4 digits 4\ntitle \u{1b}[2J"       => "2: the title can't be printed"
 }
 
+test complaint {
+  "grid 4x5 digits 5\nsymmetry half-turn"               => "none"
+  "grid 4x5 digits 5\nsymmetry quarter-turn"            => "2: only a square grid can have quarter-turn symmetry"
+  "grid 4x4 digits 4\nsymmetry half_turn"               => "2: expected a symmetry of half-turn, quarter-turn or mirror, not half_turn"
+  "grid 4x4 digits 4\nsymmetry"                         => "2: this isn't a rule: symmetry"
+  "grid 4x4 digits 4\nsymmetry mirror\nsymmetry mirror" => "3: this is a second symmetry line"
+}
+
+test "a word that chooses the clues can still be a label" {
+  expect parse("grid 1x2 digits 2\ncages\nsymmetry symmetry").open_sums == [[0, 1]]
+}
+
 test "a drawing that's a row short doesn't take the next rule for its last row" {
   // A row that starts with # is a comment.
   row = each("", "# # c c")
@@ -93,6 +105,7 @@ test "a drawing that's a row short doesn't take the next rule for its last row" 
 const every_kind_of_line = [
   "grid 2x2 digits 9", "title Two words", "rows", "columns", "boxes 1x1", "diagonals",
   "region r1c1 r2c1", "sum 5 r1c1 r2c1", "cage ? r1c1", "rise r1c1-r2c1", "regions", "cages",
+  "symmetry mirror",
 ]
 
 test "a short drawing is refused at the line after it, whatever that is" {

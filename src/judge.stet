@@ -9,18 +9,31 @@ import ./board { Board }
 import ./design { Cell, Clues, Design }
 import ./digits { DigitSet, at_most, lowest, only }
 import ./history { History }
+import ./pattern { Pattern }
 import ./reasoning
 import ./solver { Outcome, Solver }
 import ./solver_rules { Rules }
 import ./step { Grade }
 
-pub type Judge { design: read Design, rules: read Rules, wanted: Grade?, trial_guesses: Size }
+pub type Judge {
+  design: read Design,
+  rules: read Rules,
+  pattern: read Pattern,
+  wanted: Grade?,
+  trial_guesses: Size,
+}
   claim @rules.geometry.describes(@design)
 
-pub fn Judge.new(design: Design, rules: Rules, wanted: Grade?, trial_guesses: Size) -> Judge {
+pub fn Judge.new(
+  design: Design,
+  rules: Rules,
+  pattern: Pattern,
+  wanted: Grade?,
+  trial_guesses: Size,
+) -> Judge {
   proved require rules.geometry.describes(design)
 
-  Judge { design, rules, wanted, trial_guesses }
+  Judge { design, rules, pattern, wanted, trial_guesses }
 }
 
 // The clues partway through an attempt, as the fast solver takes them.
@@ -41,15 +54,22 @@ fn Judge.replay(self, attempt: Attempt) -> Replay {
   }
 }
 
-inline fn Replay.set_clue(edit self, cell: Cell, is_clue: Bool) {
-  @given[cell] = if is_clue { @answer[cell] } else { @all_digits }
+inline fn Replay.set_clues(edit self, cells: [Cell], are_clues: Bool) {
+  for cell in cells {
+    @given[cell] = if are_clues { @answer[cell] } else { @all_digits }
+  }
 }
 
-// The puzzle had one solution with the clue, so any second one has to differ in its cell, and the
-// search looks only for that.
-fn Replay.try_without(edit self, edit solver: Solver, cell: Cell, max_guesses: Size) -> Outcome {
-  @set_clue(cell, false)
-  solver.solve_without(edit @history, @given, cell, lowest(@answer[cell]), max_guesses)
+// Removes the clues in turn. The puzzle had one solution with each, so any second one has to differ
+// in its cell, and the search looks only for that.
+fn Replay.try_without(edit self, edit solver: Solver, cells: [Cell], max_guesses: Size) -> Outcome {
+  for cell in cells {
+    @given[cell] = @all_digits
+    outcome = solver.solve_without(edit @history, @given, cell, lowest(@answer[cell]), max_guesses)
+    if outcome != :impossible { return outcome }
+  }
+
+  :impossible
 }
 
 // Returns the clues, unless the attempt is of no use.
@@ -62,37 +82,38 @@ pub fn Judge.clues(self, edit solver: Solver, attempt: Attempt, forecast: Foreca
     last = @last_guessing(edit solver, attempt, critical) else -1
     var replay = @replay(attempt)
     for trial, cell in attempt.order[..last + 1] {
-      verdict = verdicts[trial]
+      (verdict, partners) = (verdicts[trial], @pattern.partners[cell][..])
       if verdict != :obvious {
-        outcome = replay.try_without(edit solver, cell, @trial_guesses)
+        outcome = replay.try_without(edit solver, partners, @trial_guesses)
         if verdict != :kept and outcome != :impossible {
-          replay.set_clue(cell, true)
-          clues = clues_after(attempt, verdicts[..trial])
+          replay.set_clues(partners, true)
+          clues = @clues_after(attempt, verdicts[..trial])
           return @one_by_one(edit solver, edit replay, attempt, clues, trial + 1)
         }
       }
 
-      replay.set_clue(cell, verdict == :kept)
+      replay.set_clues(partners, verdict == :kept)
     }
   }
 
-  if is_wanted { clues_after(attempt, verdicts) } else { none }
+  if is_wanted { @clues_after(attempt, verdicts) } else { none }
 }
 
 pub fn Judge.clues_without_forecast(self, edit solver: Solver, attempt: Attempt) -> Clues? {
   solver.set_totals(@design.totals_in(attempt.solution))
   var replay = @replay(attempt)
-  @one_by_one(edit solver, edit replay, attempt, clues_after(attempt, []), 0)
+  @one_by_one(edit solver, edit replay, attempt, @clues_after(attempt, []), 0)
 }
 
 pub fn Judge.wants(self, grade: Grade?) -> Bool {
   grade is not none and (@wanted is none or @wanted == grade)
 }
 
-fn clues_after(attempt: Attempt, verdicts: [Verdict]) -> Clues {
+fn Judge.clues_after(self, attempt: Attempt, verdicts: [Verdict]) -> Clues {
   var clues: Clues = attempt.solution.map(digit => some(digit))
   for trial, verdict in verdicts {
-    if verdict != :kept { clues[attempt.order[trial]] = none }
+    if verdict == :kept { continue }
+    for cell in @pattern.partners[attempt.order[trial]] { clues[cell] = none }
   }
 
   clues
@@ -102,14 +123,16 @@ fn clues_after(attempt: Attempt, verdicts: [Verdict]) -> Clues {
 // one doesn't depend on the earlier trials.
 fn Judge.last_guessing(self, edit solver: Solver, attempt: Attempt, verdicts: [Verdict]) -> Size? {
   var replay = @replay(attempt)
-  for trial, verdict in verdicts { replay.set_clue(attempt.order[trial], verdict == :kept) }
-  for trial, verdict in reverse verdicts {
-    cell = attempt.order[trial]
-    if verdict == :deduced and replay.try_without(edit solver, cell, 0) != :impossible {
-      return trial
-    }
+  for trial, verdict in verdicts {
+    replay.set_clues(@pattern.partners[attempt.order[trial]], verdict == :kept)
+  }
 
-    replay.set_clue(cell, true)
+  for trial, verdict in reverse verdicts {
+    partners = @pattern.partners[attempt.order[trial]]
+    replay.set_clues(partners, true)
+    if verdict != :deduced { continue }
+    if replay.try_without(edit solver, partners, 0) != :impossible { return trial }
+    replay.set_clues(partners, true)
   }
 
   none
@@ -128,12 +151,13 @@ fn Judge.one_by_one(
   design = @design.with_totals(solution)
   ceiling = @wanted else :expert
   for cell in attempt.order[first..] {
-    clues[cell] = none
-    is_unique = replay.try_without(edit solver, cell, @trial_guesses) == :impossible
+    partners = @pattern.partners[cell]
+    for each in partners { clues[each] = none }
+    is_unique = replay.try_without(edit solver, partners, @trial_guesses) == :impossible
     if not is_unique
         or reasoning.solve(Board.new(design, @rules.geometry, clues), ceiling) is none {
-      clues[cell] = solution[cell]
-      replay.set_clue(cell, true)
+      for each in partners { clues[each] = solution[each] }
+      replay.set_clues(partners, true)
     }
   }
 

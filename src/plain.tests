@@ -1,6 +1,6 @@
 // A slow and obvious solver, and random designs, for the other tests to share.
 import random { Rng }
-import ./design { Cell, Clues, Design }
+import ./design { Cell, Clues, Design, Symmetry }
 import ./design_file
 import ./digits { Digit, DigitSet, highest, lowest, only }
 
@@ -96,6 +96,11 @@ pub fn random_design_text(edit rng: Rng, max_side: Int) -> Text {
   }
 
   lines.join("\n")
+}
+
+pub fn random_symmetry(edit rng: Rng, design: Design) -> Symmetry? {
+  fitting = Symmetry.all.filter(each => each != :quarter_turn or design.rows == design.columns)
+  if rng.chance(0.8) { rng.choice(fitting) } else { none }
 }
 
 // Reads clues from a digit or a dot for each cell.

@@ -14,6 +14,7 @@ pub data Success { puzzle: Puzzle, trial_count: Size }
 pub fn set(design: Design, request: Request, number: Int) -> Success {
   var rng = random.stream(request.seed, number), trial_count = 0
   geometry = Geometry.new(design)
+  sets = partner_sets(design)
   var filler = PlainSolver.new(design, geometry, random.new(rng.next()))
   for filled_count in 0..request.max_attempts {
     solution = match filler.fill(request.max_guesses) {
@@ -23,8 +24,8 @@ pub fn set(design: Design, request: Request, number: Int) -> Success {
     }
 
     settled = design.with_totals(solution)
-    clues = remove_clues(settled, geometry, solution, request, edit rng)
-    trial_count += clues.size
+    clues = remove_clues(settled, geometry, solution, sets, request, edit rng)
+    trial_count += sets.size
 
     puzzle = Puzzle.explain(settled, geometry, clues, solution) else continue
     if request.grade is none or request.grade == puzzle.grade() {
@@ -35,27 +36,53 @@ pub fn set(design: Design, request: Request, number: Int) -> Success {
   fail Failure.out_of_attempts
 }
 
-// Tries each clue once, in a random order. The puzzle has one solution before each trial, so any
-// second one has to differ in the cell that was just emptied, and the trial looks only for that.
+// Each set is in rising order, and so are their first cells.
+pub fn partner_sets(design: Design) -> List<List<Cell>> {
+  var sets = List<List<Cell>>()
+  for cell in 0..design.cell_count() {
+    (top, left) = (cell / design.columns, cell % design.columns)
+    (bottom, right) = (design.rows - 1 - top, design.columns - 1 - left)
+    others: List<(Int, Int)> = match design.symmetry {
+      none => []
+      some(:half_turn) => [(bottom, right)]
+      some(:quarter_turn) => [(left, bottom), (bottom, right), (right, top)]
+      some(:mirror) => [(top, right)]
+    }
+
+    var cells: List<Cell> = [cell]
+    for (row, column) in others { cells.push_unique(row * design.columns + column) }
+    sets.push_unique(cells.sorted())
+  }
+
+  sets
+}
+
+// Tries each set of clues once, in a random order. The puzzle has one solution before each cell is
+// emptied, so any second one has to differ in that cell, and the trial looks only for that.
 fn remove_clues(
   design: Design,
   geometry: Geometry,
   solution: [Digit],
+  sets: [List<Cell>],
   request: Request,
   edit rng: Rng,
 ) -> Clues {
   ceiling = request.grade else :expert
   var clues: Clues = solution.map(digit => some(digit))
-  var order: List<Cell> = List.filled_by(solution.size, cell => cell)
+  var order = copy sets
   rng.shuffle(edit order)
 
   var solver = PlainSolver.new(design, geometry, random.new(rng.next()))
-  for cell in order {
-    clues[cell] = none
-    is_unique =
-      solver.solve_without(clues, cell, solution[cell], request.trial_guesses) == :impossible
+  for cells in order {
+    var is_unique = true
+    for cell in cells {
+      clues[cell] = none
+      is_unique = is_unique
+        and solver.solve_without(clues, cell, solution[cell], request.trial_guesses) == :impossible
+    }
+
     if not is_unique or reasoning.solve(Board.new(design, geometry, clues), ceiling) is none {
-      clues[cell] = solution[cell]
+      for cell in cells { clues[cell] = solution[cell] }
     }
   }
 

@@ -5,11 +5,12 @@
 // succeeds, so it depends only on the seed and its number.
 import random { Rng }
 import ./attempt { Attempt, Forecast }
-import ./design { Cell, Clues, Design, settles, solves_clues }
+import ./design { Clues, Design, settles, solves_clues }
 import ./digits { Digit }
 import ./geometry { Geometry }
 import ./history { History }
 import ./judge { Judge }
+import ./pattern { Pattern, is_as_asked }
 import ./puzzle { Puzzle, are_same }
 import ./solver { Solver }
 import ./solver_rules { Rules }
@@ -55,6 +56,7 @@ pub type Workshop {
   pub readonly design: read Design,
   rules: read Rules,
   plan: read Plan,
+  pattern: Pattern,
   pub readonly request: Request,
 }
   claim @rules.geometry.describes(@design) and @plan.geometry.describes(@design)
@@ -62,7 +64,7 @@ pub type Workshop {
 pub fn Workshop.new(design: Design, rules: Rules, plan: Plan, request: Request) -> Workshop {
   proved require rules.geometry.describes(design), plan.geometry.describes(design)
 
-  Workshop { design, rules, plan, request }
+  Workshop { design, rules, plan, pattern: Pattern.new(design), request }
 }
 
 // A puzzle that's being set.
@@ -110,6 +112,7 @@ pub fn set(design: Design, request: Request, number: Int) -> Puzzle {
 pub fn Workshop.finish(self, draft: Draft) -> Puzzle {
   claim settles(result.design, @design)
   claim is_draft_of(draft, result)
+  claim is_as_asked(@design, result.clues)
   claim if @request.grade is some(wanted) { result.grade() == wanted }
 
   solution: List<Digit> = draft.cells.map(cell => cell % clue_flag)
@@ -119,6 +122,7 @@ pub fn Workshop.finish(self, draft: Draft) -> Puzzle {
     else panic("the deductions can't finish a puzzle")
 
   if @request.grade is some(wanted) and puzzle.grade() != wanted { panic("the grade is wrong") }
+  if not is_as_asked(@design, puzzle.clues) { panic("the clues aren't those asked for") }
   puzzle
 }
 
@@ -161,7 +165,7 @@ pub fn Workshop.confirm(self, take result: Result) -> Ending {
     :likely(unjudged) => {
       var solver = Solver.new(@rules)
       if @judge().clues(edit solver, unjudged.attempt, unjudged.forecast) is some(clues) {
-        return found(unjudged.index, unjudged.attempt, clues)
+        return @found(unjudged.index, unjudged.attempt, clues)
       }
 
       // The fast solver gave up on a trial, and that spoiled the attempt.
@@ -172,15 +176,15 @@ pub fn Workshop.confirm(self, take result: Result) -> Ending {
 }
 
 fn Workshop.judge(self) -> Judge {
-  Judge.new(@design, @rules, @request.grade, @request.trial_guesses)
+  Judge.new(@design, @rules, @pattern, @request.grade, @request.trial_guesses)
 }
 
-fn found(index: Size, attempt: Attempt, clues: Clues) -> Ending {
+fn Workshop.found(self, index: Size, attempt: Attempt, clues: Clues) -> Ending {
   cells: List<DraftCell> = List.filled_by(clues.size, cell => {
     u8(attempt.solution[cell] + clue_flag * Int(clues[cell] is not none))
   })
 
-  :found(Draft { cells }, (index + 1) * clues.size)
+  :found(Draft { cells }, (index + 1) * @pattern.free.size)
 }
 
 fn Workshop.work(self, may_leave_judging: Bool, next: fn(Size, Bool) -> Int?) -> List<Result> {
@@ -190,7 +194,7 @@ fn Workshop.work(self, may_leave_judging: Bool, next: fn(Size, Bool) -> Int?) ->
     judge: @judge(),
     solver: Solver.new(@rules),
     trials: if trials.can_forecast(@design, grade else :expert) {
-      Trials.new(@design, @rules, @plan, grade)
+      Trials.new(@design, @rules, @plan, @pattern, grade)
     } else {
       none
     },
@@ -266,7 +270,7 @@ fn Worker.fill(edit self, at: Size) -> Attempt {
     :gave_up => fail Failure.out_of_guesses(job.started - 1)
   }
 
-  var order: List<Cell> = List.filled_by(solution.size, cell => cell)
+  var order = copy @workshop.pattern.free
   job.rng.shuffle(edit order)
   Attempt { solution, order, seed: job.rng.next() }
 }
@@ -295,7 +299,7 @@ fn Worker.free(edit self, at: Size, lane: Lane) {
 fn Worker.conclude(edit self, at: Size, index: Size, attempt: Attempt, clues: Clues?) {
   if clues is some(kept) {
     @found_count += 1
-    @end_job(at, index, :sure(found(index, attempt, kept)))
+    @end_job(at, index, :sure(@workshop.found(index, attempt, kept)))
   } else {
     @rejected_count += 1
     @retire_if_done(at)

@@ -93,7 +93,7 @@ fn compare(design: Design, request: Request, count: Int) {
 }
 
 // With so few guesses, the fast solver often gives up on a trial or a fill.
-test "it sets the plain setter's puzzles, or fails as that does" (seed: u32, grade: Grade?) {
+fn random_case(seed: u32, grade: Grade?) -> (Design, Request) {
   var rng = random.new(seed)
   design = if rng.chance(0.5) {
     plain.random_design(edit rng, 6)
@@ -109,6 +109,18 @@ test "it sets the plain setter's puzzles, or fails as that does" (seed: u32, gra
     trial_guesses: rng.choice([0, 1, 3, 100]) else 0,
   }
 
+  (design, request)
+}
+
+test "it sets the plain setter's puzzles, or fails as that does" (seed: u32, grade: Grade?) {
+  (design, request) = random_case(seed, grade)
+  compare(design, request, 3)
+}
+
+test "and so it does when the editor chooses the clues" (seed: u32, grade: Grade?) {
+  var (design, request) = random_case(seed, grade)
+  var rng = random.stream(seed, 1)
+  design.symmetry = plain.random_symmetry(edit rng, design)
   compare(design, request, 3)
 }
 

@@ -47,6 +47,20 @@ pub fn Grid.load(edit self, solution: [Digit]) {
   }
 }
 
+// Removes them in turn. After a second solution, the later ones may still be there.
+pub inline fn Grid.remove_clues(edit self, cells: [Cell]) -> Finding {
+  var finding = Finding.one_digit
+  for cell in cells {
+    match @remove_clue(cell) {
+      :one_digit => {}
+      :second_solution => return :second_solution
+      :unknown => finding = :unknown
+    }
+  }
+
+  finding
+}
+
 pub inline fn Grid.remove_clue(edit self, cell: Cell) -> Finding {
   (bit, regions) = (@bits[cell], @plan.region_sets[cell])
   if regions == 0 { return :unknown }

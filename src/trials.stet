@@ -1,15 +1,16 @@
 // Runs the trials of up to 32 attempts side by side, one in each lane.
 //
 // The deductions could finish the puzzle before each trial. So they still can if they find the
-// digit that was just removed, and then it's the only one that the cell can hold. A board goes on
+// digits that were just removed, and then those are all that the cells can hold. A board goes on
 // to a harder stage only when the easier ones are stuck, which also gives the puzzle's grade.
 import random
 import cpu/simd512
 import ./attempt { Attempt, Forecast, Verdict, before_last_kept }
 import ./board { Board }
-import ./design { Design, settles }
+import ./design { Cell, Design, settles }
 import ./geometry { totals_keep_geometry }
 import ./history { History }
+import ./pattern { Pattern }
 import ./reasoning
 import ./solver { Solver }
 import ./solver_rules { Rules }
@@ -64,6 +65,7 @@ data Run {
 pub type Trials {
   design: read Design,
   plan: read Plan,
+  pattern: read Pattern,
   wanted: Grade?,
   solver: Solver,
   history: History,  // It affects only how soon a second solution is found.
@@ -71,7 +73,7 @@ pub type Trials {
   levels: List<Level>,
   runs: List<Run>,
   grids: List<Grid>,
-  emptied: [u16; vector.width] = [0; vector.width],  // the cell of each board's trial
+  emptied: [u16; vector.width] = [0; vector.width],  // an undecided cell of each board's trial
   unset: LaneSet = 0,                                // These have yet to be reset to their clues.
   finished: LaneSet = 0,
   searched: LaneSet = 0,     // in the trial that they're on
@@ -88,7 +90,13 @@ pub fn can_forecast(design: Design, ceiling: Grade) -> Bool {
   Int(ceiling) < Int(Grade.hard) or Set.of(cells).size == cells.size
 }
 
-pub fn Trials.new(design: Design, rules: Rules, plan: Plan, wanted: Grade?) -> Trials {
+pub fn Trials.new(
+  design: Design,
+  rules: Rules,
+  plan: Plan,
+  pattern: Pattern,
+  wanted: Grade?,
+) -> Trials {
   proved require plan.geometry.describes(design)
 
   ceiling = wanted else :expert
@@ -96,6 +104,7 @@ pub fn Trials.new(design: Design, rules: Rules, plan: Plan, wanted: Grade?) -> T
   Trials {
     design,
     plan,
+    pattern,
     wanted,
     solver: Solver.new(rules),
     history: History.new(plan.cell_count, random.new(0)),
@@ -176,14 +185,20 @@ fn Trials.branch(edit self, lane: Lane) {
   edit run = @runs[lane]
   trial = last_doubt(run.verdicts) else panic("there's a doubt to go back to")
   for cell in run.attempt.order[trial..] {
-    @grids[lane].restore_clue(cell)
-    @boards.set_clue(lane, cell, true)
+    restore_clues(edit @grids[lane], edit @boards, lane, @pattern.partners[cell])
   }
 
   run.verdicts.truncate(trial)
   run.verdicts.push(:kept)
   run.branch_count += 1
   @next_trial(lane)
+}
+
+inline fn restore_clues(edit grid: Grid, edit boards: Boards, lane: Lane, cells: [Cell]) {
+  for cell in cells {
+    grid.restore_clue(cell)
+    boards.set_clue(lane, cell, true)
+  }
 }
 
 inline fn bit(lane: Lane) -> LaneSet { u32(1) << lane }
@@ -221,6 +236,14 @@ fn Trials.work_on(edit self, at: Size) {
   if stage == :singles {
     for_each_lane(waiting, lane => {
       found |= u32(@boards.is_decided(lane, @emptied[lane])) << lane
+    })
+
+    for_each_lane(found, lane => {
+      partners = @pattern.partners[@emptied[lane]]
+      if partners.first_where(cell => not @boards.is_decided(lane, cell)) is some(cell) {
+        @emptied[lane] = u16(cell)
+        found &= ~bit(lane)
+      }
     })
   }
 
@@ -308,8 +331,7 @@ fn Trials.end_trial(edit self, lane: Lane, is_found: Bool) {
     run.verdicts.push(if stage.is_in_solver { :forced } else { :deduced })
   } else {
     run.verdicts.push(:kept)
-    @grids[lane].restore_clue(@emptied[lane])
-    @boards.set_clue(lane, @emptied[lane], true)
+    restore_clues(edit @grids[lane], edit @boards, lane, @pattern.partners[@emptied[lane]])
   }
 
   @leave_levels(bit(lane))
@@ -322,18 +344,19 @@ simd fn Trials.next_trial(edit self, lane: Lane) {
   edit run = @runs[lane]
   edit grid = @grids[lane]
   for cell in run.attempt.order[run.verdicts.size..] {
-    match grid.remove_clue(cell) {
+    partners = @pattern.partners[cell]
+    match grid.remove_clues(partners) {
       :one_digit => {
-        @boards.set_clue(lane, cell, false)
+        for each in partners { @boards.set_clue(lane, each, false) }
         run.verdicts.push(:obvious)
         run.hardest = run.hardest else :singles
       }
       :second_solution => {
-        grid.restore_clue(cell)
+        for each in partners { grid.restore_clue(each) }
         run.verdicts.push(:kept)
       }
       :unknown => {
-        @boards.set_clue(lane, cell, false)
+        for each in partners { @boards.set_clue(lane, each, false) }
         @emptied[lane] = u16(cell)
         @unset |= bit(lane)
         @levels[0].waiting |= bit(lane)
