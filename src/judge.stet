@@ -1,4 +1,4 @@
-// Decides which clues an attempt ends with, and whether that's a puzzle of the grade that's wanted.
+// Decides which clues an attempt ends with, and whether that's a puzzle of the kind that's wanted.
 //
 // A forecast assumes that the fast solver never runs out of guesses. How many it needs depends on
 // all of its earlier trials, so they're run in order here, up to the last one whose outcome
@@ -46,12 +46,15 @@ type Replay {
 
 fn Judge.replay(self, attempt: Attempt) -> Replay {
   answer = attempt.solution.map(digit => only(digit))
-  Replay {
+  var replay = Replay {
     answer,
     all_digits: at_most(@design.top_digit),
     given: answer,
     history: History.new(attempt.solution.size, random.new(attempt.seed)),
   }
+
+  replay.set_clues(@pattern.blanks, false)
+  replay
 }
 
 inline fn Replay.set_clues(edit self, cells: [Cell], are_clues: Bool) {
@@ -75,7 +78,7 @@ fn Replay.try_without(edit self, edit solver: Solver, cells: [Cell], max_guesses
 // Returns the clues, unless the attempt is of no use.
 pub fn Judge.clues(self, edit solver: Solver, attempt: Attempt, forecast: Forecast) -> Clues? {
   verdicts = forecast.verdicts
-  is_wanted = @wants(forecast.grade)
+  is_wanted = @wants(forecast.grade, forecast.clue_count)
   critical = if is_wanted { verdicts[..] } else { before_last_kept(verdicts) }
   if critical.has(:deduced) {
     solver.set_totals(@design.totals_in(attempt.solution))
@@ -83,7 +86,7 @@ pub fn Judge.clues(self, edit solver: Solver, attempt: Attempt, forecast: Foreca
     var replay = @replay(attempt)
     for trial, cell in attempt.order[..last + 1] {
       (verdict, partners) = (verdicts[trial], @pattern.partners[cell][..])
-      if verdict != :obvious {
+      if verdict is not :obvious | :spared {
         outcome = replay.try_without(edit solver, partners, @trial_guesses)
         if verdict != :kept and outcome != :impossible {
           replay.set_clues(partners, true)
@@ -92,7 +95,7 @@ pub fn Judge.clues(self, edit solver: Solver, attempt: Attempt, forecast: Foreca
         }
       }
 
-      replay.set_clues(partners, verdict == :kept)
+      replay.set_clues(partners, verdict.stays())
     }
   }
 
@@ -100,19 +103,26 @@ pub fn Judge.clues(self, edit solver: Solver, attempt: Attempt, forecast: Foreca
 }
 
 pub fn Judge.clues_without_forecast(self, edit solver: Solver, attempt: Attempt) -> Clues? {
+  clues = @clues_after(attempt, [])
+  if not @pattern.blanks.is_empty() {
+    design = @design.with_totals(attempt.solution)
+    _ = try reasoning.solve(Board.new(design, @rules.geometry, clues), @wanted else :expert)
+  }
+
   solver.set_totals(@design.totals_in(attempt.solution))
   var replay = @replay(attempt)
-  @one_by_one(edit solver, edit replay, attempt, @clues_after(attempt, []), 0)
+  @one_by_one(edit solver, edit replay, attempt, clues, 0)
 }
 
-pub fn Judge.wants(self, grade: Grade?) -> Bool {
-  grade is not none and (@wanted is none or @wanted == grade)
+pub fn Judge.wants(self, grade: Grade?, clue_count: Size) -> Bool {
+  grade is not none and (@wanted is none or @wanted == grade) and @pattern.count.has(clue_count)
 }
 
 fn Judge.clues_after(self, attempt: Attempt, verdicts: [Verdict]) -> Clues {
   var clues: Clues = attempt.solution.map(digit => some(digit))
+  for cell in @pattern.blanks { clues[cell] = none }
   for trial, verdict in verdicts {
-    if verdict == :kept { continue }
+    if verdict.stays() { continue }
     for cell in @pattern.partners[attempt.order[trial]] { clues[cell] = none }
   }
 
@@ -124,7 +134,7 @@ fn Judge.clues_after(self, attempt: Attempt, verdicts: [Verdict]) -> Clues {
 fn Judge.last_guessing(self, edit solver: Solver, attempt: Attempt, verdicts: [Verdict]) -> Size? {
   var replay = @replay(attempt)
   for trial, verdict in verdicts {
-    replay.set_clues(@pattern.partners[attempt.order[trial]], verdict == :kept)
+    replay.set_clues(@pattern.partners[attempt.order[trial]], verdict.stays())
   }
 
   for trial, verdict in reverse verdicts {
@@ -150,7 +160,9 @@ fn Judge.one_by_one(
   solution = attempt.solution
   design = @design.with_totals(solution)
   ceiling = @wanted else :expert
+  var clue_count = clues.count(clue => clue is not none)
   for cell in attempt.order[first..] {
+    if not @pattern.has_room(clue_count, cell) { continue }
     partners = @pattern.partners[cell]
     for each in partners { clues[each] = none }
     is_unique = replay.try_without(edit solver, partners, @trial_guesses) == :impossible
@@ -158,9 +170,12 @@ fn Judge.one_by_one(
         or reasoning.solve(Board.new(design, @rules.geometry, clues), ceiling) is none {
       for each in partners { clues[each] = solution[each] }
       replay.set_clues(partners, true)
+    } else {
+      clue_count -= partners.size
     }
   }
 
   steps = try reasoning.solve(Board.new(design, @rules.geometry, clues), :expert)
-  if @wants(steps.max_by(step => Int(step.technique))?.technique.grade) { clues } else { none }
+  grade = steps.max_by(step => Int(step.technique))?.technique.grade
+  if @wants(grade, clue_count) { clues } else { none }
 }

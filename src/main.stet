@@ -6,10 +6,11 @@ import cores
 import io
 import system
 import ./book { Book, Count, Setback }
-import ./design { settles }
+import ./design { Design, settles }
 import ./design_file
 import ./html_page
 import ./geometry { Geometry }
+import ./pattern { ClueCount }
 import ./setter { Draft, Request, Workshop }
 import ./solver_rules { Rules }
 import ./stock
@@ -31,11 +32,14 @@ const usual_text_size = 32_000
 
 type Seed = Int where it >= 0
 
+type ForwardCount = ClueCount where it.least <= it.most, "the range is backward"
+
 // Sets number puzzles that have one solution and need no guessing.
 data Options {
   design: cli.FileOrDash,
   count: Count = 1,            // how many puzzles to set
   grade: Grade?,               // set only puzzles of this grade
+  clues: ForwardCount?,        // how many clues a puzzle has, such as 36 or 28-32
   seed: Seed?,                 // the same seed gives the same puzzles
   no_answers: Bool,            // leave out the answers and explanations
   html: Bool,                  // write a web page to print, in place of text
@@ -45,7 +49,7 @@ data Options {
 }
 
 Options is cli.Cli {
-  design as "DESIGN", count as "-n --count", grade as "-g --grade"
+  design as "DESIGN", count as "-n --count", grade as "-g --grade", clues as "--clues N"
 }
 
 // Each puzzle that goes on a page has just the rules that were read from the editor's file.
@@ -92,11 +96,26 @@ fn print_pages(workshop: Workshop, look: Look, book: Book, first: Int) {
   )
 }
 
+data Unmeetable { message: Text }
+data Shortfall { message: Text }
+
+fn check_count(design: Design, wanted: ClueCount) {
+  possible = pattern.possible_counts(design)
+  if possible.any(count => wanted.has(count)) { return }
+  below = possible.filter(count => count < wanted.least).last_items(1).map(count => "{count}")
+  above = possible.filter(count => count > wanted.most).first_items(1).map(count => "{count}")
+  fail Unmeetable {
+    message: "no choice of cells meets --clues {wanted}, given the design and that a puzzle needs an empty cell. The nearest count is {(below + above).join(" or ")}",
+  }
+}
+
 fn run(options: Options) {
   design = design_file.parse(io.reader_or_stdin(options.design.path()).read_all().utf8_lossy())
+  if options.clues is some(wanted) { check_count(design, wanted) }
   request = Request {
     seed: options.seed else Random.below(1_000_000_000),
     grade: options.grade,
+    clue_count: options.clues,
     max_attempts: options.attempts,
     max_guesses: options.guesses,
   }
@@ -116,7 +135,9 @@ fn run(options: Options) {
     endings = stock.draft(workshop, book.next_source, min(step, book.wanted()), cores.count())
     setback = book.extend(endings)
     print_pages(workshop, look, book, first)
-    if setback is some(reason) { fail reason }
+    if setback is some(reason) {
+      fail Shortfall { message: describe(reason, design, request) }
+    }
   }
 
   if options.stats {
@@ -126,7 +147,7 @@ fn run(options: Options) {
   }
 }
 
-fn describe(setback: Setback, grade: Grade?) -> Text {
+fn describe(setback: Setback, design: Design, request: Request) -> Text {
   Setback { number, failure } = setback
   match failure {
     :no_solution => "no way of filling the grid keeps all of the rules"
@@ -136,16 +157,20 @@ fn describe(setback: Setback, grade: Grade?) -> Text {
       "the grid can be filled, but no. {number} ran out of guesses. --guesses searches longer"
     :only_repeats => "found no new puzzle for no. {number}. --attempts tries more grids"
     :out_of_attempts => {
-      kind = if grade is some(wanted) {
+      is_chosen = design.symmetry is not none or request.clue_count is not none
+      clues = if is_chosen { " with the clues asked for" } else { "" }
+      kind = if request.grade is some(wanted) {
         "{wanted.name} puzzle"
+      } else if is_chosen {
+        "puzzle"
       } else {
         "puzzle with a cell to solve"
       }
 
       if number == 1 {
-        "found no {kind}, and this design may have none. --attempts tries more grids"
+        "found no {kind}{clues}, and this design may have none. --attempts tries more grids"
       } else {
-        "found no {kind} for no. {number}. --attempts tries more grids"
+        "found no {kind} for no. {number}{clues}. --attempts tries more grids"
       }
     }
   }
@@ -159,7 +184,8 @@ fn main() -> u8 {
   options = cli.read<Options>("setter") catch e { return cli.report(e) }
   run(options) catch e {
     return match e {
-      Setback(setback) => report(1, describe(setback, options.grade))
+      Shortfall { message } => report(1, message)
+      Unmeetable { message } => report(2, message)
       design_file.Mistake(mistake) => report(2, "line {mistake.line_number}: {mistake.message}")
       io.Error { reason: :closed, .. } => 141  // as for any program whose reader has gone
       io.Error(error) => report(2, "{error}")

@@ -293,7 +293,7 @@ fn modeled_run(design: Design, request: Request, count: Int) -> (Text, Text?) {
     if left_out == request.max_attempts { return (pages, no_new_puzzle(number)) }
     source += 1
     puzzle = setter.set(design, request, source) catch failure {
-      return (pages, describe(Setback { number, failure }, request.grade))
+      return (pages, describe(Setback { number, failure }, design, request))
     }
 
     if printed.any(
@@ -318,5 +318,42 @@ test "a run prints the seed's puzzles in order, less the repeats" (seed: u32) wi
   with_tool(() => {
     expect run_command("- {options_for(request)} -n {count}", input: design)
       == CommandResult { ..ending, stdout }
+  })
+}
+
+test "a count is met, with or without a symmetry" with scenarios {
+  with_tool(() => {
+    design = plain.classic + each("", "\nsymmetry half-turn", "\nsymmetry quarter-turn")
+    count = each(33, 36, 80)
+    puzzles = puzzles_of(design, "--seed 1 -n 3 -g easy --clues {count}")
+    expect puzzles.map(puzzle => 81 - puzzle.count(".")) == [count, count, count]
+  })
+}
+
+test "a count that's malformed, backward or out of reach is a mistake" with scenarios {
+  with_tool(() => {
+    for count in ["", "x", "-3", "+3", "3-", "3-4-5", "3.5", "3..5", "99999999999999999999"] {
+      result = run_command("small --clues={count}")
+      expect result.exit_code == 2 and result.stderr.contains("--clues must be a number such as 36")
+    }
+
+    backward = run_command("small --clues 8-6")
+    expect backward.exit_code == 2 and backward.stderr.contains("--clues: the range is backward")
+    reason = "given the design and that a puzzle needs an empty cell. The nearest count is"
+    expect run_command("small --clues 16")
+      == refusal(2, "no choice of cells meets --clues 16, {reason} 15")
+    expect run_command("- --clues 30-31 --seed 1", input: plain.classic + "\nsymmetry quarter-turn")
+      == refusal(2, "no choice of cells meets --clues 30-31, {reason} 29 or 32")
+  })
+}
+
+test "when attempts run out, the message says that clues were asked for" with scenarios {
+  with_tool(() => {
+    doubt = "with the clues asked for, and this design may have none. --attempts tries more grids"
+    expect run_command("small --clues 0") == refusal(1, "found no puzzle {doubt}")
+    expect run_command("- -g expert --attempts 2", input: small + "symmetry mirror")
+      == refusal(1, "found no expert puzzle {doubt}")
+    message = "found no puzzle for no. 3 with the clues asked for. --attempts tries more grids"
+    expect_stop(small, "--seed 6 --clues 4 --attempts 1", 3, 2, message)
   })
 }

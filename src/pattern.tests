@@ -3,15 +3,35 @@ import ./plain
 
 fn three_by_three(lines: Str) -> Design { design_file.parse("grid 3x3 digits 9\n{lines}") }
 
+fn pattern_for(lines: Str, count: Str) -> Pattern {
+  Pattern.new(three_by_three(lines), ClueCount.read(count))
+}
+
 test "each set of partners gets one trial" {
-  expect Pattern.new(three_by_three("")).free == [0, 1, 2, 3, 4, 5, 6, 7, 8]
-  expect Pattern.new(three_by_three("symmetry half-turn")).free == [0, 1, 2, 3, 4]
-  expect Pattern.new(three_by_three("symmetry quarter-turn")).free == [0, 1, 4]
-  expect Pattern.new(three_by_three("symmetry mirror")).free == [0, 1, 3, 4, 6, 7]
+  expect pattern_for("", "").free == [0, 1, 2, 3, 4, 5, 6, 7, 8]
+  expect pattern_for("symmetry half-turn", "").free == [0, 1, 2, 3, 4]
+  expect pattern_for("symmetry quarter-turn", "").free == [0, 1, 4]
+  expect pattern_for("symmetry mirror", "").free == [0, 1, 3, 4, 6, 7]
+}
+
+test "a count settles the cells that it leaves no choice about" {
+  (odd, even) = (pattern_for("symmetry half-turn", "3"), pattern_for("symmetry half-turn", "4"))
+  expect odd.free == [0, 1, 2, 3] and odd.blanks == []
+  expect even.free == [0, 1, 2, 3] and even.blanks == [4]
+  expect pattern_for("symmetry half-turn", "3-4").free == [0, 1, 2, 3, 4]
+  expect pattern_for("", "0").free == [] and pattern_for("", "0").blanks.size == 9
+}
+
+expect possible_counts(three_by_three("symmetry quarter-turn")) == [0, 1, 4, 5, 8]
+
+test "the check rejects too few clues and too many" {
+  counts = ["0-1", "2", "1-2", "2-3", "3-9"].map(count => ClueCount.read(count))
+  expect counts.map(count => is_as_asked(three_by_three(""), count, plain.clues_of("12.......")))
+    == [false, true, true, true, false]
 }
 
 fn passes(lines: Str, clues: Str) -> Bool {
-  is_as_asked(three_by_three(lines), plain.clues_of(clues))
+  is_as_asked(three_by_three(lines), none, plain.clues_of(clues))
 }
 
 test passes {

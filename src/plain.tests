@@ -3,6 +3,7 @@ import random { Rng }
 import ./design { Cell, Clues, Design, Symmetry }
 import ./design_file
 import ./digits { Digit, DigitSet, highest, lowest, only }
+import ./pattern { ClueCount }
 
 pub const classic = "grid 9x9 digits 9\nrows\ncolumns\nboxes 3x3"
 
@@ -101,6 +102,13 @@ pub fn random_design_text(edit rng: Rng, max_side: Int) -> Text {
 pub fn random_symmetry(edit rng: Rng, design: Design) -> Symmetry? {
   fitting = Symmetry.all.filter(each => each != :quarter_turn or design.rows == design.columns)
   if rng.chance(0.8) { rng.choice(fitting) } else { none }
+}
+
+// Most are near the fewest clues that a puzzle can have.
+pub fn random_count(edit rng: Rng, design: Design) -> ClueCount? {
+  if rng.chance(0.3) { return none }
+  least = rng.between(0, design.cell_count() / (rng.choice([1, 2, 3, 3]) else 1))
+  ClueCount { least, most: least + (rng.choice([0, 0, 1, 3, 100]) else 0) }
 }
 
 // Reads clues from a digit or a dot for each cell.

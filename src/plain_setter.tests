@@ -1,9 +1,11 @@
 // The setter as it was first written: one attempt at a time, with both solvers in every trial.
+import arrays
 import random { Rng }
 import ./board { Board }
 import ./design { Cell, Clues, Design }
 import ./digits { Digit }
 import ./geometry { Geometry }
+import ./pattern { ClueCount }
 import ./plain_solver { PlainSolver }
 import ./puzzle { Puzzle }
 import ./reasoning
@@ -14,7 +16,7 @@ pub data Success { puzzle: Puzzle, trial_count: Size }
 pub fn set(design: Design, request: Request, number: Int) -> Success {
   var rng = random.stream(request.seed, number), trial_count = 0
   geometry = Geometry.new(design)
-  sets = partner_sets(design)
+  (sets, blanks) = sort_out(design, request.clue_count)
   var filler = PlainSolver.new(design, geometry, random.new(rng.next()))
   for filled_count in 0..request.max_attempts {
     solution = match filler.fill(request.max_guesses) {
@@ -24,10 +26,11 @@ pub fn set(design: Design, request: Request, number: Int) -> Success {
     }
 
     settled = design.with_totals(solution)
-    clues = remove_clues(settled, geometry, solution, sets, request, edit rng)
-    trial_count += sets.size
+    clues = remove_clues(settled, geometry, solution, sets, blanks, request, edit rng)
+    trial_count += sets.size + min(blanks.size, 1)
 
     puzzle = Puzzle.explain(settled, geometry, clues, solution) else continue
+    if request.clue_count is some(count) and puzzle.clue_count() > count.most { continue }
     if request.grade is none or request.grade == puzzle.grade() {
       return Success { puzzle, trial_count }
     }
@@ -57,6 +60,35 @@ pub fn partner_sets(design: Design) -> List<List<Cell>> {
   sets
 }
 
+// Returns each number of clues that some of these sets make, and that leaves a cell empty.
+fn counts_from(design: Design, given_count: Int, sets: [List<Cell>]) -> Set<Int> {
+  var counts = Set.of([given_count])
+  for cells in sets { counts.extend(counts.map(count => count + cells.size)) }
+  counts.retain(count => count < design.cell_count())
+  counts
+}
+
+pub fn can_meet(design: Design, count: ClueCount) -> Bool {
+  counts_from(design, 0, partner_sets(design)).any(each => count.least <= each <= count.most)
+}
+
+// Returns the sets that could have clues or be empty, and the cells that have to be empty.
+fn sort_out(design: Design, wanted: ClueCount?) -> (List<List<Cell>>, List<Cell>) {
+  var free = List<List<Cell>>(), blanks = List<Cell>()
+  sets = partner_sets(design)
+  count = wanted else return (sets, blanks)
+  for cells in sets {
+    others = sets.filter(other => other != cells)
+    [can_go, can_stay] = arrays.map([0, cells.size], added => {
+      counts_from(design, added, others).any(each => count.least <= each <= count.most)
+    })
+
+    if not can_stay { blanks.extend(cells) } else if can_go { free.push(cells) }
+  }
+
+  (free, blanks)
+}
+
 // Tries each set of clues once, in a random order. The puzzle has one solution before each cell is
 // emptied, so any second one has to differ in that cell, and the trial looks only for that.
 fn remove_clues(
@@ -64,16 +96,22 @@ fn remove_clues(
   geometry: Geometry,
   solution: [Digit],
   sets: [List<Cell>],
+  blanks: [Cell],
   request: Request,
   edit rng: Rng,
 ) -> Clues {
   ceiling = request.grade else :expert
   var clues: Clues = solution.map(digit => some(digit))
+  for cell in blanks { clues[cell] = none }
   var order = copy sets
   rng.shuffle(edit order)
 
   var solver = PlainSolver.new(design, geometry, random.new(rng.next()))
   for cells in order {
+    if clues.count(clue => clue is not none) - cells.size < (request.clue_count?.least else 0) {
+      continue
+    }
+
     var is_unique = true
     for cell in cells {
       clues[cell] = none

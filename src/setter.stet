@@ -10,7 +10,7 @@ import ./digits { Digit }
 import ./geometry { Geometry }
 import ./history { History }
 import ./judge { Judge }
-import ./pattern { Pattern, is_as_asked }
+import ./pattern { ClueCount, Pattern, is_as_asked }
 import ./puzzle { Puzzle, are_same }
 import ./solver { Solver }
 import ./solver_rules { Rules }
@@ -22,6 +22,7 @@ import ./vector { Lane, LaneSet }
 pub data Request {
   seed: Int,
   grade: Grade? = none,  // With none, any grade will do.
+  clue_count: ClueCount? = none,
   max_attempts: Size = 1000,
   max_guesses: Size = 1_000_000,  // for each fill
   trial_guesses: Size = 2000,     // A trial that needs more is dropped, and its clue stays.
@@ -64,7 +65,7 @@ pub type Workshop {
 pub fn Workshop.new(design: Design, rules: Rules, plan: Plan, request: Request) -> Workshop {
   proved require rules.geometry.describes(design), plan.geometry.describes(design)
 
-  Workshop { design, rules, plan, pattern: Pattern.new(design), request }
+  Workshop { design, rules, plan, pattern: Pattern.new(design, request.clue_count), request }
 }
 
 // A puzzle that's being set.
@@ -112,7 +113,7 @@ pub fn set(design: Design, request: Request, number: Int) -> Puzzle {
 pub fn Workshop.finish(self, draft: Draft) -> Puzzle {
   claim settles(result.design, @design)
   claim is_draft_of(draft, result)
-  claim is_as_asked(@design, result.clues)
+  claim is_as_asked(@design, @request.clue_count, result.clues)
   claim if @request.grade is some(wanted) { result.grade() == wanted }
 
   solution: List<Digit> = draft.cells.map(cell => cell % clue_flag)
@@ -122,7 +123,10 @@ pub fn Workshop.finish(self, draft: Draft) -> Puzzle {
     else panic("the deductions can't finish a puzzle")
 
   if @request.grade is some(wanted) and puzzle.grade() != wanted { panic("the grade is wrong") }
-  if not is_as_asked(@design, puzzle.clues) { panic("the clues aren't those asked for") }
+  if not is_as_asked(@design, @request.clue_count, puzzle.clues) {
+    panic("the clues aren't those asked for")
+  }
+
   puzzle
 }
 
@@ -184,7 +188,7 @@ fn Workshop.found(self, index: Size, attempt: Attempt, clues: Clues) -> Ending {
     u8(attempt.solution[cell] + clue_flag * Int(clues[cell] is not none))
   })
 
-  :found(Draft { cells }, (index + 1) * @pattern.free.size)
+  :found(Draft { cells }, (index + 1) * @pattern.trial_count())
 }
 
 fn Workshop.work(self, may_leave_judging: Bool, next: fn(Size, Bool) -> Int?) -> List<Result> {
@@ -283,7 +287,10 @@ fn Worker.finish_attempt(edit self) {
   index = @attempt_in[lane]
   match take forecast {
     none => @conclude(at, index, attempt, none)
-    some(made) if @is_finishing and @judge.wants(made.grade) and made.verdicts.has(:deduced) => {
+    some(made)
+        if @is_finishing
+          and @judge.wants(made.grade, made.clue_count)
+          and made.verdicts.has(:deduced) => {
       @found_count += 1
       @end_job(at, index, :likely(Box.of(Unjudged { index, attempt, forecast: made })))
     }

@@ -121,7 +121,24 @@ test "and so it does when the editor chooses the clues" (seed: u32, grade: Grade
   var (design, request) = random_case(seed, grade)
   var rng = random.stream(seed, 1)
   design.symmetry = plain.random_symmetry(edit rng, design)
+  request.clue_count = plain.random_count(edit rng, design)
+  if request.clue_count is some(count) {
+    can_meet = plain_setter.can_meet(design, count)
+    expect pattern.possible_counts(design).any(each => count.has(each)) == can_meet
+    if not can_meet { return }  // The command refuses such a count.
+  }
+
   compare(design, request, 3)
+}
+
+test "and where giving up on a trial can decide whether a count is met" {
+  symmetry = each("", "\nsymmetry mirror")
+  design = design_file.parse(
+    "grid 5x5 digits 5\nrows\ncolumns\ncage ? r1c1-r1c3\nsum ? r4c4-r5c5{symmetry}"
+  )
+  clue_count = ClueCount.read(each("0-4", "5"))
+  grade: Grade? = each(none, :hard)
+  compare(design, Request { seed: 1, grade, clue_count, max_attempts: 12, trial_guesses: 0 }, 20)
 }
 
 test "and so it does on the samples, at each grade" {

@@ -47,19 +47,22 @@ data Level {
   reached: LaneSet = 0,  // These have been so in the trial that they're on.
 }
 
-// An attempt that's too easy could still be wanted if the fast solver gave up on a trial, since a
-// later clue might then go in place of that one. Running the solver to find out is slow. So if
-// there are few such trials, each way that they could go is forecast instead, up to this many.
+// An attempt that's too easy or has too many clues could still be wanted if the fast solver gave up
+// on a trial, since later clues might then go in place of that one. Running the solver to find out
+// is slow. So if there are few such trials, each way that they could go is forecast instead, up to
+// this many.
 const max_doubts = 2
 const max_branches = 8
 
 data Run {
   attempt: Attempt,
   verdicts: List<Verdict>,
+  clue_count: Size,         // before the trial that it's on
   hardest: Stage? = none,   // of the stages that a removed clue has needed
   design: Design? = none,   // with its totals, once a stage has needed them
   first: Forecast? = none,  // once it has gone on to other branches
   branch_count: Size = 0,
+  is_opening: Bool = false,  // It has yet to pass the trial of the cells that have to be empty.
 }
 
 pub type Trials {
@@ -130,10 +133,24 @@ pub fn Trials.start(edit self, lane: Lane, take attempt: Attempt) {
   @boards.load(lane, attempt.solution)
   var verdicts = List<Verdict>()
   verdicts.reserve(attempt.order.size)
-  run = Run { attempt, verdicts }
+  run = Run { attempt, verdicts, clue_count: @pattern.opening_count() }
   if lane == @runs.size { @runs.push(run) } else { @runs[lane] = run }
   @beyond_easy &= ~bit(lane)
-  @next_trial(lane)
+  if @pattern.blanks.is_empty() { @next_trial(lane) } else { @open(lane) }
+}
+
+// The cells that have to be empty get one trial before the others. It has no verdict, since the
+// attempt is of no use if it fails.
+fn Trials.open(edit self, lane: Lane) {
+  for cell in @pattern.blanks {
+    _ = @grids[lane].remove_clue(cell)
+    @boards.set_clue(lane, cell, false)
+  }
+
+  @runs[lane].is_opening = true
+  @emptied[lane] = u16(@pattern.blanks[0])
+  @unset |= bit(lane)
+  @levels[0].waiting |= bit(lane)
 }
 
 // Frees a lane whose attempt is no longer wanted.
@@ -143,7 +160,7 @@ pub fn Trials.cancel(edit self, lane: Lane) {
 }
 
 // Works until an attempt is done, and frees its lane. Some lane has to be in use. The forecast is
-// none if the attempt is too easy whatever the fast solver does.
+// none if the attempt is of no use whatever the fast solver does.
 pub fn Trials.finish_one(edit self) -> (Lane, Attempt, Forecast?) {
   loop {
     while @finished == 0 {
@@ -154,14 +171,20 @@ pub fn Trials.finish_one(edit self) -> (Lane, Attempt, Forecast?) {
     lane = @finished.trailing_zeros()
     @finished &= @finished - 1
     edit run = @runs[lane]
+    if run.is_opening { return (lane, run.take_attempt(), none) }
     is_too_easy = @wanted is not none and @wanted != run.hardest?.grade
-    if is_too_easy and last_doubt(run.verdicts) is none { return (lane, run.take_attempt(), none) }
+    is_missed = is_too_easy or run.clue_count > @pattern.count.most
+    if is_missed and last_doubt(run.verdicts) is none { return (lane, run.take_attempt(), none) }
 
     if run.first is none {
-      run.first = Forecast { verdicts: run.verdicts, grade: run.hardest?.grade }
+      run.first = Forecast {
+        verdicts: run.verdicts,
+        grade: run.hardest?.grade,
+        clue_count: run.clue_count,
+      }
     }
 
-    if is_too_easy and run.may_branch() {
+    if is_missed and run.may_branch() {
       @branch(lane)
     } else {
       return (lane, run.take_attempt(), run.first.take())
@@ -184,8 +207,11 @@ fn last_doubt(verdicts: [Verdict]) -> Size? { before_last_kept(verdicts).find_la
 fn Trials.branch(edit self, lane: Lane) {
   edit run = @runs[lane]
   trial = last_doubt(run.verdicts) else panic("there's a doubt to go back to")
-  for cell in run.attempt.order[trial..] {
-    restore_clues(edit @grids[lane], edit @boards, lane, @pattern.partners[cell])
+  for at in trial..run.verdicts.size {
+    if run.verdicts[at].stays() { continue }
+    partners = @pattern.partners[run.attempt.order[at]]
+    restore_clues(edit @grids[lane], edit @boards, lane, partners)
+    run.clue_count += partners.size
   }
 
   run.verdicts.truncate(trial)
@@ -239,8 +265,13 @@ fn Trials.work_on(edit self, at: Size) {
     })
 
     for_each_lane(found, lane => {
-      partners = @pattern.partners[@emptied[lane]]
-      if partners.first_where(cell => not @boards.is_decided(lane, cell)) is some(cell) {
+      cells = if @runs[lane].is_opening {
+        @pattern.blanks[..]
+      } else {
+        @pattern.partners[@emptied[lane]][..]
+      }
+
+      if cells.first_where(cell => not @boards.is_decided(lane, cell)) is some(cell) {
         @emptied[lane] = u16(cell)
         found &= ~bit(lane)
       }
@@ -320,6 +351,7 @@ fn Trials.leave_levels(edit self, lanes: LaneSet) {
 
 fn Trials.end_trial(edit self, lane: Lane, is_found: Bool) {
   edit run = @runs[lane]
+  partners = @pattern.partners[@emptied[lane]]
   if is_found {
     var stage = Stage.singles
     for level in @levels {
@@ -328,14 +360,17 @@ fn Trials.end_trial(edit self, lane: Lane, is_found: Bool) {
 
     if Int(stage) >= Int(run.hardest else :singles) { run.hardest = stage }
     @beyond_easy |= u32(stage != :singles) << lane
-    run.verdicts.push(if stage.is_in_solver { :forced } else { :deduced })
-  } else {
+    if not replace(edit run.is_opening, false) {
+      run.verdicts.push(if stage.is_in_solver { :forced } else { :deduced })
+      run.clue_count -= partners.size
+    }
+  } else if not run.is_opening {
     run.verdicts.push(:kept)
-    restore_clues(edit @grids[lane], edit @boards, lane, @pattern.partners[@emptied[lane]])
+    restore_clues(edit @grids[lane], edit @boards, lane, partners)
   }
 
   @leave_levels(bit(lane))
-  @next_trial(lane)
+  if @runs[lane].is_opening { @finished |= bit(lane) } else { @next_trial(lane) }
 }
 
 // Goes on to the next trial that needs the sweeps.
@@ -344,11 +379,17 @@ simd fn Trials.next_trial(edit self, lane: Lane) {
   edit run = @runs[lane]
   edit grid = @grids[lane]
   for cell in run.attempt.order[run.verdicts.size..] {
+    if not @pattern.has_room(run.clue_count, cell) {
+      run.verdicts.push(:spared)
+      continue
+    }
+
     partners = @pattern.partners[cell]
     match grid.remove_clues(partners) {
       :one_digit => {
         for each in partners { @boards.set_clue(lane, each, false) }
         run.verdicts.push(:obvious)
+        run.clue_count -= partners.size
         run.hardest = run.hardest else :singles
       }
       :second_solution => {
