@@ -29,6 +29,11 @@ pub table Symmetry | word: Str {
   mirror           | "mirror"
 }
 
+// What a drawing of the clues says of one cell.
+pub type Mark = digit(Digit) | any_digit | empty | free
+
+pub fn Mark.is_clue(self) -> Bool { self is :digit(_) | :any_digit }
+
 pub data Design {
   title: Text = "Puzzle",
   rows: Side,
@@ -39,6 +44,7 @@ pub data Design {
   open_sums: List<List<Cell>> = [],  // Their totals are read off once the grid has been filled.
   rises: List<Rise> = [],
   symmetry: Symmetry? = none,
+  drawing: List<Mark>? = none,  // of the clues, with a mark for each cell
 }
 
 pub fn Design.cell_count(self) -> Size { @rows * @columns }
@@ -49,6 +55,14 @@ pub fn Design.cell_name(self, cell: Cell) -> Text { "r{cell / @columns + 1}c{cel
 
 pub fn Design.are_neighbors(self, a: Cell, b: Cell) -> Bool {
   (a / @columns - b / @columns).abs() + (a % @columns - b % @columns).abs() == 1
+}
+
+pub fn Design.mark(self, cell: Cell) -> Mark {
+  if @drawing is some(marks) { marks[cell] } else { :free }
+}
+
+pub fn Design.drawn_digits(self) -> Clues {
+  @cells().map(cell => if @mark(cell) is :digit(digit) { some(digit) } else { none })
 }
 
 // Returns the cell and those that the symmetry carries it onto, in rising order.

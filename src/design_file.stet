@@ -1,5 +1,5 @@
 // Reads the text in which an editor writes a design. README.md describes the format.
-import ./design { Cell, Design, Region, RegionKind, Rise, Side, Sum, Symmetry, max_side }
+import ./design { Cell, Design, Mark, Region, RegionKind, Rise, Side, Sum, Symmetry, max_side }
 import ./digits { Digit, max_digit }
 
 // Every byte that isn't UTF-8 is read as this, so labels that differed would seem the same.
@@ -22,6 +22,7 @@ type Keyword =
   | regions
   | cages
   | symmetry
+  | clues
 
 type Reader { lines: List<Str>, line_number: Size = 0 }
 
@@ -84,6 +85,7 @@ fn Reader.statement(edit self, edit design: Design, words: [Text]) {
     }
     (some(:cages), []) => for cells in @drawing(design) { @add_cage(edit design, "?", cells) }
     (some(:symmetry), [word]) => @set_symmetry(edit design, word)
+    (some(:clues), []) => @draw_clues(edit design)
     else => fail @mistake("this isn't a rule: {words.join(" ")}")
   }
 }
@@ -104,9 +106,51 @@ fn Reader.set_symmetry(self, edit design: Design, word: Str) {
   }
 
   design.symmetry = symmetry
+  @check_drawn_clues(design)
 }
 
 fn parse_symmetry(word: Str) -> Symmetry? { Symmetry.all.first_where(each => each.word == word) }
+
+fn Reader.draw_clues(edit self, edit design: Design) {
+  if design.drawing is not none { fail @mistake("this is a second clues line") }
+  var marks = List<Mark>()
+  for row in 0..design.rows {
+    for label in @drawn_row(design, row) { marks.push(@mark(design, label)) }
+  }
+
+  design.drawing = marks
+  @check_drawn_clues(design)
+}
+
+fn Reader.mark(self, design: Design, label: Str) -> Mark {
+  match label {
+    "?" => :any_digit
+    "." => :empty
+    "*" => :free
+    else => if label.parse_digits(10) is some(digit) and 1 <= digit <= design.top_digit {
+      :digit(digit)
+    } else {
+      fail @mistake("expected a digit from 1 to {design.top_digit}, ?, . or *, not {label}")
+    }
+  }
+}
+
+// The symmetry and the drawing may come in either order, so this follows each.
+fn Reader.check_drawn_clues(self, design: Design) {
+  var has_room = false
+  for cell in design.cells() {
+    clue = design.partners(cell).first_where(partner => design.mark(partner).is_clue())
+    has_room |= clue is none
+    if clue is some(partner) and design.mark(cell) == :empty {
+      (drawn, empty) = (design.cell_name(partner), design.cell_name(cell))
+      fail @mistake("{drawn} is drawn as a clue, but its partner {empty} is drawn empty")
+    }
+  }
+
+  if not has_room {
+    fail @mistake("the drawn clues fill the grid, but a puzzle needs an empty cell")
+  }
+}
 
 fn Reader.size(self, word: Str) -> (Side, Side) {
   parse_size(word)
@@ -160,18 +204,7 @@ fn block(design: Design, from: Cell, to: Cell) -> List<Cell> {
 fn Reader.drawing(edit self, design: Design) -> List<List<Cell>> {
   var groups = Map<Text, List<Cell>>()
   for row in 0..design.rows {
-    labels = @next_words() else fail @mistake("the drawing ends before row {row + 1}")
-    if is_rule(labels, design.columns) {
-      fail @mistake("the drawing ends before row {row + 1}, since {labels[0]} starts a rule")
-    }
-
-    if labels.size != design.columns {
-      fail @mistake(
-        "row {row + 1} of the drawing needs {design.columns} labels, with spaces between"
-      )
-    }
-
-    for column, label in labels {
+    for column, label in @drawn_row(design, row) {
       if label != "." {
         groups.get_or_insert(label, []).push(row * design.columns + column)
       }
@@ -181,6 +214,19 @@ fn Reader.drawing(edit self, design: Design) -> List<List<Cell>> {
   groups.values()
 }
 
+fn Reader.drawn_row(edit self, design: Design, row: Size) -> List<Text> {
+  labels = @next_words() else fail @mistake("the drawing ends before row {row + 1}")
+  if is_rule(labels, design.columns) {
+    fail @mistake("the drawing ends before row {row + 1}, since {labels[0]} starts a rule")
+  }
+
+  if labels.size != design.columns {
+    fail @mistake("row {row + 1} of the drawing needs {design.columns} labels, with spaces between")
+  }
+
+  labels
+}
+
 // A keyword can't start a row of a drawing. But those that choose the clues came later, and designs
 // may have them as labels.
 fn is_rule(words: [Text], row_size: Side) -> Bool {
@@ -188,6 +234,7 @@ fn is_rule(words: [Text], row_size: Side) -> Bool {
   match keyword {
     :symmetry =>
       words.size != row_size or (words.size == 2 and parse_symmetry(words[1]) is not none)
+    :clues => words.size != row_size or words.size == 1
     else => true
   }
 }

@@ -93,6 +93,34 @@ test complaint {
 
 test "a word that chooses the clues can still be a label" {
   expect parse("grid 1x2 digits 2\ncages\nsymmetry symmetry").open_sums == [[0, 1]]
+  expect parse("grid 1x2 digits 2\ncages\nclues .").open_sums == [[0]]
+}
+
+test "the clues can be drawn" {
+  expect parse("grid 2x2 digits 16\nclues\n12 ?\n# A comment\n. *").drawing
+    == [Mark.digit(12), :any_digit, :empty, :free]
+}
+
+test complaint {
+  "grid 1x2 digits 4\nclues\n* *\nclues\n* *"      => "4: this is a second clues line"
+  "grid 1x2 digits 4\nclues 1"                     => "2: this isn't a rule: clues 1"
+  "grid 2x2 digits 4\nclues\n* *\nsymmetry mirror" => "4: the drawing ends before row 2, since symmetry starts a rule"
+  "grid 2x2 digits 4\nclues\n* x\n* *"             => "3: expected a digit from 1 to 4, ?, . or *, not x"
+  "grid 1x2 digits 4\nclues\n* 0"                  => "3: expected a digit from 1 to 4, ?, . or *, not 0"
+  "grid 1x2 digits 4\nclues\n* 5"                  => "3: expected a digit from 1 to 4, ?, . or *, not 5"
+  "grid 1x2 digits 4\nclues\n1 ?"                  => "3: the drawn clues fill the grid, but a puzzle needs an empty cell"
+}
+
+test "a drawing has to suit the symmetry, whichever comes first" {
+  (drawing, message) = each(
+    ("? *\n* .", "r1c1 is drawn as a clue, but its partner r2c2 is drawn empty"),
+    (". *\n3 *", "r2c1 is drawn as a clue, but its partner r1c1 is drawn empty"),
+    ("* 1\n* *", "the drawn clues fill the grid, but a puzzle needs an empty cell"),
+  )
+
+  (symmetry, clues) = ("symmetry quarter-turn\n", "clues\n{drawing}\n")
+  expect complaint("grid 2x2 digits 4\n" + each(symmetry + clues, clues + symmetry))
+    == "5: {message}"
 }
 
 test "a drawing that's a row short doesn't take the next rule for its last row" {
@@ -105,7 +133,7 @@ test "a drawing that's a row short doesn't take the next rule for its last row" 
 const every_kind_of_line = [
   "grid 2x2 digits 9", "title Two words", "rows", "columns", "boxes 1x1", "diagonals",
   "region r1c1 r2c1", "sum 5 r1c1 r2c1", "cage ? r1c1", "rise r1c1-r2c1", "regions", "cages",
-  "symmetry mirror",
+  "symmetry mirror", "clues",
 ]
 
 test "a short drawing is refused at the line after it, whatever that is" {

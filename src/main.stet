@@ -157,7 +157,8 @@ fn describe(setback: Setback, design: Design, request: Request) -> Text {
       "the grid can be filled, but no. {number} ran out of guesses. --guesses searches longer"
     :only_repeats => "found no new puzzle for no. {number}. --attempts tries more grids"
     :out_of_attempts => {
-      is_chosen = design.symmetry is not none or request.clue_count is not none
+      is_chosen =
+        design.symmetry is not none or design.drawing is not none or request.clue_count is not none
       clues = if is_chosen { " with the clues asked for" } else { "" }
       kind = if request.grade is some(wanted) {
         "{wanted.name} puzzle"

@@ -357,3 +357,36 @@ test "when attempts run out, the message says that clues were asked for" with sc
     expect_stop(small, "--seed 6 --clues 4 --attempts 1", 3, 2, message)
   })
 }
+
+test "a puzzle has the drawn clues and their partners" with scenarios {
+  with_tool(() => {
+    half = small + "symmetry half-turn\nclues\n* * ? 4\n* 3 * *\n* . * *\n* 1 * 2"
+    expect puzzles_of(half, "--clues 6-8 --seed 1") == ["1.34 .3.. ..1. 31.2"]
+    quarter = small + "symmetry quarter-turn\nclues\n* 2 * *\n* . * 1\n4 * * *\n* * 4 *"
+    expect puzzles_of(quarter, "--clues 12 --seed 1") == ["1234 3..1 4..2 2143"]
+    expect run_command(
+      "-",
+      input: small + "symmetry mirror\nclues\n* * * *\n? * * .\n* * * *\n* * * *",
+    ) == refusal(2, "line 11: r2c1 is drawn as a clue, but its partner r2c4 is drawn empty")
+  })
+}
+
+test "a drawing that can't be met ends the run" with scenarios {
+  with_tool(() => {
+    rest = "\n. . . .\n. . . .\n. . . ."
+    expect run_command("-", input: small + "clues\n1 * * 1{rest}")
+      == refusal(1, "no way of filling the grid keeps all of the rules")
+    expect run_command("-", input: small + "clues\n1 ? * *{rest}").stderr
+      .contains("found no puzzle with the clues asked for")
+    expect run_command("- --clues {each(1, 5)}", input: small + "clues\n1 ? * *{rest}").exit_code
+      == 2
+  })
+}
+
+test "a choice that leaves everything to the setter changes nothing" with scenarios {
+  with_tool(() => {
+    design = small + "clues\n" + "* * * *\n".repeat(4)
+    expect run_command("- --seed 3 -n 20 --clues 0-99", input: design)
+      == run_command("small --seed 3 -n 20")
+  })
+}

@@ -45,8 +45,10 @@ pub fn possible_counts(design: Design) -> List<Size> {
 
 fn Pattern.of_design(design: Design) -> Pattern {
   partners = List.filled_by(design.cell_count(), cell => design.partners(cell))
-  free: List<Cell> = design.cells().filter(cell => partners[cell][0] == cell)
-  Pattern { partners, free, blanks: [], count: ClueCount { least: 0, most: partners.size } }
+  firsts = design.cells().filter(cell => partners[cell][0] == cell)
+  free = firsts.filter(cell => partners[cell].all(each => design.mark(each) == :free))
+  blanks = design.cells().filter(cell => partners[cell].any(each => design.mark(each) == :empty))
+  Pattern { partners, free, blanks, count: ClueCount { least: 0, most: partners.size } }
 }
 
 // The number of clues before the first trial.
@@ -99,11 +101,24 @@ fn Pattern.settle(edit self, are_single: Bool, emptied_counts: [Size]) {
 // The check that each printed puzzle has to pass. It shares no code with the setter.
 pub fn is_as_asked(design: Design, wanted: ClueCount?, clues: Clues) -> Bool {
   is_symmetric(design, clues)
+    and is_as_drawn(design, clues)
     and if wanted is some(count) {
       count.least <= clues.count(clue => clue is not none) <= count.most
     } else {
       true
     }
+}
+
+fn is_as_drawn(design: Design, clues: Clues) -> Bool {
+  marks = design.drawing else return true
+  every cell, mark in marks {
+    match mark {
+      :digit(digit) => clues[cell] == digit
+      :any_digit => clues[cell] is not none
+      :empty => clues[cell] is none
+      :free => true
+    }
+  }
 }
 
 fn is_symmetric(design: Design, clues: Clues) -> Bool {

@@ -24,6 +24,19 @@ test "a count settles the cells that it leaves no choice about" {
 
 expect possible_counts(three_by_three("symmetry quarter-turn")) == [0, 1, 4, 5, 8]
 
+const drawn = "clues\n* 7 *\n. * *\n* * ?"
+
+test "a drawn cell settles its partners" {
+  lines = "symmetry mirror\n{drawn}"
+  expect pattern_for(lines, "").free == [0, 4, 7] and pattern_for(lines, "").blanks == [3, 5]
+  expect possible_counts(three_by_three(lines)) == [3, 4, 5, 6, 7]
+}
+
+test "the check rejects a cell that isn't as it was drawn" {
+  expect passes(drawn, ".7......1") and passes(drawn, "172.34568")
+  expect not passes(drawn, each(".6......1", "........1", ".7.......", ".7.2....1"))
+}
+
 test "the check rejects too few clues and too many" {
   counts = ["0-1", "2", "1-2", "2-3", "3-9"].map(count => ClueCount.read(count))
   expect counts.map(count => is_as_asked(three_by_three(""), count, plain.clues_of("12.......")))

@@ -1,6 +1,6 @@
 // A slow and obvious solver, and random designs, for the other tests to share.
 import random { Rng }
-import ./design { Cell, Clues, Design, Symmetry }
+import ./design { Cell, Clues, Design, Mark, Symmetry }
 import ./design_file
 import ./digits { Digit, DigitSet, highest, lowest, only }
 import ./pattern { ClueCount }
@@ -102,6 +102,30 @@ pub fn random_design_text(edit rng: Rng, max_side: Int) -> Text {
 pub fn random_symmetry(edit rng: Rng, design: Design) -> Symmetry? {
   fitting = Symmetry.all.filter(each => each != :quarter_turn or design.rows == design.columns)
   if rng.chance(0.8) { rng.choice(fitting) } else { none }
+}
+
+// The drawing suits the design's symmetry, and leaves room for an empty cell. Its digits may break
+// the rules.
+pub fn random_drawing(edit rng: Rng, design: Design) -> List<Mark>? {
+  if rng.chance(0.4) { return none }
+  var marks = List.filled(design.cell_count(), Mark.free)
+  density = rng.choice([0.1, 0.3, 1.0]) else 0.0
+  for cell in design.cells() {
+    partners = design.partners(cell)
+    if partners[0] != cell or not rng.chance(density) { continue }
+    is_empty = cell == 0 or rng.chance(0.5)
+    for partner in rng.sample(partners, rng.between(1, partners.size)) {
+      marks[partner] = if is_empty {
+        :empty
+      } else if rng.chance(0.8) {
+        :any_digit
+      } else {
+        :digit(rng.between(1, design.top_digit))
+      }
+    }
+  }
+
+  marks
 }
 
 // Most are near the fewest clues that a puzzle can have.

@@ -69,18 +69,37 @@ fn counts_from(design: Design, given_count: Int, sets: [List<Cell>]) -> Set<Int>
 }
 
 pub fn can_meet(design: Design, count: ClueCount) -> Bool {
-  counts_from(design, 0, partner_sets(design)).any(each => count.least <= each <= count.most)
+  Drawn { sets, clue_count, .. } = read_drawing(design)
+  counts_from(design, clue_count, sets).any(each => count.least <= each <= count.most)
+}
+
+// The sets that are left to the setter, and what the drawing makes of the others.
+data Drawn { sets: List<List<Cell>> = [], blanks: List<Cell> = [], clue_count: Int = 0 }
+
+fn read_drawing(design: Design) -> Drawn {
+  var drawn = Drawn {}
+  for cells in partner_sets(design) {
+    match cells.map(cell => design.mark(cell)).first_where(mark => mark != :free) {
+      none => drawn.sets.push(cells)
+      some(:empty) => drawn.blanks.extend(cells)
+      some(_) => drawn.clue_count += cells.size
+    }
+  }
+
+  drawn
 }
 
 // Returns the sets that could have clues or be empty, and the cells that have to be empty.
 fn sort_out(design: Design, wanted: ClueCount?) -> (List<List<Cell>>, List<Cell>) {
-  var free = List<List<Cell>>(), blanks = List<Cell>()
-  sets = partner_sets(design)
+  drawn = read_drawing(design)
+  sets = drawn.sets
+  var free = List<List<Cell>>(), blanks = copy drawn.blanks
   count = wanted else return (sets, blanks)
   for cells in sets {
     others = sets.filter(other => other != cells)
     [can_go, can_stay] = arrays.map([0, cells.size], added => {
-      counts_from(design, added, others).any(each => count.least <= each <= count.most)
+      counts_from(design, drawn.clue_count + added, others)
+        .any(each => count.least <= each <= count.most)
     })
 
     if not can_stay { blanks.extend(cells) } else if can_go { free.push(cells) }

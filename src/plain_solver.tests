@@ -13,6 +13,7 @@ data SumRule { cells: List<Cell>, total: Int, combinations: List<DigitSet>? }
 // The design's rules, laid out for the inner loops.
 data Rules {
   all_digits: DigitSet,
+  drawn_digits: Clues,
   peers: List<List<Cell>>,
   regions: List<List<Cell>>,
   full_regions: List<List<Cell>>,
@@ -57,6 +58,7 @@ pub fn PlainSolver.new(design: Design, geometry: Geometry, take rng: Rng) -> Pla
 
   rules = Rules {
     all_digits,
+    drawn_digits: design.drawn_digits(),
     peers: geometry.peers,
     regions: design.regions.map(region => copy region.cells),
     full_regions: geometry.full_regions.map(at => copy design.regions[at].cells),
@@ -74,12 +76,16 @@ pub fn PlainSolver.new(design: Design, geometry: Geometry, take rng: Rng) -> Pla
   PlainSolver { rules, state, rng }
 }
 
-// Looks for a random way to fill the empty grid. A search that starts badly can take very long to
-// recover, so this starts again with more patience each time.
+// Looks for a random way to fill the rest of the grid. A search that starts badly can take very
+// long to recover, so this starts again with more patience each time.
 pub fn PlainSolver.fill(edit self, max_guesses: Size) -> Outcome {
   var left = max_guesses, patience = 2 * @state.masks.size
   loop {
     @state.masks.fill(@rules.all_digits)
+    for cell, clue in @rules.drawn_digits {
+      if clue is some(digit) { @state.masks[cell] = only(digit) }
+    }
+
     outcome = @search(min(patience, left))
     if outcome != :gave_up or left <= patience { return outcome }
     left -= patience

@@ -6,13 +6,13 @@
 import random { Rng }
 import ./attempt { Attempt, Forecast }
 import ./design { Clues, Design, settles, solves_clues }
-import ./digits { Digit }
+import ./digits { Digit, DigitSet }
 import ./geometry { Geometry }
 import ./history { History }
 import ./judge { Judge }
 import ./pattern { ClueCount, Pattern, is_as_asked }
 import ./puzzle { Puzzle, are_same }
-import ./solver { Solver }
+import ./solver { Solver, given_masks }
 import ./solver_rules { Rules }
 import ./step { Grade }
 import ./sweep_plan { Plan }
@@ -58,6 +58,7 @@ pub type Workshop {
   rules: read Rules,
   plan: read Plan,
   pattern: Pattern,
+  drawn_digits: List<DigitSet>,
   pub readonly request: Request,
 }
   claim @rules.geometry.describes(@design) and @plan.geometry.describes(@design)
@@ -65,7 +66,9 @@ pub type Workshop {
 pub fn Workshop.new(design: Design, rules: Rules, plan: Plan, request: Request) -> Workshop {
   proved require rules.geometry.describes(design), plan.geometry.describes(design)
 
-  Workshop { design, rules, plan, pattern: Pattern.new(design, request.clue_count), request }
+  pattern = Pattern.new(design, request.clue_count)
+  drawn_digits = given_masks(design.drawn_digits(), design.top_digit)
+  Workshop { design, rules, plan, pattern, drawn_digits, request }
 }
 
 // A puzzle that's being set.
@@ -268,7 +271,11 @@ fn Worker.fill(edit self, at: Size) -> Attempt {
   if job.started == @workshop.request.max_attempts { fail Failure.out_of_attempts }
   job.started += 1
   @solver.set_totals(@workshop.design.totals())
-  solution = match @solver.fill(edit job.history, @workshop.request.max_guesses) {
+  solution = match @solver.fill(
+    edit job.history,
+    @workshop.drawn_digits,
+    @workshop.request.max_guesses,
+  ) {
     :solved => @solver.solution()
     :impossible => fail Failure.no_solution
     :gave_up => fail Failure.out_of_guesses(job.started - 1)

@@ -121,6 +121,7 @@ test "and so it does when the editor chooses the clues" (seed: u32, grade: Grade
   var (design, request) = random_case(seed, grade)
   var rng = random.stream(seed, 1)
   design.symmetry = plain.random_symmetry(edit rng, design)
+  design.drawing = plain.random_drawing(edit rng, design)
   request.clue_count = plain.random_count(edit rng, design)
   if request.clue_count is some(count) {
     can_meet = plain_setter.can_meet(design, count)

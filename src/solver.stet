@@ -6,7 +6,7 @@
 part solver_start, solver_sums
 
 import cpu/simd512
-import ./design { Cell, Rise }
+import ./design { Cell, Clues, Rise }
 import ./digits { Digit, DigitSet, at_most, has_several, high_gap, highest, low_gap, lowest, only }
 import ./geometry { SmallCell, max_cells }
 import ./history { History }
@@ -65,12 +65,22 @@ pub fn Solver.new(rules: Rules) -> Solver {
   }
 }
 
-// Looks for a random way to fill the empty grid. A search that starts badly can take very long to
-// recover, so this starts again with more patience each time.
-pub fn Solver.fill(edit self, edit history: History, max_guesses: Size) -> Outcome {
+// Returns one digit for each clue, and all of them for each other cell.
+pub fn given_masks(clues: Clues, top_digit: Digit) -> List<DigitSet> {
+  clues.map(clue => if clue is some(digit) { only(digit) } else { at_most(top_digit) })
+}
+
+// Looks for a random way to fill the rest of the grid. A search that starts badly can take very
+// long to recover, so this starts again with more patience each time.
+pub fn Solver.fill(
+  edit self,
+  edit history: History,
+  given: [DigitSet],
+  max_guesses: Size,
+) -> Outcome {
   var left = max_guesses, patience = 2 * @rules.cell_count
   loop {
-    @masks[..@rules.cell_count].fill(at_most(@top_digit))
+    @masks[..@rules.cell_count].copy_from(given)
     outcome = @search(edit history, none, min(patience, left))
     if outcome != :gave_up or left <= patience { return outcome }
     left -= patience

@@ -24,12 +24,12 @@ fn with_solver(design: Design, seed: Int, scene: fn(edit Pair)) {
 }
 
 fn Pair.fill(edit self, max_guesses: Size) -> Outcome {
-  @agreed(@fast.fill(edit @history, max_guesses), @plain.fill(max_guesses))
+  given = given_masks(@design.drawn_digits(), @design.top_digit)
+  @agreed(@fast.fill(edit @history, given, max_guesses), @plain.fill(max_guesses))
 }
 
 fn Pair.solve_without(edit self, clues: Clues, cell: Cell, digit: Digit, limit: Size) -> Outcome {
-  given =
-    clues.map(clue => if clue is some(held) { only(held) } else { at_most(@design.top_digit) })
+  given = given_masks(clues, @design.top_digit)
   @agreed(
     @fast.solve_without(edit @history, given, cell, digit, limit),
     @plain.solve_without(clues, cell, digit, limit),
