@@ -6,12 +6,13 @@ import cores
 import io
 import system
 import ./book { Book, Count, Setback }
-import ./design { Design, settles }
+import ./design { Clues, Design, settles }
 import ./design_file
 import ./html_page
 import ./geometry { Geometry }
+import ./own_puzzle { Flaw }
 import ./pattern { ClueCount }
-import ./setter { Draft, Request, Workshop }
+import ./setter { Draft, Ending, Request, Workshop }
 import ./solver_rules { Rules }
 import ./stock
 import ./sweep_plan { Plan }
@@ -109,6 +110,16 @@ fn check_count(design: Design, wanted: ClueCount) {
   }
 }
 
+// The editor's own puzzle is the only one that its design has.
+fn own_ending(workshop: Workshop, clues: Clues, number: Int) -> Ending {
+  if number > 1 { return :failed(:only_repeats) }
+  puzzle = workshop.check_own(clues) catch flaw {
+    fail Shortfall { message: describe_flaw(flaw, workshop.design) }
+  }
+
+  :found(Draft.new(clues, puzzle.solution), 0)
+}
+
 fn run(options: Options) {
   design = design_file.parse(io.reader_or_stdin(options.design.path()).read_all().utf8_lossy())
   if options.clues is some(wanted) { check_count(design, wanted) }
@@ -130,9 +141,15 @@ fn run(options: Options) {
   var book = Book.new(options.count, options.attempts)
   batch_count = max_drafted_cells / (batch_size * design.cell_count())
   step = batch_size * batch_count.clamp(1, max_drafted_batches)
+  own_clues = own_puzzle.clues_in(design)
   while not book.is_full() {
     first = book.page_count() + 1
-    endings = stock.draft(workshop, book.next_source, min(step, book.wanted()), cores.count())
+    endings = if own_clues is some(clues) {
+      [own_ending(workshop, clues, first)]
+    } else {
+      stock.draft(workshop, book.next_source, min(step, book.wanted()), cores.count())
+    }
+
     setback = book.extend(endings)
     print_pages(workshop, look, book, first)
     if setback is some(reason) {
@@ -147,10 +164,23 @@ fn run(options: Options) {
   }
 }
 
+const no_way = "no way of filling the grid keeps all of the rules"
+
+fn describe_flaw(flaw: Flaw, design: Design) -> Text {
+  match flaw {
+    :no_solution => no_way
+    :two_solutions(cell, low, high) =>
+      "this puzzle has more than one solution: {design.cell_name(cell)} can be {low} or {high}"
+    :needs_guess => "this puzzle has one solution, but needs a guess"
+    :wrong_grade(found, wanted) => "this puzzle is {found.name}, not {wanted.name}"
+    :out_of_guesses => "ran out of guesses before it could tell how many solutions this puzzle has. --guesses searches longer"
+  }
+}
+
 fn describe(setback: Setback, design: Design, request: Request) -> Text {
   Setback { number, failure } = setback
   match failure {
-    :no_solution => "no way of filling the grid keeps all of the rules"
+    :no_solution => no_way
     :out_of_guesses(0) if number == 1 =>
       "found no way to fill the grid, and there may be none. --guesses searches longer"
     :out_of_guesses(_) =>

@@ -390,3 +390,67 @@ test "a choice that leaves everything to the setter changes nothing" with scenar
       == run_command("small --seed 3 -n 20")
   })
 }
+
+// Adds a drawing, from a mark for each cell and a space between rows.
+fn with_clues(design: Str, rows: Str) -> Text {
+  lines = rows.words().map(row => row.char_list().map(mark => "{mark}").join(" "))
+  "{design}\nclues\n{lines.join("\n")}\n"
+}
+
+const medium =
+  "1.9...78. .6.8..... .7......5 .4....... ...2.4.9. .9.1...73 .5..3..29 ..4...... ..7..9..8"
+
+const famous =
+  "8........ ..36..... .7..9.2.. .5...7... ....457.. ...1...3. ..1....68 ..85...1. .9....4.."
+
+fn check_classic(rows: Str, options: Str) -> CommandResult {
+  run_command("- {options}", input: with_clues(plain.classic, rows))
+}
+
+test "my own puzzle gets its page, which takes no guesses" with scenarios {
+  with_tool(() => {
+    ladders =
+      plain.samples.first_where(((name, _)) => name == "ladders.txt") else panic("it's a sample")
+    design = with_clues(ladders.1.utf8_lossy(), "4..... ...... ...... ...4.. ...... ......")
+    page = run_command("- --seed 1 --guesses 1", input: design).stdout
+    expect page.starts_with(
+      "Ladders, no. 1 (seed 1)\nGrade: hard. Hardest deduction: hidden pair. 2 clues."
+    )
+    expect page.ends_with("\n61. Last cell. Just one cell of row 6 is empty, so r6c4 is 5.\n\n")
+    expect_stop(design, "--seed 1 --clues 2 -g hard", 3, 1, no_new_puzzle(2))
+  })
+}
+
+test "drawing a puzzle that was set gives the same page" with scenarios {
+  with_tool(() => {
+    options = "--seed 1 -g {each(Grade.all).name}"
+    rows = puzzles_of(plain.classic, options)[0]
+    look = each("", " --html")
+    expect check_classic(rows, "{options} --guesses 1{look}")
+      == run_command("- {options}{look}", input: plain.classic)
+  })
+}
+
+test "I'm told what's wrong with my own puzzle" with scenarios {
+  with_tool(() => {
+    expect check_classic(medium, "-g hard") == refusal(1, "this puzzle is medium, not hard")
+    expect check_classic(medium, "-g easy") == refusal(1, "this puzzle is medium, not easy")
+    expect check_classic(medium.replace("1.9", "..9"), "-g hard")
+      == refusal(1, "this puzzle has more than one solution: r2c1 can be 1 or 5")
+    expect check_classic(medium.replace("1.9", each("1.1", "139")), "")
+      == refusal(1, "no way of filling the grid keeps all of the rules")
+    expect check_classic(famous, "")
+      == refusal(1, "this puzzle has one solution, but needs a guess")
+    expect check_classic(famous, "--guesses 2") == refusal(
+      1,
+      "ran out of guesses before it could tell how many solutions this puzzle has. --guesses searches longer",
+    )
+    expect check_classic(medium, "--clues 30").exit_code == 2
+  })
+}
+
+test "a drawing of dots isn't my own puzzle if a total is left to the setter" with scenarios {
+  with_tool(() => {
+    expect puzzles_of(with_clues(one_sum, ".."), "--seed 1 -n 2").sorted() == [".. =2", ".. =6"]
+  })
+}

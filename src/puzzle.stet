@@ -113,7 +113,7 @@ pub fn Puzzle.grade(self) -> Grade {
 
 pub fn Puzzle.clue_count(self) -> Size { @clues.count(clue => clue is not none) }
 
-fn agrees(clues: Clues, solution: [Digit]) -> Bool {
+pub fn agrees(clues: Clues, solution: [Digit]) -> Bool {
   claim if result {
     clues.size == solution.size
       and every cell, clue in clues { clue is none or clue == solution[cell] }

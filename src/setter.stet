@@ -10,6 +10,7 @@ import ./digits { Digit, DigitSet }
 import ./geometry { Geometry }
 import ./history { History }
 import ./judge { Judge }
+import ./own_puzzle
 import ./pattern { ClueCount, Pattern, is_as_asked }
 import ./puzzle { Puzzle, are_same }
 import ./solver { Solver, given_masks }
@@ -41,6 +42,14 @@ pub type Draft { cells: List<DraftCell> }
 type DraftCell = u8 where it < 2 * clue_flag
 
 const clue_flag = 32
+
+pub fn Draft.new(clues: Clues, solution: [Digit]) -> Draft {
+  cells: List<DraftCell> = List.filled_by(clues.size, cell => {
+    u8(solution[cell] + clue_flag * Int(clues[cell] is not none))
+  })
+
+  Draft { cells }
+}
 
 pub type Ending = found(Draft, trial_count: Size) | failed(Failure)
 
@@ -111,6 +120,10 @@ pub fn set(design: Design, request: Request, number: Int) -> Puzzle {
     :found(draft, _) => workshop.finish(draft)
     :failed(failure) => fail failure
   }
+}
+
+pub fn Workshop.check_own(self, clues: Clues) -> Puzzle {
+  own_puzzle.check(@design, @rules, clues, @request.grade, @request.max_guesses)
 }
 
 pub fn Workshop.finish(self, draft: Draft) -> Puzzle {
@@ -187,11 +200,7 @@ fn Workshop.judge(self) -> Judge {
 }
 
 fn Workshop.found(self, index: Size, attempt: Attempt, clues: Clues) -> Ending {
-  cells: List<DraftCell> = List.filled_by(clues.size, cell => {
-    u8(attempt.solution[cell] + clue_flag * Int(clues[cell] is not none))
-  })
-
-  :found(Draft { cells }, (index + 1) * @pattern.trial_count())
+  :found(Draft.new(clues, attempt.solution), (index + 1) * @pattern.trial_count())
 }
 
 fn Workshop.work(self, may_leave_judging: Bool, next: fn(Size, Bool) -> Int?) -> List<Result> {

@@ -103,6 +103,12 @@ pub fn Solver.solve_without(
   if @masks[cell] == 0 { :impossible } else { @search(edit history, (cell, digit), max_guesses) }
 }
 
+// Carries on the last search, after an outcome of `:solved`, to look for a different solution.
+pub simd fn Solver.find_another(edit self, edit history: History, max_guesses: Size) -> Outcome {
+  simd512.enable()
+  @explore(@undo_guess() else return :impossible, edit history, max_guesses)
+}
+
 // Returns the grid that was found, after an outcome of `:solved`.
 pub fn Solver.solution(self) -> List<Digit> {
   @masks[..@rules.cell_count].map(mask => lowest(mask))
@@ -117,7 +123,6 @@ inline fn by_blocks(rules: Rules, work: fn(Size) -> Bool) -> Bool {
   }
 }
 
-// Tries a digit in one cell. If that leads nowhere, the digit is ruled out, and it chooses again.
 simd fn Solver.search(
   edit self,
   edit history: History,
@@ -128,7 +133,17 @@ simd fn Solver.search(
   if not @start(barred) { return :impossible }
   @guesses.clear()
   @ring_start = 0
-  var guesses_left = max_guesses, next = Guess { cell: 0, choice: u16.max_value() }
+  @explore(Guess { cell: 0, choice: u16.max_value() }, edit history, max_guesses)
+}
+
+// Tries a digit in one cell. If that leads nowhere, the digit is ruled out, and it chooses again.
+inline fn Solver.explore(
+  edit self,
+  first: Guess,
+  edit history: History,
+  max_guesses: Size,
+) -> Outcome {
+  var guesses_left = max_guesses, next = first
   loop {
     if @settle(next, edit history) {
       cell = history.best_cell(@masks) else return :solved
@@ -138,11 +153,16 @@ simd fn Solver.search(
       @save()
       @guesses.push(next)
     } else {
-      failed = @guesses.pop() else return :impossible
-      @restore()
-      next = Guess { cell: failed.cell, choice: ~failed.choice }
+      next = @undo_guess() else return :impossible
     }
   }
+}
+
+// Goes back to before the last open guess, and returns its opposite.
+inline fn Solver.undo_guess(edit self) -> Guess? {
+  failed = try @guesses.pop()
+  @restore()
+  Guess { cell: failed.cell, choice: ~failed.choice }
 }
 
 inline fn Solver.save(edit self) {

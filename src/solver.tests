@@ -145,6 +145,22 @@ test "it settles a famously hard puzzle, unless it runs out of guesses" {
   })
 }
 
+test "carrying on finds each solution once" (seed: u32) {
+  var rng = random.new(seed)
+  design = plain.random_design(edit rng, 3)
+  expected = plain.solutions(design, List.filled(design.cell_count(), none), 200)
+  with_solver(design, seed, (edit solver) => {
+    var found = List<List<Digit>>(), outcome = solver.fill(1_000_000)
+    while outcome == :solved and found.size < 200 {
+      expect design.is_solved_by(solver.solution()) and not found.has(solver.solution())
+      found.push(solver.solution())
+      outcome = solver.fast.find_another(edit solver.history, 1_000_000)
+    }
+
+    expect found.size == expected.size
+  })
+}
+
 test "each fill is a new one" {
   with_solver(design_file.parse(plain.classic), 1, (edit solver) => {
     expect solver.fill(10_000) == :solved

@@ -569,7 +569,7 @@ inline fn choices_for(
 }
 
 // Returns a sum's empty cells, and what they still have to add up to.
-fn unfilled(board: Board, sum: Sum) -> Sum {
+pub fn unfilled(board: Board, sum: Sum) -> Sum {
   claim equation(result) == rest_of(board, equation(sum))
 
   var rest = Sum { cells: [], total: 0 }

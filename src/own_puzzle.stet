@@ -1,0 +1,100 @@
+// Checks a puzzle that the editor has made by hand.
+//
+// The deductions go first, so a puzzle that they finish takes no guesses. If they get stuck, the
+// fast solver looks for two solutions from where they left off.
+import random
+import ./board { Board }
+import ./deductions/arithmetic
+import ./design { Cell, Clues, Design }
+import ./digits { Digit, has }
+import ./history { History }
+import ./puzzle { Puzzle, agrees }
+import ./reasoning
+import ./solver { Solver, given_masks }
+import ./solver_rules { Rules }
+import ./step { Grade }
+
+// Why the puzzle isn't printed.
+pub type Flaw =
+  | no_solution
+  | two_solutions(cell: Cell, low: Digit, high: Digit)
+  | needs_guess
+  | wrong_grade(found: Grade, wanted: Grade)
+  | out_of_guesses
+
+// Returns the clues, if the design leaves nothing to the setter.
+pub fn clues_in(design: Design) -> Clues? {
+  marks = try design.drawing
+  is_whole = design.open_sums.is_empty() and marks.all(mark => mark is :digit(_) | :empty)
+  if is_whole { design.drawn_digits() } else { none }
+}
+
+// Some cell has to be empty, and each total known.
+pub fn check(
+  design: Design,
+  rules: Rules,
+  clues: Clues,
+  wanted: Grade?,
+  max_guesses: Size,
+) -> Puzzle {
+  proved require rules.geometry.describes(design)
+
+  placed = deduce(Board.new(design, rules.geometry, clues)) else fail Flaw.no_solution
+  var solver = Solver.new(rules), history = History.new(clues.size, random.new(0))
+  solver.set_totals(design.totals())
+  first = match solver.fill(edit history, given_masks(placed, design.top_digit), max_guesses) {
+    :solved => checked_solution(design, clues, solver)
+    :impossible => fail Flaw.no_solution
+    :gave_up => fail Flaw.out_of_guesses
+  }
+
+  if placed.has(none) {
+    second = match solver.find_another(edit history, max_guesses) {
+      :solved => checked_solution(design, clues, solver)
+      :impossible => fail Flaw.needs_guess
+      :gave_up => fail Flaw.out_of_guesses
+    }
+
+    cell = design.cells().first_where(each => first[each] != second[each])
+      else panic("the second solution is the first")
+
+    fail Flaw.two_solutions(cell, min(first[cell], second[cell]), max(first[cell], second[cell]))
+  }
+
+  puzzle = Puzzle.explain(design, rules.geometry, clues, first)
+    else panic("the deductions have finished it once")
+
+  if wanted is some(grade) and puzzle.grade() != grade {
+    fail Flaw.wrong_grade(puzzle.grade(), grade)
+  }
+
+  puzzle
+}
+
+fn checked_solution(design: Design, clues: Clues, solver: Solver) -> List<Digit> {
+  filled = solver.solution()
+  if not design.is_solved_by(filled) or not agrees(clues, filled) {
+    panic("a solution breaks a rule")
+  }
+
+  filled
+}
+
+// Returns the digits that are in place when the deductions end, or none at a dead end. Other boards
+// are known to have a solution, and the deductions can't be tried at a dead end.
+fn deduce(take board: Board) -> Clues? {
+  loop {
+    if is_dead_end(board) { return none }
+    step = reasoning.next_step(board, :expert) else return board.placed
+    board.apply(step.deduction.change)
+  }
+}
+
+// Some empty cell has no digit left, or lacks the one that would finish a sum.
+fn is_dead_end(board: Board) -> Bool {
+  board.design.cells().any(cell => board.possible(cell) == 0) or board.design.sums.any(sum => {
+    rest = arithmetic.unfilled(board, sum)
+    rest.cells is [cell]
+      and not (Digit.of(rest.total) is some(digit) and has(board.marks[cell], digit))
+  })
+}
