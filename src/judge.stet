@@ -162,8 +162,8 @@ fn Judge.one_by_one(
   ceiling = @wanted else :expert
   var clue_count = clues.count(clue => clue is not none)
   for cell in attempt.order[first..] {
-    if not @pattern.has_room(clue_count, cell) { continue }
     partners = @pattern.partners[cell]
+    if not @pattern.has_room(clue_count, partners) { continue }
     for each in partners { clues[each] = none }
     is_unique = replay.try_without(edit solver, partners, @trial_guesses) == :impossible
     if not is_unique

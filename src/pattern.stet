@@ -56,9 +56,9 @@ pub fn Pattern.opening_count(self) -> Size { @partners.size - @blanks.size }
 
 pub fn Pattern.trial_count(self) -> Size { @free.size + Int(not @blanks.is_empty()) }
 
-// Whether the cell and its partners can go without taking the clues below the count.
-pub inline fn Pattern.has_room(self, clue_count: Size, cell: Cell) -> Bool {
-  clue_count - @partners[cell].size >= @count.least
+// Whether these clues can go without taking the puzzle below the count.
+pub inline fn Pattern.has_room(self, clue_count: Size, cells: [Cell]) -> Bool {
+  clue_count - cells.size >= @count.least
 }
 
 // How many of the free cells with no partner are emptied, and how many of the other free sets.

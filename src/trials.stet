@@ -264,18 +264,9 @@ fn Trials.work_on(edit self, at: Size) {
       found |= u32(@boards.is_decided(lane, @emptied[lane])) << lane
     })
 
-    for_each_lane(found, lane => {
-      cells = if @runs[lane].is_opening {
-        @pattern.blanks[..]
-      } else {
-        @pattern.partners[@emptied[lane]][..]
-      }
-
-      if cells.first_where(cell => not @boards.is_decided(lane, cell)) is some(cell) {
-        @emptied[lane] = u16(cell)
-        found &= ~bit(lane)
-      }
-    })
+    if @design.symmetry is not none or not @pattern.blanks.is_empty() {
+      found &= ~@move_to_undecided(found)
+    }
   }
 
   stuck = waiting & ~changed & ~found
@@ -288,6 +279,25 @@ fn Trials.work_on(edit self, at: Size) {
   } else {
     for_each_lane(stuck, lane => @end_trial(lane, false))
   }
+}
+
+// Returns the boards whose trial has another cell that's still undecided, and watches that one.
+fn Trials.move_to_undecided(edit self, lanes: LaneSet) -> LaneSet {
+  var moved: LaneSet = 0
+  for_each_lane(lanes, lane => {
+    cells = if @runs[lane].is_opening {
+      @pattern.blanks[..]
+    } else {
+      @pattern.partners[@emptied[lane]][..]
+    }
+
+    if cells.first_where(cell => not @boards.is_decided(lane, cell)) is some(cell) {
+      @emptied[lane] = u16(cell)
+      moved |= bit(lane)
+    }
+  })
+
+  moved
 }
 
 fn Trials.sweep_remainders(edit self) -> LaneSet {
@@ -373,18 +383,24 @@ fn Trials.end_trial(edit self, lane: Lane, is_found: Bool) {
   if @runs[lane].is_opening { @finished |= bit(lane) } else { @next_trial(lane) }
 }
 
-// Goes on to the next trial that needs the sweeps.
+// Goes on to the next trial that needs the sweeps. A design with no symmetry gets a copy of the
+// code that has no loops over partners.
 simd fn Trials.next_trial(edit self, lane: Lane) {
   simd512.enable()
+  if @design.symmetry is none { @advance(lane, false) } else { @advance(lane, true) }
+}
+
+inline fn Trials.advance(edit self, lane: Lane, is_symmetric: Bool) {
   edit run = @runs[lane]
   edit grid = @grids[lane]
   for cell in run.attempt.order[run.verdicts.size..] {
-    if not @pattern.has_room(run.clue_count, cell) {
+    alone = [cell]
+    partners = if is_symmetric { @pattern.partners[cell][..] } else { alone[..] }
+    if not @pattern.has_room(run.clue_count, partners) {
       run.verdicts.push(:spared)
       continue
     }
 
-    partners = @pattern.partners[cell]
     match grid.remove_clues(partners) {
       :one_digit => {
         for each in partners { @boards.set_clue(lane, each, false) }
