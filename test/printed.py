@@ -311,8 +311,8 @@ def run(design, *options):
     return subprocess.run(command, input=design, stdout=subprocess.PIPE, text=True, check=True).stdout
 
 
-def check(design, grade, seed):
-    options = ["--seed", str(seed)] + (["--grade", grade] if grade else [])
+def check(design, grade, seed, *options):
+    options = [*options, "--seed", str(seed)] + (["--grade", grade] if grade else [])
     html, text = run(design, *options, "--html"), run(design, *options)
     page = read_html(html)
     check_page(page)
@@ -373,6 +373,64 @@ def check_random_drawing(seed):
     assert sorted(Rules(page.rules, cells).regions) == sorted(drawn + [[cell] for cell in listed]), lines
 
 
+def drawing(marks):
+    rows = itertools.groupby(sorted(marks), lambda cell: cell[0])
+    return "clues\n" + "".join(" ".join(map(marks.get, cells)) + "\n" for _, cells in rows)
+
+
+def check_symmetry(page, symmetry):
+    shape = [[page.clues[at] != "." for at in cells] for _, cells in itertools.groupby(page.clues, lambda at: at[0])]
+    moved = {
+        "half-turn": [row[::-1] for row in shape[::-1]],
+        "quarter-turn": [list(column) for column in zip(*shape[::-1])],
+        "mirror": [row[::-1] for row in shape],
+    }
+    assert moved[symmetry] == shape, page
+
+
+def check_chosen_clues(name, symmetry, seed):
+    """Asks for a puzzle that's partly like one that was set, and then draws the whole of it."""
+    rng, design = random.Random(seed), sample(name) + f"symmetry {symmetry}\n"
+    first = check(design, None, seed)
+    check_symmetry(first, symmetry)
+
+    drawn = lambda clue: clue if clue == "." else rng.choice([clue, "?"])
+    marks = {cell: drawn(clue) if rng.random() < 0.1 else "*" for cell, clue in first.clues.items()}
+    least = sum(clue != "." for clue in first.clues.values()) + 4
+    page = check(design + drawing(marks), None, seed + 1, "--clues", f"{least}-{least + 1}")
+    check_symmetry(page, symmetry)
+    assert least <= sum(clue != "." for clue in page.clues.values()) <= least + 1, page
+    for cell, mark in marks.items():
+        assert mark in ["*", page.clues[cell]] or (mark == "?" and page.clues[cell] != "."), page
+
+    if name != "killer":  # Its totals are left to the setter.
+        assert check(design + drawing(page.clues), None, seed + 1) == page
+
+
+def check_own_puzzle(design, seed):
+    """Spoils a puzzle by taking a clue away or changing one, and expects to be told the truth."""
+    rng = random.Random(seed)
+    page = read_text(run(design, "--seed", str(seed)))
+    rules = Rules(page.rules, list(page.clues))
+    changed = rng.choice([cell for cell, clue in page.clues.items() if clue != "."])
+    clues = {**page.clues, changed: rng.choice([".", str(rng.randint(1, rules.top))])}
+    options = {at: frozenset(range(1, rules.top + 1) if clue == "." else [int(clue)]) for at, clue in clues.items()}
+    count = len(list(itertools.islice(rules.solutions(options), 2)))
+
+    result = subprocess.run([os.environ["PROGRAM"], "-"], input=design + drawing(clues), capture_output=True, text=True)
+    if result.returncode == 0:
+        check_page(read_text(result.stdout))
+        assert read_text(result.stdout).clues == clues
+        return
+    assert (result.returncode, result.stdout) == (1, ""), result
+    assert ["no way of filling", "one solution, but needs a guess", "more than one solution"][count] in result.stderr
+    if count == 2:
+        [cell], digits = cells_in(result.stderr), re.search(r"can be (\d+) or (\d+)", result.stderr).groups()
+        assert digits[0] != digits[1]
+        for digit in digits:
+            assert next(rules.solutions({**options, cell: options[cell] & {int(digit)}}), None), result
+
+
 def sample(name):
     return (DESIGNS / f"{name}.txt").read_text()
 
@@ -386,6 +444,18 @@ for seed in range(100):
     check_random_design(seed)
     check_random_drawing(seed)
 
+for symmetry, seed in itertools.product(["half-turn", "quarter-turn", "mirror"], range(2)):
+    for name in ["classic", "jigsaw", "killer", "ladders", "windows"]:
+        check_chosen_clues(name, symmetry, seed)
+
+for grade in GRADES:
+    check_symmetry(check(sample("symmetric"), grade, 1), "half-turn")
+
+assert set(check(sample("killer"), None, 1, "--clues", "0").clues.values()) == {"."}
+
+for name, seed in itertools.product(["classic", "jigsaw", "ladders"], range(30)):
+    check_own_puzzle(sample(name), seed)
+
 check_fit(run("grid 27x9 digits 9\nrows\nboxes 3x3\nboxes 9x1", "--seed", "1", "--html"))
 for rows, columns in itertools.product([1, 9, 16, 17, 24, 32], repeat=2):
     check_fit(run(f"grid {rows}x{columns} digits 1", "--seed", "1", "--html"))
@@ -393,3 +463,8 @@ for rows, columns in itertools.product([1, 9, 16, 17, 24, 32], repeat=2):
 # The solver above is too plain for the harder grades of these.
 check(sample("giant"), "easy", 1)
 check(LARGEST, "easy", 1)
+
+largest = check(LARGEST + "symmetry quarter-turn\n", "easy", 1, "--clues", "600")
+check_symmetry(largest, "quarter-turn")
+assert largest.summary.endswith(" 600 clues.")
+assert read_text(run(LARGEST + drawing(largest.clues), "--seed", "1")) == largest

@@ -14,6 +14,9 @@ sed -n 's/^Classic, no\. \([0-9]*\) .*/\1/p' first | diff expected -
 "$PROGRAM" "$designs/classic.txt" --seed 1 -n 2100 -g medium > first
 STET_CORES=1 "$PROGRAM" "$designs/classic.txt" --seed 1 -n 2100 -g medium | cmp first -
 
+"$PROGRAM" "$designs/symmetric.txt" --seed 1 -n 2100 --clues 26-27 > first
+STET_CORES=1 "$PROGRAM" "$designs/symmetric.txt" --seed 1 -n 2100 --clues 26-27 | cmp first -
+
 # Every puzzle before the first that can't be set is printed, as a smaller count prints it.
 stops_after() {
   count=$1 reason=$2
