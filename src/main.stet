@@ -12,6 +12,7 @@ import ./html_page
 import ./geometry { Geometry }
 import ./own_puzzle { Flaw }
 import ./pattern { ClueCount }
+import ./puzzle { Puzzle }
 import ./setter { Draft, Ending, Request, Workshop }
 import ./solver_rules { Rules }
 import ./stock
@@ -53,13 +54,22 @@ Options is cli.Cli {
   design as "DESIGN", count as "-n --count", grade as "-g --grade", clues as "--clues N"
 }
 
-// Each puzzle that goes on a page has just the rules that were read from the editor's file.
+// Each puzzle that goes on a page has just the rules that were read from the editor's file, and
+// the clues that were asked for there and on the command line.
 claim before html_page.page(_, puzzle, _, _) {
-  any design_file.parse(_) returned drawn { settles(puzzle.design, drawn) }
+  any design_file.parse(_) returned drawn {
+    any cli.read<Options>(_, _, _, _, _) returned options { is_wanted(puzzle, drawn, options) }
+  }
 }
 
 claim before Sheet.add_page(_, _, puzzle, _, _) {
-  any design_file.parse(_) returned drawn { settles(puzzle.design, drawn) }
+  any design_file.parse(_) returned drawn {
+    any cli.read<Options>(_, _, _, _, _) returned options { is_wanted(puzzle, drawn, options) }
+  }
+}
+
+spec fn is_wanted(puzzle: Puzzle, drawn: Design, options: Options) -> Bool {
+  settles(puzzle.design, drawn) and pattern.is_as_asked(drawn, options.clues, puzzle.clues)
 }
 
 data Look { is_html: Bool, with_answer: Bool, words: read Wording, sheet: read Sheet }

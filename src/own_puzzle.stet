@@ -5,7 +5,9 @@
 import random
 import ./board { Board }
 import ./deductions/arithmetic
-import ./design { Cell, Clues, Design }
+import ./deductions/equations { equation, rest_is_valid, rules_hold }
+import ./deductions/sound { allows, change_keeps_solutions }
+import ./design { Cell, Clues, Design, held, solves_clues }
 import ./digits { Digit, has }
 import ./history { History }
 import ./puzzle { Puzzle, agrees }
@@ -29,6 +31,16 @@ pub fn clues_in(design: Design) -> Clues? {
   if is_whole { design.drawn_digits() } else { none }
 }
 
+spec fn can_hold(design: Design, clues: Clues, cell: Cell, digit: Digit) -> Bool {
+  any filled: List<Digit> {
+    solves_clues(design, clues, filled) and held(filled, cell) == digit
+  }
+}
+
+spec fn is_puzzle_of(puzzle: Puzzle, design: Design, clues: Clues) -> Bool {
+  identical(puzzle.design, design) and puzzle.clues == clues
+}
+
 // Some cell has to be empty, and each total known.
 pub fn check(
   design: Design,
@@ -38,6 +50,23 @@ pub fn check(
   max_guesses: Size,
 ) -> Puzzle {
   proved require rules.geometry.describes(design)
+  claim if succeeds {
+    is_puzzle_of(result, design, clues) and (wanted is none or wanted == result.hardest.grade)
+  }
+
+  claim if fails :two_solutions(cell, low, high) {
+    low != high and can_hold(design, clues, cell, low) and can_hold(design, clues, cell, high)
+  }
+
+  claim if fails :needs_guess {
+    any filled: List<Digit> { solves_clues(design, clues, filled) }
+  }
+
+  claim if fails :wrong_grade(found, asked) {
+    asked == wanted and found != asked and any puzzle: Puzzle {
+      is_puzzle_of(puzzle, design, clues) and puzzle.hardest.grade == found
+    }
+  }
 
   placed = deduce(Board.new(design, rules.geometry, clues)) else fail Flaw.no_solution
   var solver = Solver.new(rules), history = History.new(clues.size, random.new(0))
@@ -72,6 +101,8 @@ pub fn check(
 }
 
 fn checked_solution(design: Design, clues: Clues, solver: Solver) -> List<Digit> {
+  claim solves_clues(design, clues, result)
+
   filled = solver.solution()
   if not design.is_solved_by(filled) or not agrees(clues, filled) {
     panic("a solution breaks a rule")
@@ -83,18 +114,45 @@ fn checked_solution(design: Design, clues: Clues, solver: Solver) -> List<Digit>
 // Returns the digits that are in place when the deductions end, or none at a dead end. Other boards
 // are known to have a solution, and the deductions can't be tried at a dead end.
 fn deduce(take board: Board) -> Clues? {
+  // No solution is lost.
+  claim every filled: List<Digit> {
+    if allows(board, filled) {
+      result is some(placed) and solves_clues(board.design, placed, filled)
+    }
+  }
+
   loop {
+    invariant identical(board.design, (old board).design)
+    invariant every filled: List<Digit> {
+      if allows(old board, filled) { allows(board, filled) }
+    }
+
     if is_dead_end(board) { return none }
     step = reasoning.next_step(board, :expert) else return board.placed
+    spec before = board
     board.apply(step.deduction.change)
+    proof change_keeps_solutions(before, step.deduction.change, board)
   }
 }
 
 // Some empty cell has no digit left, or lacks the one that would finish a sum.
 fn is_dead_end(board: Board) -> Bool {
-  board.design.cells().any(cell => board.possible(cell) == 0) or board.design.sums.any(sum => {
+  claim if result {
+    every filled: List<Digit> { not allows(board, filled) }
+  }
+
+  for cell in 0..board.marks.size {
+    if board.possible(cell) == 0 { return true }
+  }
+
+  proof rules_hold(board)
+  for sum in board.design.sums {
     rest = arithmetic.unfilled(board, sum)
-    rest.cells is [cell]
-      and not (Digit.of(rest.total) is some(digit) and has(board.marks[cell], digit))
-  })
+    proof rest_is_valid(board, equation(sum))
+    [cell] = rest.cells else continue
+    digit = Digit.of(rest.total) else return true
+    if not has(board.marks[cell], digit) { return true }
+  }
+
+  false
 }

@@ -46,7 +46,7 @@ test "all that it says is true, by the plain solver" (seed: u32, wanted: Grade?)
         :no_solution => solutions.is_empty()
         :two_solutions(cell, low, high) => clues[cell] is none
           and low < high
-          and [low, high].all(digit => can_hold(design, clues, cell, digit))
+          and [low, high].all(digit => has_solution_with(design, clues, cell, digit))
         :needs_guess => solutions.size == 1 and grade is none
         :wrong_grade(found, asked) => found == grade and asked == wanted and found != asked
         :out_of_guesses => max_guesses == 1 and grade is none
@@ -60,7 +60,7 @@ test "all that it says is true, by the plain solver" (seed: u32, wanted: Grade?)
   }
 }
 
-fn can_hold(design: Design, clues: Clues, cell: Cell, digit: Digit) -> Bool {
+fn has_solution_with(design: Design, clues: Clues, cell: Cell, digit: Digit) -> Bool {
   var with_digit = copy clues
   with_digit[cell] = digit
   not plain.solutions(design, with_digit, 1).is_empty()
