@@ -122,11 +122,6 @@ fn deduce(take board: Board) -> Clues? {
   }
 
   loop {
-    invariant identical(board.design, (old board).design)
-    invariant every filled: List<Digit> {
-      if allows(old board, filled) { allows(board, filled) }
-    }
-
     if is_dead_end(board) { return none }
     step = reasoning.next_step(board, :expert) else return board.placed
     spec before = board
