@@ -6,10 +6,11 @@ worked explanation.
 
     stet build -o setter
     ./setter designs/classic.txt
+    ./setter designs/symmetric.txt --grade easy --clues 36
     ./setter designs/killer.txt --grade hard --count 10 --seed 7 --html > answers.html
     ./setter designs/killer.txt --grade hard --count 10 --seed 7 --html --no-answers > puzzles.html
 
-The HTML is for printing from a browser. The same design, seed and grade give the same puzzles, and
+The HTML is for printing from a browser. The same design, seed and options give the same puzzles, and
 each page shows its seed. `--help` lists the other options. If it can't set a puzzle, it prints
 all of the earlier ones, says why it stopped and exits with 1. It exits with 2 for a mistake in the
 design or the command line, or if it can't read or write.
@@ -47,10 +48,45 @@ In HTML a cage has a dashed outline, and a sum whose digits may repeat has a zig
 | `cage TOTAL CELLS` | A sum in which no digit repeats |
 | `rise CELLS` | Each cell shares a side with the one before it, and holds a larger digit |
 | `regions`, `cages` | A drawing follows, with a label or a dot for each cell. Each label is a region, or a `cage ?` |
+| `symmetry half-turn` | The clues are symmetric. Also `quarter-turn`, on a square grid, or `mirror`, left to right |
+| `clues` | A drawing of the clues follows |
 
 `r2c5` is row 2, column 5, and `r1c1-r2c3` is the block with those corners. designs/ has more samples.
-A line that starts with `#` is a comment, so a row of a drawing can't start with that, or with a rule's
-first word. Save the file as UTF-8.
+A line that starts with `#` is a comment, so a row of a drawing can't start with that. Nor can it start
+with a rule's first word, other than `symmetry` or `clues`. Save the file as UTF-8.
+
+## Choosing the clues
+
+A symmetry, a drawing and a count work alone or together.
+
+    symmetry half-turn
+    clues
+      * * ? 4
+      * 3 * *
+      * . * *
+      * 1 * 2
+
+- A symmetry makes *partners* of the cells that it carries onto each other. Partners all have clues, or
+  are all empty. Their digits needn't match.
+- In the drawing, a digit is a clue with that digit, `?` is a clue with any digit, and `.` stays empty.
+  `*` is left to the setter, unless a partner settles it.
+- `--clues 36` asks for exactly 36 clues, and `--clues 28-32` for a number in that range. `--clues 0`
+  suits a killer.
+
+The setter tries each cell that's left to it once, together with its partners, and never goes below the
+count. A grid that misses what you asked for is a failed attempt, so a rare kind of puzzle may need more
+`--attempts`. A choice that no clue cells can meet is a mistake, such as 30 clues on a quarter-turn 9x9.
+
+### Checking your own puzzle
+
+If the drawing has only digits and dots, and no total is `?`, that puzzle is checked. It gets the usual
+page if the deductions finish it and it has any `--grade` that you gave. Otherwise the run exits with 1
+and says one of these, or that `--guesses` ran out before it could tell:
+
+    no way of filling the grid keeps all of the rules
+    this puzzle has more than one solution: r1c2 can be 3 or 4
+    this puzzle has one solution, but needs a guess
+    this puzzle is medium, not hard
 
 ## Grades
 
@@ -79,7 +115,7 @@ A *full* region has as many cells as there are digits. Two cells *see* each othe
 ## Speed
 
 Measured on four cores with AVX-512. With only AVX2 it takes about 1.4 times as long. A trial is one
-attempt to remove a clue.
+attempt to remove a clue, together with its partners.
 
 | Design | Puzzles a second | Trials a second |
 |-|-:|-:|
@@ -90,6 +126,9 @@ attempt to remove a clue.
 The stock of 15,950 puzzles in test/load.sh takes about 3 seconds, and no run in it needs more than
 about 8 MB. One puzzle of the largest size, 32x32, takes about 1.5 seconds. So can one of 16x16
 that's covered in sums whose digits may repeat. Those are only hundreds of trials a second.
+
+100 puzzles of symmetric.txt at any grade, or of killer.txt with no clues, take about a tenth of a second
+or less.
 
 To find repeats, a run keeps every puzzle that it has printed. Each takes a byte for each cell and about
 60 more, so a million of 9x9 need about 150 MB. Repeats take as long to set as other puzzles, which slows
@@ -119,6 +158,10 @@ It's also proved, in src/book.stet, that no two puzzles in a run's book have the
 and that adding to the book leaves its earlier puzzles as they are. That each is printed just once is
 only tested.
 
+Of your own puzzle, it's proved in src/own_puzzle.stet that the deductions lose no solution, so there's
+none if they reach a dead end. A grade that you're told is that of a finished puzzle with your clues and
+rules, of which all of the above holds.
+
 On the way, it's proved that a board's positions always agree with its marks, and that the tables of
 peers, full regions and combinations are right for the design.
 
@@ -130,6 +173,10 @@ passing these checks. One that failed would stop the program.
 - The answer keeps every region, sum and rise, and agrees with every clue.
 - The steps agree with the answer, and fill every empty cell.
 - With `--grade`, the puzzle has that grade.
+- It has the design's symmetry, its drawn clues and empty cells, and the number of clues in `--clues`.
+
+Before you're told that a cell of your own puzzle can hold two digits, a solution with each is checked
+against every rule and clue. So is the one solution of a puzzle that needs a guess.
 
 The design is checked once as well: no region or sum repeats a cell or leaves the grid, and no region has
 more cells than there are digits.
@@ -142,9 +189,14 @@ more cells than there are digits.
   of cores. Plain versions of the solver, the deductions, the setter and the text page are kept in
   the plain_*.tests files, and are compared with the fast code on the samples and on random designs.
   test/load.sh has checksums of their pages.
+- That your own puzzle has no solution, or no second one, where it takes the fast solver to tell, and
+  that the deductions really can't finish one that "needs a guess". What's said of random puzzles is
+  compared with the plain solvers, and with the one in test/printed.py.
+- That a count is refused just when no choice of cells meets it, and that the setter removes what it may.
+  The plain setter is compared with the fast one on random symmetries, drawings and counts.
 - That a run leaves out nothing but repeats, stops when it should, and first prints just what a smaller
   count would. Random runs are compared with a model, and with each smaller count.
-- Reading a design, and the wording and drawing of pages. test/printed.py solves HTML pages again from
+- Reading a design and a count, and the wording and drawing of pages. test/printed.py solves HTML pages again from
   their pictures and sentences alone. It checks that the walls, tints, outlines and signs agree with the
   sentences, that only a sum with no repeats is dashed, and that the text page has the same clues, rules,
   answer and steps. It tries the samples at every grade, grids of 16 digits only at easy, and 100 random
