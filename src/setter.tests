@@ -152,3 +152,59 @@ test "and with more puzzles than lanes, and many attempts at each" {
   design = design_file.parse("grid 5x5 digits 5\nrows\ncolumns\ncage ? r1c1-r1c3\nsum ? r4c4-r5c5")
   compare(design, Request { seed: 1, grade: :expert, max_attempts: 12, trial_guesses: 2 }, 40)
 }
+
+// Few of these puzzles need a hard deduction, so many trials are in doubt after the last kept clue.
+test "and where it can decide the grade, with a count that's reached early and empty cells" {
+  design = design_file.parse("""
+    grid 6x6 digits 6
+    rows
+    columns
+    cages
+      a a b b c c
+      d d d e e c
+      f f g g h h
+      i f j j j h
+      i k k l m m
+      i n n l l m
+    clues
+      . * * * * *
+      * * . * * *
+      * * * * . *
+      * . * * * *
+      * * * . * *
+      * * * * * .
+    """)
+  clue_count = ClueCount.read(each("1-2", "3", "5"))
+  request = Request {
+    seed: 1,
+    grade: each(Grade.hard, :expert),
+    clue_count,
+    max_attempts: 10,
+    trial_guesses: each(0, 2),
+  }
+
+  compare(design, request, 15)
+}
+
+// It's rare that giving up on one clue lets a spared one go and so raises the grade.
+test "and on enough attempts for a spared clue to decide the grade" {
+  set_time_limit(120s)
+  design = design_file.parse("""
+    grid 6x6 digits 6
+    rows
+    columns
+    cage ? r1c1-r1c3
+    cage ? r2c1-r3c1
+    cage ? r4c4-r4c6
+    cage ? r5c1-r5c3
+    cage ? r6c4-r6c6
+    cage ? r2c4-r2c5
+    cage ? r3c2-r3c4
+    """)
+  clue_count = ClueCount.read(each("7", "9"))
+  compare(
+    design,
+    Request { seed: 1, grade: :hard, clue_count, max_attempts: 25, trial_guesses: 0 },
+    200,
+  )
+}
