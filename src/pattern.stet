@@ -31,10 +31,15 @@ pub type Pattern {
   pub readonly count: ClueCount,
 }
 
-// Some possible count has to be among those that are wanted.
-pub fn Pattern.new(design: Design, wanted: ClueCount?) -> Pattern {
+// Returns none if no choice of cells meets the count.
+pub fn Pattern.new(design: Design, wanted: ClueCount?) -> Pattern? {
   var pattern = Pattern.of_design(design)
-  if wanted is some(count) { pattern.limit_to(count) }
+  count = wanted else return pattern
+  ways = pattern.ways().filter(way => count.has(way.clue_count))
+  if ways.is_empty() { return none }
+  pattern.count = count
+  pattern.settle(true, ways.map(way => way.singles))
+  pattern.settle(false, ways.map(way => way.sets))
   pattern
 }
 
@@ -80,15 +85,8 @@ fn Pattern.ways(self) -> List<Way> {
   ways
 }
 
-// Settles each cell that the count leaves no choice about. A trial could only spoil the attempt.
-fn Pattern.limit_to(edit self, count: ClueCount) {
-  ways = @ways().filter(way => count.has(way.clue_count))
-  if ways.is_empty() { panic("no choice of cells meets the count") }
-  @count = count
-  @settle(true, ways.map(way => way.singles))
-  @settle(false, ways.map(way => way.sets))
-}
-
+// Settles the single cells or the other sets, if each way that meets the count empties all of them,
+// or none. A trial could only spoil the attempt.
 fn Pattern.settle(edit self, are_single: Bool, emptied_counts: [Size]) {
   alike = @free.filter(cell => (@partners[cell].size == 1) == are_single)
   are_blank = emptied_counts.all(count => count == alike.size)

@@ -4,7 +4,7 @@ import ./plain
 fn three_by_three(lines: Str) -> Design { design_file.parse("grid 3x3 digits 9\n{lines}") }
 
 fn pattern_for(lines: Str, count: Str) -> Pattern {
-  Pattern.new(three_by_three(lines), ClueCount.read(count))
+  Pattern.new(three_by_three(lines), ClueCount.read(count)) else panic("the count can be met")
 }
 
 test "each set of partners gets one trial" {
@@ -22,6 +22,7 @@ test "a count settles the cells that it leaves no choice about" {
   expect pattern_for("", "0").free == [] and pattern_for("", "0").blanks.size == 9
 }
 
+expect Pattern.new(three_by_three("symmetry quarter-turn"), ClueCount.read("2-3")) is none
 expect possible_counts(three_by_three("symmetry quarter-turn")) == [0, 1, 4, 5, 8]
 
 const drawn = "clues\n* 7 *\n. * *\n* * ?"

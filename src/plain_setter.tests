@@ -1,5 +1,4 @@
 // The setter as it was first written: one attempt at a time, with both solvers in every trial.
-import arrays
 import random { Rng }
 import ./board { Board }
 import ./design { Cell, Clues, Design }
@@ -60,17 +59,16 @@ pub fn partner_sets(design: Design) -> List<List<Cell>> {
   sets
 }
 
-// Returns each number of clues that some of these sets make, and that leaves a cell empty.
-fn counts_from(design: Design, given_count: Int, sets: [List<Cell>]) -> Set<Int> {
+// Whether adding some of these sets to the given clues meets the count, and leaves a cell empty.
+fn can_make(design: Design, count: ClueCount, given_count: Int, sets: [List<Cell>]) -> Bool {
   var counts = Set.of([given_count])
-  for cells in sets { counts.extend(counts.map(count => count + cells.size)) }
-  counts.retain(count => count < design.cell_count())
-  counts
+  for cells in sets { counts.extend(counts.map(each => each + cells.size)) }
+  counts.any(each => count.least <= each <= count.most and each < design.cell_count())
 }
 
 pub fn can_meet(design: Design, count: ClueCount) -> Bool {
   Drawn { sets, clue_count, .. } = read_drawing(design)
-  counts_from(design, clue_count, sets).any(each => count.least <= each <= count.most)
+  can_make(design, count, clue_count, sets)
 }
 
 // The sets that are left to the setter, and what the drawing makes of the others.
@@ -97,11 +95,8 @@ fn sort_out(design: Design, wanted: ClueCount?) -> (List<List<Cell>>, List<Cell>
   count = wanted else return (sets, blanks)
   for cells in sets {
     others = sets.filter(other => other != cells)
-    [can_go, can_stay] = arrays.map([0, cells.size], added => {
-      counts_from(design, drawn.clue_count + added, others)
-        .any(each => count.least <= each <= count.most)
-    })
-
+    can_go = can_make(design, count, drawn.clue_count, others)
+    can_stay = can_make(design, count, drawn.clue_count + cells.size, others)
     if not can_stay { blanks.extend(cells) } else if can_go { free.push(cells) }
   }
 

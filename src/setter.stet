@@ -75,7 +75,7 @@ pub type Workshop {
 pub fn Workshop.new(design: Design, rules: Rules, plan: Plan, request: Request) -> Workshop {
   proved require rules.geometry.describes(design), plan.geometry.describes(design)
 
-  pattern = Pattern.new(design, request.clue_count)
+  pattern = Pattern.new(design, request.clue_count) else panic("the count was checked")
   drawn_digits = given_masks(design.drawn_digits(), design.top_digit)
   Workshop { design, rules, plan, pattern, drawn_digits, request }
 }
