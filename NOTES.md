@@ -17,6 +17,7 @@ None.
 10. Every printed puzzle has the symmetry, the drawn clues and empty cells, and the number of clues that
     I asked for.
 11. Whatever I'm told about my own puzzle is true.
+12. `--short-rules` changes no puzzle, grade or explanation.
 
 ## Other rules that a user would notice
 - `--grade` means exactly that grade. Without it, a puzzle has whatever grade it comes to.
@@ -38,11 +39,17 @@ None.
 - A region total may take away any of the sums inside the region that share no empty cell.
 - A step names a box or a cage by its first cell. If another of its kind has that cell, the step gives
   the box's corners, or all of the cage's cells.
-- Every page lists all of the rules in words. Text draws only walls and rises. HTML also tints the
-  first nine diagonals and regions that have no walls, each in its own color, and outlines each sum that's
-  in one piece and crosses no earlier outline.
-- An outline is dashed only if its sum's sentence says "with no repeats". Any other is a zigzag, and a
-  puzzle that has one says once, after its rules, that a digit may repeat inside it.
+- Without `--short-rules`, every page lists all of the rules in words. Text draws only walls and rises.
+  HTML also tints the first nine diagonals and regions that have no walls, each in its own color, and
+  outlines each sum that's in one piece and crosses no earlier outline.
+- An outline is dashed only if its sum is a cage, whose sentence says "with no repeats". Any other is a
+  zigzag, and a puzzle that has one says once, after its rules, that a digit may repeat inside it.
+- `--short-rules` leaves out every rise's sentence. It leaves out a sum's only if an outline has just its
+  cells, in any order, and is dashed if the sum is a cage. So text keeps every sum's sentence.
+- A sum also keeps its sentence if a rise's sign covers part of its small number. That takes a total of
+  100 or more, and a sign on the top side of the cell that has the number.
+- With `--short-rules`, the key follows the sentences about regions, and the sums that are kept follow
+  the key. It has a line for each of these that's in that page's picture: dashed outlines, zigzag ones, signs.
 - In HTML, a large grid is shrunk to fit on one sheet of A4 or Letter.
 - Boxes and drawn regions have walls. But if a gap between them could pass for a region that the design
   lacks, the last region beside it has none. A gap of one cell can't, nor can one of more cells than digits.
