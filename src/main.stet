@@ -44,6 +44,7 @@ data Options {
   clues: ForwardCount?,        // how many clues a puzzle has, such as 36 or 28-32
   seed: Seed?,                 // the same seed gives the same puzzles
   no_answers: Bool,            // leave out the answers and explanations
+  short_rules: Bool,           // give a key to the picture, in place of the rules that it shows
   html: Bool,                  // write a web page to print, in place of text
   attempts: Count = 1000,      // how many grids to try for each puzzle
   guesses: Count = 1_000_000,  // how long to search for a way to fill each grid
@@ -141,7 +142,7 @@ fn run(options: Options) {
     max_guesses: options.guesses,
   }
 
-  words = Wording.new(design)
+  words = Wording.new(design, is_short: options.short_rules)
   sheet = Sheet.new(design, words)
   look = Look { is_html: options.html, with_answer: not options.no_answers, words, sheet }
   start = Clock.monotonic()

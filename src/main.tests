@@ -454,3 +454,52 @@ test "a drawing of dots isn't my own puzzle if a total is left to the setter" wi
     expect puzzles_of(with_clues(one_sum, ".."), "--seed 1 -n 2").sorted() == [".. =2", ".. =6"]
   })
 }
+
+const latin = "grid 4x4 digits 4\nrows\ncolumns\n"
+const sign_key = "Each sign between two cells points at the smaller digit."
+
+// Expects --short-rules to put one run of lines in place of another on each page, and do no more.
+fn expect_shortened(design: Str, options: Str, left_out: Str, added: Str) {
+  full = run_command("- {options}", input: design)
+  expect full.exit_code == 0 and full.stdout.count(left_out) == full.stdout.count("Grade: ")
+  expect run_command("- {options} --short-rules", input: design)
+    == CommandResult { ..full, stdout: full.stdout.replace(left_out, added) }
+}
+
+test "short rules have a key to the signs in place of the rises, on each page" with scenarios {
+  with_tool(() => {
+    expect_shortened(
+      latin + "rise r1c1-r1c3\nrise r3c2 r2c2\nrise r4c4 r4c3\nrise r3c1 r4c1",
+      "--seed 1",
+      "r1c1 < r1c2 < r1c3.\nr3c2 < r2c2.\nr4c4 < r4c3.\nr3c1 < r4c1.",
+      sign_key,
+    )
+    expect_shortened(
+      latin + "region r1c1 r1c4 r4c1 r4c4\nrise r2c1-r2c3\nsymmetry half-turn",
+      "--count 2 --seed 2 --no-answers",
+      "r2c1 < r2c2 < r2c3.",
+      sign_key,
+    )
+  })
+}
+
+test "text draws no sums, so short rules still state them, after the key" with scenarios {
+  with_tool(() => {
+    sums = "r1c1 + r1c2 + r2c2 = 9.\nr3c3 + r3c4 + r4c4 = 8, with no repeats."
+    design = sum_and_cage + "\nrise r4c1 r4c2"
+    expect_shortened(design, "--seed 5", "{sums}\nr4c1 < r4c2.", "{sign_key}\n{sums}")
+  })
+}
+
+test "a picture with no marks has no key" with scenarios {
+  with_tool(() => {
+    command = "small --seed 1 --no-answers{each("", " --html")}"
+    expect run_command("{command} --short-rules") == run_command(command)
+  })
+}
+
+test "the help lists --short-rules" with scenarios {
+  with_tool(() => {
+    expect run_command("--help").stdout.contains("--short-rules")
+  })
+}

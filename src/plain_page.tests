@@ -5,10 +5,10 @@ import ./outline
 import ./puzzle { Puzzle }
 import ./step { Change, Link, Reason, Step }
 
-pub fn page(puzzle: Puzzle, heading: Str, with_answer: Bool) -> Text {
+pub fn page(puzzle: Puzzle, heading: Str, with_answer: Bool, is_short: Bool = false) -> Text {
   design = puzzle.design
   var out = "{heading}\n{summary(puzzle)}\n\n{grid(design, puzzle.clues)}\n"
-  for rule in rules(design) { out.add("{rule}\n") }
+  for rule in rules(design, is_short) { out.add("{rule}\n") }
   out.add("{notation}\n\n")
   if not with_answer { return out }
 
@@ -82,11 +82,16 @@ fn summary(puzzle: Puzzle) -> Text {
   "Grade: {puzzle.grade().name}. Hardest deduction: {puzzle.hardest.title.lower_ascii()}. {clues}."
 }
 
-// A drawing can't show every design clearly, so these sentences state all of the rules.
-fn rules(design: Design) -> List<Text> {
+// A drawing can't show every design clearly, so these sentences state all of the rules. Short ones
+// leave the rises to the grid, which shows no sums.
+fn rules(design: Design, is_short: Bool) -> List<Text> {
   var lines: List<Text> = ["Fill each cell with a digit from 1 to {design.top_digit}."]
   for region in design.regions {
     if region_rule(design, region) is some(line) { lines.push_unique(line) }
+  }
+
+  if is_short and not design.rises.is_empty() {
+    lines.push("Each sign between two cells points at the smaller digit.")
   }
 
   for sum in design.sums {
@@ -94,7 +99,7 @@ fn rules(design: Design) -> List<Text> {
     lines.push("{equation(design, sum)}{if is_cage { ", with no repeats" } else { "" }}.")
   }
 
-  lines + rise_rules(design)
+  if is_short { lines } else { lines + rise_rules(design) }
 }
 
 fn region_rule(design: Design, region: Region) -> Text? {

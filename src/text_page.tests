@@ -30,11 +30,13 @@ test "a grid shows its walls, its clues and which way each rise goes" {
 
 fn compare(design: Design, request: Request) {
   puzzle = setter.set(design, request, 1) catch _ { return }
-  words = Wording.new(design)
-  for with_answer in [false, true] {
-    var out = ""
-    Sheet.new(design, words).add_page(edit out, puzzle, "Heading", with_answer)
-    expect out == plain_page.page(puzzle, "Heading", with_answer)
+  for is_short in [false, true] {
+    words = Wording.new(design, is_short)
+    for with_answer in [false, true] {
+      var out = ""
+      Sheet.new(design, words).add_page(edit out, puzzle, "Heading", with_answer)
+      expect out == plain_page.page(puzzle, "Heading", with_answer, is_short)
+    }
   }
 }
 

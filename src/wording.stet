@@ -10,9 +10,13 @@ pub const zigzag = "A digit may repeat inside a zigzag outline, unless another r
 
 pub const pencil_marks = "Pencil in each digit that a cell's regions allow. Whenever you place a digit, rub it out of the cells that share a region with it."
 
+const sign_key = "Each sign between two cells points at the smaller digit."
+
 // The words that all of a design's puzzles share. A drawing can't show every design clearly, so the
-// sentences state all of the rules, each on a line of its own.
+// sentences state all of the rules, each on a line of its own. Short rules have a key to the
+// picture in place of the sentences that only repeat it.
 pub type Wording {
+  is_short: Bool,
   regions: [Region],
   cell_names: List<Text>,
   region_rules: Text,
@@ -23,13 +27,14 @@ pub type Wording {
 // The text on each side of the total.
 data SumRule { before: Text, after: Text }
 
-pub fn Wording.new(design: Design) -> Wording {
+pub fn Wording.new(design: Design, is_short: Bool = false) -> Wording {
   var lines: List<Text> = ["Fill each cell with a digit from 1 to {design.top_digit}."]
   for region in design.regions {
     if region_rule(design, region) is some(line) { lines.push_unique(line) }
   }
 
   Wording {
+    is_short,
     regions: design.regions,
     cell_names: List.filled_by(design.cell_count(), cell => design.cell_name(cell)),
     region_rules: lines.join("\n") + "\n",
@@ -45,8 +50,14 @@ pub fn summary(puzzle: Puzzle) -> Text {
 
 pub fn Wording.add_rules(self, edit out: Text, sums: [Sum]) {
   out.add(@region_rules)
+  if @is_short { @add_key(edit out) }
   for at, rule in @sum_rules { out.add("{rule.before}{sums[at].total}{rule.after}") }
-  out.add(@rise_rules)
+  if not @is_short { out.add(@rise_rules) }
+}
+
+// Every kind of picture has a sign for each rise.
+fn Wording.add_key(self, edit out: Text) {
+  if not @rise_rules.is_empty() { out.add("{sign_key}\n") }
 }
 
 pub fn Wording.rules(self, sums: [Sum]) -> Text {
