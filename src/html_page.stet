@@ -20,8 +20,9 @@ pub fn page(words: Wording, puzzle: Puzzle, heading: Str, with_answer: Bool) -> 
 }
 
 fn question(words: Wording, puzzle: Puzzle, heading: Str) -> Html {
-  var rules = words.rules(puzzle.design.sums).lines().map(rule => item(rule))
-  if picture.has_zigzag(puzzle.design) { rules.push(item(wording.zigzag)) }
+  outlines = picture.outlines(puzzle.design)
+  var rules = words.rules(puzzle.design.sums, outlines).lines().map(rule => item(rule))
+  if outlines.any(each => not each.is_dashed) { rules.push(item(wording.zigzag)) }
   """
     <section>
     <h1>{heading}</h1>

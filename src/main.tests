@@ -456,6 +456,8 @@ test "a drawing of dots isn't my own puzzle if a total is left to the setter" wi
 }
 
 const latin = "grid 4x4 digits 4\nrows\ncolumns\n"
+const dashed_key = "The digits inside a dashed outline add up to its small number, with no repeats."
+const zigzag_key = "The digits inside a zigzag outline add up to its small number."
 const sign_key = "Each sign between two cells points at the smaller digit."
 
 // Expects --short-rules to put one run of lines in place of another on each page, and do no more.
@@ -488,6 +490,66 @@ test "text draws no sums, so short rules still state them, after the key" with s
     sums = "r1c1 + r1c2 + r2c2 = 9.\nr3c3 + r3c4 + r4c4 = 8, with no repeats."
     design = sum_and_cage + "\nrise r4c1 r4c2"
     expect_shortened(design, "--seed 5", "{sums}\nr4c1 < r4c2.", "{sign_key}\n{sums}")
+  })
+}
+
+fn items(lines: [Str]) -> Text { lines.map(line => "<li>{line}</li>\n").join("") }
+
+test "in HTML, short rules have one line for all of a killer's cages" with scenarios {
+  with_tool(() => {
+    cages = [
+      "r1c1 + r1c2 + r2c2 = 7, with no repeats.",
+      "r1c3 + r1c4 + r2c4 = 6, with no repeats.",
+      "r2c1 + r3c1 = 7, with no repeats.",
+      "r2c3 + r3c3 = 7, with no repeats.",
+      "r3c2 + r4c1 + r4c2 = 6, with no repeats.",
+      "r3c4 + r4c3 + r4c4 = 7, with no repeats.",
+    ]
+    design = latin + "title Little killer\nboxes 2x2\ncages\na a b b\nc a d b\nc e d f\ne e f f"
+    expect_shortened(design, "--html --seed 1 --no-answers", items(cages), items([dashed_key]))
+  })
+}
+
+test "the key has dashes, then zigzags, then signs" with scenarios {
+  with_tool(() => {
+    expect_shortened(
+      sum_and_cage + "\nrise r4c1 r4c2",
+      "--html --seed 5 --no-answers",
+      items([
+        "r1c1 + r1c2 + r2c2 = 9.",
+        "r3c3 + r3c4 + r4c4 = 8, with no repeats.",
+        "r4c1 &lt; r4c2.",
+      ]),
+      items([dashed_key, zigzag_key, sign_key]),
+    )
+  })
+}
+
+test "my own puzzle has short rules too" with scenarios {
+  with_tool(() => {
+    design = with_clues("grid 3x3 digits 3\nrows\ncolumns\nsum 4 r1c1 r1c2 r2c2", "... ... ...")
+    left_out = items(["r1c1 + r1c2 + r2c2 = 4."])
+    expect_shortened(design, "--html --seed 1", left_out, items([zigzag_key]))
+  })
+}
+
+// Leaves out the sentences about sums and rises, and the key.
+fn without_marks(pages: Str) -> List<Text> {
+  pages.lines().filter_map(line => {
+    rule = line.trim_prefix("<li>").trim_suffix("</li>")
+    is_mark = [dashed_key, zigzag_key, sign_key].has(rule) or rule.starts_with("r")
+    if is_mark { none } else { some(copy line) }
+  })
+}
+
+test "short rules change nothing else about a run" (seed: u32, is_html: Bool) with scenarios {
+  (design, request) = random_run(seed)
+  command = "- {options_for(request)} -n 3" + if is_html { " --html" } else { "" }
+  with_tool(() => {
+    full = run_command(command, input: design)
+    short = run_command("{command} --short-rules", input: design)
+    expect short.exit_code == full.exit_code and short.stderr == full.stderr
+    expect without_marks(short.stdout) == without_marks(full.stdout)
   })
 }
 

@@ -1,9 +1,20 @@
 // The lines that a page draws around groups of cells.
-import ./design { Cell, Design, Region }
+import ./design { Cell, Design, Region, Sum }
 
 // One side of a cell. It starts at the top left corner of this row and column, which count from 0,
 // and runs across or down.
 pub data Edge { row: Size, column: Size, is_across: Bool }
+
+// A line around a sum's cells, with its total. It's dashed or else a zigzag.
+pub data SumOutline { sum: Sum, is_dashed: Bool }
+
+// Whether the outline says all that a sum's sentence does. That may be another sum than its own.
+pub fn SumOutline.shows(self, sum: Sum, is_cage: Bool) -> Bool {
+  @sum.total == sum.total
+    and @sum.cells.size == sum.cells.size
+    and sum.cells.all(cell => @sum.cells.has(cell))
+    and (@is_dashed or not is_cage)
+}
 
 // Returns the edge of the grid, and of each region that has walls.
 pub fn walls(design: Design) -> List<Edge> {

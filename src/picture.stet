@@ -2,7 +2,7 @@
 import markup
 import ./design { Cell, Clues, Design, Rise, Sum }
 import ./digits { Digit }
-import ./outline
+import ./outline { SumOutline }
 
 const side = 48    // of a cell
 const margin = 22  // for the numbers of the rows and columns
@@ -21,7 +21,7 @@ data Point { x: Int, y: Int }
 // With a solution, the digits that aren't clues are drawn in a lighter hand.
 pub fn svg(design: Design, clues: Clues, solution: [Digit]?) -> Html {
   var parts = shading(design) + [lines(design)] + labels(design)
-  for sum in drawable_sums(design) { parts.push(sum_outline(design, sum)) }
+  for each in outlines(design) { parts.push(sum_outline(design, each)) }
   for rise in design.rises { parts.push(rise_sign(design, rise)) }
   for cell, clue in clues {
     if clue is some(digit) {
@@ -113,13 +113,13 @@ fn drawable_sums(design: Design) -> List<Sum> {
   sums
 }
 
-pub fn has_zigzag(design: Design) -> Bool {
-  drawable_sums(design).any(sum => not design.is_cage(sum.cells))
+// Solvers take a dashed outline to forbid repeats, so only a cage has one. Other sums get a zigzag.
+pub fn outlines(design: Design) -> List<SumOutline> {
+  drawable_sums(design).map(sum => SumOutline { sum, is_dashed: design.is_cage(sum.cells) })
 }
 
-// Solvers take a dashed outline to forbid repeats, so only a cage has one. Other sums get a zigzag.
-fn sum_outline(design: Design, sum: Sum) -> Html {
-  is_cage = design.is_cage(sum.cells)
+fn sum_outline(design: Design, drawn: SumOutline) -> Html {
+  SumOutline { sum, is_dashed } = drawn
   centers = Set.of(sum.cells.map(cell => center(design, cell)))
   var path = ""
   for at in centers {
@@ -128,7 +128,7 @@ fn sum_outline(design: Design, sum: Sum) -> Html {
       middle = at.moved(dx, dy, side / 2 - inset)
       before = reach(centers, at.moved(dy, dx, side), dx, dy)
       after = reach(centers, at.moved(-dy, -dx, side), dx, dy)
-      if is_cage {
+      if is_dashed {
         (from, to) = (middle.moved(dy, dx, before), middle.moved(dy, dx, -after))
         path.add("M{from.x} {from.y}L{to.x} {to.y}")
       } else {
@@ -139,7 +139,7 @@ fn sum_outline(design: Design, sum: Sum) -> Html {
 
   first = center(design, sum.cells.min() else panic("a sum has a cell"))
   (x, y) = (first.x - side / 2 + 2, first.y - side / 2 + 2)
-  line: Html = if is_cage {
+  line: Html = if is_dashed {
     """
       <path d="{path}" fill="none" stroke="#333" stroke-dasharray="4 3"/>
       """

@@ -26,7 +26,7 @@ test "a picture shows the answer only when it's given one" {
 
 test "an outline meets itself at an inner corner" {
   design = design_file.parse("grid 2x2 digits 9\ncage 9 r1c1 r2c1 r2c2")
-  drawing = sum_outline(design, design.sums[0])
+  drawing = sum_outline(design, outlines(design)[0])
   expect drawing.text().contains("M66 74L66 26") and drawing.text().contains("M66 74L114 74")
 }
 
@@ -34,7 +34,8 @@ test "a page has a zigzag only if a sum that isn't a cage is outlined" {
   has_one = ["sum 5 r1c1", "sum 5 r1c1 r1c2\nrows", "sum 5 r1c1 r1c2\ncage 5 r1c2 r1c1"]
   has_none = ["sum 5 r1c1 r2c2", "cage 5 r1c1 r1c2\nsum 5 r1c2 r2c2"]
   for rules in has_one[..] + has_none {
-    expect has_zigzag(design_file.parse("grid 2x2 digits 9\n{rules}")) == has_one.has(rules)
+    drawn = outlines(design_file.parse("grid 2x2 digits 9\n{rules}"))
+    expect drawn.any(each => not each.is_dashed) == has_one.has(rules)
   }
 }
 

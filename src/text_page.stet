@@ -21,7 +21,7 @@ pub fn Sheet.add_page(self, edit out: Text, puzzle: Puzzle, heading: Str, with_a
   }
 
   out.add("{heading}\n{wording.summary(puzzle)}\n\n{grid.as_str()}\n")
-  @wording.add_rules(edit out, puzzle.design.sums)
+  @wording.add_rules(edit out, puzzle.design.sums, outlines: [])
   out.add("{wording.notation}\n\n")
   if not with_answer { return }
 

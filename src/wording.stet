@@ -1,6 +1,7 @@
 // A puzzle's rules, grade and steps, in plain words. Every kind of page uses these.
 import ./design { Cell, Design, Region, Sum }
 import ./digits { Digit, DigitSet }
+import ./outline { SumOutline }
 import ./puzzle { Puzzle }
 import ./step { Change, Link, Reason, Step }
 
@@ -10,6 +11,8 @@ pub const zigzag = "A digit may repeat inside a zigzag outline, unless another r
 
 pub const pencil_marks = "Pencil in each digit that a cell's regions allow. Whenever you place a digit, rub it out of the cells that share a region with it."
 
+const dashed_key = "The digits inside a dashed outline add up to its small number, with no repeats."
+const zigzag_key = "The digits inside a zigzag outline add up to its small number."
 const sign_key = "Each sign between two cells points at the smaller digit."
 
 // The words that all of a design's puzzles share. A drawing can't show every design clearly, so the
@@ -25,7 +28,7 @@ pub type Wording {
 }
 
 // The text on each side of the total.
-data SumRule { before: Text, after: Text }
+data SumRule { before: Text, after: Text, is_cage: Bool }
 
 pub fn Wording.new(design: Design, is_short: Bool = false) -> Wording {
   var lines: List<Text> = ["Fill each cell with a digit from 1 to {design.top_digit}."]
@@ -48,28 +51,38 @@ pub fn summary(puzzle: Puzzle) -> Text {
   "Grade: {puzzle.grade().name}. Hardest deduction: {puzzle.hardest.title.lower_ascii()}. {clues}."
 }
 
-pub fn Wording.add_rules(self, edit out: Text, sums: [Sum]) {
+// `outlines` are those in the page's own picture.
+pub fn Wording.add_rules(self, edit out: Text, sums: [Sum], outlines: [SumOutline]) {
   out.add(@region_rules)
-  if @is_short { @add_key(edit out) }
-  for at, rule in @sum_rules { out.add("{rule.before}{sums[at].total}{rule.after}") }
+  if @is_short { @add_key(edit out, outlines) }
+  for at, rule in @sum_rules {
+    if @is_short and outlines.any(each => each.shows(sums[at], rule.is_cage)) { continue }
+    out.add("{rule.before}{sums[at].total}{rule.after}")
+  }
+
   if not @is_short { out.add(@rise_rules) }
 }
 
-// Every kind of picture has a sign for each rise.
-fn Wording.add_key(self, edit out: Text) {
+fn Wording.add_key(self, edit out: Text, outlines: [SumOutline]) {
+  if outlines.any(each => each.is_dashed) { out.add("{dashed_key}\n") }
+  if outlines.any(each => not each.is_dashed) { out.add("{zigzag_key}\n") }
+
+  // Text and HTML both have a sign for every rise.
   if not @rise_rules.is_empty() { out.add("{sign_key}\n") }
 }
 
-pub fn Wording.rules(self, sums: [Sum]) -> Text {
+pub fn Wording.rules(self, sums: [Sum], outlines: [SumOutline]) -> Text {
   var out = ""
-  @add_rules(edit out, sums)
+  @add_rules(edit out, sums, outlines)
   out
 }
 
 fn sum_rule(design: Design, cells: [Cell]) -> SumRule {
+  is_cage = design.is_cage(cells)
   SumRule {
     before: "{cell_names(design, cells).join(" + ")} = ",
-    after: if design.is_cage(cells) { ", with no repeats.\n" } else { ".\n" },
+    after: if is_cage { ", with no repeats.\n" } else { ".\n" },
+    is_cage,
   }
 }
 

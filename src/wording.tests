@@ -1,6 +1,7 @@
 import ./board { Board }
 import ./design_file
 import ./geometry { Geometry }
+import ./picture
 import ./plain
 import ./reasoning
 import ./step { Removal, Technique }
@@ -18,7 +19,7 @@ test "every rule of a design is stated" {
     rise r2c3-r2c1
     rise r4c4 r3c4
     """)
-  expect Wording.new(design).rules(design.sums).lines() == [
+  expect Wording.new(design).rules(design.sums, picture.outlines(design)).lines() == [
     "Fill each cell with a digit from 1 to 7.",
     "No digit repeats in a row.",
     "No digit repeats in a column.",
@@ -30,6 +31,28 @@ test "every rule of a design is stated" {
     "r2c3 < r2c2 < r2c1.",
     "r4c4 < r3c4.",
   ]
+}
+
+// The short rules under an HTML picture, after the one about digits.
+fn short_rules(rules: Str) -> List<Text> {
+  design = design_file.parse("grid 3x3 digits 16\n{rules}")
+  text = Wording.new(design, is_short: true).rules(design.sums, picture.outlines(design))
+  text.lines()[1..].map(line => copy line)
+}
+
+test "short rules still state a sum that's in pieces or crosses an outline" {
+  expect short_rules("cage 5 r1c1 r2c2") == ["r1c1 + r2c2 = 5, with no repeats."]
+  expect short_rules("sum 5 r1c1 r2c2\ncage 5 r1c1 r1c2\nsum 5 r1c2 r1c3\nrise r3c1 r3c2")
+    == [dashed_key, sign_key, "r1c1 + r2c2 = 5.", "r1c2 + r1c3 = 5."]
+}
+
+test "a second sum of an outline's cells is left out, unless it says more" {
+  expect short_rules("cage 5 r1c1 r1c2\n{each("cage", "sum")} 5 r1c2 r1c1") == [dashed_key]
+  expect short_rules("sum 5 r1c1 r1c2\nsum 5 r1c2 r1c1") == [zigzag_key]
+  expect short_rules("sum 5 r1c1 r1c2\ncage 5 r1c2 r1c1")
+    == [zigzag_key, "r1c2 + r1c1 = 5, with no repeats."]
+  expect short_rules("sum 5 r1c1 r1c2\nsum 6 r1c2 r1c1") == [zigzag_key, "r1c2 + r1c1 = 6."]
+  expect short_rules("sum 5 r1c1 r1c2\nsum 5 r1c1") == [zigzag_key, "r1c1 = 5."]
 }
 
 fn change(design: Design, made: Change) -> Text {
