@@ -115,11 +115,27 @@ fn drawable_sums(design: Design) -> List<Sum> {
 
 // Solvers take a dashed outline to forbid repeats, so only a cage has one. Other sums get a zigzag.
 pub fn outlines(design: Design) -> List<SumOutline> {
-  drawable_sums(design).map(sum => SumOutline { sum, is_dashed: design.is_cage(sum.cells) })
+  drawable_sums(design).map(sum => SumOutline {
+    sum,
+    is_dashed: design.is_cage(sum.cells),
+    is_total_covered: is_total_covered(design, sum),
+  })
+}
+
+// A total is written in the top left corner of this cell.
+fn total_cell(sum: Sum) -> Cell { sum.cells.min() else panic("a sum has a cell") }
+
+// A total's third digit reaches the middle of its cell's top side, where a sign is drawn over it.
+fn is_total_covered(design: Design, sum: Sum) -> Bool {
+  if sum.total < 100 { return false }
+  cell = total_cell(sum)
+  design.rises.any(rise => {
+    max(rise.low, rise.high) == cell and min(rise.low, rise.high) == cell - design.columns
+  })
 }
 
 fn sum_outline(design: Design, drawn: SumOutline) -> Html {
-  SumOutline { sum, is_dashed } = drawn
+  SumOutline { sum, is_dashed, .. } = drawn
   centers = Set.of(sum.cells.map(cell => center(design, cell)))
   var path = ""
   for at in centers {
@@ -137,7 +153,7 @@ fn sum_outline(design: Design, drawn: SumOutline) -> Html {
     }
   }
 
-  first = center(design, sum.cells.min() else panic("a sum has a cell"))
+  first = center(design, total_cell(sum))
   (x, y) = (first.x - side / 2 + 2, first.y - side / 2 + 2)
   line: Html = if is_dashed {
     """
