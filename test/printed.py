@@ -14,6 +14,11 @@ GRADES = {
 LADDER = sum(GRADES.values(), [])
 TINT_COUNT = 9
 ZIGZAG_NOTE = "A digit may repeat inside a zigzag outline, unless another rule forbids that."
+KEY = {
+    "dashed": "The digits inside a dashed outline add up to its small number, with no repeats.",
+    "zigzag": "The digits inside a zigzag outline add up to its small number.",
+    "sign": "Each sign between two cells points at the smaller digit.",
+}
 PICTURE_ROOM = 210  # mm down a Letter sheet, less its margins and the heading. A4 has more.
 
 
@@ -27,6 +32,19 @@ def read_grid(drawing):
         (row, column): line[at : at + 2].strip()
         for row, line in enumerate(rows, 1)
         for column, at in enumerate(range(4, len(line), 4), 1)
+    }
+
+
+def read_signs(drawing):
+    """Each sign in a text grid, as the cell that it points at and the cell behind it."""
+    ways = {"<": (0, -2), ">": (0, 2), "^": (-1, 0), "v": (1, 0)}
+    cell_at = lambda y, x: (y // 2, (x - 1) // 4)
+    return {
+        (cell_at(y + dy, x + dx), cell_at(y - dy, x - dx))
+        for y, line in enumerate(drawing.splitlines())
+        for x, sign in enumerate(line)
+        if sign in ways
+        for dy, dx in [ways[sign]]
     }
 
 
@@ -152,6 +170,16 @@ class Picture:
                 written = self.grid if text.get("font-size") == "24" else totals
                 assert written.get(self.cell_at(x, y), ".") == "."
                 written[self.cell_at(x, y)] = text.text
+
+        # The cells whose totals have the middle of a digit under a sign's white disc.
+        discs = [[int(disc.get(name)) for name in ["cx", "cy", "r"]] for disc in shapes["circle"]]
+        self.covered = {
+            self.cell_at(x, y)
+            for x, y, text in texts
+            if x > left and y > top and text.get("font-size") == "11"
+            for at, (cx, cy, radius) in itertools.product(range(len(text.text)), discs)
+            if math.dist((x + 7 * at + 3.5, y - 4), (cx, cy)) < radius
+        }
 
         self.walls = {((x0 + x1) // 2, (y0 + y1) // 2) for (x0, y0), (x1, y1) in walls}
         colors, self.outlines, self.rises = collections.defaultdict(frozenset), set(), set()
@@ -306,6 +334,39 @@ def check_page(page):
     assert page.summary == f"Grade: {grade}. Hardest deduction: {hardest.lower()}. {clues}.", page
 
 
+def check_short_rules(page, sentences, outlines, covered, signs):
+    """With the picture, they give just the page's rules, and state no sum or rise that it shows."""
+    stated = lambda lines: Rules([page.rules[0], *lines], list(page.clues)).all()
+    marks = {style for _, _, style in outlines} | ({"sign"} if signs else set())
+    key = [line for mark, line in KEY.items() if mark in marks]
+    start = [line for line in page.rules if line.startswith(("Fill", "No digit"))] + key
+    end = [ZIGZAG_NOTE] if "zigzag" in marks else []
+    kept = sentences[len(start) : len(sentences) - len(end)]
+    assert sentences == start + kept + end and set(kept) <= set(page.rules), sentences
+
+    legible = [(cells, total, style) for cells, total, style in outlines if min(cells) not in covered]
+    cages = {cells for cells, _, style in legible if style == "dashed"}
+    shown = cages, {(cells, total) for cells, total, _ in legible}, signs
+    written = stated(line for line in sentences[1:] if line not in key + end)
+    assert tuple(map(set.union, shown, written)) == stated(page.rules[1:]), sentences
+    for line in kept:
+        assert not all(map(set.issubset, stated([line]), shown)), f"the picture shows {line}"
+
+
+def check_short_html(page, html, short):
+    unlisted = lambda html: re.sub("<ul>.*?</ul>", "", html, flags=re.DOTALL)
+    assert unlisted(short) == unlisted(html)
+    question = ElementTree.fromstring(sheets(short)[0])
+    picture, sentences = Picture(question.find("{*}svg")), [item.text for item in question.iter("li")]
+    check_short_rules(page, sentences, picture.outlines, picture.covered, picture.rises)
+
+
+def check_short_text(page, text, short):
+    sentences = read_text(short).rules
+    assert short.replace("\n".join(sentences), "\n".join(page.rules)) == text
+    check_short_rules(page, sentences, set(), set(), read_signs(short.split("\n\n")[1]))
+
+
 def run(design, *options):
     command = [os.environ["PROGRAM"], "-", *options]
     return subprocess.run(command, input=design, stdout=subprocess.PIPE, text=True, check=True).stdout
@@ -322,6 +383,9 @@ def check(design, grade, seed, *options):
     # Leaving out the answers changes nothing else.
     assert sheets(run(design, *options, "--html", "--no-answers")) == sheets(html)[:1]
     assert run(design, *options, "--no-answers") == text.split("Answer\n")[0]
+
+    check_short_html(page, html, run(design, *options, "--html", "--short-rules"))
+    check_short_text(page, text, run(design, *options, "--short-rules"))
     return page
 
 
@@ -452,6 +516,10 @@ for grade in GRADES:
     check_symmetry(check(sample("symmetric"), grade, 1), "half-turn")
 
 assert set(check(sample("killer"), None, 1, "--clues", "0").clues.values()) == {"."}
+
+# A sign on the top side of r2c2 covers a total's third digit, and no other sign does.
+for total, other in itertools.product([99, 100], ["r1c2", "r2c1", "r2c3", "r3c2"]):
+    check(f"grid 3x5 digits 16\ncage {total} r2c2-r3c5\nrise r2c2 {other}", "easy", 1)
 
 for name, seed in itertools.product(["classic", "jigsaw", "ladders"], range(30)):
     check_own_puzzle(sample(name), seed)
