@@ -7,8 +7,8 @@ worked explanation.
     stet build -o setter
     ./setter designs/classic.txt
     ./setter designs/symmetric.txt --grade easy --clues 36
-    ./setter designs/killer.txt --grade hard --count 10 --seed 7 --html > answers.html
-    ./setter designs/killer.txt --grade hard --count 10 --seed 7 --html --no-answers > puzzles.html
+    ./setter designs/killer.txt --grade hard --count 10 --seed 7 --html --short-rules > answers.html
+    ./setter designs/killer.txt --grade hard --count 10 --seed 7 --html --short-rules --no-answers > puzzles.html
 
 The HTML is for printing from a browser. The same design, seed and options give the same puzzles, and
 each page shows its seed. `--help` lists the other options. If it can't set a puzzle, it prints
@@ -20,6 +20,10 @@ relabeled puzzle counts as new. `--count` and the pages' numbers count only thos
 as many in a row have been left out as `--attempts` says, the run stops with 1.
 
 In HTML a cage has a dashed outline, and a sum whose digits may repeat has a zigzag one.
+
+`--short-rules` gives a key to the picture's outlines and signs, in place of the sentences that only
+repeat them. A sum that the picture doesn't show keeps its sentence, after the key. Text draws no sums,
+so only its rises are shortened. HTML doesn't outline a sum that's in pieces or crosses an earlier outline.
 
 ## Writing a design
 
@@ -203,3 +207,6 @@ more cells than there are digits.
   designs, whose pages have to state just the rules that were written. On 100 random drawings, it checks
   that no gap or color passes for a region. It works out that grids of each proportion fit on a sheet. It
   reads the page's markup, and no test shows it in a browser.
+- That `--short-rules` loses no rule and changes nothing else. For each of those pages, test/printed.py
+  checks that the picture, the key and the remaining sentences give just the rules of the full page, and
+  that no sum or rise is both shown and stated. Random runs are compared with and without it.
