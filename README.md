@@ -145,45 +145,42 @@ If sums overlap, it searches in every trial, except for `--grade easy` and `--gr
 
 ## What's proved, checked and tested
 
-**Proved** of every puzzle that's handed to a page. The claims are on `Puzzle`, in src/puzzle.stet, and
-at the top of src/main.stet.
-- It has no solution but its answer. Each of the 17 deductions keeps every solution, so one that's
-  reached by them alone is the only one. This rests on the first two checks below, and not on the fast
-  solver.
-- No step removes a digit that any solution has there, or places one that any solution lacks.
-- Each step's deduction applies, and no easier one does, on the board that the clues and the earlier
-  steps leave. Each search finds something just when its deduction's definition holds. `applies`, in
-  src/reasoning.stet, lists the definitions.
-- Its grade is that of the hardest deduction in its explanation.
-- It has the grid, the digits and each region, sum and rise that were read from the design, and no other
-  rule. Fixed totals are unchanged.
+**Proved** of every puzzle that's printed. The claims are in src/puzzle.stet, src/book.stet and at the top
+of src/main.stet.
+- It has no solution but its answer. The proof rests on the deductions and on the first two checks below,
+  and not on the fast solver.
+- No step removes a correct digit, or places a wrong one.
+- At each step, the deduction that it names applies, and no easier one does. `applies`, in
+  src/reasoning.stet, has the exact definitions behind the table of grades.
+- Its grade is that of the hardest deduction that its explanation names.
+- It has your design's grid, digits, regions, sums and rises, and no other rule. The totals that you gave
+  are unchanged.
+- No other puzzle that the run keeps for printing has the same clues and totals.
 
-It's also proved, in src/book.stet, that no two puzzles in a run's book have the same clues and totals,
-and that adding to the book leaves its earlier puzzles as they are. That each is printed just once is
-only tested.
+The proofs and the checks start once the design and the command line have been read, and stop before the
+page is worded, drawn and printed. They don't say that a puzzle is ever found, or that the program never
+crashes.
 
-Of your own puzzle, it's proved in src/own_puzzle.stet that the deductions lose no solution, so there's
-none if they reach a dead end. A grade that you're told is that of a finished puzzle with your clues and
-rules, of which all of the above holds.
-
-On the way, it's proved that a board's positions always agree with its marks, and that the tables of
-peers, full regions and combinations are right for the design.
-
-The proofs start at the design as it was read, and stop before the puzzle is worded or drawn. They don't
-say that a puzzle is ever found, or that the program never stops with a panic.
-
-**Checked on every puzzle before it's printed.** It's proved that a puzzle can't be made without
-passing these checks. One that failed would stop the program.
+**Checked on every puzzle before it's printed.** A failed check would stop the program.
 - The answer keeps every region, sum and rise, and agrees with every clue.
 - The steps agree with the answer, and fill every empty cell.
-- With `--grade`, the puzzle has that grade.
 - It has the design's symmetry, its drawn clues and empty cells, and the number of clues in `--clues`.
+- With `--grade`, the puzzle has that grade.
 
-Before you're told that a cell of your own puzzle can hold two digits, a solution with each is checked
-against every rule and clue. So is the one solution of a puzzle that needs a guess.
+It's proved that no puzzle reaches a page without passing the first three. That your `--grade` reaches
+the last check is only tested.
 
 The design is checked once as well: no region or sum repeats a cell or leaves the grid, and no region has
 more cells than there are digits.
+
+**Your own puzzle** has all of the above if it's printed. If it's refused, this is what backs the message.
+The claims are in src/own_puzzle.stet. That the clues you drew are the ones judged there is only tested.
+- *No way of filling the grid* is only tested, though it's proved that the deductions lose no solution.
+- *More than one solution* is checked each time. A solution with each of the two digits has to keep every
+  rule and clue.
+- *One solution, but needs a guess* is checked in part: that solution has to keep every rule and clue. That
+  there's no second one, and that the deductions can't finish, is only tested.
+- *Medium, not hard* and the like are proved: the deductions finish the puzzle, and that's its grade.
 
 **Only tested**
 - That a step's conclusion is one that its named deduction gives, and that the reason it states is the
@@ -193,13 +190,13 @@ more cells than there are digits.
   of cores. Plain versions of the solver, the deductions, the setter and the text page are kept in
   the plain_*.tests files, and are compared with the fast code on the samples and on random designs.
   test/load.sh has checksums of their pages.
-- That your own puzzle has no solution, or no second one, where it takes the fast solver to tell, and
-  that the deductions really can't finish one that "needs a guess". What's said of random puzzles is
-  compared with the plain solvers, and with the one in test/printed.py.
+- The rest of what you're told about your own puzzle. What's said of random puzzles is compared with the
+  plain solvers, and with the one in test/printed.py.
 - That a count is refused just when no choice of cells meets it, and that the setter removes what it may.
   The plain setter is compared with the fast one on random symmetries, drawings and counts.
-- That a run leaves out nothing but repeats, stops when it should, and first prints just what a smaller
-  count would. Random runs are compared with a model, and with each smaller count.
+- That a run prints each puzzle that it keeps just once, leaves out nothing but repeats, stops when it
+  should, and first prints just what a smaller count would. Random runs are compared with a model, and
+  with each smaller count.
 - Reading a design and a count, and the wording and drawing of pages. test/printed.py solves HTML pages again from
   their pictures and sentences alone. It checks that the walls, tints, outlines and signs agree with the
   sentences, that only a sum with no repeats is dashed, and that the text page has the same clues, rules,
