@@ -75,3 +75,68 @@ Add `sum 15 r1c1-r3c1` as the last line of designs/killer.txt, and run it with `
    be read as 10. NOTES.md allows this, and the sum's sentence is always printed.
 3. **Should `--short-rules` keep the sentences on the largest grids?** A 32x32 is shrunk until its totals are
    about 3.5 pt high, and with that option they're printed nowhere else on the puzzle's sheet.
+
+## 2027-01-07, at d128242
+
+Two more bugs, again one slow and one in the picture. No run gave a wrong puzzle, grade or verdict, or a panic.
+The code hasn't changed since the review above, so its bugs and questions still stand.
+
+### What was tried
+- Long runs, in case a puzzle that panics is rare: 4.1 million puzzles from about 2,400 random designs up to
+  10x10, with up to 2,500 from each. About a quarter of the runs were compared with a smaller count on one core.
+  Another 79 designs were stopped after 6 seconds, and weren't followed up.
+- About 60,000 printed puzzles, given back as own puzzles. Each had the same explanation if its rules kept their
+  order. Each kept its grade and hardest deduction when it was turned, with its digits reversed and its rules
+  shuffled.
+- Taking one more clue from those puzzles, up to eight ways each. Five clues could have gone. Their puzzles
+  had one clue fewer in a scratch copy with a higher limit than 2,000 guesses, so NOTES.md allows them.
+- The samples with and without AVX-512, by running six of them under valgrind. The pages were the same. 44 seeds,
+  including neighbors and some that differ by 2^32, shared no answer among 8,800 puzzles.
+- The time for one puzzle of killers, frames, and sums on every pair or square of cells, at 9x9, 12x12 and
+  16x16, mostly at each grade. Also 32x32 with cages or sums, and requests that fail, at different counts.
+- This machine has no browser, so still no page has been seen in one. The tints in bug 2 were blended from the
+  page's markup, and looked at as a picture.
+
+### Bug 1: a larger `--count` turns a refusal that takes seconds into minutes
+Run `setter designs/giant.txt --clues 80 --seed 1 --count 100`. Its puzzles usually have about 86 to 101 clues,
+which an editor can only learn by trying.
+
+- **Right:** exit with 1 in about 8 seconds, as it does without `--count`. The run stops at no. 1, so no later
+  puzzle can change what it prints. The same 100 puzzles without `--clues` take 0.3 seconds.
+- **Seen:** nothing for 182 seconds on four cores, and then the same message as for one puzzle: "found no puzzle
+  with the clues asked for, and this design may have none". `--count 10` took 18 seconds. With `--seed 2`, one
+  puzzle was refused in 8 seconds and 100 in 186.
+- **Elsewhere:** designs/classic.txt with `--clues 19` goes from 0.3 seconds to 2.1.
+
+### Bug 2: the cell where the diagonals cross looks like part of the next tinted region
+Run this with `--seed 2 --html`.
+
+    grid 9x9 digits 9
+    rows
+    columns
+    boxes 3x3
+    diagonals
+    region r3c4-r3c6 r4c3 r5c3 r6c3 r4c5 r5c4
+
+- **Right:** r5c5 doesn't look like part of region 1, since it isn't. Rule 7 in NOTES.md says that the picture
+  shows no other rule, and each tinted region is to have "its own color".
+- **Seen:** the diagonals are yellow and blue, so r5c5 comes out green (#c1e1d2). Region 1 is beside it, and is
+  nearly the same green (#cdeedb). Together they look like one region of nine cells. The answer has a 6 in both
+  r5c5 and r6c3, so a reader who trusts the colors finds no solution. The region's sentence is right.
+- **How common:** the first three tints are always yellow, blue and green, so any cell that the first two share
+  has this color. With `diagonals` on an odd grid, followed by a `region`, that's always the center.
+
+### For the owner to decide
+1. **Should one seed give different answers at different grades?** designs/killer.txt with `--seed 7 --count 100`
+   has the same answer and totals at `--grade easy` and `--grade medium` for all 100 numbers, and at
+   `--grade hard` for 87. For classic.txt it's 39 and 4. In a book made from those runs, the easy puzzles give
+   away the harder ones. Rule 9 covers only one run, and README.md doesn't say to change the seed.
+2. **Should the page say where the boxes are, when there are two shapes?** Take an 8x8 with digits 8, `rows`,
+   `columns`, `boxes 2x4` and `boxes 4x2`, and `--seed 1`. The walls cut it into 2x2 squares, so r1c3-r2c6 is
+   walled in and "2 high and 4 wide", just as a box is. It isn't one, and the answer has two 8s in it.
+3. **Should a rise's step say "less than" and "more than"?** It says "above" and "below", which also read as
+   places. A 4x4 with `rows`, `columns`, `rise r1c1 r2c1` and `--seed 1` says "r2c1 is above r1c1".
+4. **Is it all right that a large grid with sums is much slower than README.md says?** It gives 1.5 seconds for a
+   32x32, which holds for one with `boxes 4x4`, `boxes 1x16` and `boxes 16x1`. Covered in `cage ?` blocks of 2x4,
+   that took 29 seconds, and other cages took 14 to 56. With `--grade expert`, one 32x32 killer took 235 seconds,
+   and a 16x16 covered in sums took 104, while other runs shared the machine. Each printed a puzzle in the end.
