@@ -409,9 +409,7 @@ fn check_classic(rows: Str, options: Str) -> CommandResult {
 
 test "my own puzzle gets its page, which takes no guesses" with scenarios {
   with_tool(() => {
-    ladders =
-      plain.samples.first_where(((name, _)) => name == "ladders.txt") else panic("it's a sample")
-    design = with_clues(ladders.1.utf8_lossy(), "4..... ...... ...... ...4.. ...... ......")
+    design = with_clues(sample("ladders.txt"), "4..... ...... ...... ...4.. ...... ......")
     page = run_command("- --seed 1 --guesses 1", input: design).stdout
     expect page.starts_with(
       "Ladders, no. 1 (seed 1)\nGrade: hard. Hardest deduction: hidden pair. 2 clues."
@@ -563,5 +561,30 @@ test "a picture with no marks has no key" with scenarios {
 test "the help lists --short-rules" with scenarios {
   with_tool(() => {
     expect run_command("--help").stdout.contains("--short-rules")
+  })
+}
+
+fn sample(name: Str) -> Text {
+  found = plain.samples.first_where(((file, _)) => file == name) else panic("it's a sample")
+  found.1.utf8_lossy()
+}
+
+test "a book's easy killers don't have the totals of its harder ones" with scenarios {
+  with_tool(() => {
+    [easy, harder] = ["easy", each("medium", "hard")].map(grade => {
+      puzzles = puzzles_of(sample("killer.txt"), "--seed 7 -n 10 -g {grade}")
+      Set.of(puzzles.map(puzzle => copy puzzle.cut('=').1))
+    }) else panic("there are two runs")
+
+    expect easy.size == 10 and harder.size == 10 and easy.intersection(harder).size == 0
+  })
+}
+
+test "a seed keeps its expert puzzles" with scenarios {
+  with_tool(() => {
+    expect puzzles_of(plain.classic, "--grade expert --count 2 --seed 7") == [
+      ".9..3.... ......51. .31.469.. 85....... ........8 ...5....1 7..6.23.. .2......4 ..93...6.",
+      ".8.1...5. ....3547. .43.8..2. 2....7.3. ..4...... 91...4... 72.....9. ..9...5.. ......6..",
+    ]
   })
 }
