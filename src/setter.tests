@@ -59,6 +59,19 @@ test "a puzzle depends on its seed and its number" {
   expect set(design, Request { seed: 2 }, 1).clues != clues
 }
 
+// A 9x9 has far too many answers for two to match by chance.
+test "no two seeds, grades or numbers share an answer" (seed: u32) {
+  design = design_file.parse(plain.classic)
+  var answers = Set<List<Digit>>()
+  for grade in Grade.all {
+    for near in 0..2 {
+      for number in 1..=2 {
+        expect answers.put(set(design, Request { seed: Int(seed) + near, grade }, number).solution)
+      }
+    }
+  }
+}
+
 test "it says why there's no puzzle" {
   circle = design_file.parse("grid 2x2 digits 9\nrise r1c1 r1c2 r2c2 r2c1\nrise r2c1 r1c1")
   expect set(circle, Request { seed: 1 }, 1) fails :no_solution
