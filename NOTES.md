@@ -18,6 +18,7 @@ None.
     I asked for.
 11. Whatever I'm told about my own puzzle is true.
 12. `--short-rules` changes no puzzle, grade or explanation.
+13. With one design and seed, runs at two grades share answers no more often than runs with two seeds.
 
 ## Other rules that a user would notice
 - `--grade` means exactly that grade. Without it, a puzzle has whatever grade it comes to.

@@ -19,6 +19,9 @@ A run leaves out each puzzle that has the same clues and totals as an earlier on
 relabeled puzzle counts as new. `--count` and the pages' numbers count only those that are printed. Once
 as many in a row have been left out as `--attempts` says, the run stops with 1.
 
+With one seed, each grade has its own answers. But a run with no `--grade` can share answers with
+`--grade expert`, and so can runs that differ only in `--clues`. Use another seed to avoid that.
+
 In HTML a cage has a dashed outline, and a sum whose digits may repeat has a zigzag one.
 
 `--short-rules` gives a key to the picture's outlines and signs, in place of the sentences that only

@@ -113,7 +113,7 @@ test "a search that fails after one that succeeded names its puzzle" with scenar
       "the grid can be filled, but no. 1 ran out of guesses. --guesses searches longer",
     )
     message = "found no medium puzzle for no. 2. --attempts tries more grids"
-    expect_stop(one_sum, "--seed 4 --attempts 1 -g medium", 3, 1, message)
+    expect_stop(one_sum, "--seed 5 --attempts 1 -g medium", 3, 1, message)
   })
 }
 

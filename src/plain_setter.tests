@@ -13,7 +13,7 @@ import ./setter { Failure, Request }
 pub data Success { puzzle: Puzzle, trial_count: Size }
 
 pub fn set(design: Design, request: Request, number: Int) -> Success {
-  var rng = random.stream(request.seed, number), trial_count = 0
+  var rng = request.stream(number), trial_count = 0
   geometry = Geometry.new(design)
   (sets, blanks) = sort_out(design, request.clue_count)
   var filler = PlainSolver.new(design, geometry, random.new(rng.next()))

@@ -2,7 +2,7 @@
 //
 // The lanes of `Trials` are kept busy with attempts at several puzzles, and with a puzzle's later
 // attempts before it's known that they're needed. A puzzle still comes from its first attempt that
-// succeeds, so it depends only on the seed and its number.
+// succeeds, so it depends only on the request and its number.
 import random { Rng }
 import ./attempt { Attempt, Forecast }
 import ./design { Clues, Design, settles, solves_clues }
@@ -28,6 +28,21 @@ pub data Request {
   max_guesses: Size = 1_000_000,  // for each fill
   trial_guesses: Size = 2000,     // A trial that needs more is dropped, and its clue stays.
 }
+
+// Each puzzle has its own stream of the seed's random numbers. Each grade has its own range of
+// streams, too wide for any run to leave, so that no grade gives away another's answers.
+pub fn Request.stream(self, number: Int) -> Rng {
+  range = match @grade {
+    none | some(:expert) => 0
+    some(:easy) => 1
+    some(:medium) => 2
+    some(:hard) => 3
+  }
+
+  random.stream(@seed, range * streams_per_grade + number)
+}
+
+const streams_per_grade = 1_000_000_000_000_000_000
 
 pub type Failure =
   | no_solution
@@ -239,7 +254,7 @@ fn Workshop.work(self, may_leave_judging: Bool, next: fn(Size, Bool) -> Int?) ->
 }
 
 fn Worker.add_job(edit self, number: Int) {
-  var rng = random.stream(@workshop.request.seed, number)
+  var rng = @workshop.request.stream(number)
   history = History.new(@workshop.design.cell_count(), random.new(rng.next()))
   @jobs.push(Job { number, rng, history })
 }

@@ -1,5 +1,5 @@
 #!/bin/sh
-# Sets the ticket's stock of puzzles, and checks that each page is what it has always been.
+# Sets the ticket's stock of puzzles, and checks that no page has changed.
 # Run it as: time PROGRAM=tmp/main test/load.sh
 set -e
 here=$(dirname "$0")
@@ -8,24 +8,24 @@ while read -r design grade count checksum; do
   found=$("$PROGRAM" "$here/../designs/$design.txt" --seed 1 -g "$grade" -n "$count" | cksum)
   [ "$found" = "$checksum" ] || { echo "the $grade puzzles of $design have changed"; exit 1; }
 done <<END
-classic easy 2000 1949788561 11983564
-jigsaw easy 500 2079629364 2251622
-windows easy 500 744918647 3370071
-ladders easy 500 28908991 2327236
-giant easy 100 1813435304 1704387
-killer easy 500 3648176696 3959325
-classic medium 2000 735492707 12645688
-jigsaw medium 500 2119513006 2629737
-windows medium 500 542829338 4072462
-ladders medium 500 1765903658 2804349
-giant medium 100 1630074160 1934114
-killer medium 500 270211190 9713818
-classic hard 2000 905428576 13165358
-jigsaw hard 500 2265360939 2948362
-windows hard 500 2859506170 4499869
-ladders hard 500 2131477429 3052268
-giant hard 100 446429886 2027079
-killer hard 500 2457465096 11108452
+classic easy 2000 2733273640 11980829
+jigsaw easy 500 2235238477 2250764
+windows easy 500 3358727491 3366400
+ladders easy 500 788012922 2315816
+giant easy 100 3584156713 1706440
+killer easy 500 2508780593 3959067
+classic medium 2000 2826469286 12658239
+jigsaw medium 500 3097371470 2635217
+windows medium 500 595286541 4075295
+ladders medium 500 4006513447 2815114
+giant medium 100 1134104456 1918998
+killer medium 500 714366698 9661403
+classic hard 2000 3546771165 13160858
+jigsaw hard 500 1338966135 2977914
+windows hard 500 2402421042 4520510
+ladders hard 500 811887567 3038145
+giant hard 100 1323722225 2022088
+killer hard 500 3133250989 11158871
 classic expert 2000 2453358177 13284412
 jigsaw expert 500 1021160729 3018762
 windows expert 500 1592487264 4631346

@@ -32,11 +32,11 @@ stops_after() {
 
 printf 'grid 6x6 digits 6\nrows\ncolumns\n' > latin
 stops_after 5 expert latin --seed 1 -g expert
-stops_after 6230 medium "$designs/classic.txt" --seed 2 -g medium --attempts 25
-stops_after 195 new "$designs/ladders.txt" --seed 2 -g medium --attempts 2
+stops_after 5500 medium "$designs/classic.txt" --seed 5 -g medium --attempts 25
+stops_after 201 new "$designs/ladders.txt" --seed 11 -g medium --attempts 2
 
-# This fails at the seed's 198th puzzle, after five repeats.
-stops_after 192 medium "$designs/ladders.txt" --seed 20 -g medium --attempts 2
+# This fails at the seed's 240th puzzle, after 20 repeats.
+stops_after 219 medium "$designs/ladders.txt" --seed 20 -g medium --attempts 2
 
 # Repeats are left out across rounds of drafting, and one core stops where several do.
 printf 'grid 4x4 digits 4\nrows\ncolumns\nboxes 2x2\n' > small
