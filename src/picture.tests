@@ -48,3 +48,13 @@ test "a fifth region doesn't have the tint of the first" {
   design = design_file.parse("grid 3x3 digits 3\ndiagonals\nregion r1c2\nregion r2c1\nregion r2c3")
   expect shading(design).count(part => part.text().contains(tints[0])) == 1
 }
+
+test "the cell where the diagonals cross has both of their tints, side by side" {
+  design = design_file.parse(
+    "grid 9x9 digits 9\nrows\ncolumns\nboxes 3x3\ndiagonals\nregion r3c4-r3c6 r4c3 r5c3 r6c3 r4c5 r5c4"
+  )
+  [yellow, blue, green] = shading(design).map(part => part.into_text()) else panic("three tints")
+  expect yellow.contains("M166 166h48v48h-48zM214 214h24v48h-24z")
+  expect blue.contains("M262 166h48v48h-48zM238 214h24v48h-24z")
+  expect green.count("h48v48h-48z") == 8
+}
