@@ -182,10 +182,10 @@ class Picture:
         }
 
         self.walls = {((x0 + x1) // 2, (y0 + y1) // 2) for (x0, y0), (x1, y1) in walls}
-        colors, self.outlines, self.rises = collections.defaultdict(frozenset), set(), set()
+        patches, self.outlines, self.rises = [], set(), set()
         for path in shapes["path"]:
             if path.get("fill-opacity"):
-                colors[path.get("fill")] |= self.inside(strokes(path))
+                patches += [(path.get("fill"), box) for box in rectangles(path)]
             elif path.get("stroke") == "#333":
                 cells = self.inside(strokes(path))
                 self.outlines.add((cells, int(totals.pop(min(cells))), line_style(path)))
@@ -193,7 +193,22 @@ class Picture:
                 (mouth, tip), _ = strokes(path)
                 self.rises.add((self.cell_at(*tip), self.cell_at(*mouth)))
         assert not totals
+        colors = self.read_tints(patches)
         self.tinted, self.tint_count = set(colors.values()), len(colors)
+
+    def read_tints(self, patches):
+        """The cells of each color. A cell's colors share it evenly, and none lies on another."""
+        colors, in_cell = collections.defaultdict(frozenset), collections.defaultdict(list)
+        for color, (x0, y0, x1, y1) in patches:
+            [cell] = {self.cell_at(x0 + 0.5, y0 + 0.5), self.cell_at(x1 - 0.5, y1 - 0.5)}
+            colors[color] |= {cell}
+            in_cell[cell].append(set(itertools.product(range(x0, x1), range(y0, y1))))
+        side = 2 * self.half
+        for cell, areas in in_cell.items():
+            assert sum(map(len, areas)) == len(set().union(*areas)), f"tints blend in {cell}"
+            assert sum(map(len, areas)) == side * side, f"part of {cell} has no tint"
+            assert min(map(len, areas)) >= side // len(areas) * side, f"a tint is squeezed in {cell}"
+        return colors
 
     def cell_at(self, x, y):
         [cell] = [c for c, (cx, cy) in self.centers.items() if max(abs(x - cx), abs(y - cy)) < self.half]
@@ -260,6 +275,16 @@ def strokes(path):
         found.append((at, to))
         at = to
     return found
+
+
+def rectangles(path):
+    """The left, top, right and bottom of each rectangle in a path that has nothing else."""
+    sides = strokes(path)
+    for at in range(0, len(sides), 4):
+        corners = [start for start, _ in sides[at : at + 4]]
+        (x0, y0), (x1, y1) = min(corners), max(corners)
+        assert corners == [(x0, y0), (x1, y0), (x1, y1), (x0, y1)]
+        yield x0, y0, x1, y1
 
 
 def line_style(path):
@@ -516,6 +541,11 @@ for grade in GRADES:
     check_symmetry(check(sample("symmetric"), grade, 1), "half-turn")
 
 assert set(check(sample("killer"), None, 1, "--clues", "0").clues.values()) == {"."}
+
+# The center is in each number of tinted regions, and then in one that has no tint.
+for count in range(TINT_COUNT):
+    regions = [f"region r3c3 r{r}c{c}" for r, c in itertools.product([1, 5], range(1, 5))][:count]
+    check("\n".join(["grid 5x5 digits 5", "diagonals", *regions]), None, 1)
 
 # A sign on the top side of r2c2 covers a total's third digit, and no other sign does.
 for total, other in itertools.product([99, 100], ["r1c2", "r2c1", "r2c3", "r3c2"]):
