@@ -43,6 +43,7 @@ None.
 - Without `--short-rules`, every page lists all of the rules in words. Text draws only walls and rises.
   HTML also tints the first nine diagonals and regions that have no walls, each in its own color, and
   outlines each sum that's in one piece and crosses no earlier outline.
+- A cell that's in several tinted regions has an upright stripe of each one's color, in the design's order.
 - An outline is dashed only if its sum is a cage, whose sentence says "with no repeats". Any other is a
   zigzag, and a puzzle that has one says once, after its rules, that a digit may repeat inside it.
 - `--short-rules` leaves out every rise's sentence. It leaves out a sum's only if an outline has just its

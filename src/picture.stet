@@ -64,19 +64,26 @@ fn label(x: Int, y: Int, number: Int) -> Html {
 }
 
 // The regions that have no walls are tinted, for as long as each can have a color of its own.
+// Tints would blend, so a cell that's in several has an upright stripe of each.
 fn shading(design: Design) -> List<Html> {
   walled = outline.walled_regions(design)
+  var tinted = design.regions.filter(region => {
+    region.kind is not :row | :column | :cage and not walled.has(region)
+  })
+
+  tinted.truncate(tints.size)
   var parts = List<Html>()
-  for region in design.regions {
-    if region.kind is :row | :column | :cage or walled.has(region) { continue }
-    tint = tints.get(parts.size) else break
+  for index, region in tinted {
     var path = ""
     for cell in region.cells {
+      stripe = tinted[..index].count(other => other.cells.has(cell))
+      stripe_count = tinted.count(other => other.cells.has(cell))
+      (left, right) = (side * stripe / stripe_count, side * (stripe + 1) / stripe_count)
       at = corner(cell / design.columns, cell % design.columns)
-      path.add("M{at.x} {at.y}h{side}v{side}h-{side}z")
+      path.add("M{at.x + left} {at.y}h{right - left}v{side}h-{right - left}z")
     }
 
-    parts.push("<path d='{path}' fill='{tint}' fill-opacity='0.35'/>")
+    parts.push("<path d='{path}' fill='{tints[index]}' fill-opacity='0.35'/>")
   }
 
   parts
