@@ -588,3 +588,84 @@ test "a seed keeps its expert puzzles" with scenarios {
     ]
   })
 }
+
+const given_killer = """
+  grid 9x9 digits 9
+  rows
+  columns
+  boxes 3x3
+  cage 24 r1c1 r1c2 r1c3 r2c3 r1c4
+  cage 14 r1c5 r2c5 r1c6
+  cage 20 r1c7 r1c8 r2c8 r3c8
+  cage 14 r1c9 r2c9 r3c9 r4c9
+  cage 25 r2c1 r3c1 r3c2 r2c2
+  cage 21 r2c4 r3c4 r3c5 r3c6 r3c3
+  cage 15 r2c6 r2c7
+  cage 24 r3c7 r4c7 r4c6 r5c6
+  cage 18 r4c1 r5c1 r5c2 r6c2
+  cage 26 r4c2 r4c3 r5c3 r4c4 r4c5
+  cage 18 r4c8 r5c8 r5c7 r6c7
+  cage 11 r5c4 r6c4 r6c3
+  cage 33 r5c5 r6c5 r6c6 r7c5 r8c5
+  cage 26 r5c9 r6c9 r6c8 r7c9 r8c9
+  cage 22 r6c1 r7c1 r8c1 r9c1 r9c2
+  cage 21 r7c2 r7c3 r8c2 r8c3
+  cage 19 r7c4 r8c4 r9c4
+  cage 12 r7c6 r7c7 r7c8 r8c6
+  cage 26 r8c7 r9c7 r8c8 r9c8 r9c9
+  cage 8 r9c3
+  cage 8 r9c5 r9c6
+  """
+
+test "with --clues 0, I'm told that my killer has two solutions" with scenarios {
+  with_tool(() => {
+    result = run_command("- --clues 0 --seed 1", input: given_killer)
+    expect result.exit_code == 1 and result.stdout == ""
+    expect result.stderr.starts_with("setter: this puzzle has more than one solution: ")
+  })
+}
+
+const medium_killer = """
+  grid 4x4 digits 4
+  rows
+  columns
+  boxes 2x2
+  cage 3 r1c1 r1c2
+  cage 9 r1c3 r1c4 r2c4
+  cage 5 r2c1 r3c1
+  cage 8 r2c2 r2c3 r3c3
+  cage 4 r3c2 r4c2
+  cage 4 r4c1
+  cage 7 r3c4 r4c3 r4c4
+  """
+
+test "with --clues 0, my killer is graded, and is one page" with scenarios {
+  with_tool(() => {
+    expect run_command("- --clues 0 --grade hard --seed 1", input: medium_killer)
+      == refusal(1, "this puzzle is medium, not hard")
+    expect_stop(medium_killer, "--clues 0 --grade medium --seed 1", 2, 1, no_new_puzzle(2))
+    page = run_command("- --clues 0 --grade medium --seed 1", input: medium_killer).stdout
+    expect page.starts_with(
+      "Puzzle, no. 1 (seed 1)\nGrade: medium. Hardest deduction: range of a sum. 0 clues."
+    )
+    expect page.ends_with("\n18. Last cell. Just one cell of row 4 is empty, so r4c3 is 2.\n\n")
+  })
+}
+
+test "with --clues 0, my killer is checked even if its drawing has a *" with scenarios {
+  cages = """
+    cage 3 r1c1 r1c2
+    cage 8 r1c3 r1c4 r2c4
+    cage 7 r2c1 r3c1
+    cage 7 r2c2 r2c3 r3c3
+    cage 4 r3c2 r4c2
+    cage 2 r4c1
+    cage 9 r3c4 r4c3 r4c4
+    """
+  with_tool(() => {
+    design = with_clues(small + cages, "*... .... ..*. ....")
+    result = run_command("- --clues 0-0 --seed 1", input: design)
+    expect result.exit_code == 1 and result.stdout == ""
+    expect result.stderr.starts_with("setter: this puzzle has more than one solution: ")
+  })
+}
