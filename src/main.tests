@@ -1,5 +1,5 @@
 // These tests run the real main on a simulated machine.
-import random
+import random { Rng }
 import server/scenarios { CommandResult, run_command }
 import ./design { Design }
 import ./plain
@@ -667,5 +667,57 @@ test "with --clues 0, my killer is checked even if its drawing has a *" with sce
     result = run_command("- --clues 0-0 --seed 1", input: design)
     expect result.exit_code == 1 and result.stdout == ""
     expect result.stderr.starts_with("setter: this puzzle has more than one solution: ")
+  })
+}
+
+// Puts the totals of one of the design's puzzles in place of each ?, if it has a puzzle.
+fn with_totals(design: Str, seed: Int) -> Text {
+  drawn = design_file.parse(design) catch _ { panic("a random design can be read") }
+  puzzle = setter.set(drawn, Request { seed }, 1) catch _ { return design }
+  var text = ""
+  for at, piece in design.split('?').list() {
+    if at > 0 {
+      text.add_int(puzzle.design.sums[drawn.sums.size + at - 1].total)
+    }
+
+    text.add(piece)
+  }
+
+  text
+}
+
+// Draws each cell as one of the marks.
+fn with_random_marks(edit rng: Rng, design: Str, marks: [Str]) -> Text {
+  Design { rows, columns, .. } = design_file.parse(design)
+  var lines = List<Text>()
+  for _ in 0..rows {
+    lines.push(List.filled_by(columns, _ => marks[rng.below(marks.size)]).join(""))
+  }
+
+  with_clues(design, lines.join(" "))
+}
+
+test "asking for no clues is the same as drawing only dots" (seed: u32, is_html: Bool)
+    with scenarios {
+  var (design, request) = random_run(seed)
+  var rng = random.new(seed)
+  if rng.chance(0.8) { design = with_totals(design, seed) }
+  if rng.chance(0.3) { design.add("\nsymmetry mirror") }
+  dotted = with_random_marks(edit rng, design, ["."])
+  if rng.chance(0.5) { design = with_random_marks(edit rng, design, [".", "*"]) }
+  command = "- {options_for(request)} -n {rng.between(1, 2)}" + if is_html { " --html" } else { "" }
+  with_tool(() => {
+    expect run_command("{command} --clues {each("0", "0-0")}", input: design)
+      == run_command(command, input: dotted)
+  })
+}
+
+test "a drawn clue is still a mistake with --clues 0, and a wider range is left to the setter"
+    with scenarios {
+  with_tool(() => {
+    design = with_clues(medium_killer, "{each("1", "?")}{each("...", "***")} .... .... ....")
+    expect run_command("- --clues 0", input: design).exit_code == 2
+    expect run_command("- --clues 0-1 --attempts 2", input: small + "symmetry mirror").stderr
+      .contains("found no puzzle with the clues asked for")
   })
 }
