@@ -30,7 +30,8 @@ None.
 - The cells that have to be empty are emptied first, all at once. Only the deductions judge that, so the
   limit of 2,000 guesses doesn't apply. A count may settle cells too, as an even one does the center of a
   half-turn 9x9.
-- A drawing that has a `*` isn't my own puzzle, even if partners settle every `*`.
+- A drawing that has a `*` isn't my own puzzle, even if partners settle every `*`, unless `--clues` is
+  `0` or `0-0`. A wider range is left to the setter, even if a symmetry rules out all of it but 0.
 - My own puzzle is printed whenever the deductions finish it, however small `--guesses` is. Otherwise
   `--guesses` limits the search for a solution, and then the search for a second. The seed affects neither.
 - My own puzzle is one page. With a larger `--count`, the run prints it and stops as it does for repeats.

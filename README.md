@@ -86,9 +86,9 @@ count. A grid that misses what you asked for is a failed attempt, so a rare kind
 
 ### Checking your own puzzle
 
-If the drawing has only digits and dots, and no total is `?`, that puzzle is checked. It gets the usual
-page if the deductions finish it and it has any `--grade` that you gave. Otherwise the run exits with 1
-and says one of these, or that `--guesses` ran out before it could tell:
+If no total is `?`, and the drawing has only digits and dots or you give `--clues 0`, that puzzle is
+checked. It gets the usual page if the deductions finish it and it has any `--grade` that you gave.
+Otherwise the run exits with 1 and says one of these, or that `--guesses` ran out before it could tell:
 
     no way of filling the grid keeps all of the rules
     this puzzle has more than one solution: r1c2 can be 3 or 4
@@ -194,7 +194,8 @@ The claims are in src/own_puzzle.stet. That the clues you drew are the ones judg
   the plain_*.tests files, and are compared with the fast code on the samples and on random designs.
   test/load.sh has checksums of their pages.
 - The rest of what you're told about your own puzzle. What's said of random puzzles is compared with the
-  plain solvers, and with the one in test/printed.py.
+  plain solvers, and with the one in test/printed.py. Random runs with `--clues 0` are compared with a
+  drawing of dots.
 - That a count is refused just when no choice of cells meets it, and that the setter removes what it may.
   The plain setter is compared with the fast one on random symmetries, drawings and counts.
 - That a run prints each puzzle that it keeps just once, leaves out nothing but repeats, stops when it

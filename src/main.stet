@@ -152,7 +152,7 @@ fn run(options: Options) {
   var book = Book.new(options.count, options.attempts)
   batch_count = max_drafted_cells / (batch_size * design.cell_count())
   step = batch_size * batch_count.clamp(1, max_drafted_batches)
-  own_clues = own_puzzle.clues_in(design)
+  own_clues = own_puzzle.clues_in(design, options.clues)
   while not book.is_full() {
     first = book.page_count() + 1
     endings = if own_clues is some(clues) {

@@ -350,7 +350,7 @@ test "a count that's malformed, backward or out of reach is a mistake" with scen
 test "when attempts run out, the message says that clues were asked for" with scenarios {
   with_tool(() => {
     doubt = "with the clues asked for, and this design may have none. --attempts tries more grids"
-    expect run_command("small --clues 0") == refusal(1, "found no puzzle {doubt}")
+    expect run_command("small --clues 1") == refusal(1, "found no puzzle {doubt}")
     expect run_command("- -g expert --attempts 2", input: small + "symmetry mirror")
       == refusal(1, "found no expert puzzle {doubt}")
     message = "found no puzzle for no. 3 with the clues asked for. --attempts tries more grids"

@@ -10,6 +10,7 @@ import ./deductions/sound { allows, change_keeps_solutions }
 import ./design { Cell, Clues, Design, held, solves_clues }
 import ./digits { Digit, has }
 import ./history { History }
+import ./pattern { ClueCount }
 import ./puzzle { Puzzle, agrees }
 import ./reasoning
 import ./solver { Solver, given_masks }
@@ -24,10 +25,10 @@ pub type Flaw =
   | wrong_grade(found: Grade, wanted: Grade)
   | out_of_guesses
 
-// Returns the clues, if the design leaves nothing to the setter.
-pub fn clues_in(design: Design) -> Clues? {
-  marks = try design.drawing
-  is_whole = design.open_sums.is_empty() and marks.all(mark => mark is :digit(_) | :empty)
+// Returns the clues, if nothing is left to the setter. The design has to be able to meet the count.
+pub fn clues_in(design: Design, count: ClueCount?) -> Clues? {
+  is_drawn = design.drawing is some(marks) and marks.all(mark => mark is :digit(_) | :empty)
+  is_whole = design.open_sums.is_empty() and (is_drawn or count?.most == 0)
   if is_whole { design.drawn_digits() } else { none }
 }
 
