@@ -19,6 +19,7 @@ None.
 11. Whatever I'm told about my own puzzle is true.
 12. `--short-rules` changes no puzzle, grade or explanation.
 13. With one design and seed, runs at two grades share answers no more often than runs with two seeds.
+14. A run that stops at some puzzle takes about as long as one whose count ends there.
 
 ## Other rules that a user would notice
 - `--grade` means exactly that grade. Without it, a puzzle has whatever grade it comes to.

@@ -137,6 +137,11 @@ that's covered in sums whose digits may repeat. Those are only hundreds of trial
 100 puzzles of symmetric.txt at any grade, or of killer.txt with no clues, take about a tenth of a second
 or less.
 
+A run that stops at some puzzle takes about as long as one whose count ends there, and seldom more than
+twice as long. The exception is a stop for `--guesses` within the first few grids, which can take as long
+as setting 32 puzzles on one core. So that it can stop soon, a run drafts no more puzzles at first than
+`--attempts` says. A small `--attempts` therefore slows the start of a run with a larger count.
+
 To find repeats, a run keeps every puzzle that it has printed. Each takes a byte for each cell and about
 60 more, so a million of 9x9 need about 150 MB. Repeats take as long to set as other puzzles, which slows
 a design that has few: for 500 expert puzzles, ladders.txt sets about 1,800.
@@ -200,7 +205,8 @@ The claims are in src/own_puzzle.stet. That the clues you drew are the ones judg
   The plain setter is compared with the fast one on random symmetries, drawings and counts.
 - That a run prints each puzzle that it keeps just once, leaves out nothing but repeats, stops when it
   should, and first prints just what a smaller count would. Random runs are compared with a model, and
-  with each smaller count.
+  with each smaller count. test/stop.py compares the time of runs that stop with that of the count that ends
+  there. slow/giant_stops.py does so for giants, and is run by hand.
 - Reading a design and a count, and the wording and drawing of pages. test/printed.py solves HTML pages again from
   their pictures and sentences alone. It checks that the walls, tints, outlines and signs agree with the
   sentences, that only a sum with no repeats is dashed, and that the text page has the same clues, rules,

@@ -29,6 +29,10 @@ pub fn Book.draft(self, number: Int) -> read Draft { @drafts.key_at(number - 1) 
 // for, so that the cores stay busy when only a page or two are missing.
 pub fn Book.wanted(self) -> Size { @count - @drafts.size + @left_out }
 
+// How many to draft at once, at most. The run may stop at any of them, so they shouldn't cost much
+// more than the pages so far, or than the grids that it has to try before it gives up.
+pub fn Book.affordable(self) -> Size { max(@max_left_out - @left_out, 2 * @drafts.size) }
+
 // Takes the endings of the seed's puzzles from `next_source` on, until it's full or has to stop.
 pub fn Book.extend(edit self, take endings: List<Ending>) -> Setback? {
   // The earlier pages stay as they are.

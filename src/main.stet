@@ -158,7 +158,8 @@ fn run(options: Options) {
     endings = if own_clues is some(clues) {
       [own_ending(workshop, clues, first)]
     } else {
-      stock.draft(workshop, book.next_source, min(step, book.wanted()), cores.count())
+      most = min(step, max(book.affordable(), cores.count()))
+      stock.draft(workshop, book.next_source, min(most, book.wanted()), cores.count())
     }
 
     setback = book.extend(endings)

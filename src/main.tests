@@ -721,25 +721,3 @@ test "a drawn clue is still a mistake with --clues 0, and a wider range is left 
       .contains("found no puzzle with the clues asked for")
   })
 }
-
-// These would run out of time if every puzzle of the count were tried in full.
-test "a giant that can't be set is refused as soon with a count of 100" with scenarios {
-  with_tool(() => {
-    command = "- --clues 80 --count 100 --attempts 100 --seed 1"
-    expect run_command(command, input: sample("giant.txt")) == refusal(
-      1,
-      "found no puzzle with the clues asked for, and this design may have none. --attempts tries more grids",
-    )
-  })
-}
-
-test "and so is the second giant, after the first is printed" with scenarios {
-  with_tool(() => {
-    command = "- --clues 87 --count 100 --attempts 100 --seed 3 --no-answers"
-    result = run_command(command, input: sample("giant.txt"))
-    message = "found no puzzle for no. 2 with the clues asked for. --attempts tries more grids"
-    expect result == CommandResult { ..refusal(1, message), stdout: result.stdout }
-    [puzzle] = puzzles_in(result.stdout) else panic("one page is printed")
-    expect puzzle.starts_with("10.9..146........5 .513....7.9..6... .152...1210..1613.47. ")
-  })
-}

@@ -112,13 +112,13 @@ type Worker {
   judge: Judge,
   solver: Solver,
   trials: Trials?,
-  jobs: List<Job> = [],
+  jobs: List<Job> = [],  // in the order of their numbers
   results: List<Result> = [],
   busy: LaneSet = 0,
   attempt_in: [Size; vector.width] = [0; vector.width],
   rejected_count: Size = 0,
   found_count: Size = 0,
-  has_failed: Bool = false,
+  failed: Int? = none,  // the number of a puzzle whose failure has yet to be reported
   is_finishing: Bool = false,
 }
 
@@ -130,8 +130,7 @@ pub fn set(design: Design, request: Request, number: Int) -> Puzzle {
   geometry = Geometry.new(design)
   (rules, plan) = (Rules.new(design, geometry), Plan.new(design, geometry))
   workshop = Workshop.new(design, rules, plan, request)
-  var next: Int? = number
-  match workshop.confirm(workshop.draft((_, _) => next.take())[0]) {
+  match workshop.confirm(workshop.work_on_one(true, number)) {
     :found(draft, _) => workshop.finish(draft)
     :failed(failure) => fail failure
   }
@@ -189,8 +188,11 @@ pub proof fn same_puzzle_same_draft(
 }
 
 // Drafts the puzzles whose numbers `next` gives, and returns them in any order. It tells `next` how
-// many it has under way, and whether one has failed. It ends at a none while it has none under way.
-pub fn Workshop.draft(self, next: fn(Size, Bool) -> Int?) -> List<Result> { @work(true, next) }
+// many it has under way, and ends at a none while it has none under way. Between attempts it tells
+// `end` of any puzzle that has failed, and gives up those that aren't below the number returned.
+pub fn Workshop.draft(self, next: fn(Size) -> Int?, end: fn(Int?) -> Int) -> List<Result> {
+  @work(true, next, end)
+}
 
 pub fn Result.is_sure(self) -> Bool { @lead is :sure(_) }
 
@@ -204,8 +206,7 @@ pub fn Workshop.confirm(self, take result: Result) -> Ending {
       }
 
       // The fast solver gave up on a trial, and that spoiled the attempt.
-      var next: Int? = result.number
-      @confirm(@work(false, (_, _) => next.take())[0])
+      @confirm(@work_on_one(false, result.number))
     }
   }
 }
@@ -218,7 +219,17 @@ fn Workshop.found(self, index: Size, attempt: Attempt, clues: Clues) -> Ending {
   :found(Draft.new(clues, attempt.solution), (index + 1) * @pattern.trial_count())
 }
 
-fn Workshop.work(self, may_leave_judging: Bool, next: fn(Size, Bool) -> Int?) -> List<Result> {
+fn Workshop.work_on_one(self, may_leave_judging: Bool, number: Int) -> Result {
+  var next: Int? = number
+  @work(may_leave_judging, _ => next.take(), _ => number + 1)[0]
+}
+
+fn Workshop.work(
+  self,
+  may_leave_judging: Bool,
+  next: fn(Size) -> Int?,
+  end: fn(Int?) -> Int,
+) -> List<Result> {
   grade = @request.grade
   var worker = Worker {
     workshop: self,
@@ -236,8 +247,8 @@ fn Workshop.work(self, may_leave_judging: Bool, next: fn(Size, Bool) -> Int?) ->
     while worker.busy != u32.max_value() {
       if worker.neediest_job() is some(at) {
         worker.start_attempt(at)
-      } else if (may_ask or worker.jobs.is_empty())
-          and next(worker.jobs.size, worker.has_failed) is some(number) {
+        worker.give_up_from(end(worker.failed.take()))
+      } else if (may_ask or worker.jobs.is_empty()) and next(worker.jobs.size) is some(number) {
         worker.add_job(number)
       } else {
         may_ask = false
@@ -249,6 +260,7 @@ fn Workshop.work(self, may_leave_judging: Bool, next: fn(Size, Bool) -> Int?) ->
     if worker.jobs.is_empty() { return take worker.results }
     job_count = worker.jobs.size
     worker.finish_attempt()
+    worker.give_up_from(end(worker.failed.take()))
     may_ask |= worker.jobs.size < job_count
   }
 }
@@ -256,20 +268,23 @@ fn Workshop.work(self, may_leave_judging: Bool, next: fn(Size, Bool) -> Int?) ->
 fn Worker.add_job(edit self, number: Int) {
   var rng = @workshop.request.stream(number)
   history = History.new(@workshop.design.cell_count(), random.new(rng.next()))
-  @jobs.push(Job { number, rng, history })
+  @jobs.insert(@jobs.partition_point(job => job.number < number), Job { number, rng, history })
 }
 
 // An attempt that starts early is wasted if an earlier one succeeds. So a job gets more lanes only
-// as far as success has been rare.
+// as far as success has been rare. The earliest job goes first, since if it fails, the work on the
+// later ones is wasted.
 fn Worker.neediest_job(self) -> Size? {
-  var best: Size? = none, fewest = 1 + @rejected_count / (4 * (@found_count + 1))
-  for at, job in @jobs {
-    if job.lead is none and job.lanes.count_ones() < fewest {
-      (best, fewest) = (at, job.lanes.count_ones())
-    }
-  }
+  most_lanes = 1 + @rejected_count / (4 * (@found_count + 1))
+  @jobs.find_where(job => job.lead is none and job.lanes.count_ones() < most_lanes)
+}
 
-  best
+fn Worker.give_up_from(edit self, end: Int) {
+  while @jobs.last() is some(job) and job.number >= end {
+    at = @jobs.size - 1
+    vector.for_each_lane(@jobs[at].lanes, lane => @cancel(at, lane))
+    _ = @jobs.pop()
+  }
 }
 
 fn Worker.start_attempt(edit self, at: Size) {
@@ -334,6 +349,12 @@ fn Worker.free(edit self, at: Size, lane: Lane) {
   @jobs[at].lanes &= ~(u32(1) << lane)
 }
 
+fn Worker.cancel(edit self, at: Size, lane: Lane) {
+  edit trials = @trials else panic("only trials have lanes")
+  trials.cancel(lane)
+  @free(at, lane)
+}
+
 fn Worker.conclude(edit self, at: Size, index: Size, attempt: Attempt, clues: Clues?) {
   if clues is some(kept) {
     @found_count += 1
@@ -348,10 +369,7 @@ fn Worker.conclude(edit self, at: Size, index: Size, attempt: Attempt, clues: Cl
 fn Worker.end_job(edit self, at: Size, index: Size, take lead: Lead) {
   @jobs[at].lead = lead
   vector.for_each_lane(@jobs[at].lanes, lane => {
-    if @attempt_in[lane] > index and edit @trials is some(trials) {
-      trials.cancel(lane)
-      @free(at, lane)
-    }
+    if @attempt_in[lane] > index { @cancel(at, lane) }
   })
 
   @retire_if_done(at)
@@ -360,6 +378,7 @@ fn Worker.end_job(edit self, at: Size, index: Size, take lead: Lead) {
 fn Worker.retire_if_done(edit self, at: Size) {
   if @jobs[at].lanes != 0 { return }
   lead = @jobs[at].lead.take() else return
-  @has_failed |= lead is :sure(:failed(_))
-  @results.push(Result { number: @jobs.swap_remove(at).number, lead })
+  number = @jobs.remove(at).number
+  if lead is :sure(:failed(_)) { @failed = number }
+  @results.push(Result { number, lead })
 }

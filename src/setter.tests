@@ -88,8 +88,8 @@ fn compare(design: Design, request: Request, count: Int) {
   geometry = Geometry.new(design)
   (rules, plan) = (Rules.new(design, geometry), Plan.new(design, geometry))
   workshop = Workshop.new(design, rules, plan, request)
-  var numbers = List.filled_by(count, at => at + 1)
-  results = workshop.draft((_, _) => numbers.pop())
+  var numbers = List.filled_by(count, at => count - at)
+  results = workshop.draft(_ => numbers.pop(), _ => count + 1)
   expect results.map(each => each.number).sorted() == List.filled_by(count, at => at + 1)
   for result in results {
     expected = plain_setter.set(design, request, result.number) catch failure {

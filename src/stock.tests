@@ -6,7 +6,7 @@ import ./sweep_plan { Plan }
 
 fn alone(workshop: Workshop, number: Int) -> Ending {
   var next: Int? = number
-  workshop.confirm(workshop.draft((_, _) => next.take())[0])
+  workshop.confirm(workshop.draft(_ => next.take(), _ => number + 1)[0])
 }
 
 test "however the cores take turns, each puzzle is what it is alone, up to the first failure" {
@@ -17,15 +17,19 @@ test "however the cores take turns, each puzzle is what it is alone, up to the f
   workshop = Workshop.new(design, rules, plan, request)
   expected = List.filled_by(9, at => alone(workshop, 5 + at))
   needed = (expected.find_where(ending => ending is :failed(_)) else 8) + 1
-  simulate(() => {
-    endings = draft(workshop, 5, 9, 3)
-    expect endings.size >= needed and endings == expected[..endings.size]
-  })
+  simulate(() => { expect draft(workshop, 5, 9, 3) == expected[..needed] })
 }
 
 test "a core gets no more than its share at once, and none after a failure" {
-  var queue = Queue { next: 7, end: 20, most_held: 2 }
-  expect queue.hand_out(0, false) == 7 and queue.hand_out(1, false) == 8
-  expect queue.hand_out(2, false) is none and queue.hand_out(1, false) == 9
-  expect queue.hand_out(0, true) is none and queue.hand_out(0, false) is none
+  var queue = Queue { piles: [7], end: 20, most_held: 2 }
+  expect queue.hand_out(0, 0) == 7 and queue.hand_out(0, 1) == 8
+  expect queue.hand_out(0, 2) is none and queue.hand_out(0, 1) == 9
+  expect queue.end_after(none) == 20 and queue.end_after(8) == 9 and queue.end_after(9) == 9
+  expect queue.hand_out(0, 0) is none
+}
+
+test "a busy core leaves the others their early puzzles, until it has none of its own" {
+  var queue = Queue { piles: [1, 2, 3], end: 8, most_held: 9 }
+  expect List.filled_by(4, held_count => queue.hand_out(0, held_count)) == [1, 4, 7, 2]
+  expect queue.hand_out(1, 0) == 3
 }

@@ -15,19 +15,18 @@ def run(design, options, count, cores):
 
 
 def check(design, options, reason):
-    for seed in range(1, 4):
-        seeded = f"{options} --seed {seed}"
-        ending, _ = run(design, seeded, 1_000_000, 1)
-        status, pages, message = ending
-        assert status == 1 and reason in message, (seeded, message)
-        exact, needed = run(design, seeded, pages.count("Grade: ") + 1, 1)
-        assert exact == ending, seeded
+    """Returns the pages that are printed before the run stops."""
+    ending, alone = run(design, options, 1_000_000, 1)
+    status, pages, message = ending
+    assert status == 1 and reason in message, (options, message)
+    exact, needed = run(design, options, pages.count("Grade: ") + 1, 1)
+    shared, together = run(design, options, 100_000, 2)
+    assert exact == ending == shared, options
 
-        # Another core may be busy with later puzzles until the run stops.
-        for cores in [1, 2]:
-            large, taken = run(design, seeded, 1_000_000, cores)
-            assert large == ending, seeded
-            assert taken <= cores * (3 * needed + 0.1), f"{seeded} took {taken:.2f} s, and needs {needed:.2f} s"
+    # The second core may be busy with later puzzles until the run stops.
+    taken = max(alone, together / 2)
+    assert taken <= 3 * needed + 0.1, f"{options} took {taken:.2f} s, and needs {needed:.2f} s"
+    return pages
 
 
 def with_one_puzzle(design):
@@ -37,11 +36,14 @@ def with_one_puzzle(design):
     return design + "sum ? r1c1\nclues\n" + "\n".join(rows).replace("|", " ")
 
 
-check(CLASSIC, "--clues 19 --attempts 300", "may have none")
-check(CLASSIC, "--clues 22 --attempts 60", "with the clues asked for")
-check(GIANT, "--clues 91 --attempts 1", "with the clues asked for")
-check(GIANT, "--clues 80 --guesses 180", "--guesses searches longer")
-check(with_one_puzzle(GIANT), "--attempts 3", "found no new puzzle for no. 2")
+if __name__ == "__main__":
+    one_giant = with_one_puzzle(GIANT)
+    for seed in ["--seed 1", "--seed 2", "--seed 3"]:
+        check(CLASSIC, f"{seed} --clues 19 --attempts 150", "may have none")
+        check(CLASSIC, f"{seed} --clues 22 --attempts 60", "with the clues asked for")
+        check(GIANT, f"{seed} --clues 91 --attempts 1", "with the clues asked for")
+        check(CLASSIC, f"{seed} --clues 19 --guesses 50", "--guesses searches longer")
+        check(one_giant, f"{seed} --attempts 3", "found no new puzzle for no. 2")
 
-# Where sums overlap, a core makes one attempt at a time.
-check(KILLER + "sum ? r1c1-r3c1\n", "-g hard --attempts 1", "found no hard puzzle")
+        # Where sums overlap, a core makes one attempt at a time.
+        check(KILLER + "sum ? r1c1-r3c1\n", f"{seed} -g hard --attempts 1", "found no hard puzzle")
