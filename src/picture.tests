@@ -58,3 +58,19 @@ test "the cell where the diagonals cross has both of their tints, side by side" 
   expect blue.contains("M262 166h48v48h-48zM238 214h24v48h-24z")
   expect green.count("h48v48h-48z") == 8
 }
+
+test "a sign moves clear of a total of 100" {
+  design = design_file.parse("grid 3x5 digits 16\ncage 100 r2c2-r3c5\nrise r2c2 r1c2")
+  picture = svg(design, List.filled(15, none), none).into_text()
+  expect picture.contains(`<rect x="72" y="72" width="23" height="12"`)
+  expect picture.contains(`<circle cx="106" cy="70" r="9"`)
+}
+
+test "a sign and a total that don't meet stay where they are" {
+  design = design_file.parse("grid 4x4 digits 4\ncage 5 r2c1 r3c1\nrise r1c1 r2c1")
+  expect svg(design, List.filled(16, none), none).text().contains("""
+    <rect x="24" y="72" width="9" height="12" fill="#fff"/>
+    <text x="25" y="82" font-size="11">5</text><circle cx="46" cy="70" r="9" fill="#fff"/>
+    <path d="M52 74L46 66L40 74" fill="none" stroke="#000" stroke-width="2"/>
+    """)
+}
