@@ -171,15 +171,8 @@ class Picture:
                 assert written.get(self.cell_at(x, y), ".") == "."
                 written[self.cell_at(x, y)] = text.text
 
-        # The cells whose totals have the middle of a digit under a sign's white disc.
-        discs = [[int(disc.get(name)) for name in ["cx", "cy", "r"]] for disc in shapes["circle"]]
-        self.covered = {
-            self.cell_at(x, y)
-            for x, y, text in texts
-            if x > left and y > top and text.get("font-size") == "11"
-            for at, (cx, cy, radius) in itertools.product(range(len(text.text)), discs)
-            if math.dist((x + 7 * at + 3.5, y - 4), (cx, cy)) < radius
-        }
+        inks = [ink(x, y, text) for x, y, text in texts if x > left and y > top]
+        check_nothing_is_hidden(inks, shapes["rect"], shapes["circle"])
 
         self.walls = {((x0 + x1) // 2, (y0 + y1) // 2) for (x0, y0), (x1, y1) in walls}
         patches, self.outlines, self.rises = [], set(), set()
@@ -261,6 +254,27 @@ class Picture:
         for room in self.rooms():
             looks_like_region = 1 < len(room) <= top and len(room) < len(self.grid)
             assert not looks_like_region or any(room <= region for region in regions), room
+
+
+def ink(x, y, text):
+    """The box that a number's digits cover, in as wide a font as DejaVu Sans."""
+    size = int(text.get("font-size"))
+    width = 0.636 * size * len(text.text)
+    left = x - width / 2 if text.get("text-anchor") == "middle" else x
+    return left + 0.1 * size, y - 0.73 * size, left + width - 0.1 * size, y
+
+
+def check_nothing_is_hidden(inks, plates, discs):
+    """A total is on a white plate, and a sign on a white disc. Each hides whatever it's drawn over."""
+    numbers = lambda shape, *names: tuple(int(shape.get(name)) for name in names)
+    discs = {numbers(disc, "cx", "cy", "r") for disc in discs}
+    for (x0, y0, x1, y1), (x, y, radius) in itertools.product(inks, discs):
+        assert math.hypot(max(x0 - x, 0, x - x1), max(y0 - y, 0, y - y1)) >= radius, f"a sign hides a number at {x, y}"
+    for (x0, y0, first), (x1, y1, second) in itertools.combinations(discs, 2):
+        assert math.dist((x0, y0), (x1, y1)) >= first + second, f"a sign hides another at {x0, y0}"
+    for x, y, width, height in (numbers(plate, "x", "y", "width", "height") for plate in plates):
+        [(x0, y0, x1, y1)] = [box for box in inks if x < box[2] and box[0] < x + width and y < box[3] and box[1] < y + height]
+        assert x <= x0 and x1 <= x + width and y <= y0 and y1 <= y + height, f"a total leaves its plate at {x, y}"
 
 
 def strokes(path):
@@ -359,7 +373,7 @@ def check_page(page):
     assert page.summary == f"Grade: {grade}. Hardest deduction: {hardest.lower()}. {clues}.", page
 
 
-def check_short_rules(page, sentences, outlines, covered, signs):
+def check_short_rules(page, sentences, outlines, signs):
     """With the picture, they give just the page's rules, and state no sum or rise that it shows."""
     stated = lambda lines: Rules([page.rules[0], *lines], list(page.clues)).all()
     marks = {style for _, _, style in outlines} | ({"sign"} if signs else set())
@@ -369,9 +383,8 @@ def check_short_rules(page, sentences, outlines, covered, signs):
     kept = sentences[len(start) : len(sentences) - len(end)]
     assert sentences == start + kept + end and set(kept) <= set(page.rules), sentences
 
-    legible = [(cells, total, style) for cells, total, style in outlines if min(cells) not in covered]
-    cages = {cells for cells, _, style in legible if style == "dashed"}
-    shown = cages, {(cells, total) for cells, total, _ in legible}, signs
+    cages = {cells for cells, _, style in outlines if style == "dashed"}
+    shown = cages, {(cells, total) for cells, total, _ in outlines}, signs
     written = stated(line for line in sentences[1:] if line not in key + end)
     assert tuple(map(set.union, shown, written)) == stated(page.rules[1:]), sentences
     for line in kept:
@@ -383,13 +396,13 @@ def check_short_html(page, html, short):
     assert unlisted(short) == unlisted(html)
     question = ElementTree.fromstring(sheets(short)[0])
     picture, sentences = Picture(question.find("{*}svg")), [item.text for item in question.iter("li")]
-    check_short_rules(page, sentences, picture.outlines, picture.covered, picture.rises)
+    check_short_rules(page, sentences, picture.outlines, picture.rises)
 
 
 def check_short_text(page, text, short):
     sentences = read_text(short).rules
     assert short.replace("\n".join(sentences), "\n".join(page.rules)) == text
-    check_short_rules(page, sentences, set(), set(), read_signs(short.split("\n\n")[1]))
+    check_short_rules(page, sentences, set(), read_signs(short.split("\n\n")[1]))
 
 
 def run(design, *options):
@@ -520,6 +533,16 @@ def check_own_puzzle(design, seed):
             assert next(rules.solutions({**options, cell: options[cell] & {int(digit)}}), None), result
 
 
+def check_total_among_signs(last, above):
+    """A square sum runs from r2c2, which holds a 2 and has a sign on each side."""
+    marks = {**dict.fromkeys(itertools.product(range(1, last + 2), repeat=2), "16"), (1, 2): str(above), (2, 2): "."}
+    lines = [f"grid {last + 1}x{last + 1} digits 16", f"sum {16 * (last - 1) ** 2 - 14} r2c2-r{last}c{last}"]
+    lines += ["rise r1c2 r2c2" if above < 2 else "rise r2c2 r1c2", "rise r2c2 r2c1", "rise r2c2 r2c3", "rise r2c2 r3c2"]
+    design = "\n".join([*lines, drawing(marks)])
+    html = run(design, "--seed", "1", "--html")
+    check_short_html(read_html(html), html, run(design, "--seed", "1", "--html", "--short-rules"))
+
+
 def sample(name):
     return (DESIGNS / f"{name}.txt").read_text()
 
@@ -547,9 +570,13 @@ for count in range(TINT_COUNT):
     regions = [f"region r3c3 r{r}c{c}" for r, c in itertools.product([1, 5], range(1, 5))][:count]
     check("\n".join(["grid 5x5 digits 5", "diagonals", *regions]), None, 1)
 
-# A sign on the top side of r2c2 covers a total's third digit, and no other sign does.
+# A total's third digit reaches the middle of its cell's top side.
 for total, other in itertools.product([99, 100], ["r1c2", "r2c1", "r2c3", "r3c2"]):
     check(f"grid 3x5 digits 16\ncage {total} r2c2-r3c5\nrise r2c2 {other}", "easy", 1)
+
+# These totals have from one digit to five.
+for last, above in itertools.product([2, 3, 4, 9, 27], [1, 16]):
+    check_total_among_signs(last, above)
 
 for name, seed in itertools.product(["classic", "jigsaw", "ladders"], range(30)):
     check_own_puzzle(sample(name), seed)
