@@ -10,7 +10,8 @@ None.
 4. No explained step removes a correct digit, or places a wrong one.
 5. A harder deduction is used only when no easier one applies.
 6. A puzzle's grade is that of the hardest deduction used.
-7. The page tells me every rule that I need to solve the puzzle, and its picture shows no other.
+7. The page tells me every rule that I need to solve the puzzle, and its picture shows no other. Every
+   total and sign shows whole.
 8. The same design, seed and options give the same puzzles, on any number of cores. A smaller count
    prints the start of what a larger one prints, even if the larger run stops short.
 9. No run prints the same puzzle twice.
@@ -50,8 +51,8 @@ None.
   zigzag, and a puzzle that has one says once, after its rules, that a digit may repeat inside it.
 - `--short-rules` leaves out every rise's sentence. It leaves out a sum's only if an outline has just its
   cells, in any order, and is dashed if the sum is a cage. So text keeps every sum's sentence.
-- A sum also keeps its sentence if a rise's sign covers part of its small number. That takes a total of
-  100 or more, and a sign on the top side of the cell that has the number.
+- A sign on the top side of a cell that shows a total of 100 or more moves right along that side. If that
+  total is 1,000 or more, it's also written smaller.
 - With `--short-rules`, the key follows the sentences about regions, and the sums that are kept follow
   the key. It has a line for each of these that's in that page's picture: dashed outlines, zigzag ones, signs.
 - In HTML, a large grid is shrunk to fit on one sheet of A4 or Letter.

@@ -212,9 +212,9 @@ The claims are in src/own_puzzle.stet. That the clues you drew are the ones judg
   sentences, that only a sum with no repeats is dashed, and that the text page has the same clues, rules,
   answer and steps. It tries the samples at every grade, grids of 16 digits only at easy, and 100 random
   designs, whose pages have to state just the rules that were written. On 100 random drawings, it checks
-  that no gap or color passes for a region. In every picture, it checks that no tint lies on another. It
-  works out that grids of each proportion fit on a sheet. It reads the page's markup, and no test shows it
-  in a browser.
+  that no gap or color passes for a region. In every picture, it checks that no tint lies on another, and
+  that no sign covers a number. It works out that grids of each proportion fit on a sheet. It reads the
+  page's markup, and no test shows it in a browser.
 - That `--short-rules` loses no rule and changes nothing else. For each of those pages, test/printed.py
   checks that the picture, the key and the remaining sentences give just the rules of the full page, and
   that no sum or rise is both shown and stated. Random runs are compared with and without it.

@@ -6,12 +6,11 @@ import ./design { Cell, Design, Region, Sum }
 pub data Edge { row: Size, column: Size, is_across: Bool }
 
 // A line around a sum's cells, with its total. It's dashed or else a zigzag.
-pub data SumOutline { sum: Sum, is_dashed: Bool, is_total_covered: Bool }
+pub data SumOutline { sum: Sum, is_dashed: Bool }
 
 // Whether the outline says all that a sum's sentence does. That may be another sum than its own.
 pub fn SumOutline.shows(self, sum: Sum, is_cage: Bool) -> Bool {
-  not @is_total_covered
-    and @sum.total == sum.total
+  @sum.total == sum.total
     and @sum.cells.size == sum.cells.size
     and sum.cells.all(cell => @sum.cells.has(cell))
     and (@is_dashed or not is_cage)

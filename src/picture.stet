@@ -12,6 +12,14 @@ const inset = 4    // from a cell's edge to a sum's outline
 const zigzag_run = 4
 const zigzag_depth = 3
 
+// A total's usual font, and the most that one of its digits takes across.
+const total_size = 11
+const total_digit_width = 7
+
+// A sign that would hide part of a total moves this far right, which leaves this width for it.
+const sign_shift = 12
+const crowded_width = 23
+
 const tints = [
   "#f2c94c", "#56ccf2", "#6fcf97", "#eb8fb0", "#7a2ee6", "#ff6a00", "#707070", "#b4e600", "#00787a",
 ]
@@ -21,8 +29,13 @@ data Point { x: Int, y: Int }
 // With a solution, the digits that aren't clues are drawn in a lighter hand.
 pub fn svg(design: Design, clues: Clues, solution: [Digit]?) -> Html {
   var parts = shading(design) + [lines(design)] + labels(design)
-  for each in outlines(design) { parts.push(sum_outline(design, each)) }
-  for rise in design.rises { parts.push(rise_sign(design, rise)) }
+  var crowded = List<Cell>()
+  for each in outlines(design) {
+    parts.push(sum_outline(design, each))
+    if is_crowded(design, each.sum) { crowded.push(total_cell(each.sum)) }
+  }
+
+  for rise in design.rises { parts.push(rise_sign(design, rise, crowded)) }
   for cell, clue in clues {
     if clue is some(digit) {
       parts.push(digit_in(design, cell, digit, "#000", "bold"))
@@ -122,27 +135,25 @@ fn drawable_sums(design: Design) -> List<Sum> {
 
 // Solvers take a dashed outline to forbid repeats, so only a cage has one. Other sums get a zigzag.
 pub fn outlines(design: Design) -> List<SumOutline> {
-  drawable_sums(design).map(sum => SumOutline {
-    sum,
-    is_dashed: design.is_cage(sum.cells),
-    is_total_covered: is_total_covered(design, sum),
-  })
+  drawable_sums(design).map(sum => SumOutline { sum, is_dashed: design.is_cage(sum.cells) })
 }
 
 // A total is written in the top left corner of this cell.
 fn total_cell(sum: Sum) -> Cell { sum.cells.min() else panic("a sum has a cell") }
 
-// A total's third digit reaches the middle of its cell's top side, where a sign is drawn over it.
-fn is_total_covered(design: Design, sum: Sum) -> Bool {
+// A total's third digit reaches the middle of its cell's top side, which is a sign's usual place.
+fn is_crowded(design: Design, sum: Sum) -> Bool {
   if sum.total < 100 { return false }
   cell = total_cell(sum)
-  design.rises.any(rise => {
-    max(rise.low, rise.high) == cell and min(rise.low, rise.high) == cell - design.columns
-  })
+  design.rises.any(rise => is_on_top_side(design, rise, cell))
+}
+
+fn is_on_top_side(design: Design, rise: Rise, cell: Cell) -> Bool {
+  max(rise.low, rise.high) == cell and min(rise.low, rise.high) == cell - design.columns
 }
 
 fn sum_outline(design: Design, drawn: SumOutline) -> Html {
-  SumOutline { sum, is_dashed, .. } = drawn
+  SumOutline { sum, is_dashed } = drawn
   centers = Set.of(sum.cells.map(cell => center(design, cell)))
   var path = ""
   for at in centers {
@@ -170,10 +181,12 @@ fn sum_outline(design: Design, drawn: SumOutline) -> Html {
     "<path d='{path}' fill='none' stroke='#333' stroke-linejoin='round'/>"
   }
 
+  usual_width = total_digit_width * "{sum.total}".size
+  width = if is_crowded(design, sum) { min(usual_width, crowded_width) } else { usual_width }
   """
     {line}
-    <rect x="{x}" y="{y}" width="{7 * "{sum.total}".size + 2}" height="12" fill="#fff"/>
-    <text x="{x + 1}" y="{y + 10}" font-size="11">{sum.total}</text>
+    <rect x="{x}" y="{y}" width="{width + 2}" height="12" fill="#fff"/>
+    <text x="{x + 1}" y="{y + 10}" font-size="{total_size * width / usual_width}">{sum.total}</text>
     """
 }
 
@@ -201,11 +214,13 @@ fn Point.moved(self, dx: Int, dy: Int, distance: Int) -> Point {
   Point { x: @x + dx * distance, y: @y + dy * distance }
 }
 
-// The sign sits on the edge between the two cells, and points at the smaller digit.
-fn rise_sign(design: Design, rise: Rise) -> Html {
+// The sign sits on the edge between the two cells, and points at the smaller digit. It makes way
+// for the totals in the crowded cells.
+fn rise_sign(design: Design, rise: Rise, crowded: [Cell]) -> Html {
   (low, high) = (center(design, rise.low), center(design, rise.high))
   (dx, dy) = ((high.x - low.x).sign(), (high.y - low.y).sign())
-  middle = low.moved(dx, dy, side / 2)
+  shift = if crowded.any(cell => is_on_top_side(design, rise, cell)) { sign_shift } else { 0 }
+  middle = low.moved(dx, dy, side / 2).moved(1, 0, shift)
   (tip, mouth) = (middle.moved(dx, dy, -4), middle.moved(dx, dy, 4))
   (left, right) = (mouth.moved(dy, dx, 6), mouth.moved(dy, dx, -6))
   """

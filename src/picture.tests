@@ -13,8 +13,8 @@ test "only sums that are in one piece and apart are outlined" {
 
 test "a rise's sign points at the smaller digit" {
   design = design_file.parse("grid 2x2 digits 2")
-  expect rise_sign(design, Rise { low: 0, high: 1 }).text().contains("M74 52L66 46L74 40")
-  expect rise_sign(design, Rise { low: 2, high: 0 }).text().contains("M40 66L46 74L52 66")
+  expect rise_sign(design, Rise { low: 0, high: 1 }, []).text().contains("M74 52L66 46L74 40")
+  expect rise_sign(design, Rise { low: 2, high: 0 }, []).text().contains("M40 66L46 74L52 66")
 }
 
 test "a picture shows the answer only when it's given one" {

@@ -55,14 +55,10 @@ test "a second sum of an outline's cells is left out, unless it says more" {
   expect short_rules("sum 5 r1c1 r1c2\nsum 5 r1c1") == [zigzag_key, "r1c1 = 5."]
 }
 
-test "short rules still state a sum if a sign covers part of its total" {
+test "short rules leave out a sum whose total has a sign beside it" {
   on_top = each("rise r1c2 r2c2", "rise r2c2 r1c2")
   elsewhere = each("rise r2c1 r2c2", "rise r2c2 r3c2", "rise r1c3 r2c3")
-  expect short_rules("cage 100 r3c5-r2c2\n{on_top}") == [
-    dashed_key,
-    sign_key,
-    "r3c5 + r3c4 + r3c3 + r3c2 + r2c5 + r2c4 + r2c3 + r2c2 = 100, with no repeats.",
-  ]
+  expect short_rules("cage 100 r3c5-r2c2\n{on_top}") == [dashed_key, sign_key]
   expect short_rules("cage 99 r3c5-r2c2\n{on_top}") == [dashed_key, sign_key]
   expect short_rules("cage 100 r3c5-r2c2\n{elsewhere}") == [dashed_key, sign_key]
 }
