@@ -1,7 +1,9 @@
 # Notes
 
 ## Open questions about the spec
-None.
+- Is a slower start all right when `--attempts` is small? A run that may stop at its first puzzle can't both
+  stop soon and draft a full batch at once, and I chose to stop soon. 100 giants take about 0.5 s with
+  `--attempts 1`, and 0.35 s with the default.
 
 ## Rules that must always hold
 1. Every printed puzzle has exactly one solution.
@@ -67,6 +69,9 @@ The owner has settled these:
 - Each clue is tried once, together with its partners. They stay if the puzzle would go below the count,
   have a second solution or be too hard without them, or if the fast solver can't tell within 2,000
   guesses. So a puzzle may not have the fewest clues.
+- A ring's inner outline marks its hole well enough.
+- Boxes are counted from the top left corner, and the page needn't say so.
+- A rise's steps say "above" and "below".
 - Digits go up to 16, and a side has at most 32 cells.
 - The largest designs may do fewer than thousands of trials a second (see Speed in README.md).
 - A search that gives up may say that "there may be none". It doesn't call the design impossible.

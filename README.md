@@ -27,6 +27,10 @@ In HTML a cage has a dashed outline, and a sum whose digits may repeat has a zig
 `--short-rules` gives a key to the picture's outlines and signs, in place of the sentences that only
 repeat them. A sum that the picture doesn't show keeps its sentence, after the key. Text draws no sums,
 so only its rises are shortened. HTML doesn't outline a sum that's in pieces or crosses an earlier outline.
+Sums with given totals are outlined first, and then those with `?`, each in the design's order.
+
+The largest grids are shrunk to fit the sheet, so their totals are tiny. With `--short-rules`, those
+totals aren't stated anywhere else.
 
 ## Writing a design
 
@@ -133,6 +137,7 @@ attempt to remove a clue, together with its partners.
 The stock of 15,950 puzzles in test/load.sh takes about 3 seconds, and no run in it needs more than
 about 8 MB. One puzzle of the largest size, 32x32, takes about 1.5 seconds. So can one of 16x16
 that's covered in sums whose digits may repeat. Those are only hundreds of trials a second.
+A 32x32 killer can take minutes.
 
 100 puzzles of symmetric.txt at any grade, or of killer.txt with no clues, take about a tenth of a second
 or less.
