@@ -30,7 +30,7 @@ so only its rises are shortened. HTML doesn't outline a sum that's in pieces or 
 Sums with given totals are outlined first, and then those with `?`, each in the design's order.
 
 The largest grids are shrunk to fit the sheet, so their totals are tiny. With `--short-rules`, those
-totals aren't stated anywhere else.
+totals are nowhere else on the puzzle's sheet.
 
 ## Writing a design
 
@@ -144,8 +144,8 @@ or less.
 
 A run that stops at some puzzle takes about as long as one whose count ends there, and seldom more than
 twice as long. The exception is a stop for `--guesses` within the first few grids, which can take as long
-as setting 32 puzzles on one core. So that it can stop soon, a run drafts no more puzzles at first than
-`--attempts` says. A small `--attempts` therefore slows the start of a run with a larger count.
+as setting 32 puzzles on one core. So that it can stop soon, a run's first batch has no more puzzles
+than `--attempts` says, or one for each core. So a small `--attempts` slows the start of a large count.
 
 To find repeats, a run keeps every puzzle that it has printed. Each takes a byte for each cell and about
 60 more, so a million of 9x9 need about 150 MB. Repeats take as long to set as other puzzles, which slows
@@ -202,7 +202,8 @@ The claims are in src/own_puzzle.stet. That the clues you drew are the ones judg
 - Filling a grid and choosing which clues to remove, and that a seed gives the same puzzles on any number
   of cores. Plain versions of the solver, the deductions, the setter and the text page are kept in
   the plain_*.tests files, and are compared with the fast code on the samples and on random designs.
-  test/load.sh has checksums of their pages.
+  test/load.sh has checksums of the samples' pages.
+- That two grades don't share a seed's answers. It's tried on the classic sample with random seeds.
 - The rest of what you're told about your own puzzle. What's said of random puzzles is compared with the
   plain solvers, and with the one in test/printed.py. Random runs with `--clues 0` are compared with a
   drawing of dots.
