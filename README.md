@@ -203,7 +203,7 @@ The claims are in src/own_puzzle.stet. That the clues you drew are the ones judg
   of cores. Plain versions of the solver, the deductions, the setter and the text page are kept in
   the plain_*.tests files, and are compared with the fast code on the samples and on random designs.
   test/load.sh has checksums of the samples' pages.
-- That two grades don't share a seed's answers. It's tried on the classic sample with random seeds.
+- That two grades don't share a seed's answers. It's tried on the classic sample with 16 seeds.
 - The rest of what you're told about your own puzzle. What's said of random puzzles is compared with the
   plain solvers, and with the one in test/printed.py. Random runs with `--clues 0` are compared with a
   drawing of dots.

@@ -60,13 +60,14 @@ test "a puzzle depends on its seed and its number" {
 }
 
 // A 9x9 has far too many answers for two to match by chance.
-test "no two seeds, grades or numbers share an answer" (seed: u32) {
+test "no two seeds, grades or numbers share an answer" {
+  seed = each(0, 2, 4, 6, 999_999_999, 1 << 32, 1 << 62, Int.max_value() - 1)
   design = design_file.parse(plain.classic)
   var answers = Set<List<Digit>>()
   for grade in Grade.all {
     for near in 0..2 {
       for number in 1..=2 {
-        expect answers.put(set(design, Request { seed: Int(seed) + near, grade }, number).solution)
+        expect answers.put(set(design, Request { seed: seed + near, grade }, number).solution)
       }
     }
   }
