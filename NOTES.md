@@ -3,7 +3,9 @@
 ## Open questions about the spec
 - Is a slower start all right when `--attempts` is small? A run that may stop at its first puzzle can't both
   stop soon and draft a full batch at once, and I chose to stop soon. 100 giants take about 0.5 s with
-  `--attempts 1`, and 0.35 s with the default.
+  `--attempts 1`, and 0.35 s with the default. For 100 easy 32x32s it's 1.1 s and 0.35 s.
+- Is rule 14 met closely enough when `--guesses` runs out within a puzzle's first few grids? The cores have
+  a round of other puzzles under way by then, so a giant can take 0.3 s where `--count 1` takes 0.05 s.
 
 ## Rules that must always hold
 1. Every printed puzzle has exactly one solution.
