@@ -102,6 +102,7 @@ Otherwise the run exits with 1 and says one of these, or that `--guesses` ran ou
 ## Grades
 
 Each step uses the first of these deductions that applies, and the hardest one used sets the grade.
+`--grade` asks for exactly that grade. Without it, a puzzle has whatever grade it comes to.
 A *full* region has as many cells as there are digits. Two cells *see* each other if they share a region.
 
 | Grade | Deduction | When it applies |
