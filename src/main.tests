@@ -259,7 +259,8 @@ fn no_new_puzzle(number: Int) -> Text {
   "found no new puzzle for no. {number}. --attempts tries more grids"
 }
 
-test "a 4x4 doesn't print no. 81 again as no. 270" with scenarios {
+test "300 puzzles of a 4x4 all differ, though the seed's 81st comes again as its 270th"
+    with scenarios {
   with_tool(() => {
     puzzles = puzzles_of(small, "--seed 1 -n 300")
     expect puzzles.size == 300 and Set.of(puzzles).size == 300
@@ -285,7 +286,7 @@ test "the same clues with another total are a new puzzle" with scenarios {
   })
 }
 
-// What a run prints and why it stops, from the ticket's words. Each puzzle is set by itself.
+// A model of what a run prints and why it stops. Each puzzle is set by itself.
 fn modeled_run(design: Design, request: Request, count: Int) -> (Text, Text?) {
   var pages = "", printed = List<Puzzle>(), source = 0, left_out = 0
   while printed.size < count {
@@ -409,7 +410,7 @@ fn check_classic(rows: Str, options: Str) -> CommandResult {
 
 test "my own puzzle gets its page, which takes no guesses" with scenarios {
   with_tool(() => {
-    design = with_clues(sample("ladders.txt"), "4..... ...... ...... ...4.. ...... ......")
+    design = with_clues(plain.sample("ladders.txt"), "4..... ...... ...... ...4.. ...... ......")
     page = run_command("- --seed 1 --guesses 1", input: design).stdout
     expect page.starts_with(
       "Ladders, no. 1 (seed 1)\nGrade: hard. Hardest deduction: hidden pair. 2 clues."
@@ -523,7 +524,7 @@ test "the key has dashes, then zigzags, then signs" with scenarios {
   })
 }
 
-test "my own puzzle has short rules too" with scenarios {
+test "my own puzzle can have short rules" with scenarios {
   with_tool(() => {
     design = with_clues("grid 3x3 digits 3\nrows\ncolumns\nsum 4 r1c1 r1c2 r2c2", "... ... ...")
     left_out = items(["r1c1 + r1c2 + r2c2 = 4."])
@@ -564,15 +565,10 @@ test "the help lists --short-rules" with scenarios {
   })
 }
 
-fn sample(name: Str) -> Text {
-  found = plain.samples.first_where(((file, _)) => file == name) else panic("it's a sample")
-  found.1.utf8_lossy()
-}
-
 test "a book's easy killers don't have the totals of its harder ones" with scenarios {
   with_tool(() => {
     [easy, harder] = ["easy", each("medium", "hard")].map(grade => {
-      puzzles = puzzles_of(sample("killer.txt"), "--seed 7 -n 10 -g {grade}")
+      puzzles = puzzles_of(plain.sample("killer.txt"), "--seed 7 -n 10 -g {grade}")
       Set.of(puzzles.map(puzzle => copy puzzle.cut('=').1))
     }) else panic("there are two runs")
 
@@ -580,7 +576,7 @@ test "a book's easy killers don't have the totals of its harder ones" with scena
   })
 }
 
-test "a seed keeps its expert puzzles" with scenarios {
+test "seed 7 gives two known expert puzzles" with scenarios {
   with_tool(() => {
     expect puzzles_of(plain.classic, "--grade expert --count 2 --seed 7") == [
       ".9..3.... ......51. .31.469.. 85....... ........8 ...5....1 7..6.23.. .2......4 ..93...6.",
@@ -671,7 +667,7 @@ test "with --clues 0, my killer is checked even if its drawing has a *" with sce
 }
 
 // Puts the totals of one of the design's puzzles in place of each ?, if it has a puzzle.
-fn with_totals(design: Str, seed: Int) -> Text {
+fn fill_in_question_marks(design: Str, seed: Int) -> Text {
   drawn = design_file.parse(design) catch _ { panic("a random design can be read") }
   puzzle = setter.set(drawn, Request { seed }, 1) catch _ { return design }
   var text = ""
@@ -701,7 +697,7 @@ test "asking for no clues is the same as drawing only dots" (seed: u32, is_html:
     with scenarios {
   var (design, request) = random_run(seed)
   var rng = random.new(seed)
-  if rng.chance(0.8) { design = with_totals(design, seed) }
+  if rng.chance(0.8) { design = fill_in_question_marks(design, seed) }
   if rng.chance(0.3) { design.add("\nsymmetry mirror") }
   dotted = with_random_marks(edit rng, design, ["."])
   if rng.chance(0.5) { design = with_random_marks(edit rng, design, [".", "*"]) }

@@ -27,7 +27,7 @@ fn random_puzzle(edit rng: Rng, drawn: Design, clue_chance: F64) -> (Design, Clu
   (drawn.with_totals(filled), clues)
 }
 
-test "all that it says is true, by the plain solver" (seed: u32, wanted: Grade?) {
+test "all that's said of an own puzzle is true, by the plain solver" (seed: u32, wanted: Grade?) {
   var rng = random.new(seed)
   for _ in 0..10 {
     drawn = plain.random_design(edit rng, 4)
@@ -68,7 +68,7 @@ fn has_solution_with(design: Design, clues: Clues, cell: Cell, digit: Digit) -> 
 
 // These are too large for the plain solver, but reach the hard deductions on boards with no
 // solution.
-test "it counts solutions as the fast solver's plain version does" (seed: u32) {
+test "an own puzzle has as many solutions as the fast solver's plain version counts" (seed: u32) {
   var rng = random.new(seed)
   drawn = if rng.chance(0.5) {
     plain.random_cages(edit rng)

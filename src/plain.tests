@@ -9,6 +9,12 @@ pub const classic = "grid 9x9 digits 9\nrows\ncolumns\nboxes 3x3"
 
 pub const samples = embed "../designs/"
 
+// Returns the text of a file in designs/.
+pub fn sample(name: Str) -> Text {
+  (_, text) = samples.first_where(((file, _)) => file == name) else panic("there's no such sample")
+  text.utf8_lossy()
+}
+
 // A design with over 64 regions, more than four of them at some cells, and 77 rises and sums.
 pub fn crowded() -> Text {
   var text = "{classic}\ndiagonals\nrise r1c1-r1c3\nrise r9c9-r6c9\n"

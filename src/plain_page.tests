@@ -1,4 +1,4 @@
-// A text page as it was first written, with all of its wording.
+// A plain version of the text page, with its own copy of the wording.
 import ./design { Cell, Clues, Design, Region, Rise, Sum }
 import ./digits { Digit, DigitSet }
 import ./outline

@@ -1,4 +1,4 @@
-// The setter as it was first written: one attempt at a time, with both solvers in every trial.
+// A plain version of the setter: one attempt at a time, with both solvers in every trial.
 import random { Rng }
 import ./board { Board }
 import ./design { Cell, Clues, Design }

@@ -1,4 +1,4 @@
-// The fast solver as it was first written. It defines the order of the work, and so which grid a
+// A plain version of the fast solver. It defines the order of the work, and so which grid a
 // seed gives and how many guesses a trial takes.
 import random { Rng }
 import ./design { Cell, Clues, Design, Rise }

@@ -62,10 +62,8 @@ test "the deductions agree with the model, and keep every solution" (seed: u32) 
   for _ in 0..3 { audit_random_design(edit rng) }
 }
 
-const ladders: [u8] = embed "../designs/ladders.txt"
-
 test "every technique is put to work on real puzzles" {
-  design = design_file.parse(ladders.utf8_lossy())
+  design = design_file.parse(plain.sample("ladders.txt"))
   var applied = Set<Technique>()
   for number in 1..=3 {
     puzzle = setter.set(design, Request { seed: 1, grade: :expert }, number)

@@ -73,7 +73,7 @@ test "no two seeds, grades or numbers share an answer" {
   }
 }
 
-test "it says why there's no puzzle" {
+test "the setter says why there's no puzzle" {
   circle = design_file.parse("grid 2x2 digits 9\nrise r1c1 r1c2 r2c2 r2c1\nrise r2c1 r1c1")
   expect set(circle, Request { seed: 1 }, 1) fails :no_solution
   expect set(
@@ -126,12 +126,18 @@ fn random_case(seed: u32, grade: Grade?) -> (Design, Request) {
   (design, request)
 }
 
-test "it sets the plain setter's puzzles, or fails as that does" (seed: u32, grade: Grade?) {
+test "the setter sets the plain setter's puzzles, or fails as that does" (
+  seed: u32,
+  grade: Grade?,
+) {
   (design, request) = random_case(seed, grade)
   compare(design, request, 3)
 }
 
-test "and so it does when the editor chooses the clues" (seed: u32, grade: Grade?) {
+test "the setter matches the plain one when the editor chooses the clues" (
+  seed: u32,
+  grade: Grade?,
+) {
   var (design, request) = random_case(seed, grade)
   var rng = random.stream(seed, 1)
   design.symmetry = plain.random_symmetry(edit rng, design)
@@ -146,7 +152,7 @@ test "and so it does when the editor chooses the clues" (seed: u32, grade: Grade
   compare(design, request, 3)
 }
 
-test "and where giving up on a trial can decide whether a count is met" {
+test "the setter matches the plain one where giving up on a trial can decide if a count is met" {
   symmetry = each("", "\nsymmetry mirror")
   design = design_file.parse(
     "grid 5x5 digits 5\nrows\ncolumns\ncage ? r1c1-r1c3\nsum ? r4c4-r5c5{symmetry}"
@@ -156,19 +162,20 @@ test "and where giving up on a trial can decide whether a count is met" {
   compare(design, Request { seed: 1, grade, clue_count, max_attempts: 12, trial_guesses: 0 }, 20)
 }
 
-test "and so it does on the samples, at each grade" {
+test "the setter matches the plain one on the samples, at each grade" {
   (name, text) = plain.samples[each(0..plain.samples.size)]
   request = Request { seed: 3, grade: each(Grade.all), max_attempts: 2, trial_guesses: 20 }
   compare(design_file.parse(text.utf8_lossy()), request, if name == "giant.txt" { 1 } else { 3 })
 }
 
-test "and with more puzzles than lanes, and many attempts at each" {
+test "the setter matches the plain one with more puzzles than lanes, and many attempts at each" {
   design = design_file.parse("grid 5x5 digits 5\nrows\ncolumns\ncage ? r1c1-r1c3\nsum ? r4c4-r5c5")
   compare(design, Request { seed: 1, grade: :expert, max_attempts: 12, trial_guesses: 2 }, 40)
 }
 
 // Few of these puzzles need a hard deduction, so many trials are in doubt after the last kept clue.
-test "and where it can decide the grade, with a count that's reached early and empty cells" {
+// The count is reached early, and some cells have to be empty.
+test "the setter matches the plain one where giving up on a trial can decide the grade" {
   design = design_file.parse("""
     grid 6x6 digits 6
     rows
@@ -201,7 +208,7 @@ test "and where it can decide the grade, with a count that's reached early and e
 }
 
 // It's rare that giving up on one clue lets a spared one go and so raises the grade.
-test "and on enough attempts for a spared clue to decide the grade" {
+test "the setter matches the plain one where a spared clue decides the grade" {
   set_time_limit(120s)
   design = design_file.parse("""
     grid 6x6 digits 6

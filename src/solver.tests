@@ -44,7 +44,7 @@ fn Pair.agreed(self, fast: Outcome, plain: Outcome) -> Outcome {
 
 fn Pair.solution(self) -> List<Digit> { @fast.solution() }
 
-test "it finds what the plain solver finds" (seed: u32) {
+test "the fast solver finds what the plain solver finds" (seed: u32) {
   var rng = random.new(seed)
   for _ in 0..10 {
     design = plain.random_design(edit rng, 3)
@@ -59,9 +59,13 @@ test "it finds what the plain solver finds" (seed: u32) {
   }
 }
 
-test "it finds what the plain solver finds, on larger grids" (seed: u32) { compare_larger(seed) }
+test "the fast solver finds what the plain solver finds, on larger grids" (seed: u32) {
+  compare_larger(seed)
+}
 
-test "and on one that has only two regions" { compare_larger(1_134_914_877) }
+test "the fast solver finds what the plain solver finds, on a grid with only two regions" {
+  compare_larger(1_134_914_877)
+}
 
 fn compare_larger(seed: u32) {
   var rng = random.new(seed)
@@ -91,12 +95,12 @@ fn compare_guesses(design: Design, edit rng: random.Rng) {
   })
 }
 
-test "it makes the same guesses as it did when it was first written" (seed: u32) {
+test "the fast solver makes the same guesses as its plain version" (seed: u32) {
   var rng = random.new(seed)
   compare_guesses(plain.random_design(edit rng, 7), edit rng)
 }
 
-test "it does so with many regions in a cell, and sums that overlap" {
+test "the fast solver guesses as its plain version does, on the samples and a crowded design" {
   var rng = random.new(1)
   for (_, text) in plain.samples {
     compare_guesses(design_file.parse(text.utf8_lossy()), edit rng)
@@ -133,7 +137,7 @@ fn can_differ(design: Design, clues: Clues, cell: Cell, digit: Digit) -> Bool {
   false
 }
 
-test "it settles a famously hard puzzle, unless it runs out of guesses" {
+test "the fast solver settles a famously hard puzzle, unless it runs out of guesses" {
   clues = plain.clues_of(
     "8..........36......7..9.2...5...7.......457.....1...3...1....68..85...1..9....4.."
   )
@@ -145,7 +149,7 @@ test "it settles a famously hard puzzle, unless it runs out of guesses" {
   })
 }
 
-test "carrying on finds each solution once" (seed: u32) {
+test "a search that carries on finds each solution once" (seed: u32) {
   var rng = random.new(seed)
   design = plain.random_design(edit rng, 3)
   expected = plain.solutions(design, List.filled(design.cell_count(), none), 200)
@@ -177,7 +181,7 @@ test "a fill that starts again stops at its limit, and doesn't call the design i
   })
 }
 
-test "it undoes more guesses in a row than it keeps the places for" {
+test "the fast solver undoes more guesses in a row than it keeps the places for" {
   design = design_file.parse(plain.classic)
   with_solver(design, 1, (edit solver) => {
     expect solver.fill(1000) == :solved and solver.fast.guesses.size > ring_size

@@ -66,7 +66,7 @@ test "sweeps stop at the marks that the named deductions stop at, on the samples
 }
 
 // The sweeps leave some deductions about other sums to their caller.
-test "and on random designs whose sums are cages that don't overlap" (seed: u32) {
+test "sweeps stop at the marks that the named deductions stop at, on random cages" (seed: u32) {
   var rng = random.new(seed)
   compare(plain.random_cages(edit rng), 0.4 * rng.float(), edit rng)
 }

@@ -40,12 +40,12 @@ fn compare(design: Design, request: Request) {
   }
 }
 
-test "a page is what the plain version writes" (seed: u32) {
+test "a page is what the plain version writes, on random designs" (seed: u32) {
   var rng = random.new(seed)
   compare(plain.random_design(edit rng, 6), Request { seed, max_attempts: 2, max_guesses: 300 })
 }
 
-test "and so it is for the samples" {
+test "a page is what the plain version writes, on the samples" {
   (_, text) = plain.samples[each(0..plain.samples.size)]
   compare(design_file.parse(text.utf8_lossy()), Request { seed: each(1..=3) })
 }

@@ -1,5 +1,5 @@
 #!/bin/sh
-# Sets the ticket's stock of puzzles, and checks that no page has changed.
+# Sets a stock of puzzles from six of the samples, at each grade, and checks that no page has changed.
 # Run it as: time PROGRAM=tmp/main test/load.sh
 set -e
 here=$(dirname "$0")

@@ -1,5 +1,5 @@
-// The deductions as they were first written. Where one applies in several ways, these define which
-// of them an explanation gives. They read only a board's digits and marks.
+// A plain version of each deduction. Where one applies in several ways, these define which of them
+// an explanation gives. They read only a board's digits and marks.
 import /src/board { Board }
 import /src/design { Cell, Sum }
 import /src/digits { Digit, DigitSet, at_most, between, has_several, highest, lowest, only }
