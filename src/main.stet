@@ -5,12 +5,13 @@ import cli
 import cores
 import io
 import system
-import ./book { Book, Count, Setback }
+import ./book { Book, Count }
 import ./design { Clues, Design, settles }
 import ./design_file
 import ./html_page
 import ./geometry { Geometry }
-import ./own_puzzle { Flaw }
+import ./messages
+import ./own_puzzle
 import ./pattern { ClueCount }
 import ./puzzle { Puzzle }
 import ./setter { Draft, Ending, Request, Workshop }
@@ -125,7 +126,7 @@ fn check_count(design: Design, wanted: ClueCount) {
 fn own_ending(workshop: Workshop, clues: Clues, number: Int) -> Ending {
   if number > 1 { return :failed(:only_repeats) }
   puzzle = workshop.check_own(clues) catch flaw {
-    fail Shortfall { message: describe_flaw(flaw, workshop.design) }
+    fail Shortfall { message: messages.describe_flaw(flaw, workshop.design) }
   }
 
   :found(Draft.new(clues, puzzle.solution), 0)
@@ -165,7 +166,7 @@ fn run(options: Options) {
     setback = book.extend(endings)
     print_pages(workshop, look, book, first)
     if setback is some(reason) {
-      fail Shortfall { message: describe(reason, design, request) }
+      fail Shortfall { message: messages.describe_setback(reason, design, request) }
     }
   }
 
@@ -173,49 +174,6 @@ fn run(options: Options) {
     elapsed = Clock.monotonic() - start
     puzzles = options.count.with_noun("puzzle", "puzzles")
     io.print_error("{puzzles}, {book.trial_count.with_commas()} trial solves, {elapsed.ms()} ms")
-  }
-}
-
-const no_way = "no way of filling the grid keeps all of the rules"
-
-fn describe_flaw(flaw: Flaw, design: Design) -> Text {
-  match flaw {
-    :no_solution => no_way
-    :two_solutions(cell, low, high) =>
-      "this puzzle has more than one solution: {design.cell_name(cell)} can be {low} or {high}"
-    :needs_guess => "this puzzle has one solution, but needs a guess"
-    :wrong_grade(found, wanted) => "this puzzle is {found.name}, not {wanted.name}"
-    :out_of_guesses => "ran out of guesses before it could tell how many solutions this puzzle has. --guesses searches longer"
-  }
-}
-
-fn describe(setback: Setback, design: Design, request: Request) -> Text {
-  Setback { number, failure } = setback
-  match failure {
-    :no_solution => no_way
-    :out_of_guesses(0) if number == 1 =>
-      "found no way to fill the grid, and there may be none. --guesses searches longer"
-    :out_of_guesses(_) =>
-      "the grid can be filled, but no. {number} ran out of guesses. --guesses searches longer"
-    :only_repeats => "found no new puzzle for no. {number}. --attempts tries more grids"
-    :out_of_attempts => {
-      is_chosen =
-        design.symmetry is not none or design.drawing is not none or request.clue_count is not none
-      clues = if is_chosen { " with the clues asked for" } else { "" }
-      kind = if request.grade is some(wanted) {
-        "{wanted.name} puzzle"
-      } else if is_chosen {
-        "puzzle"
-      } else {
-        "puzzle with a cell to solve"
-      }
-
-      if number == 1 {
-        "found no {kind}{clues}, and this design may have none. --attempts tries more grids"
-      } else {
-        "found no {kind} for no. {number}{clues}. --attempts tries more grids"
-      }
-    }
   }
 }
 

@@ -2,6 +2,7 @@
 import random { Rng }
 import server/scenarios { CommandResult, run_command }
 import ./design { Design }
+import ./messages
 import ./plain
 import ./plain_page
 import ./puzzle { Puzzle }
@@ -294,7 +295,7 @@ fn modeled_run(design: Design, request: Request, count: Int) -> (Text, Text?) {
     if left_out == request.max_attempts { return (pages, no_new_puzzle(number)) }
     source += 1
     puzzle = setter.set(design, request, source) catch failure {
-      return (pages, describe(Setback { number, failure }, design, request))
+      return (pages, messages.describe_setback(book.Setback { number, failure }, design, request))
     }
 
     if printed.any(
