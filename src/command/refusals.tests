@@ -52,3 +52,15 @@ test "a run doubts just what its first searches didn't find" with scenarios {
     expect more_puzzles.contains(" may ") == (first != "")
   })
 }
+
+test "a large count prints nothing if the first grid can't be filled" with scenarios {
+  with_tool(() => {
+    expect run_command("- --count 100 --seed 1", input: "grid 1x2 digits 2\nrows\nsum 4 r1c1 r1c2")
+      == refusal(1, "no way of filling the grid keeps all of the rules")
+    design = "grid 6x6 digits 6\nrows\ncolumns\nboxes 2x3"
+    expect run_command("- --guesses 1 --count 100 --seed 1", input: design) == refusal(
+      1,
+      "found no way to fill the grid, and there may be none. --guesses searches longer",
+    )
+  })
+}
