@@ -1,6 +1,7 @@
 // Chooses a run's pages: the seed's puzzles in order, less each that's the same as an earlier one.
+import ./draft { Draft, same_puzzle_same_draft }
 import ./puzzle { are_same }
-import ./setter { Draft, Ending, Failure, Workshop, same_puzzle_same_draft }
+import ./setter { Ending, Failure, Workshop }
 
 pub type Count = Int where 1 <= it <= 1_000_000_000
 

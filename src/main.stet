@@ -8,13 +8,15 @@ import system
 import ./book { Book, Count }
 import ./design { Clues, Design, settles }
 import ./design_file
-import ./html_page
+import ./draft { Draft }
 import ./geometry { Geometry }
+import ./html_page
 import ./messages
 import ./own_puzzle
 import ./pattern { ClueCount }
 import ./puzzle { Puzzle }
-import ./setter { Draft, Ending, Request, Workshop }
+import ./request { Request }
+import ./setter { Ending, Workshop }
 import ./solver_rules { Rules }
 import ./stock
 import ./sweep_plan { Plan }

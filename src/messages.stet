@@ -2,7 +2,7 @@
 import ./book { Setback }
 import ./design { Design }
 import ./own_puzzle { Flaw }
-import ./setter { Request }
+import ./request { Request }
 
 const no_way = "no way of filling the grid keeps all of the rules"
 

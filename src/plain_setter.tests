@@ -8,7 +8,8 @@ import ./pattern { ClueCount }
 import ./plain_solver { PlainSolver }
 import ./puzzle { Puzzle }
 import ./reasoning
-import ./setter { Failure, Request }
+import ./request { Request }
+import ./setter { Failure }
 
 pub data Success { puzzle: Puzzle, trial_count: Size }
 

@@ -6,7 +6,8 @@ import ./design_file
 import ./digits { Digit, has }
 import ./geometry { Geometry }
 import ./plain
-import ./setter { Request }
+import ./request { Request }
+import ./setter
 import ./plain_solver { PlainSolver }
 
 // Works through a puzzle, which may have many solutions, and tries every technique at every step.

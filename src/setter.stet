@@ -5,66 +5,27 @@
 // succeeds, so it depends only on the request and its number.
 import random { Rng }
 import ./attempt { Attempt, Forecast }
-import ./design { Clues, Design, settles, solves_clues }
-import ./digits { Digit, DigitSet }
+import ./design { Clues, Design, settles }
+import ./digits { DigitSet }
+import ./draft { Draft, is_draft_of }
 import ./geometry { Geometry }
 import ./history { History }
 import ./judge { Judge }
 import ./own_puzzle
-import ./pattern { ClueCount, Pattern, is_as_asked }
-import ./puzzle { Puzzle, are_same }
+import ./pattern { Pattern, is_as_asked }
+import ./puzzle { Puzzle }
+import ./request { Request }
 import ./solver { Solver, given_masks }
 import ./solver_rules { Rules }
-import ./step { Grade }
 import ./sweep_plan { Plan }
 import ./trials { Trials }
 import ./vector { Lane, LaneSet }
-
-pub data Request {
-  seed: Int,
-  grade: Grade? = none,  // With none, any grade will do.
-  clue_count: ClueCount? = none,
-  max_attempts: Size = 1000,
-  max_guesses: Size = 1_000_000,  // for each fill
-  trial_guesses: Size = 2000,     // A trial that needs more is dropped, and its clue stays.
-}
-
-// Each puzzle has its own stream of the seed's random numbers. Each grade has its own range of
-// streams, too wide for any run to leave, so that no grade gives away another's answers.
-pub fn Request.stream(self, number: Int) -> Rng {
-  range = match @grade {
-    none | some(:expert) => 0
-    some(:easy) => 1
-    some(:medium) => 2
-    some(:hard) => 3
-  }
-
-  random.stream(@seed, range * streams_per_grade + number)
-}
-
-const streams_per_grade = 1_000_000_000_000_000_000
 
 pub type Failure =
   | no_solution
   | out_of_guesses(filled_count: Size)
   | out_of_attempts
   | only_repeats  // A book has left out too many puzzles in a row.
-
-// A puzzle that has yet to be explained and checked. Many are held at once, so each cell is one
-// byte: its digit, with `clue_flag` added if it's a clue.
-pub type Draft { cells: List<DraftCell> }
-
-type DraftCell = u8 where it < 2 * clue_flag
-
-const clue_flag = 32
-
-pub fn Draft.new(clues: Clues, solution: [Digit]) -> Draft {
-  cells: List<DraftCell> = List.filled_by(clues.size, cell => {
-    u8(solution[cell] + clue_flag * Int(clues[cell] is not none))
-  })
-
-  Draft { cells }
-}
 
 pub type Ending = found(Draft, trial_count: Size) | failed(Failure)
 
@@ -146,8 +107,7 @@ pub fn Workshop.finish(self, draft: Draft) -> Puzzle {
   claim is_as_asked(@design, @request.clue_count, result.clues)
   claim if @request.grade is some(wanted) { result.grade() == wanted }
 
-  solution: List<Digit> = draft.cells.map(cell => cell % clue_flag)
-  clues: Clues = draft.cells.map(cell => Digit.of(Int(cell) - clue_flag))
+  (clues, solution) = (draft.clues(), draft.solution())
   design = @design.with_totals(solution)
   puzzle = Puzzle.explain(design, @rules.geometry, clues, solution)
     else panic("the deductions can't finish a puzzle")
@@ -158,33 +118,6 @@ pub fn Workshop.finish(self, draft: Draft) -> Puzzle {
   }
 
   puzzle
-}
-
-pub spec fn is_draft_of(draft: Draft, puzzle: Puzzle) -> Bool {
-  draft.cells.size == puzzle.solution.size and every cell in 0..draft.cells.size {
-    draft.cells[cell]
-      == puzzle.solution[cell] + if puzzle.clues[cell] is none { 0 } else { clue_flag }
-  }
-}
-
-// A draft holds the answer in place of the totals. But a puzzle has only one answer, so repeats can
-// be found by comparing drafts.
-pub proof fn same_puzzle_same_draft(
-  drawn: Design,
-  a: Draft,
-  first: Puzzle,
-  b: Draft,
-  second: Puzzle,
-) {
-  require settles(first.design, drawn), is_draft_of(a, first)
-  require settles(second.design, drawn), is_draft_of(b, second)
-  require are_same(first, second)
-
-  claim a == b
-
-  // The second's answer solves the first, which has no other.
-  prove solves_clues(first.design, first.clues, second.solution)
-  prove first.solution == second.solution
 }
 
 // Drafts the puzzles whose numbers `next` gives, and returns them in any order. It tells `next` how

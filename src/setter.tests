@@ -1,9 +1,11 @@
 import ./board { Board }
 import ./deductions/model
 import ./design_file
-import ./step { Technique }
+import ./digits { Digit }
+import ./pattern { ClueCount }
 import ./plain
 import ./plain_setter
+import ./step { Grade, Technique }
 
 test "every puzzle has exactly one solution, by the plain solver" (seed: u32, ceiling: Grade?) {
   var rng = random.new(seed)

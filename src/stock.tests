@@ -1,6 +1,6 @@
 import ./design_file
 import ./geometry { Geometry }
-import ./setter { Request }
+import ./request { Request }
 import ./solver_rules { Rules }
 import ./sweep_plan { Plan }
 

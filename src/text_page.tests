@@ -2,7 +2,8 @@ import random
 import ./design_file
 import ./plain
 import ./plain_page
-import ./setter { Request }
+import ./request { Request }
+import ./setter
 
 test "a grid shows its walls, its clues and which way each rise goes" {
   design = design_file.parse("""

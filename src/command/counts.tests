@@ -11,7 +11,8 @@ import /src/messages
 import /src/plain
 import /src/plain_page
 import /src/puzzle { Puzzle }
-import /src/setter { Request }
+import /src/request { Request }
+import /src/setter
 
 test "the puzzles before one that can't be set are printed" with scenarios {
   with_tool(() => {

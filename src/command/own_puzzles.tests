@@ -8,7 +8,8 @@ import /src/main {
   with_clues, with_tool,
 }
 import /src/plain
-import /src/setter { Request }
+import /src/request { Request }
+import /src/setter
 import /src/step { Grade }
 
 const medium =
