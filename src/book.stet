@@ -1,7 +1,8 @@
 // Chooses a run's pages: the seed's puzzles in order, less each that's the same as an earlier one.
 import ./draft { Draft, same_puzzle_same_draft }
 import ./puzzle { are_same }
-import ./setter { Ending, Failure, Workshop }
+import ./setter { Ending, Failure }
+import ./workshop { Workshop }
 
 pub type Count = Int where 1 <= it <= 1_000_000_000
 

@@ -16,13 +16,12 @@ import ./own_puzzle
 import ./pattern { ClueCount }
 import ./puzzle { Puzzle }
 import ./request { Request }
-import ./setter { Ending, Workshop }
-import ./solver_rules { Rules }
-import ./stock
-import ./sweep_plan { Plan }
+import ./setter { Ending }
 import ./step { Grade }
+import ./stock
 import ./text_page { Sheet }
 import ./wording { Wording }
+import ./workshop { Workshop }
 
 // Puzzles are drafted several batches at a time, or fewer batches if they'd have too many cells.
 const batch_size = 256
@@ -149,9 +148,7 @@ fn run(options: Options) {
   sheet = Sheet.new(design, words)
   look = Look { is_html: options.html, with_answer: not options.no_answers, words, sheet }
   start = Clock.monotonic()
-  geometry = Geometry.new(design)
-  (rules, plan) = (Rules.new(design, geometry), Plan.new(design, geometry))
-  workshop = Workshop.new(design, rules, plan, request)
+  workshop = Workshop.new(design, Geometry.new(design), request)
   var book = Book.new(options.count, options.attempts)
   batch_count = max_drafted_cells / (batch_size * design.cell_count())
   step = batch_size * batch_count.clamp(1, max_drafted_batches)

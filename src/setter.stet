@@ -5,21 +5,14 @@
 // succeeds, so it depends only on the request and its number.
 import random { Rng }
 import ./attempt { Attempt, Forecast }
-import ./design { Clues, Design, settles }
-import ./digits { DigitSet }
-import ./draft { Draft, is_draft_of }
-import ./geometry { Geometry }
+import ./design { Clues }
+import ./draft { Draft }
 import ./history { History }
 import ./judge { Judge }
-import ./own_puzzle
-import ./pattern { Pattern, is_as_asked }
-import ./puzzle { Puzzle }
-import ./request { Request }
-import ./solver { Solver, given_masks }
-import ./solver_rules { Rules }
-import ./sweep_plan { Plan }
+import ./solver { Solver }
 import ./trials { Trials }
 import ./vector { Lane, LaneSet }
+import ./workshop { Workshop }
 
 pub type Failure =
   | no_solution
@@ -36,25 +29,6 @@ type Lead = sure(Ending) | likely(Box<Unjudged>)
 data Unjudged { index: Size, attempt: Attempt, forecast: Forecast }
 
 pub type Result { pub readonly number: Int, lead: Lead }
-
-// What all of a request's puzzles share.
-pub type Workshop {
-  pub readonly design: read Design,
-  rules: read Rules,
-  plan: read Plan,
-  pattern: Pattern,
-  drawn_digits: List<DigitSet>,
-  pub readonly request: Request,
-}
-  claim @rules.geometry.describes(@design) and @plan.geometry.describes(@design)
-
-pub fn Workshop.new(design: Design, rules: Rules, plan: Plan, request: Request) -> Workshop {
-  proved require rules.geometry.describes(design), plan.geometry.describes(design)
-
-  pattern = Pattern.new(design, request.clue_count) else panic("the count was checked")
-  drawn_digits = given_masks(design.drawn_digits(), design.top_digit)
-  Workshop { design, rules, plan, pattern, drawn_digits, request }
-}
 
 // A puzzle that's being set.
 data Job {
@@ -83,96 +57,51 @@ type Worker {
   is_finishing: Bool = false,
 }
 
-// Sets one of the seed's puzzles. The same number gives the same puzzle, whatever others are set.
-pub fn set(design: Design, request: Request, number: Int) -> Puzzle {
-  claim if succeeds { settles(result.design, design) }
-  claim if succeeds and request.grade is some(wanted) { result.grade() == wanted }
-
-  geometry = Geometry.new(design)
-  (rules, plan) = (Rules.new(design, geometry), Plan.new(design, geometry))
-  workshop = Workshop.new(design, rules, plan, request)
-  match workshop.confirm(workshop.work_on_one(true, number)) {
-    :found(draft, _) => workshop.finish(draft)
-    :failed(failure) => fail failure
-  }
-}
-
-pub fn Workshop.check_own(self, clues: Clues) -> Puzzle {
-  own_puzzle.check(@design, @rules, clues, @request.grade, @request.max_guesses)
-}
-
-pub fn Workshop.finish(self, draft: Draft) -> Puzzle {
-  claim settles(result.design, @design)
-  claim is_draft_of(draft, result)
-  claim is_as_asked(@design, @request.clue_count, result.clues)
-  claim if @request.grade is some(wanted) { result.grade() == wanted }
-
-  (clues, solution) = (draft.clues(), draft.solution())
-  design = @design.with_totals(solution)
-  puzzle = Puzzle.explain(design, @rules.geometry, clues, solution)
-    else panic("the deductions can't finish a puzzle")
-
-  if @request.grade is some(wanted) and puzzle.grade() != wanted { panic("the grade is wrong") }
-  if not is_as_asked(@design, @request.clue_count, puzzle.clues) {
-    panic("the clues aren't those asked for")
-  }
-
-  puzzle
-}
-
 // Drafts the puzzles whose numbers `next` gives, and returns them in any order. It tells `next` how
 // many it has under way, and ends at a none while it has none under way. Between attempts it tells
 // `end` of any puzzle that has failed, and gives up those that aren't below the number returned.
-pub fn Workshop.draft(self, next: fn(Size) -> Int?, end: fn(Int?) -> Int) -> List<Result> {
-  @work(true, next, end)
+pub fn draft_all(workshop: Workshop, next: fn(Size) -> Int?, end: fn(Int?) -> Int) -> List<Result> {
+  work(workshop, true, next, end)
 }
 
 pub fn Result.is_sure(self) -> Bool { @lead is :sure(_) }
 
-pub fn Workshop.confirm(self, take result: Result) -> Ending {
+pub fn confirm(workshop: Workshop, take result: Result) -> Ending {
   match take result.lead {
     :sure(ending) => ending
     :likely(unjudged) => {
-      var solver = Solver.new(@rules)
-      if @judge().clues(edit solver, unjudged.attempt, unjudged.forecast) is some(clues) {
-        return @found(unjudged.index, unjudged.attempt, clues)
+      var solver = Solver.new(workshop.rules)
+      if workshop.new_judge().clues(edit solver, unjudged.attempt, unjudged.forecast)
+          is some(clues) {
+        return found(workshop, unjudged.index, unjudged.attempt, clues)
       }
 
       // The fast solver gave up on a trial, and that spoiled the attempt.
-      @confirm(@work_on_one(false, result.number))
+      confirm(workshop, work_on_one(workshop, false, result.number))
     }
   }
 }
 
-fn Workshop.judge(self) -> Judge {
-  Judge.new(@design, @rules, @pattern, @request.grade, @request.trial_guesses)
+fn found(workshop: Workshop, index: Size, attempt: Attempt, clues: Clues) -> Ending {
+  :found(Draft.new(clues, attempt.solution), (index + 1) * workshop.pattern.trial_count())
 }
 
-fn Workshop.found(self, index: Size, attempt: Attempt, clues: Clues) -> Ending {
-  :found(Draft.new(clues, attempt.solution), (index + 1) * @pattern.trial_count())
-}
-
-fn Workshop.work_on_one(self, may_leave_judging: Bool, number: Int) -> Result {
+fn work_on_one(workshop: Workshop, may_leave_judging: Bool, number: Int) -> Result {
   var next: Int? = number
-  @work(may_leave_judging, _ => next.take(), _ => number + 1)[0]
+  work(workshop, may_leave_judging, _ => next.take(), _ => number + 1)[0]
 }
 
-fn Workshop.work(
-  self,
+fn work(
+  workshop: Workshop,
   may_leave_judging: Bool,
   next: fn(Size) -> Int?,
   end: fn(Int?) -> Int,
 ) -> List<Result> {
-  grade = @request.grade
   var worker = Worker {
-    workshop: self,
-    judge: @judge(),
-    solver: Solver.new(@rules),
-    trials: if trials.can_forecast(@design, grade else :expert) {
-      Trials.new(@design, @rules, @plan, @pattern, grade)
-    } else {
-      none
-    },
+    workshop,
+    judge: workshop.new_judge(),
+    solver: Solver.new(workshop.rules),
+    trials: workshop.new_trials(),
   }
 
   var may_ask = true
@@ -291,7 +220,7 @@ fn Worker.cancel(edit self, at: Size, lane: Lane) {
 fn Worker.conclude(edit self, at: Size, index: Size, attempt: Attempt, clues: Clues?) {
   if clues is some(kept) {
     @found_count += 1
-    @end_job(at, index, :sure(@workshop.found(index, attempt, kept)))
+    @end_job(at, index, :sure(found(@workshop, index, attempt, kept)))
   } else {
     @rejected_count += 1
     @retire_if_done(at)

@@ -1,11 +1,24 @@
 import ./board { Board }
 import ./deductions/model
+import ./design { Design }
 import ./design_file
 import ./digits { Digit }
+import ./geometry { Geometry }
 import ./pattern { ClueCount }
 import ./plain
 import ./plain_setter
+import ./puzzle { Puzzle }
+import ./request { Request }
 import ./step { Grade, Technique }
+
+// Sets one of the seed's puzzles, for any test that needs a real one.
+pub fn set(design: Design, request: Request, number: Int) -> Puzzle {
+  workshop = Workshop.new(design, Geometry.new(design), request)
+  match confirm(workshop, work_on_one(workshop, true, number)) {
+    :found(draft, _) => workshop.finish(draft)
+    :failed(failure) => fail failure
+  }
+}
 
 test "every puzzle has exactly one solution, by the plain solver" (seed: u32, ceiling: Grade?) {
   var rng = random.new(seed)
@@ -88,20 +101,18 @@ test "the setter says why there's no puzzle" {
 
 // Drafts the puzzles together, and compares each with what the plain setter makes of it alone.
 fn compare(design: Design, request: Request, count: Int) {
-  geometry = Geometry.new(design)
-  (rules, plan) = (Rules.new(design, geometry), Plan.new(design, geometry))
-  workshop = Workshop.new(design, rules, plan, request)
+  workshop = Workshop.new(design, Geometry.new(design), request)
   var numbers = List.filled_by(count, at => count - at)
-  results = workshop.draft(_ => numbers.pop(), _ => count + 1)
+  results = draft_all(workshop, _ => numbers.pop(), _ => count + 1)
   expect results.map(each => each.number).sorted() == List.filled_by(count, at => at + 1)
   for result in results {
     expected = plain_setter.set(design, request, result.number) catch failure {
-      expect workshop.confirm(result) == :failed(failure)
+      expect confirm(workshop, result) == :failed(failure)
       continue
     }
 
     :found(draft, trial_count) =
-      workshop.confirm(result) else panic("the plain setter found a puzzle")
+      confirm(workshop, result) else panic("the plain setter found a puzzle")
     puzzle = workshop.finish(draft)
     expect puzzle.solution == expected.puzzle.solution and puzzle.clues == expected.puzzle.clues
     expect trial_count == expected.trial_count

@@ -1,6 +1,7 @@
 // Drafts many puzzles on all cores.
 import cores
-import ./setter { Ending, Result, Workshop }
+import ./setter { Ending, Result }
+import ./workshop { Workshop }
 
 // Hands out the puzzles' numbers. They're dealt into a pile for each core, so that the earliest
 // don't all wait for the one that happens to start first. `piles` has the top number of each.
@@ -33,7 +34,8 @@ pub fn draft(workshop: Workshop, first: Int, count: Size, max_cores: Int) -> Lis
   piles = List.filled_by(core_count, core => first + core)
   with Numbers = Queue { piles, end: first + count, most_held } {
     shares = cores.map(List.filled_by(core_count, core => core), core => {
-      workshop.draft(
+      setter.draft_all(
+        workshop,
         held_count => Numbers.hand_out(core, held_count),
         failed => Numbers.end_after(failed),
       )
@@ -45,7 +47,11 @@ pub fn draft(workshop: Workshop, first: Int, count: Size, max_cores: Int) -> Lis
     for results in take shares {
       for result in take results {
         at = result.number - first
-        if result.is_sure() { endings[at] = workshop.confirm(result) } else { unsure.push(result) }
+        if result.is_sure() {
+          endings[at] = setter.confirm(workshop, result)
+        } else {
+          unsure.push(result)
+        }
       }
     }
 
@@ -61,7 +67,7 @@ pub fn draft(workshop: Workshop, first: Int, count: Size, max_cores: Int) -> Lis
 
 fn confirm_if_wanted(workshop: Workshop, result: Result) -> Ending? {
   if result.number >= Numbers.end_after(none) { return none }
-  ending = workshop.confirm(result)
+  ending = setter.confirm(workshop, result)
   if ending is :failed(_) { _ = Numbers.end_after(result.number) }
   ending
 }

@@ -1,20 +1,16 @@
 import ./design_file
 import ./geometry { Geometry }
 import ./request { Request }
-import ./solver_rules { Rules }
-import ./sweep_plan { Plan }
 
 fn alone(workshop: Workshop, number: Int) -> Ending {
   var next: Int? = number
-  workshop.confirm(workshop.draft(_ => next.take(), _ => number + 1)[0])
+  setter.confirm(workshop, setter.draft_all(workshop, _ => next.take(), _ => number + 1)[0])
 }
 
 test "however the cores take turns, each puzzle is what it is alone, up to the first failure" {
   design = design_file.parse("grid 4x4 digits 4\nrows\ncolumns\ncage ? r1c1 r2c2")
-  geometry = Geometry.new(design)
-  (rules, plan) = (Rules.new(design, geometry), Plan.new(design, geometry))
   request = Request { seed: 1, grade: :medium, max_attempts: each(1, 50), trial_guesses: 1 }
-  workshop = Workshop.new(design, rules, plan, request)
+  workshop = Workshop.new(design, Geometry.new(design), request)
   expected = List.filled_by(9, at => alone(workshop, 5 + at))
   needed = (expected.find_where(ending => ending is :failed(_)) else 8) + 1
   simulate(() => { expect draft(workshop, 5, 9, 3) == expected[..needed] })
