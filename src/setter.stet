@@ -22,13 +22,47 @@ pub type Failure =
 
 pub type Ending = found(Draft, trial_count: Size) | failed(Failure)
 
-// Judging a forecast can take far longer than making it. So with its last few puzzles, a core
-// leaves that to `confirm`, and the cores can share the work.
+// A likely lead has a forecast of the kind that's wanted, which has yet to be judged.
 type Lead = sure(Ending) | likely(Box<Unjudged>)
 
 data Unjudged { index: Size, attempt: Attempt, forecast: Forecast }
 
 pub type Result { pub readonly number: Int, lead: Lead }
+
+// Whether it has its ending already, so that `confirm` takes no time.
+pub fn Result.is_sure(self) -> Bool { @lead is :sure(_) }
+
+pub fn Result.is_failure(self) -> Bool { @lead is :sure(:failed(_)) }
+
+// Returns the result's ending, and does any judging that its worker left.
+pub fn confirm(workshop: Workshop, take result: Result) -> Ending {
+  match take result.lead {
+    :sure(ending) => ending
+    :likely(unjudged) => {
+      var solver = Solver.new(workshop.rules)
+      judge = workshop.new_judge()
+      if judge.clues(edit solver, unjudged.attempt, unjudged.forecast) is some(clues) {
+        return found(workshop, unjudged.index, unjudged.attempt, clues)
+      }
+
+      // The fast solver gave up on a trial, and that spoiled the attempt.
+      draft_alone(workshop, result.number)
+    }
+  }
+}
+
+// Works on just this puzzle, and judges each attempt as it goes.
+pub fn draft_alone(workshop: Workshop, number: Int) -> Ending {
+  var worker = Worker.new(workshop)
+  worker.add_job(number)
+  loop {
+    if worker.advance() is some(result) { return confirm(workshop, result) }
+  }
+}
+
+fn found(workshop: Workshop, index: Size, attempt: Attempt, clues: Clues) -> Ending {
+  :found(Draft.new(clues, attempt.solution), (index + 1) * workshop.pattern.trial_count())
+}
 
 // A puzzle that's being set.
 data Job {
@@ -42,96 +76,69 @@ data Job {
   lead: Lead? = none,
 }
 
-type Worker {
+// Sets puzzles on one core. Its caller adds a job whenever it has room, and calls `advance` until
+// it's idle.
+pub type Worker {
   workshop: read Workshop,
   judge: Judge,
   solver: Solver,
   trials: Trials?,
   jobs: List<Job> = [],  // in the order of their numbers
-  results: List<Result> = [],
   busy: LaneSet = 0,
   attempt_in: [Size; vector.width] = [0; vector.width],
   rejected_count: Size = 0,
   found_count: Size = 0,
-  failed: Int? = none,  // the number of a puzzle whose failure has yet to be reported
-  is_finishing: Bool = false,
+  leaves_judging: Bool = false,
 }
 
-// Drafts the puzzles whose numbers `next` gives, and returns them in any order. It tells `next` how
-// many it has under way, and ends at a none while it has none under way. Between attempts it tells
-// `end` of any puzzle that has failed, and gives up those that aren't below the number returned.
-pub fn draft_all(workshop: Workshop, next: fn(Size) -> Int?, end: fn(Int?) -> Int) -> List<Result> {
-  work(workshop, true, next, end)
-}
-
-pub fn Result.is_sure(self) -> Bool { @lead is :sure(_) }
-
-pub fn confirm(workshop: Workshop, take result: Result) -> Ending {
-  match take result.lead {
-    :sure(ending) => ending
-    :likely(unjudged) => {
-      var solver = Solver.new(workshop.rules)
-      if workshop.new_judge().clues(edit solver, unjudged.attempt, unjudged.forecast)
-          is some(clues) {
-        return found(workshop, unjudged.index, unjudged.attempt, clues)
-      }
-
-      // The fast solver gave up on a trial, and that spoiled the attempt.
-      confirm(workshop, work_on_one(workshop, false, result.number))
-    }
-  }
-}
-
-fn found(workshop: Workshop, index: Size, attempt: Attempt, clues: Clues) -> Ending {
-  :found(Draft.new(clues, attempt.solution), (index + 1) * workshop.pattern.trial_count())
-}
-
-fn work_on_one(workshop: Workshop, may_leave_judging: Bool, number: Int) -> Result {
-  var next: Int? = number
-  work(workshop, may_leave_judging, _ => next.take(), _ => number + 1)[0]
-}
-
-fn work(
-  workshop: Workshop,
-  may_leave_judging: Bool,
-  next: fn(Size) -> Int?,
-  end: fn(Int?) -> Int,
-) -> List<Result> {
-  var worker = Worker {
+pub fn Worker.new(workshop: Workshop) -> Worker {
+  Worker {
     workshop,
     judge: workshop.new_judge(),
     solver: Solver.new(workshop.rules),
     trials: workshop.new_trials(),
   }
-
-  var may_ask = true
-  loop {
-    while worker.busy != u32.max_value() {
-      if worker.neediest_job() is some(at) {
-        worker.start_attempt(at)
-        worker.give_up_from(end(worker.failed.take()))
-      } else if (may_ask or worker.jobs.is_empty()) and next(worker.jobs.size) is some(number) {
-        worker.add_job(number)
-      } else {
-        may_ask = false
-        worker.is_finishing = may_leave_judging
-        break
-      }
-    }
-
-    if worker.jobs.is_empty() { return take worker.results }
-    job_count = worker.jobs.size
-    worker.finish_attempt()
-    worker.give_up_from(end(worker.failed.take()))
-    may_ask |= worker.jobs.size < job_count
-  }
 }
 
-fn Worker.add_job(edit self, number: Int) {
+pub fn Worker.job_count(self) -> Size { @jobs.size }
+
+pub fn Worker.is_idle(self) -> Bool { @jobs.is_empty() }
+
+// Whether it has a free lane that none of its jobs can use.
+pub fn Worker.has_room(self) -> Bool { @has_free_lane() and @neediest_job() is none }
+
+pub fn Worker.add_job(edit self, number: Int) {
   var rng = @workshop.request.stream(number)
   history = History.new(@workshop.design.cell_count(), random.new(rng.next()))
   @jobs.insert(@jobs.partition_point(job => job.number < number), Job { number, rng, history })
 }
+
+// Drops the jobs whose numbers aren't below `end`.
+pub fn Worker.give_up_from(edit self, end: Int) {
+  while @jobs.last() is some(job) and job.number >= end {
+    at = @jobs.size - 1
+    vector.for_each_lane(@jobs[at].lanes, lane => @cancel(at, lane))
+    _ = @jobs.pop()
+  }
+}
+
+// Judging a forecast can take far longer than making it. From now on, the worker leaves that to
+// `confirm`, so that the cores can share the work on their last few puzzles.
+pub fn Worker.leave_judging(edit self) { @leaves_judging = true }
+
+// Starts an attempt if it can, and otherwise finishes one. Returns the job's result if that was its
+// last. The worker mustn't be idle.
+pub fn Worker.advance(edit self) -> Result? {
+  if @has_free_lane() and @neediest_job() is some(at) {
+    @start_attempt(at)
+    return @retire_if_done(at)
+  }
+
+  at = @finish_attempt()
+  @retire_if_done(at)
+}
+
+fn Worker.has_free_lane(self) -> Bool { @busy != u32.max_value() }
 
 // An attempt that starts early is wasted if an earlier one succeeds. So a job gets more lanes only
 // as far as success has been rare. The earliest job goes first, since if it fails, the work on the
@@ -139,14 +146,6 @@ fn Worker.add_job(edit self, number: Int) {
 fn Worker.neediest_job(self) -> Size? {
   most_lanes = 1 + @rejected_count / (4 * (@found_count + 1))
   @jobs.find_where(job => job.lead is none and job.lanes.count_ones() < most_lanes)
-}
-
-fn Worker.give_up_from(edit self, end: Int) {
-  while @jobs.last() is some(job) and job.number >= end {
-    at = @jobs.size - 1
-    vector.for_each_lane(@jobs[at].lanes, lane => @cancel(at, lane))
-    _ = @jobs.pop()
-  }
 }
 
 fn Worker.start_attempt(edit self, at: Size) {
@@ -187,7 +186,8 @@ fn Worker.fill(edit self, at: Size) -> Attempt {
   Attempt { solution, order, seed: job.rng.next() }
 }
 
-fn Worker.finish_attempt(edit self) {
+// Returns the position of the job whose attempt it was.
+fn Worker.finish_attempt(edit self) -> Size {
   edit trials = @trials else panic("only a job that has a lane is left waiting")
   (lane, attempt, forecast) = trials.finish_one()
   at = @jobs.find_where(job => (job.lanes >> lane) & 1 == 1) else panic("a lane has a job")
@@ -196,7 +196,7 @@ fn Worker.finish_attempt(edit self) {
   match take forecast {
     none => @conclude(at, index, attempt, none)
     some(made)
-        if @is_finishing
+        if @leaves_judging
           and @judge.wants(made.grade, made.clue_count)
           and made.verdicts.has(:deduced) => {
       @found_count += 1
@@ -204,6 +204,8 @@ fn Worker.finish_attempt(edit self) {
     }
     some(made) => @conclude(at, index, attempt, @judge.clues(edit @solver, attempt, made))
   }
+
+  at
 }
 
 fn Worker.free(edit self, at: Size, lane: Lane) {
@@ -223,7 +225,6 @@ fn Worker.conclude(edit self, at: Size, index: Size, attempt: Attempt, clues: Cl
     @end_job(at, index, :sure(found(@workshop, index, attempt, kept)))
   } else {
     @rejected_count += 1
-    @retire_if_done(at)
   }
 }
 
@@ -233,14 +234,10 @@ fn Worker.end_job(edit self, at: Size, index: Size, take lead: Lead) {
   vector.for_each_lane(@jobs[at].lanes, lane => {
     if @attempt_in[lane] > index { @cancel(at, lane) }
   })
-
-  @retire_if_done(at)
 }
 
-fn Worker.retire_if_done(edit self, at: Size) {
-  if @jobs[at].lanes != 0 { return }
-  lead = @jobs[at].lead.take() else return
-  number = @jobs.remove(at).number
-  if lead is :sure(:failed(_)) { @failed = number }
-  @results.push(Result { number, lead })
+fn Worker.retire_if_done(edit self, at: Size) -> Result? {
+  if @jobs[at].lanes != 0 { return none }
+  lead = try @jobs[at].lead.take()
+  Result { number: @jobs.remove(at).number, lead }
 }

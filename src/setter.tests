@@ -14,9 +14,23 @@ import ./step { Grade, Technique }
 // Sets one of the seed's puzzles, for any test that needs a real one.
 pub fn set(design: Design, request: Request, number: Int) -> Puzzle {
   workshop = Workshop.new(design, Geometry.new(design), request)
-  match confirm(workshop, work_on_one(workshop, true, number)) {
+  match confirm(workshop, draft_together(workshop, number, 1)[0]) {
     :found(draft, _) => workshop.finish(draft)
     :failed(failure) => fail failure
+  }
+}
+
+// Gives one worker all of the puzzles, and goes on past those that fail.
+fn draft_together(workshop: Workshop, first: Int, count: Int) -> List<Result> {
+  var worker = Worker.new(workshop), results = List<Result>()
+  var numbers = List.filled_by(count, at => first + at).reversed()
+  loop {
+    if worker.has_room() {
+      if numbers.pop() is some(number) { worker.add_job(number) } else { worker.leave_judging() }
+    }
+
+    if worker.is_idle() { return results }
+    if worker.advance() is some(result) { results.push(result) }
   }
 }
 
@@ -102,8 +116,7 @@ test "the setter says why there's no puzzle" {
 // Drafts the puzzles together, and compares each with what the plain setter makes of it alone.
 fn compare(design: Design, request: Request, count: Int) {
   workshop = Workshop.new(design, Geometry.new(design), request)
-  var numbers = List.filled_by(count, at => count - at)
-  results = draft_all(workshop, _ => numbers.pop(), _ => count + 1)
+  results = draft_together(workshop, 1, count)
   expect results.map(each => each.number).sorted() == List.filled_by(count, at => at + 1)
   for result in results {
     expected = plain_setter.set(design, request, result.number) catch failure {

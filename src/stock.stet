@@ -1,29 +1,29 @@
 // Drafts many puzzles on all cores.
 import cores
-import ./setter { Ending, Result }
+import ./setter { Ending, Result, Worker }
 import ./workshop { Workshop }
 
 // Hands out the puzzles' numbers. They're dealt into a pile for each core, so that the earliest
 // don't all wait for the one that happens to start first. `piles` has the top number of each.
-type Queue { piles: List<Int>, end: Int, most_held: Size }
+type Queue { piles: List<Int>, end_number: Int, most_held: Size }
 
-locked port Numbers = Queue { hand_out, end_after }
+locked port Numbers = Queue { hand_out, stop_after, end }
 
 // A core that's idle, or has used up its own pile, gets the earliest that's left.
 fn Queue.hand_out(edit self, core: Size, held_count: Size) -> Int? {
   earliest = try @piles.find_min_by(next => next)
-  pile = if held_count > 0 and @piles[core] < @end { core } else { earliest }
+  pile = if held_count > 0 and @piles[core] < @end_number { core } else { earliest }
   number = @piles[pile]
-  if number >= @end or held_count >= @most_held { return none }
+  if number >= @end_number or held_count >= @most_held { return none }
   @piles[pile] += @piles.size
   number
 }
 
-// After a failure, the later puzzles aren't wanted. Returns the first number that isn't.
-fn Queue.end_after(edit self, failed: Int?) -> Int {
-  if failed is some(number) { @end = min(@end, number + 1) }
-  @end
-}
+// After a failure, the later puzzles aren't wanted.
+fn Queue.stop_after(edit self, failed: Int) { @end_number = min(@end_number, failed + 1) }
+
+// Returns the first number that isn't wanted.
+fn Queue.end(self) -> Int { @end_number }
 
 // Returns the endings of `count` puzzles from `first` on, or as far as the first that fails.
 pub fn draft(workshop: Workshop, first: Int, count: Size, max_cores: Int) -> List<Ending> {
@@ -32,14 +32,8 @@ pub fn draft(workshop: Workshop, first: Int, count: Size, max_cores: Int) -> Lis
   share = count.ceil_div(core_count)
   most_held = max(share - 6, share.ceil_div(2))
   piles = List.filled_by(core_count, core => first + core)
-  with Numbers = Queue { piles, end: first + count, most_held } {
-    shares = cores.map(List.filled_by(core_count, core => core), core => {
-      setter.draft_all(
-        workshop,
-        held_count => Numbers.hand_out(core, held_count),
-        failed => Numbers.end_after(failed),
-      )
-    })
+  with Numbers = Queue { piles, end_number: first + count, most_held } {
+    shares = cores.map(List.filled_by(core_count, core => core), core => work(workshop, core))
 
     // Each of these is replaced, or else cut off.
     var endings: List<Ending> = List.filled(count, :failed(:no_solution))
@@ -60,14 +54,36 @@ pub fn draft(workshop: Workshop, first: Int, count: Size, max_cores: Int) -> Lis
       if confirmed is some(ending) { endings[unsure[at].number - first] = ending }
     }
 
-    endings.truncate(Numbers.end_after(none) - first)
+    endings.truncate(Numbers.end() - first)
     endings
   }
 }
 
+// Keeps one core busy until the queue has nothing left for it. The results are in any order.
+fn work(workshop: Workshop, core: Size) -> List<Result> {
+  var worker = Worker.new(workshop), results = List<Result>()
+  loop {
+    if worker.has_room() {
+      if Numbers.hand_out(core, worker.job_count()) is some(number) {
+        worker.add_job(number)
+      } else {
+        worker.leave_judging()
+      }
+    }
+
+    if worker.is_idle() { return results }
+    if worker.advance() is some(result) {
+      if result.is_failure() { Numbers.stop_after(result.number) }
+      results.push(result)
+    }
+
+    worker.give_up_from(Numbers.end())
+  }
+}
+
 fn confirm_if_wanted(workshop: Workshop, result: Result) -> Ending? {
-  if result.number >= Numbers.end_after(none) { return none }
+  if result.number >= Numbers.end() { return none }
   ending = setter.confirm(workshop, result)
-  if ending is :failed(_) { _ = Numbers.end_after(result.number) }
+  if ending is :failed(_) { Numbers.stop_after(result.number) }
   ending
 }
