@@ -34,28 +34,7 @@ pub fn draft(workshop: Workshop, first: Int, count: Size, max_cores: Int) -> Lis
   piles = List.filled_by(core_count, core => first + core)
   with Numbers = Queue { piles, end_number: first + count, most_held } {
     shares = cores.map(List.filled_by(core_count, core => core), core => work(workshop, core))
-
-    // Each of these is replaced, or else cut off.
-    var endings: List<Ending> = List.filled(count, :failed(:no_solution))
-    var unsure = List<Result>()
-    for results in take shares {
-      for result in take results {
-        at = result.number - first
-        if result.is_sure() {
-          endings[at] = setter.confirm(workshop, result)
-        } else {
-          unsure.push(result)
-        }
-      }
-    }
-
-    unsure.sort_by(result => result.number)
-    for at, confirmed in cores.map(unsure, result => confirm_if_wanted(workshop, result)) {
-      if confirmed is some(ending) { endings[unsure[at].number - first] = ending }
-    }
-
-    endings.truncate(Numbers.end() - first)
-    endings
+    confirm_all(workshop, shares, first, count)
   }
 }
 
@@ -79,6 +58,35 @@ fn work(workshop: Workshop, core: Size) -> List<Result> {
 
     worker.give_up_from(Numbers.end())
   }
+}
+
+// Puts the endings in order. The cores share any judging that's left, earliest puzzle first.
+fn confirm_all(
+  workshop: Workshop,
+  take shares: List<List<Result>>,
+  first: Int,
+  count: Size,
+) -> List<Ending> {
+  var endings: List<Ending?> = List.filled(count, none), unsure = List<Result>()
+  for results in take shares {
+    for result in take results {
+      at = result.number - first
+      if result.is_sure() {
+        endings[at] = setter.confirm(workshop, result)
+      } else {
+        unsure.push(result)
+      }
+    }
+  }
+
+  unsure.sort_by(result => result.number)
+  for at, ending in cores.map(unsure, result => confirm_if_wanted(workshop, result)) {
+    endings[unsure[at].number - first] = ending
+  }
+
+  List.filled_by(Numbers.end() - first, at => {
+    endings[at].take() else panic("only the puzzles after a failure are dropped")
+  })
 }
 
 fn confirm_if_wanted(workshop: Workshop, result: Result) -> Ending? {
