@@ -11,8 +11,8 @@ pub data Setback { number: Int, failure: Failure }
 
 pub type Book {
   count: Count,                        // of the pages that were asked for
-  max_left_out: Count,                 // in a row
-  left_out: Size = 0,                  // since the last page
+  pub readonly max_left_out: Count,    // in a row
+  pub readonly left_out: Size = 0,     // since the last page
   drafts: Set<Draft> = Set(),          // one for each page, in order
   pub readonly next_source: Int = 1,   // the number, among the seed's puzzles, of the next to add
   pub readonly trial_count: Size = 0,  // including those of the puzzles that were left out
@@ -22,18 +22,12 @@ pub fn Book.new(count: Count, max_left_out: Count) -> Book { Book { count, max_l
 
 pub fn Book.page_count(self) -> Size { @drafts.size }
 
+pub fn Book.missing_count(self) -> Size { @count - @drafts.size }
+
 pub fn Book.is_full(self) -> Bool { @drafts.size >= @count }
 
 // Pages are numbered from 1.
 pub fn Book.draft(self, number: Int) -> read Draft { @drafts.key_at(number - 1) }
-
-// How many more of the seed's puzzles to draft. The longer that repeats go on, the more it allows
-// for, so that the cores stay busy when only a page or two are missing.
-pub fn Book.wanted(self) -> Size { @count - @drafts.size + @left_out }
-
-// How many to draft at once, at most. The run may stop at any of them, so they shouldn't cost much
-// more than the pages so far, or than the grids that it has to try before it gives up.
-pub fn Book.affordable(self) -> Size { max(@max_left_out - @left_out, 2 * @drafts.size) }
 
 // Takes the endings of the seed's puzzles from `next_source` on, until it's full or has to stop.
 pub fn Book.extend(edit self, take endings: List<Ending>) -> Setback? {

@@ -13,6 +13,7 @@ import ./geometry { Geometry }
 import ./html_page
 import ./messages
 import ./own_puzzle
+import ./pace
 import ./pattern { ClueCount }
 import ./puzzle { Puzzle }
 import ./request { Request }
@@ -22,14 +23,6 @@ import ./stock
 import ./text_page { Sheet }
 import ./wording { Wording }
 import ./workshop { Workshop }
-
-// Puzzles are drafted several batches at a time, or fewer batches if they'd have too many cells.
-const batch_size = 256
-const max_drafted_batches = 8
-const max_drafted_cells = 180_000
-
-// A core writes enough pages at a time to have this many cells.
-const written_cells = 150
 
 // Texts of one size can reuse each other's memory.
 const usual_text_size = 32_000
@@ -91,8 +84,8 @@ fn add_page(edit out: Text, workshop: Workshop, look: Look, number: Int, draft: 
 // Prints the book's pages from number `first` on.
 fn print_pages(workshop: Workshop, look: Look, book: Book, first: Int) {
   end = book.page_count() + 1
-  step = written_cells.ceil_div(workshop.design.cell_count())
-  starts = List.filled_by((end - first).ceil_div(step), at => first + at * step)
+  per_write = pace.pages_per_write(workshop.design.cell_count())
+  starts = List.filled_by((end - first).ceil_div(per_write), at => first + at * per_write)
   _ = cores.fold(
     starts,
     :in_order,
@@ -100,7 +93,7 @@ fn print_pages(workshop: Workshop, look: Look, book: Book, first: Int) {
     start => {
       var out = ""
       out.reserve(usual_text_size)
-      for number in start..min(start + step, end) {
+      for number in start..min(start + per_write, end) {
         add_page(edit out, workshop, look, number, book.draft(number))
       }
 
@@ -150,16 +143,14 @@ fn run(options: Options) {
   start = Clock.monotonic()
   workshop = Workshop.new(design, Geometry.new(design), request)
   var book = Book.new(options.count, options.attempts)
-  batch_count = max_drafted_cells / (batch_size * design.cell_count())
-  step = batch_size * batch_count.clamp(1, max_drafted_batches)
   own_clues = own_puzzle.clues_in(design, options.clues)
   while not book.is_full() {
     first = book.page_count() + 1
     endings = if own_clues is some(clues) {
       [own_ending(workshop, clues, first)]
     } else {
-      most = min(step, max(book.affordable(), cores.count()))
-      stock.draft(workshop, book.next_source, min(most, book.wanted()), cores.count())
+      count = pace.batch_size(book, design.cell_count(), cores.count())
+      stock.draft(workshop, book.next_source, count, cores.count())
     }
 
     setback = book.extend(endings)

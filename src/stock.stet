@@ -1,5 +1,6 @@
 // Drafts many puzzles on all cores.
 import cores
+import ./pace
 import ./setter { Ending, Result, Worker }
 import ./workshop { Workshop }
 
@@ -27,10 +28,8 @@ fn Queue.end(self) -> Int { @end_number }
 
 // Returns the endings of `count` puzzles from `first` on, or as far as the first that fails.
 pub fn draft(workshop: Workshop, first: Int, count: Size, max_cores: Int) -> List<Ending> {
-  // A few puzzles are held back, for the cores that get through theirs first.
   core_count = min(max_cores, count)
-  share = count.ceil_div(core_count)
-  most_held = max(share - 6, share.ceil_div(2))
+  most_held = pace.most_held(count, core_count)
   piles = List.filled_by(core_count, core => first + core)
   with Numbers = Queue { piles, end_number: first + count, most_held } {
     shares = cores.map(List.filled_by(core_count, core => core), core => work(workshop, core))
