@@ -7,7 +7,10 @@ import ./workshop { Workshop }
 pub type Count = Int where 1 <= it <= 1_000_000_000
 
 // Why a run stops short, and the number that its next page would have had.
-pub data Setback { number: Int, failure: Failure }
+pub data Setback { number: Int, cause: Cause }
+
+// The setter couldn't set a puzzle, or too many in a row have been left out.
+pub type Cause = failed(Failure) | only_repeats
 
 pub type Book {
   count: Count,                        // of the pages that were asked for
@@ -40,12 +43,12 @@ pub fn Book.extend(edit self, take endings: List<Ending>) -> Setback? {
     if @is_full() { break }
     number = @drafts.size + 1
     match take ending {
-      :failed(failure) => return Setback { number, failure }
+      :failed(failure) => return Setback { number, cause: :failed(failure) }
       :found(draft, trial_count) => {
         @next_source += 1
         @trial_count += trial_count
         @left_out = if @drafts.put(draft) { 0 } else { @left_out + 1 }
-        if @left_out == @max_left_out { return Setback { number, failure: :only_repeats } }
+        if @left_out == @max_left_out { return Setback { number, cause: :only_repeats } }
       }
     }
   }

@@ -5,7 +5,7 @@ import cli
 import cores
 import io
 import system
-import ./book { Book, Count }
+import ./book { Book, Count, Setback }
 import ./design { Clues, Design, settles }
 import ./design_file
 import ./draft { Draft }
@@ -15,17 +15,14 @@ import ./messages
 import ./own_puzzle
 import ./pace
 import ./pattern { ClueCount }
+import ./printer { Look, print_pages }
 import ./puzzle { Puzzle }
 import ./request { Request }
-import ./setter { Ending }
 import ./step { Grade }
 import ./stock
 import ./text_page { Sheet }
 import ./wording { Wording }
 import ./workshop { Workshop }
-
-// Texts of one size can reuse each other's memory.
-const usual_text_size = 32_000
 
 type Seed = Int where it >= 0
 
@@ -68,43 +65,12 @@ spec fn is_wanted(puzzle: Puzzle, drawn: Design, options: Options) -> Bool {
   settles(puzzle.design, drawn) and pattern.is_as_asked(drawn, options.clues, puzzle.clues)
 }
 
-data Look { is_html: Bool, with_answer: Bool, words: read Wording, sheet: read Sheet }
-
-fn add_page(edit out: Text, workshop: Workshop, look: Look, number: Int, draft: Draft) {
-  puzzle = workshop.finish(draft)
-  heading = "{workshop.design.title}, no. {number} (seed {workshop.request.seed})"
-  if look.is_html {
-    if number == 1 { out.add(html_page.opening(workshop.design.title)) }
-    out.add(html_page.page(look.words, puzzle, heading, look.with_answer))
-  } else {
-    look.sheet.add_page(edit out, puzzle, heading, look.with_answer)
-  }
-}
-
-// Prints the book's pages from number `first` on.
-fn print_pages(workshop: Workshop, look: Look, book: Book, first: Int) {
-  end = book.page_count() + 1
-  per_write = pace.pages_per_write(workshop.design.cell_count())
-  starts = List.filled_by((end - first).ceil_div(per_write), at => first + at * per_write)
-  _ = cores.fold(
-    starts,
-    :in_order,
-    0,
-    start => {
-      var out = ""
-      out.reserve(usual_text_size)
-      for number in start..min(start + per_write, end) {
-        add_page(edit out, workshop, look, number, book.draft(number))
-      }
-
-      out
-    },
-    (edit _, take text) => io.write_stdout(text),
-  )
-}
-
 data Unmeetable { message: Text }
 data Shortfall { message: Text }
+
+fn read_text(file: cli.FileOrDash) -> Text {
+  io.reader_or_stdin(file.path()).read_all().utf8_lossy()
+}
 
 fn check_count(design: Design, wanted: ClueCount) {
   possible = pattern.possible_counts(design)
@@ -116,55 +82,66 @@ fn check_count(design: Design, wanted: ClueCount) {
   }
 }
 
-// The editor's own puzzle is the only one that its design has.
-fn own_ending(workshop: Workshop, clues: Clues, number: Int) -> Ending {
-  if number > 1 { return :failed(:only_repeats) }
-  puzzle = workshop.check_own(clues) catch flaw {
-    fail Shortfall { message: messages.describe_flaw(flaw, workshop.design) }
-  }
-
-  :found(Draft.new(clues, puzzle.solution), 0)
-}
-
-fn run(options: Options) {
-  design = design_file.parse(io.reader_or_stdin(options.design.path()).read_all().utf8_lossy())
-  if options.clues is some(wanted) { check_count(design, wanted) }
-  request = Request {
+fn request_for(options: Options) -> Request {
+  Request {
     seed: options.seed else Random.below(1_000_000_000),
     grade: options.grade,
     clue_count: options.clues,
     max_attempts: options.attempts,
     max_guesses: options.guesses,
   }
+}
 
+// Sets and prints a batch at a time, until the book is full or the run has to stop.
+fn print_new_puzzles(workshop: Workshop, look: Look, edit book: Book) -> Setback? {
+  while not book.is_full() {
+    first_page = book.page_count() + 1
+    count = pace.batch_size(book, workshop.design.cell_count(), cores.count())
+    setback = book.extend(stock.draft(workshop, book.next_source, count, cores.count()))
+    print_pages(workshop, look, book, first_page)
+    if setback is not none { return setback }
+  }
+
+  none
+}
+
+// The editor's own puzzle is the only one that its design has, so a second would be a repeat.
+fn print_own_puzzle(workshop: Workshop, look: Look, edit book: Book, clues: Clues) -> Setback? {
+  puzzle = workshop.check_own(clues) catch flaw {
+    fail Shortfall { message: messages.describe_flaw(flaw, workshop.design) }
+  }
+
+  _ = book.extend([:found(Draft.new(clues, puzzle.solution), 0)])
+  print_pages(workshop, look, book, 1)
+  if book.is_full() { none } else { Setback { number: 2, cause: :only_repeats } }
+}
+
+fn print_stats(book: Book, elapsed: Duration) {
+  puzzles = book.page_count().with_noun("puzzle", "puzzles")
+  io.print_error("{puzzles}, {book.trial_count.with_commas()} trial solves, {elapsed.ms()} ms")
+}
+
+fn run(options: Options) {
+  design = design_file.parse(read_text(options.design))
+  if options.clues is some(wanted) { check_count(design, wanted) }
+  request = request_for(options)
   words = Wording.new(design, is_short: options.short_rules)
   sheet = Sheet.new(design, words)
   look = Look { is_html: options.html, with_answer: not options.no_answers, words, sheet }
+
   start = Clock.monotonic()
   workshop = Workshop.new(design, Geometry.new(design), request)
   var book = Book.new(options.count, options.attempts)
-  own_clues = own_puzzle.clues_in(design, options.clues)
-  while not book.is_full() {
-    first = book.page_count() + 1
-    endings = if own_clues is some(clues) {
-      [own_ending(workshop, clues, first)]
-    } else {
-      count = pace.batch_size(book, design.cell_count(), cores.count())
-      stock.draft(workshop, book.next_source, count, cores.count())
-    }
-
-    setback = book.extend(endings)
-    print_pages(workshop, look, book, first)
-    if setback is some(reason) {
-      fail Shortfall { message: messages.describe_setback(reason, design, request) }
-    }
+  stop = match own_puzzle.clues_in(design, options.clues) {
+    some(clues) => print_own_puzzle(workshop, look, edit book, clues)
+    none => print_new_puzzles(workshop, look, edit book)
   }
 
-  if options.stats {
-    elapsed = Clock.monotonic() - start
-    puzzles = options.count.with_noun("puzzle", "puzzles")
-    io.print_error("{puzzles}, {book.trial_count.with_commas()} trial solves, {elapsed.ms()} ms")
+  if stop is some(setback) {
+    fail Shortfall { message: messages.describe_setback(setback, design, request) }
   }
+
+  if options.stats { print_stats(book, Clock.monotonic() - start) }
 }
 
 fn report(exit_code: u8, message: Str) -> u8 {

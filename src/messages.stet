@@ -3,6 +3,7 @@ import ./book { Setback }
 import ./design { Design }
 import ./own_puzzle { Flaw }
 import ./request { Request }
+import ./setter { Failure }
 
 const no_way = "no way of filling the grid keeps all of the rules"
 
@@ -18,14 +19,20 @@ pub fn describe_flaw(flaw: Flaw, design: Design) -> Text {
 }
 
 pub fn describe_setback(setback: Setback, design: Design, request: Request) -> Text {
-  Setback { number, failure } = setback
+  Setback { number, cause } = setback
+  match cause {
+    :only_repeats => "found no new puzzle for no. {number}. --attempts tries more grids"
+    :failed(failure) => describe_failure(failure, number, design, request)
+  }
+}
+
+pub fn describe_failure(failure: Failure, number: Int, design: Design, request: Request) -> Text {
   match failure {
     :no_solution => no_way
     :out_of_guesses(0) if number == 1 =>
       "found no way to fill the grid, and there may be none. --guesses searches longer"
     :out_of_guesses(_) =>
       "the grid can be filled, but no. {number} ran out of guesses. --guesses searches longer"
-    :only_repeats => "found no new puzzle for no. {number}. --attempts tries more grids"
     :out_of_attempts => {
       is_chosen =
         design.symmetry is not none or design.drawing is not none or request.clue_count is not none

@@ -14,11 +14,7 @@ import ./trials { Trials }
 import ./vector { Lane, LaneSet }
 import ./workshop { Workshop }
 
-pub type Failure =
-  | no_solution
-  | out_of_guesses(filled_count: Size)
-  | out_of_attempts
-  | only_repeats  // A book has left out too many puzzles in a row.
+pub type Failure = no_solution | out_of_guesses(filled_count: Size) | out_of_attempts
 
 pub type Ending = found(Draft, trial_count: Size) | failed(Failure)
 

@@ -1,6 +1,5 @@
 // Runs of several puzzles: what they print, which repeats they leave out, and where they stop.
 import server/scenarios { CommandResult, run_command }
-import /src/book { Setback }
 import /src/design { Design }
 import /src/design_file
 import /src/main {
@@ -87,7 +86,7 @@ fn modeled_run(design: Design, request: Request, count: Int) -> (Text, Text?) {
     if left_out == request.max_attempts { return (pages, no_new_puzzle(number)) }
     source += 1
     puzzle = setter.set(design, request, source) catch failure {
-      return (pages, messages.describe_setback(Setback { number, failure }, design, request))
+      return (pages, messages.describe_failure(failure, number, design, request))
     }
 
     if printed.any(
