@@ -1,5 +1,6 @@
 // Puzzles as a web page to print. Each puzzle and each answer starts a new sheet.
 import markup
+import ./outline { SumOutline }
 import ./picture
 import ./puzzle { Puzzle }
 import ./wording { Wording }
@@ -14,31 +15,33 @@ pub fn opening(title: Str) -> Text {
 }
 
 pub fn page(words: Wording, puzzle: Puzzle, heading: Str, with_answer: Bool) -> Text {
-  var text = question(words, puzzle, heading).into_text() + "\n"
-  if with_answer { text.add("{answer(words, puzzle, heading).text()}\n") }
+  outlines = outline.sum_outlines(puzzle.design)
+  var text = question(words, puzzle, outlines, heading).into_text() + "\n"
+  if with_answer {
+    text.add("{answer(words, puzzle, outlines, heading).text()}\n")
+  }
+
   text
 }
 
-fn question(words: Wording, puzzle: Puzzle, heading: Str) -> Html {
-  outlines = picture.outlines(puzzle.design)
-  var rules = words.rules(puzzle.design.sums, outlines).lines().map(rule => item(rule))
-  if outlines.any(each => not each.is_dashed) { rules.push(item(wording.zigzag)) }
+fn question(words: Wording, puzzle: Puzzle, outlines: [SumOutline], heading: Str) -> Html {
+  rules = words.rules(puzzle.design.sums, outlines).lines().map(rule => item(rule))
   """
     <section>
     <h1>{heading}</h1>
     <p>{wording.summary(puzzle)}</p>
-    {picture.svg(puzzle.design, puzzle.clues, none)}
+    {picture.svg(puzzle.design, outlines, puzzle.clues, none)}
     <ul>{rules}</ul>
     <p>{wording.notation}</p>
     </section>
     """
 }
 
-fn answer(words: Wording, puzzle: Puzzle, heading: Str) -> Html {
+fn answer(words: Wording, puzzle: Puzzle, outlines: [SumOutline], heading: Str) -> Html {
   """
     <section>
     <h1>Answer to {heading}</h1>
-    {picture.svg(puzzle.design, puzzle.clues, puzzle.solution)}
+    {picture.svg(puzzle.design, outlines, puzzle.clues, puzzle.solution)}
     <p>{wording.pencil_marks}</p>
     <ol>{puzzle.steps.map(step => item(words.step(step)))}</ol>
     </section>

@@ -1,12 +1,50 @@
-// The lines that a page draws around groups of cells.
-import ./design { Cell, Design, Region, Sum }
+// Decides which lines a page draws around groups of cells: the walls, and the outlines of sums.
+import ./design { Cell, Design, Region, Rise, Sum }
 
 // One side of a cell. It starts at the top left corner of this row and column, which count from 0,
 // and runs across or down.
 pub data Edge { row: Size, column: Size, is_across: Bool }
 
-// A line around a sum's cells, with its total. It's dashed or else a zigzag.
-pub data SumOutline { sum: Sum, is_dashed: Bool }
+// A line around a sum's cells, with its total.
+pub data SumOutline {
+  sum: Sum,
+  is_dashed: Bool,             // Otherwise it's a zigzag.
+  total_cell: Cell,            // The total is written in its top left corner.
+  crowding_signs: List<Rise>,  // In their usual place, these would hide part of the total.
+}
+
+// An outline would mislead if its sum were in pieces or crossed another. Those are only listed.
+pub fn sum_outlines(design: Design) -> List<SumOutline> {
+  var taken = Set<Cell>(), outlines = List<SumOutline>()
+  for sum in design.sums {
+    if pieces(design, sum.cells).size == 1 and not sum.cells.any(cell => taken.has(cell)) {
+      taken.extend(sum.cells)
+      outlines.push(SumOutline.new(design, sum))
+    }
+  }
+
+  outlines
+}
+
+// Solvers take a dashed outline to forbid repeats, so only a cage has one.
+fn SumOutline.new(design: Design, sum: Sum) -> SumOutline {
+  total_cell = sum.cells.min() else panic("a sum has a cell")
+  SumOutline {
+    sum,
+    is_dashed: design.is_cage(sum.cells),
+    total_cell,
+    crowding_signs: crowding_signs(design, sum.total, total_cell),
+  }
+}
+
+// A total's third digit reaches the middle of its cell's top side, which is a sign's usual place.
+fn crowding_signs(design: Design, total: Int, cell: Cell) -> List<Rise> {
+  if total < 100 { return [] }
+  above = cell - design.columns
+  design.rises.filter(
+    rise => min(rise.low, rise.high) == above and max(rise.low, rise.high) == cell
+  )
+}
 
 // Whether the outline says all that a sum's sentence does. That may be another sum than its own.
 pub fn SumOutline.shows(self, sum: Sum, is_cage: Bool) -> Bool {
@@ -18,7 +56,7 @@ pub fn SumOutline.shows(self, sum: Sum, is_cage: Bool) -> Bool {
 
 // Returns the edge of the grid, and of each region that has walls.
 pub fn walls(design: Design) -> List<Edge> {
-  var edges = Set.of(around(design, all_cells(design)))
+  var edges = Set.of(around(design, design.cells()))
   for region in walled_regions(design) { edges.extend(around(design, region.cells)) }
 
   edges.keys()
@@ -45,14 +83,14 @@ fn misleading_gap(design: Design, walled: [Region]) -> List<Cell>? {
     for cell in region.cells { is_covered[cell] = true }
   }
 
-  pieces(design, all_cells(design).filter(cell => not is_covered[cell])).first_where(gap => {
+  pieces(design, design.cells().filter(cell => not is_covered[cell])).first_where(gap => {
     1 < gap.size <= design.top_digit
       and not design.regions.any(region => gap.all(cell => region.cells.has(cell)))
   })
 }
 
 // Splits the cells into groups that are joined by their sides.
-pub fn pieces(design: Design, cells: [Cell]) -> List<List<Cell>> {
+fn pieces(design: Design, cells: [Cell]) -> List<List<Cell>> {
   var left = Set.of(cells), found = List<List<Cell>>()
   for first in cells {
     if not left.swap_remove(first) { continue }
@@ -76,8 +114,6 @@ fn neighbors(design: Design, cell: Cell) -> List<Cell> {
     .filter_map(offset => Cell.of(cell + offset))
     .filter(other => other < design.cell_count() and design.are_neighbors(cell, other))
 }
-
-fn all_cells(design: Design) -> List<Cell> { List.filled_by(design.cell_count(), cell => cell) }
 
 // An edge that two of the cells share is inside the group. The outline is the rest.
 fn around(design: Design, cells: [Cell]) -> List<Edge> {

@@ -1,6 +1,6 @@
 // A grid as an SVG picture.
 import markup
-import ./design { Cell, Clues, Design, Rise, Sum }
+import ./design { Cell, Clues, Design, Rise }
 import ./digits { Digit }
 import ./outline { SumOutline }
 
@@ -27,15 +27,15 @@ const tints = [
 data Point { x: Int, y: Int }
 
 // With a solution, the digits that aren't clues are drawn in a lighter hand.
-pub fn svg(design: Design, clues: Clues, solution: [Digit]?) -> Html {
+pub fn svg(design: Design, outlines: [SumOutline], clues: Clues, solution: [Digit]?) -> Html {
   var parts = shading(design) + [lines(design)] + labels(design)
-  var crowded = List<Cell>()
-  for each in outlines(design) {
-    parts.push(sum_outline(design, each))
-    if is_crowded(design, each.sum) { crowded.push(total_cell(each.sum)) }
+  for each in outlines { parts.push(sum_outline(design, each)) }
+
+  crowding = outlines.flat_map(each => copy each.crowding_signs)
+  for rise in design.rises {
+    parts.push(rise_sign(design, rise, is_moved: crowding.has(rise)))
   }
 
-  for rise in design.rises { parts.push(rise_sign(design, rise, crowded)) }
   for cell, clue in clues {
     if clue is some(digit) {
       parts.push(digit_in(design, cell, digit, "#000", "bold"))
@@ -120,40 +120,8 @@ fn lines(design: Design) -> Html {
   "<path d='{thin}' fill='none' stroke='#aaa'/><path d='{thick}' fill='none' stroke='#000' stroke-width='3' stroke-linecap='square'/>"
 }
 
-// An outline would mislead if its sum were in pieces or crossed another. Those are only listed.
-fn drawable_sums(design: Design) -> List<Sum> {
-  var taken = Set<Cell>(), sums = List<Sum>()
-  for sum in design.sums {
-    if outline.pieces(design, sum.cells).size == 1 and not sum.cells.any(cell => taken.has(cell)) {
-      taken.extend(sum.cells)
-      sums.push(sum)
-    }
-  }
-
-  sums
-}
-
-// Solvers take a dashed outline to forbid repeats, so only a cage has one. Other sums get a zigzag.
-pub fn outlines(design: Design) -> List<SumOutline> {
-  drawable_sums(design).map(sum => SumOutline { sum, is_dashed: design.is_cage(sum.cells) })
-}
-
-// A total is written in the top left corner of this cell.
-fn total_cell(sum: Sum) -> Cell { sum.cells.min() else panic("a sum has a cell") }
-
-// A total's third digit reaches the middle of its cell's top side, which is a sign's usual place.
-fn is_crowded(design: Design, sum: Sum) -> Bool {
-  if sum.total < 100 { return false }
-  cell = total_cell(sum)
-  design.rises.any(rise => is_on_top_side(design, rise, cell))
-}
-
-fn is_on_top_side(design: Design, rise: Rise, cell: Cell) -> Bool {
-  max(rise.low, rise.high) == cell and min(rise.low, rise.high) == cell - design.columns
-}
-
 fn sum_outline(design: Design, drawn: SumOutline) -> Html {
-  SumOutline { sum, is_dashed } = drawn
+  SumOutline { sum, is_dashed, total_cell, crowding_signs } = drawn
   centers = Set.of(sum.cells.map(cell => center(design, cell)))
   var path = ""
   for at in centers {
@@ -171,7 +139,7 @@ fn sum_outline(design: Design, drawn: SumOutline) -> Html {
     }
   }
 
-  first = center(design, total_cell(sum))
+  first = center(design, total_cell)
   (x, y) = (first.x - side / 2 + 2, first.y - side / 2 + 2)
   line: Html = if is_dashed {
     """
@@ -182,7 +150,7 @@ fn sum_outline(design: Design, drawn: SumOutline) -> Html {
   }
 
   usual_width = total_digit_width * "{sum.total}".size
-  width = if is_crowded(design, sum) { min(usual_width, crowded_width) } else { usual_width }
+  width = if crowding_signs.is_empty() { usual_width } else { min(usual_width, crowded_width) }
   """
     {line}
     <rect x="{x}" y="{y}" width="{width + 2}" height="12" fill="#fff"/>
@@ -214,12 +182,11 @@ fn Point.moved(self, dx: Int, dy: Int, distance: Int) -> Point {
   Point { x: @x + dx * distance, y: @y + dy * distance }
 }
 
-// The sign sits on the edge between the two cells, and points at the smaller digit. It makes way
-// for the totals in the crowded cells.
-fn rise_sign(design: Design, rise: Rise, crowded: [Cell]) -> Html {
+// The sign sits on the edge between the two cells, and points at the smaller digit.
+fn rise_sign(design: Design, rise: Rise, is_moved: Bool) -> Html {
   (low, high) = (center(design, rise.low), center(design, rise.high))
   (dx, dy) = ((high.x - low.x).sign(), (high.y - low.y).sign())
-  shift = if crowded.any(cell => is_on_top_side(design, rise, cell)) { sign_shift } else { 0 }
+  shift = if is_moved { sign_shift } else { 0 }
   middle = low.moved(dx, dy, side / 2).moved(1, 0, shift)
   (tip, mouth) = (middle.moved(dx, dy, -4), middle.moved(dx, dy, 4))
   (left, right) = (mouth.moved(dy, dx, 6), mouth.moved(dy, dx, -6))

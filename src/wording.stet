@@ -7,13 +7,14 @@ import ./step { Change, Link, Reason, Step }
 
 pub const notation = "A name such as r2c5 means row 2, column 5."
 
-pub const zigzag = "A digit may repeat inside a zigzag outline, unless another rule forbids that."
-
 pub const pencil_marks = "Pencil in each digit that a cell's regions allow. Whenever you place a digit, rub it out of the cells that share a region with it."
 
 const dashed_key = "The digits inside a dashed outline add up to its small number, with no repeats."
 const zigzag_key = "The digits inside a zigzag outline add up to its small number."
 const sign_key = "Each sign between two cells points at the smaller digit."
+
+const may_repeat_note =
+  "A digit may repeat inside a zigzag outline, unless another rule forbids that."
 
 // The words that all of a design's puzzles share. A drawing can't show every design clearly, so the
 // sentences state all of the rules, each on a line of its own. Short rules have a key to the
@@ -61,15 +62,18 @@ pub fn Wording.add_rules(self, edit out: Text, sums: [Sum], outlines: [SumOutlin
   }
 
   if not @is_short { out.add(@rise_rules) }
+  if has_zigzag(outlines) { out.add("{may_repeat_note}\n") }
 }
 
 fn Wording.add_key(self, edit out: Text, outlines: [SumOutline]) {
   if outlines.any(each => each.is_dashed) { out.add("{dashed_key}\n") }
-  if outlines.any(each => not each.is_dashed) { out.add("{zigzag_key}\n") }
+  if has_zigzag(outlines) { out.add("{zigzag_key}\n") }
 
   // Text and HTML both have a sign for every rise.
   if not @rise_rules.is_empty() { out.add("{sign_key}\n") }
 }
+
+fn has_zigzag(outlines: [SumOutline]) -> Bool { outlines.any(each => not each.is_dashed) }
 
 pub fn Wording.rules(self, sums: [Sum], outlines: [SumOutline]) -> Text {
   var out = ""

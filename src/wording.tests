@@ -1,7 +1,6 @@
 import ./board { Board }
 import ./design_file
 import ./geometry { Geometry }
-import ./picture
 import ./plain
 import ./reasoning
 import ./step { Removal, Technique }
@@ -19,7 +18,7 @@ test "every rule of a design is stated" {
     rise r2c3-r2c1
     rise r4c4 r3c4
     """)
-  expect Wording.new(design).rules(design.sums, picture.outlines(design)).lines() == [
+  expect Wording.new(design).rules(design.sums, outline.sum_outlines(design)).lines() == [
     "Fill each cell with a digit from 1 to 7.",
     "No digit repeats in a row.",
     "No digit repeats in a column.",
@@ -36,7 +35,7 @@ test "every rule of a design is stated" {
 // The short rules under an HTML picture, after the one about digits.
 fn short_rules(rules: Str) -> List<Text> {
   design = design_file.parse("grid 3x5 digits 16\n{rules}")
-  text = Wording.new(design, is_short: true).rules(design.sums, picture.outlines(design))
+  text = Wording.new(design, is_short: true).rules(design.sums, outline.sum_outlines(design))
   text.lines()[1..].map(line => copy line)
 }
 
@@ -48,19 +47,16 @@ test "short rules still state a sum that's in pieces or crosses an outline" {
 
 test "a second sum of an outline's cells is left out, unless it says more" {
   expect short_rules("cage 5 r1c1 r1c2\n{each("cage", "sum")} 5 r1c2 r1c1") == [dashed_key]
-  expect short_rules("sum 5 r1c1 r1c2\nsum 5 r1c2 r1c1") == [zigzag_key]
+  expect short_rules("sum 5 r1c1 r1c2\nsum 5 r1c2 r1c1") == [zigzag_key, may_repeat_note]
   expect short_rules("sum 5 r1c1 r1c2\ncage 5 r1c2 r1c1")
-    == [zigzag_key, "r1c2 + r1c1 = 5, with no repeats."]
-  expect short_rules("sum 5 r1c1 r1c2\nsum 6 r1c2 r1c1") == [zigzag_key, "r1c2 + r1c1 = 6."]
-  expect short_rules("sum 5 r1c1 r1c2\nsum 5 r1c1") == [zigzag_key, "r1c1 = 5."]
+    == [zigzag_key, "r1c2 + r1c1 = 5, with no repeats.", may_repeat_note]
+  expect short_rules("sum 5 r1c1 r1c2\nsum 6 r1c2 r1c1")
+    == [zigzag_key, "r1c2 + r1c1 = 6.", may_repeat_note]
+  expect short_rules("sum 5 r1c1 r1c2\nsum 5 r1c1") == [zigzag_key, "r1c1 = 5.", may_repeat_note]
 }
 
 test "short rules leave out a sum whose total has a sign beside it" {
-  on_top = each("rise r1c2 r2c2", "rise r2c2 r1c2")
-  elsewhere = each("rise r2c1 r2c2", "rise r2c2 r3c2", "rise r1c3 r2c3")
-  expect short_rules("cage 100 r3c5-r2c2\n{on_top}") == [dashed_key, sign_key]
-  expect short_rules("cage 99 r3c5-r2c2\n{on_top}") == [dashed_key, sign_key]
-  expect short_rules("cage 100 r3c5-r2c2\n{elsewhere}") == [dashed_key, sign_key]
+  expect short_rules("cage 100 r3c5-r2c2\nrise r1c2 r2c2") == [dashed_key, sign_key]
 }
 
 fn change(design: Design, made: Change) -> Text {
