@@ -1,6 +1,8 @@
 // The sets of different digits, by their size and then by their total.
 import ./design { Design }
-import ./digits { Digit, DigitSet, adding_a_digit, at_most, digit_total, has, only }
+import ./digits {
+  Digit, DigitSet, adding_a_digit, at_most, digit_total, has, only, past_last_digit,
+}
 
 pub type Combinations = List<List<List<DigitSet>>>
 
@@ -32,26 +34,28 @@ pub fn all_combinations(design: Design) -> Combinations {
   var all: Combinations =
     List.filled_by(min(largest, top) + 1, size => List.filled(size * top + 1, List<DigitSet>()))
   add_combinations(edit all, 0, 0, top)
-  prove every set: DigitSet { grows_from(set, 0, 17) }
+  prove every set: DigitSet { grows_from(set, 0, past_last_digit) }
   all
 }
 
 // Adds the set, and each that's made from it by adding higher digits.
 fn add_combinations(edit all: Combinations, set: DigitSet, total: Size, top: Digit) {
   proved require total == digit_total(set), set.bit_width() <= top
-  claim adds(all, old all, set, 17, top)
+  claim adds(all, old all, set, past_last_digit, top)
 
   all[set.count_ones()][total].push(set)
   prove every other: DigitSet {
-    if other.count_ones() <= set.count_ones() { grows_from(other, set, 17) == (other == set) }
+    if other.count_ones() <= set.count_ones() {
+      grows_from(other, set, past_last_digit) == (other == set)
+    }
   } by {
-    growth_ends(other, set, 17)
+    growth_ends(other, set, past_last_digit)
   }
 
   if set.count_ones() + 1 == all.size { return }
   prove every other: DigitSet {
     if other.bit_width() <= top {
-      grows_from(other, set, 17) == grows_from(other, set, top + 1)
+      grows_from(other, set, past_last_digit) == grows_from(other, set, top + 1)
     }
   }
 
@@ -62,7 +66,7 @@ fn add_combinations(edit all: Combinations, set: DigitSet, total: Size, top: Dig
     prove not has(set, digit) and (set | only(digit)).bit_width() == digit by bits
     prove every other: DigitSet {
       grows_from(other, set, digit + 1)
-        == (grows_from(other, set, digit) or grows_from(other, set | only(digit), 17))
+        == (grows_from(other, set, digit) or grows_from(other, set | only(digit), past_last_digit))
     } by {
       growth_goes_on(other, set, digit)
     }
@@ -104,11 +108,17 @@ proof fn growth_begins(set: DigitSet, start: DigitSet) {
 proof fn growth_goes_on(set: DigitSet, start: DigitSet, digit: Digit) {
   require start.bit_width() < digit
   claim grows_from(set, start, digit + 1)
-    == (grows_from(set, start, digit) or grows_from(set, start | only(digit), 17))
+    == (grows_from(set, start, digit) or grows_from(set, start | only(digit), past_last_digit))
 }
 
 proof fn growth_ends(set: DigitSet, start: DigitSet, limit: Int) {
-  claim if set.bit_width() < limit { grows_from(set, start, limit) == grows_from(set, start, 17) }
-  claim if set.count_ones() <= start.count_ones() { grows_from(set, start, 17) == (set == start) }
-  claim grows_from(set, 0, 17)
+  claim if set.bit_width() < limit {
+    grows_from(set, start, limit) == grows_from(set, start, past_last_digit)
+  }
+
+  claim if set.count_ones() <= start.count_ones() {
+    grows_from(set, start, past_last_digit) == (set == start)
+  }
+
+  claim grows_from(set, 0, past_last_digit)
 }

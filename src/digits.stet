@@ -2,6 +2,7 @@
 part digit_lemmas
 
 pub const max_digit = 16
+pub const past_last_digit = max_digit + 1
 
 pub type Digit = Int where 1 <= it <= max_digit
 pub type DigitSet = u16
@@ -90,13 +91,6 @@ pub inline fn for_each(set: DigitSet, handle: fn(Digit)) {
     handle(lowest(rest))
     rest &= rest - 1
   }
-}
-
-// Returns the set's digits in rising order.
-pub fn list(set: DigitSet) -> List<Digit> {
-  var members = List<Digit>()
-  for_each(set, digit => members.push(digit))
-  members
 }
 
 // Returns the items whose positions have their bit set.

@@ -1,5 +1,12 @@
 import ./plain { combinations }
 
+// Returns the set's digits in rising order. Other modules' tests use this too.
+pub fn list(set: DigitSet) -> List<Digit> {
+  var members = List<Digit>()
+  for_each(set, digit => members.push(digit))
+  members
+}
+
 expect list(between(3, 5)) == [3, 4, 5]
 expect list(between(-4, 1)) == [1] and list(between(16, 99)) == [16] and between(5, 4) == 0
 expect combinations(at_most(9), 3, 8).map(set => list(set)) == [[1, 2, 5], [1, 3, 4]]

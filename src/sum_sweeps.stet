@@ -55,12 +55,7 @@ inline fn Boards.keep_combinations(edit self, sum: Size, cells: [u16], edit held
   }
 
   for sets in @combinations[sum] {
-    var fitting = vector.of(k => if sets[k] & ~present[k] == 0 { sets[k] } else { 0 })
-    for mask in held {
-      fitting = vector.of(k => if fitting[k] & mask[k] != 0 { fitting[k] } else { 0 })
-    }
-
-    usable = union(usable, fitting)
+    usable = union(usable, vector.fitting_sets(sets, present, held))
   }
 
   for cell in cells {

@@ -3,7 +3,7 @@
 import cpu/simd512
 import /src/board { Board, seen_cells_have_regions }
 import /src/design { Cell, held }
-import /src/digits { Digit, DigitSet, at_most, highest, is_set, lowest, only }
+import /src/digits { Digit, DigitSet, at_most, highest, is_set, lowest, only, past_last_digit }
 import /src/step { Deduction }
 import /src/vector {
   LaneSet, Vector, common, first_lane, has_lane, union, width, without_first_lane,
@@ -92,7 +92,7 @@ inline fn lanes_with_two(masks: [DigitSet]) -> LaneSet {
 spec fn are_pairs(board: Board, block: Int, pairs: Vector) -> Bool {
   every k in 0..width {
     every at in 0..16 {
-      is_set(pairs[k], at) == (marks_below(board, block * width + k, at, 17) == 2)
+      is_set(pairs[k], at) == (marks_below(board, block * width + k, at, past_last_digit) == 2)
     }
   }
 }
@@ -240,7 +240,7 @@ inline fn paired_in(board: Board, pivot: Cell, digit: Digit, block: Size, pairs:
     }
   } by {
     prove at < 16
-    prove marks_below(board, block * width + k, at, 17) == 2
+    prove marks_below(board, block * width + k, at, past_last_digit) == 2
     prove is_set(pairs[k], at) and is_set(seen[k], at) and is_set(places[k], at)
   }
 
@@ -250,7 +250,7 @@ inline fn paired_in(board: Board, pivot: Cell, digit: Digit, block: Size, pairs:
 // Returns the digits that are marked at these positions of each of the block's regions.
 inline fn digits_at(board: Board, block: Size, positions: Vector) -> Vector {
   proved require block < board.geometry.layout.blocks
-  claim has_digits(board, block, positions, result, 17)
+  claim has_digits(board, block, positions, result, past_last_digit)
 
   var found = vector.all(0)
   for digit in 1..board.design.top_digit + 1 {
@@ -430,8 +430,8 @@ spec fn has_paired_digit(board: Board, pivot: Cell) -> Bool {
 spec fn counts_marks(board: Board, region: Int, at: Int) -> Bool {
   marks_below(board, region, at, 1) == 0
     and marks_below(board, region, at, board.design.top_digit + 1)
-      == marks_below(board, region, at, 17)
-    and every digit in 1..17 {
+      == marks_below(board, region, at, past_last_digit)
+    and every digit in 1..past_last_digit {
       marks_below(board, region, at, digit + 1)
         == marks_below(board, region, at, digit) + Int(is_set(board.row(digit, region), at))
     }
@@ -449,7 +449,7 @@ proof fn marks_add_up(board: Board, region: Int, at: Int) {
 }
 
 proof fn bits_add_up(mask: u16) {
-  claim every digit in 1..17 {
+  claim every digit in 1..past_last_digit {
     (mask & at_most(digit)).count_ones()
       == (mask & at_most(digit - 1)).count_ones() + Int(is_set(mask, digit - 1))
   } by bits
