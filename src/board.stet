@@ -554,8 +554,6 @@ proof fn witness_in_region(
 
   spec found = near_a & near_b & board.row(digit, region)
   claim (found != 0) == board.is_witnessed_in(region, a, b, digit)
-
-  digits.lowest_bit(found)
 }
 
 pub proof fn seen_cells_have_regions(board: Board, from: Int) {

@@ -45,7 +45,9 @@ pub proof fn same_puzzle_same_draft(
 
   claim a == b
 
-  // The second's answer solves the first, which has no other.
+  // The second's answer solves the first.
   prove solves_clues(first.design, first.clues, second.solution)
+
+  // The first has no other answer.
   prove first.solution == second.solution
 }

@@ -279,7 +279,6 @@ pub fn sum_arrangements(board: Board) -> Deduction? {
   claim (result is not none) == has_arrangements(board)
   claim if result is some(found) { is_sound(board, found.change) }
 
-  proof rules_hold(board)
   var rest = Sum { cells: [], total: 0 }
   for sum in board.design.sums {
     find_unfilled(board, sum, edit rest)

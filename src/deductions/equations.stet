@@ -106,11 +106,11 @@ pub proof fn solutions_are_in_range(board: Board, sum: Sum, at: Int) {
     }
 
     sum_without(sum.cells, at, cell => held(filled, cell))
+    sum_without(sum.cells, at, cell => least_in(board, cell))
+    sum_without(sum.cells, at, cell => most_in(board, cell))
 
     // The other cells come to no less than their least, and no more than their most.
-    sum_without(sum.cells, at, cell => least_in(board, cell))
     sum_le(others, cell => least_in(board, cell), cell => held(filled, cell))
-    sum_without(sum.cells, at, cell => most_in(board, cell))
     sum_le(others, cell => held(filled, cell), cell => most_in(board, cell))
   }
 }

@@ -97,13 +97,7 @@ inline fn marks_elsewhere(board: Board, cells: [Cell], cell: Cell) -> DigitSet {
   }
 
   var elsewhere: DigitSet = 0
-  for done, other in cells {
-    invariant every each in cells[..done] {
-      every at in 0..16 {
-        if each != cell and board.marked(each, at + 1) { is_set(elsewhere, at) }
-      }
-    }
-
+  for other in cells {
     marks = board.marks[other] & (u16(other == cell) -% 1)
     elsewhere |= marks
   }

@@ -71,7 +71,6 @@ pub simd fn locked_digit(board: Board) -> Deduction? {
   proof {
     digit_has_a_place(board, region, places[0], digit)
 
-    prove is_among(board, places, digit)
     seen_digits_go(board, places, only(digit), removals)
   }
 
