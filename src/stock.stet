@@ -23,8 +23,9 @@ fn Queue.hand_out(edit self, core: Size, held_count: Size) -> Int? {
 // After a failure, the later puzzles aren't wanted.
 fn Queue.stop_after(edit self, failed: Int) { @end_number = min(@end_number, failed + 1) }
 
-// Returns the first number that isn't wanted.
-fn Queue.end(self) -> Int { @end_number }
+// Returns the first number that isn't wanted. It changes nothing, but the lock that a method takes
+// to edit is quicker here than the one that it takes to read.
+fn Queue.end(edit self) -> Int { @end_number }
 
 // Returns the endings of `count` puzzles from `first` on, or as far as the first that fails.
 pub fn draft(workshop: Workshop, first: Int, count: Size, max_cores: Int) -> List<Ending> {
