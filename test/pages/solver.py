@@ -50,6 +50,10 @@ class Rules:
         differ = lambda cells: any(set(cells) <= set(region) for region in self.regions)
         return [(cells, total, differ(cells)) for cells, total in sums]
 
+    def options(self, clues):
+        """The digits that each cell may start with, given a digit or a dot for each."""
+        return {at: frozenset(range(1, self.top + 1) if clue == "." else [int(clue)]) for at, clue in clues.items()}
+
     def narrow(self, options):
         for region in self.regions:
             for cell in region:
