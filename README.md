@@ -1,36 +1,110 @@
 # setter
 
-Sets number-placement puzzles that have one solution and need no guessing. You describe a grid. It
-fills the grid, removes clues one by one, and prints each puzzle with its grade, its answer and a
-worked explanation.
+This command sets number-placement puzzles, such as sudoku, killer and jigsaw, for an editor who wants to
+print them. Every puzzle has exactly one solution, and can be solved without guessing.
+
+You write a *design*, which is a grid and its rules. The setter fills the grid, and removes clues one by one.
+It then prints the puzzle with its grade, its answer and a worked explanation. It can also check and grade a
+puzzle that you made yourself.
+
+## A first puzzle
+
+Build the program:
 
     stet build -o setter
-    ./setter designs/classic.txt
-    ./setter designs/symmetric.txt --grade easy --clues 36
+
+Save this design as warm-up.txt:
+
+    grid 4x4 digits 4
+    title Warm-up
+    rows
+    columns
+    boxes 2x2
+    rise r1c1-r1c3
+    sum 5 r3c1 r4c1
+
+Ask for an easy puzzle with nine clues:
+
+    ./setter warm-up.txt --seed 3 --grade easy --clues 9
+
+It prints this page:
+
+    Warm-up, no. 1 (seed 3)
+    Grade: easy. Hardest deduction: rest of a sum. 9 clues.
+
+         1   2   3   4
+       +-------+-------+
+     1 | 1 < 2 < 3   4 |
+       |       |       |
+     2 | .   . | 1   2 |
+       +-------+-------+
+     3 | 2   1 | .   3 |
+       |       |       |
+     4 | .   . | .   . |
+       +-------+-------+
+
+    Fill each cell with a digit from 1 to 4.
+    No digit repeats in a row.
+    No digit repeats in a column.
+    No digit repeats in a box, which is 2 high and 2 wide.
+    r3c1 + r4c1 = 5.
+    r1c1 < r1c2 < r1c3.
+    A name such as r2c5 means row 2, column 5.
+
+    Answer
+
+         1   2   3   4
+       +-------+-------+
+     1 | 1 < 2 < 3   4 |
+       |       |       |
+     2 | 4   3 | 1   2 |
+       +-------+-------+
+     3 | 2   1 | 4   3 |
+       |       |       |
+     4 | 3   4 | 2   1 |
+       +-------+-------+
+
+    Pencil in each digit that a cell's regions allow. Whenever you place a digit, rub it out of the cells that share a region with it.
+    1. Last cell. Just one cell of row 3 is empty, so r3c3 is 4.
+    2. Last cell. Just one cell of column 3 is empty, so r4c3 is 2.
+    3. Last cell. Just one cell of column 4 is empty, so r4c4 is 1.
+    4. Rest of a sum. r3c1 + r4c1 = 5, with 2 filled in, so r4c1 is 3.
+    5. Last cell. Just one cell of row 4 is empty, so r4c2 is 4.
+    6. Last cell. Just one cell of column 1 is empty, so r2c1 is 4.
+    7. Last cell. Just one cell of row 2 is empty, so r2c2 is 3.
+
+## Setting puzzles to print
+
+The folder designs/ has some samples. These commands make ten hard killers, with and without their answers,
+as web pages to print from a browser:
+
     ./setter designs/killer.txt --grade hard --count 10 --seed 7 --html --short-rules > answers.html
     ./setter designs/killer.txt --grade hard --count 10 --seed 7 --html --short-rules --no-answers > puzzles.html
 
-The HTML is for printing from a browser. The same design, seed and options give the same puzzles, and
-each page shows its seed. `--help` lists the other options. If it can't set a puzzle, it prints
-all of the earlier ones, says why it stopped and exits with 1. It exits with 2 for a mistake in the
-design or the command line, or if it can't read or write.
+`--help` lists all of the options.
 
-A run leaves out each puzzle that has the same clues and totals as an earlier one. A turned, mirrored or
-relabeled puzzle counts as new. `--count` and the pages' numbers count only those that are printed. Once
-as many in a row have been left out as `--attempts` says, the run stops with 1.
-
-With one seed, each grade has its own answers. But a run with no `--grade` can share answers with
+**Seeds.** The same design, seed and options give the same puzzles. Each page shows its seed, even if you
+gave none. With one seed, each grade has its own answers. But a run with no `--grade` can share answers with
 `--grade expert`, and so can runs that differ only in `--clues`. Use another seed to avoid that.
 
-In HTML a cage has a dashed outline, and a sum whose digits may repeat has a zigzag one.
+**Repeats.** A run leaves out each puzzle that has the same clues and totals as an earlier one. A turned,
+mirrored or relabeled puzzle counts as new. `--count` and the pages' numbers count only those that are printed.
+Once as many in a row have been left out as `--attempts` says, the run stops.
 
-`--short-rules` gives a key to the picture's outlines and signs, in place of the sentences that only
-repeat them. A sum that the picture doesn't show keeps its sentence, after the key. Text draws no sums,
-so only its rises are shortened. HTML doesn't outline a sum that's in pieces or crosses an earlier outline.
-Sums with given totals are outlined first, and then those with `?`, each in the design's order.
+**Stopping.** If a run can't set a puzzle, or finds only repeats, it prints all of the earlier ones, says why it
+stopped and exits with 1. It exits with 2 for a mistake in the design or the command line, or if it can't read
+or write.
 
-The largest grids are shrunk to fit the sheet, so their totals are tiny. With `--short-rules`, those
-totals are nowhere else on the puzzle's sheet.
+**Outlines.** In HTML a cage has a dashed outline, and a sum whose digits may repeat has a zigzag one. A sum
+that's in pieces or crosses an earlier outline has none. Sums with given totals are outlined first, and then
+those with `?`, each in the design's order. Text draws no sums.
+
+**Short rules.** `--short-rules` gives a key to the picture's outlines and signs, in place of the sentences that
+only repeat them. A sum that the picture doesn't show keeps its sentence, after the key. So in text, only the
+rises are shortened.
+
+**Large grids.** The largest grids are shrunk to fit the sheet, so their totals are tiny. With `--short-rules`,
+those totals are nowhere else on the puzzle's sheet.
 
 ## Writing a design
 
@@ -62,7 +136,7 @@ totals are nowhere else on the puzzle's sheet.
 | `symmetry half-turn` | The clues are symmetric. Also `quarter-turn`, on a square grid, or `mirror`, left to right |
 | `clues` | A drawing of the clues follows |
 
-`r2c5` is row 2, column 5, and `r1c1-r2c3` is the block with those corners. designs/ has more samples.
+`r2c5` is row 2, column 5, and `r1c1-r2c3` is the block with those corners.
 A line that starts with `#` is a comment, so a row of a drawing can't start with that. Nor can it start
 with a rule's first word, other than `symmetry` or `clues`. Save the file as UTF-8.
 
@@ -126,8 +200,8 @@ A *full* region has as many cells as there are digits. Two cells *see* each othe
 
 ## Speed
 
-Measured on four cores with AVX-512. With only AVX2 it takes about 1.4 times as long. A trial is one
-attempt to remove a clue, together with its partners.
+These speeds were measured on four cores with AVX-512. With only AVX2, a run takes about 1.4 times as long.
+A trial is one attempt to remove a clue, together with its partners.
 
 | Design | Puzzles a second | Trials a second |
 |-|-:|-:|
@@ -144,9 +218,10 @@ A 32x32 killer can take minutes.
 or less.
 
 A run that stops at some puzzle takes about as long as one whose count ends there, and seldom more than
-twice as long. The exception is a stop for `--guesses` within the first few grids, which can take as long
-as setting 32 puzzles on one core. So that it can stop soon, a run's first batch has no more puzzles
-than `--attempts` says, or one for each core. So a small `--attempts` slows the start of a large count.
+twice as long. There are two limits to know about:
+- A stop for `--guesses` within the first few grids can take as long as setting 32 puzzles on one core.
+- A small `--attempts` slows the start of a large count. So that it can stop soon, a run's first batch has no
+  more puzzles than `--attempts` says, or one for each core.
 
 To find repeats, a run keeps every puzzle that it has printed. Each takes a byte for each cell and about
 60 more, so a million of 9x9 need about 150 MB. Repeats take as long to set as other puzzles, which slows
@@ -159,8 +234,19 @@ If sums overlap, it searches in every trial, except for `--grade easy` and `--gr
 
 ## What's proved, checked and tested
 
-**Proved** of every puzzle that's printed. The claims are in src/puzzle.stet, src/book.stet and at the top
-of src/main.stet.
+A rule that's *proved* holds for every input. One that's *checked* is tested by the program on each puzzle, and a
+failed check would stop it. The rest is *only tested*, on samples and on random designs. To run the proofs and
+the tests:
+
+    stet prove --thorough
+    stet test --thorough --scripts
+
+The proofs and the checks start once the design and the command line have been read, and stop before the
+page is worded, drawn and printed. They don't say that a puzzle is ever found, or that the program never
+crashes.
+
+### Proved of every printed puzzle
+
 - It has no solution but its answer. The proof rests on the deductions and on the first two checks below,
   and not on the fast solver.
 - No step removes a correct digit, or places a wrong one.
@@ -171,15 +257,14 @@ of src/main.stet.
   are unchanged.
 - No other puzzle that the run keeps for printing has the same clues and totals.
 
-The proofs and the checks start once the design and the command line have been read, and stop before the
-page is worded, drawn and printed. They don't say that a puzzle is ever found, or that the program never
-crashes.
+The claims are in src/puzzle.stet, src/book.stet and at the top of src/main.stet.
 
-**Checked on every puzzle before it's printed.** A failed check would stop the program.
-- The answer keeps every region, sum and rise, and agrees with every clue.
-- The steps agree with the answer, and fill every empty cell.
-- It has the design's symmetry, its drawn clues and empty cells, and the number of clues in `--clues`.
-- With `--grade`, the puzzle has that grade.
+### Checked on every printed puzzle
+
+1. The answer keeps every region, sum and rise, and agrees with every clue.
+2. The steps agree with the answer, and fill every empty cell.
+3. It has the design's symmetry, its drawn clues and empty cells, and the number of clues in `--clues`.
+4. With `--grade`, the puzzle has that grade.
 
 It's proved that no puzzle reaches a page without passing the first three. That your `--grade` reaches
 the last check is only tested.
@@ -187,41 +272,60 @@ the last check is only tested.
 The design is checked once as well: no region or sum repeats a cell or leaves the grid, and no region has
 more cells than there are digits.
 
-**Your own puzzle** has all of the above if it's printed. If it's refused, this is what backs the message.
-The claims are in src/own_puzzle.stet. That the clues you drew are the ones judged there is only tested.
-- *No way of filling the grid* is only tested, though it's proved that the deductions lose no solution.
-- *More than one solution* is checked each time. A solution with each of the two digits has to keep every
-  rule and clue.
-- *One solution, but needs a guess* is checked in part: that solution has to keep every rule and clue. That
-  there's no second one, and that the deductions can't finish, is only tested.
-- *Medium, not hard* and the like are proved: the deductions finish the puzzle, and that's its grade.
+### What you're told about your own puzzle
 
-**Only tested**
-- That a step's conclusion is one that its named deduction gives, and that the reason it states is the
-  right one. The tests compare each deduction with a separate model and with a plain version, on
-  random designs.
-- Filling a grid and choosing which clues to remove, and that a seed gives the same puzzles on any number
-  of cores. Plain versions of the solver, the deductions, the setter and the text page are kept in
-  the plain_*.tests files, and are compared with the fast code on the samples and on random designs.
-  test/load.sh has checksums of the samples' pages.
-- That two grades don't share a seed's answers. It's tried on the classic sample with 16 seeds.
-- The rest of what you're told about your own puzzle. What's said of random puzzles is compared with the
-  plain solvers, and with the one in test/printed.py. Random runs with `--clues 0` are compared with a
-  drawing of dots.
-- That a count is refused just when no choice of cells meets it, and that the setter removes what it may.
-  The plain setter is compared with the fast one on random symmetries, drawings and counts.
-- That a run prints each puzzle that it keeps just once, leaves out nothing but repeats, stops when it
-  should, and first prints just what a smaller count would. Random runs are compared with a model, and
-  with each smaller count. test/stop.py compares the time of runs that stop with that of the count that ends
-  there. slow/giant_stops.py does so for giants, and is run by hand.
-- Reading a design and a count, and the wording and drawing of pages. test/printed.py solves HTML pages again from
-  their pictures and sentences alone. It checks that the walls, tints, outlines and signs agree with the
-  sentences, that only a sum with no repeats is dashed, and that the text page has the same clues, rules,
-  answer and steps. It tries the samples at every grade, grids of 16 digits only at easy, and 100 random
-  designs, whose pages have to state just the rules that were written. On 100 random drawings, it checks
-  that no gap or color passes for a region. In every picture, it checks that no tint lies on another, and
-  that no sign covers a number. It works out that grids of each proportion fit on a sheet. It reads the
-  page's markup, and no test shows it in a browser.
-- That `--short-rules` loses no rule and changes nothing else. For each of those pages, test/printed.py
-  checks that the picture, the key and the remaining sentences give just the rules of the full page, and
-  that no sum or rise is both shown and stated. Random runs are compared with and without it.
+If it's printed, all of the above holds for it. If it's refused, this is what backs the message:
+
+| Message | What backs it |
+|-|-|
+| No way of filling the grid | It's only tested, though it's proved that the deductions lose no solution. |
+| More than one solution | It's checked. A solution with each of the two digits has to keep every rule and clue. |
+| One solution, but needs a guess | It's checked that the solution keeps every rule and clue. That there's no second one, and that the deductions can't finish, is only tested. |
+| Medium, not hard, and the like | It's proved that the deductions finish the puzzle, and that this is its grade. |
+
+The claims are in src/own_puzzle.stet. That the clues you drew are the ones judged there is only tested.
+
+### Only tested
+
+Many of these tests compare the fast code with a slow, *plain* version of it, or with a model.
+
+| What | How it's tested |
+|-|-|
+| A step's conclusion is one that its deduction gives, and its stated reason is the right one. | Each deduction is compared with a model and with a plain version, on random designs. |
+| Grids are filled, and the setter removes the clues that it may. | The solver and the setter are compared with plain versions, on the samples and on random designs, symmetries, drawings and counts. |
+| A count of clues is refused just when no choice of cells meets it. | Random counts are compared with the plain setter. |
+| A seed gives the same puzzles on any number of cores. | test/run.sh compares one core with several, and test/load.sh has checksums of the samples' pages. |
+| Two grades don't share a seed's answers. | The classic sample is tried with 16 seeds. |
+| A run prints each puzzle that it keeps just once, leaves out only repeats, stops when it should, and starts as a smaller count would. | Random runs are compared with a model, and with each smaller count. |
+| A run that stops takes about as long as the count that ends there. | test/stop.py times both. slow/giant_stops.py does so for giants, and is run by hand. |
+| The rest of what you're told about your own puzzle is true. | Random puzzles are given to the plain solvers, and to the one in test/pages/. Random runs with `--clues 0` are compared with a drawing of dots. |
+| A design and a count are read correctly. | There are cases written by hand, and the pages of 100 random designs have to state just the rules that were written. |
+| A page is worded and drawn correctly. | The text page is compared with a plain version. test/printed.py reads pages back, as described below. |
+| `--short-rules` loses no rule, and changes nothing else. | test/printed.py reads those pages too. Random runs are compared with and without it. |
+
+test/printed.py solves HTML pages again from their pictures and sentences alone. It tries the samples at every
+grade, but grids of 16 digits only at easy, and it tries 100 random designs and 100 random drawings of regions.
+It reads the page's markup, and no test shows a page in a browser. It checks these things:
+- The walls, tints, outlines and signs agree with the sentences, and only a sum with no repeats is dashed.
+- No gap or color passes for a region, no tint lies on another, and no sign covers a number.
+- The text page has the same clues, rules, answer and steps.
+- With `--short-rules`, the picture, the key and the remaining sentences give just the rules of the full page.
+  No sum or rise is both shown and stated.
+- Grids of many proportions fit on a sheet.
+
+## Where things are in src/
+
+Each .stet file starts with a comment that says what it's for. NOTES.md has the rules that a change has to keep.
+
+| Job | Files |
+|-|-|
+| Running the command | `main` reads the options, `pace` sizes the batches, `stock` shares one among the cores, `book` leaves out repeats, and `messages` says why a run stopped. |
+| Reading a design | `design_file` reads a `design`, and `geometry` and `pattern` work out its tables and where its clues may go. |
+| Setting a puzzle | `setter` turns a `request` into a `draft`, with the tables in a `workshop`. `trials` and `sweeps` remove clues from 32 grids at once, and `judge` settles what they leave in doubt. |
+| Solving | `solver` is the fast solver, and `reasoning` is the one that uses only the named deductions, which are in deductions/. |
+| Checking | `puzzle` explains and checks each puzzle, and `own_puzzle` judges yours. |
+| Printing | `printer` writes each `text_page` or `html_page`. `wording` has the sentences, `outline` chooses the lines, and `picture` draws the SVG. |
+
+The tests of x.stet are in x.tests, and those of the whole command are in command/, by subject. The plain versions
+are in the plain*.tests files, and the deductions' model is in deductions/model.tests. Keep those separate from the
+code that they check, even where they look like copies of it. The scripts in test/ run the built program.
